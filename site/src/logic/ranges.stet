@@ -1,0 +1,66 @@
+// Bounds on unknown whole numbers, which are called quantities and are known here by their index.
+
+pub type Side = lower | upper
+
+// Says that a quantity is at least, or at most, some value.
+pub data Bound { quantity: Int, side: Side, value: Int }
+
+// The values that a quantity may still have. A whole number is at least 0, so that needs no entry.
+pub data Range { lower: Size = 0, upper: Int? = none }
+
+// Returns none if there's no upper bound.
+pub fn Range.gap(self) -> Int? { (try @upper) - @lower }
+
+pub fn Range.is_exact(self) -> Bool { @upper == @lower }
+
+pub fn Range.is_empty(self) -> Bool { @upper is some(upper) and upper < @lower }
+
+// Whether the range is already as narrow as this bound would make it.
+pub fn Range.meets(self, side: Side, value: Int) -> Bool {
+  match side {
+    :lower => @lower >= value
+    :upper => @upper is some(upper) and upper <= value
+  }
+}
+
+// Returns none for an end that says nothing: a lower bound of 0, or a missing upper bound.
+pub fn Range.bound(self, quantity: Int, side: Side) -> Bound? {
+  match side {
+    :lower => if @lower > 0 { Bound { quantity, side, value: @lower } } else { none }
+    :upper => Bound { quantity, side, value: try @upper }
+  }
+}
+
+pub fn Range.bounds(self, quantity: Int) -> List<Bound> {
+  var bounds = List<Bound>()
+  if @bound(quantity, :lower) is some(bound) { bounds.push(bound) }
+  if @bound(quantity, :upper) is some(bound) { bounds.push(bound) }
+  bounds
+}
+
+pub spec fn range_of(ranges: [Range], quantity: Int) -> Range { ranges.get(quantity) else Range {} }
+
+pub spec fn entails(ranges: [Range], bound: Bound) -> Bool {
+  range_of(ranges, bound.quantity).meets(bound.side, bound.value)
+}
+
+pub spec fn is_end_of(ranges: [Range], bound: Bound) -> Bool {
+  range_of(ranges, bound.quantity).bound(bound.quantity, bound.side) == bound
+}
+
+// Whether `inner` says at least as much about every quantity as `outer` does.
+pub spec fn is_within(inner: [Range], outer: [Range]) -> Bool {
+  every bound: Bound {
+    if entails(outer, bound) { entails(inner, bound) }
+  }
+}
+
+// A `truth` lists the value that each quantity really has.
+pub spec fn value_of(truth: [Size], quantity: Int) -> Size { truth.get(quantity) else 0 }
+
+pub spec fn Bound.is_true_of(self, truth: [Size]) -> Bool {
+  match @side {
+    :lower => value_of(truth, @quantity) >= @value
+    :upper => value_of(truth, @quantity) <= @value
+  }
+}

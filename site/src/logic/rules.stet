@@ -1,0 +1,156 @@
+// Linear inequalities, and the one way in which a bound is carried through them.
+import ./ranges { Bound, Range, Side, entails, is_end_of, range_of, value_of }
+
+// No bound above this is kept, so that long chains of multiples can't overflow.
+pub const ceiling = 1_000_000_000
+
+pub type Weight = Int where it != 0
+
+pub data Term { weight: Weight, quantity: Int }
+
+// Says that the terms add up to at most `limit`.
+pub data Inequality { terms: List<Term>, limit: Int }
+
+// An inequality from a diary entry, turned toward one of its terms: target + others ≤ limit.
+pub data Rule { entry: Int, target: Term, others: List<Term>, limit: Int }
+
+// One use of a rule, which turns bounds on its other terms into a bound on its target.
+pub data Step { rule: Rule, premises: List<Bound>, bound: Bound }
+
+spec fn amount(term: Term, truth: [Size]) -> Int { term.weight * value_of(truth, term.quantity) }
+
+spec fn total(terms: [Term], truth: [Size]) -> Int { terms.sum(term => amount(term, truth)) }
+
+pub spec fn Inequality.is_true_of(self, truth: [Size]) -> Bool { total(@terms, truth) <= @limit }
+
+pub spec fn Rule.is_true_of(self, truth: [Size]) -> Bool {
+  amount(@target, truth) + total(@others, truth) <= @limit
+}
+
+pub fn Inequality.rule_for(self, position: Int, entry: Int) -> Rule {
+  require 0 <= position < @terms.size
+  claim every truth: List<Size> { result.is_true_of(truth) == @is_true_of(truth) }
+
+  var others = copy @terms
+  target = others.remove(position)
+  Rule { entry, target, others, limit: @limit }
+}
+
+// The end of its quantity's range at which a term is smallest.
+fn Term.low_side(self) -> Side {
+  if @weight > 0 { :lower } else { :upper }
+}
+
+spec fn has_least(term: Term, ranges: [Range]) -> Bool {
+  term.weight > 0 or range_of(ranges, term.quantity).upper is not none
+}
+
+spec fn least(term: Term, ranges: [Range]) -> Int {
+  range = range_of(ranges, term.quantity)
+  term.weight * (if term.weight > 0 { range.lower } else { range.upper else 0 })
+}
+
+// Whether a term is at most `room` throughout a range, or else the bound would be over the ceiling.
+spec fn fits(term: Term, range: Range, room: Int) -> Bool {
+  if term.weight < 0 { return term.weight * range.lower <= room }
+  term.weight * min(range.upper else ceiling + 1, ceiling + 1) <= room
+}
+
+// Whether the rule has nothing to add to these ranges.
+pub spec fn Rule.is_spent(self, ranges: [Range]) -> Bool {
+  if every term in @others { has_least(term, ranges) } {
+    room = @limit - @others.sum(term => least(term, ranges))
+    fits(@target, range_of(ranges, @target.quantity), room)
+  } else {
+    true
+  }
+}
+
+// The step is sound: whenever its rule and its premises are true, so is its bound.
+pub spec fn Step.is_sound(self) -> Bool {
+  every truth: List<Size> {
+    if @rule.is_true_of(truth) and every premise in @premises { premise.is_true_of(truth) } {
+      @bound.is_true_of(truth)
+    }
+  }
+}
+
+// Anyone who knows the premises, and has made full use of the rule, knows the bound too.
+pub spec fn Step.is_forced(self) -> Bool {
+  every ranges: List<Range> {
+    if @rule.is_spent(ranges) and every premise in @premises { entails(ranges, premise) } {
+      entails(ranges, @bound)
+    }
+  }
+}
+
+// Returns the step by which this rule narrows its target's range, or none if it can't.
+pub fn Rule.apply(self, ranges: [Range]) -> Step? {
+  claim (result is none) == @is_spent(ranges)
+  claim if result is some(step) { step.rule == self and step.is_sound() and step.is_forced() }
+  claim if result is some(step) {
+    not entails(ranges, step.bound)
+      and every premise in step.premises { is_end_of(ranges, premise) }
+  }
+
+  bound = @target.bound_within(try @room(ranges))
+  if ranges[bound.quantity].meets(bound.side, bound.value) { return none }
+  if bound.side == :upper and bound.value > ceiling { return none }
+  premises = @premises(ranges)
+  prove every known: List<Range> {
+    if @is_spent(known) and every premise in premises { entails(known, premise) } {
+      entails(known, bound)
+    }
+  } by {
+    sum_le(@others, term => least(term, ranges), term => least(term, known))
+  }
+
+  prove every truth: List<Size> {
+    if @is_true_of(truth) and every premise in premises { premise.is_true_of(truth) } {
+      bound.is_true_of(truth)
+    }
+  } by {
+    sum_le(@others, term => least(term, ranges), term => amount(term, truth))
+  }
+
+  Step { rule: self, premises, bound }
+}
+
+// The most that the other terms can leave for the target, or none if there's no limit to that.
+fn Rule.room(self, ranges: [Range]) -> Int? {
+  claim (result is not none) == every term in @others { has_least(term, ranges) }
+  claim if result is some(room) { room == @limit - @others.sum(term => least(term, ranges)) }
+
+  var room = @limit
+  for term in @others {
+    range = ranges[term.quantity]
+    room -= term.weight * (if term.weight > 0 { range.lower } else { try range.upper })
+  }
+
+  room
+}
+
+// The bounds that `room` relies on.
+fn Rule.premises(self, ranges: [Range]) -> List<Bound> {
+  claim every premise in result { is_end_of(ranges, premise) }
+
+  claim every term in @others {
+    if range_of(ranges, term.quantity).bound(term.quantity, term.low_side()) is some(bound) {
+      result.has(bound)
+    }
+  }
+
+  @others.filter_map(term => ranges[term.quantity].bound(term.quantity, term.low_side()))
+}
+
+// Solves "term ≤ room" for the quantity. That's a whole number, so the bound is rounded inward.
+fn Term.bound_within(self, room: Int) -> Bound {
+  claim result.quantity == @quantity and (result.side == :upper) == (@weight > 0)
+  claim @weight * result.value <= room < @weight * result.value + @weight.abs()
+
+  if @weight > 0 {
+    Bound { quantity: @quantity, side: :upper, value: room.floor_div(@weight) }
+  } else {
+    Bound { quantity: @quantity, side: :lower, value: -room.floor_div(-@weight) }
+  }
+}
