@@ -23,6 +23,14 @@ pub fn Range.meets(self, side: Side, value: Int) -> Bool {
   }
 }
 
+pub fn Range.narrowed(self, bound: Bound) -> Range {
+  if @meets(bound.side, bound.value) { return self }
+  match bound.side {
+    :lower => Range { ..self, lower: bound.value }
+    :upper => Range { ..self, upper: bound.value }
+  }
+}
+
 // Returns none for an end that says nothing: a lower bound of 0, or a missing upper bound.
 pub fn Range.bound(self, quantity: Int, side: Side) -> Bound? {
   match side {

@@ -66,6 +66,24 @@ pub spec fn Rule.is_spent(self, ranges: [Range]) -> Bool {
   }
 }
 
+pub spec fn Rule.reads(self, quantity: Int) -> Bool {
+  any term in @others { term.quantity == quantity }
+}
+
+// A rule's room doesn't change with a quantity that it doesn't read.
+pub proof fn room_ignores(rule: Rule, before: [Range], after: [Range], changed: Int) {
+  require before.size == after.size
+    and every i in 0..before.size { i == changed or before[i] == after[i] }
+  claim if not rule.reads(changed) {
+    rule.others.sum(term => least(term, before)) == rule.others.sum(term => least(term, after))
+      and every term in rule.others { has_least(term, before) == has_least(term, after) }
+  }
+
+  if not rule.reads(changed) {
+    sum_same(rule.others, term => least(term, before), term => least(term, after))
+  }
+}
+
 // The step is sound: whenever its rule and its premises are true, so is its bound.
 pub spec fn Step.is_sound(self) -> Bool {
   every truth: List<Size> {

@@ -1,0 +1,76 @@
+// A chain is a list of steps that can be read as a proof, from top to bottom.
+import ./ranges { Bound, Range, entails }
+import ./rules { Step }
+
+pub spec fn concludes(steps: [Step], bound: Bound) -> Bool {
+  any step in steps { step.bound == bound }
+}
+
+// Every step is valid and uses only what earlier steps have shown, so no bound can support itself.
+pub spec fn is_chain(steps: [Step]) -> Bool {
+  every i, step in steps {
+    step.is_sound()
+      and step.is_forced()
+      and every premise in step.premises { concludes(steps[..i], premise) }
+  }
+}
+
+// If the entries that a chain cites are true, so is every bound in it.
+pub proof fn chain_is_sound(steps: [Step], truth: List<Size>) {
+  require is_chain(steps) and every step in steps { step.rule.is_true_of(truth) }
+  claim every step in steps { step.bound.is_true_of(truth) }
+
+  if steps.size > 0 { chain_is_sound(steps[..steps.size - 1], truth) }
+}
+
+// Ranges to which a chain's rules have nothing to add already have every bound in that chain.
+pub proof fn chain_is_forced(steps: [Step], ranges: List<Range>) {
+  require is_chain(steps) and every step in steps { step.rule.is_spent(ranges) }
+  claim every step in steps { entails(ranges, step.bound) }
+
+  if steps.size > 0 { chain_is_forced(steps[..steps.size - 1], ranges) }
+}
+
+// Picks out of a long chain the steps that lead to these bounds.
+pub fn leading_to(steps: [Step], goals: [Bound]) -> List<Step> {
+  proved require is_chain(steps) and every goal in goals { concludes(steps, goal) }
+  claim is_chain(result) and every goal in goals { concludes(result, goal) }
+  claim every step in result { steps.has(step) }
+
+  var wanted: List<Bound> = goals
+  var chain = List<Step>()
+  var left = steps.size
+  while not wanted.is_empty() {
+    invariant 0 <= left <= steps.size and every bound in wanted { concludes(steps[..left], bound) }
+    invariant every goal in goals { wanted.has(goal) or concludes(chain, goal) }
+    invariant every step in chain { steps.has(step) }
+    invariant every i, step in chain {
+      every premise in step.premises { wanted.has(premise) or concludes(chain[..i], premise) }
+    }
+
+    left -= 1
+    step = steps[left]
+    if wanted.has(step.bound) {
+      wanted.retain(bound => bound != step.bound)
+      wanted.extend(step.premises)
+      chain.insert(0, step)
+    }
+  }
+
+  chain
+}
+
+// The numbers of the entries that a chain cites, in the diary's order.
+pub fn sources(chain: [Step]) -> List<Int> {
+  claim every step in chain { result.has(step.rule.entry) }
+  claim every entry in result {
+    any step in chain { step.rule.entry == entry }
+  }
+
+  var entries = List<Int>()
+  for step in chain {
+    if not entries.has(step.rule.entry) { entries.push(step.rule.entry) }
+  }
+
+  entries.sorted()
+}

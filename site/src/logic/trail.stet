@@ -1,0 +1,60 @@
+// The ranges that are known, together with every step that narrowed them.
+import ./chains { concludes, is_chain }
+import ./ranges { Bound, Range, is_end_of, range_of }
+import ./rules { Rule, Step }
+
+pub data Trail { ranges: List<Range>, steps: List<Step> = [] }
+
+// Each end of each range was reached by a chain of steps.
+pub spec fn Trail.is_justified(self) -> Bool {
+  is_chain(@steps) and every bound: Bound {
+    if is_end_of(@ranges, bound) { concludes(@steps, bound) }
+  }
+}
+
+// Takes the step that a rule offers. Returns false if it has nothing to add.
+pub fn Trail.follow(edit self, rule: Rule) -> Bool {
+  proved require @is_justified()
+  claim @is_justified() and @ranges.size == old @ranges.size
+  claim if result {
+    @steps.size == old @steps.size + 1
+      and @steps[..old @steps.size] == old @steps
+      and @steps[old @steps.size].rule == rule
+  } else {
+    self == old self and rule.is_spent(@ranges)
+  }
+
+  claim every quantity in 0..@ranges.size {
+    quantity == rule.target.quantity or @ranges[quantity] == (old @ranges)[quantity]
+  }
+
+  // Only the rules that read the narrowed quantity can have anything new to say.
+  claim every other: Rule {
+    if other == rule or other.is_spent(old @ranges) {
+      other.is_spent(@ranges) or other.reads(rule.target.quantity)
+    }
+  }
+
+  step = rule.apply(@ranges) else return false
+  spec before = @ranges
+  @ranges[step.bound.quantity] = @ranges[step.bound.quantity].narrowed(step.bound)
+  prove every other: Rule {
+    if other == rule or other.is_spent(before) {
+      other.is_spent(@ranges) or other.reads(rule.target.quantity)
+    }
+  } by {
+    rules.room_ignores(other, before, @ranges, rule.target.quantity)
+  }
+
+  @steps.push(step)
+  true
+}
+
+// The steps that lead to these ends of ranges.
+pub fn Trail.chain_to(self, goals: [Bound]) -> List<Step> {
+  proved require @is_justified() and every goal in goals { is_end_of(@ranges, goal) }
+  claim is_chain(result) and every goal in goals { concludes(result, goal) }
+  claim every step in result { @steps.has(step) }
+
+  chains.leading_to(@steps, goals)
+}
