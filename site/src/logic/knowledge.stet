@@ -1,0 +1,87 @@
+// All that follows from a set of entries. They're accepted one at a time, and one that contradicts
+// the others is refused, since anything at all would follow from a contradiction.
+import ./chains { concludes, is_chain }
+import ./ranges { Bound, Range, Side, entails, is_end_of, range_of }
+import ./rulebook { Rulebook }
+import ./rules { Rule, Step }
+import ./trail { Trail }
+import ./waves { Fault, Wave, remembers }
+
+// Why an entry was refused. The chain leads to both ends of `range`.
+pub data Clash { entry: Int, quantity: Int, fault: Fault, range: Range, chain: List<Step> }
+
+pub type Knowledge {
+  pub readonly book: Frozen<Rulebook>,
+  pub readonly accepted: Set<Int>,
+  pub readonly trail: Trail,
+}
+  // Every bound was reached by a chain, and every step cites an accepted entry.
+  claim @trail.is_justified()
+  claim cites_only(@trail.steps, @book.value, @accepted)
+  // No consequence has been missed.
+  claim every rule in @book.rules {
+    if @accepted.has(rule.entry) { rule.is_spent(@trail.ranges) }
+  }
+
+pub spec fn cites_only(steps: [Step], book: Rulebook, entries: Set<Int>) -> Bool {
+  every step in steps { book.rules.has(step.rule) and entries.has(step.rule.entry) }
+}
+
+pub spec fn Clash.is_justified(self) -> Bool {
+  is_chain(@chain)
+    and every bound in @range.bounds(@quantity) { concludes(@chain, bound) }
+    and if @fault == :crossed { @range.is_empty() }
+}
+
+pub fn Knowledge.new(book: Frozen<Rulebook>, quantity_count: Size) -> Knowledge {
+  claim result.book.rules == book.rules and result.accepted.is_empty()
+
+  Knowledge {
+    book,
+    accepted: Set(),
+    trail: Trail { ranges: List.filled(quantity_count, Range {}) },
+  }
+}
+
+// Follows all of an entry's consequences. If they end in a clash, nothing changes.
+pub fn Knowledge.accept(edit self, entry: Int) -> Clash? {
+  claim @book.rules == old @book.rules
+  claim every other: Int {
+    @accepted.has(other) == ((old @accepted).has(other) or (other == entry and result is none))
+  }
+
+  claim if result is some(clash) {
+    clash.entry == entry and clash.is_justified() and @trail == old @trail
+  }
+
+  claim if result is some(clash) {
+    every step in clash.chain {
+      @book.rules.has(step.rule) and (step.rule.entry == entry or @accepted.has(step.rule.entry))
+    }
+  }
+
+  if @accepted.has(entry) { return none }
+  step_count = @trail.steps.size
+  @accepted.add(entry)
+  var wave = Wave { waiting: Deque.of(@book.rules_of(entry)) }
+  prove remembers(wave.earlier, @trail.ranges, @trail.ranges)
+  breakdown = try wave.run(edit @trail, @book.value, @accepted)
+
+  quantity = breakdown.quantity
+  range = copy @trail.ranges[quantity]
+  chain = @trail.chain_to(range.bounds(quantity))
+  wave.undo(edit @trail.ranges)
+  @trail.steps.truncate(step_count)
+  @accepted.swap_remove(entry)
+  Clash { entry, quantity, fault: breakdown.fault, range, chain }
+}
+
+pub fn Knowledge.range(self, quantity: Int) -> Range { @trail.ranges[quantity] }
+
+// The chain behind one end of a quantity's range. It's empty if that end says nothing.
+pub fn Knowledge.why(self, quantity: Int, side: Side) -> List<Step> {
+  claim is_chain(result) and cites_only(result, @book.value, @accepted)
+  claim if @range(quantity).bound(quantity, side) is some(bound) { concludes(result, bound) }
+
+  @trail.chain_to([@range(quantity).bound(quantity, side) else return []])
+}

@@ -1,0 +1,54 @@
+// Every rule that a diary's entries give, whether or not those entries are in force.
+import ./rules { Inequality, Rule }
+
+pub type Rulebook {
+  pub readonly rules: List<Rule> = [],
+  by_entry: Map<Int, List<Int>> = Map(),
+  by_quantity: Map<Int, List<Int>> = Map(),
+}
+  claim every index, rule in @rules { lists(@by_entry, rule.entry, index) }
+  claim every index, rule in @rules {
+    every term in rule.others { lists(@by_quantity, term.quantity, index) }
+  }
+
+spec fn lists(indexes: Map<Int, List<Int>>, name: Int, index: Int) -> Bool {
+  indexes.get(name) is some(found) and found.has(index)
+}
+
+pub fn Rulebook.new() -> Rulebook { Rulebook {} }
+
+// An inequality gives a rule for each of its terms, so that bounds pass through it both ways.
+pub fn Rulebook.add(edit self, entry: Int, inequality: Inequality) {
+  for position in 0..inequality.terms.size { @add_rule(inequality.rule_for(position, entry)) }
+}
+
+fn Rulebook.add_rule(edit self, take rule: Rule) {
+  index = @rules.size
+  @by_entry.get_or_insert(rule.entry, []).push(index)
+  for at, term in rule.others {
+    invariant every done in rule.others[..at] { lists(@by_quantity, done.quantity, index) }
+    invariant every i, earlier in @rules {
+      every other in earlier.others { lists(@by_quantity, other.quantity, i) }
+    }
+
+    @by_quantity.get_or_insert(term.quantity, []).push(index)
+  }
+
+  @rules.push(rule)
+}
+
+pub fn Rulebook.rules_of(self, entry: Int) -> List<Int> {
+  claim every index, rule in @rules {
+    if rule.entry == entry { result.has(index) }
+  }
+
+  @by_entry.get(entry) else []
+}
+
+pub fn Rulebook.readers_of(self, quantity: Int) -> List<Int> {
+  claim every index, rule in @rules {
+    if rule.reads(quantity) { result.has(index) }
+  }
+
+  @by_quantity.get(quantity) else []
+}

@@ -1,0 +1,142 @@
+// A wave carries one new fact through the rules, until none of them has anything to add.
+import ./ranges { Range, range_of }
+import ./rulebook { Rulebook }
+import ./rules { Rule, ceiling }
+import ./trail { Trail }
+
+// Rules such as x > y and y > x would raise each other's bounds for ever. So a wave is stopped once
+// it has narrowed one quantity this often, which takes a range at least this wide.
+pub const most_narrowings = 1000
+
+// A quantity's bounds have crossed, or they keep moving or have passed the ceiling.
+pub type Fault = crossed | runaway
+
+pub data Breakdown { quantity: Int, fault: Fault }
+
+pub data Wave {
+  // The indexes of the rules that may have something to add.
+  waiting: Deque<Int>,
+  // The range that each narrowed quantity had at the start.
+  earlier: Map<Int, Range> = Map(),
+  narrowings: Map<Int, Int> = Map(),
+}
+
+// Whether `earlier` has all that's needed to get back from `now` to `start`.
+pub spec fn remembers(earlier: Map<Int, Range>, start: [Range], now: [Range]) -> Bool {
+  start.size == now.size and every quantity in 0..now.size {
+    (earlier.get(quantity) else now[quantity]) == start[quantity]
+  }
+}
+
+pub spec fn Breakdown.is_shown_by(self, ranges: [Range]) -> Bool {
+  if @fault == :crossed { range_of(ranges, @quantity).is_empty() }
+}
+
+// Whether each rule in force is waiting, or else has nothing to add.
+pub spec fn misses_nothing(
+  book: Rulebook,
+  in_force: Set<Int>,
+  waiting: Deque<Int>,
+  ranges: [Range],
+) -> Bool {
+  every index, rule in book.rules {
+    if in_force.has(rule.entry) { rule.is_spent(ranges) or waiting.has(index) }
+  }
+}
+
+pub fn Wave.run(edit self, edit trail: Trail, book: Rulebook, in_force: Set<Int>) -> Breakdown? {
+  proved require trail.is_justified() and misses_nothing(book, in_force, @waiting, trail.ranges)
+  claim trail.is_justified() and extends(trail, old trail, book, in_force)
+  claim every start: List<Range> {
+    if remembers(old @earlier, start, old trail.ranges) { remembers(@earlier, start, trail.ranges) }
+  }
+
+  claim match result {
+    some(breakdown) => breakdown.is_shown_by(trail.ranges)
+    none => every rule in book.rules {
+      if in_force.has(rule.entry) { rule.is_spent(trail.ranges) }
+    }
+  }
+
+  loop {
+    invariant trail.is_justified() and extends(trail, old trail, book, in_force)
+    invariant misses_nothing(book, in_force, @waiting, trail.ranges)
+    invariant every start: List<Range> {
+      if remembers(old @earlier, start, old trail.ranges) {
+        remembers(@earlier, start, trail.ranges)
+      }
+    }
+
+    rule = book.rules[try @waiting.pop_front()]
+    if not in_force.has(rule.entry) { continue }
+    if @follow(edit trail, book, rule) is some(breakdown) { return breakdown }
+  }
+}
+
+// Whether `now` is `start` and then some steps, each of which uses a rule that's in force.
+pub spec fn extends(now: Trail, start: Trail, book: Rulebook, in_force: Set<Int>) -> Bool {
+  now.steps.size >= start.steps.size
+    and now.steps[..start.steps.size] == start.steps
+    and every i in start.steps.size..now.steps.size {
+      book.rules.has(now.steps[i].rule) and in_force.has(now.steps[i].rule.entry)
+    }
+}
+
+// Takes a rule's step, if it has one, and queues the rules that read the narrowed quantity.
+pub fn Wave.follow(edit self, edit trail: Trail, book: Rulebook, rule: Rule) -> Breakdown? {
+  proved require trail.is_justified()
+  claim trail.is_justified() and trail.steps.size >= old trail.steps.size
+  claim trail.steps[..old trail.steps.size] == old trail.steps
+  claim every i in old trail.steps.size..trail.steps.size { trail.steps[i].rule == rule }
+  claim every start: List<Range> {
+    if remembers(old @earlier, start, old trail.ranges) { remembers(@earlier, start, trail.ranges) }
+  }
+
+  claim every index, other in book.rules {
+    if other == rule or other.is_spent(old trail.ranges) or (old @waiting).has(index) {
+      other.is_spent(trail.ranges) or @waiting.has(index)
+    }
+  }
+
+  claim if result is some(breakdown) { breakdown.is_shown_by(trail.ranges) }
+
+  quantity = rule.target.quantity
+  before = copy trail.ranges[quantity]
+  if not trail.follow(rule) { return none }
+  if not @earlier.has(quantity) { @earlier[quantity] = before }
+  push_all(edit @waiting, book.readers_of(quantity))
+
+  times = (@narrowings.get(quantity) else 0) + 1
+  @narrowings[quantity] = times
+  range = trail.ranges[quantity]
+  if range.is_empty() { return Breakdown { quantity, fault: :crossed } }
+  if range.lower > ceiling or times > most_narrowings {
+    return Breakdown { quantity, fault: :runaway }
+  }
+
+  none
+}
+
+fn push_all(edit waiting: Deque<Int>, indexes: [Int]) {
+  claim every index: Int {
+    if (old waiting).has(index) or indexes.has(index) { waiting.has(index) }
+  }
+
+  for index in indexes { waiting.push_back(index) }
+}
+
+// Puts the ranges back as they were before the wave.
+pub fn Wave.undo(self, edit ranges: List<Range>) {
+  claim every start: List<Range> {
+    if remembers(@earlier, start, old ranges) { ranges == start }
+  }
+
+  for quantity, range in @earlier {
+    invariant ranges.size == old ranges.size
+    invariant every i in 0..ranges.size {
+      if not _rest.has(i) { ranges[i] == (@earlier.get(i) else (old ranges)[i]) }
+    }
+
+    ranges[quantity] = range
+  }
+}
