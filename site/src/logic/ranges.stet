@@ -46,6 +46,8 @@ pub fn Range.bounds(self, quantity: Int) -> List<Bound> {
   bounds
 }
 
+pub spec fn Range.has(self, value: Int) -> Bool { @lower <= value <= (@upper else value) }
+
 pub spec fn range_of(ranges: [Range], quantity: Int) -> Range { ranges.get(quantity) else Range {} }
 
 pub spec fn entails(ranges: [Range], bound: Bound) -> Bool {

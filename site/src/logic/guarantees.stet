@@ -1,0 +1,62 @@
+// The diary's promises, as theorems. A `truth` is any way of giving each quantity a whole number.
+import ./chains { chain_is_forced, chain_is_sound, concludes, is_chain }
+import ./knowledge { Clash, Knowledge, cites_only }
+import ./ranges { Bound, entails, is_end_of, is_within, range_of, value_of }
+import ./rules { Step }
+
+// If the accepted entries are right, no range leaves out a quantity's real value.
+pub proof fn ranges_hold_the_truth(known: Knowledge, truth: List<Size>, quantity: Int) {
+  require every rule in known.book.rules {
+    if known.accepted.has(rule.entry) { rule.is_true_of(truth) }
+  }
+
+  claim range_of(known.trail.ranges, quantity).has(value_of(truth, quantity))
+
+  chain_is_sound(known.trail.steps, truth)
+  ends_are_concluded(known, quantity)
+}
+
+// A bound stays for as long as any chain of accepted entries supports it, even one that was never
+// shown. So a retraction can't remove a conclusion that has other support. That it does remove all
+// the rest is the claim of `Knowledge.why`.
+pub proof fn supported_bounds_stay(known: Knowledge, chain: [Step]) {
+  require is_chain(chain) and cites_only(chain, known.book.value, known.accepted)
+  claim every step in chain { entails(known.trail.ranges, step.bound) }
+
+  chain_is_forced(chain, known.trail.ranges)
+}
+
+// More entries never widen a range. So the same entries give the same ranges in any order, and
+// reinstating an entry brings back just what retracting it removed.
+pub proof fn more_entries_only_narrow(fewer: Knowledge, more: Knowledge) {
+  require every rule in fewer.book.rules {
+    if fewer.accepted.has(rule.entry) {
+      more.book.rules.has(rule) and more.accepted.has(rule.entry)
+    }
+  }
+
+  claim is_within(more.trail.ranges, fewer.trail.ranges)
+
+  supported_bounds_stay(more, fewer.trail.steps)
+  prove every bound: Bound {
+    if entails(fewer.trail.ranges, bound) { entails(more.trail.ranges, bound) }
+  } by {
+    ends_are_concluded(fewer, bound.quantity)
+  }
+}
+
+// Crossed bounds are never a false alarm: one of the entries that they cite is wrong.
+pub proof fn a_source_is_wrong(clash: Clash, truth: List<Size>) {
+  require clash.is_justified() and clash.fault == :crossed
+  claim any step in clash.chain { not step.rule.is_true_of(truth) }
+
+  if every step in clash.chain { step.rule.is_true_of(truth) } {
+    chain_is_sound(clash.chain, truth)
+  }
+}
+
+proof fn ends_are_concluded(known: Knowledge, quantity: Int) {
+  spec range = range_of(known.trail.ranges, quantity)
+  claim if range.bound(quantity, :lower) is some(bound) { concludes(known.trail.steps, bound) }
+  claim if range.bound(quantity, :upper) is some(bound) { concludes(known.trail.steps, bound) }
+}
