@@ -1,0 +1,55 @@
+// The names of quantities, such as u(8_19) or g_4(3_1 # 5_2).
+
+const subscripts = ['₀', '₁', '₂', '₃', '₄', '₅', '₆', '₇', '₈', '₉']
+
+// The summands of a connected sum, sorted, since A # B is the same knot as B # A.
+pub data Knot { summands: List<Text> }
+
+pub fn Knot.new(summands: [Text]) -> Knot { Knot { summands: summands.sorted() } }
+
+pub fn Knot.typed(self) -> Text { @summands.join(" # ") }
+
+pub fn Knot.printed(self) -> Text { lower_digits(@typed()) }
+
+// A name with no knot, such as n, has no summands.
+pub data Name { invariant: Text, knot: Knot }
+
+// The name as it's entered at a keyboard, as in g_4(8_19).
+pub fn Name.typed(self) -> Text {
+  if @knot.summands.is_empty() { @invariant } else { "{@invariant}({@knot.typed()})" }
+}
+
+// The name as it's shown, as in g₄(8₁₉).
+pub fn Name.printed(self) -> Text { lower_digits(@typed()) }
+
+// Turns the digits after each underscore into subscripts.
+pub fn lower_digits(typed: Str) -> Text {
+  var printed = ""
+  for index, piece in typed.split('_').list() {
+    digits = if index == 0 { 0 } else { piece.bytes.skip(0, ascii_set("0123456789")) }
+    if index > 0 and digits == 0 { printed.push('_') }
+    for digit in piece.bytes[..digits] { printed.push_char(subscripts[digit - '0']) }
+    printed.add(piece[digits..])
+  }
+
+  printed
+}
+
+// Undoes `lower_digits`, so that whatever is copied from the page can be pasted back into it.
+pub fn raise_digits(printed: Str) -> Text {
+  var typed = "", is_in_subscript = false
+  for char in printed.chars {
+    digit = subscripts.find(char)
+    match digit {
+      some(value) => typed.add(if is_in_subscript { "{value}" } else { "_{value}" })
+      none => typed.push_char(char)
+    }
+
+    is_in_subscript = digit is not none
+  }
+
+  typed
+}
+
+expect lower_digits("g_4(10_139 # K_a_)") == "g₄(10₁₃₉ # K_a_)"
+expect raise_digits("g₄(10₁₃₉ # K_a_)") == "g_4(10_139 # K_a_)"

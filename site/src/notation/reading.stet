@@ -1,0 +1,206 @@
+// Reads a statement as a mathematician would type it.
+import unicode
+import ./names { Knot, Name, raise_digits }
+import ./statements { Comparison, Expression, Part, Relation, Statement }
+
+// These limits keep every sum far from overflowing, and a law's instances few.
+const longest_statement = 300
+const largest_number = 1_000_000
+const largest_weight = 1000
+const most_summands = 6
+
+// Other ways to write the signs and letters. A spelling comes before any that it contains.
+const spellings: List<(Text, Text)> = [
+  ("<=", "≤"), (`\leq`, "≤"), (`\le`, "≤"), (">=", "≥"), (`\geq`, "≥"), (`\ge`, "≥"), ("==", "="),
+  ("−", "-"), (`\#`, "#"), (`{`, ""), (`}`, ""), (`\sigma`, "σ"), (`\tau`, "τ"),
+  (`\forall`, "∀"), ("for all ", "∀"), ("For all ", "∀"),
+]
+
+// Why some text isn't a statement, in a sentence for whoever typed it.
+pub data Mistake { message: Text }
+
+pub fn read_statement(text: Str) -> Statement fails Mistake {
+  if text.char_count() > longest_statement {
+    fail Mistake { message: "A result can have up to {longest_statement} characters." }
+  }
+
+  var reader = Reader { chars: respelled(text) }
+  variables = reader.variables()
+  statement = Statement { variables, relations: reader.relations() }
+  for relation in statement.relations { check_relation(relation) }
+  check_variables(statement)
+  statement
+}
+
+fn respelled(text: Str) -> List<Char> {
+  var plain = raise_digits(text)
+  for (spelling, sign) in spellings { plain = plain.replace(spelling, sign) }
+  var chars = List<Char>()
+  for char in plain.chars { chars.push(char) }
+  chars
+}
+
+fn check_relation(relation: Relation) {
+  if relation.names().is_empty() {
+    fail Mistake { message: "Each comparison needs a quantity, such as u(8_19)." }
+  }
+
+  // |x| ≥ 1 means that x ≥ 1 or x ≤ −1, and a choice like that can't be carried as a bound.
+  is_bounded_below = match relation.comparison {
+    :at_most | :less => relation.right.is_absolute
+    :at_least | :greater => relation.left.is_absolute
+    :equal => relation.left.is_absolute or relation.right.is_absolute
+  }
+
+  if is_bounded_below {
+    fail Mistake {
+      message: "An absolute value can only be bounded from above, as in |a - b| <= 1.",
+    }
+  }
+}
+
+fn check_variables(statement: Statement) {
+  variables = statement.variables
+  if variables.size > 2 or Set.of(variables).size < variables.size {
+    fail Mistake { message: "A law is about one knot or two, as in “for all K, J:”." }
+  }
+
+  if not statement.names().any(name => variables.all(it => name.knot.summands.has(it))) {
+    fail Mistake { message: "This law needs a quantity such as u({variables.join(" # ")})." }
+  }
+}
+
+type Reader { chars: List<Char>, at: Int = 0 }
+
+// Skips any spaces, and returns what comes after them.
+fn Reader.peek(edit self) -> Char? {
+  while @chars.get(@at) is some(char) and char.is_space() { @at += 1 }
+  @chars.get(@at)
+}
+
+fn Reader.skip(edit self, char: Char) -> Bool {
+  if @peek() != char { return false }
+  @at += 1
+  true
+}
+
+fn Reader.take_while(edit self, is_wanted: fn(Char) -> Bool) -> Text {
+  var text = ""
+  while @chars.get(@at) is some(char) and is_wanted(char) {
+    text.push_char(char)
+    @at += 1
+  }
+
+  text
+}
+
+fn Reader.expected(edit self, what: Str) -> Mistake {
+  found = @peek() else return Mistake { message: "Go on with {what}." }
+  Mistake { message: "Expected {what}, but found “{found}”." }
+}
+
+fn Reader.variables(edit self) -> List<Text> {
+  if not @skip('∀') { return [] }
+  var variables: List<Text> = [@word("a letter for the knot")]
+  while @skip(',') { variables.push(@word("a letter for the knot")) }
+  if not @skip(':') { fail @expected("a colon") }
+  variables
+}
+
+fn Reader.relations(edit self) -> List<Relation> {
+  var relations = List<Relation>()
+  var left = @expression()
+  while relations.is_empty() or @peek() is not none {
+    comparison = @comparison()
+    right = @expression()
+    relations.push(Relation { left, comparison, right })
+    left = right
+  }
+
+  relations
+}
+
+fn Reader.comparison(edit self) -> Comparison {
+  sign = "{@peek() else ' '}"
+  comparison = Comparison.all.first_where(it => it.sign == sign) else fail @expected("<=, >= or =")
+  @at += 1
+  comparison
+}
+
+fn Reader.expression(edit self) -> Expression {
+  is_absolute = @skip('|')
+  var parts = List<Part>()
+  loop {
+    is_negative = @skip('-')
+    if not (is_negative or parts.is_empty() or @skip('+')) { break }
+    part = @part()
+    parts.push(if is_negative { Part { ..part, weight: -part.weight } } else { part })
+  }
+
+  if is_absolute and not @skip('|') { fail @expected("a closing |") }
+  Expression { parts, is_absolute }
+}
+
+fn Reader.part(edit self) -> Part {
+  if not (@peek() else ' ').is_digit() { return Part { weight: 1, name: @name() } }
+  number = @number()
+  if not (@skip('*') or unicode.is_letter(@peek() else ' ')) { return Part { weight: number } }
+  if not (1 <= number <= largest_weight) {
+    fail Mistake { message: "A quantity can be multiplied by 1 to {largest_weight.with_commas()}." }
+  }
+
+  Part { weight: number, name: @name() }
+}
+
+fn Reader.number(edit self) -> Int {
+  if @take_while(char => char.is_digit()).to_int() is some(number) and number <= largest_number {
+    return number
+  }
+
+  fail Mistake { message: "Numbers go up to {largest_number.with_commas()}." }
+}
+
+fn Reader.word(edit self, what: Str) -> Text {
+  if not unicode.is_letter(@peek() else ' ') { fail @expected(what) }
+  @take_while(char => unicode.is_letter(char) or char.is_digit() or char is '_' | '\'')
+}
+
+table greek(word: Str) -> Str {
+  "sigma" => "σ"
+  "tau"   => "τ"
+  else    => word
+}
+
+fn Reader.name(edit self) -> Name {
+  word = @word("a number or a quantity")
+  var summands = List<Text>()
+  if @skip('(') {
+    while summands.is_empty() or @skip('#') { summands.push(@summand()) }
+    if not @skip(')') { fail @expected("a closing bracket") }
+  }
+
+  if summands.size > most_summands {
+    fail Mistake { message: "A connected sum can have up to {most_summands} knots." }
+  }
+
+  Name { invariant: greek(word), knot: Knot(summands) }
+}
+
+// A knot can be called almost anything, such as 8_19, -7_1, T(3,4) or Conway knot.
+fn Reader.summand(edit self) -> Text {
+  var depth = 0
+  text = @take_while(char => {
+    if char is '≤' | '≥' | '<' | '>' | '=' or (depth == 0 and char is ')' | '#') { return false }
+    if char == '(' { depth += 1 }
+    if char == ')' { depth -= 1 }
+    true
+  })
+
+  if text.is_blank() { fail @expected("the name of a knot") }
+  var name = text.words().list().join(" ")
+  for mark in ["(", ")", ",", "-"] {
+    name = name.replace(" {mark}", mark).replace("{mark} ", mark)
+  }
+
+  name
+}

@@ -1,0 +1,63 @@
+fn echo(text: Str) -> Text {
+  read_statement(text).printed() catch mistake { mistake.message }
+}
+
+const readable: List<(Text, Text)> = [
+  ("u(8_19)<=3", "u(8₁₉) ≤ 3"),
+  (` 2 \leq u( 10_{11} ) < 4 `, "2 ≤ u(10₁₁) < 4"),
+  ("2*g_4(T(3, 4)) >= sigma(T(3,4))", "2g₄(T(3,4)) ≥ σ(T(3,4))"),
+  ("u(7_1#-7_1) == 5", "u(-7₁ # 7₁) = 5"),
+  ("|u(Conway  knot) - u(B)| <= 1", "|u(Conway knot) − u(B)| ≤ 1"),
+  ("-n + 3 > 0", "−n + 3 > 0"),
+  ("for all K: 2 u(K) <= c(K) - 1", "for all K: 2u(K) ≤ c(K) − 1"),
+  ("∀ J,K: u(K#J) ≤ u(J)+u(K)", "for all J, K: u(J # K) ≤ u(J) + u(K)"),
+]
+
+test "a statement is printed neatly, and what's printed reads back the same" {
+  for (typed, printed) in readable {
+    expect echo(typed) == printed
+    expect read_statement(printed) == read_statement(typed)
+  }
+}
+
+test "a mistake is explained" {
+  expect echo("") == "Go on with a number or a quantity."
+  expect echo("u(8_19)") == "Go on with <=, >= or =."
+  expect echo("u(8_19 <= 3") == "Expected a closing bracket, but found “≤”."
+  expect echo("u() = 1") == "Expected the name of a knot, but found “)”."
+  expect echo("u(K) != 2") == "Expected <=, >= or =, but found “!”."
+  expect echo("u(K) <= 2.5") == "Expected <=, >= or =, but found “.”."
+  expect echo("|a - b <= 1") == "Expected a closing |, but found “≤”."
+  expect echo("3 <= 2 <= n") == "Each comparison needs a quantity, such as u(8_19)."
+  expect echo("for all K u(K) > 0") == "Expected a colon, but found “u”."
+  expect echo("for all K: u(J) > 0") == "This law needs a quantity such as u(K)."
+  expect echo("for all K, J: u(J) <= u(K)") == "This law needs a quantity such as u(K # J)."
+  expect echo("for all K, K: u(K) > 0").starts_with("A law is about one knot or two")
+  for text in ["|a - b| >= 1", "|a| = 1", "1 < |a|"] {
+    expect echo(text).starts_with("An absolute value can only be bounded from above")
+  }
+}
+
+test "each limit is allowed, and one more isn't" {
+  expect echo("1000n <= 1000000") == "1000n ≤ 1000000"
+  expect echo("n <= 1000001") == "Numbers go up to 1,000,000."
+  expect echo("n <= {"9".repeat(40)}") == "Numbers go up to 1,000,000."
+  expect echo("1001n <= 1") == "A quantity can be multiplied by 1 to 1,000."
+  expect echo("0n <= 1") == "A quantity can be multiplied by 1 to 1,000."
+  expect echo("u(a#a#a#a#a#a) = 6") == "u(a # a # a # a # a # a) = 6"
+  expect echo("u(a#a#a#a#a#a#a) = 7") == "A connected sum can have up to 6 knots."
+  expect echo("n = 1".pad_end(300)) == "n = 1"
+  expect echo("n = 1".pad_end(301)) == "A result can have up to 300 characters."
+}
+
+test "a statement's kind goes by its meaning, whichever way round it's written" {
+  typed = ["n <= 3", "3 > n", "3 <= n", "5 - n <= 3", "1 < n < 4", "n = 2", "n < m", "∀K: u(K) > 0"]
+  expect typed.map(text => read_statement(text).kind()) == [
+    :upper_bound, :upper_bound, :lower_bound, :lower_bound, :both_bounds, :value, :relation, :law,
+  ]
+}
+
+test "no run of symbols makes the reader panic" (picks: List<u8>) {
+  symbols = ["u", "(", ")", "#", "K", "_", "₁", "2", "<", "=", "|", "-", "+", " ", "∀", ":", ","]
+  _ = echo(picks.map(pick => symbols[Int(pick) % symbols.size]).join(""))
+}
