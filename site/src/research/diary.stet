@@ -1,0 +1,126 @@
+// The diary itself, which is all that's saved. Everything else on the page is worked out from it.
+import json { Json }
+import time { Date }
+import ../notation/reading { read_statement }
+import ../notation/statements { Statement }
+
+pub type Status = proved | tentative | retracted
+pub Status is Json
+
+// The status that an entry was given on some day.
+pub data Mark is Json { day: Date, status: Status }
+
+pub type Entry {
+  pub readonly number: Int,
+  pub readonly result: Text,
+  pub readonly note: Text = "",
+  pub readonly marks: List<Mark>,
+}
+  claim @marks.size > 0
+  claim every i in 1..@marks.size { @marks[i - 1].day <= @marks[i].day }
+
+pub Entry is Json
+
+pub type Diary { pub readonly entries: List<Entry> }
+  claim every index, entry in @entries { entry.number == index + 1 }
+
+pub Diary is Json
+
+pub fn Diary.new() -> Diary { Diary { entries: [] } }
+
+// Returns none unless the text is a saved diary, and every result in it can be read.
+pub fn read_diary(text: Str) -> Diary? {
+  diary = try json.try_decode<Diary>(text)
+  for entry in diary.entries {
+    _ = read_statement(entry.result) catch _ { return none }
+  }
+
+  diary
+}
+
+pub fn Diary.entry(self, number: Int) -> read Entry? { @entries.get(number - 1) }
+
+pub fn Entry.statement(self) -> Statement {
+  read_statement(@result) catch _ { panic("a diary only takes results that can be read") }
+}
+
+pub fn Entry.day(self) -> Date { @marks[0].day }
+
+pub fn Entry.latest(self) -> Mark { @marks[@marks.size - 1] }
+
+// The mark that the entry had at the end of a day, or none if it hadn't been written.
+pub fn Entry.mark_on(self, day: Date) -> Mark? { @marks.last_where(mark => mark.day <= day) }
+
+pub fn Entry.status_on(self, day: Date) -> Status? { @mark_on(day)?.status }
+
+// The status that reinstating the entry gives it.
+pub fn Entry.status_before_retraction(self) -> Status {
+  @marks.last_where(mark => mark.status != :retracted)?.status else :tentative
+}
+
+// Returns the new entry's number. Fails, and changes nothing, if the result can't be read.
+pub fn Diary.log(edit self, text: Str, note: Str, mark: Mark) -> Int {
+  _ = read_statement(text)
+  number = @entries.size + 1
+  @entries.push(Entry { number, result: text, note, marks: [mark] })
+  number
+}
+
+// Takes back an entry that has just been logged. Returns false if it's no longer the newest, or has
+// changed, since the numbers by which entries are cited must stay as they are.
+pub fn Diary.erase_newest(edit self, entry: Entry) -> Bool {
+  if @entries.last() != entry { return false }
+  @entries.pop()
+  true
+}
+
+pub fn Diary.set_note(edit self, number: Int, note: Str) { @entries[number - 1].note = note }
+
+pub fn Diary.mark(edit self, number: Int, status: Status, today: Date) {
+  claim @entries.size == old @entries.size and @entries[number - 1].latest().status == status
+  claim every index, entry in old @entries { index == number - 1 or @entries[index] == entry }
+
+  @entries[number - 1].mark(status, today)
+}
+
+fn Entry.mark(edit self, status: Status, today: Date) {
+  latest = @latest()
+  if latest.status == status { return }
+
+  // A change that's reversed on the same day was a slip, and leaves no record.
+  if latest.day >= today and @marks.size > 1 and @marks[@marks.size - 2].status == status {
+    @marks.pop()
+  } else {
+    @marks.push(Mark { day: if latest.day > today { latest.day } else { today }, status })
+  }
+}
+
+// The numbers of the entries that had this status on a day, in the order in which they got it.
+pub fn Diary.numbers_with(self, status: Status, day: Date) -> List<Int> {
+  claim every number: Int { result.has(number) == @has_status(number, status, day) }
+
+  var numbers = List<Int>()
+  for number in 1..=@entries.size {
+    invariant every n: Int {
+      numbers.has(n) == (n < number and @has_status(n, status, day))
+    }
+
+    if @has_status(number, status, day) { numbers.push(number) }
+  }
+
+  numbers.sorted_by(number => @entries[number - 1].mark_on(day)?.day else day)
+}
+
+pub fn Diary.has_status(self, number: Int, status: Status, day: Date) -> Bool {
+  1 <= number <= @entries.size and @entries[number - 1].status_on(day) == status
+}
+
+// The days on which anything was logged or marked, in order.
+pub fn Diary.days(self) -> List<Date> {
+  var days = Set<Date>()
+  for entry in @entries {
+    for mark in entry.marks { days.add(mark.day) }
+  }
+
+  days.keys().sorted()
+}
