@@ -1,0 +1,40 @@
+// A law, such as "for all K: g_4(K) <= u(K)", is applied to each knot that the diary names.
+import ../notation/names { Knot, Name }
+
+// The knot that each of a law's variables stands for.
+pub type Choice = Map<Text, Knot>
+
+// Every way to write a knot as the connected sum of two others.
+fn splits(knot: Knot) -> List<(Knot, Knot)> {
+  var found = Set<(Knot, Knot)>()
+  for mask in 1..(1 << knot.summands.size) - 1 {
+    var left = List<Text>(), right = List<Text>()
+    for index, summand in knot.summands {
+      if ((mask >> index) & 1) == 1 { left.push(summand) } else { right.push(summand) }
+    }
+
+    found.add((Knot(left), Knot(right)))
+  }
+
+  found.keys()
+}
+
+// To name a connected sum is to name its summands, and the smaller sums of them.
+pub fn knots_within(knot: Knot) -> List<Knot> {
+  if knot.summands.is_empty() { [] } else { [knot] + splits(knot).map(split => split.0) }
+}
+
+// A law about two knots is about their sum, so it's tried only on the pairs whose sum is named.
+pub fn choices(variables: [Text], knots: [Knot]) -> List<Choice> {
+  match variables {
+    [only] => knots.map(knot => Map.of([(only, knot)], pair => pair))
+    [first, second] => knots.flat_map(splits)
+      .map(split => Map.of([(first, split.0), (second, split.1)], pair => pair))
+    else => [Map()]
+  }
+}
+
+pub fn substitute(name: Name, choice: Choice) -> Name {
+  summands = name.knot.summands.flat_map(summand => choice.get(summand)?.summands else [summand])
+  Name { invariant: name.invariant, knot: Knot(summands) }
+}
