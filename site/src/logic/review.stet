@@ -1,0 +1,55 @@
+// A review goes through some entries in order, and either accepts each one or sets it aside.
+import ./knowledge { Clash, Knowledge }
+import ./rulebook { Rulebook }
+
+pub type Review {
+  pub readonly offered: List<Int>,
+  pub readonly known: Knowledge,
+  pub readonly clashes: List<Clash>,
+}
+  claim every entry in @known.accepted { @offered.has(entry) }
+  // No entry is dropped in silence.
+  claim every entry in @offered {
+    @known.accepted.has(entry) or any clash in @clashes { clash.entry == entry }
+  }
+  claim every clash in @clashes {
+    clash.is_justified() and every step in clash.chain {
+      @known.book.rules.has(step.rule) and @offered.has(step.rule.entry)
+    }
+  }
+
+pub fn Review.new(book: Frozen<Rulebook>, quantity_count: Size) -> Review {
+  claim result.offered.is_empty() and result.known.book.rules == book.rules
+
+  Review { offered: [], known: Knowledge(book, quantity_count), clashes: [] }
+}
+
+pub fn Review.offer(edit self, entries: [Int]) {
+  claim @offered == old @offered + entries and @known.book.rules == old @known.book.rules
+
+  for at, entry in entries {
+    invariant @offered == old @offered + entries[..at]
+      and @known.book.rules == old @known.book.rules
+
+    @offer_one(entry)
+  }
+}
+
+fn Review.offer_one(edit self, entry: Int) {
+  claim @offered == old @offered + [entry] and @known.book.rules == old @known.book.rules
+
+  if @known.accept(entry) is some(clash) { @clashes.push(clash) }
+  @offered.push(entry)
+}
+
+// Makes this a review of just these entries. It starts again only if they don't go on from the ones
+// that it has seen, which is what makes replaying years of a diary quick.
+pub fn Review.change_to(edit self, entries: [Int]) {
+  claim @offered == entries and @known.book.rules == old @known.book.rules
+
+  if @offered.size > entries.size or entries[..@offered.size] != @offered {
+    self = Review(@known.book, @known.trail.ranges.size)
+  }
+
+  @offer(entries[@offered.size..])
+}

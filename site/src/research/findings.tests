@@ -1,0 +1,77 @@
+import ../logic/chains
+import ./diary { Status }
+import ./helpers { diary_of, march }
+
+fn summary(diary: Diary) -> List<Text> {
+  findings = Findings(diary, march(31))
+  findings.cases().map(case => {
+    "{findings.theory.names[case.quantity].typed()} {case.proved.lower}..{case.proved.upper else 99} {case.standing.name}"
+  })
+}
+
+test "a tentative result settles nothing until it's proved" {
+  var diary = diary_of(["a <= b", "b <= 2", "?a >= 2"])
+  expect summary(diary) == ["a 0..2 tentative", "b 0..2 tentative"]
+  diary.mark(3, :proved, march(9))
+  expect summary(diary) == ["a 2..2 settled", "b 2..2 settled"]
+}
+
+test "a retraction falls back on other support, and a circle of relations isn't support" {
+  var diary = diary_of(["a = b", "a <= 2", "b <= 2", "b <= 5"])
+  diary.mark(2, :retracted, march(9))
+  expect summary(diary) == ["a 0..2 open", "b 0..2 open"]
+  diary.mark(3, :retracted, march(9))
+  expect summary(diary) == ["a 0..5 open", "b 0..5 open"]
+  diary.mark(4, :retracted, march(9))
+  expect summary(diary) == ["a 0..99 open", "b 0..99 open"]
+}
+
+test "a tentative result gives way to a later proof, and puts nothing in dispute" {
+  diary = diary_of(["?a = 3", "a = 2"])
+  expect summary(diary) == ["a 2..2 settled"]
+  clashes = Findings(diary, march(31)).hoped.clashes
+  expect clashes.map(clash => (clash.entry, chains.sources(clash.chain))) == [(1, [1, 2])]
+}
+
+test "proved results that contradict each other put only their own quantities in dispute" {
+  var diary = diary_of(["a = 1", "c = 4", "b = a", "b >= 2"])
+  expect summary(diary) == ["a 1..1 disputed", "c 4..4 settled", "b 1..1 disputed"]
+  diary.mark(1, :retracted, march(9))
+  expect summary(diary) == ["a 2..99 open", "c 4..4 settled", "b 2..99 open"]
+}
+
+type Pick = Int where 0 <= it < 12
+type Day = Int where 1 <= it <= 20
+
+const results = [
+  "a <= b", "b < c", "c <= a + 2", "a >= 2", "?b <= 1", "c <= 3",
+  "?2a >= c + 1", "|a - d| <= 1", "d = 4", "?c < a", "b + d <= 6", "a >= 1",
+]
+
+test "moving from day to day gives what starting afresh does" (
+  marks: List<(Pick, Status, Day)>,
+  days: List<Day>,
+) {
+  var diary = diary_of(results)
+  for (pick, status, day) in marks { diary.mark(pick + 1, status, march(day)) }
+  var findings = Findings(diary, march(1))
+  for day in days {
+    findings.move_to(march(day))
+    expect findings.hoped == Findings(diary, march(day)).hoped
+  }
+}
+
+test "retracted and tentative entries leave the proved bounds as if never written" (
+  marks: List<(Pick, Status)>,
+) {
+  var diary = diary_of(results)
+  for (pick, status) in marks { diary.mark(pick + 1, status, march(1)) }
+  kept = diary.entries.filter(entry => entry.latest().status == :proved)
+  expect proved_bounds(diary) == proved_bounds(diary_of(kept.map(entry => entry.result[..])))
+}
+
+fn proved_bounds(diary: Diary) -> List<Text> {
+  findings = Findings(diary, march(31))
+  bounds = findings.cases().flat_map(case => case.proved.bounds(case.quantity))
+  bounds.map(bound => findings.theory.printed(bound)).sorted()
+}
