@@ -11,6 +11,8 @@ pub data Range { lower: Size = 0, upper: Int? = none }
 // Returns none if there's no upper bound.
 pub fn Range.gap(self) -> Int? { (try @upper) - @lower }
 
+pub fn Range.has(self, value: Int) -> Bool { @lower <= value <= (@upper else value) }
+
 pub fn Range.is_exact(self) -> Bool { @upper == @lower }
 
 pub fn Range.is_empty(self) -> Bool { @upper is some(upper) and upper < @lower }
@@ -45,8 +47,6 @@ pub fn Range.bounds(self, quantity: Int) -> List<Bound> {
   if @bound(quantity, :upper) is some(bound) { bounds.push(bound) }
   bounds
 }
-
-pub spec fn Range.has(self, value: Int) -> Bool { @lower <= value <= (@upper else value) }
 
 pub spec fn range_of(ranges: [Range], quantity: Int) -> Range { ranges.get(quantity) else Range {} }
 

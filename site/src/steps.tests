@@ -1,0 +1,23 @@
+// Steps that the page tests share.
+import test_tabs { BrowserTab, css, open_tab }
+
+// A result that begins with "?" is logged as tentative.
+pub fn log(tab: BrowserTab, text: Str) {
+  tab.click(
+    css(".composer button", text: if text.starts_with("?") { "Tentative" } else { "Proved" })
+  )
+  tab.type("Result", text.strip_prefix("?") else text)
+  tab.press_in("Result", "enter")
+}
+
+pub fn open_diary(results: [Str]) -> BrowserTab {
+  tab = open_tab("/")
+  for text in results { log(tab, text) }
+  tab
+}
+
+// Each row of the table of values, as in "u(A) 1 3 2 Open".
+pub fn values(tab: BrowserTab) -> List<Text> {
+  cells = tab.texts(css("tbody td:not(:nth-child(5))"))
+  List.filled_by(cells.size / 5, row => cells[row * 5..row * 5 + 5].join(" ")).sorted()
+}

@@ -1,0 +1,76 @@
+// The form in which a result is logged.
+import time { Date }
+import ../desk
+import ../research/diary { Mark, Status }
+
+// An earlier date is a year that's been mistyped.
+const first_year = 1900
+
+pub view Composer() {
+  var text = ""
+  var note = ""
+  var status = Status.proved
+  var day: Date? = desk.today
+  var refusal = ""
+
+  // A page that's left open overnight shouldn't date the morning's work yesterday.
+  task follow_today {
+    restart on desk.today
+
+    @day = desk.today
+  }
+
+  fn submit() {
+    if @day is not some(day) or day > desk.today or day.year < first_year {
+      @refusal = "Choose a date from {first_year} up to today."
+      return
+    }
+
+    desk.log(@text.trim(), @note.trim(), Mark { day, status: @status }) catch mistake {
+      @refusal = mistake.message
+      return
+    }
+
+    (@text, @note, @refusal) = ("", "", "")
+    Window.focus("result")
+  }
+
+  <form
+    class="composer panel"
+    aria-label="Log a result"
+    novalidate
+    on.submit={submit()}
+    on.input={@refusal = ""}
+  >
+    <h2>"What did you find?"</h2>
+    <input
+      id="result"
+      class="math"
+      aria-label="Result"
+      placeholder="u(10_11) <= 3"
+      autocomplete="off"
+      autocapitalize="off"
+      spellcheck="false"
+      value={edit @text}
+    />
+    <textarea
+      aria-label="Note"
+      placeholder="How do you know? (optional)"
+      rows="1"
+      value={edit @note}
+    ></textarea>
+    <div class="row">
+      <div class="segmented" role="group" aria-label="How sure it is">
+        <button type="button" aria-pressed={@status == :proved} on.click={@status = :proved}>
+          "Proved"
+        </button>
+        <button type="button" aria-pressed={@status == :tentative} on.click={@status = :tentative}>
+          "Tentative"
+        </button>
+      </div>
+      <input type="date" aria-label="Date" max="{desk.today}" value={edit @day}/>
+      <button class="primary end">"Log it"</button>
+    </div>
+    if not @refusal.is_empty() { <p class="danger" role="alert">{@refusal}</p> }
+  </form>
+}

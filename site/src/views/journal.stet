@@ -1,0 +1,39 @@
+// The diary's entries, a day at a time, from the newest.
+import locale
+import time { Date }
+import ../desk
+import ../research/diary { Entry }
+
+const days_at_a_time = 30
+
+pub view Journal() {
+  var shown_count = days_at_a_time
+  live days = desk.diary.days().reversed()
+
+  <section class="journal" aria-label="Diary">
+    for day in @days[..min(@shown_count, @days.size)] key day.day_number() { <Day day={day}/> }
+    if @days.size > @shown_count {
+      <button on.click={@shown_count += days_at_a_time}>"Show earlier days"</button>
+    }
+  </section>
+}
+
+view Day(day: Date) {
+  <article class="day">
+    <h3>{locale.date(day, :long)}</h3>
+    for entry in desk.diary.entries.filter(it => it.day() == day).reversed() key entry.number {
+      <EntryLine entry={entry}/>
+    }
+  </article>
+}
+
+view EntryLine(entry: Entry) {
+  live status = entry.latest().status
+
+  <div class="entry {@status.name}">
+    <span class="entry-number">"#{entry.number}"</span>
+    <span class="math result">{entry.statement().printed()}</span>
+    <span class="tag {@status.name}">{@status.name}</span>
+    if not entry.note.is_empty() { <span class="note">{entry.note}</span> }
+  </div>
+}

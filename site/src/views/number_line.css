@@ -1,0 +1,7 @@
+.number-line { display: block; width: 15rem; max-width: 100%; }
+text { font-size: 8.5px; font-weight: 600; text-anchor: middle; }
+.excluded circle { fill: var(--muted-foreground); opacity: 0.5; }
+.possible circle, .more { fill: var(--tone); }
+.possible text { fill: var(--sheet); }
+.doubted circle { fill: none; stroke: var(--tentative); stroke-dasharray: 2 1.5; }
+.doubted text { fill: var(--tentative); }

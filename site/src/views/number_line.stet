@@ -1,0 +1,46 @@
+// A short number line, with a bead for each value that a quantity may still have.
+import ../research/findings { Case }
+import ./wording { range_text }
+
+const places = 13
+const spacing = 15
+
+// A bead is `doubted` if only a tentative result rules it out.
+type Bead = excluded | doubted | possible
+
+fn bead(case: Case, value: Int) -> Bead {
+  if case.hoped.has(value) {
+    :possible
+  } else if case.proved.has(value) {
+    :doubted
+  } else {
+    :excluded
+  }
+}
+
+pub view NumberLine(case: Case) {
+  // Lines start at 0 where they can, so that the rows of a table can be compared.
+  live start = if case.proved.lower < places - 1 { 0 } else { case.proved.lower - 1 }
+  live goes_on = case.proved.has(@start + places)
+
+  <svg
+    class="number-line {case.standing.name}"
+    viewBox="0 0 {(places + 1) * spacing} 16"
+    role="img"
+    aria-label={range_text(case.proved)}
+  >
+    for place in 0..places {
+      kind = bead(case, @start + place)
+      x = place * spacing + 8
+      <g class="{kind.name}">
+        <circle cx={x} cy="8" r={if kind == :excluded { 1.2 } else { 6.6 }}/>
+        if kind != :excluded and @start + place < 100 {
+          <text x={x} y="11">"{@start + place}"</text>
+        }
+      </g>
+    }
+    if @goes_on {
+      <text class="more" x={places * spacing + 8} y="10">"…"</text>
+    }
+  </svg>
+}

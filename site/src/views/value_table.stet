@@ -1,0 +1,57 @@
+// Every quantity, with its bounds drawn on a number line.
+import fields
+import extra/data_table { DataTable }
+import ../desk
+import ../research/findings { Case }
+import ./number_line { NumberLine }
+
+data Row {
+  position: Int,
+  name: Text,
+  typed: Text,
+  lower: Int,
+  upper: Int?,
+  gap: Int?,
+  standing: Text,
+}
+
+pub Row is fields.Fields
+
+fn row(position: Int, case: Case) -> Row {
+  name = desk.findings.theory.names[case.quantity]
+  Row {
+    position,
+    name: name.printed(),
+    typed: name.typed(),
+    lower: case.proved.lower,
+    upper: case.proved.upper,
+    gap: case.proved.gap(),
+    standing: case.standing.label,
+  }
+}
+
+pub view ValueTable() {
+  live columns = [
+    data_table.column("typed", "Quantity", also_shows: ["name"]),
+    data_table.column("lower", "At least", numeric: true, searchable: false),
+    data_table.column("upper", "At most", numeric: true, searchable: false),
+    data_table.column("gap", "Gap", numeric: true, searchable: false),
+    data_table.column("line", "Possible values", sortable: false, has_data: false),
+    data_table.column("standing", "Standing", filter: true, searchable: false),
+  ]
+  live rows = List.filled_by(desk.cases.size, position => row(position, desk.cases[position]))
+  live table = data_table.table(@rows, it => it.typed, @columns, default_sort: "standing")
+
+  <DataTable table={@table} label="Values">
+    view cell(it, field) {
+      case = desk.cases.get(it.position) else return
+      match field {
+        "typed" => <span class="math">{it.name}</span>
+        "upper" | "gap" if it.upper is none => "∞"
+        "line" => <NumberLine case={case}/>
+        "standing" => <span class="tag {case.standing.name}">{it.standing}</span>
+        else => "{@table.cell_text(it, field)}"
+      }
+    }
+  </DataTable>
+}
