@@ -7,6 +7,7 @@
   --font-math: "STIX Two Text", Cambria, "Times New Roman", serif;
   --paper: light-dark(#f7f3ea, #171614);
   --sheet: light-dark(#fffefb, #211f1c);
+  --background: var(--sheet);
   --settled: light-dark(#1b6b5a, #6fd0b5);
   --open: light-dark(#37549b, #9db6f2);
   --tentative: light-dark(#94580a, #edb65e);
@@ -14,6 +15,7 @@
 }
 
 body { background: var(--paper); }
+h1, h2, h3, p, dl, ol, ul { margin: 0; }
 
 /* A status has the same color wherever it's shown. */
 .settled, .proved { --tone: var(--settled); }
@@ -43,7 +45,7 @@ body { background: var(--paper); }
   border-radius: 0.75rem;
   background: var(--sheet);
 }
-h2 { font-size: 1.15rem; }
+h2 { font-family: var(--font-heading); font-size: 1.25rem; letter-spacing: 0; }
 
 /* The diary is on the left, and what follows from it is on the right. */
 .desk { max-width: 90rem; margin: auto; padding: 0 1.5rem 2rem; }

@@ -2,21 +2,21 @@ import widgets/toasts
 import ./desk
 import ./views/composer { Composer }
 import ./views/journal { Journal }
+import ./views/masthead { Masthead }
 import ./views/value_table { ValueTable }
+import ./views/welcome { BlankDiary, ExampleNotice }
 
 view Page() {
   <div class="desk">
-    <header class="masthead">
-      <img src="/trefoil.svg" alt="" width="40" height="40"/>
-      <h1>"Bounds " <span>"Research Diary"</span></h1>
-    </header>
+    <Masthead/>
     <main>
       <div class="diary">
         <Composer/>
         <Journal/>
       </div>
       <div class="findings">
-        if not desk.diary.entries.is_empty() { <ValueTable/> }
+        if desk.volume == :example { <ExampleNotice/> }
+        if desk.diary.entries.is_empty() { <BlankDiary/> } else { <ValueTable/> }
       </div>
     </main>
     <toasts.ToastList/>

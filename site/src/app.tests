@@ -26,3 +26,19 @@ test "two tabs write in the same diary" {
   expect values(second) == ["a 2 2 0 Settled", "b 2 2 0 Settled"]
   expect second.texts(css(".entry-number")) == ["#3", "#2", "#1"]
 }
+
+test "a newcomer sees the example, and what they do to it stays out of their own diary" {
+  tab = open_tab("/")
+  log(tab, "a <= 1")
+  expect tab.texts(css(".entry-number")).first() == "#47"
+  tab.click("Keep your own")
+  tab.reload()
+  expect tab.is_visible("Nothing is known yet")
+}
+
+test "opening the example in one tab doesn't move another tab's entries into it" {
+  writing = open_diary([])
+  open_tab("/").click("Example")
+  log(writing, "a <= 1")
+  expect writing.texts(css(".entry-number")) == ["#1"]
+}

@@ -12,6 +12,7 @@ pub fn log(tab: BrowserTab, text: Str) {
 
 pub fn open_diary(results: [Str]) -> BrowserTab {
   tab = open_tab("/")
+  tab.click("My diary")
   for text in results { log(tab, text) }
   tab
 }

@@ -42,16 +42,19 @@ pub view ValueTable() {
   live rows = List.filled_by(desk.cases.size, position => row(position, desk.cases[position]))
   live table = data_table.table(@rows, it => it.typed, @columns, default_sort: "standing")
 
-  <DataTable table={@table} label="Values">
-    view cell(it, field) {
-      case = desk.cases.get(it.position) else return
-      match field {
-        "typed" => <span class="math">{it.name}</span>
-        "upper" | "gap" if it.upper is none => "∞"
-        "line" => <NumberLine case={case}/>
-        "standing" => <span class="tag {case.standing.name}">{it.standing}</span>
-        else => "{@table.cell_text(it, field)}"
+  <section class="panel values">
+    <h2>"What is known"</h2>
+    <DataTable table={@table} label="Values">
+      view cell(it, field) {
+        case = desk.cases.get(it.position) else return
+        match field {
+          "typed" => <span class="math">{it.name}</span>
+          "upper" | "gap" if it.upper is none => "∞"
+          "line" => <NumberLine case={case}/>
+          "standing" => <span class="tag {case.standing.name}">{it.standing}</span>
+          else => "{@table.cell_text(it, field)}"
+        }
       }
-    }
-  </DataTable>
+    </DataTable>
+  </section>
 }
