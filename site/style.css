@@ -46,6 +46,7 @@ h1, h2, h3, p, dl, ol, ul { margin: 0; }
   background: var(--sheet);
 }
 h2 { font-family: var(--font-heading); font-size: 1.25rem; letter-spacing: 0; }
+.titled { display: flex; flex-wrap: wrap; gap: 0.5rem; align-items: center; justify-content: space-between; }
 
 /* The diary is on the left, and what follows from it is on the right. */
 .desk { max-width: 90rem; margin: auto; padding: 0 1.5rem 2rem; }

@@ -1,5 +1,6 @@
 import widgets/toasts
 import ./desk
+import ./views/case_sheet { CaseSheet }
 import ./views/composer { Composer }
 import ./views/journal { Journal }
 import ./views/masthead { Masthead }
@@ -19,6 +20,7 @@ view Page() {
         if desk.diary.entries.is_empty() { <BlankDiary/> } else { <ValueTable/> }
       </div>
     </main>
+    if desk.inspected is some(name) { <CaseSheet name={name}/> }
     <toasts.ToastList/>
   </div>
 }

@@ -3,6 +3,7 @@ import json { Json }
 import locale
 import storage
 import time { Date }
+import ./notation/names { Name }
 import ./research/diary { Diary, Mark, read_diary }
 import ./research/example { example_diary }
 import ./research/findings { Findings }
@@ -34,6 +35,9 @@ pub live findings = Findings(@diary, @last_day)
 
 pub live cases = @findings.cases()
 
+// The quantity whose sheet is open.
+pub var inspected: Name? = none
+
 fn local_today() -> Date { locale.local_date(Clock.now()) else time.date(Clock.now()) }
 
 task follow_the_date {
@@ -47,6 +51,8 @@ pub fn open(chosen: Volume) {
   @volume = chosen
   @last_opened.set(chosen)
 }
+
+pub fn inspect(name: Name?) { @inspected = name }
 
 fn change<R: Owned, E>(make_change: pure fn(edit Diary) -> R fails E) -> R fails E {
   if @volume == :own { @own.change(make_change) } else { @example.change(make_change) }

@@ -22,3 +22,9 @@ pub fn values(tab: BrowserTab) -> List<Text> {
   cells = tab.texts(css("tbody td:not(:nth-child(5))"))
   List.filled_by(cells.size / 5, row => cells[row * 5..row * 5 + 5].join(" ")).sorted()
 }
+
+// Each line of the chain in some part of the page, as in "a ≤ 2 from (1) by #3 a ≤ b".
+pub fn chain(tab: BrowserTab, part: Str) -> List<Text> {
+  pieces = tab.texts(css("{part} .chain > li > *"))
+  List.filled_by(pieces.size / 3, line => pieces[line * 3..line * 3 + 3].join(" "))
+}

@@ -43,12 +43,19 @@ pub view ValueTable() {
   live table = data_table.table(@rows, it => it.typed, @columns, default_sort: "standing")
 
   <section class="panel values">
-    <h2>"What is known"</h2>
+    <hgroup>
+      <h2>"What is known"</h2><p>"Choose a value to see the entries that justify it."</p>
+    </hgroup>
     <DataTable table={@table} label="Values">
       view cell(it, field) {
         case = desk.cases.get(it.position) else return
         match field {
-          "typed" => <span class="math">{it.name}</span>
+          "typed" => <button
+            class="plain row-link math"
+            on.click={desk.inspect(desk.findings.theory.names[case.quantity])}
+          >
+            {it.name}
+          </button>
           "upper" | "gap" if it.upper is none => "∞"
           "line" => <NumberLine case={case}/>
           "standing" => <span class="tag {case.standing.name}">{it.standing}</span>

@@ -1,0 +1,66 @@
+// All that's known of one quantity, and why.
+import icons { Icon }
+import widgets/dialog
+import ../desk
+import ../logic/ranges { Side }
+import ../notation/names { Name }
+import ../research/findings { Case }
+import ./chain { Chain }
+import ./number_line { NumberLine }
+import ./wording { statement_of }
+
+pub view CaseSheet(name: Name) {
+  <dialog.Sheet
+    side={:right}
+    class="case-sheet"
+    aria-label={name.printed()}
+    on.close={desk.inspect(none)}
+  >
+    <header class="titled">
+      <h2>{name.printed()}</h2>
+      <button class="ghost icon" aria-label="Close" on.click={desk.inspect(none)}>
+        <Icon name={icons.x}/>
+      </button>
+    </header>
+    match desk.cases.first_where(case => desk.findings.theory.names[case.quantity] == name) {
+      some(case) => <Reasons name={name} case={case}/>
+      none => <p class="muted">"No standing entry mentions this quantity."</p>
+    }
+  </dialog.Sheet>
+}
+
+view Reasons(name: Name, case: Case) {
+  <div class="verdict">
+    <span class="tag {case.standing.name}">{case.standing.label}</span>
+    <p class="math">{statement_of(name, case.proved)}</p>
+    <NumberLine case={case}/>
+  </div>
+  if case.standing == :disputed {
+    <p class="danger">
+      "Proved entries contradict each other here, so this can't count as settled."
+    </p>
+  }
+  for side in Side.all {
+    steps = desk.findings.proved.known.why(case.quantity, side)
+    <section class="proof-{side.name}">
+      <h3>"Proved {side.name} bound"</h3>
+      if steps.is_empty() {
+        <p class="muted">{without_bound(side)}</p>
+      } else {
+        <Chain steps={steps}/>
+      }
+    </section>
+  }
+  for side in Side.all {
+    if case.hoped.bound(case.quantity, side) == case.proved.bound(case.quantity, side) { continue }
+    <section class="hope-{side.name}">
+      <h3>"Tentative {side.name} bound"</h3>
+      <Chain steps={desk.findings.hoped.known.why(case.quantity, side)}/>
+    </section>
+  }
+}
+
+table without_bound(side: Side) -> Str {
+  :lower => "Only that a whole number is at least 0."
+  :upper => "There's none yet."
+}

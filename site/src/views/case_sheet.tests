@@ -1,0 +1,24 @@
+import test_tabs { css }
+import ../steps { chain, open_diary }
+
+with test_tabs
+
+test "each bound comes with the entries that justify it, and no others" {
+  tab = open_diary(["a <= b + c", "d <= 1", "b <= 2", "a <= 9", "2c <= 3"])
+  tab.click("a")
+  expect tab.texts(css(".verdict p")) == ["0 ≤ a ≤ 3"]
+  expect chain(tab, ".proof-upper")
+    == ["b ≤ 2 by #3 b ≤ 2", "c ≤ 1 by #5 2c ≤ 3", "a ≤ 3 from (1) and (2) by #1 a ≤ b + c"]
+  expect tab.is_visible("Only that a whole number is at least 0.")
+  tab.press("escape")
+  expect tab.count(css(".verdict")) == 0
+}
+
+test "a proved bound cites proved entries, even if a tentative one got there first" {
+  tab = open_diary(["?a >= 2", "a >= 2", "?a <= 2"])
+  tab.click("a")
+  expect tab.texts(css(".verdict p")) == ["a ≥ 2"]
+  expect chain(tab, ".proof-lower") == ["a ≥ 2 by #2 a ≥ 2"]
+  expect chain(tab, ".proof-upper") == [] and chain(tab, ".hope-lower") == []
+  expect chain(tab, ".hope-upper") == ["a ≤ 2 by #3 a ≤ 2 tentative"]
+}
