@@ -2,6 +2,7 @@ import widgets/toasts
 import ./desk
 import ./views/case_sheet { CaseSheet }
 import ./views/composer { Composer }
+import ./views/entry_dialog { EntryDialog }
 import ./views/journal { Journal }
 import ./views/masthead { Masthead }
 import ./views/value_table { ValueTable }
@@ -21,6 +22,9 @@ view Page() {
       </div>
     </main>
     if desk.inspected is some(name) { <CaseSheet name={name}/> }
+    if desk.opened_entry is some(number) and desk.diary.entry(number) is some(entry) {
+      <EntryDialog key={number} entry={entry}/>
+    }
     <toasts.ToastList/>
   </div>
 }

@@ -3,8 +3,10 @@ import json { Json }
 import locale
 import storage
 import time { Date }
+import widgets/toasts
 import ./notation/names { Name }
-import ./research/diary { Diary, Mark, read_diary }
+import ./research/changes { changes_between, headlines }
+import ./research/diary { Diary, Entry, Mark, Status, read_diary }
 import ./research/example { example_diary }
 import ./research/findings { Findings }
 
@@ -38,6 +40,9 @@ pub live cases = @findings.cases()
 // The quantity whose sheet is open.
 pub var inspected: Name? = none
 
+// The number of the entry whose dialog is open.
+pub var opened_entry: Int? = none
+
 fn local_today() -> Date { locale.local_date(Clock.now()) else time.date(Clock.now()) }
 
 task follow_the_date {
@@ -48,14 +53,48 @@ task follow_the_date {
 }
 
 pub fn open(chosen: Volume) {
+  announce.stop()
   @volume = chosen
   @last_opened.set(chosen)
 }
 
 pub fn inspect(name: Name?) { @inspected = name }
 
+pub fn open_entry(number: Int?) { @opened_entry = number }
+
 fn change<R: Owned, E>(make_change: pure fn(edit Diary) -> R fails E) -> R fails E {
   if @volume == :own { @own.change(make_change) } else { @example.change(make_change) }
 }
 
-pub fn log(text: Str, note: Str, mark: Mark) { _ = change(it => it.log(text, note, mark)) }
+pub fn log(text: Str, note: Str, first_mark: Mark) {
+  before = copy @findings
+  number = change(it => it.log(text, note, first_mark))
+  announce(with_news("Logged #{number}.", before), @diary.entry(number))
+}
+
+pub fn mark(number: Int, status: Status) {
+  (before, day) = (copy @findings, copy @today)
+  change(it => it.mark(number, status, day))
+  announce(with_news("Marked #{number} as {status.name}.", before), none)
+}
+
+pub fn set_note(number: Int, note: Str) { change(it => it.set_note(number, note)) }
+
+fn with_news(opening: Str, before: Findings) -> Text {
+  var text: Text = opening
+  for headline in headlines(changes_between(before, @findings)) {
+    text.add(" {headline.sentence()}")
+  }
+
+  text
+}
+
+// Each announcement replaces the last, so there's never any doubt about what Undo will undo.
+action announce(text: Text, logged: Entry?) {
+  restart if running
+
+  entry = logged else return toasts.show(text)
+  if await toasts.show_with_button(text, "Undo") and not change(it => it.erase_newest(entry)) {
+    toasts.show("The diary has changed since, so retract #{entry.number} instead.", kind: :warning)
+  }
+}

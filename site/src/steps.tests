@@ -28,3 +28,11 @@ pub fn chain(tab: BrowserTab, part: Str) -> List<Text> {
   pieces = tab.texts(css("{part} .chain > li > *"))
   List.filled_by(pieces.size / 3, line => pieces[line * 3..line * 3 + 3].join(" "))
 }
+
+// Opens an entry, and presses one of its buttons.
+pub fn mark(tab: BrowserTab, number: Int, button: Str) {
+  tab.click(css("#entry-{number}"))
+  tab.click(button)
+}
+
+pub fn toast(tab: BrowserTab) -> Text { tab.texts(css(".toast > :not(button)")).first() else "" }

@@ -21,3 +21,4 @@ li::before, .reason { color: var(--muted-foreground); font-size: 0.85rem; }
 }
 .citation b { color: var(--tone); font-size: 0.8rem; }
 .citation .math { font-size: 1rem; }
+.citation:hover { background: color-mix(in srgb, var(--tone) 18%, transparent); }

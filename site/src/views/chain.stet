@@ -35,9 +35,12 @@ pub view Citation(number: Int) {
   entry = desk.diary.entry(number) else return
   is_tentative = entry.status_on(desk.findings.day) == :tentative
 
-  <span class="citation {if is_tentative { "tentative" } else { "proved" }}">
+  <button
+    class="plain citation {if is_tentative { "tentative" } else { "proved" }}"
+    on.click={desk.open_entry(number)}
+  >
     <b>"#{number}"</b>
     <span class="math">" {entry.statement().printed()}"</span>
     if is_tentative { <b>" tentative"</b> }
-  </span>
+  </button>
 }

@@ -34,3 +34,5 @@ h3 {
 .entry-number { color: var(--muted-foreground); font-size: 0.8rem; }
 .note { grid-column: 2 / -1; }
 .retracted > .result { color: var(--muted-foreground); text-decoration: line-through; }
+.entry:hover { background: var(--sheet); }
+.revision { color: var(--muted-foreground); }

@@ -21,6 +21,16 @@ pub view Journal() {
 view Day(day: Date) {
   <article class="day">
     <h3>{locale.date(day, :long)}</h3>
+    for entry in desk.diary.entries.filter(it => it.day() != day and it.mark_on(day)?.day == day)
+        key entry.number {
+      <button class="plain entry revision" on.click={desk.open_entry(entry.number)}>
+        <span class="entry-number">"#{entry.number}"</span>
+        <span>
+          "Marked {entry.status_on(day)?.name else ""}: "
+          <span class="math">{entry.statement().printed()}</span>
+        </span>
+      </button>
+    }
     for entry in desk.diary.entries.filter(it => it.day() == day).reversed() key entry.number {
       <EntryLine entry={entry}/>
     }
@@ -30,10 +40,14 @@ view Day(day: Date) {
 view EntryLine(entry: Entry) {
   live status = entry.latest().status
 
-  <div class="entry {@status.name}">
+  <button
+    id="entry-{entry.number}"
+    class="plain entry {@status.name}"
+    on.click={desk.open_entry(entry.number)}
+  >
     <span class="entry-number">"#{entry.number}"</span>
     <span class="math result">{entry.statement().printed()}</span>
     <span class="tag {@status.name}">{@status.name}</span>
     if not entry.note.is_empty() { <span class="note">{entry.note}</span> }
-  </div>
+  </button>
 }

@@ -1,0 +1,64 @@
+// How the cases differ between two days, or between a diary and a changed copy of it.
+import ../notation/names { Name }
+import ./findings { Case, Findings }
+
+// A case is none on a side where no standing entry mentions it.
+pub data Change { name: Name, before: Case?, after: Case? }
+
+pub fn changes_between(before: Findings, after: Findings) -> List<Change> {
+  var changes = Map<Name, Change>()
+  for case in before.cases() {
+    name = before.theory.names[case.quantity]
+    changes[name] = Change { name, before: case, after: none }
+  }
+
+  for case in after.cases() {
+    name = after.theory.names[case.quantity]
+    changes.get_or_insert(name, Change { name, before: none, after: none }).after = case
+  }
+
+  changes.values().filter(change => change.is_real())
+}
+
+// The two sides may number their quantities differently, so that's left out of the comparison.
+fn Change.is_real(self) -> Bool {
+  @before.map(it => Case { ..it, quantity: 0 }) != @after.map(it => Case { ..it, quantity: 0 })
+}
+
+pub table News | label: Str {
+  settled      | "Settled"
+  tentative    | "Settled tentatively"
+  reopened     | "No longer settled"
+  disputed     | "In dispute"
+}
+
+// One kind of news, with the values that it's about, such as "u(8₁₉) = 3".
+pub data Headline { key news: News, subjects: List<Text> }
+
+pub fn headlines(changes: [Change]) -> List<Headline> {
+  reports = changes.filter_map(change => change.report())
+  News.all.filter_map(news => {
+    subjects = reports.filter(report => report.0 == news).map(report => report.1)
+    if subjects.is_empty() { none } else { Headline { news, subjects } }
+  })
+}
+
+fn Change.report(self) -> (News, Text)? {
+  (was, now) = (@before?.standing else :open, @after?.standing else :open)
+  value = @after?.hoped.lower else 0
+  if now == was and (now == :disputed or @before?.hoped.lower == value) { return none }
+  match now {
+    :settled => (:settled, "{@name.printed()} = {value}")
+    :disputed => (:disputed, @name.printed())
+    _ if was == :settled => (:reopened, @name.printed())
+    :tentative => (:tentative, "{@name.printed()} = {value}")
+    :open => none
+  }
+}
+
+const most_subjects = 4
+
+pub fn Headline.sentence(self) -> Text {
+  if @subjects.size <= most_subjects { return "{@news.label}: {@subjects.join(", ")}." }
+  "{@news.label}: {@subjects[..most_subjects].join(", ")} and {@subjects.size - most_subjects} more."
+}

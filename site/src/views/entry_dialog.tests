@@ -1,0 +1,58 @@
+import test_tabs { css }
+import ../steps { chain, log, mark, open_diary, toast, values }
+
+with test_tabs
+
+test "a retraction removes just what it said it would, and reinstating brings that back" {
+  tab = open_diary(["a <= b", "c <= b", "c <= 2", "b <= 2", "a >= 2", "b <= 6"])
+  before = values(tab)
+  expect before == ["a 2 2 0 Settled", "b 2 2 0 Settled", "c 0 2 2 Open"]
+  tab.click(css("#entry-4"))
+  expect tab.texts(css(".dependents li")) == ["a: 2 → 2–6", "b: 2 → 2–6"]
+  tab.click("Retract")
+  expect toast(tab) == "Marked #4 as retracted. No longer settled: a, b."
+  expect values(tab) == ["a 2 6 4 Open", "b 2 6 4 Open", "c 0 2 2 Open"]
+  mark(tab, 4, "Reinstate")
+  expect values(tab) == before
+}
+
+test "a bound with other support stays, and its chain changes" {
+  tab = open_diary(["a <= 2", "2a <= 5"])
+  tab.click("a")
+  tab.click(css(".proof-upper .citation"))
+  expect tab.is_visible("Every bound stays as it is.")
+  tab.click("Retract")
+  expect chain(tab, ".proof-upper") == ["a ≤ 2 by #2 2a ≤ 5"]
+}
+
+test "a tentative entry is reinstated as tentative, and settles a value only once it's proved" {
+  tab = open_diary(["a <= 2", "?a >= 2"])
+  expect toast(tab) == "Logged #2. Settled tentatively: a = 2."
+  mark(tab, 2, "Retract")
+  mark(tab, 2, "Reinstate")
+  expect values(tab) == ["a 0 2 2 Tentative"]
+  mark(tab, 2, "Mark as proved")
+  expect toast(tab) == "Marked #2 as proved. Settled: a = 2."
+  mark(tab, 1, "Mark as tentative")
+  expect values(tab) == ["a 2 ∞ ∞ Tentative"]
+}
+
+test "a note is kept, even if the dialog is left by Escape" {
+  tab = open_diary(["a <= 2"])
+  tab.click(css("#entry-1"))
+  tab.type(css("dialog textarea"), "See page 12.")
+  tab.press("escape")
+  tab.reload()
+  expect tab.texts(css(".entry .note")) == ["See page 12."]
+}
+
+test "Undo erases the entry that was just logged, but never another tab's" {
+  tab = open_diary(["a <= 2", "a <= 1"])
+  tab.click("Undo")
+  expect values(tab) == ["a 0 2 2 Open"]
+  log(tab, "b <= 1")
+  _ = open_diary(["c <= 1"])
+  tab.click("Undo")
+  expect tab.count(css(".entry")) == 3
+  expect toast(tab) == "The diary has changed since, so retract #2 instead."
+}
