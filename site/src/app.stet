@@ -2,6 +2,7 @@ import widgets/toasts
 import ./desk
 import ./views/case_sheet { CaseSheet }
 import ./views/composer { Composer }
+import ./views/contradictions { Contradictions }
 import ./views/entry_dialog { EntryDialog }
 import ./views/journal { Journal }
 import ./views/masthead { Masthead }
@@ -18,7 +19,12 @@ view Page() {
       </div>
       <div class="findings">
         if desk.volume == :example { <ExampleNotice/> }
-        if desk.diary.entries.is_empty() { <BlankDiary/> } else { <ValueTable/> }
+        if desk.diary.entries.is_empty() {
+          <BlankDiary/>
+        } else {
+          <Contradictions/>
+          <ValueTable/>
+        }
       </div>
     </main>
     if desk.inspected is some(name) { <CaseSheet name={name}/> }

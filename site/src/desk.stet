@@ -5,7 +5,7 @@ import storage
 import time { Date }
 import widgets/toasts
 import ./notation/names { Name }
-import ./research/changes { changes_between, headlines }
+import ./research/changes { changes_between, headlines, new_clash }
 import ./research/diary { Diary, Entry, Mark, Status, read_diary }
 import ./research/example { example_diary }
 import ./research/findings { Findings }
@@ -82,6 +82,7 @@ pub fn set_note(number: Int, note: Str) { change(it => it.set_note(number, note)
 
 fn with_news(opening: Str, before: Findings) -> Text {
   var text: Text = opening
+  if new_clash(before, @findings) is not none { text.add(" That makes a contradiction.") }
   for headline in headlines(changes_between(before, @findings)) {
     text.add(" {headline.sentence()}")
   }

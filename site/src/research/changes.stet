@@ -1,4 +1,5 @@
 // How the cases differ between two days, or between a diary and a changed copy of it.
+import ../logic/knowledge { Clash }
 import ../notation/names { Name }
 import ./findings { Case, Findings }
 
@@ -23,6 +24,10 @@ pub fn changes_between(before: Findings, after: Findings) -> List<Change> {
 // The two sides may number their quantities differently, so that's left out of the comparison.
 fn Change.is_real(self) -> Bool {
   @before.map(it => Case { ..it, quantity: 0 }) != @after.map(it => Case { ..it, quantity: 0 })
+}
+
+pub fn new_clash(before: Findings, after: Findings) -> Clash? {
+  after.hoped.clashes.first_where(clash => not before.sets_aside(clash.entry))
 }
 
 pub table News | label: Str {

@@ -48,6 +48,10 @@ fn with_tentative(proved: Review, tentative: [Int]) -> Review {
   hoped
 }
 
+pub fn Findings.sets_aside(self, number: Int) -> Bool {
+  @hoped.clashes.any(clash => clash.entry == number)
+}
+
 pub table Standing | label: Str {
   disputed         | "In dispute"
   open             | "Open"

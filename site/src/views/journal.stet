@@ -47,7 +47,11 @@ view EntryLine(entry: Entry) {
   >
     <span class="entry-number">"#{entry.number}"</span>
     <span class="math result">{entry.statement().printed()}</span>
-    <span class="tag {@status.name}">{@status.name}</span>
+    if desk.findings.sets_aside(entry.number) {
+      <span class="tag disputed">"set aside"</span>
+    } else {
+      <span class="tag {@status.name}">{@status.name}</span>
+    }
     if not entry.note.is_empty() { <span class="note">{entry.note}</span> }
   </button>
 }

@@ -2,7 +2,7 @@
 import fields
 import extra/data_table { DataTable }
 import ../desk
-import ../research/findings { Case }
+import ../research/findings { Case, Standing }
 import ./number_line { NumberLine }
 
 data Row {
@@ -12,10 +12,13 @@ data Row {
   lower: Int,
   upper: Int?,
   gap: Int?,
-  standing: Text,
+  standing: Standing,
 }
 
 pub Row is fields.Fields
+
+const standings =
+  Standing.all.map(it => data_table.FilterOption { value: it.name, label: it.label })
 
 fn row(position: Int, case: Case) -> Row {
   name = desk.findings.theory.names[case.quantity]
@@ -26,7 +29,7 @@ fn row(position: Int, case: Case) -> Row {
     lower: case.proved.lower,
     upper: case.proved.upper,
     gap: case.proved.gap(),
-    standing: case.standing.label,
+    standing: case.standing,
   }
 }
 
@@ -37,7 +40,7 @@ pub view ValueTable() {
     data_table.column("upper", "At most", numeric: true, searchable: false),
     data_table.column("gap", "Gap", numeric: true, searchable: false),
     data_table.column("line", "Possible values", sortable: false, has_data: false),
-    data_table.column("standing", "Standing", filter: true, searchable: false),
+    data_table.column("standing", "Standing", filter: true, options: standings, searchable: false),
   ]
   live rows = List.filled_by(desk.cases.size, position => row(position, desk.cases[position]))
   live table = data_table.table(@rows, it => it.typed, @columns, default_sort: "standing")
@@ -58,7 +61,7 @@ pub view ValueTable() {
           </button>
           "upper" | "gap" if it.upper is none => "∞"
           "line" => <NumberLine case={case}/>
-          "standing" => <span class="tag {case.standing.name}">{it.standing}</span>
+          "standing" => <span class="tag {case.standing.name}">{it.standing.label}</span>
           else => "{@table.cell_text(it, field)}"
         }
       }

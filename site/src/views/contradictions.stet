@@ -1,0 +1,35 @@
+// Each contradiction, with the entries that it comes from.
+import ../desk
+import ../logic/chains
+import ../logic/knowledge { Clash }
+import ./chain { Chain, Citation }
+import ./wording { clash_text }
+
+pub view Contradictions() {
+  for clash in desk.findings.hoped.clashes key clash.entry { <Contradiction clash={clash}/> }
+}
+
+view Contradiction(clash: Clash) {
+  live is_proved = desk.findings.proved.offered.has(clash.entry)
+
+  <section class="panel contradiction {if @is_proved { "disputed" } else { "tentative" }}">
+    <h2>
+      if @is_proved {
+        "A contradiction among proved results"
+      } else {
+        "A tentative result is contradicted"
+      }
+    </h2>
+    <p>
+      "{clash_text(desk.findings.theory, clash)} "
+      "Nothing more is drawn from #{clash.entry} while these stand together:"
+    </p>
+    <div class="row sources">
+      for number in chains.sources(clash.chain) { <Citation number={number}/> }
+    </div>
+    <details>
+      <summary>"Step by step"</summary>
+      <Chain steps={clash.chain}/>
+    </details>
+  </section>
+}

@@ -1,0 +1,38 @@
+import test_tabs { css, open_tab }
+import ../steps { chain, mark, open_diary, toast, values }
+
+with test_tabs
+
+test "a contradiction is shown with its sources, and goes when one is retracted" {
+  tab = open_diary(["a = 2", "c = 1", "b <= a", "b >= 3"])
+  expect toast(tab) == "Logged #4. That makes a contradiction. In dispute: a, b."
+  expect tab.texts(css(".contradiction h2")) == ["A contradiction among proved results"]
+  expect tab.has_text(css(".contradiction p"), "b would be at least 3 and at most 2.")
+  expect tab.texts(css(".sources .citation")) == ["#1 a = 2", "#3 b ≤ a", "#4 b ≥ 3"]
+  expect tab.texts(css(".entry .tag")) == ["set aside", "proved", "proved", "proved"]
+  expect values(tab) == ["a 2 2 0 In dispute", "b 0 2 2 In dispute", "c 1 1 0 Settled"]
+  tab.click("Step by step")
+  expect chain(tab, ".contradiction")
+    == ["a ≤ 2 by #1 a = 2", "b ≤ 2 from (1) by #3 b ≤ a", "b ≥ 3 by #4 b ≥ 3"]
+  tab.click(css(".sources .citation", text: "#3 b ≤ a"))
+  tab.click("Retract")
+  expect tab.count(css(".contradiction")) == 0
+  expect values(tab) == ["a 2 2 0 Settled", "b 3 ∞ ∞ Open", "c 1 1 0 Settled"]
+}
+
+test "every contradiction is listed, whatever its kind" {
+  tab = open_diary(["a < 0", "b < c", "?c < b"])
+  expect tab.texts(css(".contradiction p")).map(text => text.cut_text(" Nothing").0) == [
+    "a would be at most -1, but a whole number is at least 0.",
+    "The bounds on b run away, further than the page can follow.",
+  ]
+  expect tab.texts(css(".sources .citation")) == ["#1 a < 0", "#2 b < c", "#3 c < b tentative"]
+}
+
+test "in the example, one counterexample refutes additivity" {
+  tab = open_tab("/")
+  expect tab.texts(css(".contradiction h2")) == ["A tentative result is contradicted"]
+  mark(tab, 44, "Retract")
+  expect tab.count(css(".contradiction")) == 0
+  expect values(tab).has("u(7₁ # 7₁*) 1 6 5 Tentative")
+}
