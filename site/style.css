@@ -19,7 +19,7 @@ h1, h2, h3, p, dl, ol, ul { margin: 0; }
 
 /* A status has the same color wherever it's shown. */
 .settled, .proved { --tone: var(--settled); }
-.open { --tone: var(--open); }
+.open, .reopened { --tone: var(--open); }
 .tentative { --tone: var(--tentative); }
 .disputed { --tone: var(--disputed); }
 .retracted { --tone: var(--muted-foreground); }

@@ -6,12 +6,14 @@ import ./views/contradictions { Contradictions }
 import ./views/entry_dialog { EntryDialog }
 import ./views/journal { Journal }
 import ./views/masthead { Masthead }
+import ./views/progress { PastNotice, Progress }
 import ./views/value_table { ValueTable }
 import ./views/welcome { BlankDiary, ExampleNotice }
 
 view Page() {
   <div class="desk">
     <Masthead/>
+    <PastNotice/>
     <main>
       <div class="diary">
         <Composer/>
@@ -22,6 +24,7 @@ view Page() {
         if desk.diary.entries.is_empty() {
           <BlankDiary/>
         } else {
+          <Progress/>
           <Contradictions/>
           <ValueTable/>
         }

@@ -9,6 +9,7 @@ import ./research/changes { changes_between, headlines, new_clash }
 import ./research/diary { Diary, Entry, Mark, Status, read_diary }
 import ./research/example { example_diary }
 import ./research/findings { Findings }
+import ./research/history { replay }
 
 // The example is kept apart, so that playing with it can't touch anyone's own work.
 pub table Volume | label: Str {
@@ -33,7 +34,15 @@ pub live diary = if @volume == :own { @own.value } else { @example.value }
 // A diary from another time zone may have entries that are dated tomorrow, and they count too.
 pub live last_day = (@diary.days() + [@today]).max() else @today
 
-pub live findings = Findings(@diary, @last_day)
+// What the whole diary shows.
+pub live latest = Findings(@diary, @last_day)
+
+pub live history = replay(@latest)
+
+// The earlier day that's being looked at, if any.
+pub var viewed_day: Date? = none
+
+pub live findings = if @viewed_day is some(day) { @latest.moved_to(day) } else { @latest }
 
 pub live cases = @findings.cases()
 
@@ -54,8 +63,13 @@ task follow_the_date {
 
 pub fn open(chosen: Volume) {
   announce.stop()
+  @viewed_day = none
   @volume = chosen
   @last_opened.set(chosen)
+}
+
+pub fn view_day(day: Date) {
+  @viewed_day = if day < @last_day { day } else { none }
 }
 
 pub fn inspect(name: Name?) { @inspected = name }
@@ -63,17 +77,18 @@ pub fn inspect(name: Name?) { @inspected = name }
 pub fn open_entry(number: Int?) { @opened_entry = number }
 
 fn change<R: Owned, E>(make_change: pure fn(edit Diary) -> R fails E) -> R fails E {
+  @viewed_day = none
   if @volume == :own { @own.change(make_change) } else { @example.change(make_change) }
 }
 
 pub fn log(text: Str, note: Str, first_mark: Mark) {
-  before = copy @findings
+  before = copy @latest
   number = change(it => it.log(text, note, first_mark))
   announce(with_news("Logged #{number}.", before), @diary.entry(number))
 }
 
 pub fn mark(number: Int, status: Status) {
-  (before, day) = (copy @findings, copy @today)
+  (before, day) = (copy @latest, copy @today)
   change(it => it.mark(number, status, day))
   announce(with_news("Marked #{number} as {status.name}.", before), none)
 }
@@ -82,10 +97,8 @@ pub fn set_note(number: Int, note: Str) { change(it => it.set_note(number, note)
 
 fn with_news(opening: Str, before: Findings) -> Text {
   var text: Text = opening
-  if new_clash(before, @findings) is not none { text.add(" That makes a contradiction.") }
-  for headline in headlines(changes_between(before, @findings)) {
-    text.add(" {headline.sentence()}")
-  }
+  if new_clash(before, @latest) is not none { text.add(" That makes a contradiction.") }
+  for headline in headlines(changes_between(before, @latest)) { text.add(" {headline.sentence()}") }
 
   text
 }

@@ -1,5 +1,6 @@
 // Steps that the page tests share.
 import test_tabs { BrowserTab, css, open_tab }
+import time { Date }
 
 // A result that begins with "?" is logged as tentative.
 pub fn log(tab: BrowserTab, text: Str) {
@@ -36,3 +37,9 @@ pub fn mark(tab: BrowserTab, number: Int, button: Str) {
 }
 
 pub fn toast(tab: BrowserTab) -> Text { tab.texts(css(".toast > :not(button)")).first() else "" }
+
+pub fn log_days_ago(tab: BrowserTab, count: Int, text: Str) {
+  today = Date.parse(tab.attribute("Date", "max") else "")
+  tab.type("Date", "{today?.plus_days(-count) else panic("the form has no latest date")}")
+  log(tab, text)
+}

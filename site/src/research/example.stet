@@ -24,7 +24,7 @@ const lines: List<Line> = [
   proved(240, "u(10_11) <= 4"),
   proved(240, "u(10_47) <= 4"),
   proved(240, "u(10_139) <= 4"),
-  proved(234, "for all K: sigma(K) <= 2 g_4(K)", "Murasugi. I write σ for the signature's size."),
+  proved(240, "for all K: sigma(K) <= 2 g_4(K)", "Murasugi. I write σ for the signature's size."),
   proved(226, "sigma(3_1) = 2", "From the Seifert matrix."),
   proved(222, "sigma(5_1) = 4"),
   proved(217, "sigma(7_1) = 6"),
@@ -36,8 +36,8 @@ const lines: List<Line> = [
   proved(174, "sigma(10_139) = 6", "Not quite enough, this time."),
   proved(163, "u(5_1*) = u(5_1)", "A star marks the mirror image."),
   proved(163, "u(7_1*) = u(7_1)"),
-  proved(160, "sigma(5_1*) = sigma(5_1)"),
-  proved(160, "sigma(7_1*) = sigma(7_1)"),
+  proved(163, "sigma(5_1*) = sigma(5_1)"),
+  proved(163, "sigma(7_1*) = sigma(7_1)"),
   proved(152, "for all J, K: u(J # K) <= u(J) + u(K)", "Untie one, and then the other."),
   proved(150, "u(3_1 # 5_1*) >= 2", "Scharlemann: a knot that one change unties is prime."),
   proved(147, "|u(3_1 # 7_1*) - u(3_1 # 5_1*)| <= 1", "One crossing change turns 7₁ into 5₁."),

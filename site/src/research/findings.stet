@@ -42,6 +42,12 @@ pub fn Findings.move_to(edit self, day: Date) {
   @hoped = with_tentative(@proved, @diary.numbers_with(:tentative, day))
 }
 
+pub fn Findings.moved_to(self, day: Date) -> Findings {
+  var moved = self
+  moved.move_to(day)
+  moved
+}
+
 fn with_tentative(proved: Review, tentative: [Int]) -> Review {
   var hoped = proved
   hoped.offer(tentative)

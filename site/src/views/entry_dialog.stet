@@ -58,7 +58,7 @@ pub view EntryDialog(entry: Entry) {
 }
 
 view Dependents(number: Int) {
-  live losses = changes_between(desk.findings, without(desk.findings, number))
+  live losses = changes_between(desk.latest, without(desk.latest, number))
 
   <section class="dependents">
     <h3>"If you retract it"</h3>

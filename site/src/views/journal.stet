@@ -2,23 +2,24 @@
 import locale
 import time { Date }
 import ../desk
+import ../research/changes { Headline, headlines }
 import ../research/diary { Entry }
 
 const days_at_a_time = 30
 
 pub view Journal() {
   var shown_count = days_at_a_time
-  live days = desk.diary.days().reversed()
+  live days = desk.history[max(desk.history.size - @shown_count, 0)..].reversed()
 
   <section class="journal" aria-label="Diary">
-    for day in @days[..min(@shown_count, @days.size)] key day.day_number() { <Day day={day}/> }
-    if @days.size > @shown_count {
+    for record in @days { <Day day={record.day} news={headlines(record.changes)}/> }
+    if desk.history.size > @shown_count {
       <button on.click={@shown_count += days_at_a_time}>"Show earlier days"</button>
     }
   </section>
 }
 
-view Day(day: Date) {
+view Day(day: Date, news: [Headline]) {
   <article class="day">
     <h3>{locale.date(day, :long)}</h3>
     for entry in desk.diary.entries.filter(it => it.day() != day and it.mark_on(day)?.day == day)
@@ -34,6 +35,9 @@ view Day(day: Date) {
     for entry in desk.diary.entries.filter(it => it.day() == day).reversed() key entry.number {
       <EntryLine entry={entry}/>
     }
+    for headline in news {
+      <p class="news {headline.news.name}">{headline.sentence()}</p>
+    }
   </article>
 }
 
@@ -47,7 +51,7 @@ view EntryLine(entry: Entry) {
   >
     <span class="entry-number">"#{entry.number}"</span>
     <span class="math result">{entry.statement().printed()}</span>
-    if desk.findings.sets_aside(entry.number) {
+    if desk.latest.sets_aside(entry.number) {
       <span class="tag disputed">"set aside"</span>
     } else {
       <span class="tag {@status.name}">{@status.name}</span>

@@ -1,0 +1,72 @@
+// The diary replayed a day at a time. Each day is as it stood then, so a result that was later
+// retracted closes its gap for a while, and then opens it again.
+import time { Date }
+import ./changes { Change }
+import ./findings { Case, Findings }
+
+pub data Tally {
+  cases: Int = 0,
+  settled: Int = 0,
+  tentative: Int = 0,
+  // The cases with no proved upper bound, which both totals leave out.
+  unbounded: Int = 0,
+  gap: Int = 0,
+  hoped_gap: Int = 0,
+}
+
+pub fn Tally.of(cases: [Case]) -> Tally {
+  Tally {
+    cases: cases.size,
+    settled: cases.count(case => case.standing == :settled),
+    tentative: cases.count(case => case.standing == :tentative),
+    unbounded: cases.count(case => case.proved.upper is none),
+    gap: cases.sum(case => case.proved.gap() else 0),
+    hoped_gap: cases.sum(case => if case.proved.upper is none {
+      0
+    } else {
+      case.hoped.gap() else 0
+    }),
+  }
+}
+
+pub fn Tally.unsettled(self) -> Int { @cases - @settled }
+
+pub data DayRecord { key day: Date, tally: Tally, changes: List<Change> }
+
+// Has a record for each day on which anything was written, from the earliest.
+pub fn replay(latest: Findings) -> List<DayRecord> {
+  var findings = copy latest
+  var records = List<DayRecord>()
+  var previous = List<Case>()
+  for day in latest.diary.days() {
+    findings.move_to(day)
+    cases = findings.cases()
+    records.push(DayRecord {
+      day,
+      tally: Tally.of(cases),
+      changes: differences(latest, previous, cases),
+    })
+
+    previous = cases
+  }
+
+  records
+}
+
+// Walks down the two lists together, since both are in order of quantity.
+fn differences(findings: Findings, earlier: [Case], later: [Case]) -> List<Change> {
+  var changes = List<Change>(), at_earlier = 0, at_later = 0
+  for quantity, name in findings.theory.names {
+    before = next_if(earlier, edit at_earlier, quantity)
+    after = next_if(later, edit at_later, quantity)
+    if before != after { changes.push(Change { name, before, after }) }
+  }
+
+  changes
+}
+
+fn next_if(cases: [Case], edit at: Int, quantity: Int) -> Case? {
+  if cases.get(at)?.quantity != quantity { return none }
+  at += 1
+  cases[at - 1]
+}

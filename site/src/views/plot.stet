@@ -1,0 +1,39 @@
+// The frame that both charts share: a grid, its labels, and a line at the day that's being shown.
+import locale
+import ../desk
+import ./scales { Period }
+
+pub live whole_diary = Period {
+  first: desk.history.first()?.day else desk.last_day,
+  last: desk.last_day,
+}
+
+pub view Plot(period: Period, highest: Int, children: view(), ...svg) {
+  live levels = scales.levels(highest)
+  live top = @levels.last() else 1
+
+  <div class="plot">
+    <svg role="img" ...>
+      for level in @levels {
+        y = 100.0 - 100.0 * F64(level) / F64(@top)
+        <line class="grid" x2="100%" y1="{y}%" y2="{y}%"/>
+        <text class="level" x="-8" y="{y}%" dy="4">{locale.compact(level)}</text>
+      }
+      for day in period.ticks() key day.day_number() {
+        <text class="date" x="{period.across(day)}%" y="100%" dy="17">
+          if period.is_in_months() {
+            "{locale.month_name(day.month, short: true)} {day.year}"
+          } else {
+            {locale.date(day, :month_and_day)}
+          }
+        </text>
+      }
+      <svg class="data" viewBox="0 {-@top} {period.length()} {@top}" preserveAspectRatio="none">
+        children()
+      </svg>
+      if desk.viewed_day is some(day) {
+        <line class="cursor" x1="{period.across(day)}%" x2="{period.across(day)}%" y2="100%"/>
+      }
+    </svg>
+  </div>
+}
