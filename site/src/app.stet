@@ -6,6 +6,7 @@ import ./views/contradictions { Contradictions }
 import ./views/entry_dialog { EntryDialog }
 import ./views/journal { Journal }
 import ./views/masthead { Masthead }
+import ./views/next_steps { NextSteps }
 import ./views/progress { PastNotice, Progress }
 import ./views/value_table { ValueTable }
 import ./views/welcome { BlankDiary, ExampleNotice }
@@ -26,6 +27,7 @@ view Page() {
         } else {
           <Progress/>
           <Contradictions/>
+          <NextSteps/>
           <ValueTable/>
         }
       </div>

@@ -85,3 +85,19 @@ pub fn Knowledge.why(self, quantity: Int, side: Side) -> List<Step> {
 
   @trail.chain_to([@range(quantity).bound(quantity, side) else return []])
 }
+
+// The ranges that one more bound would narrow, each with its quantity, or none if that bound would
+// lead to a clash. It works in place, to be quick, and then puts everything back.
+pub fn Knowledge.suppose(edit self, bound: Bound) -> List<(Int, Range)>? {
+  claim @trail == old @trail and @accepted == old @accepted
+
+  step_count = @trail.steps.size
+  var wave = Wave { waiting: Deque() }
+  prove remembers(wave.earlier, @trail.ranges, @trail.ranges)
+  holds = wave.follow(edit @trail, @book.value, Rule.supposing(bound)) is none
+    and wave.run(edit @trail, @book.value, @accepted) is none
+  narrowed = wave.earlier.keys().map(quantity => (quantity, @trail.ranges[quantity]))
+  wave.undo(edit @trail.ranges)
+  @trail.steps.truncate(step_count)
+  if holds { narrowed } else { none }
+}

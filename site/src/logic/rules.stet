@@ -36,6 +36,15 @@ pub fn Inequality.rule_for(self, position: Int, entry: Int) -> Rule {
   Rule { entry, target, others, limit: @limit }
 }
 
+// A rule that just states a bound. It comes from no entry, and those are numbered from 1.
+pub fn Rule.supposing(bound: Bound) -> Rule {
+  claim every truth: List<Size> { result.is_true_of(truth) == bound.is_true_of(truth) }
+
+  weight = if bound.side == :upper { 1 } else { -1 }
+  target = Term { weight, quantity: bound.quantity }
+  Rule { entry: 0, target, others: [], limit: weight * bound.value }
+}
+
 // The end of its quantity's range at which a term is smallest.
 fn Term.low_side(self) -> Side {
   if @weight > 0 { :lower } else { :upper }

@@ -61,9 +61,11 @@ fn Change.report(self) -> (News, Text)? {
   }
 }
 
-const most_subjects = 4
+pub fn Headline.sentence(self) -> Text { "{@news.label}: {shortened(@subjects)}." }
 
-pub fn Headline.sentence(self) -> Text {
-  if @subjects.size <= most_subjects { return "{@news.label}: {@subjects.join(", ")}." }
-  "{@news.label}: {@subjects[..most_subjects].join(", ")} and {@subjects.size - most_subjects} more."
+const most_listed = 4
+
+pub fn shortened(items: [Text]) -> Text {
+  if items.size <= most_listed { return items.join(", ") }
+  "{items[..most_listed].join(", ")} and {items.size - most_listed} more"
 }

@@ -6,8 +6,15 @@ import ../research/diary { Mark, Status }
 // An earlier date is a year that's been mistyped.
 const first_year = 1900
 
+var text = ""
+
+// Puts a result in the form, and leaves it to be logged.
+pub fn propose(proposal: Str) {
+  @text = proposal
+  Window.focus("result")
+}
+
 pub view Composer() {
-  var text = ""
   var note = ""
   var status = Status.proved
   var day: Date? = desk.today

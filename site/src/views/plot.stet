@@ -8,12 +8,12 @@ pub live whole_diary = Period {
   last: desk.last_day,
 }
 
-pub view Plot(period: Period, highest: Int, children: view(), ...svg) {
+pub view Plot(label: Str, period: Period, highest: Int, children: view(), ...svg) {
   live levels = scales.levels(highest)
   live top = @levels.last() else 1
 
-  <div class="plot">
-    <svg role="img" ...>
+  <div class="plot" role="img" aria-label={label}>
+    <svg role="presentation" ...>
       for level in @levels {
         y = 100.0 - 100.0 * F64(level) / F64(@top)
         <line class="grid" x2="100%" y1="{y}%" y2="{y}%"/>

@@ -75,7 +75,7 @@ view Chart(measure: Measure, period: Period) {
     <Plot
       period={period}
       highest={@proved.map(it => it.value).max() else 0}
-      aria-label="{measure.label} since {locale.date(period.first)}"
+      label="{measure.label} since {locale.date(period.first)}"
       on.click={pick(event)}
     >
       <path class="area" d="{staircase(@proved, period)} V0 H0 Z"/>
