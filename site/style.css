@@ -35,6 +35,15 @@ h1, h2, h3, p, dl, ol, ul { margin: 0; }
   font-weight: 600;
   white-space: nowrap;
 }
+.news {
+  padding: 0.2rem 0.6rem;
+  border-radius: 0.4rem;
+  background: color-mix(in srgb, var(--tone) 10%, transparent);
+  color: var(--tone);
+  font-family: var(--font-math);
+  font-size: 1rem;
+  overflow-wrap: anywhere;
+}
 
 .panel {
   display: grid;

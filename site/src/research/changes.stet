@@ -30,11 +30,11 @@ pub fn new_clash(before: Findings, after: Findings) -> Clash? {
   after.hoped.clashes.first_where(clash => not before.sets_aside(clash.entry))
 }
 
-pub table News | label: Str {
-  settled      | "Settled"
-  tentative    | "Settled tentatively"
-  reopened     | "No longer settled"
-  disputed     | "In dispute"
+pub table News | label: Str            | forecast: Str {
+  settled      | "Settled"             | "Would settle"
+  tentative    | "Settled tentatively" | "Would tentatively settle"
+  reopened     | "No longer settled"   | "Would unsettle"
+  disputed     | "In dispute"          | "Would dispute"
 }
 
 // One kind of news, with the values that it's about, such as "u(8₁₉) = 3".

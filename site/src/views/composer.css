@@ -3,3 +3,5 @@
 textarea { min-height: 2.25rem; }
 .row { --gap: 0.5rem; }
 input[type="date"] { width: auto; }
+#preview { display: grid; gap: 0.3rem; overflow-wrap: anywhere; }
+#preview:empty { display: none; }

@@ -2,6 +2,9 @@
 import time { Date }
 import ../desk
 import ../research/diary { Mark, Status }
+import ./notation_help { NotationHelp }
+import ./preview { Preview }
+import ./result_field { ResultField }
 
 // An earlier date is a year that's been mistyped.
 const first_year = 1900
@@ -27,6 +30,17 @@ pub view Composer() {
     @day = desk.today
   }
 
+  // A preview reworks the whole diary, so it waits for a pause in the typing.
+  var paused_text = ""
+
+  task follow_typing {
+    restart on @text
+
+    @refusal = ""
+    await sleep(200ms)
+    @paused_text = @text
+  }
+
   fn submit() {
     if @day is not some(day) or day > desk.today or day.year < first_year {
       @refusal = "Choose a date from {first_year} up to today."
@@ -38,7 +52,7 @@ pub view Composer() {
       return
     }
 
-    (@text, @note, @refusal) = ("", "", "")
+    (@text, @paused_text, @note, @refusal) = ("", "", "", "")
     Window.focus("result")
   }
 
@@ -49,17 +63,11 @@ pub view Composer() {
     on.submit={submit()}
     on.input={@refusal = ""}
   >
-    <h2>"What did you find?"</h2>
-    <input
-      id="result"
-      class="math"
-      aria-label="Result"
-      placeholder="u(10_11) <= 3"
-      autocomplete="off"
-      autocapitalize="off"
-      spellcheck="false"
-      value={edit @text}
-    />
+    <header class="titled">
+      <h2>"What did you find?"</h2>
+      <NotationHelp on.pick={propose(value)}/>
+    </header>
+    <ResultField text={edit @text}/>
     <textarea
       aria-label="Note"
       placeholder="How do you know? (optional)"
@@ -78,6 +86,15 @@ pub view Composer() {
       <input type="date" aria-label="Date" max="{desk.today}" value={edit @day}/>
       <button class="primary end">"Log it"</button>
     </div>
-    if not @refusal.is_empty() { <p class="danger" role="alert">{@refusal}</p> }
+    <div id="preview">
+      if not @refusal.is_empty() {
+        <p class="danger" role="alert">{@refusal}</p>
+      } else if not @paused_text.is_blank() {
+        <Preview
+          text={@paused_text.trim()}
+          mark={Mark { day: @day else desk.today, status: @status }}
+        />
+      }
+    </div>
   </form>
 }

@@ -1,4 +1,4 @@
-import test_tabs { css, wait }
+import test_tabs { BrowserTab, css, wait }
 import ../steps { log, open_diary }
 
 with test_tabs
@@ -38,4 +38,45 @@ test "the date moves on when the page is left open overnight" {
   wait(24h)
   wait(10s)
   expect first is some(day) and Date.parse(tab.value("Date")) == day.plus_days(1)
+}
+
+fn preview(tab: BrowserTab, text: Str) -> List<Text> {
+  tab.type("Result", text)
+  wait(1s)
+  tab.texts(css("#preview p"))
+}
+
+test "the form says what a result would do, without logging it" {
+  tab = open_diary(["1 <= a <= b"])
+  expect preview(tab, "b <") == ["Go on with a number or a quantity."]
+  expect preview(tab, "b < 2") == ["Upper bound: b < 2", "Would settle a = 1, b = 1."]
+  expect preview(tab, "B < 2") == ["Upper bound: B < 2", "New to the diary: B."]
+  expect preview(tab, "b > 0") == ["Lower bound: b > 0", "For now, this would change no bound."]
+  expect preview(tab, "b = 0") == [
+    "Value: b = 0",
+    "A contradiction: b would be at least 1 and at most 0.",
+    "Would dispute a, b.",
+  ]
+  tab.click(css(".composer button", text: "Tentative"))
+  expect preview(tab, "b < 2").last() == "Would tentatively settle a = 1, b = 1."
+  expect tab.count(css(".entry")) == 1
+}
+
+test "a name can be finished from the keyboard, and that doesn't log anything" {
+  tab = open_diary(["u(8_19) <= 3", "u(9_10) <= 3"])
+  tab.type("Result", "1 <= 2u(8")
+  tab.press("down")
+  tab.press("enter")
+  expect tab.value("Result") == "1 <= 2u(8_19) " and tab.count(css(".entry")) == 2
+}
+
+test "every sample of the notation can be picked and logged" {
+  tab = open_diary([])
+  for position in 1..=7 {
+    tab.click("Notation")
+    tab.click(css(".samples button:nth-child({position})"))
+    tab.click("Log it")
+  }
+
+  expect tab.count(css(".entry")) == 7 and tab.count(css(".contradiction")) == 0
 }

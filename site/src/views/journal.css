@@ -37,13 +37,4 @@ h3 {
 .entry:hover { background: var(--sheet); }
 .revision { color: var(--muted-foreground); }
 
-.news {
-  margin: 0.15rem 0.4rem 0.25rem 2.7rem;
-  padding: 0.2rem 0.6rem;
-  border-radius: 0.4rem;
-  background: color-mix(in srgb, var(--tone) 10%, transparent);
-  color: var(--tone);
-  font-family: var(--font-math);
-  font-size: 1rem;
-  overflow-wrap: anywhere;
-}
+.news { margin: 0.15rem 0.4rem 0.25rem 2.7rem; }

@@ -1,0 +1,37 @@
+// A crib of what can be written.
+import icons { Icon }
+import widgets/menus
+
+const samples: List<(Text, Text)> = [
+  ("An upper bound", "u(10_11) <= 3"),
+  ("A lower bound", "u(10_11) > 1"),
+  ("Both at once", "2 <= u(10_47) <= 3"),
+  ("A relation", "u(3_1 # 4_1) <= u(3_1) + u(4_1)"),
+  ("Knots that are one change apart", "|u(7_1) - u(5_1)| <= 1"),
+  ("A law, for every knot that you name", "for all K: sigma(K) <= 2 u(K)"),
+  ("A law about connected sums", "for all J, K: g(J # K) = g(J) + g(K)"),
+]
+
+pub view NotationHelp(on.pick: Text) {
+  <menus.Popover class="ghost small" type="button" popup_label="What you can write">
+    view label() { <Icon name={icons.circle_help}/> "Notation" }
+    <div class="samples">
+      for (meaning, sample) in samples key sample {
+        <button
+          type="button"
+          class="plain"
+          on.click={
+            menus.close_popover()
+            on.pick(sample)
+          }
+        >
+          <small class="muted">{meaning}</small>
+          <span class="math">{sample}</span>
+        </button>
+      }
+      <small class="muted">
+        "Call your quantities what you like. Each is a whole number: 0, 1, 2 and so on."
+      </small>
+    </div>
+  </menus.Popover>
+}

@@ -1,0 +1,45 @@
+// What the result that's being typed would do, so that a slip is seen before it's logged.
+import ../desk
+import ../research/changes { changes_between, headlines, new_clash, shortened }
+import ../research/diary { Diary, Mark }
+import ../research/findings { Findings }
+import ./wording { clash_text }
+
+pub view Preview(text: Str, mark: Mark) {
+  live outcome = try_out(desk.latest, text, mark)
+
+  match @outcome {
+    :unreadable(message) => <p class="muted">{message}</p>
+    :logged(after) => <Consequences after={after}/>
+  }
+}
+
+type Outcome = unreadable(Text) | logged(Findings)
+
+fn try_out(before: Findings, text: Str, mark: Mark) -> Outcome {
+  var diary: Diary = copy before.diary.value
+  _ = diary.log(text, "", mark) catch mistake { return :unreadable(mistake.message) }
+  :logged(Findings(diary, before.day))
+}
+
+view Consequences(after: Findings) {
+  live changes = changes_between(desk.latest, after)
+  live fresh = @changes.filter(change => change.before is none).map(change => change.name.printed())
+
+  statement = (after.diary.entries.last() else return).statement()
+
+  <p>"{statement.kind().label}: " <span class="math">{statement.printed()}</span></p>
+  if new_clash(desk.latest, after) is some(clash) {
+    <p class="news disputed">"A contradiction: {clash_text(after.theory, clash)}"</p>
+  } else if @changes.is_empty() {
+    <p class="muted">"For now, this would change no bound."</p>
+  }
+  for headline in headlines(@changes) {
+    <p class="news {headline.news.name}">
+      "{headline.news.forecast} {shortened(headline.subjects)}."
+    </p>
+  }
+  if not @fresh.is_empty() {
+    <p class="muted">"New to the diary: {shortened(@fresh)}."</p>
+  }
+}

@@ -1,0 +1,50 @@
+// The field for a result, which offers to finish the name of a quantity.
+import widgets/combobox
+import ../desk
+import ../notation/names { Name }
+
+const most_offered = 6
+
+pub view ResultField(edit text: Text) {
+  live start = last_name_start(@text)
+  live offered = completions(@text[@start..], desk.latest.theory.names)
+
+  <combobox.Combobox
+    id="result"
+    class="math"
+    aria-label="Result"
+    aria-describedby="preview"
+    placeholder="u(10_11) <= 2"
+    autocapitalize="off"
+    spellcheck="false"
+    text={@text}
+    options={@offered}
+    on.input={@text = value}
+    on.pick={@text = "{@text[..@start]}{value} "}
+  >
+    view row(name) { <span class="math">{name}</span> }
+  </combobox.Combobox>
+}
+
+// Where the name at the end of the text begins. Inside brackets, a sign is part of a knot's name.
+fn last_name_start(text: Str) -> Int {
+  var start = 0, depth = 0
+  for at, byte in text.bytes {
+    if byte == '(' { depth += 1 }
+    if byte == ')' { depth -= 1 }
+    is_sign = depth <= 0 and byte is ' ' | '<' | '>' | '=' | '+' | '-' | '*' | '|' | ':'
+    if is_sign or (at == start and byte.is_digit()) { start = at + 1 }
+  }
+
+  start
+}
+
+expect last_name_start("a <= 2g_4(3_1 # -5") == 6
+
+fn completions(begun: Str, names: [Name]) -> List<Text> {
+  if begun.is_empty() { return [] }
+  var found =
+    names.map(name => name.typed()).filter(name => name.starts_with(begun) and name != begun)
+  found.truncate(most_offered)
+  found
+}
