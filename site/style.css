@@ -77,6 +77,7 @@ h2 { font-family: var(--font-heading); font-size: 1.25rem; letter-spacing: 0; }
 .masthead { display: flex; flex-wrap: wrap; gap: 0.6rem; align-items: center; padding: 0.9rem 0; }
 .masthead h1 { margin-right: auto; font-size: 1.45rem; }
 .masthead h1 span { color: var(--muted-foreground); font-weight: 400; }
+.files { --gap: 0; }
 
 /* In one column, the findings come between the form and the long list of entries. */
 @media (max-width: 64rem) {

@@ -1,9 +1,11 @@
+import widgets/dialog
 import widgets/toasts
 import ./desk
 import ./views/case_sheet { CaseSheet }
 import ./views/composer { Composer }
 import ./views/contradictions { Contradictions }
 import ./views/entry_dialog { EntryDialog }
+import ./views/file_buttons { StorageWarnings }
 import ./views/journal { Journal }
 import ./views/masthead { Masthead }
 import ./views/next_steps { NextSteps }
@@ -21,6 +23,7 @@ view Page() {
         <Journal/>
       </div>
       <div class="findings">
+        <StorageWarnings/>
         if desk.volume == :example { <ExampleNotice/> }
         if desk.diary.entries.is_empty() {
           <BlankDiary/>
@@ -36,6 +39,7 @@ view Page() {
     if desk.opened_entry is some(number) and desk.diary.entry(number) is some(entry) {
       <EntryDialog key={number} entry={entry}/>
     }
+    <dialog.ConfirmDialog/>
     <toasts.ToastList/>
   </div>
 }

@@ -31,6 +31,10 @@ pub var volume = @last_opened.value
 
 pub live diary = if @volume == :own { @own.value } else { @example.value }
 
+pub live own_size = @own.value.entries.size
+pub live is_unreadable = @own.is_unreadable
+pub live is_unsaved = @own.has_failed
+
 // A diary from another time zone may have entries that are dated tomorrow, and they count too.
 pub live last_day = (@diary.days() + [@today]).max() else @today
 
@@ -66,6 +70,16 @@ pub fn open(chosen: Volume) {
   @viewed_day = none
   @volume = chosen
   @last_opened.set(chosen)
+}
+
+pub fn replace_own(imported: Diary) {
+  open(:own)
+  @own.set(imported)
+}
+
+pub fn start_again() {
+  open(@volume)
+  if @volume == :own { @own.set(Diary()) } else { @example.set(example_diary(@today)) }
 }
 
 pub fn view_day(day: Date) {

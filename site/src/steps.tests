@@ -43,3 +43,8 @@ pub fn log_days_ago(tab: BrowserTab, count: Int, text: Str) {
   tab.type("Date", "{today?.plus_days(-count) else panic("the form has no latest date")}")
   log(tab, text)
 }
+
+pub fn import_text(tab: BrowserTab, text: Str) {
+  tab.add_file("diary.json", "application/json", text.bytes)
+  tab.type(css("input[type=file]"), "diary.json")
+}
