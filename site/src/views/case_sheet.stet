@@ -6,6 +6,7 @@ import ../logic/ranges { Side }
 import ../notation/names { Name }
 import ../research/findings { Case }
 import ./chain { Chain }
+import ./funnel { Funnel }
 import ./number_line { NumberLine }
 import ./wording { statement_of }
 
@@ -58,6 +59,10 @@ view Reasons(name: Name, case: Case) {
       <Chain steps={desk.findings.hoped.known.why(case.quantity, side)}/>
     </section>
   }
+  <section>
+    <h3>"Its range over time"</h3>
+    <Funnel name={name}/>
+  </section>
 }
 
 table without_bound(side: Side) -> Str {

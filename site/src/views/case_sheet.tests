@@ -1,5 +1,5 @@
 import test_tabs { css }
-import ../steps { chain, open_diary }
+import ../steps { chain, log_days_ago, open_diary }
 
 with test_tabs
 
@@ -21,4 +21,17 @@ test "a proved bound cites proved entries, even if a tentative one got there fir
   expect chain(tab, ".proof-lower") == ["a ≥ 2 by #2 a ≥ 2"]
   expect chain(tab, ".proof-upper") == [] and chain(tab, ".hope-lower") == []
   expect chain(tab, ".hope-upper") == ["a ≤ 2 by #3 a ≤ 2 tentative"]
+}
+
+test "the sheet draws the proved range narrowing, from its first mention" {
+  tab = open_diary([])
+  log_days_ago(tab, 9, "b <= 9")
+  log_days_ago(tab, 8, "a >= 1")
+  log_days_ago(tab, 6, "a <= 3")
+  log_days_ago(tab, 4, "?a <= 2")
+  log_days_ago(tab, 1, "a = 2")
+  tab.click("a")
+  expect tab.count(css(".band")) == 3
+  expect [1, 2, 3].map(n => tab.attribute(css(".band:nth-child({n}) .fill"), "d") else "")
+    == ["M1 -1 H3 V-4 H1 Z", "M3 -1 H8 V-3 H3 Z", "M8 -2 H10 V-2 H8 Z"]
 }
