@@ -1,5 +1,7 @@
-import test_tabs { css, open_tab, role, wait }
-import ./steps { log, open_diary, values }
+import json
+import test_tabs { becomes_true, css, open_tab, role, wait }
+import ./research/years { years_of_work }
+import ./steps { log, open_diary, toast, values }
 
 with test_tabs
 
@@ -41,4 +43,15 @@ test "opening the example in one tab doesn't move another tab's entries into it"
   open_tab("/").click("Example")
   log(writing, "a <= 1")
   expect writing.texts(css(".entry-number")) == ["#1"]
+}
+
+test "three years of daily work can be opened and added to" {
+  set_time_limit(120s)
+  tab = open_diary([])
+  tab.store(:unsent, "diary", json.encode(years_of_work(1100)))
+  log(tab, "u(k_1) <= 2")
+  expect toast(tab)
+    == "Logged #1105. Settled: g(k₁) = 2, u(k₁) = 2, u(k₁ # k₂) = 4."
+      + " Settled tentatively: u(k₀ # k₁) = 4."
+  expect becomes_true(5s, () => tab.count(css(".day:first-of-type .news")) == 2)
 }

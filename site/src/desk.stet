@@ -9,7 +9,7 @@ import ./research/changes { changes_between, headlines, new_clash }
 import ./research/diary { Diary, Entry, Mark, Status, read_diary }
 import ./research/example { example_diary }
 import ./research/findings { Findings }
-import ./research/history { replay }
+import ./research/history { DayRecord, Replay }
 
 // The example is kept apart, so that playing with it can't touch anyone's own work.
 pub table Volume | label: Str {
@@ -41,7 +41,8 @@ pub live last_day = (@diary.days() + [@today]).max() else @today
 // What the whole diary shows.
 pub live latest = Findings(@diary, @last_day)
 
-pub live history = replay(@latest)
+// A record for each day on which anything was written, from the earliest.
+pub var history = List<DayRecord>()
 
 // The earlier day that's being looked at, if any.
 pub var viewed_day: Date? = none
@@ -65,9 +66,27 @@ task follow_the_date {
   }
 }
 
+// Years of entries take a second or more to replay, so that's done in slices, between which the
+// page can answer. The old history stays on the screen until the new one is ready.
+const days_in_a_slice = 50
+
+task replay_history {
+  restart on @diary, @volume
+
+  var replay = Replay(@latest)
+  var records = List<DayRecord>()
+  for day in @diary.days() {
+    records.push(replay.advance_to(day))
+    if records.size % days_in_a_slice == 0 { await sleep(1ms) }
+  }
+
+  @history = records
+}
+
 pub fn open(chosen: Volume) {
   announce.stop()
   @viewed_day = none
+  if chosen != @volume { @history = [] }
   @volume = chosen
   @last_opened.set(chosen)
 }

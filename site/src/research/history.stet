@@ -33,24 +33,17 @@ pub fn Tally.unsettled(self) -> Int { @cases - @settled }
 
 pub data DayRecord { key day: Date, tally: Tally, changes: List<Change> }
 
-// Has a record for each day on which anything was written, from the earliest.
-pub fn replay(latest: Findings) -> List<DayRecord> {
-  var findings = copy latest
-  var records = List<DayRecord>()
-  var previous = List<Case>()
-  for day in latest.diary.days() {
-    findings.move_to(day)
-    cases = findings.cases()
-    records.push(DayRecord {
-      day,
-      tally: Tally.of(cases),
-      changes: differences(latest, previous, cases),
-    })
+pub type Replay { findings: Findings, previous: List<Case> = [] }
 
-    previous = cases
-  }
+pub fn Replay.new(findings: Findings) -> Replay { Replay { findings } }
 
-  records
+// Moves on to a day, and says what has changed since the day before it in the replay.
+pub fn Replay.advance_to(edit self, day: Date) -> DayRecord {
+  @findings.move_to(day)
+  cases = @findings.cases()
+  changes = differences(@findings, @previous, cases)
+  @previous = cases
+  DayRecord { day, tally: Tally.of(@previous), changes }
 }
 
 // Walks down the two lists together, since both are in order of quantity.

@@ -3,7 +3,8 @@ import ./helpers { diary_of, march }
 test "the gap closes, and opens again on the day of a retraction" {
   var diary = diary_of(["a <= b", "b <= 5", "a >= 2", "?b <= 3", "?c <= 9"])
   diary.mark(3, :retracted, march(8))
-  records = replay(Findings(diary, march(31)))
+  var replay = Replay(Findings(diary, march(31)))
+  records = diary.days().map(day => replay.advance_to(day))
   expect records.map(it => it.day.day) == [1, 2, 3, 4, 5, 8]
   expect records.map(it => it.tally.gap) == [0, 10, 6, 6, 6, 10]
   expect records.map(it => it.tally.hoped_gap) == [0, 10, 6, 2, 2, 6]

@@ -16,7 +16,9 @@ fn bands(name: Name, history: [DayRecord], period: Period) -> List<Band> {
     if change.before?.proved == change.after?.proved { continue }
     from = period.offset(record.day)
     if change.before is not none { found[found.size - 1].to = from }
-    if change.after is some(case) { found.push(Band { from, to: period.length(), range: case.proved }) }
+    if change.after is some(case) {
+      found.push(Band { from, to: period.length(), range: case.proved })
+    }
   }
 
   found
@@ -28,13 +30,20 @@ pub view Funnel(name: Name) {
 
   // A band with no upper bound goes to the top of the chart, and has no line along it.
   top = scales.levels(@highest).last() else 1
-  <Plot label="The proved range of {name.printed()} over time" period={plot.whole_diary} highest={@highest}>
+
+  <Plot
+    label="The proved range of {name.printed()} over time"
+    period={plot.whole_diary}
+    highest={@highest}
+  >
     for band in @found key band.from {
       lower = "M{band.from} {-band.range.lower} H{band.to}"
       <g class="band {if band.range.is_exact() { "settled" } else { "open" }}">
         <path class="fill" d="{lower} V{-(band.range.upper else top)} H{band.from} Z"/>
         <path class="edge" d={lower}/>
-        if band.range.upper is some(upper) { <path class="edge" d="M{band.from} {-upper} H{band.to}"/> }
+        if band.range.upper is some(upper) {
+          <path class="edge" d="M{band.from} {-upper} H{band.to}"/>
+        }
       </g>
     }
   </Plot>

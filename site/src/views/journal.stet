@@ -9,17 +9,19 @@ const days_at_a_time = 30
 
 pub view Journal() {
   var shown_count = days_at_a_time
-  live days = desk.history[max(desk.history.size - @shown_count, 0)..].reversed()
+  live days = desk.diary.days().reversed()
 
   <section class="journal" aria-label="Diary">
-    for record in @days { <Day day={record.day} news={headlines(record.changes)}/> }
-    if desk.history.size > @shown_count {
+    for day in @days[..min(@shown_count, @days.size)] key day.day_number() { <Day day={day}/> }
+    if @days.size > @shown_count {
       <button on.click={@shown_count += days_at_a_time}>"Show earlier days"</button>
     }
   </section>
 }
 
-view Day(day: Date, news: [Headline]) {
+view Day(day: Date) {
+  live news = headlines(desk.history.last_where(record => record.day == day)?.changes else [])
+
   <article class="day">
     <h3>{locale.date(day, :long)}</h3>
     for entry in desk.diary.entries.filter(it => it.day() != day and it.mark_on(day)?.day == day)
@@ -35,7 +37,7 @@ view Day(day: Date, news: [Headline]) {
     for entry in desk.diary.entries.filter(it => it.day() == day).reversed() key entry.number {
       <EntryLine entry={entry}/>
     }
-    for headline in news {
+    for headline in @news {
       <p class="news {headline.news.name}">{headline.sentence()}</p>
     }
   </article>

@@ -5,6 +5,7 @@ dt, dd { margin: 0; color: var(--muted-foreground); font-size: 0.8rem; font-weig
 dd b { color: var(--tone); font: 600 2.1rem / 1.1 var(--font-math); }
 
 .chart { flex: 999 1 20rem; min-width: 0; }
+.skeleton { height: 14.5rem; }
 .area { fill: var(--open); opacity: 0.12; }
 .proved-line { fill: none; stroke: var(--open); stroke-width: 2.25; stroke-linejoin: round; }
 .hoped-line { fill: none; stroke: var(--tentative); stroke-width: 1.5; stroke-dasharray: 4 3; }

@@ -37,7 +37,11 @@ pub view Progress() {
     </header>
     <div class="body">
       <Totals tally={Tally.of(desk.cases)}/>
-      <Chart measure={@measure} period={plot.whole_diary}/>
+      if desk.history.is_empty() {
+        <div class="chart skeleton"></div>
+      } else {
+        <Chart measure={@measure} period={plot.whole_diary}/>
+      }
     </div>
   </section>
 }

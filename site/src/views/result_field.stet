@@ -8,22 +8,32 @@ const most_offered = 6
 pub view ResultField(edit text: Text) {
   live start = last_name_start(@text)
   live offered = completions(@text[@start..], desk.latest.theory.names)
+  live list = combobox.choices(@offered, on.pick: @text = "{@text[..@start]}{value} ")
 
-  <combobox.Combobox
+  <input
     id="result"
     class="math"
+    role="combobox"
     aria-label="Result"
     aria-describedby="preview"
+    aria-autocomplete="list"
+    aria-expanded={@list.is_showing}
+    aria-controls={@list.id}
+    aria-activedescendant={@list.active_id}
     placeholder="u(10_11) <= 2"
+    autocomplete="off"
     autocapitalize="off"
     spellcheck="false"
-    text={@text}
-    options={@offered}
-    on.input={@text = value}
-    on.pick={@text = "{@text[..@start]}{value} "}
-  >
-    view row(name) { <span class="math">{name}</span> }
-  </combobox.Combobox>
+    value={edit @text}
+    on.input={@list.start_over()}
+    on.keydown={_ = @list.press(event)}
+    on.blur={@list.close()}
+  />
+  if @list.is_showing {
+    <combobox.Listbox list={@list}>
+      view row(name) { <span class="math">{name}</span> }
+    </combobox.Listbox>
+  }
 }
 
 // Where the name at the end of the text begins. Inside brackets, a sign is part of a knot's name.
