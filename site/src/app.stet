@@ -20,7 +20,7 @@ view Page() {
     <main>
       <div class="diary">
         <Composer/>
-        <Journal/>
+        if not desk.diary.entries.is_empty() { <Journal key={desk.volume.name}/> }
       </div>
       <div class="findings">
         <StorageWarnings/>

@@ -1,4 +1,5 @@
-.journal { display: grid; align-content: start; padding-left: 0.4rem; }
+.journal { display: grid; align-content: start; padding-inline: 0.4rem; }
+input { width: 100%; margin-bottom: 1rem; border-color: var(--border); background-color: transparent; }
 
 /* The days hang from a thread. */
 .day { position: relative; min-width: 0; padding: 0 0 1rem 1rem; border-left: 2px solid var(--border); }

@@ -1,22 +1,46 @@
 // The diary's entries, a day at a time, from the newest.
 import locale
+import text_search
 import time { Date }
 import ../desk
+import ../notation/names { raise_digits }
 import ../research/changes { Headline, headlines }
 import ../research/diary { Entry }
 
 const days_at_a_time = 30
 
 pub view Journal() {
+  var query = ""
+
+  <section class="journal" aria-label="Diary">
+    <input
+      type="search"
+      aria-label="Search the diary"
+      placeholder="Search the diary"
+      value={edit @query}
+    />
+    if @query.is_blank() { <Days/> } else { <Matches query={@query.trim()}/> }
+  </section>
+}
+
+view Matches(query: Str) {
+  live found = desk.diary.entries.filter(entry => {
+    words = "#{entry.number} {entry.result} {entry.statement().printed()} {entry.latest().status.name} {entry.note}"
+    text_search.contains(raise_digits(words), raise_digits(query))
+  })
+
+  <p class="muted" role="status">"Found {@found.size.with_noun("entry", "entries")}."</p>
+  for entry in @found.reversed() key entry.number { <EntryLine entry={entry}/> }
+}
+
+view Days() {
   var shown_count = days_at_a_time
   live days = desk.diary.days().reversed()
 
-  <section class="journal" aria-label="Diary">
-    for day in @days[..min(@shown_count, @days.size)] key day.day_number() { <Day day={day}/> }
-    if @days.size > @shown_count {
-      <button on.click={@shown_count += days_at_a_time}>"Show earlier days"</button>
-    }
-  </section>
+  for day in @days[..min(@shown_count, @days.size)] key day.day_number() { <Day day={day}/> }
+  if @days.size > @shown_count {
+    <button on.click={@shown_count += days_at_a_time}>"Show earlier days"</button>
+  }
 }
 
 view Day(day: Date) {
