@@ -14,7 +14,7 @@
   --disputed: light-dark(#b02f2f, #f59a94);
 }
 
-body { background: var(--paper); }
+html, body { background: var(--paper); }
 h1, h2, h3, p, dl, ol, ul { margin: 0; }
 
 /* A status has the same color wherever it's shown. */
@@ -79,10 +79,28 @@ h2 { font-family: var(--font-heading); font-size: 1.25rem; letter-spacing: 0; }
 .masthead h1 span { color: var(--muted-foreground); font-weight: 400; }
 .files { --gap: 0; }
 
+/* The beads say what the columns of numbers do, so those are the first to go when it's narrow. */
+.values .math { white-space: nowrap; }
+.values .number-line { min-width: 12.5rem; }
+@media (max-width: 48rem), (min-width: 64.01rem) and (max-width: 77rem) {
+  .values tr > :is(:nth-child(2), :nth-child(3)) { display: none; }
+}
+@media (max-width: 35rem) {
+  .values tr > :is(:nth-child(4), :nth-child(6)) { display: none; }
+}
+
 /* In one column, the findings come between the form and the long list of entries. */
 @media (max-width: 64rem) {
   .desk { padding-inline: 0.75rem; }
   .desk > main { grid-template-columns: minmax(0, 1fr); }
   .diary { display: contents; }
   .journal { order: 1; }
+}
+
+@media (max-width: 30rem) {
+  .masthead { column-gap: 0.25rem; }
+  .masthead h1 { flex: 1 0 70%; }
+  .files { margin-right: auto; }
+  .files svg { display: none; }
+  .panel { padding-inline: 0.8rem; }
 }

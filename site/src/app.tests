@@ -21,6 +21,22 @@ test "a tentative result leaves the proved bounds as they are" {
   expect tab.texts(css(".number-line .possible")) == ["3"]
 }
 
+test "a range of larger numbers moves along its line, or is written out if it won't fit" {
+  tab = open_diary(["43 <= R(5,5) <= 46", "n >= 200", "m <= 13"])
+  expect tab.texts(css(".number-line .possible")) == ["43", "44", "45", "46"]
+  expect tab.texts(css("td:nth-child(5) .tag")) == ["≥ 200", "0–13"]
+}
+
+test "a value is found by its name as it's typed, or as it's printed" {
+  tab = open_tab("/")
+  for query in ["10_47", "10₄₇"] {
+    tab.type("Search the values", query)
+    wait(1s)
+    expect values(tab)
+      == ["g₄(10₄₇) 2 3 1 Open", "u(10₄₇) 2 3 1 Tentative", "σ(10₄₇) 4 4 0 Settled"]
+  }
+}
+
 test "two tabs write in the same diary" {
   first = open_diary(["a <= b"])
   second = open_diary(["b <= 2"])
@@ -54,4 +70,19 @@ test "three years of daily work can be opened and added to" {
     == "Logged #1105. Settled: g(k₁) = 2, u(k₁) = 2, u(k₁ # k₂) = 4."
       + " Settled tentatively: u(k₀ # k₁) = 4."
   expect becomes_true(5s, () => tab.count(css(".day:first-of-type .news")) == 2)
+}
+
+test "the page fits a phone, and so does a chain" {
+  set_time_limit(120s)
+  tab = open_tab("/")
+  tab.resize(360, 740)
+  expect not tab.overflows_horizontally(css("html"))
+  tab.click("g₄(3₁ # 5₁*)")
+  expect not tab.overflows_horizontally(css(".case-sheet"))
+}
+
+test "clicking about at random breaks nothing" {
+  set_time_limit(300s)
+  open_tab("/").run_random_steps(120)
+  open_diary(["a <= b <= 2", "?a >= 3", "b = 0"]).run_random_steps(120)
 }

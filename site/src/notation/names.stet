@@ -9,8 +9,6 @@ pub fn Knot.new(summands: [Text]) -> Knot { Knot { summands: summands.sorted() }
 
 pub fn Knot.typed(self) -> Text { @summands.join(" # ") }
 
-pub fn Knot.printed(self) -> Text { lower_digits(@typed()) }
-
 // A name with no knot, such as n, has no summands.
 pub data Name { invariant: Text, knot: Knot }
 

@@ -61,11 +61,9 @@ fn Change.report(self) -> (News, Text)? {
   }
 }
 
-pub fn Headline.sentence(self) -> Text { "{@news.label}: {shortened(@subjects)}." }
+pub const most_listed = 4
 
-const most_listed = 4
-
-pub fn shortened(items: [Text]) -> Text {
-  if items.size <= most_listed { return items.join(", ") }
-  "{items[..most_listed].join(", ")} and {items.size - most_listed} more"
+pub fn Headline.sentence(self) -> Text {
+  if @subjects.size <= most_listed { return "{@news.label}: {@subjects.join(", ")}." }
+  "{@news.label}: {@subjects[..most_listed].join(", ")} and {@subjects.size - most_listed} more."
 }

@@ -1,5 +1,6 @@
 // All that's known of one quantity, and why.
 import icons { Icon }
+import locale
 import widgets/dialog
 import ../desk
 import ../logic/ranges { Side }
@@ -18,7 +19,10 @@ pub view CaseSheet(name: Name) {
     on.close={desk.inspect(none)}
   >
     <header class="titled">
-      <h2>{name.printed()}</h2>
+      <h2>
+        {name.printed()}
+        if desk.viewed_day is some(day) { " on {locale.date(day, :long)}" }
+      </h2>
       <button class="ghost icon" aria-label="Close" on.click={desk.inspect(none)}>
         <Icon name={icons.x}/>
       </button>

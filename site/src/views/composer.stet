@@ -84,7 +84,7 @@ pub view Composer() {
         </button>
       </div>
       <input type="date" aria-label="Date" max="{desk.today}" value={edit @day}/>
-      <button class="primary end">"Log it"</button>
+      <button class="primary">"Log it"</button>
     </div>
     <div id="preview">
       if not @refusal.is_empty() {

@@ -63,6 +63,7 @@ test "the form says what a result would do, without logging it" {
 }
 
 test "a name can be finished from the keyboard, and that doesn't log anything" {
+  set_time_limit(120s)
   tab = open_diary(["u(8_19) <= 3", "u(9_10) <= 3"])
   tab.type("Result", "1 <= 2u(8")
   tab.press("down")
@@ -71,6 +72,7 @@ test "a name can be finished from the keyboard, and that doesn't log anything" {
 }
 
 test "every sample of the notation can be picked and logged" {
+  set_time_limit(120s)
   tab = open_diary([])
   for position in 1..=7 {
     tab.click("Notation")

@@ -6,6 +6,7 @@ import ../desk
 import ../notation/names { raise_digits }
 import ../research/changes { Headline, headlines }
 import ../research/diary { Entry }
+import ./formulas { Formulas }
 
 const days_at_a_time = 30
 
@@ -62,7 +63,9 @@ view Day(day: Date) {
       <EntryLine entry={entry}/>
     }
     for headline in @news {
-      <p class="news {headline.news.name}">{headline.sentence()}</p>
+      <p class="news {headline.news.name}">
+        "{headline.news.label}: "<Formulas items={headline.subjects}/>"."
+      </p>
     }
   </article>
 }

@@ -1,4 +1,5 @@
 import test_tabs { css, open_tab }
+import ../steps { open_diary, toast }
 
 with test_tabs
 
@@ -20,4 +21,11 @@ test "an entry is found by its knot, its note or its status" {
     tab.type("Search the diary", query)
     expect tab.texts(css(".entry-number")).join(" ") == numbers
   }
+}
+
+test "a long list of settled values is cut short, until the rest is asked for" {
+  tab = open_diary(["a = b = c = d = e = f = 1"])
+  expect toast(tab) == "Logged #1. Settled: a = 1, b = 1, c = 1, d = 1 and 2 more."
+  tab.click("2 more")
+  expect tab.texts(css(".day .news")) == ["Settled: a = 1, b = 1, c = 1, d = 1, e = 1, f = 1."]
 }

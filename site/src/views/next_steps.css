@@ -10,3 +10,4 @@ li:first-child { background: color-mix(in srgb, var(--open) 11%, transparent); }
 .goal { font-size: 1.25rem; }
 .payoff { color: var(--open); font-weight: 600; }
 .gains { color: var(--muted-foreground); font-size: 1rem; }
+li .small { background: var(--sheet); }

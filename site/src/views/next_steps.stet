@@ -1,8 +1,8 @@
 // The improvements that would settle the most other cases.
 import ../desk
 import ../research/advice { Improvement, improvements }
-import ../research/changes { shortened }
 import ./composer
+import ./formulas { Formulas }
 
 const most_shown = 3
 
@@ -44,6 +44,6 @@ view Suggestion(improvement: Improvement) {
       </button>
     </div>
     <p class="payoff">"would settle {@values.size.with_noun("other", "others")}"</p>
-    <p class="math gains">{shortened(@values)}</p>
+    <p class="math gains"><Formulas items={@values}/></p>
   </li>
 }

@@ -23,6 +23,12 @@ pub view NumberLine(case: Case) {
   live start = if case.proved.lower < places - 1 { 0 } else { case.proved.lower - 1 }
   live goes_on = case.proved.has(@start + places)
 
+  // Some ranges are too long for the line, and three digits are too many for a bead.
+  if (@goes_on and case.proved.upper is not none) or @start + places > 100 {
+    <span class="tag {case.standing.name}">{range_text(case.proved)}</span>
+    return
+  }
+
   <svg
     class="number-line {case.standing.name}"
     viewBox="0 0 {(places + 1) * spacing} 16"
@@ -34,7 +40,7 @@ pub view NumberLine(case: Case) {
       x = place * spacing + 8
       <g class="{kind.name}">
         <circle cx={x} cy="8" r={if kind == :excluded { 1.2 } else { 6.6 }}/>
-        if kind != :excluded and @start + place < 100 {
+        if kind != :excluded {
           <text x={x} y="11">"{@start + place}"</text>
         }
       </g>

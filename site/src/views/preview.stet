@@ -1,8 +1,9 @@
 // What the result that's being typed would do, so that a slip is seen before it's logged.
 import ../desk
-import ../research/changes { changes_between, headlines, new_clash, shortened }
+import ../research/changes { changes_between, headlines, new_clash }
 import ../research/diary { Diary, Mark }
 import ../research/findings { Findings }
+import ./formulas { Formulas }
 import ./wording { clash_text }
 
 pub view Preview(text: Str, mark: Mark) {
@@ -36,10 +37,10 @@ view Consequences(after: Findings) {
   }
   for headline in headlines(@changes) {
     <p class="news {headline.news.name}">
-      "{headline.news.forecast} {shortened(headline.subjects)}."
+      "{headline.news.forecast} "<Formulas items={headline.subjects}/>"."
     </p>
   }
   if not @fresh.is_empty() {
-    <p class="muted">"New to the diary: {shortened(@fresh)}."</p>
+    <p class="muted">"New to the diary: "<Formulas items={@fresh}/>"."</p>
   }
 }

@@ -1,6 +1,6 @@
 .body { display: flex; flex-wrap: wrap; gap: 0.75rem 1rem; }
 .totals { display: flex; flex: 1 1 10rem; flex-wrap: wrap; gap: 0.75rem 1rem; align-content: start; }
-.totals > div { flex: 1 1 6rem; }
+.totals > div { flex: 1 0 auto; min-width: 5rem; }
 dt, dd { margin: 0; color: var(--muted-foreground); font-size: 0.8rem; font-weight: 400; }
 dd b { color: var(--tone); font: 600 2.1rem / 1.1 var(--font-math); }
 

@@ -25,7 +25,7 @@ pub view Progress() {
     <header class="titled">
       <hgroup>
         <h2>"The gaps over time"</h2>
-        <p>"Results close them. New questions and retractions open them."</p>
+        <p>"A gap is upper − lower. New questions and retractions add to the total."</p>
       </hgroup>
       <div class="segmented" role="group" aria-label="What to chart">
         for choice in Measure.all {
@@ -53,11 +53,11 @@ view Totals(tally: Tally) {
       <dd><b>"{tally.settled}"</b>" of {tally.cases.with_noun("value", "values")}"</dd>
     </div>
     <div class="tentative">
-      <dt>"Settled tentatively"</dt>
+      <dt>"Tentatively"</dt>
       <dd><b>"{tally.tentative}"</b>" more"</dd>
     </div>
     <div class="open">
-      <dt>"Total gap, upper − lower"</dt>
+      <dt>"Total gap"</dt>
       <dd>
         <b>{tally.gap.with_commas()}</b>
         if tally.unbounded > 0 { " with {tally.unbounded} unbounded" }

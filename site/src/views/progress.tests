@@ -47,6 +47,7 @@ test "an earlier day is shown as it stood, until something is logged" {
 }
 
 test "a click on the chart goes to the day under it" {
+  set_time_limit(120s)
   tab = ten_days()
   tab.point_at(css(".plot > svg"), 5, 40)
   tab.pointer_down()

@@ -1,6 +1,6 @@
 // Every quantity, with its bounds drawn on a number line.
 import fields
-import extra/data_table { DataTable }
+import extra/data_table
 import ../desk
 import ../research/findings { Case, Standing }
 import ./number_line { NumberLine }
@@ -47,9 +47,16 @@ pub view ValueTable() {
 
   <section class="panel values">
     <hgroup>
-      <h2>"What is known"</h2><p>"Choose a value to see the entries that justify it."</p>
+      <h2>"What is known"</h2>
+      <p>
+        "Choose a value to see the entries that justify it. A dashed bead is ruled out only tentatively."
+      </p>
     </hgroup>
-    <DataTable table={@table} label="Values">
+    <div class="row">
+      <data_table.Search table={@table} label="Search the values"/>
+      <data_table.Filter table={@table} field="standing"/>
+    </div>
+    <data_table.Table table={@table} label="Values" cards={false}>
       view cell(it, field) {
         case = desk.cases.get(it.position) else return
         match field {
@@ -65,6 +72,7 @@ pub view ValueTable() {
           else => "{@table.cell_text(it, field)}"
         }
       }
-    </DataTable>
+    </data_table.Table>
+    <data_table.Footer table={@table}/>
   </section>
 }
