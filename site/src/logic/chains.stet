@@ -60,6 +60,17 @@ pub fn leading_to(steps: [Step], goals: [Bound]) -> List<Step> {
   chain
 }
 
+// These bounds, and all that a chain draws from them, however indirectly.
+pub fn drawn_from(chain: [Step], bounds: [Bound]) -> Set<Bound> {
+  var found = Set.of(bounds)
+  if found.is_empty() { return found }
+  for step in chain {
+    if step.premises.any(premise => found.has(premise)) { found.add(step.bound) }
+  }
+
+  found
+}
+
 // The numbers of the entries that a chain cites, in the diary's order.
 pub fn sources(chain: [Step]) -> List<Int> {
   claim every step in chain { result.has(step.rule.entry) }

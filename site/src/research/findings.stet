@@ -1,5 +1,6 @@
 // What a diary shows at the end of one day.
 import time { Date }
+import ../logic/chains
 import ../logic/guarantees { ranges_hold_the_truth }
 import ../logic/ranges { Range, value_of }
 import ../logic/review { Review }
@@ -122,8 +123,15 @@ table standing(is_disputed: Bool, is_proved: Bool, is_hoped: Bool) -> Standing {
   _    | _    | _    => :open
 }
 
-// The quantities along any contradiction among proved entries. Nobody knows yet which of those
-// entries is wrong, so none of these counts as settled.
+// The quantities along any contradiction among proved entries, and those whose bounds were drawn
+// from the bounds in it. Nobody knows yet which entry is wrong, so none of them counts as settled.
 fn Findings.disputed(self) -> Set<Int> {
-  Set.of(@proved.clashes.flat_map(clash => clash.chain.map(step => step.bound.quantity)))
+  contested = @proved.clashes.flat_map(clash => clash.chain.map(step => step.bound))
+  var disputed = Set.of(contested.map(bound => bound.quantity))
+  for bound in chains.drawn_from(@proved.known.trail.steps, contested) {
+    is_current = @proved.known.range(bound.quantity).bound(bound.quantity, bound.side) == bound
+    if is_current { disputed.add(bound.quantity) }
+  }
+
+  disputed
 }

@@ -1,4 +1,3 @@
-import ../logic/chains
 import ./diary { Status }
 import ./helpers { diary_of, march }
 
@@ -38,6 +37,12 @@ test "proved results that contradict each other put only their own quantities in
   expect summary(diary) == ["a 1..1 disputed", "c 4..4 settled", "b 1..1 disputed"]
   diary.mark(1, :retracted, march(9))
   expect summary(diary) == ["a 2..99 open", "c 4..4 settled", "b 2..99 open"]
+}
+
+test "a value that was drawn from a contested bound isn't settled either" {
+  diary = diary_of(["a = 3", "b = a", "c = b", "d <= a", "d = 1", "a >= 4"])
+  expect summary(diary)
+    == ["a 3..3 disputed", "b 3..3 disputed", "c 3..3 disputed", "d 1..1 settled"]
 }
 
 type Pick = Int where 0 <= it < 12
