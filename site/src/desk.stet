@@ -115,6 +115,8 @@ fn change<R: Owned, E>(make_change: pure fn(edit Diary) -> R fails E) -> R fails
 }
 
 pub fn log(text: Str, note: Str, first_mark: Mark) {
+  // An entry that was erased while it was open may be about to have its number used again.
+  @opened_entry = none
   before = copy @latest
   number = change(it => it.log(text, note, first_mark))
   announce(with_news("Logged #{number}.", before), @diary.entry(number))

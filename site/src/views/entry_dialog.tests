@@ -56,3 +56,12 @@ test "Undo erases the entry that was just logged, but never another tab's" {
   expect tab.count(css(".entry")) == 3
   expect toast(tab) == "The diary has changed since, so retract #2 instead."
 }
+
+test "an entry that's undone while it's open doesn't open again with the next one" {
+  tab = open_diary(["a <= 2"])
+  tab.click(css("#entry-1"))
+  expect tab.count(css(".entry-dialog")) == 1
+  tab.click("Undo")
+  log(tab, "b <= 1")
+  expect tab.count(css(".entry-dialog")) == 0
+}
