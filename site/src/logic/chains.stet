@@ -41,6 +41,7 @@ pub fn leading_to(steps: [Step], goals: [Bound]) -> List<Step> {
   var chain = List<Step>()
   var left = steps.size
   while not wanted.is_empty() {
+    // Whatever is wanted was concluded further back, so the walk can't run off the start.
     invariant 0 <= left <= steps.size and every bound in wanted { concludes(steps[..left], bound) }
     invariant every goal in goals { wanted.has(goal) or concludes(chain, goal) }
     invariant every step in chain { steps.has(step) }

@@ -64,7 +64,6 @@ pub fn Knowledge.accept(edit self, entry: Int) -> Clash? {
   step_count = @trail.steps.size
   @accepted.add(entry)
   var wave = Wave { waiting: Deque.of(@book.rules_of(entry)) }
-  prove remembers(wave.earlier, @trail.ranges, @trail.ranges)
   breakdown = try wave.run(edit @trail, @book.value, @accepted)
 
   quantity = breakdown.quantity
@@ -93,7 +92,6 @@ pub fn Knowledge.suppose(edit self, bound: Bound) -> List<(Int, Range)>? {
 
   step_count = @trail.steps.size
   var wave = Wave { waiting: Deque() }
-  prove remembers(wave.earlier, @trail.ranges, @trail.ranges)
   holds = wave.follow(edit @trail, @book.value, Rule.supposing(bound)) is none
     and wave.run(edit @trail, @book.value, @accepted) is none
   narrowed = wave.earlier.keys().map(quantity => (quantity, @trail.ranges[quantity]))

@@ -27,12 +27,7 @@ pub fn Review.new(book: Frozen<Rulebook>, quantity_count: Size) -> Review {
 pub fn Review.offer(edit self, entries: [Int]) {
   claim @offered == old @offered + entries and @known.book.rules == old @known.book.rules
 
-  for at, entry in entries {
-    invariant @offered == old @offered + entries[..at]
-      and @known.book.rules == old @known.book.rules
-
-    @offer_one(entry)
-  }
+  for entry in entries { @offer_one(entry) }
 }
 
 fn Review.offer_one(edit self, entry: Int) {

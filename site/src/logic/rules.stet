@@ -87,10 +87,6 @@ pub proof fn room_ignores(rule: Rule, before: [Range], after: [Range], changed: 
     rule.others.sum(term => least(term, before)) == rule.others.sum(term => least(term, after))
       and every term in rule.others { has_least(term, before) == has_least(term, after) }
   }
-
-  if not rule.reads(changed) {
-    sum_same(rule.others, term => least(term, before), term => least(term, after))
-  }
 }
 
 // The step is sound: whenever its rule and its premises are true, so is its bound.

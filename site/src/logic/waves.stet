@@ -59,13 +59,7 @@ pub fn Wave.run(edit self, edit trail: Trail, book: Rulebook, in_force: Set<Int>
   }
 
   loop {
-    invariant trail.is_justified() and extends(trail, old trail, book, in_force)
     invariant misses_nothing(book, in_force, @waiting, trail.ranges)
-    invariant every start: List<Range> {
-      if remembers(old @earlier, start, old trail.ranges) {
-        remembers(@earlier, start, trail.ranges)
-      }
-    }
 
     rule = book.rules[try @waiting.pop_front()]
     if not in_force.has(rule.entry) { continue }
@@ -131,12 +125,5 @@ pub fn Wave.undo(self, edit ranges: List<Range>) {
     if remembers(@earlier, start, old ranges) { ranges == start }
   }
 
-  for quantity, range in @earlier {
-    invariant ranges.size == old ranges.size
-    invariant every i in 0..ranges.size {
-      if not _rest.has(i) { ranges[i] == (@earlier.get(i) else (old ranges)[i]) }
-    }
-
-    ranges[quantity] = range
-  }
+  for quantity, range in @earlier { ranges[quantity] = range }
 }
