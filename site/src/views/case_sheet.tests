@@ -35,3 +35,12 @@ test "the sheet draws the proved range narrowing, from its first mention" {
   expect [1, 2, 3].map(n => tab.attribute(css(".band:nth-child({n}) .fill"), "d") else "")
     == ["M1 -1 H3 V-4 H1 Z", "M3 -1 H8 V-3 H3 Z", "M8 -2 H10 V-2 H8 Z"]
 }
+
+test "on an earlier day, a bound has the chain that it had then" {
+  tab = open_diary([])
+  log_days_ago(tab, 2, "a <= 5")
+  log_days_ago(tab, 0, "a <= 3")
+  tab.type("Day to show", "1")
+  tab.click("a")
+  expect chain(tab, ".proof-upper") == ["a ≤ 5 by #1 a ≤ 5"]
+}

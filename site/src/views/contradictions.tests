@@ -36,3 +36,11 @@ test "in the example, one counterexample refutes additivity" {
   expect tab.count(css(".contradiction")) == 0
   expect values(tab).has("u(7₁ # 7₁*) 1 6 5 Tentative")
 }
+
+test "a contradiction isn't shown on a day before it arose" {
+  tab = open_tab("/")
+  tab.type("Day to show", "227")
+  expect tab.count(css(".contradiction")) == 0
+  tab.type("Day to show", "228")
+  expect tab.count(css(".contradiction")) == 1
+}

@@ -53,4 +53,9 @@ test "a click on the chart goes to the day under it" {
   tab.pointer_down()
   tab.pointer_up()
   expect tab.value("Day to show") == "0"
+
+  // A click lands in the middle, which in eleven days is the sixth.
+  log_days_ago(tab, 10, "d <= 1")
+  tab.click(css(".plot > svg"))
+  expect tab.value("Day to show") == "5"
 }
