@@ -1,5 +1,5 @@
 import test_tabs { BrowserTab, css, wait }
-import ../steps { log, open_diary }
+import ../steps { log, open_diary, values }
 
 with test_tabs
 
@@ -60,6 +60,22 @@ test "the form says what a result would do, without logging it" {
   tab.click(css(".composer button", text: "Tentative"))
   expect preview(tab, "b < 2").last() == "Would tentatively settle a = 1, b = 1."
   expect tab.count(css(".entry")) == 1
+}
+
+test "a law about mirror images is refused, and the form says which name is the trouble" {
+  tab = open_diary(["u(3_1) = 1", "u(5_1) <= 2"])
+  law = "for all K: u(K*) = u(K)"
+  refusal = "“K*” contains the law's variable K, and the page can't know what such a name means."
+    + " Log the result knot by knot, or choose another letter if you meant something fixed."
+  for status in ["Proved", "Tentative"] {
+    tab.click(css(".composer button", text: status))
+    tab.type("Result", "")
+    expect preview(tab, law) == [refusal]
+    tab.click("Log it")
+    expect tab.texts(css("form [role=alert]")) == [refusal]
+    expect tab.value("Result") == law and tab.count(css(".entry")) == 2
+    expect values(tab) == ["u(3₁) 1 1 0 Settled", "u(5₁) 0 2 2 Open"]
+  }
 }
 
 test "a name can be finished from the keyboard, and that doesn't log anything" {

@@ -1,6 +1,6 @@
 import test_tabs { css, open_tab }
 import ../research/helpers { diary_of }
-import ../steps { import_text, log, mark, open_diary, values }
+import ../steps { import_text, log, mark, open_diary, toast, values }
 
 with test_tabs
 
@@ -25,6 +25,34 @@ test "an import asks before it replaces a diary, even while the example is open"
   import_text(tab, file)
   tab.click("Replace")
   expect values(tab) == ["b 2 2 0 Settled"]
+}
+
+// This was exported while the page still took such a law.
+const older_diary = `{"entries":[`
+  + `{"number":1,"result":"u(3_1) = 1","note":"","marks":[{"day":"2020-03-01","status":"proved"}]},`
+  + `{"number":2,"result":"u(5_1) <= 2","note":"","marks":[{"day":"2020-03-02","status":"proved"}]},`
+  + `{"number":3,"result":"for all K: u(K*) = u(K)","note":"Mirror the diagram.",`
+  + `"marks":[{"day":"2020-03-03","status":"tentative"},{"day":"2020-03-04","status":"proved"}]}]}`
+
+test "a saved law about mirror images is kept as it was written, and isn't applied" {
+  tab = open_diary([])
+  if each("stored", "imported") == "stored" {
+    tab.store(:unsent, "diary", older_diary)
+    tab.reload()
+  } else {
+    import_text(tab, older_diary)
+  }
+
+  expect tab.texts(css(".entry .result")) == ["for all K: u(K*) = u(K)", "u(5₁) ≤ 2", "u(3₁) = 1"]
+  expect values(tab) == ["u(3₁) 1 1 0 Settled", "u(5₁) 0 2 2 Open"]
+  log(tab, "u(5_1) >= 2")
+  expect toast(tab) == "Logged #4. Settled: u(5₁) = 2."
+  expect values(tab) == ["u(3₁) 1 1 0 Settled", "u(5₁) 2 2 0 Settled"]
+  expect tab.count(css(".contradiction")) == 0
+  tab.click("Export")
+  exported = read_diary(tab.downloads()[0].text()) else panic("the export can't be read")
+  expect exported.entries.size == 4 and exported.entries[3].result == "u(5_1) >= 2"
+  expect older_diary == `{"entries":` + json.encode(exported.entries[..3].list()) + `}`
 }
 
 test "a file that isn't a diary changes nothing" {
