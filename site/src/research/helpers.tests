@@ -1,3 +1,4 @@
+import json
 import time { Date }
 import ./diary { Diary, Mark }
 
@@ -18,4 +19,17 @@ pub fn diary_of(results: [Str]) -> Diary {
   }
 
   diary
+}
+
+// The file that holds such a diary. It's written by hand, so it can have what `log` would refuse.
+pub fn file_of(results: [Str]) -> Text {
+  var entries = List<Text>()
+  for index, text in results {
+    result = json.encode<Text>(text.strip_prefix("?") else text)
+    status = if text.starts_with("?") { "tentative" } else { "proved" }
+    mark = "\{\"day\":\"{march(index + 1)}\",\"status\":\"{status}\"}"
+    entries.push("\{\"number\":{index + 1},\"result\":{result},\"marks\":[{mark}]}")
+  }
+
+  "\{\"entries\":[{entries.join(",")}]}"
 }
