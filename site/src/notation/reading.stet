@@ -1,6 +1,6 @@
 // Reads a statement as a mathematician would type it.
 import unicode
-import ./names { Knot, Name, raise_digits }
+import ./names { Knot, Name, lower_digits, raise_digits }
 import ./statements { Comparison, Expression, Part, Relation, Statement }
 
 // These limits keep every sum far from overflowing, and a law's instances few.
@@ -20,16 +20,54 @@ const spellings: List<(Text, Text)> = [
 pub data Mistake { message: Text }
 
 pub fn read_statement(text: Str) -> Statement fails Mistake {
+  statement = parse(text)
+  if misused_variable(statement) is some(mistake) { fail mistake }
+  check_statement(statement)
+  statement
+}
+
+// A saved diary may have a law that misuses a variable. It has to open, so this lets one through.
+pub fn read_saved_statement(text: Str) -> Statement fails Mistake {
+  statement = parse(text)
+  check_statement(statement)
+  statement
+}
+
+// A law is applied by putting knots in place of the summands that are exactly its variables. So a
+// variable in any other knot's name, or alone as a quantity, would be taken for something fixed.
+pub fn misused_variable(statement: Statement) -> Mistake? {
+  advice = "Log the result knot by knot, or choose another letter if you meant something fixed."
+  for variable in statement.variables {
+    for name in statement.names() {
+      if name.knot.summands.is_empty() and name.invariant == greek(variable) {
+        return Mistake {
+          message: "“{lower_digits(variable)}” is the law's variable,"
+            + " so it can't stand alone as a quantity. {advice}",
+        }
+      }
+
+      for summand in name.knot.summands {
+        if summand.contains(variable) and not statement.variables.has(summand) {
+          return Mistake {
+            message: "“{lower_digits(summand)}” contains the law's variable {lower_digits(variable)},"
+              + " and the page can't know what such a name means. {advice}",
+          }
+        }
+      }
+    }
+  }
+
+  none
+}
+
+fn parse(text: Str) -> Statement {
   if text.char_count() > longest_statement {
     fail Mistake { message: "A result can have up to {longest_statement} characters." }
   }
 
   var reader = Reader { chars: respelled(text) }
   variables = reader.variables()
-  statement = Statement { variables, relations: reader.relations() }
-  for relation in statement.relations { check_relation(relation) }
-  check_variables(statement)
-  statement
+  Statement { variables, relations: reader.relations() }
 }
 
 fn respelled(text: Str) -> List<Char> {
@@ -38,6 +76,11 @@ fn respelled(text: Str) -> List<Char> {
   var chars = List<Char>()
   for char in plain.chars { chars.push(char) }
   chars
+}
+
+fn check_statement(statement: Statement) {
+  for relation in statement.relations { check_relation(relation) }
+  check_variables(statement)
 }
 
 fn check_relation(relation: Relation) {

@@ -38,6 +38,45 @@ test "a mistake is explained" {
   }
 }
 
+// Laws that misuse a variable, each with the name that's the trouble.
+const unclear: List<(Text, Text)> = [
+  ("for all K: u(-K) = u(K)", "-K"),
+  ("for all K: u(m(K)) = u(K)", "m(K)"),
+  ("for all K: u(mK) = u(K)", "mK"),
+  (`for all K: u(\bar{K}) = u(K)`, `\barK`),
+  ("for all K: g_4(K # K*) = 0", "K*"),
+  ("for all J, K: u(J # K) <= u(J*) + u(K)", "J*"),
+  ("for all n: R(n) < R(n+1)", "n+1"),
+  ("for all n: f(n) = n", "n"),
+  ("for all K: u(K # K11n34) <= u(K) + 1", "K11n34"),
+  ("for all K, K': u(K # K') <= u(K'')", "K''"),
+  ("for all K: 0 <= u(K) <= u(K_1)", "K₁"),
+  ("for all tau: f(tau) = tau", "tau"),
+  ("for all τ: f(τ) = tau", "τ"),
+]
+
+test "a law that misuses a variable is refused by name, but can be read from a saved diary" {
+  for (law, trouble) in unclear {
+    expect echo(law).starts_with("“{trouble}” ")
+    expect read_saved_statement(law).kind() == :law
+  }
+
+  expect echo("for all n: f(n) <= 2n")
+    == "“n” is the law's variable, so it can't stand alone as a quantity."
+      + " Log the result knot by knot, or choose another letter if you meant something fixed."
+}
+
+test "the name is blamed even if the law has no proper use of its variable" {
+  expect echo("for all K: u(K*) <= 2").starts_with("“K*” ")
+  expect echo("for all n: n >= 0").starts_with("“n” ")
+}
+
+test "a variable's letter is free in the other case, in an invariant's name, and outside laws" {
+  for text in ["for all K: u(K) ≤ u(k₁) + k", "for all n: n(n) ≤ genus(n) + n₀", "u(K*) ≤ K"] {
+    expect echo(text) == text
+  }
+}
+
 test "each limit is allowed, and one more isn't" {
   expect echo("1000n <= 1000000") == "1000n ≤ 1000000"
   expect echo("n <= 1000001") == "Numbers go up to 1,000,000."

@@ -1,7 +1,7 @@
 // The diary itself, which is all that's saved. Everything else on the page is worked out from it.
 import json { Json }
 import time { Date }
-import ../notation/reading { read_statement }
+import ../notation/reading { read_saved_statement, read_statement }
 import ../notation/statements { Statement }
 
 pub type Status = proved | tentative | retracted
@@ -32,7 +32,7 @@ pub fn Diary.new() -> Diary { Diary { entries: [] } }
 pub fn read_diary(text: Str) -> Diary? {
   diary = try json.try_decode<Diary>(text)
   for entry in diary.entries {
-    _ = read_statement(entry.result) catch _ { return none }
+    _ = read_saved_statement(entry.result) catch _ { return none }
   }
 
   diary
@@ -41,7 +41,7 @@ pub fn read_diary(text: Str) -> Diary? {
 pub fn Diary.entry(self, number: Int) -> read Entry? { @entries.get(number - 1) }
 
 pub fn Entry.statement(self) -> Statement {
-  read_statement(@result) catch _ { panic("a diary only takes results that can be read") }
+  read_saved_statement(@result) catch _ { panic("a diary only takes results that can be read") }
 }
 
 pub fn Entry.day(self) -> Date { @marks[0].day }
@@ -58,7 +58,7 @@ pub fn Entry.status_before_retraction(self) -> Status {
   @marks.last_where(mark => mark.status != :retracted)?.status else :tentative
 }
 
-// Returns the new entry's number. Fails, and changes nothing, if the result can't be read.
+// Returns the new entry's number. Fails, and changes nothing, if the result is refused.
 pub fn Diary.log(edit self, text: Str, note: Str, mark: Mark) -> Int {
   _ = read_statement(text)
   number = @entries.size + 1

@@ -45,6 +45,23 @@ test "a value that was drawn from a contested bound isn't settled either" {
     == ["a 3..3 disputed", "b 3..3 disputed", "c 3..3 disputed", "d 1..1 settled"]
 }
 
+test "a law can be about a fixed knot, so long as its variable isn't in that name" {
+  law = "for all J: u(J # K11n34) <= u(J) + 1"
+  expect summary(diary_of([law, "u(5_1) <= 2", "u(5_1 # K11n34) >= 3"]))
+    == ["u(5_1 # K11n34) 3..3 settled", "u(5_1) 2..2 settled"]
+}
+
+test "one of a law's variables can contain the other" {
+  law = "for all K, K': u(K # K') <= u(K) + u(K')"
+  expect summary(diary_of([law, "u(3_1) <= 1", "u(3_1*) = u(3_1)", "u(3_1 # 3_1*) >= 2"]))
+    == ["u(3_1 # 3_1*) 2..2 settled", "u(3_1) 1..1 settled", "u(3_1*) 1..1 settled"]
+}
+
+test "a law reaches a knot from another entry whose name contains its variable" {
+  expect summary(diary_of(["u(K*) <= 2", "for all K: g_4(K) <= u(K)"]))
+    == ["u(K*) 0..2 open", "g_4(K*) 0..2 open"]
+}
+
 type Pick = Int where 0 <= it < 12
 type Day = Int where 1 <= it <= 20
 

@@ -1,9 +1,11 @@
 // Translates a diary's entries into rules. It takes them all, whatever their status, so that a
-// retraction changes which rules are in force and nothing else.
+// retraction changes which rules are in force and nothing else. The one exception is a saved law
+// that misuses a variable, which gives no rules and names no knots.
 import ../logic/ranges { Bound }
 import ../logic/rulebook { Rulebook }
 import ../logic/rules { Inequality, Term }
 import ../notation/names { Knot, Name }
+import ../notation/reading { misused_variable }
 import ../notation/statements { Expression, Part, Relation, Statement }
 import ./diary { Diary }
 import ./laws { Choice }
@@ -21,14 +23,13 @@ pub type Theory {
 }
 
 pub fn Theory.new(diary: Diary) -> Theory {
-  statements = diary.entries.map(entry => entry.statement())
+  var applied = diary.entries.map(entry => (entry.number, entry.statement()))
+  applied.retain(((_, statement)) => misused_variable(statement) is none)
   var draft = Draft {}
-  for index, statement in statements { draft.name_knots(index + 1, statement) }
+  for (entry, statement) in applied { draft.name_knots(entry, statement) }
   knots = draft.knots.keys()
-  for index, statement in statements {
-    for choice in laws.choices(statement.variables, knots) {
-      draft.add(index + 1, statement, choice)
-    }
+  for (entry, statement) in applied {
+    for choice in laws.choices(statement.variables, knots) { draft.add(entry, statement, choice) }
   }
 
   Draft { quantities, book, instances, namers, .. } = take draft
