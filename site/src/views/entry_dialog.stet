@@ -3,6 +3,7 @@ import icons { Icon }
 import locale
 import widgets/dialog
 import ../desk
+import ../notation/reading { misused_variable }
 import ../research/changes { changes_between }
 import ../research/diary { Diary, Entry, Status }
 import ../research/findings { Case, Findings }
@@ -37,6 +38,9 @@ pub view EntryDialog(entry: Entry) {
         <span class="tag {given.status.name}">"{given.status.name} {locale.date(given.day)}"</span>
       }
     </p>
+    if misused_variable(entry.statement()) is some(mistake) {
+      <p class="news disputed reason">"Not applied: {mistake.message}"</p>
+    }
     <label>
       "Note"
       <textarea value={@new_note else entry.note} on.input={@new_note = value}></textarea>

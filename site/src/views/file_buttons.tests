@@ -44,7 +44,11 @@ test "a saved law about mirror images is kept as it was written, and isn't appli
   }
 
   expect tab.texts(css(".entry .result")) == ["for all K: u(K*) = u(K)", "u(5₁) ≤ 2", "u(3₁) = 1"]
+  expect tab.texts(css(".entry .tag")) == ["not applied", "proved", "proved"]
+  expect tab.has_text(css("#entry-3 .reason"), "Not applied: “K*” contains the law's variable K")
+  expect tab.texts(css("#entry-3 .note")) == ["Mirror the diagram."]
   expect values(tab) == ["u(3₁) 1 1 0 Settled", "u(5₁) 0 2 2 Open"]
+  expect tab.texts(css(".day > .news")) == ["Settled: u(3₁) = 1."]
   log(tab, "u(5_1) >= 2")
   expect toast(tab) == "Logged #4. Settled: u(5₁) = 2."
   expect values(tab) == ["u(3₁) 1 1 0 Settled", "u(5₁) 2 2 0 Settled"]

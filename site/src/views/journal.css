@@ -33,9 +33,10 @@ h3 {
   text-align: start;
 }
 .entry-number { color: var(--muted-foreground); font-size: 0.8rem; }
-.note { grid-column: 2 / -1; }
+.note, .reason { grid-column: 2 / -1; }
 .retracted > .result { color: var(--muted-foreground); text-decoration: line-through; }
 .entry:hover { background: var(--sheet); }
 .revision { color: var(--muted-foreground); }
 
 .news { margin: 0.15rem 0.4rem 0.25rem 2.7rem; }
+.reason { margin: 0.15rem 0; font-size: 0.9rem; }

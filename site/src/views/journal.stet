@@ -4,6 +4,7 @@ import text_search
 import time { Date }
 import ../desk
 import ../notation/names { raise_digits }
+import ../notation/reading { misused_variable }
 import ../research/changes { Headline, headlines }
 import ../research/diary { Entry }
 import ./formulas { Formulas }
@@ -26,7 +27,9 @@ pub view Journal() {
 
 view Matches(query: Str) {
   live found = desk.diary.entries.filter(entry => {
-    words = "#{entry.number} {entry.result} {entry.statement().printed()} {entry.latest().status.name} {entry.note}"
+    statement = entry.statement()
+    flag = if misused_variable(statement) is none { "" } else { " not applied" }
+    words = "#{entry.number} {entry.result} {statement.printed()} {entry.latest().status.name}{flag} {entry.note}"
     text_search.contains(raise_digits(words), raise_digits(query))
   })
 
@@ -72,6 +75,8 @@ view Day(day: Date) {
 
 view EntryLine(entry: Entry) {
   live status = entry.latest().status
+  live statement = entry.statement()
+  live trouble = misused_variable(@statement)
 
   <button
     id="entry-{entry.number}"
@@ -79,11 +84,16 @@ view EntryLine(entry: Entry) {
     on.click={desk.open_entry(entry.number)}
   >
     <span class="entry-number">"#{entry.number}"</span>
-    <span class="math result">{entry.statement().printed()}</span>
+    <span class="math result">{@statement.printed()}</span>
     if desk.latest.sets_aside(entry.number) {
       <span class="tag disputed">"set aside"</span>
+    } else if @trouble is not none and @status != :retracted {
+      <span class="tag disputed">"not applied"</span>
     } else {
       <span class="tag {@status.name}">{@status.name}</span>
+    }
+    if @trouble is some(mistake) {
+      <span class="news disputed reason">"Not applied: {mistake.message}"</span>
     }
     if not entry.note.is_empty() { <span class="note">{entry.note}</span> }
   </button>
