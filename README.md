@@ -24,9 +24,20 @@ The page opens on an example, which is kept apart from your own diary. As you ty
 - Choose an entry to see what rests on it, and to retract it, reinstate it, or mark it as proved or tentative.
 - Slide the chart back to see an earlier day. A retraction counts from the day on which it's made.
 
+### A limit on laws
+
+A law's variable has to be a whole knot or summand, since the page can't know what a name such as `K*` means. A law is refused if:
+
+- a knot's name in it, or a summand's, contains one of its variables without being exactly one of them, as `K*`, `-K`, `m(K)` and `K11n34` do under `for all K`. Capitals and small letters differ.
+- a variable stands alone as a quantity, as in `for all n: f(n) = n`.
+
+Log such a result knot by knot, as in `u(5_1*) = u(5_1)`, or choose another letter if you meant something fixed, as in `for all J: u(J # K11n34) <= u(J) + 1`. The name of an invariant, or of a quantity with no knot, is never filled in, so `a_n` is one fixed number even under `for all n`.
+
+A saved or exported diary that has such a law still opens, with every entry. The law is marked "not applied", with the reason, and a search for those words finds it. It can be retracted, but on no day does it give a bound, a contradiction or advice, or bring in a value or a knot.
+
 ## The rules, and what's proved
 
-Each entry is translated into linear inequalities. These are proved, of those inequalities, for calls that return. The main theorems are in [guarantees.stet](site/src/logic/guarantees.stet) and [findings.stet](site/src/research/findings.stet).
+Each entry is translated into linear inequalities, and a law that's not applied has none. These are proved, of those inequalities, for calls that return. The main theorems are in [guarantees.stet](site/src/logic/guarantees.stet) and [findings.stet](site/src/research/findings.stet).
 
 - **Every bound has a chain of entries that justifies it,** except "at least 0", which needs none. Each step uses one entry and earlier steps, and if the cited entries are right, so is the bound.
 - **Retracting an entry removes exactly the conclusions that have no other support.** No chain cites a retracted entry, and a bound stays as long as any chain of the entries in force supports it. An entry that's set aside, as below, isn't in force.
@@ -36,6 +47,7 @@ Each entry is translated into linear inequalities. These are proved, of those in
 These are only tested:
 
 - Reading what's typed, translating it into inequalities, and applying laws to knots.
+- That a law's variable is never taken for one fixed knot or number, and that a saved diary with a refused law still opens. Generated laws have to give the same findings whatever letters they're written with.
 - Which status an entry had on a given day. The proofs take that as given.
 - That crossed bounds are always noticed, and when bounds are judged to have run away.
 - Which values are listed, which are in dispute, and that the rest count as settled once their proved bounds meet.
@@ -49,7 +61,7 @@ These are only tested:
 - **A quantity is 0 or more.** For a signature, log its absolute value.
 - **Bounds pass through one inequality at a time.** The page doesn't add inequalities together or split into cases, so it won't see that `a = b` and `a + b = 3` conflict.
 - **Bounds run away** if one entry narrows a quantity over 1,000 times, as `a < b` and `b < a` would, or raises it past a billion. That entry is set aside too. An upper bound over a billion is left out.
-- **A law reaches every knot that any entry names,** even a later or a retracted one, and the summands of those knots. A value is listed only while standing entries mention it. `A # B` is `B # A`.
+- **A law reaches every knot that any entry names,** even a later or a retracted one, and the summands of those knots. A law that's not applied names none. A value is listed only while standing entries mention it. `A # B` is `B # A`.
 - **The total gap** adds up upper − lower, over the values that have a proved upper bound.
 - **An improvement** moves one bound, as little as will do, and relies only on proved entries.
 

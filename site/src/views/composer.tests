@@ -87,6 +87,13 @@ test "a name can be finished from the keyboard, and that doesn't log anything" {
   expect tab.value("Result") == "1 <= 2u(8_19) " and tab.count(css(".entry")) == 2
 }
 
+test "the notation help gives the limit on a law's variables" {
+  tab = open_diary([])
+  tab.click("Notation")
+  expect tab.has_text(css(".samples"), "It can't be part of a knot's name, as in K*")
+  expect tab.has_text(css(".samples"), "or stand alone as a quantity")
+}
+
 test "every sample of the notation can be picked and logged" {
   set_time_limit(120s)
   tab = open_diary([])
