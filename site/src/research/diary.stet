@@ -23,8 +23,16 @@ pub Entry is Json
 
 pub type Diary { pub readonly entries: List<Entry> }
   claim every index, entry in @entries { entry.number == index + 1 }
+  claim every method except [erase_newest] { keeps_results(old self, self) }
 
 pub Diary is Json
+
+// No entry is lost, and none has its result or its first mark rewritten.
+spec fn keeps_results(before: Diary, after: Diary) -> Bool {
+  before.entries.size <= after.entries.size and every index, entry in before.entries {
+    after.entries[index].result == entry.result and after.entries[index].marks[0] == entry.marks[0]
+  }
+}
 
 pub fn Diary.new() -> Diary { Diary { entries: [] } }
 
@@ -49,17 +57,45 @@ pub fn Entry.day(self) -> Date { @marks[0].day }
 pub fn Entry.latest(self) -> Mark { @marks[@marks.size - 1] }
 
 // The mark that the entry had at the end of a day, or none if it hadn't been written.
-pub fn Entry.mark_on(self, day: Date) -> Mark? { @marks.last_where(mark => mark.day <= day) }
+pub fn Entry.mark_on(self, day: Date) -> Mark? {
+  claim (result is none) == (day < @day())
+  claim every i, mark in @marks {
+    if mark.day <= day and (i == @marks.size - 1 or day < @marks[i + 1].day) { result == mark }
+  }
+
+  @marks.last_where(mark => mark.day <= day)
+}
 
 pub fn Entry.status_on(self, day: Date) -> Status? { @mark_on(day)?.status }
 
 // The status that reinstating the entry gives it.
 pub fn Entry.status_before_retraction(self) -> Status {
+  claim result != :retracted
+
+  // Reinstating never promotes an entry that was tentative when it was retracted.
+  claim every i, mark in @marks {
+    if mark.status != :retracted and every later in @marks[i + 1..] { later.status == :retracted } {
+      result == mark.status
+    }
+  }
+
+  claim if result == :proved {
+    any mark in @marks { mark.status == :proved }
+  }
+
   @marks.last_where(mark => mark.status != :retracted)?.status else :tentative
 }
 
 // Returns the new entry's number. Fails, and changes nothing, if the result is refused.
 pub fn Diary.log(edit self, text: Str, note: Str, mark: Mark) -> Int {
+  claim if fails { self == old self }
+  claim if succeeds {
+    result == @entries.size
+      and @entries[..result - 1] == old @entries
+      and @entries[result - 1].result == text
+      and @entries[result - 1].marks == [mark]
+  }
+
   _ = read_statement(text)
   number = @entries.size + 1
   @entries.push(Entry { number, result: text, note, marks: [mark] })
@@ -69,16 +105,41 @@ pub fn Diary.log(edit self, text: Str, note: Str, mark: Mark) -> Int {
 // Takes back an entry that has just been logged. Returns false if it's no longer the newest, or has
 // changed, since the numbers by which entries are cited must stay as they are.
 pub fn Diary.erase_newest(edit self, entry: Entry) -> Bool {
+  claim result == ((old @entries).last() == entry)
+  claim if result { @entries + [entry] == old @entries } else { self == old self }
+
   if @entries.last() != entry { return false }
   @entries.pop()
   true
 }
 
-pub fn Diary.set_note(edit self, number: Int, note: Str) { @entries[number - 1].note = note }
+pub fn Diary.set_note(edit self, number: Int, note: Str) {
+  claim @entries.size == old @entries.size and @entries[number - 1].note == note
+  claim every index, entry in old @entries { @entries[index].marks == entry.marks }
+
+  @entries[number - 1].note = note
+}
 
 pub fn Diary.mark(edit self, number: Int, status: Status, today: Date) {
   claim @entries.size == old @entries.size and @entries[number - 1].latest().status == status
   claim every index, entry in old @entries { index == number - 1 or @entries[index] == entry }
+
+  // The past stays as it was, for every entry.
+  claim every day: Date {
+    if day < today {
+      every index, entry in old @entries {
+        @entries[index].mark_on(day) == entry.mark_on(day)
+          and @entries[index].status_on(day) == entry.status_on(day)
+      }
+    }
+  }
+
+  // The new status counts from today, or from the entry's last mark if the clock has gone back.
+  claim every day: Date {
+    if today <= day and (old @entries)[number - 1].latest().day <= day {
+      @has_status(number, status, day)
+    }
+  }
 
   @entries[number - 1].mark(status, today)
 }
@@ -98,6 +159,9 @@ fn Entry.mark(edit self, status: Status, today: Date) {
 // The numbers of the entries that had this status on a day, in the order in which they got it.
 pub fn Diary.numbers_with(self, status: Status, day: Date) -> List<Int> {
   claim every number: Int { result.has(number) == @has_status(number, status, day) }
+  claim every later in 0..result.size {
+    every earlier in 0..later { @was_marked_before(result[earlier], result[later], day) }
+  }
 
   var numbers = List<Int>()
   for number in 1..=@entries.size {
@@ -105,10 +169,21 @@ pub fn Diary.numbers_with(self, status: Status, day: Date) -> List<Int> {
       numbers.has(n) == (n < number and @has_status(n, status, day))
     }
 
+    invariant every later in 0..numbers.size {
+      every earlier in 0..later { numbers[earlier] < numbers[later] }
+    }
+
     if @has_status(number, status, day) { numbers.push(number) }
   }
 
   numbers.sorted_by(number => @entries[number - 1].mark_on(day)?.day else day)
+}
+
+// Whether one entry got the status that it has on a day before another did. Ties go by number.
+pub spec fn Diary.was_marked_before(self, first: Int, second: Int, day: Date) -> Bool {
+  @entry(first)?.mark_on(day) is some(early)
+    and @entry(second)?.mark_on(day) is some(late)
+    and (early.day < late.day or (early.day == late.day and first < second))
 }
 
 pub fn Diary.has_status(self, number: Int, status: Status, day: Date) -> Bool {

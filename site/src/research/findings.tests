@@ -83,6 +83,20 @@ test "moving from day to day gives what starting afresh does" (
   }
 }
 
+test "a change of status leaves the findings of every earlier day as they were" (
+  marks: List<(Pick, Status, Day)>,
+  day: Day,
+) {
+  var diary = diary_of(results)
+  for (pick, status, today) in marks {
+    before = Findings(diary, march(day))
+    diary.mark(pick + 1, status, march(today))
+    if day >= today { continue }
+    after = Findings(diary, march(day))
+    expect after.cases() == before.cases() and after.hoped == before.hoped
+  }
+}
+
 test "retracted and tentative entries leave the proved bounds as if never written" (
   marks: List<(Pick, Status)>,
 ) {
