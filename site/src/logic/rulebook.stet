@@ -15,14 +15,45 @@ spec fn lists(indexes: Map<Int, List<Int>>, name: Int, index: Int) -> Bool {
   indexes.get(name) is some(found) and found.has(index)
 }
 
-pub fn Rulebook.new() -> Rulebook { Rulebook {} }
+// Whether all that an entry says, as the rules have it, is true.
+pub spec fn Rulebook.bears_out(self, entry: Int, truth: [Size]) -> Bool {
+  every rule in @rules {
+    if rule.entry == entry { rule.is_true_of(truth) }
+  }
+}
+
+pub fn Rulebook.new() -> Rulebook {
+  claim result.rules.is_empty()
+
+  Rulebook {}
+}
 
 // An inequality gives a rule for each of its terms, so that bounds pass through it both ways.
 pub fn Rulebook.add(edit self, entry: Int, inequality: Inequality) {
+  spec count = old @rules.size
+  claim @rules.size == count + inequality.terms.size and @rules[..count] == old @rules
+  claim every position, term in inequality.terms {
+    @rules[count + position].entry == entry
+      and @rules[count + position].target == term
+      and @rules[count + position].others == inequality.terms.without(position)
+      and @rules[count + position].limit == inequality.limit
+  }
+
+  // The entry now says this too, and no entry says anything else that's new.
+  claim every truth: List<Size> {
+    every other: Int {
+      @bears_out(other, truth)
+        == ((old self).bears_out(other, truth)
+          and (other != entry or inequality.terms.is_empty() or inequality.is_true_of(truth)))
+    }
+  }
+
   for position in 0..inequality.terms.size { @add_rule(inequality.rule_for(position, entry)) }
 }
 
 fn Rulebook.add_rule(edit self, take rule: Rule) {
+  claim @rules == old @rules + [old rule]
+
   index = @rules.size
   @by_entry.get_or_insert(rule.entry, []).push(index)
   for at, term in rule.others {

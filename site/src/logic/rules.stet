@@ -29,6 +29,8 @@ pub spec fn Rule.is_true_of(self, truth: [Size]) -> Bool {
 
 pub fn Inequality.rule_for(self, position: Int, entry: Int) -> Rule {
   require 0 <= position < @terms.size
+  claim result.entry == entry and result.target == @terms[position]
+  claim result.others == @terms.without(position) and result.limit == @limit
   claim every truth: List<Size> { result.is_true_of(truth) == @is_true_of(truth) }
 
   var others = copy @terms
