@@ -2,6 +2,7 @@
 import ./chains { chain_is_forced, chain_is_sound, concludes, is_chain }
 import ./knowledge { Clash, Knowledge, cites_only }
 import ./ranges { Bound, entails, is_end_of, is_within, range_of, value_of }
+import ./review { Review }
 import ./rules { Step }
 
 // If the accepted entries are right, no range leaves out a quantity's real value.
@@ -52,6 +53,18 @@ pub proof fn a_source_is_wrong(clash: Clash, truth: List<Size>) {
 
   if every step in clash.chain { step.rule.is_true_of(truth) } {
     chain_is_sound(clash.chain, truth)
+  }
+}
+
+// No contradiction is missed: a chain of the entries in force can't end in crossed bounds. So an
+// entry that's set aside for crossed bounds is one of their sources, and really is out of force.
+pub proof fn the_entry_set_aside_is_a_source(review: Review, clash: Clash) {
+  require review.clashes.has(clash) and clash.fault == :crossed
+  claim any step in clash.chain { step.rule.entry == clash.entry }
+  claim not review.known.accepted.has(clash.entry)
+
+  if every step in clash.chain { review.known.accepted.has(step.rule.entry) } {
+    supported_bounds_stay(review.known, clash.chain)
   }
 }
 

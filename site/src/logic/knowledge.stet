@@ -1,7 +1,7 @@
 // All that follows from a set of entries. They're accepted one at a time, and one that contradicts
 // the others is refused, since anything at all would follow from a contradiction.
 import ./chains { concludes, is_chain }
-import ./ranges { Bound, Range, Side, entails, is_end_of, range_of }
+import ./ranges { Bound, Range, Side, entails, is_end_of, is_uncrossed, range_of }
 import ./rulebook { Rulebook }
 import ./rules { Rule, Step }
 import ./trail { Trail }
@@ -18,6 +18,8 @@ pub type Knowledge {
   // Every bound was reached by a chain, and every step cites an accepted entry.
   claim @trail.is_justified()
   claim cites_only(@trail.steps, @book.value, @accepted)
+  // Crossed bounds are always noticed, so they're never in force.
+  claim is_uncrossed(@trail.ranges)
   // No consequence has been missed.
   claim every rule in @book.rules {
     if @accepted.has(rule.entry) { rule.is_spent(@trail.ranges) }

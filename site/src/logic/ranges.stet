@@ -58,6 +58,10 @@ pub spec fn is_end_of(ranges: [Range], bound: Bound) -> Bool {
   range_of(ranges, bound.quantity).bound(bound.quantity, bound.side) == bound
 }
 
+pub spec fn is_uncrossed(ranges: [Range]) -> Bool {
+  every range in ranges { range.lower <= (range.upper else range.lower) }
+}
+
 // Whether `inner` says at least as much about every quantity as `outer` does.
 pub spec fn is_within(inner: [Range], outer: [Range]) -> Bool {
   every bound: Bound {

@@ -17,6 +17,15 @@ pub type Review {
       @known.book.rules.has(step.rule) and @offered.has(step.rule.entry)
     }
   }
+  // An entry gives way only to entries that were offered before it, and are still in force.
+  claim every clash in @clashes {
+    any at, entry in @offered {
+      entry == clash.entry and every step in clash.chain {
+        step.rule.entry == entry
+          or (@offered[..at].has(step.rule.entry) and @known.accepted.has(step.rule.entry))
+      }
+    }
+  }
 
 pub fn Review.new(book: Frozen<Rulebook>, quantity_count: Size) -> Review {
   claim result.offered.is_empty() and result.known.book.rules == book.rules

@@ -1,5 +1,5 @@
 // A wave carries one new fact through the rules, until none of them has anything to add.
-import ./ranges { Range, range_of }
+import ./ranges { Range, is_uncrossed, range_of }
 import ./rulebook { Rulebook }
 import ./rules { Rule, ceiling }
 import ./trail { Trail }
@@ -51,6 +51,7 @@ pub fn Wave.run(edit self, edit trail: Trail, book: Rulebook, in_force: Set<Int>
     if remembers(old @earlier, start, old trail.ranges) { remembers(@earlier, start, trail.ranges) }
   }
 
+  claim if result is none and is_uncrossed(old trail.ranges) { is_uncrossed(trail.ranges) }
   claim match result {
     some(breakdown) => breakdown.is_shown_by(trail.ranges)
     none => every rule in book.rules {
@@ -93,6 +94,7 @@ pub fn Wave.follow(edit self, edit trail: Trail, book: Rulebook, rule: Rule) -> 
   }
 
   claim if result is some(breakdown) { breakdown.is_shown_by(trail.ranges) }
+  claim if result is none and is_uncrossed(old trail.ranges) { is_uncrossed(trail.ranges) }
 
   quantity = rule.target.quantity
   before = copy trail.ranges[quantity]
