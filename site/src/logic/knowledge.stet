@@ -1,14 +1,22 @@
 // All that follows from a set of entries. They're accepted one at a time, and one that contradicts
 // the others is refused, since anything at all would follow from a contradiction.
 import ./chains { concludes, is_chain }
-import ./ranges { Bound, Range, Side, entails, is_end_of, is_uncrossed, range_of }
+import ./ranges { Bound, Range, Side, entails, is_end_of, is_uncrossed, range_of, value_of }
 import ./rulebook { Rulebook }
 import ./rules { Rule, Step }
-import ./trail { Trail }
+import ./trail { Trail, distance, times_narrowed }
 import ./waves { Fault, Wave, remembers }
 
 // Why an entry was refused. The chain leads to both ends of `range`.
-pub data Clash { entry: Int, quantity: Int, fault: Fault, range: Range, chain: List<Step> }
+pub data Clash {
+  entry: Int,
+  quantity: Int,
+  fault: Fault,
+  range: Range,
+  chain: List<Step>,
+  // Every step that the entry set off.
+  set_off: ProofOnly<List<Step>>,
+}
 
 pub type Knowledge {
   pub readonly book: Frozen<Rulebook>,
@@ -32,7 +40,16 @@ pub spec fn cites_only(steps: [Step], book: Rulebook, entries: Set<Int>) -> Bool
 pub spec fn Clash.is_justified(self) -> Bool {
   is_chain(@chain)
     and every bound in @range.bounds(@quantity) { concludes(@chain, bound) }
-    and if @fault == :crossed { @range.is_empty() }
+    and match @fault {
+      :crossed => @range.is_empty()
+      :runaway => @has_run_away()
+    }
+}
+
+// These are the limits in README.md. They're written out, so that the code's can't drift from them.
+pub spec fn Clash.has_run_away(self) -> Bool {
+  not @range.is_empty()
+    and (@range.lower > 1_000_000_000 or times_narrowed(@set_off, @quantity) > 1000)
 }
 
 pub fn Knowledge.new(book: Frozen<Rulebook>, quantity_count: Size) -> Knowledge {
@@ -62,6 +79,23 @@ pub fn Knowledge.accept(edit self, entry: Int) -> Clash? {
     }
   }
 
+  // The steps that are counted toward a runaway were really taken, and each moved a bound.
+  claim if result is some(clash) {
+    is_chain(@trail.steps + clash.set_off)
+      and times_narrowed(clash.set_off, clash.quantity)
+        <= distance(@range(clash.quantity), clash.range)
+  }
+
+  // An entry that conflicts with nothing is accepted, unless it makes bounds run away.
+  claim every truth: List<Size> {
+    if @book.bears_out(entry, truth)
+        and every other in old @accepted { @book.bears_out(other, truth) } {
+      if result is some(clash) {
+        clash.fault == :runaway and clash.range.has(value_of(truth, clash.quantity))
+      }
+    }
+  }
+
   if @accepted.has(entry) { return none }
   step_count = @trail.steps.size
   @accepted.add(entry)
@@ -71,10 +105,17 @@ pub fn Knowledge.accept(edit self, entry: Int) -> Clash? {
   quantity = breakdown.quantity
   range = copy @trail.ranges[quantity]
   chain = @trail.chain_to(range.bounds(quantity))
+  prove every truth: List<Size> {
+    if every step in chain { step.rule.is_true_of(truth) } { range.has(value_of(truth, quantity)) }
+  } by {
+    chains.chain_is_sound(chain, truth)
+  }
+
+  spec set_off = @trail.steps[step_count..]
   wave.undo(edit @trail.ranges)
   @trail.steps.truncate(step_count)
   @accepted.swap_remove(entry)
-  Clash { entry, quantity, fault: breakdown.fault, range, chain }
+  Clash { entry, quantity, fault: breakdown.fault, range, chain, set_off: proof_only(set_off) }
 }
 
 pub fn Knowledge.range(self, quantity: Int) -> Range { @trail.ranges[quantity] }

@@ -56,6 +56,21 @@ test "bounds that multiply each other are stopped before they overflow" {
   expect clashes.map(clash => clash.fault) == [:runaway]
 }
 
+// Offers one entry, which says that x is at least each of these in turn.
+fn fault_on_raising(values: [Int]) -> Fault? {
+  var book = Rulebook()
+  for value in values { book.add(1, at_most([-1, 0, 0], -value)) }
+  var knowledge = Knowledge(Frozen.of(book), quantity_count)
+  knowledge.accept(1)?.fault
+}
+
+test "an entry may narrow a quantity 1,000 times, or raise it to a billion, and no more" {
+  expect fault_on_raising(List.filled_by(1000, index => index + 1)) is none
+  expect fault_on_raising(List.filled_by(1001, index => index + 1)) == :runaway
+  expect fault_on_raising([1_000_000_000]) is none
+  expect fault_on_raising([1_000_000_001]) == :runaway
+}
+
 type Small = Int where -3 <= it <= 3
 type Limit = Int where -6 <= it <= 8
 data Drawn { x: Small, y: Small, z: Small, limit: Limit }
@@ -77,4 +92,15 @@ test "trying every small solution finds none outside the ranges, and none of a c
       expect range.lower <= values[quantity] <= (range.upper else 99)
     }
   }
+}
+
+type Value = Int where 0 <= it <= 5
+
+test "entries that some small numbers all satisfy are all accepted" (
+  drawn: List<Drawn>,
+  values: [Value; 3],
+) {
+  satisfied = drawn.filter(it => it.allows(values.map(value => Int(value))))
+  (knowledge, clashes) = offer(satisfied.map(it => at_most([it.x, it.y, it.z], it.limit)))
+  expect clashes.is_empty() and knowledge.accepted.size == satisfied.size
 }

@@ -1,7 +1,7 @@
 // The ranges that are known, together with every step that narrowed them.
 import ./chains { concludes, is_chain }
 import ./ranges { Bound, Range, is_end_of, range_of }
-import ./rules { Rule, Step }
+import ./rules { Rule, Step, ceiling }
 
 pub data Trail { ranges: List<Range>, steps: List<Step> = [] }
 
@@ -10,6 +10,15 @@ pub spec fn Trail.is_justified(self) -> Bool {
   is_chain(@steps) and every bound: Bound {
     if is_end_of(@ranges, bound) { concludes(@steps, bound) }
   }
+}
+
+// How far a range's ends have moved inward, in all. No upper bound counts as one over the ceiling.
+pub spec fn distance(from: Range, to: Range) -> Int {
+  to.lower - from.lower + (from.upper else (ceiling + 1)) - (to.upper else (ceiling + 1))
+}
+
+pub spec fn times_narrowed(steps: [Step], quantity: Int) -> Int {
+  steps.count(step => step.bound.quantity == quantity)
 }
 
 // Takes the step that a rule offers. Returns false if it has nothing to add.
@@ -22,6 +31,12 @@ pub fn Trail.follow(edit self, rule: Rule) -> Bool {
       and @steps[old @steps.size].rule == rule
   } else {
     self == old self and rule.is_spent(@ranges)
+  }
+
+  // A step is taken only if it narrows its target's range.
+  claim if result {
+    @steps[old @steps.size].bound.quantity == rule.target.quantity
+      and distance((old @ranges)[rule.target.quantity], @ranges[rule.target.quantity]) >= 1
   }
 
   claim every quantity in 0..@ranges.size {

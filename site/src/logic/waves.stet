@@ -1,8 +1,8 @@
 // A wave carries one new fact through the rules, until none of them has anything to add.
 import ./ranges { Range, is_uncrossed, range_of }
 import ./rulebook { Rulebook }
-import ./rules { Rule, ceiling }
-import ./trail { Trail }
+import ./rules { Rule, Step, ceiling }
+import ./trail { Trail, distance, times_narrowed }
 
 // Rules such as x > y and y > x would raise each other's bounds for ever. So a wave is stopped once
 // it has narrowed one quantity this often, which takes a range at least this wide.
@@ -28,8 +28,25 @@ pub spec fn remembers(earlier: Map<Int, Range>, start: [Range], now: [Range]) ->
   }
 }
 
-pub spec fn Breakdown.is_shown_by(self, ranges: [Range]) -> Bool {
-  if @fault == :crossed { range_of(ranges, @quantity).is_empty() }
+// Whether `narrowings` counts the steps that led from `start` to `now`, each of which moved a
+// bound.
+pub spec fn counts(narrowings: Map<Int, Int>, start: Trail, now: Trail) -> Bool {
+  start.steps.size <= now.steps.size
+    and start.ranges.size == now.ranges.size
+    and every quantity in 0..now.ranges.size {
+      (narrowings.get(quantity) else 0) == times_narrowed(now.steps[start.steps.size..], quantity)
+        and (narrowings.get(quantity) else 0)
+          <= distance(start.ranges[quantity], now.ranges[quantity])
+    }
+}
+
+pub spec fn Breakdown.is_shown_by(self, ranges: [Range], narrowings: Map<Int, Int>) -> Bool {
+  0 <= @quantity < ranges.size and match @fault {
+    :crossed => ranges[@quantity].is_empty()
+    :runaway => not ranges[@quantity].is_empty()
+      and (ranges[@quantity].lower > ceiling
+        or (narrowings.get(@quantity) else 0) > most_narrowings)
+  }
 }
 
 // Whether each rule in force is waiting, or else has nothing to add.
@@ -51,9 +68,13 @@ pub fn Wave.run(edit self, edit trail: Trail, book: Rulebook, in_force: Set<Int>
     if remembers(old @earlier, start, old trail.ranges) { remembers(@earlier, start, trail.ranges) }
   }
 
+  claim every start: Trail {
+    if counts(old @narrowings, start, old trail) { counts(@narrowings, start, trail) }
+  }
+
   claim if result is none and is_uncrossed(old trail.ranges) { is_uncrossed(trail.ranges) }
   claim match result {
-    some(breakdown) => breakdown.is_shown_by(trail.ranges)
+    some(breakdown) => breakdown.is_shown_by(trail.ranges, @narrowings)
     none => every rule in book.rules {
       if in_force.has(rule.entry) { rule.is_spent(trail.ranges) }
     }
@@ -93,7 +114,11 @@ pub fn Wave.follow(edit self, edit trail: Trail, book: Rulebook, rule: Rule) -> 
     }
   }
 
-  claim if result is some(breakdown) { breakdown.is_shown_by(trail.ranges) }
+  claim every start: Trail {
+    if counts(old @narrowings, start, old trail) { counts(@narrowings, start, trail) }
+  }
+
+  claim if result is some(breakdown) { breakdown.is_shown_by(trail.ranges, @narrowings) }
   claim if result is none and is_uncrossed(old trail.ranges) { is_uncrossed(trail.ranges) }
 
   quantity = rule.target.quantity

@@ -70,6 +70,13 @@ const results = [
   "?2a >= c + 1", "|a - d| <= 1", "d = 4", "?c < a", "b + d <= 6", "a >= 1",
 ]
 
+// A clash has a field that only proofs can read, so reviews are compared part by part.
+fn expect_same(left: Review, right: Review) {
+  expect left.offered == right.offered and left.known == right.known
+  expect left.clashes.map(it => (it.entry, it.quantity, it.fault, it.range, it.chain))
+    == right.clashes.map(it => (it.entry, it.quantity, it.fault, it.range, it.chain))
+}
+
 test "moving from day to day gives what starting afresh does" (
   marks: List<(Pick, Status, Day)>,
   days: List<Day>,
@@ -79,7 +86,7 @@ test "moving from day to day gives what starting afresh does" (
   var findings = Findings(diary, march(1))
   for day in days {
     findings.move_to(march(day))
-    expect findings.hoped == Findings(diary, march(day)).hoped
+    expect_same(findings.hoped, Findings(diary, march(day)).hoped)
   }
 }
 
@@ -93,7 +100,8 @@ test "a change of status leaves the findings of every earlier day as they were" 
     diary.mark(pick + 1, status, march(today))
     if day >= today { continue }
     after = Findings(diary, march(day))
-    expect after.cases() == before.cases() and after.hoped == before.hoped
+    expect after.cases() == before.cases()
+    expect_same(after.hoped, before.hoped)
   }
 }
 
