@@ -61,11 +61,27 @@ pub fn leading_to(steps: [Step], goals: [Bound]) -> List<Step> {
   chain
 }
 
-// These bounds, and all that a chain draws from them, however indirectly.
+// Whether a bound is one of these, or the chain draws it from them, however indirectly.
+pub spec fn is_drawn_from(chain: [Step], bounds: [Bound], bound: Bound) -> Bool {
+  claim if result { not bounds.is_empty() }
+
+  last = chain.last() else return bounds.has(bound)
+  earlier = chain[..chain.size - 1]
+  is_drawn_from(earlier, bounds, bound)
+    or (last.bound == bound
+      and any premise in last.premises { is_drawn_from(earlier, bounds, premise) })
+}
+
 pub fn drawn_from(chain: [Step], bounds: [Bound]) -> Set<Bound> {
+  claim every bound: Bound { result.has(bound) == is_drawn_from(chain, bounds, bound) }
+
   var found = Set.of(bounds)
   if found.is_empty() { return found }
-  for step in chain {
+  for at, step in chain {
+    invariant every bound: Bound {
+      found.has(bound) == is_drawn_from(chain[..at], bounds, bound)
+    }
+
     if step.premises.any(premise => found.has(premise)) { found.add(step.bound) }
   }
 

@@ -27,6 +27,16 @@ pub type Review {
     }
   }
 
+// Whether this review went on from an earlier one, and overturned nothing that it decided.
+pub spec fn Review.goes_on_from(self, earlier: Review, entries: [Int]) -> Bool {
+  @offered == earlier.offered + entries
+    and @known.book.rules == earlier.known.book.rules
+    and every entry in earlier.known.accepted { @known.accepted.has(entry) }
+    and every entry in @known.accepted { earlier.known.accepted.has(entry) or entries.has(entry) }
+    and every clash in earlier.clashes { @clashes.has(clash) }
+    and every clash in @clashes { earlier.clashes.has(clash) or entries.has(clash.entry) }
+}
+
 pub fn Review.new(book: Frozen<Rulebook>, quantity_count: Size) -> Review {
   claim result.offered.is_empty() and result.known.book.rules == book.rules
 
@@ -34,13 +44,13 @@ pub fn Review.new(book: Frozen<Rulebook>, quantity_count: Size) -> Review {
 }
 
 pub fn Review.offer(edit self, entries: [Int]) {
-  claim @offered == old @offered + entries and @known.book.rules == old @known.book.rules
+  claim @goes_on_from(old self, entries)
 
   for entry in entries { @offer_one(entry) }
 }
 
 fn Review.offer_one(edit self, entry: Int) {
-  claim @offered == old @offered + [entry] and @known.book.rules == old @known.book.rules
+  claim @goes_on_from(old self, [entry])
 
   if @known.accept(entry) is some(clash) { @clashes.push(clash) }
   @offered.push(entry)

@@ -181,8 +181,8 @@ pub fn Diary.numbers_with(self, status: Status, day: Date) -> List<Int> {
 
 // Whether one entry got the status that it has on a day before another did. Ties go by number.
 pub spec fn Diary.was_marked_before(self, first: Int, second: Int, day: Date) -> Bool {
-  @entry(first)?.mark_on(day) is some(early)
-    and @entry(second)?.mark_on(day) is some(late)
+  @entries.get(first - 1)?.mark_on(day) is some(early)
+    and @entries.get(second - 1)?.mark_on(day) is some(late)
     and (early.day < late.day or (early.day == late.day and first < second))
 }
 

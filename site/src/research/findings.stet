@@ -1,8 +1,9 @@
 // What a diary shows at the end of one day.
 import time { Date }
-import ../logic/chains
-import ../logic/guarantees { ranges_hold_the_truth }
-import ../logic/ranges { Range, value_of }
+import ../logic/chains { is_drawn_from }
+import ../logic/guarantees { a_source_is_wrong, more_entries_only_narrow, ranges_hold_the_truth }
+import ../logic/knowledge { Clash }
+import ../logic/ranges { Bound, Range, entails, is_end_of, range_of, value_of }
 import ../logic/review { Review }
 import ./diary { Diary }
 import ./theory { Theory }
@@ -24,6 +25,21 @@ pub type Findings {
   }
   claim @proved.known.book.rules == @theory.book.rules
     and @hoped.known.book.rules == @theory.book.rules
+  // A tentative entry neither sets a proved one aside, nor lets one back in.
+  claim every number: Int {
+    @proved.known.accepted.has(number)
+      == (@hoped.known.accepted.has(number) and @diary.has_status(number, :proved, @day))
+  }
+  claim every clash in @proved.clashes { @hoped.clashes.has(clash) }
+  claim every clash in @hoped.clashes {
+    @proved.clashes.has(clash) or @diary.has_status(clash.entry, :tentative, @day)
+  }
+  // Of proved entries that contradict each other, it's the last to be proved that gives way.
+  claim every clash in @proved.clashes {
+    every step in clash.chain {
+      step.rule.entry == clash.entry or @diary.was_marked_before(step.rule.entry, clash.entry, @day)
+    }
+  }
 
 pub fn Findings.new(diary: Diary, day: Date) -> Findings {
   claim result.diary.value == diary and result.day == day
@@ -44,19 +60,37 @@ pub fn Findings.move_to(edit self, day: Date) {
 }
 
 pub fn Findings.moved_to(self, day: Date) -> Findings {
+  claim result.diary == @diary and result.day == day
+
   var moved = self
   moved.move_to(day)
   moved
 }
 
 fn with_tentative(proved: Review, tentative: [Int]) -> Review {
+  claim result.goes_on_from(proved, tentative)
+
   var hoped = proved
   hoped.offer(tentative)
   hoped
 }
 
 pub fn Findings.sets_aside(self, number: Int) -> Bool {
+  claim if @hoped.offered.has(number) { result or @hoped.known.accepted.has(number) }
+  claim if result { @hoped.offered.has(number) }
+
   @hoped.clashes.any(clash => clash.entry == number)
+}
+
+// Entries that can all be right are never set aside, unless their bounds run away. For the proved
+// entries, it makes no difference whether the tentative ones can be right too.
+pub proof fn right_entries_stay_in_force(findings: Findings, truth: List<Size>, clash: Clash) {
+  require findings.hoped.clashes.has(clash)
+  require findings.are_standing_entries_true(truth)
+    or (findings.are_proved_entries_true(truth) and findings.proved.offered.has(clash.entry))
+  claim clash.fault == :runaway and clash.has_run_away()
+
+  if clash.fault == :crossed { a_source_is_wrong(clash, truth) }
 }
 
 pub table Standing | label: Str {
@@ -71,7 +105,9 @@ pub data Case { key quantity: Int, proved: Range, hoped: Range, standing: Standi
 
 // Every quantity that the standing entries mention.
 pub fn Findings.cases(self) -> List<Case> {
-  claim every case in result { @is_certain(case) }
+  claim every case in result {
+    @is_certain(case) and @is_likely(case) and @stands_rightly(case)
+  }
 
   disputed = @disputed()
   is_standing = @diary.entries.map(entry => entry.status_on(@day) is some(:proved | :tentative))
@@ -97,8 +133,62 @@ spec fn Findings.are_proved_entries_true(self, truth: [Size]) -> Bool {
   }
 }
 
+// If the tentative entries are right too, then so are a case's tentative range and value.
+spec fn Findings.is_likely(self, case: Case) -> Bool {
+  every truth: List<Size> {
+    if @are_standing_entries_true(truth) {
+      case.hoped.has(value_of(truth, case.quantity))
+        and if case.standing == :tentative { value_of(truth, case.quantity) == case.hoped.lower }
+    }
+  }
+}
+
+spec fn Findings.are_standing_entries_true(self, truth: [Size]) -> Bool {
+  every rule in @theory.book.rules {
+    if @diary.has_status(rule.entry, :proved, @day)
+        or @diary.has_status(rule.entry, :tentative, @day) {
+      rule.is_true_of(truth)
+    }
+  }
+}
+
+// A case has all that's known of its quantity, and the one standing that fits that.
+spec fn Findings.stands_rightly(self, case: Case) -> Bool {
+  Case { quantity, proved, hoped, standing } = case
+  proved == range_of(@proved.known.trail.ranges, quantity)
+    and hoped == range_of(@hoped.known.trail.ranges, quantity)
+    and proved.lower <= hoped.lower <= (hoped.upper else hoped.lower)
+    and if proved.upper is some(upper) { hoped.meets(:upper, upper) }
+    and (standing == :disputed) == @is_in_dispute(quantity)
+    and match standing {
+      :disputed => not @proved.clashes.is_empty()
+      :settled => proved.gap() == 0
+      :tentative => proved.gap() != 0 and hoped.gap() == 0
+      :open => proved.gap() != 0 and hoped.gap() != 0
+    }
+}
+
+// Whether a quantity is in a contradiction among proved entries, or has a bound that's drawn from
+// one.
+spec fn Findings.is_in_dispute(self, quantity: Int) -> Bool {
+  trail = @proved.known.trail
+  contested = @proved.clashes.flat_map(clash => clash.chain.map(step => step.bound))
+  @is_in_a_clash(quantity) or any bound: Bound {
+    bound.quantity == quantity
+      and is_end_of(trail.ranges, bound)
+      and is_drawn_from(trail.steps, contested, bound)
+  }
+}
+
+spec fn Findings.is_in_a_clash(self, quantity: Int) -> Bool {
+  any clash in @proved.clashes {
+    any step in clash.chain { step.bound.quantity == quantity }
+  }
+}
+
 fn Findings.case(self, quantity: Int, is_disputed: Bool) -> Case {
-  claim @is_certain(result)
+  proved require is_disputed == @is_in_dispute(quantity)
+  claim @is_certain(result) and @is_likely(result) and @stands_rightly(result)
 
   proved = @proved.known.range(quantity)
   hoped = @hoped.known.range(quantity)
@@ -106,6 +196,18 @@ fn Findings.case(self, quantity: Int, is_disputed: Bool) -> Case {
     if @are_proved_entries_true(truth) { proved.has(value_of(truth, quantity)) }
   } by {
     ranges_hold_the_truth(@proved.known, truth, quantity)
+  }
+
+  prove every truth: List<Size> {
+    if @are_standing_entries_true(truth) { hoped.has(value_of(truth, quantity)) }
+  } by {
+    ranges_hold_the_truth(@hoped.known, truth, quantity)
+  }
+
+  proof more_entries_only_narrow(@proved.known, @hoped.known)
+  prove entails(@hoped.known.trail.ranges, Bound { quantity, side: :lower, value: proved.lower })
+  prove if proved.upper is some(value) {
+    entails(@hoped.known.trail.ranges, Bound { quantity, side: :upper, value })
   }
 
   Case {
@@ -126,9 +228,21 @@ table standing(is_disputed: Bool, is_proved: Bool, is_hoped: Bool) -> Standing {
 // The quantities along any contradiction among proved entries, and those whose bounds were drawn
 // from the bounds in it. Nobody knows yet which entry is wrong, so none of them counts as settled.
 fn Findings.disputed(self) -> Set<Int> {
+  claim every quantity: Int { result.has(quantity) == @is_in_dispute(quantity) }
+
   contested = @proved.clashes.flat_map(clash => clash.chain.map(step => step.bound))
   var disputed = Set.of(contested.map(bound => bound.quantity))
-  for bound in chains.drawn_from(@proved.known.trail.steps, contested) {
+  drawn = chains.drawn_from(@proved.known.trail.steps, contested)
+  for bound in drawn {
+    invariant every quantity: Int {
+      disputed.has(quantity)
+        == (@is_in_a_clash(quantity) or any done in drawn {
+          not _rest.has(done)
+            and done.quantity == quantity
+            and is_end_of(@proved.known.trail.ranges, done)
+        })
+    }
+
     is_current = @proved.known.range(bound.quantity).bound(bound.quantity, bound.side) == bound
     if is_current { disputed.add(bound.quantity) }
   }

@@ -45,6 +45,14 @@ test "a value that was drawn from a contested bound isn't settled either" {
     == ["a 3..3 disputed", "b 3..3 disputed", "c 3..3 disputed", "d 1..1 settled"]
 }
 
+test "each standing is told apart, and a tentative range lies within the proved one" {
+  diary = diary_of(["a = 1", "?a <= 4", "2 <= b <= 5", "?b <= 2", "c <= 5", "?c >= 3", "d < 0"])
+  cases = Findings(diary, march(31)).cases()
+  expect cases.map(case => case.standing) == [:settled, :tentative, :open, :disputed]
+  expect cases.map(case => (case.hoped.lower, case.hoped.upper))
+    == [(1, 1), (2, 2), (3, 5), (0, none)]
+}
+
 test "a law can be about a fixed knot, so long as its variable isn't in that name" {
   law = "for all J: u(J # K11n34) <= u(J) + 1"
   expect summary(diary_of([law, "u(5_1) <= 2", "u(5_1 # K11n34) >= 3"]))
@@ -118,4 +126,20 @@ fn proved_bounds(diary: Diary) -> List<Text> {
   findings = Findings(diary, march(31))
   bounds = findings.cases().flat_map(case => case.proved.bounds(case.quantity))
   bounds.map(bound => findings.theory.printed(bound)).sorted()
+}
+
+// The proof goes by the whole trail, and this by the chains that a reader is shown.
+test "a value is in dispute just when it's in a contradiction, or its chain uses a bound from one" (
+  marks: List<(Pick, Status, Day)>,
+) {
+  var diary = diary_of(results.map(text => text.strip_prefix("?") else text))
+  for (pick, status, day) in marks { diary.mark(pick + 1, status, march(day)) }
+  findings = Findings(diary, march(31))
+  contested = findings.proved.clashes.flat_map(clash => clash.chain.map(step => step.bound))
+  for case in findings.cases() {
+    shown = ranges.Side.all.flat_map(side => findings.proved.known.why(case.quantity, side))
+    expect (case.standing == :disputed)
+      == (contested.any(bound => bound.quantity == case.quantity)
+        or shown.any(step => contested.has(step.bound)))
+  }
 }
