@@ -12,6 +12,10 @@ pub type Review {
   claim every entry in @offered {
     @known.accepted.has(entry) or any clash in @clashes { clash.entry == entry }
   }
+  // Nor is it both, unless it was offered twice.
+  claim if has_no_repeats(@offered) {
+    every clash in @clashes { not @known.accepted.has(clash.entry) }
+  }
   claim every clash in @clashes {
     clash.is_justified() and every step in clash.chain {
       @known.book.rules.has(step.rule) and @offered.has(step.rule.entry)
@@ -26,6 +30,12 @@ pub type Review {
       }
     }
   }
+
+pub spec fn has_no_repeats(entries: [Int]) -> Bool {
+  every later in 0..entries.size {
+    every earlier in 0..later { entries[earlier] != entries[later] }
+  }
+}
 
 // Whether this review went on from an earlier one, and overturned nothing that it decided.
 pub spec fn Review.goes_on_from(self, earlier: Review, entries: [Int]) -> Bool {

@@ -4,7 +4,7 @@ import ../logic/chains { is_drawn_from }
 import ../logic/guarantees { a_source_is_wrong, more_entries_only_narrow, ranges_hold_the_truth }
 import ../logic/knowledge { Clash }
 import ../logic/ranges { Bound, Range, entails, is_end_of, range_of, value_of }
-import ../logic/review { Review }
+import ../logic/review { Review, has_no_repeats }
 import ./diary { Diary }
 import ./theory { Theory }
 
@@ -25,6 +25,7 @@ pub type Findings {
   }
   claim @proved.known.book.rules == @theory.book.rules
     and @hoped.known.book.rules == @theory.book.rules
+  claim has_no_repeats(@proved.offered) and has_no_repeats(@hoped.offered)
   // A tentative entry neither sets a proved one aside, nor lets one back in.
   claim every number: Int {
     @proved.known.accepted.has(number)
@@ -76,8 +77,7 @@ fn with_tentative(proved: Review, tentative: [Int]) -> Review {
 }
 
 pub fn Findings.sets_aside(self, number: Int) -> Bool {
-  claim if @hoped.offered.has(number) { result or @hoped.known.accepted.has(number) }
-  claim if result { @hoped.offered.has(number) }
+  claim result == (@hoped.offered.has(number) and not @hoped.known.accepted.has(number))
 
   @hoped.clashes.any(clash => clash.entry == number)
 }
