@@ -137,7 +137,11 @@ fn collected(inequality: Inequality) -> Inequality {
     if weight != 0 { terms.push(Term { weight, quantity }) }
   }
 
-  // Something false like x < x keeps its terms, so that it has rules by which to break down.
-  if terms.is_empty() and inequality.limit < 0 { return inequality }
+  // Something false like x + y < x + y has no terms left, and so would give no rules. It becomes
+  // x ≤ −1, which is just as false, and is seen to be at once.
+  if terms.is_empty() and inequality.limit < 0 {
+    return Inequality { terms: [Term { ..inequality.terms[0], weight: 1 }], limit: -1 }
+  }
+
   Inequality { terms, limit: inequality.limit }
 }

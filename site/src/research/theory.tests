@@ -32,6 +32,9 @@ test "like terms are collected, and a statement that cancels to a falsehood clas
   expect bounds(["a + a >= 3", "b + c <= c + 1"]) == "a ≥ 2, b ≤ 1"
   expect bounds(["a <= a"]) == ""
   expect bounds(["a < a"]) == "clash"
+  expect bounds(["a + a < a + a"]) == "clash"
+  expect bounds(["a + b < a + b"]) == "clash"
+  expect bounds(["for all K: g(K) + u(K) < g(A) + u(A)"]) == "clash"
 }
 
 test "a law reaches the knots that are named before it and after it" {

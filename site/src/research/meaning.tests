@@ -1,0 +1,170 @@
+// Draws results, types them out, and checks the rules that they become against plain arithmetic.
+// Nothing here uses the reader's types or the translation's helpers to say what's right.
+import ../logic/rules { Rule }
+import ./findings { Findings }
+import ./helpers { diary_of, march }
+import ./theory { Theory }
+import ../notation/reading
+
+// The quantities, as the page names them, and another way to type each.
+table Unknown | name: Str        | respelled: Str {
+  plain       | "n_1"            | "n₁"
+  signature   | "σ(T(3,4))"      | `\sigma( T(3, 4) )`
+  sum         | "u(-3_1 # 10_2)" | `u(10_{2}\#- 3_1)`
+}
+
+table Sign | typed: Str | respelled: Str | if_less: Bool | if_equal: Bool | if_greater: Bool {
+  at_most  | "<="       | `\leq`         | true          | true           | false
+  less     | "<"        | "<"            | true          | false          | false
+  equal    | "="        | "=="           | false         | true           | false
+  greater  | ">"        | ">"            | false         | false          | true
+  at_least | "≥"        | `\ge`          | false         | true           | true
+}
+
+type Small = Int where 0 <= it <= 3
+type Multiple = Int where 1 <= it <= 3
+type Number = Int where 0 <= it <= 12
+type Amount = number(Number) | multiple(Multiple, Unknown)
+data Piece { is_subtracted: Bool, amount: Amount }
+type Pieces = List<Piece> where 1 <= it.size <= 3
+data Sum { pieces: Pieces, has_bars: Bool }
+type Comparisons = List<(Sign, Sum)> where 1 <= it.size <= 2
+data Result { first: Sum, rest: Comparisons, is_respelled: Bool }
+
+fn Sum.typed(self, is_respelled: Bool) -> Text {
+  var text = ""
+  for index, piece in @pieces {
+    if piece.is_subtracted {
+      text.add(if is_respelled { "−" } else { " - " })
+    } else if index > 0 {
+      text.add(if is_respelled { "+" } else { " + " })
+    }
+
+    text.add(match piece.amount {
+      :number(number) => "{number}"
+      :multiple(times, unknown) if is_respelled => "{times} * {unknown.respelled}"
+      :multiple(1, unknown) => "{unknown.name}"
+      :multiple(times, unknown) => "{times}{unknown.name}"
+    })
+  }
+
+  if @has_bars { "|{text}|" } else { text }
+}
+
+fn Result.typed(self) -> Text {
+  var text = @first.typed(@is_respelled)
+  for (sign, sum) in @rest {
+    text.add(
+      " {if @is_respelled { sign.respelled } else { sign.typed }} {sum.typed(@is_respelled)}"
+    )
+  }
+
+  text
+}
+
+fn Sum.value(self, values: [Int]) -> Int {
+  var total = 0
+  for piece in @pieces {
+    size = match piece.amount {
+      :number(number) => Int(number)
+      :multiple(times, unknown) => times * values[Int(unknown)]
+    }
+
+    total += if piece.is_subtracted { -size } else { size }
+  }
+
+  if @has_bars { total.abs() } else { total }
+}
+
+fn Result.comparisons(self) -> List<(Sum, Sign, Sum)> {
+  sums = [@first] + @rest.map(next => next.1)
+  List.filled_by(@rest.size, index => (sums[index], @rest[index].0, sums[index + 1]))
+}
+
+fn Result.is_true(self, values: [Int]) -> Bool {
+  @comparisons().all(((left, sign, right)) => {
+    gap = left.value(values) - right.value(values)
+    if gap < 0 { sign.if_less } else if gap == 0 { sign.if_equal } else { sign.if_greater }
+  })
+}
+
+// Each comparison needs a quantity, and an absolute value can only be bounded from above.
+fn Result.is_allowed(self) -> Bool {
+  @comparisons().all(((left, sign, right)) => {
+    (left.pieces + right.pieces).any(piece => piece.amount is :multiple(_, _))
+      and not (left.has_bars and not sign.if_less)
+      and not (right.has_bars and not sign.if_greater)
+  })
+}
+
+// Most bars would get a result refused, so this keeps those that may stay.
+fn Result.with_fair_bars(self) -> Result {
+  var result = self
+  for index, (sign, _) in @rest {
+    if not sign.if_greater { result.rest[index].1.has_bars = false }
+    if sign.if_less { continue }
+    if index == 0 {
+      result.first.has_bars = false
+    } else {
+      result.rest[index - 1].1.has_bars = false
+    }
+  }
+
+  result
+}
+
+fn holds(rule: Rule, truth: [Int]) -> Bool {
+  ([rule.target] + rule.others).sum(term => term.weight * truth[term.quantity]) <= rule.limit
+}
+
+fn every_small_choice() -> List<[Int; 3]> {
+  List.filled_by(216, code => [code % 6, code / 6 % 6, code / 36])
+}
+
+test "a result is refused only for a reason that the notation gives" (result: Result) {
+  if result.is_allowed() {
+    expect reading.read_statement(result.typed()) succeeds
+  } else {
+    expect reading.read_statement(result.typed()) fails _
+  }
+}
+
+test "a result's rules hold of just those numbers that make it true" (drawn: Result) {
+  result = drawn.with_fair_bars()
+  if not result.is_allowed() { return }
+  theory = Theory(diary_of([result.typed()[..]]))
+  unknowns = theory.names.map(name => {
+    Unknown.all.first_where(it => it.name == name.typed()) else panic("{name.typed()} wasn't typed")
+  })
+
+  expect Set.of(unknowns).size == unknowns.size and theory.book.rules.all(rule => rule.entry == 1)
+  for values in every_small_choice() {
+    truth = unknowns.map(unknown => values[Int(unknown)])
+    expect theory.book.rules.all(rule => holds(rule, truth)) == result.is_true(values)
+  }
+}
+
+test "what's printed for a result says the same as what was typed" (drawn: Result) {
+  result = drawn.with_fair_bars()
+  if not result.is_allowed() { return }
+  statement = reading.read_statement(result.typed())
+  expect reading.read_statement(statement.printed()) == statement
+}
+
+test "once every value is known, a result is set aside just if it's false" (
+  drawn: Result,
+  values: [Small; 3],
+) {
+  result = drawn.with_fair_bars()
+  if not result.is_allowed() { return }
+  texts = Unknown.all.map(it => "{it.name} = {values[Int(it)]}") + [result.typed()]
+  findings = Findings(diary_of(texts.map(text => text[..])), march(31))
+  expect findings.sets_aside(4) == not result.is_true(values.map(value => Int(value)))
+}
+
+test "a sum that's said to be less than itself is a contradiction" (pieces: Pieces) {
+  sum = Sum { pieces, has_bars: false }
+  result = Result { first: sum, rest: [(:less, sum)], is_respelled: false }
+  if not result.is_allowed() { return }
+  expect Findings(diary_of([result.typed()[..]]), march(31)).sets_aside(1)
+}
