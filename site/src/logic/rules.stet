@@ -19,7 +19,7 @@ pub data Step { rule: Rule, premises: List<Bound>, bound: Bound }
 
 spec fn amount(term: Term, truth: [Size]) -> Int { term.weight * value_of(truth, term.quantity) }
 
-spec fn total(terms: [Term], truth: [Size]) -> Int { terms.sum(term => amount(term, truth)) }
+pub spec fn total(terms: [Term], truth: [Size]) -> Int { terms.sum(term => amount(term, truth)) }
 
 pub spec fn Inequality.is_true_of(self, truth: [Size]) -> Bool { total(@terms, truth) <= @limit }
 

@@ -20,6 +20,35 @@ pub data Relation { left: Expression, comparison: Comparison, right: Expression 
 // which holds whatever knots they stand for.
 pub data Statement { variables: List<Text>, relations: List<Relation> }
 
+// What a statement means. A `Reality` has the value that each named quantity really has.
+pub type Reality = Map<Name, Size>
+
+pub spec fn value_in(reality: Reality, name: Name) -> Size { reality.get(name) else 0 }
+
+pub spec fn sum_in(reality: Reality, parts: [Part]) -> Int {
+  parts.sum(part => if part.name is some(name) {
+    part.weight * value_in(reality, name)
+  } else {
+    part.weight
+  })
+}
+
+pub spec fn Expression.value_in(self, reality: Reality) -> Int {
+  sum = sum_in(reality, @parts)
+  if @is_absolute and sum < 0 { -sum } else { sum }
+}
+
+pub spec fn Relation.is_true_in(self, reality: Reality) -> Bool {
+  (left, right) = (@left.value_in(reality), @right.value_in(reality))
+  match @comparison {
+    :at_most => left <= right
+    :less => left < right
+    :equal => left == right
+    :greater => left > right
+    :at_least => left >= right
+  }
+}
+
 pub table Kind | label: Str {
   upper_bound  | "Upper bound"
   lower_bound  | "Lower bound"

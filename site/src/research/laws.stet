@@ -1,5 +1,6 @@
 // A law, such as "for all K: g_4(K) <= u(K)", is applied to each knot that the diary names.
 import ../notation/names { Knot, Name }
+import ../notation/statements { Expression, Part, Relation, Statement }
 
 // The knot that each of a law's variables stands for.
 pub type Choice = Map<Text, Knot>
@@ -34,7 +35,27 @@ pub fn choices(variables: [Text], knots: [Knot]) -> List<Choice> {
   }
 }
 
-pub fn substitute(name: Name, choice: Choice) -> Name {
+// A statement's relations, with the chosen knots in place of its variables.
+pub fn filled_in(statement: Statement, choice: Choice) -> List<Relation> {
+  if statement.variables.is_empty() { return statement.relations }
+  statement.relations.map(relation => Relation {
+    left: filled_side(relation.left, choice),
+    comparison: relation.comparison,
+    right: filled_side(relation.right, choice),
+  })
+}
+
+fn filled_side(side: Expression, choice: Choice) -> Expression {
+  Expression {
+    parts: side.parts.map(part => Part {
+      weight: part.weight,
+      name: part.name.map(name => substitute(name, choice)),
+    }),
+    is_absolute: side.is_absolute,
+  }
+}
+
+fn substitute(name: Name, choice: Choice) -> Name {
   summands = name.knot.summands.flat_map(summand => choice.get(summand)?.summands else [summand])
   Name { invariant: name.invariant, knot: Knot(summands) }
 }

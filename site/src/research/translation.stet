@@ -1,0 +1,167 @@
+// Turns a relation between named quantities into inequalities between numbered ones.
+import ../logic/ranges { value_of }
+import ../logic/rules { Inequality, Term, total }
+import ../notation/names { Name }
+import ../notation/statements { Expression, Part, Reality, Relation, sum_in, value_in }
+
+// Numbers each quantity as it's first met.
+pub type Quantities { pub readonly names: List<Name> = [], indexes: Map<Name, Int> = Map() }
+  claim every name, index in @indexes { @names.get(index) == name }
+  claim every index, name in @names { @indexes.get(name) == index }
+
+// Whether `truth` lists the real values of the quantities with these names.
+pub spec fn lists_values(truth: [Size], names: [Name], reality: Reality) -> Bool {
+  every index, name in names { value_of(truth, index) == value_in(reality, name) }
+}
+
+pub spec fn Quantities.goes_on_from(self, earlier: Quantities) -> Bool {
+  earlier.names.size <= @names.size and @names[..earlier.names.size] == earlier.names
+}
+
+pub fn Quantities.new() -> Quantities { Quantities {} }
+
+pub fn Quantities.index(edit self, name: Name) -> Int {
+  claim @names.get(result) == name and @goes_on_from(old self)
+
+  if @indexes.get(name) is some(index) { return index }
+  @indexes[name] = @names.size
+  @names.push(name)
+  @names.size - 1
+}
+
+// The inequalities hold of just those numbers that make the relation true.
+pub fn Quantities.translate(edit self, relation: Relation) -> List<Inequality> {
+  claim @goes_on_from(old self)
+  claim every reality: Reality {
+    every truth: List<Size> {
+      if lists_values(truth, @names, reality) {
+        relation.is_true_in(reality) == every inequality in result { inequality.is_true_of(truth) }
+      }
+    }
+  }
+
+  // An inequality with no terms gives no rules, so it mustn't be a false one.
+  claim every inequality in result { not inequality.terms.is_empty() or inequality.limit >= 0 }
+
+  var inequalities = List<Inequality>()
+  sums = nonpositive_sums(relation)
+  for at, sum in sums {
+    invariant inequalities.size == at and every reality: Reality {
+      every truth: List<Size> {
+        if lists_values(truth, @names, reality) {
+          every i in 0..at {
+            inequalities[i].is_true_of(truth) == (sum_in(reality, sums[i]) <= 0)
+          }
+        }
+      }
+    }
+
+    inequalities.push(collected(@at_most_zero(sum)))
+  }
+
+  inequalities
+}
+
+fn Quantities.at_most_zero(edit self, sum: [Part]) -> Inequality {
+  claim @goes_on_from(old self)
+  claim every reality: Reality {
+    every truth: List<Size> {
+      if lists_values(truth, @names, reality) {
+        total(result.terms, truth) - result.limit == sum_in(reality, sum)
+      }
+    }
+  }
+
+  var terms = List<Term>(), limit = 0
+  for part in sum {
+    match part.name {
+      some(name) => terms.push(Term { weight: part.weight, quantity: @index(name) })
+      none => limit -= part.weight
+    }
+  }
+
+  Inequality { terms, limit }
+}
+
+// Rewrites a relation as some sums, each of which is at most 0.
+fn nonpositive_sums(relation: Relation) -> List<List<Part>> {
+  claim every reality: Reality {
+    relation.is_true_in(reality) == every sum in result { sum_in(reality, sum) <= 0 }
+  }
+
+  Relation { left, comparison, right } = relation
+  match comparison {
+    :at_most => differences(left, right, 0)
+    :less => differences(left, right, 1)
+    :equal => differences(left, right, 0) + differences(right, left, 0)
+    :greater => differences(right, left, 1)
+    :at_least => differences(right, left, 0)
+  }
+}
+
+// The sums for "small + margin ≤ large". The reader lets only the small side be an absolute value.
+fn differences(small: Expression, large: Expression, margin: Int) -> List<List<Part>> {
+  require not large.is_absolute
+  claim every reality: Reality {
+    (small.value_in(reality) + margin <= large.value_in(reality))
+      == every sum in result { sum_in(reality, sum) <= 0 }
+  }
+
+  rest = negated(large.parts) + [Part { weight: margin }]
+  if small.is_absolute {
+    [small.parts + rest, negated(small.parts) + rest]
+  } else {
+    [small.parts + rest]
+  }
+}
+
+fn negated(parts: [Part]) -> List<Part> {
+  claim every reality: Reality { sum_in(reality, result) == -sum_in(reality, parts) }
+
+  parts.map(part => Part { ..part, weight: -part.weight })
+}
+
+// Collects like terms, since 2x ≥ 3 gives a bound where x + x ≥ 3 gives none.
+fn collected(inequality: Inequality) -> Inequality {
+  claim every truth: List<Size> { result.is_true_of(truth) == inequality.is_true_of(truth) }
+  claim not result.terms.is_empty() or result.limit >= 0
+
+  var weights = Map<Int, Int>()
+  for at, term in inequality.terms {
+    invariant every truth: List<Size> {
+      weighed(weights.entry_list(), truth) == total(inequality.terms[..at], truth)
+    }
+
+    add_weight(edit weights, term)
+  }
+
+  var terms = List<Term>()
+  for quantity, weight in weights {
+    invariant every truth: List<Size> {
+      total(terms, truth) + weighed(_rest.entry_list(), truth) == total(inequality.terms, truth)
+    }
+
+    if weight != 0 { terms.push(Term { weight, quantity }) }
+  }
+
+  // Something false like x + y < x + y has no terms left, and so would give no rules. It becomes
+  // x ≤ −1, which is just as false, and is seen to be at once.
+  if terms.is_empty() and inequality.limit < 0 {
+    return Inequality { terms: [Term { ..inequality.terms[0], weight: 1 }], limit: -1 }
+  }
+
+  Inequality { terms, limit: inequality.limit }
+}
+
+fn add_weight(edit weights: Map<Int, Int>, term: Term) {
+  claim every truth: List<Size> {
+    weighed(weights.entry_list(), truth)
+      == weighed((old weights).entry_list(), truth) + term.weight * value_of(truth, term.quantity)
+  }
+
+  weights[term.quantity] = (weights.get(term.quantity) else 0) + term.weight
+}
+
+spec fn weighed(weights: [MapEntry<Int, Int>], truth: [Size]) -> Int {
+  weights.sum(it => it.value * value_of(truth, it.key))
+}
