@@ -51,6 +51,22 @@ pub fn Rulebook.add(edit self, entry: Int, inequality: Inequality) {
   for position in 0..inequality.terms.size { @add_rule(inequality.rule_for(position, entry)) }
 }
 
+pub fn Rulebook.add_all(edit self, entry: Int, inequalities: [Inequality]) {
+  proved require every inequality in inequalities {
+    not inequality.terms.is_empty() or inequality.limit >= 0
+  }
+
+  claim every truth: List<Size> {
+    every other: Int {
+      @bears_out(other, truth)
+        == ((old self).bears_out(other, truth)
+          and (other != entry or every inequality in inequalities { inequality.is_true_of(truth) }))
+    }
+  }
+
+  for inequality in inequalities { @add(entry, inequality) }
+}
+
 fn Rulebook.add_rule(edit self, take rule: Rule) {
   claim @rules == old @rules + [old rule]
 

@@ -49,6 +49,10 @@ pub spec fn Relation.is_true_in(self, reality: Reality) -> Bool {
   }
 }
 
+pub spec fn are_true_in(relations: [Relation], reality: Reality) -> Bool {
+  every relation in relations { relation.is_true_in(reality) }
+}
+
 pub table Kind | label: Str {
   upper_bound  | "Upper bound"
   lower_bound  | "Lower bound"

@@ -5,8 +5,10 @@ import ../logic/guarantees { a_source_is_wrong, more_entries_only_narrow, ranges
 import ../logic/knowledge { Clash }
 import ../logic/ranges { Bound, Range, entails, is_end_of, range_of, value_of }
 import ../logic/review { Review, has_no_repeats }
+import ../notation/statements { Reality, value_in }
 import ./diary { Diary }
-import ./theory { Theory }
+import ./theory { Theory, come_from, is_right }
+import ./translation { lists_values }
 
 pub type Findings {
   pub readonly diary: Frozen<Diary>,
@@ -25,6 +27,8 @@ pub type Findings {
   }
   claim @proved.known.book.rules == @theory.book.rules
     and @hoped.known.book.rules == @theory.book.rules
+  // The rules are this diary's.
+  claim come_from(@theory.instances, @diary.value)
   claim has_no_repeats(@proved.offered) and has_no_repeats(@hoped.offered)
   // A tentative entry neither sets a proved one aside, nor lets one back in.
   claim every number: Int {
@@ -105,6 +109,7 @@ pub data Case { key quantity: Int, proved: Range, hoped: Range, standing: Standi
 
 // Every quantity that the standing entries mention.
 pub fn Findings.cases(self) -> List<Case> {
+  claim every case in result { 0 <= case.quantity < @theory.names.size }
   claim every case in result {
     @is_certain(case) and @is_likely(case) and @stands_rightly(case)
   }
@@ -131,6 +136,22 @@ spec fn Findings.are_proved_entries_true(self, truth: [Size]) -> Bool {
   every rule in @theory.book.rules {
     if @diary.has_status(rule.entry, :proved, @day) { rule.is_true_of(truth) }
   }
+}
+
+// The same, in terms of what the entries say and not of their rules.
+pub proof fn proved_results_give_true_values(findings: Findings, case: Case, reality: Reality) {
+  require findings.is_certain(case) and 0 <= case.quantity < findings.theory.names.size
+  require every number in findings.proved.offered {
+    is_right(findings.theory.instances, number, reality)
+  }
+
+  spec value = value_in(reality, findings.theory.names[case.quantity])
+  claim case.proved.has(value) and if case.standing == :settled { value == case.proved.lower }
+
+  spec truth = findings.theory.names.map(name => value_in(reality, name))
+  prove lists_values(truth, findings.theory.names, reality)
+  prove every number in findings.proved.offered { findings.theory.book.bears_out(number, truth) }
+  prove findings.are_proved_entries_true(truth)
 }
 
 // If the tentative entries are right too, then so are a case's tentative range and value.

@@ -5,31 +5,80 @@ import ../logic/ranges { Bound }
 import ../logic/rulebook { Rulebook }
 import ../notation/names { Knot, Name }
 import ../notation/reading { misused_variable }
-import ../notation/statements { Relation, Statement }
+import ../notation/statements { Reality, Relation, Statement, are_true_in }
 import ./diary { Diary }
 import ./laws
-import ./translation { Quantities }
+import ./translation { Quantities, lists_values }
 
 // An entry, or one instance of a law, with the knots and the quantities that it mentions.
-data Instance { entry: Int, knots: List<Int>, quantities: List<Int> }
+pub data Instance {
+  entry: Int,
+  relations: ProofOnly<List<Relation>>,
+  knots: List<Int>,
+  quantities: List<Int>,
+}
 
 pub type Theory {
   // Each quantity's name, by its index.
   pub readonly names: List<Name>,
   pub readonly book: Frozen<Rulebook>,
-  instances: List<Instance>,
+  pub readonly instances: List<Instance>,
   // The entries that name each knot, by its index.
   namers: List<List<Int>>,
 }
+  claim is_faithful(@book.value, @instances, @names)
+  // No quantity is known under two indexes.
+  claim every later in 0..@names.size {
+    every earlier in 0..later { @names[earlier] != @names[later] }
+  }
+
+// Each entry's rules hold of just those numbers that make its instances true.
+pub spec fn is_faithful(book: Rulebook, instances: [Instance], names: [Name]) -> Bool {
+  every reality: Reality {
+    every truth: List<Size> {
+      if lists_values(truth, names, reality) {
+        every entry: Int {
+          book.bears_out(entry, truth) == is_right(instances, entry, reality)
+        }
+      }
+    }
+  }
+}
+
+pub spec fn is_right(instances: [Instance], entry: Int, reality: Reality) -> Bool {
+  every instance in instances {
+    if instance.entry == entry { are_true_in(instance.relations, reality) }
+  }
+}
+
+// Each instance belongs to an entry, and unless that's a law, it's just what the entry says.
+pub spec fn come_from(instances: [Instance], diary: Diary) -> Bool {
+  every instance in instances {
+    diary.entries.get(instance.entry - 1) is some(entry)
+      and if entry.statement() returns statement {
+        if statement.variables.is_empty() { instance.relations == statement.relations }
+      }
+  }
+}
 
 pub fn Theory.new(diary: Diary) -> Theory {
+  claim come_from(result.instances, diary)
+
   var applied = diary.entries.map(entry => (entry.number, entry.statement()))
   applied.retain(((_, statement)) => misused_variable(statement) is none)
+  prove every (number, statement) in applied {
+    diary.entries.get(number - 1) is some(entry) and identical(entry.statement(), statement)
+  }
+
   var draft = Draft {}
   for (entry, statement) in applied { draft.name_knots(entry, statement) }
   knots = draft.knots.keys()
   for (entry, statement) in applied {
+    invariant come_from(draft.instances, diary)
+
     for choice in laws.choices(statement.variables, knots) {
+      invariant come_from(draft.instances, diary)
+
       draft.add(entry, laws.filled_in(statement, choice))
     }
   }
@@ -40,6 +89,8 @@ pub fn Theory.new(diary: Diary) -> Theory {
 
 // The quantities that some entries mention, by name or through a law about knots that they name.
 pub fn Theory.mentioned_by(self, is_counted: fn(Int) -> Bool) -> List<Int> {
+  claim every quantity in result { 0 <= quantity < @names.size }
+
   is_named = @namers.map(entries => entries.any(is_counted))
   var is_mentioned = List.filled(@names.size, false)
   for instance in @instances {
@@ -63,8 +114,11 @@ type Draft {
   instances: List<Instance> = [],
   book: Rulebook = Rulebook(),
 }
+  claim is_faithful(@book, @instances, @quantities.names)
 
 fn Draft.name_knots(edit self, entry: Int, statement: Statement) {
+  claim identical(@instances, old @instances)
+
   for name in statement.names() {
     fixed = Knot(name.knot.summands.filter(summand => not statement.variables.has(summand)))
     for knot in laws.knots_within(fixed) {
@@ -77,6 +131,10 @@ fn Draft.name_knots(edit self, entry: Int, statement: Statement) {
 
 // An instance that would bring in a new knot is left out, or a law could go on making them.
 fn Draft.add(edit self, entry: Int, relations: [Relation]) {
+  claim every instance in @instances {
+    (old @instances).has(instance) or (instance.entry == entry and instance.relations == relations)
+  }
+
   names = relations.flat_map(relation => relation.names())
   var knots = List<Int>()
   for name in names {
@@ -84,8 +142,6 @@ fn Draft.add(edit self, entry: Int, relations: [Relation]) {
   }
 
   quantities = names.map(name => @quantities.index(name))
-  @instances.push(Instance { entry, knots, quantities })
-  for relation in relations {
-    for inequality in @quantities.translate(relation) { @book.add(entry, inequality) }
-  }
+  @instances.push(Instance { entry, relations: proof_only(relations), knots, quantities })
+  @book.add_all(entry, @quantities.translate(relations))
 }

@@ -1,8 +1,8 @@
-// Turns a relation between named quantities into inequalities between numbered ones.
+// Turns relations between named quantities into inequalities between numbered ones.
 import ../logic/ranges { value_of }
 import ../logic/rules { Inequality, Term, total }
 import ../notation/names { Name }
-import ../notation/statements { Expression, Part, Reality, Relation, sum_in, value_in }
+import ../notation/statements { Expression, Part, Reality, Relation, are_true_in, sum_in, value_in }
 
 // Numbers each quantity as it's first met.
 pub type Quantities { pub readonly names: List<Name> = [], indexes: Map<Name, Int> = Map() }
@@ -29,13 +29,14 @@ pub fn Quantities.index(edit self, name: Name) -> Int {
   @names.size - 1
 }
 
-// The inequalities hold of just those numbers that make the relation true.
-pub fn Quantities.translate(edit self, relation: Relation) -> List<Inequality> {
+// The inequalities hold of just those numbers that make the relations true.
+pub fn Quantities.translate(edit self, relations: [Relation]) -> List<Inequality> {
   claim @goes_on_from(old self)
   claim every reality: Reality {
     every truth: List<Size> {
       if lists_values(truth, @names, reality) {
-        relation.is_true_in(reality) == every inequality in result { inequality.is_true_of(truth) }
+        are_true_in(relations, reality)
+          == every inequality in result { inequality.is_true_of(truth) }
       }
     }
   }
@@ -44,7 +45,7 @@ pub fn Quantities.translate(edit self, relation: Relation) -> List<Inequality> {
   claim every inequality in result { not inequality.terms.is_empty() or inequality.limit >= 0 }
 
   var inequalities = List<Inequality>()
-  sums = nonpositive_sums(relation)
+  sums = relations.flat_map(nonpositive_sums)
   for at, sum in sums {
     invariant inequalities.size == at and every reality: Reality {
       every truth: List<Size> {
