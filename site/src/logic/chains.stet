@@ -31,11 +31,19 @@ pub proof fn chain_is_forced(steps: [Step], ranges: List<Range>) {
   if steps.size > 0 { chain_is_forced(steps[..steps.size - 1], ranges) }
 }
 
+// Each step concludes a goal, or something that a later step uses. So no entry is cited idly.
+pub spec fn is_all_needed(steps: [Step], goals: [Bound]) -> Bool {
+  every i, step in steps {
+    goals.has(step.bound) or any later in steps[i + 1..] { later.premises.has(step.bound) }
+  }
+}
+
 // Picks out of a long chain the steps that lead to these bounds.
 pub fn leading_to(steps: [Step], goals: [Bound]) -> List<Step> {
   proved require is_chain(steps) and every goal in goals { concludes(steps, goal) }
   claim is_chain(result) and every goal in goals { concludes(result, goal) }
   claim every step in result { steps.has(step) }
+  claim is_all_needed(result, goals)
 
   var wanted: List<Bound> = goals
   var chain = List<Step>()
@@ -45,6 +53,11 @@ pub fn leading_to(steps: [Step], goals: [Bound]) -> List<Step> {
     invariant 0 <= left <= steps.size and every bound in wanted { concludes(steps[..left], bound) }
     invariant every goal in goals { wanted.has(goal) or concludes(chain, goal) }
     invariant every step in chain { steps.has(step) }
+    invariant is_all_needed(chain, goals)
+    invariant every bound in wanted {
+      goals.has(bound) or any later in chain { later.premises.has(bound) }
+    }
+
     invariant every i, step in chain {
       every premise in step.premises { wanted.has(premise) or concludes(chain[..i], premise) }
     }

@@ -1,6 +1,6 @@
 // All that follows from a set of entries. They're accepted one at a time, and one that contradicts
 // the others is refused, since anything at all would follow from a contradiction.
-import ./chains { concludes, is_chain }
+import ./chains { concludes, is_all_needed, is_chain }
 import ./ranges { Bound, Range, Side, entails, is_end_of, is_uncrossed, range_of, value_of }
 import ./rulebook { Rulebook }
 import ./rules { Rule, Step }
@@ -40,6 +40,7 @@ pub spec fn cites_only(steps: [Step], book: Rulebook, entries: Set<Int>) -> Bool
 pub spec fn Clash.is_justified(self) -> Bool {
   is_chain(@chain)
     and every bound in @range.bounds(@quantity) { concludes(@chain, bound) }
+    and is_all_needed(@chain, @range.bounds(@quantity))
     and match @fault {
       :crossed => @range.is_empty()
       :runaway => @has_run_away()
@@ -123,7 +124,10 @@ pub fn Knowledge.range(self, quantity: Int) -> Range { @trail.ranges[quantity] }
 // The chain behind one end of a quantity's range. It's empty if that end says nothing.
 pub fn Knowledge.why(self, quantity: Int, side: Side) -> List<Step> {
   claim is_chain(result) and cites_only(result, @book.value, @accepted)
-  claim if @range(quantity).bound(quantity, side) is some(bound) { concludes(result, bound) }
+  claim match @range(quantity).bound(quantity, side) {
+    some(bound) => concludes(result, bound) and is_all_needed(result, [bound])
+    none => result.is_empty()
+  }
 
   @trail.chain_to([@range(quantity).bound(quantity, side) else return []])
 }

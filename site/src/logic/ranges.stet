@@ -15,10 +15,22 @@ pub fn Range.has(self, value: Int) -> Bool { @lower <= value <= (@upper else val
 
 pub fn Range.is_exact(self) -> Bool { @upper == @lower }
 
-pub fn Range.is_empty(self) -> Bool { @upper is some(upper) and upper < @lower }
+pub fn Range.is_empty(self) -> Bool {
+  claim result == every value: Int { not @has(value) }
+
+  @upper is some(upper) and upper < @lower
+}
 
 // Whether the range is already as narrow as this bound would make it.
 pub fn Range.meets(self, side: Side, value: Int) -> Bool {
+  claim if result {
+    every held: Int {
+      if @has(held) {
+        if side == :lower { held >= value } else { held <= value }
+      }
+    }
+  }
+
   match side {
     :lower => @lower >= value
     :upper => @upper is some(upper) and upper <= value
@@ -35,6 +47,13 @@ pub fn Range.narrowed(self, bound: Bound) -> Range {
 
 // Returns none for an end that says nothing: a lower bound of 0, or a missing upper bound.
 pub fn Range.bound(self, quantity: Int, side: Side) -> Bound? {
+  claim (result is none) == if side == :lower { @lower == 0 } else { @upper is none }
+  claim if result is some(bound) {
+    bound.quantity == quantity
+      and bound.side == side
+      and if side == :lower { bound.value == @lower } else { @upper == bound.value }
+  }
+
   match side {
     :lower => if @lower > 0 { Bound { quantity, side, value: @lower } } else { none }
     :upper => Bound { quantity, side, value: try @upper }

@@ -1,5 +1,5 @@
 // The ranges that are known, together with every step that narrowed them.
-import ./chains { concludes, is_chain }
+import ./chains { concludes, is_all_needed, is_chain }
 import ./ranges { Bound, Range, is_end_of, range_of }
 import ./rules { Rule, Step, ceiling }
 
@@ -70,6 +70,7 @@ pub fn Trail.chain_to(self, goals: [Bound]) -> List<Step> {
   proved require @is_justified() and every goal in goals { is_end_of(@ranges, goal) }
   claim is_chain(result) and every goal in goals { concludes(result, goal) }
   claim every step in result { @steps.has(step) }
+  claim is_all_needed(result, goals)
 
   chains.leading_to(@steps, goals)
 }
