@@ -133,8 +133,9 @@ pub fn Knowledge.why(self, quantity: Int, side: Side) -> List<Step> {
 }
 
 // The ranges that one more bound would narrow, each with its quantity, or none if that bound would
-// lead to a clash. It works in place, to be quick, and then puts everything back.
-pub fn Knowledge.suppose(edit self, bound: Bound) -> List<(Int, Range)>? {
+// lead to a clash. A range is left out if it would rest on a doubted bound. It works in place, to
+// be quick, and then puts everything back.
+pub fn Knowledge.suppose(edit self, bound: Bound, doubted: Set<Bound>) -> List<(Int, Range)>? {
   claim @trail == old @trail and @accepted == old @accepted
 
   step_count = @trail.steps.size
@@ -142,7 +143,28 @@ pub fn Knowledge.suppose(edit self, bound: Bound) -> List<(Int, Range)>? {
   holds = wave.follow(edit @trail, @book.value, Rule.supposing(bound)) is none
     and wave.run(edit @trail, @book.value, @accepted) is none
   narrowed = wave.earlier.keys().map(quantity => (quantity, @trail.ranges[quantity]))
+  undoubted = without_doubted(narrowed, @trail.steps[step_count..], doubted)
   wave.undo(edit @trail.ranges)
   @trail.steps.truncate(step_count)
-  if holds { narrowed } else { none }
+  if holds { undoubted } else { none }
+}
+
+// Leaves out each range with an end that's doubted, or that these steps draw from one that is.
+fn without_doubted(
+  take ranges: List<(Int, Range)>,
+  steps: [Step],
+  doubted: Set<Bound>,
+) -> List<(Int, Range)> {
+  if doubted.is_empty() { return ranges }
+  touched = steps.filter_map(step => if step.premises.any(it => doubted.has(it)) {
+    step.bound
+  } else {
+    none
+  })
+
+  drawn = chains.drawn_from(steps, touched)
+  ranges.retain(
+    ((quantity, range)) => not range.bounds(quantity).any(it => doubted.has(it) or drawn.has(it))
+  )
+  ranges
 }

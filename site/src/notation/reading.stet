@@ -5,7 +5,7 @@ import ./statements { Comparison, Expression, Part, Relation, Statement }
 
 // These limits keep every sum far from overflowing, and a law's instances few.
 const longest_statement = 300
-const largest_number = 1_000_000
+pub const largest_number = 1_000_000
 const largest_weight = 1000
 const most_summands = 6
 

@@ -2,6 +2,7 @@
 import ../logic/knowledge { Knowledge }
 import ../logic/ranges { Bound, Side }
 import ../logic/rules { ceiling }
+import ../notation/reading { largest_number }
 import ./findings { Case, Findings }
 
 // `stretch` is how far the bound has to move. `settles` has each other quantity, with its value.
@@ -11,7 +12,12 @@ pub data Improvement { bound: Bound, stretch: Int, settles: List<(Int, Int)> }
 // among equals, those that ask least. Only proved entries are used, since only they can settle.
 pub fn improvements(findings: Findings) -> List<Improvement> {
   open = findings.cases().filter(case => case.standing is :open | :tentative)
-  var bench = Bench { known: findings.proved.known, open: Set.of(open.map(case => case.quantity)) }
+  var bench = Bench {
+    known: findings.proved.known,
+    open: Set.of(open.map(case => case.quantity)),
+    doubted: findings.doubted(),
+  }
+
   var found = List<Improvement>()
   for case in open {
     for side in Side.all {
@@ -22,26 +28,43 @@ pub fn improvements(findings: Findings) -> List<Improvement> {
   found.sorted_by(it => (-it.settles.size, it.stretch))
 }
 
-type Bench { known: Knowledge, open: Set<Int> }
+// A value that would rest on a doubted bound would be in dispute, and not settled.
+type Bench { known: Knowledge, open: Set<Int>, doubted: Set<Bound> }
 
 // A stronger bound settles all that a weaker one does, until it's strong enough to contradict the
 // diary. So this finds the strongest that's possible, and then the weakest that does as well.
 fn Bench.best(edit self, case: Case, side: Side) -> Improvement? {
   // Raising an unbounded quantity only raises others that are unbounded, which settles nothing.
   if side == :lower and case.proved.upper is none { return none }
-  reach = top(case) - case.proved.lower
-  strongest = try (@attempt(case, side, reach) else @strongest_below(case, side, reach))
+  (least, most) = try stretches(case, side)
+  strongest = try (@attempt(case, side, most) else @strongest_between(case, side, least, most))
   if strongest.settles.is_empty() { return none }
-  enough = first_from_one(strongest.stretch, stretch => {
+  enough = first_between(least, strongest.stretch, stretch => {
     @attempt(case, side, stretch)?.settles.size == strongest.settles.size
   })
 
   @attempt(case, side, enough)
 }
 
-fn Bench.strongest_below(edit self, case: Case, side: Side, reach: Int) -> Improvement? {
-  too_far = first_from_one(reach, stretch => @attempt(case, side, stretch) is none)
-  @attempt(case, side, too_far - 1)
+// The least and the most that a bound can move, and be a number that she could log.
+fn stretches(case: Case, side: Side) -> (Int, Int)? {
+  (least, most) = match side {
+    :lower => (1, min(top(case), largest_number) - case.proved.lower)
+    :upper => (max(1, top(case) - largest_number), top(case) - case.proved.lower)
+  }
+
+  if least <= most { (least, most) } else { none }
+}
+
+fn Bench.strongest_between(
+  edit self,
+  case: Case,
+  side: Side,
+  least: Int,
+  most: Int,
+) -> Improvement? {
+  too_far = first_between(least, most, stretch => @attempt(case, side, stretch) is none)
+  if too_far == least { none } else { @attempt(case, side, too_far - 1) }
 }
 
 // Returns none if moving the bound this far would contradict the diary.
@@ -49,7 +72,7 @@ fn Bench.attempt(edit self, case: Case, side: Side, stretch: Int) -> Improvement
   value = if side == :lower { case.proved.lower + stretch } else { top(case) - stretch }
   bound = Bound { quantity: case.quantity, side, value }
   var settles = List<(Int, Int)>()
-  for (quantity, range) in try @known.suppose(bound) {
+  for (quantity, range) in try @known.suppose(bound, @doubted) {
     if range.is_exact() and quantity != case.quantity and @open.has(quantity) {
       settles.push((quantity, range.lower))
     }
@@ -61,8 +84,8 @@ fn Bench.attempt(edit self, case: Case, side: Side, stretch: Int) -> Improvement
 fn top(case: Case) -> Int { case.proved.upper else (ceiling + 1) }
 
 // A binary search, for a test that holds of `last` and of everything after its first success.
-fn first_from_one(last: Int, holds: fn(Int) -> Bool) -> Int {
-  var low = 1, high = last
+fn first_between(first: Int, last: Int, holds: fn(Int) -> Bool) -> Int {
+  var low = first, high = last
   while low < high {
     middle = (low + high) / 2
     if holds(middle) { high = middle } else { low = middle + 1 }

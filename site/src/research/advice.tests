@@ -1,5 +1,5 @@
 import ./diary { Diary, Mark }
-import ./helpers { diary_of, march }
+import ./helpers { Sketches, diary_of, march, sketched }
 
 fn advice(results: [Str]) -> List<Text> {
   findings = Findings(diary_of(results), march(31))
@@ -22,25 +22,49 @@ test "it doesn't suggest a bound that would make a contradiction" {
     == ["a ≤ 1 settles 2", "b ≥ 9 settles 1", "c ≥ 9 settles 1"]
 }
 
+test "it asks only for a bound that can be logged" {
+  // Any upper bound at all would halve its way down to 0.
+  expect advice(["2a <= b", "a = b"]) == ["a ≤ 1000000 settles 1", "b ≤ 1000000 settles 1"]
+  expect advice(["a >= 2000", "1000a <= b"]) == []
+  expect advice(["b <= 1000a", "a <= 2000"]) == ["a ≤ 0 settles 1"]
+}
+
+test "it doesn't promise a value that would be in dispute" {
+  expect advice(["a <= 3", "b <= a + c", "b >= 3"]).has("c ≤ 0 settles 2")
+  expect advice(["a <= 3", "a >= 4", "b <= a + c", "b >= 3"]) == []
+  expect advice(["a <= 3", "a >= 4", "b <= a + c", "d <= b", "d >= 3"]) == ["b ≤ 3 settles 1"]
+}
+
 test "it doesn't rely on a tentative relation" { expect advice(["a <= 1", "?a = b"]) == [] }
 
 type Small = Int where 0 <= it <= 3
 data Link { left: Small, right: Small, weight: Small, extra: Small }
 
-// The most other values that are settled by really logging any one bound that's consistent.
+fn open_quantities(findings: Findings) -> List<Int> {
+  findings.cases().filter(case => case.standing is :open | :tentative).map(case => case.quantity)
+}
+
+// The other open values that really logging a bound settles, or none if it's set aside.
+fn settled_by_logging(before: Findings, bound: Bound) -> List<(Int, Int)>? {
+  var diary: Diary = copy before.diary.value
+  mark = Mark { day: march(31), status: :proved }
+  number = diary.log(before.theory.printed(bound), "", mark) catch _ { panic("unreadable") }
+  after = Findings(diary, march(31))
+  if after.sets_aside(number) { return none }
+  others = open_quantities(before).filter(quantity => quantity != bound.quantity)
+  after.cases()
+    .filter(case => case.standing == :settled and others.has(case.quantity))
+    .map(case => (case.quantity, Int(case.proved.lower)))
+}
+
+// The most other values that are settled by any one small bound that's consistent.
 fn best_by_logging(diary: Diary) -> Int {
   before = Findings(diary, march(31))
-  open = before.cases().filter(case => case.standing == :open).map(case => case.quantity)
   var best = 0
-  for quantity in open {
+  for quantity in open_quantities(before) {
     for code in 0..24 {
       bound = Bound { quantity, side: Side.all[code % 2], value: code / 2 }
-      var longer = copy diary
-      mark = Mark { day: march(31), status: :proved }
-      number = longer.log(before.theory.printed(bound), "", mark) catch _ { panic("unreadable") }
-      after = Findings(longer, march(31))
-      if after.sets_aside(number) { continue }
-      best = max(best, open.count(it => it != quantity and after.proved.known.range(it).is_exact()))
+      best = max(best, settled_by_logging(before, bound)?.size else 0)
     }
   }
 
@@ -53,4 +77,24 @@ test "no bound that could be logged does better than the advice" (links: [Link; 
   diary = diary_of(["x0 + x1 + x2 <= 4"] + relations.map(it => it[..]))
   best = improvements(Findings(diary, march(31))).first()?.settles.size else 0
   expect best == best_by_logging(diary)
+}
+
+test "nor does one do better beside tentative, unbounded or disputed values" (sketches: Sketches) {
+  set_time_limit(120s)
+  diary = sketched(sketches)
+  best = improvements(Findings(diary, march(31))).first()?.settles.size else 0
+  expect best >= best_by_logging(diary)
+}
+
+test "logging any improvement settles just what it promised, and a weaker bound settles less" (
+  sketches: Sketches,
+) {
+  set_time_limit(120s)
+  findings = Findings(sketched(sketches), march(31))
+  for Improvement { bound, settles, .. } in improvements(findings) {
+    expect settled_by_logging(findings, bound) == settles
+    weaker = Bound { ..bound, value: bound.value + if bound.side == :lower { -1 } else { 1 } }
+    if weaker.value > largest_number { continue }
+    expect settled_by_logging(findings, weaker) is some(fewer) and fewer.size < settles.size
+  }
 }

@@ -246,18 +246,26 @@ table standing(is_disputed: Bool, is_proved: Bool, is_hoped: Bool) -> Standing {
   _    | _    | _    => :open
 }
 
+// The bounds in any contradiction among proved entries, and those that were drawn from them.
+pub fn Findings.doubted(self) -> Set<Bound> {
+  chains.drawn_from(@proved.known.trail.steps, @contested())
+}
+
+fn Findings.contested(self) -> List<Bound> {
+  @proved.clashes.flat_map(clash => clash.chain.map(step => step.bound))
+}
+
 // The quantities along any contradiction among proved entries, and those whose bounds were drawn
 // from the bounds in it. Nobody knows yet which entry is wrong, so none of them counts as settled.
 fn Findings.disputed(self) -> Set<Int> {
   claim every quantity: Int { result.has(quantity) == @is_in_dispute(quantity) }
 
-  contested = @proved.clashes.flat_map(clash => clash.chain.map(step => step.bound))
-  var disputed = Set.of(contested.map(bound => bound.quantity))
-  drawn = chains.drawn_from(@proved.known.trail.steps, contested)
-  for bound in drawn {
+  var disputed = Set.of(@contested().map(bound => bound.quantity))
+  doubted = @doubted()
+  for bound in doubted {
     invariant every quantity: Int {
       disputed.has(quantity)
-        == (@is_in_a_clash(quantity) or any done in drawn {
+        == (@is_in_a_clash(quantity) or any done in doubted {
           not _rest.has(done)
             and done.quantity == quantity
             and is_end_of(@proved.known.trail.ranges, done)

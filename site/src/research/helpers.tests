@@ -33,3 +33,29 @@ pub fn file_of(results: [Str]) -> Text {
 
   "\{\"entries\":[{entries.join(",")}]}"
 }
+
+type Small = Int where 0 <= it <= 3
+type Shape = at_most | at_least | equal | below | half | within_sum | near
+
+// A small result about x0 to x3. With so few, results often meet, and often contradict each other.
+pub data Sketch { shape: Shape, first: Small, second: Small, third: Small, is_tentative: Bool }
+pub type Sketches = List<Sketch> where it.size <= 8
+
+pub fn sketched(sketches: [Sketch]) -> Diary {
+  texts = sketches.map(it => {
+    (x, y, number) = ("x{it.first}", "x{it.second}", it.third)
+    text = match it.shape {
+      :at_most => "{x} <= {number}"
+      :at_least => "{x} >= {number}"
+      :equal => "{x} = {number}"
+      :below => "{x} + {number % 2} <= {y}"
+      :half => "2{x} <= {y} + {number}"
+      :within_sum => "{x} <= {y} + x{it.third}"
+      :near => "|{x} - {y}| <= {number % 2}"
+    }
+
+    if it.is_tentative { "?{text}" } else { text }
+  })
+
+  diary_of(texts.map(text => text[..]))
+}
