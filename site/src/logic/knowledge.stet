@@ -4,7 +4,7 @@ import ./chains { concludes, is_all_needed, is_chain }
 import ./ranges { Bound, Range, Side, entails, is_end_of, is_uncrossed, range_of, value_of }
 import ./rulebook { Rulebook }
 import ./rules { Rule, Step }
-import ./trail { Trail, distance, times_narrowed }
+import ./trail { Trail, distance, times_narrowed, trail_holds_the_truth }
 import ./waves { Fault, Wave, remembers }
 
 // Why an entry was refused. The chain leads to both ends of `range`.
@@ -35,6 +35,19 @@ pub type Knowledge {
 
 pub spec fn cites_only(steps: [Step], book: Rulebook, entries: Set<Int>) -> Bool {
   every step in steps { book.rules.has(step.rule) and entries.has(step.rule.entry) }
+}
+
+pub spec fn Knowledge.is_true_of(self, truth: [Size]) -> Bool {
+  every rule in @book.rules {
+    if @accepted.has(rule.entry) { rule.is_true_of(truth) }
+  }
+}
+
+// If the accepted entries are right, and so is one more bound, then a quantity is in this range.
+pub spec fn Knowledge.would_confine(self, bound: Bound, quantity: Int, range: Range) -> Bool {
+  every truth: List<Size> {
+    if @is_true_of(truth) and bound.is_true_of(truth) { range.has(value_of(truth, quantity)) }
+  }
 }
 
 pub spec fn Clash.is_justified(self) -> Bool {
@@ -136,13 +149,24 @@ pub fn Knowledge.why(self, quantity: Int, side: Side) -> List<Step> {
 // lead to a clash. A range is left out if it would rest on a doubted bound. It works in place, to
 // be quick, and then puts everything back.
 pub fn Knowledge.suppose(edit self, bound: Bound, doubted: Set<Bound>) -> List<(Int, Range)>? {
-  claim @trail == old @trail and @accepted == old @accepted
+  claim @trail == old @trail and @accepted == old @accepted and @book.rules == old @book.rules
+  claim if result is some(found) {
+    every (quantity, range) in found { (old self).would_confine(bound, quantity, range) }
+  }
 
   step_count = @trail.steps.size
   var wave = Wave { waiting: Deque() }
   holds = wave.follow(edit @trail, @book.value, Rule.supposing(bound)) is none
     and wave.run(edit @trail, @book.value, @accepted) is none
   narrowed = wave.earlier.keys().map(quantity => (quantity, @trail.ranges[quantity]))
+  prove every truth: List<Size> {
+    if (old self).is_true_of(truth) and bound.is_true_of(truth) {
+      every (quantity, range) in narrowed { range.has(value_of(truth, quantity)) }
+    }
+  } by {
+    trail_holds_the_truth(@trail, truth)
+  }
+
   undoubted = without_doubted(narrowed, @trail.steps[step_count..], doubted)
   wave.undo(edit @trail.ranges)
   @trail.steps.truncate(step_count)
@@ -155,6 +179,8 @@ fn without_doubted(
   steps: [Step],
   doubted: Set<Bound>,
 ) -> List<(Int, Range)> {
+  claim every kept in result { (old ranges).has(kept) }
+
   if doubted.is_empty() { return ranges }
   touched = steps.filter_map(step => if step.premises.any(it => doubted.has(it)) {
     step.bound

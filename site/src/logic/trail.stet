@@ -1,6 +1,6 @@
 // The ranges that are known, together with every step that narrowed them.
 import ./chains { concludes, is_all_needed, is_chain }
-import ./ranges { Bound, Range, is_end_of, range_of }
+import ./ranges { Bound, Range, is_end_of, range_of, value_of }
 import ./rules { Rule, Step, ceiling }
 
 pub data Trail { ranges: List<Range>, steps: List<Step> = [] }
@@ -9,6 +9,17 @@ pub data Trail { ranges: List<Range>, steps: List<Step> = [] }
 pub spec fn Trail.is_justified(self) -> Bool {
   is_chain(@steps) and every bound: Bound {
     if is_end_of(@ranges, bound) { concludes(@steps, bound) }
+  }
+}
+
+pub proof fn trail_holds_the_truth(trail: Trail, truth: List<Size>) {
+  require trail.is_justified() and every step in trail.steps { step.rule.is_true_of(truth) }
+  claim every quantity, range in trail.ranges { range.has(value_of(truth, quantity)) }
+
+  chains.chain_is_sound(trail.steps, truth)
+  prove every quantity, range in trail.ranges { range.has(value_of(truth, quantity)) } by {
+    prove if range.bound(quantity, :lower) is some(bound) { concludes(trail.steps, bound) }
+    prove if range.bound(quantity, :upper) is some(bound) { concludes(trail.steps, bound) }
   }
 }
 

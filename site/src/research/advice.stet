@@ -1,6 +1,6 @@
 // Finds the single improvements to one bound that would settle the most other cases.
 import ../logic/knowledge { Knowledge }
-import ../logic/ranges { Bound, Side }
+import ../logic/ranges { Bound, Side, value_of }
 import ../logic/rules { ceiling }
 import ../notation/reading { largest_number }
 import ./findings { Case, Findings }
@@ -8,9 +8,20 @@ import ./findings { Case, Findings }
 // `stretch` is how far the bound has to move. `settles` has each other quantity, with its value.
 pub data Improvement { bound: Bound, stretch: Int, settles: List<(Int, Int)> }
 
+// If the accepted entries are right, and so is the bound, then so is each value that it settles.
+spec fn Improvement.is_sound(self, known: Knowledge) -> Bool {
+  every truth: List<Size> {
+    if known.is_true_of(truth) and @bound.is_true_of(truth) {
+      every (quantity, value) in @settles { value_of(truth, quantity) == value }
+    }
+  }
+}
+
 // The best improvement to each bound that has a useful one. Those that settle most come first, and
 // among equals, those that ask least. Only proved entries are used, since only they can settle.
 pub fn improvements(findings: Findings) -> List<Improvement> {
+  claim every improvement in result { improvement.is_sound(findings.proved.known) }
+
   open = findings.cases().filter(case => case.standing is :open | :tentative)
   var bench = Bench {
     known: findings.proved.known,
@@ -34,6 +45,9 @@ type Bench { known: Knowledge, open: Set<Int>, doubted: Set<Bound> }
 // A stronger bound settles all that a weaker one does, until it's strong enough to contradict the
 // diary. So this finds the strongest that's possible, and then the weakest that does as well.
 fn Bench.best(edit self, case: Case, side: Side) -> Improvement? {
+  claim @known.accepted == old @known.accepted and @known.book.rules == old @known.book.rules
+  claim if result is some(improvement) { improvement.is_sound(@known) }
+
   // Raising an unbounded quantity only raises others that are unbounded, which settles nothing.
   if side == :lower and case.proved.upper is none { return none }
   (least, most) = try stretches(case, side)
@@ -69,6 +83,9 @@ fn Bench.strongest_between(
 
 // Returns none if moving the bound this far would contradict the diary.
 fn Bench.attempt(edit self, case: Case, side: Side, stretch: Int) -> Improvement? {
+  claim @known.accepted == old @known.accepted and @known.book.rules == old @known.book.rules
+  claim if result is some(improvement) { improvement.is_sound(@known) }
+
   value = if side == :lower { case.proved.lower + stretch } else { top(case) - stretch }
   bound = Bound { quantity: case.quantity, side, value }
   var settles = List<(Int, Int)>()
