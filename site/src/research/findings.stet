@@ -114,11 +114,13 @@ pub fn Findings.cases(self) -> List<Case> {
     @is_certain(case) and @is_likely(case) and @stands_rightly(case)
   }
 
-  disputed = @disputed()
+  // Nobody knows yet which entry in a contradiction is wrong, so nothing that rests on it is
+  // settled.
+  (in_clashes, doubted) = (@in_clashes(), @doubted())
   is_standing = @diary.entries.map(entry => entry.status_on(@day) is some(:proved | :tentative))
   @theory
     .mentioned_by(entry => is_standing[entry - 1])
-    .map(quantity => @case(quantity, disputed.has(quantity)))
+    .map(quantity => @case(quantity, in_clashes.has(quantity) or @has_end_in(quantity, doubted)))
 }
 
 // Tentative results never make a value proved. If the entries that are marked proved are right,
@@ -189,15 +191,10 @@ spec fn Findings.stands_rightly(self, case: Case) -> Bool {
     }
 }
 
-// Whether a quantity is in a contradiction among proved entries, or has a bound that's drawn from
-// one.
+// A quantity is in dispute if it's in a contradiction among proved entries, or has a doubted bound.
 spec fn Findings.is_in_dispute(self, quantity: Int) -> Bool {
-  trail = @proved.known.trail
-  contested = @proved.clashes.flat_map(clash => clash.chain.map(step => step.bound))
   @is_in_a_clash(quantity) or any bound: Bound {
-    bound.quantity == quantity
-      and is_end_of(trail.ranges, bound)
-      and is_drawn_from(trail.steps, contested, bound)
+    bound.quantity == quantity and is_end_of(@proved.known.trail.ranges, bound) and @doubts(bound)
   }
 }
 
@@ -205,6 +202,12 @@ spec fn Findings.is_in_a_clash(self, quantity: Int) -> Bool {
   any clash in @proved.clashes {
     any step in clash.chain { step.bound.quantity == quantity }
   }
+}
+
+pub spec fn Findings.doubts(self, bound: Bound) -> Bool {
+  opaque
+  contested = @proved.clashes.flat_map(clash => clash.chain.map(step => step.bound))
+  is_drawn_from(@proved.known.trail.steps, contested, bound)
 }
 
 fn Findings.case(self, quantity: Int, is_disputed: Bool) -> Case {
@@ -246,35 +249,29 @@ table standing(is_disputed: Bool, is_proved: Bool, is_hoped: Bool) -> Standing {
   _    | _    | _    => :open
 }
 
-// The bounds in any contradiction among proved entries, and those that were drawn from them.
-pub fn Findings.doubted(self) -> Set<Bound> {
-  chains.drawn_from(@proved.known.trail.steps, @contested())
-}
-
 fn Findings.contested(self) -> List<Bound> {
   @proved.clashes.flat_map(clash => clash.chain.map(step => step.bound))
 }
 
-// The quantities along any contradiction among proved entries, and those whose bounds were drawn
-// from the bounds in it. Nobody knows yet which entry is wrong, so none of them counts as settled.
-fn Findings.disputed(self) -> Set<Int> {
-  claim every quantity: Int { result.has(quantity) == @is_in_dispute(quantity) }
+// The bounds in any contradiction among proved entries, and those that were drawn from them.
+pub fn Findings.doubted(self) -> Set<Bound> {
+  claim every bound: Bound { result.has(bound) == @doubts(bound) }
 
-  var disputed = Set.of(@contested().map(bound => bound.quantity))
-  doubted = @doubted()
-  for bound in doubted {
-    invariant every quantity: Int {
-      disputed.has(quantity)
-        == (@is_in_a_clash(quantity) or any done in doubted {
-          not _rest.has(done)
-            and done.quantity == quantity
-            and is_end_of(@proved.known.trail.ranges, done)
-        })
-    }
+  chains.drawn_from(@proved.known.trail.steps, @contested())
+}
 
-    is_current = @proved.known.range(bound.quantity).bound(bound.quantity, bound.side) == bound
-    if is_current { disputed.add(bound.quantity) }
+// The quantities along any contradiction among proved entries.
+fn Findings.in_clashes(self) -> Set<Int> {
+  claim every quantity: Int { result.has(quantity) == @is_in_a_clash(quantity) }
+
+  Set.of(@contested().map(bound => bound.quantity))
+}
+
+fn Findings.has_end_in(self, quantity: Int, bounds: Set<Bound>) -> Bool {
+  claim result == any bound in bounds {
+    bound.quantity == quantity and is_end_of(@proved.known.trail.ranges, bound)
   }
 
-  disputed
+  if bounds.is_empty() { return false }
+  @proved.known.range(quantity).bounds(quantity).any(bound => bounds.has(bound))
 }
