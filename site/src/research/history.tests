@@ -1,4 +1,5 @@
-import ./helpers { diary_of, march }
+import ./diary { Status }
+import ./helpers { Sketches, diary_of, march, sketched }
 
 test "the gap closes, and opens again on the day of a retraction" {
   var diary = diary_of(["a <= b", "b <= 5", "a >= 2", "?b <= 3", "?c <= 9"])
@@ -11,4 +12,53 @@ test "the gap closes, and opens again on the day of a retraction" {
   expect records.map(it => it.tally.unbounded) == [2, 0, 0, 0, 1, 1]
   expect records.map(it => it.changes.map(change => change.name.typed()).join(""))
     == ["ab", "ab", "ab", "ab", "c", "ab"]
+}
+
+type Pick = Int where 0 <= it < 8
+type Day = Int where 1 <= it <= 12
+
+test "each day's totals and changes are those of the diary, worked out afresh for that day" (
+  sketches: Sketches,
+  marks: List<(Pick, Status, Day)>,
+) {
+  set_time_limit(120s)
+  var diary = sketched(sketches)
+  for (pick, status, day) in marks {
+    if pick < sketches.size { diary.mark(pick + 1, status, march(day)) }
+  }
+
+  var replay = Replay(Findings(diary, march(31)))
+  var earlier = List<Case>()
+  for day in 1..=12 {
+    cases = Findings(diary, march(day)).cases()
+
+    // The chart skips the days on which nothing was written, so nothing may change on those.
+    if not diary.days().has(march(day)) {
+      expect cases == earlier
+      continue
+    }
+
+    record = replay.advance_to(march(day))
+    expect record.day == march(day) and record.tally == counted(cases)
+    expect record.changes.filter_map(it => it.before) == earlier.filter(it => not cases.has(it))
+    expect record.changes.filter_map(it => it.after) == cases.filter(it => not earlier.has(it))
+    earlier = cases
+  }
+}
+
+fn counted(cases: [Case]) -> Tally {
+  var tally = Tally { cases: cases.size }
+  for case in cases {
+    if case.standing == :settled { tally.settled += 1 }
+    if case.standing == :tentative { tally.tentative += 1 }
+    match (case.proved.upper, case.hoped.upper) {
+      (some(proved), some(hoped)) => {
+        tally.gap += proved - case.proved.lower
+        tally.hoped_gap += hoped - case.hoped.lower
+      }
+      _ => tally.unbounded += 1
+    }
+  }
+
+  tally
 }
