@@ -35,8 +35,29 @@ pub fn choices(variables: [Text], knots: [Knot]) -> List<Choice> {
   }
 }
 
+// Whether these have the same signs, numbers and invariants, in the same places.
+pub spec fn differ_only_in_knots(left: [Relation], right: [Relation]) -> Bool {
+  left.size == right.size and every i, relation in left {
+    relation.comparison == right[i].comparison
+      and are_alike(relation.left, right[i].left)
+      and are_alike(relation.right, right[i].right)
+  }
+}
+
+spec fn are_alike(left: Expression, right: Expression) -> Bool {
+  left.is_absolute == right.is_absolute
+    and left.parts.size == right.parts.size
+    and every i, part in left.parts {
+      part.weight == right.parts[i].weight
+        and part.name?.invariant == right.parts[i].name?.invariant
+    }
+}
+
 // A statement's relations, with the chosen knots in place of its variables.
 pub fn filled_in(statement: Statement, choice: Choice) -> List<Relation> {
+  claim differ_only_in_knots(result, statement.relations)
+  claim if statement.variables.is_empty() { result == statement.relations }
+
   if statement.variables.is_empty() { return statement.relations }
   statement.relations.map(relation => Relation {
     left: filled_side(relation.left, choice),

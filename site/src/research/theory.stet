@@ -51,12 +51,13 @@ pub spec fn is_right(instances: [Instance], entry: Int, reality: Reality) -> Boo
   }
 }
 
-// Each instance belongs to an entry, and unless that's a law, it's just what the entry says.
+// Each instance is just what its entry says, except that a law's may be about other knots.
 pub spec fn come_from(instances: [Instance], diary: Diary) -> Bool {
   every instance in instances {
     diary.entries.get(instance.entry - 1) is some(entry)
       and if entry.statement() returns statement {
-        if statement.variables.is_empty() { instance.relations == statement.relations }
+        laws.differ_only_in_knots(instance.relations, statement.relations)
+          and if statement.variables.is_empty() { instance.relations == statement.relations }
       }
   }
 }

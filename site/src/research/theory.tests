@@ -49,6 +49,11 @@ test "a law about sums reaches a knot's sum with itself, and the sums within a l
     == "u(A # A # B) ≤ 7, u(A # A) ≤ 2, u(A # B) ≤ 6, u(A) ≤ 1, u(B) ≤ 5"
 }
 
+test "a law keeps its absolute value in each instance" {
+  expect bounds(["for all K: |u(K) - g(K)| < 2", "g(A) = 4"])
+    == "g(A) ≤ 4, g(A) ≥ 4, u(A) ≤ 5, u(A) ≥ 3"
+}
+
 test "a law makes no knots of its own" {
   expect bounds(["for all K: u(K # T) >= 2", "u(A) >= 0", "u(B # T) >= 0"]) == "u(B # T) ≥ 2"
 }
