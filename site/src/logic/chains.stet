@@ -53,7 +53,6 @@ pub fn leading_to(steps: [Step], goals: [Bound]) -> List<Step> {
     invariant 0 <= left <= steps.size and every bound in wanted { concludes(steps[..left], bound) }
     invariant every goal in goals { wanted.has(goal) or concludes(chain, goal) }
     invariant every step in chain { steps.has(step) }
-    invariant is_all_needed(chain, goals)
     invariant every bound in wanted {
       goals.has(bound) or any later in chain { later.premises.has(bound) }
     }

@@ -39,6 +39,8 @@ pub proof fn more_entries_only_narrow(fewer: Knowledge, more: Knowledge) {
   claim is_within(more.trail.ranges, fewer.trail.ranges)
 
   supported_bounds_stay(more, fewer.trail.steps)
+
+  // Each end of a range is the bound of one of those steps.
   prove every bound: Bound {
     if entails(fewer.trail.ranges, bound) { entails(more.trail.ranges, bound) }
   } by {

@@ -151,6 +151,8 @@ pub proof fn proved_results_give_true_values(findings: Findings, case: Case, rea
   claim case.proved.has(value) and if case.standing == :settled { value == case.proved.lower }
 
   spec truth = findings.theory.names.map(name => value_in(reality, name))
+
+  // The rules say of that list just what the entries say of the named quantities.
   prove lists_values(truth, findings.theory.names, reality)
   prove every number in findings.proved.offered { findings.theory.book.bears_out(number, truth) }
   prove findings.are_proved_entries_true(truth)

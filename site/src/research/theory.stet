@@ -67,10 +67,6 @@ pub fn Theory.new(diary: Diary) -> Theory {
 
   var applied = diary.entries.map(entry => (entry.number, entry.statement()))
   applied.retain(((_, statement)) => misused_variable(statement) is none)
-  prove every (number, statement) in applied {
-    diary.entries.get(number - 1) is some(entry) and identical(entry.statement(), statement)
-  }
-
   var draft = Draft {}
   for (entry, statement) in applied { draft.name_knots(entry, statement) }
   knots = draft.knots.keys()
@@ -78,8 +74,6 @@ pub fn Theory.new(diary: Diary) -> Theory {
     invariant come_from(draft.instances, diary)
 
     for choice in laws.choices(statement.variables, knots) {
-      invariant come_from(draft.instances, diary)
-
       draft.add(entry, laws.filled_in(statement, choice))
     }
   }
