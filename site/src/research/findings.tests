@@ -45,6 +45,29 @@ test "a value that was drawn from a contested bound isn't settled either" {
     == ["a 3..3 disputed", "b 3..3 disputed", "c 3..3 disputed", "d 1..1 settled"]
 }
 
+test "a bound that a set-aside entry contradicts settles nothing, whenever it was proved" {
+  // A stronger bound comes after the contradiction, directly or from another quantity.
+  expect summary(diary_of(["a <= 3", "b <= a", "a >= 4", "a <= 2", "b >= 2"]))
+    == ["a 2..2 disputed", "b 2..2 disputed"]
+  expect summary(diary_of(["a <= 3", "a >= 4", "a <= c", "c = 2"]))
+    == ["a 0..2 disputed", "c 2..2 disputed"]
+  expect summary(diary_of(["a <= 3", "4 <= x <= a", "b <= a", "a <= 2", "b >= 2"]))
+    == ["a 2..2 disputed", "x 0..99 disputed", "b 2..2 disputed"]
+
+  // A weaker one came before it. It's only a ≤ 9 that's no part of the quarrel.
+  expect summary(diary_of([
+    "a <= 9", "10e <= a", "a <= 3", "2d <= a", "d >= 1", "a <= 2", "a >= 4",
+  ])) == ["a 2..2 disputed", "e 0..0 settled", "d 1..1 disputed"]
+}
+
+test "every counterexample to a proved law is in dispute, and not just the first" {
+  law = "for all K: g(K) <= u(K)"
+  expect summary(diary_of(["u(A) = 1", "g(A) = 2", "u(B) = 1", "g(B) = 2", "u(C) = 1", law])) == [
+    "u(A) 1..1 disputed", "g(A) 2..2 disputed", "u(B) 1..1 disputed", "g(B) 2..2 disputed",
+    "u(C) 1..1 settled", "g(C) 0..99 open",
+  ]
+}
+
 test "each standing is told apart, and a tentative range lies within the proved one" {
   diary = diary_of(["a = 1", "?a <= 4", "2 <= b <= 5", "?b <= 2", "c <= 5", "?c >= 3", "d < 0"])
   cases = Findings(diary, march(31)).cases()

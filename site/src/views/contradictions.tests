@@ -20,6 +20,15 @@ test "a contradiction is shown with its sources, and goes when one is retracted"
   expect values(tab) == ["a 2 2 0 Settled", "b 3 ∞ ∞ Open", "c 1 1 0 Settled"]
 }
 
+test "a later entry that conflicts with the one set aside is shown too, and settles nothing" {
+  tab = open_diary(["a <= 3", "b <= a", "a >= 4", "a <= 2", "b >= 2"])
+  expect toast(tab) == "Logged #5."
+  expect values(tab) == ["a 2 2 0 In dispute", "b 2 2 0 In dispute"]
+  expect tab.texts(css(".sources .citation")) == ["#1 a ≤ 3", "#3 a ≥ 4", "#4 a ≤ 2"]
+  mark(tab, 3, "Retract")
+  expect toast(tab) == "Marked #3 as retracted. Settled: a = 2, b = 2."
+}
+
 test "every contradiction is listed, whatever its kind" {
   tab = open_diary(["a < 0", "b < c", "?c < b"])
   expect tab.texts(css(".contradiction p")).map(text => text.cut_text(" Nothing").0) == [
