@@ -1,5 +1,5 @@
 import ./diary { Status }
-import ./helpers { diary_of, march }
+import ./helpers { Sketch, diary_of, march, sketched }
 
 fn summary(diary: Diary) -> List<Text> {
   findings = Findings(diary, march(31))
@@ -165,4 +165,31 @@ test "a value is in dispute just when it's in a contradiction, or its chain uses
       == (contested.any(bound => bound.quantity == case.quantity)
         or shown.any(step => contested.has(step.bound)))
   }
+}
+
+// The same results, all proved, starting from each in turn, since their order decides who gives
+// way.
+fn in_each_rotation(drawn: [Sketch]) -> List<Findings> {
+  proved = drawn.map(it => Sketch { ..it, is_tentative: false })
+  List.filled_by(proved.size, at => Findings(sketched(proved[at..] + proved[..at]), march(31)))
+}
+
+// This is the harm that disputes are there to prevent, and it takes nothing from their rule.
+test "a value that isn't in dispute rests on no bounds that one proved entry contradicts" (
+  drawn: [Sketch; 8],
+) {
+  set_time_limit(120s)
+  for findings in in_each_rotation(drawn) {
+    for case in findings.cases().filter(case => case.standing != :disputed) {
+      shown = ranges.Side.all.flat_map(side => findings.proved.known.why(case.quantity, side))
+      bounds = shown.map(step => findings.theory.printed(step.bound))
+      for entry in findings.diary.entries {
+        expect is_contradictory(bounds + [entry.result]) == is_contradictory([entry.result])
+      }
+    }
+  }
+}
+
+fn is_contradictory(texts: [Text]) -> Bool {
+  not Findings(diary_of(texts.map(text => text[..])), march(31)).proved.clashes.is_empty()
 }
