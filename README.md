@@ -46,7 +46,7 @@ These are proved:
 - **Tentative results never make a value proved.** If the entries marked proved are right, so is every proved bound and settled value, however wrong the other entries are. A proved entry is in force beside the tentative ones just when it is without them.
 - **Contradictions come with their sources.** Every standing entry is either in force, or set aside with the chain that ran into trouble. When that chain ends in crossed bounds, it cites that entry, and the entries that it cites can't all be right. The ranges in force are never crossed. The entry that gives way is the one named under Decisions, below.
 - **An entry that conflicts with nothing is accepted, unless its bounds run away.** They count as running away only if it raised a bound past a billion, or narrowed one quantity over 1,000 times.
-- **Each listed value has the standing that fits it.** It's in dispute just when the rule under Decisions says so. Otherwise it's settled if its proved bounds meet, tentative if only its tentative bounds do, and else open. Its tentative range lies within its proved one, and is right if all the standing entries are.
+- **Each listed value has the standing that fits it.** It's in dispute just when the rule under Decisions says so, though finding the other bounds that an entry conflicts with is only tested. Otherwise it's settled if its proved bounds meet, tentative if only its tentative bounds do, and else open. Its tentative range lies within its proved one, and is right if all the standing entries are.
 - **The rules say what the entry says.** An entry's rules hold of just those numbers that make its instances true. A plain result's instance is that result as it was read, and a law's differs from the law only in its knots. Finding the instances is only tested.
 - **The past stays as it was.** Retracting, reinstating or re-marking an entry changes no entry's status on an earlier day. Reinstating gives it the status that it last had. Only Undo takes an entry out of a diary, and no entry's result or first mark is ever rewritten. Import, Erase and Reset replace the whole diary.
 - **An improvement promises no false value.** If the proved entries are right, and so is the suggested bound, so is each value that it would settle.
@@ -57,6 +57,7 @@ These are only tested:
 - That every applied entry has its instances, which knots go into a law's, and which values are listed. Generated laws are compared with trying every named knot in them.
 - That a law's variable is never taken for one fixed knot or number, and that a saved diary with a refused law still opens. Generated laws have to give the same findings whatever letters they're written with.
 - That bounds which run away are always stopped, and that a result which cancels to something false is set aside.
+- That a value which isn't in dispute rests on no bounds that one proved entry contradicts, on small generated diaries.
 - That a change of status leaves an earlier day's findings alone, and that moving from day to day gives what starting afresh does.
 - That logging an improvement settles just the open values that it promised, and that no other bound does better. Both are tried by really logging bounds in small generated diaries.
 - The history and the announcements, on generated diaries too.
@@ -70,14 +71,14 @@ These are checked as the page runs:
 ## Decisions where the brief was silent
 
 - **A contradiction sets one entry aside,** since anything would follow from it. That's a tentative entry if there's one among the sources, and otherwise the one that was proved last. It comes back by itself when the contradiction goes. So a retraction can let one entry back in, and that one can set another aside.
-- **When proved entries contradict each other,** the values in that chain, and those drawn from its bounds, are in dispute and don't count as settled. A stronger bound that's proved after the contradiction isn't in that chain, so a value that's drawn from it can count as settled.
+- **When proved entries contradict each other,** the values in that chain, and those drawn from its bounds, are in dispute and don't count as settled. The same goes for the chain behind every other bound that the entry set aside conflicts with, whenever that bound was proved, and its entries are listed too. Those bounds are found by using each of the entry's inequalities once, on the ranges in force and the bounds in the first chain.
 - **A result that cancels to something false,** such as `a + b < a + b`, is a contradiction by itself. It's shown as `a ≤ -1`.
 - **A quantity is 0 or more.** For a signature, log its absolute value.
 - **Bounds pass through one inequality at a time.** The page doesn't add inequalities together or split into cases, so it won't see that `a = b` and `a + b = 3` conflict.
 - **Bounds run away** if one entry narrows a quantity over 1,000 times, as `a < b` and `b < a` would, or raises it past a billion. That entry is set aside too, and shown as a contradiction, even if it's true and would only have closed a very wide range slowly. An upper bound over a billion is left out.
 - **A law reaches every knot that any entry names,** even a later or a retracted one, and the summands of those knots. A law that's not applied names none. A value is listed only while standing entries mention it. `A # B` is `B # A`.
 - **The total gap** adds up upper − lower, over the values that have a proved upper bound.
-- **An improvement** moves one bound, as little as will do, and relies only on proved entries. It asks only for a number that can be logged, so up to 1,000,000, and leaves out values that are in dispute or would be.
+- **An improvement** moves one bound, as little as will do, and relies only on proved entries. It asks only for a number that can be logged, so up to 1,000,000, and leaves out values that are in dispute or would be. It never asks for a bound that would join a contradiction.
 
 ## The code
 

@@ -45,7 +45,7 @@ pub fn leading_to(steps: [Step], goals: [Bound]) -> List<Step> {
   claim every step in result { steps.has(step) }
   claim is_all_needed(result, goals)
 
-  var wanted: List<Bound> = goals
+  var wanted = Set.of(goals)
   var chain = List<Step>()
   var left = steps.size
   while not wanted.is_empty() {
@@ -64,13 +64,21 @@ pub fn leading_to(steps: [Step], goals: [Bound]) -> List<Step> {
     left -= 1
     step = steps[left]
     if wanted.has(step.bound) {
-      wanted.retain(bound => bound != step.bound)
-      wanted.extend(step.premises)
+      wanted.swap_remove(step.bound)
+      add_all(edit wanted, step.premises)
       chain.insert(0, step)
     }
   }
 
   chain
+}
+
+fn add_all(edit wanted: Set<Bound>, bounds: [Bound]) {
+  claim every bound: Bound {
+    wanted.has(bound) == ((old wanted).has(bound) or bounds.has(bound))
+  }
+
+  for bound in bounds { wanted.add(bound) }
 }
 
 // Whether a bound is one of these, or the chain draws it from them, however indirectly.

@@ -3,7 +3,7 @@
 import ./chains { concludes, is_all_needed, is_chain }
 import ./ranges { Bound, Range, Side, entails, is_end_of, is_uncrossed, range_of, value_of }
 import ./rulebook { Rulebook }
-import ./rules { Rule, Step }
+import ./rules { Rule, Step, ceiling }
 import ./trail { Trail, distance, times_narrowed, trail_holds_the_truth }
 import ./waves { Fault, Wave, remembers }
 
@@ -64,6 +64,33 @@ pub spec fn Clash.is_justified(self) -> Bool {
 pub spec fn Clash.has_run_away(self) -> Bool {
   not @range.is_empty()
     and (@range.lower > 1_000_000_000 or times_narrowed(@set_off, @quantity) > 1000)
+}
+
+// The ranges as the refused entry would have them: narrowed by its chain, and then by one use of
+// each of its rules. That goes no further, since anything would follow in the end.
+fn Clash.demands(self, book: Rulebook, ranges: [Range]) -> List<Range> {
+  reached = @chain.map(step => step.bound)
+
+  // A chain's last bound can be far out, and a multiple of that could overflow.
+  assumed = narrowed_by(ranges, reached.filter(bound => bound.value.abs() <= ceiling))
+  conclusions = book.rules_of(@entry).filter_map(index => book.rules[index].conclusion(assumed))
+  narrowed_by(assumed, reached + conclusions)
+}
+
+fn narrowed_by(take ranges: List<Range>, bounds: [Bound]) -> List<Range> {
+  for bound in bounds {
+    ranges[bound.quantity] = ranges[bound.quantity].narrowed(bound)
+  }
+
+  ranges
+}
+
+// The bounds of these steps that a refused entry conflicts with.
+fn Clash.ruled_out(self, book: Rulebook, ranges: [Range], steps: [Step]) -> List<Bound> {
+  claim every bound in result { concludes(steps, bound) }
+
+  demanded = @demands(book, ranges)
+  steps.map(step => step.bound).filter(bound => demanded[bound.quantity].rules_out(bound))
 }
 
 pub fn Knowledge.new(book: Frozen<Rulebook>, quantity_count: Size) -> Knowledge {
@@ -145,10 +172,23 @@ pub fn Knowledge.why(self, quantity: Int, side: Side) -> List<Step> {
   @trail.chain_to([@range(quantity).bound(quantity, side) else return []])
 }
 
+// A clash has only the first trouble that its entry met. This is the chain behind every bound that
+// the entry conflicts with now, whether that was found before or after.
+pub fn Knowledge.against(self, clash: Clash) -> List<Step> {
+  claim is_chain(result) and cites_only(result, @book.value, @accepted)
+
+  chains.leading_to(@trail.steps, clash.ruled_out(@book.value, @trail.ranges, @trail.steps))
+}
+
 // The ranges that one more bound would narrow, each with its quantity, or none if that bound would
-// lead to a clash. A range is left out if it would rest on a doubted bound. It works in place, to
-// be quick, and then puts everything back.
-pub fn Knowledge.suppose(edit self, bound: Bound, doubted: Set<Bound>) -> List<(Int, Range)>? {
+// lead to a clash, or join one of these. A range is left out if it would rest on a doubted bound.
+// It works in place, to be quick, and then puts everything back.
+pub fn Knowledge.suppose(
+  edit self,
+  bound: Bound,
+  clashes: [Clash],
+  doubted: Set<Bound>,
+) -> List<(Int, Range)>? {
   claim @trail == old @trail and @accepted == old @accepted and @book.rules == old @book.rules
   claim if result is some(found) {
     every (quantity, range) in found { (old self).would_confine(bound, quantity, range) }
@@ -158,6 +198,7 @@ pub fn Knowledge.suppose(edit self, bound: Bound, doubted: Set<Bound>) -> List<(
   var wave = Wave { waiting: Deque() }
   holds = wave.follow(edit @trail, @book.value, Rule.supposing(bound)) is none
     and wave.run(edit @trail, @book.value, @accepted) is none
+    and not joins_any(clashes, @book.value, @trail.ranges, @trail.steps[step_count..])
   narrowed = wave.earlier.keys().map(quantity => (quantity, @trail.ranges[quantity]))
   prove every truth: List<Size> {
     if (old self).is_true_of(truth) and bound.is_true_of(truth) {
@@ -171,6 +212,10 @@ pub fn Knowledge.suppose(edit self, bound: Bound, doubted: Set<Bound>) -> List<(
   wave.undo(edit @trail.ranges)
   @trail.steps.truncate(step_count)
   if holds { undoubted } else { none }
+}
+
+fn joins_any(clashes: [Clash], book: Rulebook, ranges: [Range], steps: [Step]) -> Bool {
+  clashes.any(clash => not clash.ruled_out(book, ranges, steps).is_empty())
 }
 
 // Leaves out each range with an end that's doubted, or that these steps draw from one that is.

@@ -37,6 +37,14 @@ pub fn Range.meets(self, side: Side, value: Int) -> Bool {
   }
 }
 
+// Whether the range's other end is beyond this bound, so that they can't both be right.
+pub fn Range.rules_out(self, bound: Bound) -> Bool {
+  match bound.side {
+    :lower => @upper is some(upper) and upper < bound.value
+    :upper => @lower > bound.value
+  }
+}
+
 pub fn Range.narrowed(self, bound: Bound) -> Range {
   if @meets(bound.side, bound.value) { return self }
   match bound.side {

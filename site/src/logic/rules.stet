@@ -118,7 +118,7 @@ pub fn Rule.apply(self, ranges: [Range]) -> Step? {
       and every premise in step.premises { is_end_of(ranges, premise) }
   }
 
-  bound = @target.bound_within(try @room(ranges))
+  bound = try @conclusion(ranges)
   if ranges[bound.quantity].meets(bound.side, bound.value) { return none }
   if bound.side == :upper and bound.value > ceiling { return none }
   premises = @premises(ranges)
@@ -140,6 +140,9 @@ pub fn Rule.apply(self, ranges: [Range]) -> Step? {
 
   Step { rule: self, premises, bound }
 }
+
+// What the rule says of its target, even if that's known already.
+pub fn Rule.conclusion(self, ranges: [Range]) -> Bound? { @target.bound_within(try @room(ranges)) }
 
 // The most that the other terms can leave for the target, or none if there's no limit to that.
 fn Rule.room(self, ranges: [Range]) -> Int? {

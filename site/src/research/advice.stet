@@ -1,5 +1,5 @@
 // Finds the single improvements to one bound that would settle the most other cases.
-import ../logic/knowledge { Knowledge }
+import ../logic/knowledge { Clash, Knowledge }
 import ../logic/ranges { Bound, Side, value_of }
 import ../logic/rules { ceiling }
 import ../notation/reading { largest_number }
@@ -26,6 +26,7 @@ pub fn improvements(findings: Findings) -> List<Improvement> {
   var bench = Bench {
     known: findings.proved.known,
     open: Set.of(open.map(case => case.quantity)),
+    clashes: findings.proved.clashes,
     doubted: findings.doubted(),
   }
 
@@ -40,7 +41,7 @@ pub fn improvements(findings: Findings) -> List<Improvement> {
 }
 
 // A value that would rest on a doubted bound would be in dispute, and not settled.
-type Bench { known: Knowledge, open: Set<Int>, doubted: Set<Bound> }
+type Bench { known: Knowledge, open: Set<Int>, clashes: List<Clash>, doubted: Set<Bound> }
 
 // A stronger bound settles all that a weaker one does, until it's strong enough to contradict the
 // diary. So this finds the strongest that's possible, and then the weakest that does as well.
@@ -89,7 +90,7 @@ fn Bench.attempt(edit self, case: Case, side: Side, stretch: Int) -> Improvement
   value = if side == :lower { case.proved.lower + stretch } else { top(case) - stretch }
   bound = Bound { quantity: case.quantity, side, value }
   var settles = List<(Int, Int)>()
-  for (quantity, range) in try @known.suppose(bound, @doubted) {
+  for (quantity, range) in try @known.suppose(bound, @clashes, @doubted) {
     if range.is_exact() and quantity != case.quantity and @open.has(quantity) {
       settles.push((quantity, range.lower))
     }

@@ -35,6 +35,12 @@ test "it doesn't promise a value that would be in dispute" {
   expect advice(["a <= 3", "a >= 4", "b <= a + c", "d <= b", "d >= 3"]) == ["b ≤ 3 settles 1"]
 }
 
+test "it doesn't suggest a bound that a set-aside entry contradicts" {
+  // c ≤ 2 would give a ≤ 2, which is against a ≥ 4, and so d = 2 would be in dispute.
+  expect advice(["a <= 3", "a <= c", "2 <= d <= c"]) == ["c ≤ 2 settles 1"]
+  expect advice(["a <= 3", "a <= c", "2 <= d <= c", "a >= 4"]) == []
+}
+
 test "it doesn't rely on a tentative relation" { expect advice(["a <= 1", "?a = b"]) == [] }
 
 type Small = Int where 0 <= it <= 3

@@ -202,13 +202,16 @@ spec fn Findings.is_in_dispute(self, quantity: Int) -> Bool {
 
 spec fn Findings.is_in_a_clash(self, quantity: Int) -> Bool {
   any clash in @proved.clashes {
-    any step in clash.chain { step.bound.quantity == quantity }
+    any step in clash.chain + @proved.known.against(clash) { step.bound.quantity == quantity }
   }
 }
 
 pub spec fn Findings.doubts(self, bound: Bound) -> Bool {
   opaque
-  contested = @proved.clashes.flat_map(clash => clash.chain.map(step => step.bound))
+  contested = @proved.clashes.flat_map(clash => {
+    (clash.chain + @proved.known.against(clash)).map(step => step.bound)
+  })
+
   is_drawn_from(@proved.known.trail.steps, contested, bound)
 }
 
@@ -252,7 +255,9 @@ table standing(is_disputed: Bool, is_proved: Bool, is_hoped: Bool) -> Standing {
 }
 
 fn Findings.contested(self) -> List<Bound> {
-  @proved.clashes.flat_map(clash => clash.chain.map(step => step.bound))
+  @proved.clashes.flat_map(clash => {
+    (clash.chain + @proved.known.against(clash)).map(step => step.bound)
+  })
 }
 
 // The bounds in any contradiction among proved entries, and those that were drawn from them.

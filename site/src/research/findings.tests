@@ -158,7 +158,9 @@ test "a value is in dispute just when it's in a contradiction, or its chain uses
   var diary = diary_of(results.map(text => text.strip_prefix("?") else text))
   for (pick, status, day) in marks { diary.mark(pick + 1, status, march(day)) }
   findings = Findings(diary, march(31))
-  contested = findings.proved.clashes.flat_map(clash => clash.chain.map(step => step.bound))
+  contested = findings.proved.clashes
+    .flat_map(clash => clash.chain + findings.proved.known.against(clash))
+    .map(step => step.bound)
   for case in findings.cases() {
     shown = ranges.Side.all.flat_map(side => findings.proved.known.why(case.quantity, side))
     expect (case.standing == :disputed)

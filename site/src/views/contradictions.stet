@@ -11,6 +11,14 @@ pub view Contradictions() {
 
 view Contradiction(clash: Clash) {
   live is_proved = desk.findings.proved.offered.has(clash.entry)
+  live sources = chains.sources(clash.chain)
+
+  // Only a proved entry puts anything in dispute, so only its other conflicts need to be shown.
+  live others = if @is_proved {
+    chains.sources(desk.findings.proved.known.against(clash)).filter(it => not @sources.has(it))
+  } else {
+    []
+  }
 
   <section class="panel contradiction {if @is_proved { "disputed" } else { "tentative" }}">
     <h2>
@@ -25,11 +33,17 @@ view Contradiction(clash: Clash) {
       "Nothing more is drawn from #{clash.entry} while these stand together:"
     </p>
     <div class="row sources">
-      for number in chains.sources(clash.chain) { <Citation number={number}/> }
+      for number in @sources { <Citation number={number}/> }
     </div>
     <details>
       <summary>"Step by step"</summary>
       <Chain steps={clash.chain}/>
     </details>
+    if not @others.is_empty() {
+      <p>"#{clash.entry} also conflicts with bounds that rest on these:"</p>
+      <div class="row sources">
+        for number in @others { <Citation number={number}/> }
+      </div>
+    }
   </section>
 }

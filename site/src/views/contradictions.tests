@@ -29,6 +29,16 @@ test "a later entry that conflicts with the one set aside is shown too, and sett
   expect toast(tab) == "Marked #3 as retracted. Settled: a = 2, b = 2."
 }
 
+test "the largest bound that can run away doesn't overflow when it's compared with the others" {
+  (many_a, many_b) = (List.filled(22, "1000a").join("+"), List.filled(22, "1000b").join("+"))
+  tab = open_diary([
+    "x >= 1000000",
+    "a >= 1000x",
+    "{many_a} <= b <= c - {many_b.replace("+", "-")}",
+  ])
+  expect values(tab).count(row => row.ends_with("In dispute")) == 3
+}
+
 test "every contradiction is listed, whatever its kind" {
   tab = open_diary(["a < 0", "b < c", "?c < b"])
   expect tab.texts(css(".contradiction p")).map(text => text.cut_text(" Nothing").0) == [
