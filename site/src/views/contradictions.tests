@@ -48,6 +48,12 @@ test "every contradiction is listed, whatever its kind" {
   expect tab.texts(css(".sources .citation")) == ["#1 a < 0", "#2 b < c", "#3 c < b tentative"]
 }
 
+test "true results whose bounds run away aren't called a contradiction" {
+  tab = open_diary(["a <= 1000000", "b <= a", "1000a <= 999b"])
+  expect toast(tab) == "Logged #3. That makes bounds run away. In dispute: a, b."
+  expect tab.texts(css(".contradiction h2")) == ["Results that the page can't follow"]
+}
+
 test "in the example, one counterexample refutes additivity" {
   tab = open_tab("/")
   expect tab.texts(css(".contradiction h2")) == ["A tentative result is contradicted"]
