@@ -1,5 +1,5 @@
-import test_tabs { css, open_tab }
-import ../steps { chain, mark, open_diary, toast, values }
+import test_tabs { css, open_tab, wait }
+import ../steps { chain, log, mark, open_diary, toast, values }
 
 with test_tabs
 
@@ -52,6 +52,26 @@ test "true results whose bounds run away aren't called a contradiction" {
   tab = open_diary(["a <= 1000000", "b <= a", "1000a <= 999b"])
   expect toast(tab) == "Logged #3. That makes bounds run away. In dispute: a, b."
   expect tab.texts(css(".contradiction h2")) == ["Results that the page can't follow"]
+}
+
+test "nowhere does the page say that results contradict each other, if they can all be right" {
+  set_time_limit(120s)
+  results =
+    each(["a <= 1000000", "b <= a", "1000a <= 999b"], ["b >= 1000000", "c >= 1000b", "a > c"])
+
+  // The order decides which entry is set aside. Its mark decides what's said of it.
+  first = each(0..3)
+  tab = open_diary([results[first], results[(first + 1) % 3]])
+  last = results[(first + 2) % 3]
+  tab.type("Result", last)
+  wait(1s)
+  previewed = tab.screen()
+  log(tab, "{each("", "?")}{last}")
+  announced = tab.screen()
+  tab.click("a")
+  for screen in [previewed, announced, tab.screen()] { expect not screen.contains("ontradict") }
+
+  expect previewed.contains("run away") and announced.contains("run away")
 }
 
 test "in the example, one counterexample refutes additivity" {
