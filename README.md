@@ -75,7 +75,7 @@ These are checked as the page runs:
 - **A result that cancels to something false,** such as `a + b < a + b`, is a contradiction by itself. It's shown as `a ≤ -1`.
 - **A quantity is 0 or more.** For a signature, log its absolute value.
 - **Bounds pass through one inequality at a time.** The page doesn't add inequalities together or split into cases, so it won't see that `a = b` and `a + b = 3` conflict.
-- **Bounds run away** if one entry narrows a quantity over 1,000 times, as `a < b` and `b < a` would, or raises it past a billion. That entry is set aside too, and shown as a contradiction, even if it's true and would only have closed a very wide range slowly. An upper bound over a billion is left out.
+- **Bounds run away** if one entry narrows a quantity over 1,000 times, as `a < b` and `b < a` would, or raises it past a billion. That entry is set aside too, even if it's true and would only have closed a very wide range slowly, so the page says that it can't follow, and doesn't call it a contradiction. An upper bound over a billion is left out.
 - **A law reaches every knot that any entry names,** even a later or a retracted one, and the summands of those knots. A law that's not applied names none. A value is listed only while standing entries mention it. `A # B` is `B # A`.
 - **The total gap** adds up upper − lower, over the values that have a proved upper bound.
 - **An improvement** moves one bound, as little as will do, and relies only on proved entries. It asks only for a number that can be logged, so up to 1,000,000, and leaves out values that are in dispute or would be. It never asks for a bound that would join a contradiction.

@@ -132,7 +132,12 @@ pub fn set_note(number: Int, note: Str) { change(it => it.set_note(number, note)
 
 fn with_news(opening: Str, before: Findings) -> Text {
   var text: Text = opening
-  if new_clash(before, @latest) is not none { text.add(" That makes a contradiction.") }
+  match new_clash(before, @latest)?.fault {
+    some(:crossed) => text.add(" That makes a contradiction.")
+    some(:runaway) => text.add(" That makes bounds run away.")
+    none => {}
+  }
+
   for headline in headlines(changes_between(before, @latest)) { text.add(" {headline.sentence()}") }
 
   text

@@ -42,7 +42,7 @@ view Reasons(name: Name, case: Case) {
   </div>
   if case.standing == :disputed {
     <p class="danger">
-      "This rests on proved entries that contradict each other, so it can't count as settled."
+      "This rests on proved entries that the page can't reconcile, so it can't count as settled."
     </p>
   }
   for side in Side.all {

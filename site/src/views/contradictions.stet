@@ -2,6 +2,7 @@
 import ../desk
 import ../logic/chains
 import ../logic/knowledge { Clash }
+import ../logic/waves { Fault }
 import ./chain { Chain, Citation }
 import ./wording { clash_text }
 
@@ -21,13 +22,7 @@ view Contradiction(clash: Clash) {
   }
 
   <section class="panel contradiction {if @is_proved { "disputed" } else { "tentative" }}">
-    <h2>
-      if @is_proved {
-        "A contradiction among proved results"
-      } else {
-        "A tentative result is contradicted"
-      }
-    </h2>
+    <h2>{heading(clash.fault, @is_proved)}</h2>
     <p>
       "{clash_text(desk.findings.theory, clash)} "
       "Nothing more is drawn from #{clash.entry} while these stand together:"
@@ -46,4 +41,11 @@ view Contradiction(clash: Clash) {
       </div>
     }
   </section>
+}
+
+// Only crossed bounds show that an entry is wrong. True ones can run away too.
+table heading(fault: Fault, is_proved: Bool) -> Str {
+  :crossed | true  => "A contradiction among proved results"
+  :crossed | false => "A tentative result is contradicted"
+  :runaway | _     => "Results that the page can't follow"
 }

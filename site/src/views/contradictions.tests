@@ -43,7 +43,8 @@ test "every contradiction is listed, whatever its kind" {
   tab = open_diary(["a < 0", "b < c", "?c < b"])
   expect tab.texts(css(".contradiction p")).map(text => text.cut_text(" Nothing").0) == [
     "a would be at most -1, but a whole number is at least 0.",
-    "The bounds on b run away, further than the page can follow.",
+    "The bounds on b run away, further than the page can follow."
+      + " That may or may not mean that an entry is wrong.",
   ]
   expect tab.texts(css(".sources .citation")) == ["#1 a < 0", "#2 b < c", "#3 c < b tentative"]
 }

@@ -31,7 +31,10 @@ view Consequences(after: Findings) {
 
   <p>"{statement.kind().label}: " <span class="math">{statement.printed()}</span></p>
   if new_clash(desk.latest, after) is some(clash) {
-    <p class="news disputed">"A contradiction: {clash_text(after.theory, clash)}"</p>
+    <p class="news disputed">
+      if clash.fault == :crossed { "A contradiction: " }
+      {clash_text(after.theory, clash)}
+    </p>
   } else if @changes.is_empty() {
     <p class="muted">"For now, this would change no bound."</p>
   }

@@ -19,6 +19,7 @@ pub fn clash_text(theory: Theory, clash: Clash) -> Text {
   name = theory.names[clash.quantity].printed()
   if clash.fault == :runaway {
     return "The bounds on {name} run away, further than the page can follow."
+      + " That may or may not mean that an entry is wrong."
   }
 
   upper = clash.range.upper else panic("crossed bounds have two ends")
