@@ -82,6 +82,16 @@ test "a law can be about a fixed knot, so long as its variable isn't in that nam
     == ["u(5_1 # K11n34) 3..3 settled", "u(5_1) 2..2 settled"]
 }
 
+test "a sum that's only part of a name doesn't make two quantities one" {
+  // The distance from 5₁ to 3₁ # 4₁ says nothing of the distance from 4₁ # 5₁ to 3₁.
+  expect summary(diary_of(["d(5_1, 3_1 # 4_1) = 2", "d(4_1 # 5_1, 3_1) <= 3"]))
+    == ["d(5_1,3_1 # 4_1) 2..2 settled", "d(4_1 # 5_1,3_1) 0..3 open"]
+
+  // Nor is the mirror image of a sum the same as a sum with one mirror image in it.
+  expect summary(diary_of([`u(\overline{7_1 # 7_1}) = 6`, `u(7_1 # \overline{7_1}) <= 5`]))
+    == [`u(\overline(7_1 # 7_1)) 6..6 settled`, `u(7_1 # \overline7_1) 0..5 open`]
+}
+
 test "one of a law's variables can contain the other" {
   law = "for all K, K': u(K # K') <= u(K) + u(K')"
   expect summary(diary_of([law, "u(3_1) <= 1", "u(3_1*) = u(3_1)", "u(3_1 # 3_1*) >= 2"]))

@@ -15,6 +15,13 @@ test "logging the best improvement settles just what it promised" {
   expect tab.count(css(".goal")) == 0
 }
 
+test "Try logs the quantity that was suggested, even if its name has two subscripts" {
+  tab = open_diary(["1 <= y <= x_1_2", "x_12 >= 5"])
+  tab.click(css(".improvements button"))
+  tab.click("Log it")
+  expect toast(tab) == "Logged #3. Settled: y = 1, x₁_2 = 1."
+}
+
 test "in the example, the largest unbroken sum would pull the smaller ones up with it" {
   tab = open_tab("/")
   expect tab.texts(css(".goal")).first() == "u(5₁ # 7₁*) ≥ 5"
