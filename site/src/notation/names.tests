@@ -1,0 +1,55 @@
+import ./reading { read_statement }
+
+const knots = ["3_1", "-5_1", "11n34", "T(3,4)", `T_{3,4}`, "K_1_2", "K_12", "[2,3]"]
+
+// Ways to name something by three knots, and which of those are in one sum, and so in no order.
+table Shape     | text: Str              | summed: Str {
+  sum           | "X # Y # Z"            | "XYZ"
+  to_a_sum      | "X, Y # Z"             | "YZ"
+  from_a_sum    | "X # Y, Z"             | "XY"
+  barred_sum    | `\overline{X # Y} # Z` | "XY"
+  barred_knot   | `\overline{X} # Y # Z` | "YZ"
+  mirrored_sum  | "m(X # Y) # Z"         | "XY"
+  mirrored_knot | "m(X) # Y # Z"         | "YZ"
+  reversed_sum  | "r[X # Y] # Z"         | "XY"
+  reversed_knot | "r[X] # Y # Z"         | "YZ"
+}
+
+// Two ways of writing a name mean the same just if this is the same for both.
+data Meaning { shape: Shape, summands: List<Str>, others: List<Str> }
+
+fn name_in(text: Str) -> Name {
+  read_statement("{text} = 1").names()[0] catch _ { panic("{text} can't be read") }
+}
+
+fn every_name() -> List<(Name, Meaning)> {
+  var found = List<(Name, Meaning)>()
+  for shape in Shape.all {
+    for code in 0..512 {
+      chosen = [("X", knots[code % 8]), ("Y", knots[code / 8 % 8]), ("Z", knots[code / 64])]
+      var text: Text = shape.text
+      for (letter, knot) in chosen { text = text.replace(letter, knot) }
+      summands = chosen.filter(it => shape.summed.contains(it.0)).map(it => it.1).sorted()
+      others = chosen.filter(it => not shape.summed.contains(it.0)).map(it => it.1)
+      found.push((name_in("d({text})"), Meaning { shape, summands, others }))
+    }
+  }
+
+  found
+}
+
+test "names that mean different things are never shown alike, and each can be copied back in" {
+  var meanings = Map<Text, Meaning>()
+  for (name, meaning) in every_name() {
+    expect meanings.get_or_insert(name.printed(), meaning) == meaning
+    expect name_in(name.printed()) == name and name_in(name.typed()) == name
+  }
+}
+
+test "a plain connected sum has each of its knots as a summand, whatever they're called" {
+  for (name, meaning) in every_name().filter(it => it.1.shape == :sum) {
+    expect name.knot.summands
+      == meaning.summands.flat_map(knot => name_in("d({knot})").knot.summands).sorted()
+    expect name.knot.summands.size == 3
+  }
+}
