@@ -24,6 +24,8 @@ The page opens on an example, which is kept apart from your own diary. As you ty
 - Choose an entry to see what rests on it, and to retract it, reinstate it, or mark it as proved or tentative.
 - Slide the chart back to see an earlier day. A retraction counts from the day on which it's made.
 
+A `#` makes a connected sum only at the top of a knot's name. Inside brackets or braces, as in `u(\overline{3_1 # 5_1})`, or beside a second argument, as in `d(5_1, 3_1 # 4_1)`, it's just part of one name, which keeps its order.
+
 ### A limit on laws
 
 A law's variable has to be a whole knot or summand, since the page can't know what a name such as `K*` means. A law is refused if:
@@ -53,7 +55,7 @@ These are proved:
 
 These are only tested:
 
-- Reading what's typed. Generated results are typed out in two spellings, and their rules are compared with plain arithmetic on all small numbers.
+- Reading what's typed. Generated results are typed out in two spellings, and their rules are compared with plain arithmetic on all small numbers. Generated names that mean different things have to be shown differently.
 - That every applied entry has its instances, which knots go into a law's, and which values are listed. Generated laws are compared with trying every named knot in them.
 - That a law's variable is never taken for one fixed knot or number, and that a saved diary with a refused law still opens. Generated laws have to give the same findings whatever letters they're written with.
 - That bounds which run away are always stopped, and that a result which cancels to something false is set aside.

@@ -20,14 +20,17 @@ pub fn Name.typed(self) -> Text {
 // The name as it's shown, as in g₄(8₁₉).
 pub fn Name.printed(self) -> Text { lower_digits(@typed()) }
 
-// Turns the digits after each underscore into subscripts.
+// Turns the digits after each underscore into subscripts, unless they'd run on from others, since
+// x_1_2 mustn't look like x_12.
 pub fn lower_digits(typed: Str) -> Text {
-  var printed = ""
+  var printed = "", is_in_subscript = false
   for index, piece in typed.split('_').list() {
-    digits = if index == 0 { 0 } else { piece.bytes.skip(0, ascii_set("0123456789")) }
+    stays_up = index == 0 or is_in_subscript
+    digits = if stays_up { 0 } else { piece.bytes.skip(0, ascii_set("0123456789")) }
     if index > 0 and digits == 0 { printed.push('_') }
     for digit in piece.bytes[..digits] { printed.push_char(subscripts[digit - '0']) }
     printed.add(piece[digits..])
+    is_in_subscript = 0 < digits == piece.size
   }
 
   printed

@@ -71,12 +71,36 @@ fn parse(text: Str) -> Statement {
 }
 
 fn respelled(text: Str) -> List<Char> {
-  var plain = raise_digits(text)
+  var plain = with_sums_bracketed(raise_digits(text))
   for (spelling, sign) in spellings { plain = plain.replace(spelling, sign) }
   var chars = List<Char>()
   for char in plain.chars { chars.push(char) }
   chars
 }
+
+// Puts round brackets for the braces or square ones that hold a sum together, as they do in
+// \overline{3_1 # 5_1}. Otherwise the sum's knots would be taken for summands of the whole.
+fn with_sums_bracketed(text: Str) -> Text {
+  var bytes: List<u8> = text.bytes
+  var open = List<Opening>()
+  for at, byte in text.bytes {
+    match byte {
+      '(' | '{' | '[' => open.push(Opening { at, sign: byte })
+      '#' if not open.is_empty() => open[open.size - 1].holds_sum = true
+      ')' => open.truncate(open.find_last_where(it => it.sign == '(') else 0)
+      '}' | ']' if open.last()?.sign == (if byte == '}' { '{' } else { '[' }) => {
+        if open.pop() is some(opening) and opening.holds_sum {
+          (bytes[opening.at], bytes[at]) = ('(', ')')
+        }
+      }
+      else => {}
+    }
+  }
+
+  bytes.utf8() else panic("only ASCII signs were swapped")
+}
+
+data Opening { at: Int, sign: u8, holds_sum: Bool = false }
 
 fn check_statement(statement: Statement) {
   for relation in statement.relations { check_relation(relation) }
@@ -108,6 +132,8 @@ fn check_variables(statement: Statement) {
     fail Mistake { message: "A law is about one knot or two, as in “for all K, J:”." }
   }
 
+  // A saved law whose variable is lost in a longer name isn't applied, but it has to open.
+  if misused_variable(statement) is not none { return }
   if not statement.names().any(name => variables.all(it => name.knot.summands.has(it))) {
     fail Mistake { message: "This law needs a quantity such as u({variables.join(" # ")})." }
   }
@@ -226,7 +252,27 @@ fn Reader.name(edit self) -> Name {
     fail Mistake { message: "A connected sum can have up to {most_summands} knots." }
   }
 
+  // In d(A, B # C), the sum isn't of “A, B” and C. So that's one name, and keeps its order.
+  if summands.any(it => has_second_argument(it)) { summands = [summands.join(" # ")] }
   Name { invariant: greek(word), knot: Knot(summands) }
+}
+
+// Whether there's a comma outside all brackets, and not in a subscript such as that of T_{3,4}.
+fn has_second_argument(summand: Str) -> Bool {
+  (base, subscript) = summand.cut_last('_')
+  is_list = subscript is some(numbers)
+    and numbers.bytes.all(byte => byte.is_digit() or byte is ',' | '-' | '*' | '^' | '\'')
+    and base.bytes.last() is some(last)
+    and not last.is_digit()
+
+  var depth = 0
+  for byte in (if is_list { base } else { summand }).bytes {
+    if byte is '(' | '[' { depth += 1 }
+    if byte is ')' | ']' { depth -= 1 }
+    if byte == ',' and depth <= 0 { return true }
+  }
+
+  false
 }
 
 // A knot can be called almost anything, such as 8_19, -7_1, T(3,4) or Conway knot.

@@ -45,6 +45,8 @@ const unclear: List<(Text, Text)> = [
   ("for all K: u(mK) = u(K)", "mK"),
   (`for all K: u(\bar{K}) = u(K)`, `\barK`),
   ("for all K: g_4(K # K*) = 0", "K*"),
+  (`for all K: u(\overline{3_1 # K}) >= 1`, `\overline(3₁ # K)`),
+  ("for all K: d(K # 3_1, 4_1) >= 1", "K # 3₁,4₁"),
   ("for all J, K: u(J # K) <= u(J*) + u(K)", "J*"),
   ("for all n: R(n) < R(n+1)", "n+1"),
   ("for all n: f(n) = n", "n"),
