@@ -8,6 +8,7 @@ const readable: List<(Text, Text)> = [
   ("2*g_4(T(3, 4)) >= sigma(T(3,4))", "2g₄(T(3,4)) ≥ σ(T(3,4))"),
   ("u(7_1#-7_1) == 5", "u(-7₁ # 7₁) = 5"),
   ("|u(Conway  knot) - u(B)| <= 1", "|u(Conway knot) − u(B)| ≤ 1"),
+  ("u(3_1\u{a0}#\u{2009}5_1) = 3", "u(3₁ # 5₁) = 3"),
   ("-n + 3 > 0", "−n + 3 > 0"),
   ("for all K: 2 u(K) <= c(K) - 1", "for all K: 2u(K) ≤ c(K) − 1"),
   ("∀ J,K: u(K#J) ≤ u(J)+u(K)", "for all J, K: u(J # K) ≤ u(J) + u(K)"),
