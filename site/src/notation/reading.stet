@@ -286,7 +286,7 @@ fn Reader.summand(edit self) -> Text {
   })
 
   if text.is_blank() { fail @expected("the name of a knot") }
-  var name = text.words().list().join(" ")
+  var name = unicode.words(text).join(" ")
   for mark in ["(", ")", ",", "-"] {
     name = name.replace(" {mark}", mark).replace("{mark} ", mark)
   }
