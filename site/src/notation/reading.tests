@@ -39,6 +39,11 @@ test "a mistake is explained" {
   }
 }
 
+test "\\left isn't read as \\le and then a quantity" {
+  expect echo(`u\left(3_1\right) = 1`)
+    == `The page doesn't know “\left”. Write a plain bracket or sign.`
+}
+
 // Laws that misuse a variable, each with the name that's the trouble.
 const unclear: List<(Text, Text)> = [
   ("for all K: u(-K) = u(K)", "-K"),
