@@ -44,6 +44,18 @@ test "\\left isn't read as \\le and then a quantity" {
     == `The page doesn't know “\left”. Write a plain bracket or sign.`
 }
 
+type Letter = u8 where 'a' <= it <= 'z'
+type Letters = List<Letter> where 1 <= it.size <= 6
+
+test "a longer command is never taken for a sign, though a saved one still opens" (
+  letters: Letters,
+) {
+  command = each(`\le`, `\ge`, `\leq`, `\geq`) + letters.map(it => "{Char(it)}").join("")
+  if command is `\leq` | `\geq` { return }
+  expect read_saved_statement("u{command}(A) = 1") succeeds
+  expect echo("u{command}(A) = 1").starts_with("The page doesn't know “{command}”")
+}
+
 // Laws that misuse a variable, each with the name that's the trouble.
 const unclear: List<(Text, Text)> = [
   ("for all K: u(-K) = u(K)", "-K"),
