@@ -20,13 +20,15 @@ const spellings: List<(Text, Text)> = [
 pub data Mistake { message: Text }
 
 pub fn read_statement(text: Str) -> Statement fails Mistake {
+  check_commands(text)
   statement = parse(text)
   if misused_variable(statement) is some(mistake) { fail mistake }
   check_statement(statement)
   statement
 }
 
-// A saved diary may have a law that misuses a variable. It has to open, so this lets one through.
+// A saved diary may have a law that misuses a variable, or a command such as \left. It has to open,
+// so this lets those through.
 pub fn read_saved_statement(text: Str) -> Statement fails Mistake {
   statement = parse(text)
   check_statement(statement)
@@ -58,6 +60,20 @@ pub fn misused_variable(statement: Statement) -> Mistake? {
   }
 
   none
+}
+
+const letters = ascii_set_where(byte => byte is 'a'..='z' | 'A'..='Z')
+
+// A command such as \left would be read as \le, and then a quantity called ft.
+fn check_commands(text: Str) {
+  for piece in text.split('\\').list()[1..] {
+    command = piece[..piece.bytes.skip(0, letters)]
+    if command.first_bytes(2) is "le" | "ge" and command[2..] is not "" | "q" {
+      fail Mistake {
+        message: "The page doesn't know “\\{command}”. Write a plain bracket or sign.",
+      }
+    }
+  }
 }
 
 fn parse(text: Str) -> Statement {
