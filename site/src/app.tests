@@ -1,5 +1,6 @@
 import json
 import test_tabs { becomes_true, css, open_tab, role, wait }
+import ./research/diary { Mark }
 import ./research/years { years_of_work }
 import ./steps { log, open_diary, toast, values }
 
@@ -70,6 +71,20 @@ test "three years of daily work can be opened and added to" {
     == "Logged #1105. Settled: g(k₁) = 2, u(k₁) = 2, u(k₁ # k₂) = 4."
       + " Settled tentatively: u(k₀ # k₁) = 4."
   expect becomes_true(5s, () => tab.count(css(".day:first-of-type .news")) == 2)
+}
+
+test "a law that's typed the wrong way round doesn't freeze years of work" {
+  set_time_limit(120s)
+  var diary = years_of_work(1100)
+  months_ago = diary.days()[1000]
+  for law in ["for all K: b(K) < t(K)", "for all K: t(K) < b(K)"] {
+    _ = diary.log(law, "", Mark { day: months_ago, status: :tentative })
+  }
+
+  tab = open_diary([])
+  tab.store(:unsent, "diary", json.encode(diary))
+  expect becomes_true(5s, () => tab.count(css(".proved-line")) == 1)
+  expect tab.texts(css(".contradiction h2")).has("Results that the page can't follow")
 }
 
 test "the page fits a phone, and so does a chain" {
