@@ -140,7 +140,7 @@ pub fn Knowledge.accept(edit self, entry: Int) -> Clash? {
   if @accepted.has(entry) { return none }
   step_count = @trail.steps.size
   @accepted.add(entry)
-  var wave = Wave { waiting: Deque.of(@book.rules_of(entry)) }
+  var wave = Wave(@book.rules_of(entry))
   breakdown = try wave.run(edit @trail, @book.value, @accepted)
 
   quantity = breakdown.quantity
@@ -195,7 +195,7 @@ pub fn Knowledge.suppose(
   }
 
   step_count = @trail.steps.size
-  var wave = Wave { waiting: Deque() }
+  var wave = Wave([])
   holds = wave.follow(edit @trail, @book.value, Rule.supposing(bound)) is none
     and wave.run(edit @trail, @book.value, @accepted) is none
     and not joins_any(clashes, @book.value, @trail.ranges, @trail.steps[step_count..])

@@ -21,6 +21,9 @@ pub data Wave {
   narrowings: Map<Int, Int> = Map(),
 }
 
+// A wave that starts from the rules with these indexes.
+pub fn Wave.new(indexes: [Int]) -> Wave { Wave { waiting: Deque.of(indexes) } }
+
 // Whether `earlier` has all that's needed to get back from `now` to `start`.
 pub spec fn remembers(earlier: Map<Int, Range>, start: [Range], now: [Range]) -> Bool {
   start.size == now.size and every quantity in 0..now.size {
