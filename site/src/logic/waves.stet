@@ -15,14 +15,17 @@ pub data Breakdown { quantity: Int, fault: Fault }
 
 pub data Wave {
   // The indexes of the rules that may have something to add.
-  waiting: Deque<Int>,
+  waiting: Deque<Int> = Deque(),
+  // The new entry's own rules. Each is followed to the end before the next is begun, or a law that
+  // runs away would do so for every knot before it was stopped.
+  unbegun: Deque<Int>,
   // The range that each narrowed quantity had at the start.
   earlier: Map<Int, Range> = Map(),
   narrowings: Map<Int, Int> = Map(),
 }
 
 // A wave that starts from the rules with these indexes.
-pub fn Wave.new(indexes: [Int]) -> Wave { Wave { waiting: Deque.of(indexes) } }
+pub fn Wave.new(indexes: [Int]) -> Wave { Wave { unbegun: Deque.of(indexes) } }
 
 // Whether `earlier` has all that's needed to get back from `now` to `start`.
 pub spec fn remembers(earlier: Map<Int, Range>, start: [Range], now: [Range]) -> Bool {
@@ -56,16 +59,18 @@ pub spec fn Breakdown.is_shown_by(self, ranges: [Range], narrowings: Map<Int, In
 pub spec fn misses_nothing(
   book: Rulebook,
   in_force: Set<Int>,
-  waiting: Deque<Int>,
+  wave: Wave,
   ranges: [Range],
 ) -> Bool {
   every index, rule in book.rules {
-    if in_force.has(rule.entry) { rule.is_spent(ranges) or waiting.has(index) }
+    if in_force.has(rule.entry) {
+      rule.is_spent(ranges) or wave.waiting.has(index) or wave.unbegun.has(index)
+    }
   }
 }
 
 pub fn Wave.run(edit self, edit trail: Trail, book: Rulebook, in_force: Set<Int>) -> Breakdown? {
-  proved require trail.is_justified() and misses_nothing(book, in_force, @waiting, trail.ranges)
+  proved require trail.is_justified() and misses_nothing(book, in_force, self, trail.ranges)
   claim trail.is_justified() and extends(trail, old trail, book, in_force)
   claim every start: List<Range> {
     if remembers(old @earlier, start, old trail.ranges) { remembers(@earlier, start, trail.ranges) }
@@ -84,9 +89,9 @@ pub fn Wave.run(edit self, edit trail: Trail, book: Rulebook, in_force: Set<Int>
   }
 
   loop {
-    invariant misses_nothing(book, in_force, @waiting, trail.ranges)
+    invariant misses_nothing(book, in_force, self, trail.ranges)
 
-    rule = book.rules[try @waiting.pop_front()]
+    rule = book.rules[try (@waiting.pop_front() else @unbegun.pop_front())]
     if not in_force.has(rule.entry) { continue }
     if @follow(edit trail, book, rule) is some(breakdown) { return breakdown }
   }
@@ -121,6 +126,7 @@ pub fn Wave.follow(edit self, edit trail: Trail, book: Rulebook, rule: Rule) -> 
     if counts(old @narrowings, start, old trail) { counts(@narrowings, start, trail) }
   }
 
+  claim identical(@unbegun, old @unbegun)
   claim if result is some(breakdown) { breakdown.is_shown_by(trail.ranges, @narrowings) }
   claim if result is none and is_uncrossed(old trail.ranges) { is_uncrossed(trail.ranges) }
 
