@@ -64,6 +64,14 @@ test "a note is kept, even if the dialog is left by Escape" {
   expect tab.texts(css(".entry .note")) == ["See page 12."]
 }
 
+test "the browser asks before a note that's still being written is left" {
+  tab = open_diary(["a <= 2"])
+  tab.click(css("#entry-1"))
+  tab.type(css("dialog textarea"), "See page 12.")
+  tab.reload()
+  expect tab.browser_messages() == ["Leave site?"]
+}
+
 test "Undo erases the entry that was just logged, but never another tab's" {
   tab = open_diary(["a <= 2", "a <= 1"])
   tab.click("Undo")
