@@ -62,6 +62,32 @@ test "opening the example in one tab doesn't move another tab's entries into it"
   expect writing.texts(css(".entry-number")) == ["#1"]
 }
 
+type Work = typed_result | typed_note | edited_note | kept_note | logged | logged_with_no_room
+
+test "the browser asks before the page is left, just when that would lose something" {
+  tab = open_diary(["a <= 2"])
+  if each("My diary", "Example") == "Example" { tab.click("Example") }
+  work = each(Work.all)
+  match work {
+    :typed_result => tab.type("Result", "precious <= ")
+    :typed_note => tab.type("Note", "precious")
+    :edited_note | :kept_note => {
+      tab.click(css(".day:first-of-type .entry:first-of-type"))
+      tab.type(css("dialog textarea"), "precious")
+      if work == :kept_note { tab.press("escape") }
+    }
+    :logged | :logged_with_no_room => {
+      tab.set_storage_full(work == :logged_with_no_room)
+      tab.type("Note", "By a diagram.")
+      log(tab, "precious <= 1")
+    }
+  }
+
+  tab.reload()
+  is_kept = tab.screen().contains("precious")
+  expect tab.browser_messages() == if is_kept { [] } else { ["Leave site?"] }
+}
+
 test "three years of daily work can be opened and added to" {
   set_time_limit(120s)
   tab = open_diary([])
