@@ -2,7 +2,7 @@
 
 A diary for someone who is narrowing down unknown whole numbers, such as the unknotting numbers of knots. Log a bound or a relation, as proved or tentative. The page carries it through everything else in the diary, announces what it settles, charts the gaps over time, and shows which single improvement would settle the most other cases.
 
-It's written in Stet, whose pages are experimental. It has no server, and keeps the diary in your browser, so use Export for a backup. It has been tried only in Chromium.
+It's written in Stet, whose pages are experimental. It has no server, and keeps the diary in your browser, so use Export for a backup. The browser asks before you leave a half-written result or note, or changes that it couldn't save. It has been tried only in Chromium.
 
     stet run --watch    # serves the page, and needs Node 22.15 or later
     stet test           # some of the tests need Chromium

@@ -1,6 +1,7 @@
 // The page's state: the diary that's open, and what follows from it.
 import json { Json }
 import locale
+import router
 import storage
 import time { Date }
 import widgets/toasts
@@ -64,6 +65,12 @@ task follow_the_date {
     await sleep(10s)
     if @today != local_today() { @today = local_today() }
   }
+}
+
+task guard_unsaved_changes {
+  run while @own.has_failed or @example.has_failed
+
+  await router.ask_before_leaving("Your latest changes couldn't be saved. Leave anyway?")
 }
 
 // Years of entries take a second or more to replay, so that's done in slices, between which the

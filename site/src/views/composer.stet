@@ -1,4 +1,5 @@
 // The form in which a result is logged.
+import router
 import time { Date }
 import ../desk
 import ../research/diary { Mark, Status }
@@ -39,6 +40,12 @@ pub view Composer() {
     @refusal = ""
     await sleep(200ms)
     @paused_text = @text
+  }
+
+  task guard_draft {
+    run while not (@text.is_blank() and @note.is_blank())
+
+    await router.ask_before_leaving("Leave without logging this result?")
   }
 
   fn submit() {

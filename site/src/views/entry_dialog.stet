@@ -1,6 +1,7 @@
 // One entry, with what rests on it, and the buttons that change its status.
 import icons { Icon }
 import locale
+import router
 import widgets/dialog
 import ../desk
 import ../notation/reading { misused_variable }
@@ -14,6 +15,12 @@ pub view EntryDialog(entry: Entry) {
 
   // Every save replays the diary, so the note is saved once, and not at each key.
   var new_note: Text? = none
+
+  task guard_note {
+    run while @new_note is some(note) and note != entry.note
+
+    await router.ask_before_leaving("Leave without keeping this note?")
+  }
 
   fn close() {
     if @new_note is some(note) { desk.set_note(entry.number, note.trim()) }
