@@ -72,6 +72,17 @@ test "the browser asks before a note that's still being written is left" {
   expect tab.browser_messages() == ["Leave site?"]
 }
 
+test "a note isn't given to another entry that has taken its entry's number" {
+  tab = open_diary(["a <= 2"])
+  tab.click(css("#entry-1"))
+  tab.type(css("dialog textarea"), "About a.")
+  other = open_diary([])
+  import_text(other, file_of(["b <= 1"]))
+  other.click("Replace")
+  tab.press("escape")
+  expect other.texts(css(".entry .result")) == ["b ≤ 1"] and other.count(css(".entry .note")) == 0
+}
+
 test "Undo erases the entry that was just logged, but never another tab's" {
   tab = open_diary(["a <= 2", "a <= 1"])
   tab.click("Undo")
