@@ -1,4 +1,5 @@
 import test_tabs { css }
+import ../research/diary { read_diary }
 import ../research/helpers { file_of }
 import ../steps { chain, import_text, log, mark, open_diary, toast, values }
 
@@ -81,6 +82,20 @@ test "a note isn't given to another entry that has taken its entry's number" {
   other.click("Replace")
   tab.press("escape")
   expect other.texts(css(".entry .result")) == ["b ≤ 1"] and other.count(css(".entry .note")) == 0
+}
+
+test "whatever another tab does, a note goes to the result that it was written about, or nowhere" {
+  tab = open_diary(["a <= 2"])
+  tab.click(css("#entry-1"))
+  tab.type(css("dialog textarea"), "About a.")
+  results = each(List<Str>(), ["b <= 1"], ["b <= 1", "a <= 2"], ["a <= 2", "b <= 1"], ["?a <= 2"])
+  tab.store(:unsent, "diary", file_of(results))
+  if tab.count(css(".entry-dialog")) == 1 { tab.click(each("Close the entry", "Retract")) }
+  saved = read_diary(tab.stored(:unsent, "diary") else "") else panic("the diary was damaged")
+  for entry in saved.entries {
+    expect entry.note
+      == if entry.number == 1 and entry.result == "a <= 2" { "About a." } else { "" }
+  }
 }
 
 test "Undo erases the entry that was just logged, but never another tab's" {
