@@ -90,6 +90,16 @@ test "a saved diary that can't be read is reported, and can be rescued" {
   expect tab.downloads()[0].text() == "damaged"
 }
 
+test "an import asks before it replaces a saved diary that can't be read" {
+  tab = open_diary([])
+  tab.store(:unsent, "diary", "damaged")
+  import_text(tab, json.encode(diary_of(["b <= 2"])))
+  expect tab.is_visible("Replace your diary?")
+  tab.click("Cancel")
+  tab.click("Download what was saved")
+  expect tab.downloads()[0].text() == "damaged"
+}
+
 test "when the browser's storage is full, the page says that the diary isn't saved" {
   tab = open_diary(["a <= 1"])
   tab.set_storage_full(true)
