@@ -100,6 +100,23 @@ test "an import asks before it replaces a saved diary that can't be read" {
   expect tab.downloads()[0].text() == "damaged"
 }
 
+test "an import changes nothing that's saved until it's agreed to, unless there's nothing to lose" {
+  tab = open_diary([])
+  if each("My diary", "Example") == "Example" { tab.click("Example") }
+  whole = json.encode(diary_of(["a <= 1"]))
+  empty = json.encode(diary_of([]))
+  saved = each(empty, whole, whole.replace("a <= 1", "a <="), whole.replace("]}", ""))
+  tab.store(:unsent, "diary", saved)
+  file = json.encode(diary_of(["b <= 2"]))
+  import_text(tab, file)
+  if saved != empty {
+    expect tab.stored(:unsent, "diary") == saved
+    tab.click("Replace")
+  }
+
+  expect tab.stored(:unsent, "diary") == file
+}
+
 test "when the browser's storage is full, the page says that the diary isn't saved" {
   tab = open_diary(["a <= 1"])
   tab.set_storage_full(true)
