@@ -22,9 +22,9 @@ action open_file(file: File) {
     return
   }
 
-  if desk.own_size > 0 {
-    detail =
-      "Your {entries(desk.own_size)} will give way to the file's {entries(opened.entries.size)}."
+  if desk.own_size > 0 or desk.is_unreadable {
+    replaced = if desk.is_unreadable { "unreadable diary" } else { entries(desk.own_size) }
+    detail = "Your {replaced} will give way to the file's {entries(opened.entries.size)}."
     if not await dialog.confirm(
       "Replace your diary?",
       detail: detail,
