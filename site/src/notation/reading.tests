@@ -116,6 +116,10 @@ test "a statement's kind goes by its meaning, whichever way round it's written" 
   ]
 }
 
+test "a distance from a number bounds a quantity on both sides" {
+  expect read_statement("|n - 3| <= 1").kind() == :both_bounds
+}
+
 test "no run of symbols makes the reader panic" (picks: List<u8>) {
   symbols = ["u", "(", ")", "#", "K", "_", "₁", "2", "<", "=", "|", "-", "+", " ", "∀", ":", ","]
   _ = echo(picks.map(pick => symbols[Int(pick) % symbols.size]).join(""))
