@@ -151,6 +151,28 @@ test "what's printed for a result says the same as what was typed" (drawn: Resul
   expect reading.read_statement(statement.printed()) == statement
 }
 
+test "what's called an upper bound rules out no small value, nor a lower bound a large one" (
+  drawn: Result,
+) {
+  var result = drawn.with_fair_bars()
+  for edit piece in result.first.pieces { piece.name_plainly() }
+  for edit next in result.rest {
+    for edit piece in next.1.pieces { piece.name_plainly() }
+  }
+
+  if not result.is_allowed() { return }
+  kind = reading.read_statement(result.typed()).kind()
+  for value in 0..40 {
+    (here, above) = (result.is_true([value]), result.is_true([value + 1]))
+    if kind == :upper_bound { expect here or not above }
+    if kind == :lower_bound { expect above or not here }
+  }
+}
+
+fn Piece.name_plainly(edit self) {
+  if @amount is :multiple(times, _) { @amount = :multiple(times, :plain) }
+}
+
 test "once every value is known, a result is set aside just if it's false" (
   drawn: Result,
   values: [Small; 3],
