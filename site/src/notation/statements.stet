@@ -77,6 +77,7 @@ pub fn Statement.kind(self) -> Kind {
 
 // What a relation says of the one quantity in it.
 fn Relation.kind(self) -> Kind {
+  if @left.is_absolute or @right.is_absolute { return :both_bounds }
   is_on_left = @left.named_weight() > @right.named_weight()
   match @comparison {
     :equal => :value
