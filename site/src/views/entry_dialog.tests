@@ -1,4 +1,4 @@
-import test_tabs { css }
+import test_tabs { BrowserTab, css, wait }
 import ../research/diary { read_diary }
 import ../research/helpers { file_of }
 import ../steps { chain, import_text, log, mark, open_diary, toast, values }
@@ -96,6 +96,23 @@ test "whatever another tab does, a note goes to the result that it was written a
     expect entry.note
       == if entry.number == 1 and entry.result == "a <= 2" { "About a." } else { "" }
   }
+}
+
+// Three seconds later, the date has moved on and the page hasn't noticed, as when a laptop wakes.
+fn open_just_before_midnight(results: [Str]) -> BrowserTab {
+  tab = open_diary(results)
+  wait(24h - Duration.from_ms(Clock.now().ms() % 24h.ms()) - 2s)
+
+  // The page reads the date as it loads, and then not for ten seconds.
+  tab.reload()
+  tab
+}
+
+test "a retraction counts from the new day, even before the page has noticed it" {
+  tab = open_just_before_midnight(["a = 2"])
+  wait(3s)
+  mark(tab, 1, "Retract")
+  expect tab.texts(css(".day .news")) == ["No longer settled: a.", "Settled: a = 2."]
 }
 
 test "Undo erases the entry that was just logged, but never another tab's" {
