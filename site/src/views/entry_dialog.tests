@@ -115,6 +115,23 @@ test "a retraction counts from the new day, even before the page has noticed it"
   expect tab.texts(css(".day .news")) == ["No longer settled: a.", "Settled: a = 2."]
 }
 
+test "no change of status on a new day alters the day before" {
+  tab = open_just_before_midnight(["a = 2"])
+  (earlier, later) = each(
+    ("Mark as tentative", "Mark as proved"),
+    ("Mark as tentative", "Retract"),
+    ("Retract", "Reinstate"),
+  )
+  mark(tab, 1, earlier)
+  before = values(tab)
+  wait(3s)
+  mark(tab, 1, later)
+  wait(1m)
+  expect values(tab) != before
+  tab.type("Day to show", "0")
+  expect values(tab) == before
+}
+
 test "Undo erases the entry that was just logged, but never another tab's" {
   tab = open_diary(["a <= 2", "a <= 1"])
   tab.click("Undo")
