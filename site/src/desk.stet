@@ -130,6 +130,8 @@ pub fn log(text: Str, note: Str, first_mark: Mark) {
 }
 
 pub fn mark(number: Int, status: Status) {
+  // A computer that has just woken may be days past the last reading.
+  @today = local_today()
   (before, day) = (copy @latest, copy @today)
   change(it => it.mark(number, status, day))
   announce(with_news("Marked #{number} as {status.name}.", before), none)
