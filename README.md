@@ -50,7 +50,7 @@ These are proved:
 - **An entry that conflicts with nothing is accepted, unless its bounds run away.** They count as running away only if it raised a bound past a billion, or narrowed one quantity over 1,000 times.
 - **Each listed value has the standing that fits it.** It's in dispute just when the rule under Decisions says so, though finding the other bounds that an entry conflicts with is only tested. Otherwise it's settled if its proved bounds meet, tentative if only its tentative bounds do, and else open. Its tentative range lies within its proved one, and is right if all the standing entries are.
 - **The rules say what the entry says.** An entry's rules hold of just those numbers that make its instances true. A plain result's instance is that result as it was read, and a law's differs from the law only in its knots. Finding the instances is only tested.
-- **The past stays as it was.** Retracting, reinstating or re-marking an entry changes no entry's status on an earlier day. Reinstating gives it the status that it last had. Only Undo takes an entry out of a diary, and no entry's result or first mark is ever rewritten. Import, Erase and Reset replace the whole diary.
+- **The past stays as it was.** Retracting, reinstating or re-marking an entry changes no entry's status on an earlier day. Reinstating gives it the status that it last had. Only Undo takes an entry out of a diary, and no entry's result or first mark is ever rewritten. A note changes only when that note is edited. Import, Erase and Reset replace the whole diary.
 - **An improvement promises no false value.** If the proved entries are right, and so is the suggested bound, so is each value that it would settle.
 
 These are only tested:

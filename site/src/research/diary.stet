@@ -24,6 +24,9 @@ pub Entry is Json
 pub type Diary { pub readonly entries: List<Entry> }
   claim every index, entry in @entries { entry.number == index + 1 }
   claim every method except [erase_newest] { keeps_results(old self, self) }
+  claim every method except [erase_newest, set_note] {
+    every index, entry in old @entries { @entries[index].note == entry.note }
+  }
 
 pub Diary is Json
 
@@ -93,6 +96,7 @@ pub fn Diary.log(edit self, text: Str, note: Str, mark: Mark) -> Int {
     result == @entries.size
       and @entries[..result - 1] == old @entries
       and @entries[result - 1].result == text
+      and @entries[result - 1].note == note
       and @entries[result - 1].marks == [mark]
   }
 
@@ -116,6 +120,7 @@ pub fn Diary.erase_newest(edit self, entry: Entry) -> Bool {
 pub fn Diary.set_note(edit self, number: Int, note: Str) {
   claim @entries.size == old @entries.size and @entries[number - 1].note == note
   claim every index, entry in old @entries { @entries[index].marks == entry.marks }
+  claim every index, entry in old @entries { index == number - 1 or @entries[index] == entry }
 
   @entries[number - 1].note = note
 }
