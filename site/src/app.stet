@@ -37,7 +37,8 @@ view Page() {
     </main>
     if desk.inspected is some(name) { <CaseSheet name={name}/> }
     if desk.opened_entry is some(number) and desk.diary.entry(number) is some(entry) {
-      // Another tab may give this number to another result, which mustn't get the note being written.
+      // Another tab may give this number to another result, which mustn't get the note being
+      // written.
       <EntryDialog key="{number} {entry.result}" entry={entry}/>
     }
     <dialog.ConfirmDialog/>
