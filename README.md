@@ -9,6 +9,15 @@ It's written in Stet, whose pages are experimental. It has no server, and keeps 
     stet prove
     stet release        # writes the site to site/dist
 
+## Open questions for the owner
+
+The page does the first thing in each of these.
+
+1. **Should a proved law reach a knot that only a tentative, retracted or later entry names?** It does, and on every day. Take the proved laws `for all J, K: u(J # K) <= u(J) + u(K)` and `for all J, K: u(J # K) >= 2`, with `u(5_2) <= 2` and `u(0_1) = 0`. Logging `u(5_2 # 0_1) <= 2` as tentative then settles u(5₂) = 2, on earlier days too, and retracting it doesn't undo that. The chain cites only proved entries, so the value is false only because the second law fails for the unknot, and a law can't have exceptions. The alternative is to apply proved laws only to the knots that proved entries name on that day. Then a retraction could remove a bound whose chain doesn't cite it.
+2. **How far should a dispute reach?** It follows bounds, and not entries. So if one counterexample contradicts a proved law, what the law settled for other knots stays settled. Nor is every contradiction found: after `a <= 3`, `a <= c`, `c = 3` and `a >= 4`, c is settled, since the bound on a didn't come from it. The alternative is to dispute all that cites any source, or all that's linked to one, which for a common law is most of the diary.
+3. **Should a true entry be set aside because its bounds run away?** It is, as `1000a <= 999b` is after `a <= 1000000` and `b <= a`, and its values are in dispute. A later `a <= 5` doesn't bring it back, though retracting it and reinstating it on a later day does. The alternative is to follow any range that has an upper bound to its end, which can take millions of steps.
+4. **Should a quantity be able to be negative?** It can't, so `tau(K) <= 0` settles τ(K) = 0, though the real τ may be −1. The alternative is a way to say which invariants have a sign.
+
 ## Using it
 
 The page opens on an example, which is kept apart from your own diary. As you type a result, the form says what it would do.
@@ -24,7 +33,7 @@ The page opens on an example, which is kept apart from your own diary. As you ty
 - Choose an entry to see what rests on it, and to retract it, reinstate it, or mark it as proved or tentative.
 - Slide the chart back to see an earlier day. A retraction counts from the day on which it's made.
 
-A `#` makes a connected sum only at the top of a knot's name. Inside brackets or braces, as in `u(\overline{3_1 # 5_1})`, or beside a second argument, as in `d(5_1, 3_1 # 4_1)`, it's just part of one name, which keeps its order.
+Some LaTeX is understood, such as `\leq` and `10_{11}`, but not `\left`. A `#` makes a connected sum only at the top of a knot's name. Inside brackets or braces, as in `u(\overline{3_1 # 5_1})`, or beside a second argument, as in `d(5_1, 3_1 # 4_1)`, it's just part of one name, which keeps its order.
 
 ### A limit on laws
 
@@ -45,7 +54,7 @@ These are proved:
 
 - **Every bound has a chain of entries that justifies it,** except "at least 0", which needs none. Each step uses one entry and earlier steps, and gives the bound or something that a later step uses. If the cited entries are right, so is the bound.
 - **Retracting an entry removes exactly the conclusions that have no other support.** No chain cites a retracted entry, and a bound stays as long as any chain of the entries in force supports it. An entry that's set aside, as below, isn't in force.
-- **Tentative results never make a value proved.** If the entries marked proved are right, so is every proved bound and settled value, however wrong the other entries are. A proved entry is in force beside the tentative ones just when it is without them.
+- **Tentative results never make a value proved.** If the entries marked proved are right, so is every proved bound and settled value, however wrong the other entries are. No tentative entry's rules set a proved one aside. But a tentative entry can name a knot that the proved laws then reach, which may settle a value or expose a contradiction among proved entries (question 1).
 - **Contradictions come with their sources.** Every standing entry is either in force, or set aside with the chain that ran into trouble. When that chain ends in crossed bounds, it cites that entry, and the entries that it cites can't all be right. The ranges in force are never crossed. The entry that gives way is the one named under Decisions, below.
 - **An entry that conflicts with nothing is accepted, unless its bounds run away.** They count as running away only if it raised a bound past a billion, or narrowed one quantity over 1,000 times.
 - **Each listed value has the standing that fits it.** It's in dispute just when the rule under Decisions says so, though finding the other bounds that an entry conflicts with is only tested. Otherwise it's settled if its proved bounds meet, tentative if only its tentative bounds do, and else open. Its tentative range lies within its proved one, and is right if all the standing entries are.
@@ -58,12 +67,12 @@ These are only tested:
 - Reading what's typed. Generated results are typed out in two spellings, and their rules are compared with plain arithmetic on all small numbers. Generated names that mean different things have to be shown differently.
 - That every applied entry has its instances, which knots go into a law's, and which values are listed. Generated laws are compared with trying every named knot in them.
 - That a law's variable is never taken for one fixed knot or number, and that a saved diary with a refused law still opens. Generated laws have to give the same findings whatever letters they're written with.
-- That bounds which run away are always stopped, and that a result which cancels to something false is set aside.
+- That bounds which run away are always stopped, at a law's first knot, and that a result which cancels to something false is set aside.
 - That a value which isn't in dispute rests on no bounds that one proved entry contradicts, on small generated diaries.
 - That a change of status leaves an earlier day's findings alone, and that moving from day to day gives what starting afresh does.
 - That logging an improvement settles just the open values that it promised, and that no other bound does better. Both are tried by really logging bounds in small generated diaries.
 - The history and the announcements, on generated diaries too.
-- Saving, the date that the page gives to a change, and all that's drawn.
+- Saving, the questions before anything is lost, the date that the page gives to a change, and all that's drawn.
 
 These are checked as the page runs:
 
@@ -72,7 +81,7 @@ These are checked as the page runs:
 
 ## Decisions where the brief was silent
 
-- **A contradiction sets one entry aside,** since anything would follow from it. That's a tentative entry if there's one among the sources, and otherwise the one that was proved last. It comes back by itself when the contradiction goes. So a retraction can let one entry back in, and that one can set another aside.
+- **A contradiction sets one entry aside,** since anything would follow from it. That's a tentative entry if there's one among the sources, and otherwise the one that was proved last, or within a day, the one with the highest number. It comes back by itself when the contradiction goes. So a retraction can let one entry back in, and that one can set another aside.
 - **When proved entries contradict each other,** the values in that chain, and those drawn from its bounds, are in dispute and don't count as settled. The same goes for the chain behind every other bound that the entry set aside conflicts with, whenever that bound was proved, and its entries are listed too. Those bounds are found by using each of the entry's inequalities once, on the ranges in force and the bounds in the first chain.
 - **A result that cancels to something false,** such as `a + b < a + b`, is a contradiction by itself. It's shown as `a ≤ -1`.
 - **A quantity is 0 or more.** For a signature, log its absolute value.

@@ -82,6 +82,17 @@ test "a law can be about a fixed knot, so long as its variable isn't in that nam
     == ["u(5_1 # K11n34) 3..3 settled", "u(5_1) 2..2 settled"]
 }
 
+// This is the first of README.md's open questions.
+test "a tentative entry can name a knot for the proved laws, but isn't cited for what they settle" {
+  laws = ["for all J, K: u(J # K) <= u(J) + u(K)", "for all J, K: u(J # K) >= 2"]
+  expect summary(diary_of(laws + ["u(3_1) <= 1"])) == ["u(3_1) 0..1 open"]
+  var diary = diary_of(laws + ["u(3_1) <= 1", "?u(3_1 # 3_1) <= 5"])
+  diary.mark(4, :retracted, march(9))
+  expect summary(diary) == ["u(3_1) 1..1 settled"]
+  findings = Findings(diary, march(31))
+  expect chains.sources(findings.proved.known.why(findings.cases()[0].quantity, :lower)) == [1, 2]
+}
+
 test "a sum that's only part of a name doesn't make two quantities one" {
   // The distance from 5₁ to 3₁ # 4₁ says nothing of the distance from 4₁ # 5₁ to 3₁.
   expect summary(diary_of(["d(5_1, 3_1 # 4_1) = 2", "d(4_1 # 5_1, 3_1) <= 3"]))
