@@ -1,3 +1,4 @@
+import ../logic/waves { Fault }
 import ./diary { Status }
 import ./helpers { Sketch, diary_of, march, sketched }
 
@@ -66,6 +67,17 @@ test "every counterexample to a proved law is in dispute, and not just the first
     "u(A) 1..1 disputed", "g(A) 2..2 disputed", "u(B) 1..1 disputed", "g(B) 2..2 disputed",
     "u(C) 1..1 settled", "g(C) 0..99 open",
   ]
+}
+
+fn faults(texts: [Str]) -> List<Fault> {
+  Findings(diary_of(texts), march(31)).hoped.clashes.map(clash => clash.fault)
+}
+
+test "bounds don't run away if the rest of the same entry would soon stop them" {
+  expect faults(["a <= 1000000", "b <= a", "1000a <= 999b <= 5000"]) == []
+  expect faults(["b < a", "a < b <= 5"]) == [:crossed]
+  expect faults(["c(A) >= 1", "c(B) <= 5", "for all K: u(K) < c(K)", "for all K: c(K) < u(K)"])
+    == [:crossed]
 }
 
 test "each standing is told apart, and a tentative range lies within the proved one" {
