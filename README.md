@@ -67,7 +67,7 @@ These are only tested:
 - Reading what's typed. Generated results are typed out in two spellings, and their rules are compared with plain arithmetic on all small numbers. Generated names that mean different things have to be shown differently.
 - That every applied entry has its instances, which knots go into a law's, and which values are listed. Generated laws are compared with trying every named knot in them.
 - That a law's variable is never taken for one fixed knot or number, and that a saved diary with a refused law still opens. Generated laws have to give the same findings whatever letters they're written with.
-- That bounds which run away are always stopped, at a law's first knot, and that a result which cancels to something false is set aside.
+- That bounds which run away are always stopped, and quickly even for a law with many knots, and that a result which cancels to something false is set aside.
 - That a value which isn't in dispute rests on no bounds that one proved entry contradicts, on small generated diaries.
 - That a change of status leaves an earlier day's findings alone, and that moving from day to day gives what starting afresh does.
 - That logging an improvement settles just the open values that it promised, and that no other bound does better. Both are tried by really logging bounds in small generated diaries.

@@ -8,6 +8,10 @@ import ./trail { Trail, distance, times_narrowed }
 // it has narrowed one quantity this often, which takes a range at least this wide.
 pub const most_narrowings = 1000
 
+// A quantity that has been narrowed this often may be running away, so it's followed first. If it
+// waited its turn, a law that runs away would do so for every knot before it was stopped.
+const many_narrowings = 10
+
 // A quantity's bounds have crossed, or they keep moving or have passed the ceiling.
 pub type Fault = crossed | runaway
 
@@ -15,17 +19,14 @@ pub data Breakdown { quantity: Int, fault: Fault }
 
 pub data Wave {
   // The indexes of the rules that may have something to add.
-  waiting: Deque<Int> = Deque(),
-  // The new entry's own rules. Each is followed to the end before the next is begun, or a law that
-  // runs away would do so for every knot before it was stopped.
-  unbegun: Deque<Int>,
+  waiting: Deque<Int>,
   // The range that each narrowed quantity had at the start.
   earlier: Map<Int, Range> = Map(),
   narrowings: Map<Int, Int> = Map(),
 }
 
 // A wave that starts from the rules with these indexes.
-pub fn Wave.new(indexes: [Int]) -> Wave { Wave { unbegun: Deque.of(indexes) } }
+pub fn Wave.new(indexes: [Int]) -> Wave { Wave { waiting: Deque.of(indexes) } }
 
 // Whether `earlier` has all that's needed to get back from `now` to `start`.
 pub spec fn remembers(earlier: Map<Int, Range>, start: [Range], now: [Range]) -> Bool {
@@ -59,18 +60,16 @@ pub spec fn Breakdown.is_shown_by(self, ranges: [Range], narrowings: Map<Int, In
 pub spec fn misses_nothing(
   book: Rulebook,
   in_force: Set<Int>,
-  wave: Wave,
+  waiting: Deque<Int>,
   ranges: [Range],
 ) -> Bool {
   every index, rule in book.rules {
-    if in_force.has(rule.entry) {
-      rule.is_spent(ranges) or wave.waiting.has(index) or wave.unbegun.has(index)
-    }
+    if in_force.has(rule.entry) { rule.is_spent(ranges) or waiting.has(index) }
   }
 }
 
 pub fn Wave.run(edit self, edit trail: Trail, book: Rulebook, in_force: Set<Int>) -> Breakdown? {
-  proved require trail.is_justified() and misses_nothing(book, in_force, self, trail.ranges)
+  proved require trail.is_justified() and misses_nothing(book, in_force, @waiting, trail.ranges)
   claim trail.is_justified() and extends(trail, old trail, book, in_force)
   claim every start: List<Range> {
     if remembers(old @earlier, start, old trail.ranges) { remembers(@earlier, start, trail.ranges) }
@@ -89,9 +88,9 @@ pub fn Wave.run(edit self, edit trail: Trail, book: Rulebook, in_force: Set<Int>
   }
 
   loop {
-    invariant misses_nothing(book, in_force, self, trail.ranges)
+    invariant misses_nothing(book, in_force, @waiting, trail.ranges)
 
-    rule = book.rules[try (@waiting.pop_front() else @unbegun.pop_front())]
+    rule = book.rules[try @waiting.pop_front()]
     if not in_force.has(rule.entry) { continue }
     if @follow(edit trail, book, rule) is some(breakdown) { return breakdown }
   }
@@ -126,7 +125,6 @@ pub fn Wave.follow(edit self, edit trail: Trail, book: Rulebook, rule: Rule) -> 
     if counts(old @narrowings, start, old trail) { counts(@narrowings, start, trail) }
   }
 
-  claim identical(@unbegun, old @unbegun)
   claim if result is some(breakdown) { breakdown.is_shown_by(trail.ranges, @narrowings) }
   claim if result is none and is_uncrossed(old trail.ranges) { is_uncrossed(trail.ranges) }
 
@@ -134,10 +132,10 @@ pub fn Wave.follow(edit self, edit trail: Trail, book: Rulebook, rule: Rule) -> 
   before = copy trail.ranges[quantity]
   if not trail.follow(rule) { return none }
   if not @earlier.has(quantity) { @earlier[quantity] = before }
-  push_all(edit @waiting, book.readers_of(quantity))
-
   times = (@narrowings.get(quantity) else 0) + 1
   @narrowings[quantity] = times
+  push_all(edit @waiting, book.readers_of(quantity), times > many_narrowings)
+
   range = trail.ranges[quantity]
   if range.is_empty() { return Breakdown { quantity, fault: :crossed } }
   if range.lower > ceiling or times > most_narrowings {
@@ -147,12 +145,14 @@ pub fn Wave.follow(edit self, edit trail: Trail, book: Rulebook, rule: Rule) -> 
   none
 }
 
-fn push_all(edit waiting: Deque<Int>, indexes: [Int]) {
+fn push_all(edit waiting: Deque<Int>, indexes: [Int], is_urgent: Bool) {
   claim every index: Int {
     if (old waiting).has(index) or indexes.has(index) { waiting.has(index) }
   }
 
-  for index in indexes { waiting.push_back(index) }
+  for index in indexes {
+    if is_urgent { waiting.push_front(index) } else { waiting.push_back(index) }
+  }
 }
 
 // Puts the ranges back as they were before the wave.

@@ -4,7 +4,7 @@ type Knots = Int where 1 <= it <= 30
 type Length = Int where 2 <= it <= 4
 
 // One entry says, of each knot, that each of its quantities is less than the next, round a circle.
-test "stopping a runaway takes no more steps for many knots than for one" (
+test "a runaway is followed to the limit for one knot, and only briefly for the others" (
   knots: Knots,
   length: Length,
 ) {
@@ -18,5 +18,5 @@ test "stopping a runaway takes no more steps for many knots than for one" (
   var trail = Trail { ranges: List.filled(knots * length, Range {}) }
   var wave = Wave(book.rules_of(1))
   expect wave.run(edit trail, book, Set.of([1]))?.fault == :runaway
-  expect trail.steps.size <= length * 1001
+  expect trail.steps.size <= length * (1001 + 12 * knots)
 }
