@@ -1,0 +1,122 @@
+// Draws diaries of laws and knots, and compares each day with a diary that has fewer entries.
+import time { Date }
+import ./advice { improvements }
+import ./diary { Diary, Mark, Status }
+import ./findings { Case, Findings }
+import ./helpers { march }
+
+const laws = [
+  "for all J, K: u(J # K) <= u(J) + u(K)", "for all J, K: u(J # K) >= 2",
+  "for all J, K: u(J) <= u(J # K) <= 3", "for all K: g(K) <= u(K)", "for all K: 1 <= g(K) <= 2",
+  "for all K: u(K) <= u(C) + 1", "for all K: u(K # A) > g(K)", "for all K: u(K) < g(K) + n",
+]
+
+// X and Y stand for knots, and N for a number.
+const results = [
+  "u(X) <= N", "u(X) >= N", "g(X) = N", "u(X) = N", "u(X) <= u(Y)", "c(X) <= N", "n <= N",
+  "u(X) + g(Y) <= N",
+]
+
+const knots = ["C", "B", "A", "B # C", "A # B", "A # A", "A # B # C"]
+
+type Eighth = Int where 0 <= it < 8
+type Which = Int where 0 <= it < 7
+type Small = Int where 0 <= it <= 3
+type Day = Int where 1 <= it <= 4
+
+// An entry is proved more often than not, and may be marked again on the fifth day.
+type First = Int where 0 <= it <= 2
+
+data Line {
+  shape: Eighth,
+  x: Which,
+  y: Which,
+  number: Small,
+  day: Day,
+  first: First,
+  then: Status?,
+}
+
+data Drawn { laws: [Line; 3], results: [Line; 7], turn: Eighth }
+
+fn Drawn.diary(self) -> Diary {
+  lines = @laws.map(it => (it, Text(laws[it.shape]))) + @results.map(it => {
+    text = results[it.shape].replace("X", knots[it.x]).replace("Y", knots[it.y])
+    (it, text.replace("N", "{it.number}"))
+  })
+
+  var diary = Diary()
+  for (line, text) in lines[@turn..] + lines[..@turn] {
+    mark = Mark { day: march(line.day), status: if line.first == 2 { :tentative } else { :proved } }
+    number = diary.log(text, "", mark) catch _ { panic("unreadable") }
+    if line.then is some(status) { diary.mark(number, status, march(5)) }
+  }
+
+  diary
+}
+
+// The findings of a new diary, of just the entries that have one of these statuses on a day.
+fn of_only(diary: Diary, statuses: [Status], day: Date) -> Findings {
+  var kept = Diary()
+  for entry in diary.entries {
+    mark = entry.mark_on(day) else continue
+    if statuses.has(mark.status) {
+      _ = kept.log(entry.result, "", mark) catch _ { panic("unreadable") }
+    }
+  }
+
+  Findings(kept, day)
+}
+
+fn bounds_of(findings: Findings, case: Case, is_proved: Bool) -> List<Text> {
+  range = if is_proved { case.proved } else { case.hoped }
+  range.bounds(case.quantity).map(bound => findings.theory.printed(bound))
+}
+
+// The proved bounds, settled values, disputes, entries set aside and advice.
+fn all_proved(findings: Findings) -> List<Text> {
+  var lines = List<Text>()
+  for case in findings.cases() {
+    lines.append(bounds_of(findings, case, true))
+    if case.standing is :settled | :disputed {
+      lines.push("{findings.theory.names[case.quantity].typed()} {case.standing.name}")
+    }
+  }
+
+  lines.append(findings.proved.clashes.map(it => findings.diary.entries[it.entry - 1].result))
+  lines.append(improvements(findings).map(it => "try {findings.theory.printed(it.bound)}"))
+  lines.sorted()
+}
+
+fn all_hoped(findings: Findings) -> List<Text> {
+  var lines = List<Text>()
+  for case in findings.cases() {
+    lines.push("{findings.theory.names[case.quantity].typed()} {case.standing.name}")
+    lines.append(bounds_of(findings, case, false))
+  }
+
+  lines.append(findings.hoped.clashes.map(it => findings.diary.entries[it.entry - 1].result))
+  lines.sorted()
+}
+
+test "what's proved on a day is what a diary of just that day's proved entries gives" (
+  drawn: Drawn,
+) {
+  set_time_limit(120s)
+  diary = drawn.diary()
+  var findings = Findings(diary, march(31))
+  for day in diary.days() {
+    findings.move_to(day)
+    expect all_proved(findings) == all_proved(of_only(diary, [:proved], day))
+  }
+}
+
+test "a retracted or later entry changes nothing that's shown for a day" (drawn: Drawn) {
+  set_time_limit(120s)
+  diary = drawn.diary()
+  var findings = Findings(diary, march(31))
+  for day in diary.days() {
+    findings.move_to(day)
+    expect all_hoped(findings) == all_hoped(of_only(diary, [:proved, :tentative], day))
+  }
+}
