@@ -21,7 +21,7 @@ pub proof fn ranges_hold_the_truth(known: Knowledge, truth: List<Size>, quantity
 // shown. So a retraction can't remove a conclusion that has other support. That it does remove all
 // the rest is the claim of `Knowledge.why`.
 pub proof fn supported_bounds_stay(known: Knowledge, chain: [Step]) {
-  require is_chain(chain) and cites_only(chain, known.book.value, known.accepted)
+  require is_chain(chain) and cites_only(chain, known.book.value, known.accepted, known.namers)
   claim every step in chain { entails(known.trail.ranges, step.bound) }
 
   chain_is_forced(chain, known.trail.ranges)
@@ -31,8 +31,8 @@ pub proof fn supported_bounds_stay(known: Knowledge, chain: [Step]) {
 // reinstating an entry brings back just what retracting it removed.
 pub proof fn more_entries_only_narrow(fewer: Knowledge, more: Knowledge) {
   require every rule in fewer.book.rules {
-    if fewer.accepted.has(rule.entry) {
-      more.book.rules.has(rule) and more.accepted.has(rule.entry)
+    if rule.is_in_force(fewer.accepted, fewer.namers) {
+      more.book.rules.has(rule) and rule.is_in_force(more.accepted, more.namers)
     }
   }
 

@@ -1,9 +1,10 @@
 // All that follows from a set of entries. They're accepted one at a time, and one that contradicts
-// the others is refused, since anything at all would follow from a contradiction.
+// the others is refused, since anything at all would follow from a contradiction. A rule is
+// in force only while its entry is accepted, and accepted entries name all of its subjects.
 import ./chains { concludes, is_all_needed, is_chain }
 import ./ranges { Bound, Range, Side, entails, is_end_of, is_uncrossed, range_of, value_of }
 import ./rulebook { Rulebook }
-import ./rules { Rule, Step, ceiling }
+import ./rules { Namers, Rule, Step, ceiling }
 import ./trail { Trail, distance, times_narrowed, trail_holds_the_truth }
 import ./waves { Fault, Wave, remembers }
 
@@ -21,20 +22,30 @@ pub data Clash {
 pub type Knowledge {
   pub readonly book: Frozen<Rulebook>,
   pub readonly accepted: Set<Int>,
+  pub readonly namers: Namers,
   pub readonly trail: Trail,
 }
-  // Every bound was reached by a chain, and every step cites an accepted entry.
+  // The subjects that count as named are just those that the accepted entries name.
+  claim every subject, entry in @namers {
+    @accepted.has(entry) and @book.named_by(entry).has(subject)
+  }
+  claim every entry in @accepted {
+    every subject in @book.named_by(entry) { @namers.has(subject) }
+  }
+  // Every bound was reached by a chain, and every step uses a rule that's in force.
   claim @trail.is_justified()
-  claim cites_only(@trail.steps, @book.value, @accepted)
+  claim cites_only(@trail.steps, @book.value, @accepted, @namers)
   // Crossed bounds are always noticed, so they're never in force.
   claim is_uncrossed(@trail.ranges)
   // No consequence has been missed.
   claim every rule in @book.rules {
-    if @accepted.has(rule.entry) { rule.is_spent(@trail.ranges) }
+    if rule.is_in_force(@accepted, @namers) { rule.is_spent(@trail.ranges) }
   }
 
-pub spec fn cites_only(steps: [Step], book: Rulebook, entries: Set<Int>) -> Bool {
-  every step in steps { book.rules.has(step.rule) and entries.has(step.rule.entry) }
+pub spec fn cites_only(steps: [Step], book: Rulebook, accepted: Set<Int>, namers: Namers) -> Bool {
+  every step in steps {
+    book.rules.has(step.rule) and step.rule.is_in_force(accepted, namers)
+  }
 }
 
 pub spec fn Knowledge.is_true_of(self, truth: [Size]) -> Bool {
@@ -66,16 +77,41 @@ pub spec fn Clash.has_run_away(self) -> Bool {
     and (@range.lower > 1_000_000_000 or times_narrowed(@set_off, @quantity) > 1000)
 }
 
-// The ranges as the refused entry would have them: narrowed by its chain, and then by one use of
-// each of its rules. That goes no further, since anything would follow in the end.
-fn Clash.demands(self, book: Rulebook, ranges: [Range]) -> List<Range> {
-  reached = @chain.map(step => step.bound)
+// The indexes of the rules that would come into force with an entry. Those are its own, and the
+// accepted entries' rules about subjects that it would be the first to name.
+fn brought_in(book: Rulebook, accepted: Set<Int>, namers: Namers, entry: Int) -> List<Int> {
+  fresh = unnamed(book.named_by(entry), namers)
+  (book.rules_of(entry) + book.rules_about(fresh)).filter(index => {
+    rule = book.rules[index]
+    (rule.entry == entry or accepted.has(rule.entry))
+      and rule.subjects.all(subject => namers.has(subject) or fresh.has(subject))
+  })
+}
 
-  // A chain's last bound can be far out, and a multiple of that could overflow.
-  assumed = narrowed_by(ranges, reached.filter(bound => bound.value.abs() <= ceiling))
-  conclusions = book.rules_of(@entry).filter_map(index => book.rules[index].conclusion(assumed))
+fn unnamed(subjects: [Int], namers: Namers) -> List<Int> {
+  subjects.filter(subject => not namers.has(subject))
+}
+
+// The ranges as the refused entry would have them: narrowed by its chain, and then by one use of
+// each rule that it would bring in. That goes no further, since anything would follow in the end.
+fn Clash.demands(self, book: Rulebook, brought: [Int], ranges: [Range]) -> List<Range> {
+  reached = @chain.map(step => step.bound)
+  var assumed = narrowed_by(ranges, reached.filter(is_modest))
+  var conclusions = List<Bound>()
+
+  // Nothing is in force for a subject that only this entry names, so its conflict may be several
+  // entries away. Each gets a round, which passes bounds on only where nothing is known.
+  for _ in Set.of(brought.map(index => book.rules[index].entry)) {
+    conclusions = brought.filter_map(index => book.rules[index].conclusion(assumed))
+    passed = conclusions.filter(bound => is_modest(bound) and ranges[bound.quantity] == Range {})
+    assumed = narrowed_by(assumed, passed)
+  }
+
   narrowed_by(assumed, reached + conclusions)
 }
+
+// A chain's last bound can be far out, and a multiple of that could overflow.
+fn is_modest(bound: Bound) -> Bool { bound.value.abs() <= ceiling }
 
 fn narrowed_by(take ranges: List<Range>, bounds: [Bound]) -> List<Range> {
   for bound in bounds {
@@ -86,26 +122,34 @@ fn narrowed_by(take ranges: List<Range>, bounds: [Bound]) -> List<Range> {
 }
 
 // The bounds of these steps that a refused entry conflicts with.
-fn Clash.ruled_out(self, book: Rulebook, ranges: [Range], steps: [Step]) -> List<Bound> {
+fn Clash.ruled_out(
+  self,
+  book: Rulebook,
+  accepted: Set<Int>,
+  namers: Namers,
+  ranges: [Range],
+  steps: [Step],
+) -> List<Bound> {
   claim every bound in result { concludes(steps, bound) }
 
-  demanded = @demands(book, ranges)
+  demanded = @demands(book, brought_in(book, accepted, namers, @entry), ranges)
   steps.map(step => step.bound).filter(bound => demanded[bound.quantity].rules_out(bound))
 }
 
 pub fn Knowledge.new(book: Frozen<Rulebook>, quantity_count: Size) -> Knowledge {
-  claim result.book.rules == book.rules and result.accepted.is_empty()
+  claim identical(result.book, book) and result.accepted.is_empty()
 
   Knowledge {
     book,
     accepted: Set(),
+    namers: Map(),
     trail: Trail { ranges: List.filled(quantity_count, Range {}) },
   }
 }
 
 // Follows all of an entry's consequences. If they end in a clash, nothing changes.
 pub fn Knowledge.accept(edit self, entry: Int) -> Clash? {
-  claim @book.rules == old @book.rules
+  claim identical(@book, old @book)
   claim every other: Int {
     @accepted.has(other) == ((old @accepted).has(other) or (other == entry and result is none))
   }
@@ -139,9 +183,16 @@ pub fn Knowledge.accept(edit self, entry: Int) -> Clash? {
 
   if @accepted.has(entry) { return none }
   step_count = @trail.steps.size
-  @accepted.add(entry)
-  var wave = Wave(@book.rules_of(entry))
-  breakdown = try wave.run(edit @trail, @book.value, @accepted)
+  fresh = unnamed(@book.named_by(entry), @namers)
+  for subject in fresh { @namers[subject] = entry }
+
+  // The earlier entries reach its subjects first, and then its own rules come in.
+  var wave = Wave(@book.rules_about(fresh))
+  breakdown = wave.run(edit @trail, @book.value, @accepted, @namers) else {
+    @accepted.add(entry)
+    wave.waiting = Deque.of(@book.rules_of(entry))
+    try wave.run(edit @trail, @book.value, @accepted, @namers)
+  }
 
   quantity = breakdown.quantity
   range = copy @trail.ranges[quantity]
@@ -156,6 +207,7 @@ pub fn Knowledge.accept(edit self, entry: Int) -> Clash? {
   wave.undo(edit @trail.ranges)
   @trail.steps.truncate(step_count)
   @accepted.swap_remove(entry)
+  @namers.retain((_, namer) => namer != entry)
   Clash { entry, quantity, fault: breakdown.fault, range, chain, set_off: proof_only(set_off) }
 }
 
@@ -163,7 +215,7 @@ pub fn Knowledge.range(self, quantity: Int) -> Range { @trail.ranges[quantity] }
 
 // The chain behind one end of a quantity's range. It's empty if that end says nothing.
 pub fn Knowledge.why(self, quantity: Int, side: Side) -> List<Step> {
-  claim is_chain(result) and cites_only(result, @book.value, @accepted)
+  claim is_chain(result) and cites_only(result, @book.value, @accepted, @namers)
   claim match @range(quantity).bound(quantity, side) {
     some(bound) => concludes(result, bound) and is_all_needed(result, [bound])
     none => result.is_empty()
@@ -175,9 +227,10 @@ pub fn Knowledge.why(self, quantity: Int, side: Side) -> List<Step> {
 // A clash has only the first trouble that its entry met. This is the chain behind every bound that
 // the entry conflicts with now, whether that was found before or after.
 pub fn Knowledge.against(self, clash: Clash) -> List<Step> {
-  claim is_chain(result) and cites_only(result, @book.value, @accepted)
+  claim is_chain(result) and cites_only(result, @book.value, @accepted, @namers)
 
-  chains.leading_to(@trail.steps, clash.ruled_out(@book.value, @trail.ranges, @trail.steps))
+  goals = clash.ruled_out(@book.value, @accepted, @namers, @trail.ranges, @trail.steps)
+  chains.leading_to(@trail.steps, goals)
 }
 
 // The ranges that one more bound would narrow, each with its quantity, or none if that bound would
@@ -197,8 +250,12 @@ pub fn Knowledge.suppose(
   step_count = @trail.steps.size
   var wave = Wave([])
   holds = wave.follow(edit @trail, @book.value, Rule.supposing(bound)) is none
-    and wave.run(edit @trail, @book.value, @accepted) is none
-    and not joins_any(clashes, @book.value, @trail.ranges, @trail.steps[step_count..])
+    and wave.run(edit @trail, @book.value, @accepted, @namers) is none
+    and clashes.all(clash => {
+      clash.ruled_out(@book.value, @accepted, @namers, @trail.ranges, @trail.steps[step_count..])
+        .is_empty()
+    })
+
   narrowed = wave.earlier.keys().map(quantity => (quantity, @trail.ranges[quantity]))
   prove every truth: List<Size> {
     if (old self).is_true_of(truth) and bound.is_true_of(truth) {
@@ -212,10 +269,6 @@ pub fn Knowledge.suppose(
   wave.undo(edit @trail.ranges)
   @trail.steps.truncate(step_count)
   if holds { undoubted } else { none }
-}
-
-fn joins_any(clashes: [Clash], book: Rulebook, ranges: [Range], steps: [Step]) -> Bool {
-  clashes.any(clash => not clash.ruled_out(book, ranges, steps).is_empty())
 }
 
 // Leaves out each range with an end that's doubted, or that these steps draw from one that is.

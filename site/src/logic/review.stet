@@ -40,7 +40,7 @@ pub spec fn has_no_repeats(entries: [Int]) -> Bool {
 // Whether this review went on from an earlier one, and overturned nothing that it decided.
 pub spec fn Review.goes_on_from(self, earlier: Review, entries: [Int]) -> Bool {
   @offered == earlier.offered + entries
-    and @known.book.rules == earlier.known.book.rules
+    and identical(@known.book, earlier.known.book)
     and every entry in earlier.known.accepted { @known.accepted.has(entry) }
     and every entry in @known.accepted { earlier.known.accepted.has(entry) or entries.has(entry) }
     and every clash in earlier.clashes { @clashes.has(clash) }
@@ -48,7 +48,7 @@ pub spec fn Review.goes_on_from(self, earlier: Review, entries: [Int]) -> Bool {
 }
 
 pub fn Review.new(book: Frozen<Rulebook>, quantity_count: Size) -> Review {
-  claim result.offered.is_empty() and result.known.book.rules == book.rules
+  claim result.offered.is_empty() and identical(result.known.book, book)
 
   Review { offered: [], known: Knowledge(book, quantity_count), clashes: [] }
 }
@@ -69,7 +69,7 @@ fn Review.offer_one(edit self, entry: Int) {
 // Makes this a review of just these entries. It starts again only if they don't go on from the ones
 // that it has seen, which is what makes replaying years of a diary quick.
 pub fn Review.change_to(edit self, entries: [Int]) {
-  claim @offered == entries and @known.book.rules == old @known.book.rules
+  claim @offered == entries and identical(@known.book, old @known.book)
 
   if @offered.size > entries.size or entries[..@offered.size] != @offered {
     self = Review(@known.book, @known.trail.ranges.size)

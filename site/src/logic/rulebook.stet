@@ -1,14 +1,20 @@
-// Every rule that a diary's entries give, whether or not those entries are in force.
+// Every rule that a diary's entries give, and the subjects that each entry names, whether or not
+// those entries are in force.
 import ./rules { Inequality, Rule }
 
 pub type Rulebook {
   pub readonly rules: List<Rule> = [],
+  named: Map<Int, List<Int>> = Map(),
   by_entry: Map<Int, List<Int>> = Map(),
   by_quantity: Map<Int, List<Int>> = Map(),
+  by_subject: Map<Int, List<Int>> = Map(),
 }
   claim every index, rule in @rules { lists(@by_entry, rule.entry, index) }
   claim every index, rule in @rules {
     every term in rule.others { lists(@by_quantity, term.quantity, index) }
+  }
+  claim every index, rule in @rules {
+    every subject in rule.subjects { lists(@by_subject, subject, index) }
   }
 
 spec fn lists(indexes: Map<Int, List<Int>>, name: Int, index: Int) -> Bool {
@@ -28,8 +34,14 @@ pub fn Rulebook.new() -> Rulebook {
   Rulebook {}
 }
 
+pub fn Rulebook.name(edit self, entry: Int, subject: Int) {
+  claim identical(@rules, old @rules)
+
+  @named.get_or_insert(entry, []).push(subject)
+}
+
 // An inequality gives a rule for each of its terms, so that bounds pass through it both ways.
-pub fn Rulebook.add(edit self, entry: Int, inequality: Inequality) {
+pub fn Rulebook.add(edit self, entry: Int, inequality: Inequality, subjects: [Int] = []) {
   spec count = old @rules.size
   claim @rules.size == count + inequality.terms.size and @rules[..count] == old @rules
   claim every position, term in inequality.terms {
@@ -37,6 +49,7 @@ pub fn Rulebook.add(edit self, entry: Int, inequality: Inequality) {
       and @rules[count + position].target == term
       and @rules[count + position].others == inequality.terms.without(position)
       and @rules[count + position].limit == inequality.limit
+      and @rules[count + position].subjects == subjects
   }
 
   // The entry now says this too, and no entry says anything else that's new.
@@ -48,10 +61,12 @@ pub fn Rulebook.add(edit self, entry: Int, inequality: Inequality) {
     }
   }
 
-  for position in 0..inequality.terms.size { @add_rule(inequality.rule_for(position, entry)) }
+  for position in 0..inequality.terms.size {
+    @add_rule(inequality.rule_for(position, entry, subjects))
+  }
 }
 
-pub fn Rulebook.add_all(edit self, entry: Int, inequalities: [Inequality]) {
+pub fn Rulebook.add_all(edit self, entry: Int, inequalities: [Inequality], subjects: [Int]) {
   proved require every inequality in inequalities {
     not inequality.terms.is_empty() or inequality.limit >= 0
   }
@@ -64,7 +79,7 @@ pub fn Rulebook.add_all(edit self, entry: Int, inequalities: [Inequality]) {
     }
   }
 
-  for inequality in inequalities { @add(entry, inequality) }
+  for inequality in inequalities { @add(entry, inequality, subjects) }
 }
 
 fn Rulebook.add_rule(edit self, take rule: Rule) {
@@ -72,16 +87,32 @@ fn Rulebook.add_rule(edit self, take rule: Rule) {
 
   index = @rules.size
   @by_entry.get_or_insert(rule.entry, []).push(index)
-  for at, term in rule.others {
-    invariant every done in rule.others[..at] { lists(@by_quantity, done.quantity, index) }
-    invariant every i, earlier in @rules {
-      every other in earlier.others { lists(@by_quantity, other.quantity, i) }
-    }
+  list_under(edit @by_quantity, rule.others.map(term => term.quantity), index)
+  list_under(edit @by_subject, rule.subjects, index)
+  @rules.push(rule)
+}
 
-    @by_quantity.get_or_insert(term.quantity, []).push(index)
+fn list_under(edit indexes: Map<Int, List<Int>>, names: [Int], index: Int) {
+  claim every name in names { lists(indexes, name, index) }
+  claim every name: Int {
+    every earlier: Int {
+      if lists(old indexes, name, earlier) { lists(indexes, name, earlier) }
+    }
   }
 
-  @rules.push(rule)
+  for name in names { indexes.get_or_insert(name, []).push(index) }
+}
+
+pub fn Rulebook.named_by(self, entry: Int) -> List<Int> { @named.get(entry) else [] }
+
+pub fn Rulebook.rules_about(self, subjects: [Int]) -> List<Int> {
+  claim every index, rule in @rules {
+    if any subject in subjects { rule.subjects.has(subject) } { result.has(index) }
+  }
+
+  var found = Set<Int>()
+  for subject in subjects { found.extend(@by_subject.get(subject) else []) }
+  found.keys().sorted()
 }
 
 pub fn Rulebook.rules_of(self, entry: Int) -> List<Int> {

@@ -12,7 +12,15 @@ pub data Term { weight: Weight, quantity: Int }
 pub data Inequality { terms: List<Term>, limit: Int }
 
 // An inequality from a diary entry, turned toward one of its terms: target + others ≤ limit.
-pub data Rule { entry: Int, target: Term, others: List<Term>, limit: Int }
+// Its subjects are what it's about, which in a diary are knots. They're known here by their index.
+pub data Rule { entry: Int, target: Term, others: List<Term>, limit: Int, subjects: List<Int> = [] }
+
+// Each subject that has been named, in that order, with the first entry to name it.
+pub type Namers = Map<Int, Int>
+
+pub fn Rule.is_in_force(self, accepted: Set<Int>, namers: Namers) -> Bool {
+  accepted.has(@entry) and @subjects.all(subject => namers.has(subject))
+}
 
 // One use of a rule, which turns bounds on its other terms into a bound on its target.
 pub data Step { rule: Rule, premises: List<Bound>, bound: Bound }
@@ -27,15 +35,15 @@ pub spec fn Rule.is_true_of(self, truth: [Size]) -> Bool {
   amount(@target, truth) + total(@others, truth) <= @limit
 }
 
-pub fn Inequality.rule_for(self, position: Int, entry: Int) -> Rule {
+pub fn Inequality.rule_for(self, position: Int, entry: Int, subjects: [Int] = []) -> Rule {
   require 0 <= position < @terms.size
-  claim result.entry == entry and result.target == @terms[position]
+  claim result.entry == entry and result.subjects == subjects and result.target == @terms[position]
   claim result.others == @terms.without(position) and result.limit == @limit
   claim every truth: List<Size> { result.is_true_of(truth) == @is_true_of(truth) }
 
   var others = copy @terms
   target = others.remove(position)
-  Rule { entry, target, others, limit: @limit }
+  Rule { entry, target, others, limit: @limit, subjects }
 }
 
 // A rule that just states a bound. It comes from no entry, and those are numbered from 1.

@@ -1,7 +1,7 @@
 // A wave carries one new fact through the rules, until none of them has anything to add.
 import ./ranges { Range, is_uncrossed, range_of }
 import ./rulebook { Rulebook }
-import ./rules { Rule, Step, ceiling }
+import ./rules { Namers, Rule, Step, ceiling }
 import ./trail { Trail, distance, times_narrowed }
 
 // Rules such as x > y and y > x would raise each other's bounds for ever. So a wave is stopped once
@@ -59,18 +59,26 @@ pub spec fn Breakdown.is_shown_by(self, ranges: [Range], narrowings: Map<Int, In
 // Whether each rule in force is waiting, or else has nothing to add.
 pub spec fn misses_nothing(
   book: Rulebook,
-  in_force: Set<Int>,
+  accepted: Set<Int>,
+  namers: Namers,
   waiting: Deque<Int>,
   ranges: [Range],
 ) -> Bool {
   every index, rule in book.rules {
-    if in_force.has(rule.entry) { rule.is_spent(ranges) or waiting.has(index) }
+    if rule.is_in_force(accepted, namers) { rule.is_spent(ranges) or waiting.has(index) }
   }
 }
 
-pub fn Wave.run(edit self, edit trail: Trail, book: Rulebook, in_force: Set<Int>) -> Breakdown? {
-  proved require trail.is_justified() and misses_nothing(book, in_force, @waiting, trail.ranges)
-  claim trail.is_justified() and extends(trail, old trail, book, in_force)
+pub fn Wave.run(
+  edit self,
+  edit trail: Trail,
+  book: Rulebook,
+  accepted: Set<Int>,
+  namers: Namers,
+) -> Breakdown? {
+  proved require trail.is_justified()
+    and misses_nothing(book, accepted, namers, @waiting, trail.ranges)
+  claim trail.is_justified() and extends(trail, old trail, book, accepted, namers)
   claim every start: List<Range> {
     if remembers(old @earlier, start, old trail.ranges) { remembers(@earlier, start, trail.ranges) }
   }
@@ -83,25 +91,31 @@ pub fn Wave.run(edit self, edit trail: Trail, book: Rulebook, in_force: Set<Int>
   claim match result {
     some(breakdown) => breakdown.is_shown_by(trail.ranges, @narrowings)
     none => every rule in book.rules {
-      if in_force.has(rule.entry) { rule.is_spent(trail.ranges) }
+      if rule.is_in_force(accepted, namers) { rule.is_spent(trail.ranges) }
     }
   }
 
   loop {
-    invariant misses_nothing(book, in_force, @waiting, trail.ranges)
+    invariant misses_nothing(book, accepted, namers, @waiting, trail.ranges)
 
     rule = book.rules[try @waiting.pop_front()]
-    if not in_force.has(rule.entry) { continue }
+    if not rule.is_in_force(accepted, namers) { continue }
     if @follow(edit trail, book, rule) is some(breakdown) { return breakdown }
   }
 }
 
 // Whether `now` is `start` and then some steps, each of which uses a rule that's in force.
-pub spec fn extends(now: Trail, start: Trail, book: Rulebook, in_force: Set<Int>) -> Bool {
+pub spec fn extends(
+  now: Trail,
+  start: Trail,
+  book: Rulebook,
+  accepted: Set<Int>,
+  namers: Namers,
+) -> Bool {
   now.steps.size >= start.steps.size
     and now.steps[..start.steps.size] == start.steps
     and every i in start.steps.size..now.steps.size {
-      book.rules.has(now.steps[i].rule) and in_force.has(now.steps[i].rule.entry)
+      book.rules.has(now.steps[i].rule) and now.steps[i].rule.is_in_force(accepted, namers)
     }
 }
 

@@ -17,6 +17,6 @@ test "a runaway is followed to the limit for one knot, and only briefly for the 
 
   var trail = Trail { ranges: List.filled(knots * length, Range {}) }
   var wave = Wave(book.rules_of(1))
-  expect wave.run(edit trail, book, Set.of([1]))?.fault == :runaway
+  expect wave.run(edit trail, book, Set.of([1]), Map())?.fault == :runaway
   expect trail.steps.size <= length * (1001 + 12 * knots)
 }

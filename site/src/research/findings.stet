@@ -25,8 +25,7 @@ pub type Findings {
     @hoped.offered.has(number)
       == (@proved.offered.has(number) or @diary.has_status(number, :tentative, @day))
   }
-  claim @proved.known.book.rules == @theory.book.rules
-    and @hoped.known.book.rules == @theory.book.rules
+  claim identical(@proved.known.book, @theory.book) and identical(@hoped.known.book, @theory.book)
   // The rules are this diary's.
   claim come_from(@theory.instances, @diary.value)
   claim has_no_repeats(@proved.offered) and has_no_repeats(@hoped.offered)

@@ -94,15 +94,26 @@ test "a law can be about a fixed knot, so long as its variable isn't in that nam
     == ["u(5_1 # K11n34) 3..3 settled", "u(5_1) 2..2 settled"]
 }
 
-// This is the first of README.md's open questions.
-test "a tentative entry can name a knot for the proved laws, but isn't cited for what they settle" {
+test "a tentative or retracted entry names no knot for what the proved laws settle" {
   laws = ["for all J, K: u(J # K) <= u(J) + u(K)", "for all J, K: u(J # K) >= 2"]
-  expect summary(diary_of(laws + ["u(3_1) <= 1"])) == ["u(3_1) 0..1 open"]
   var diary = diary_of(laws + ["u(3_1) <= 1", "?u(3_1 # 3_1) <= 5"])
+  expect summary(diary) == ["u(3_1 # 3_1) 0..99 tentative", "u(3_1) 0..1 tentative"]
   diary.mark(4, :retracted, march(9))
-  expect summary(diary) == ["u(3_1) 1..1 settled"]
-  findings = Findings(diary, march(31))
-  expect chains.sources(findings.proved.known.why(findings.cases()[0].quantity, :lower)) == [1, 2]
+  expect summary(diary) == ["u(3_1) 0..1 open"]
+  diary.mark(4, :proved, march(10))
+  expect summary(diary) == ["u(3_1 # 3_1) 2..2 settled", "u(3_1) 1..1 settled"]
+}
+
+test "an entry that's set aside names no knot, but puts in dispute what it conflicts with" {
+  laws = ["for all J, K: u(J # K) <= u(J) + u(K)", "for all K: g(K) <= u(K)"]
+  found =
+    summary(diary_of(laws + ["u(A) <= 1", "u(B) <= 1", "u(A # B) >= 3", "u(B) <= c", "c = 0"]))
+  expect found.has("u(A # B) 0..99 disputed") and found.has("g(A # B) 0..99 open")
+  expect found.has("c 0..0 disputed")
+
+  // Here the conflict passes through both laws.
+  expect summary(diary_of(laws + ["u(A) <= 1", "u(B) <= 1", "g(A # B) >= 3", "u(B) <= c", "c = 0"]))
+    .has("c 0..0 disputed")
 }
 
 test "a sum that's only part of a name doesn't make two quantities one" {

@@ -1,6 +1,7 @@
 // Translates a diary's entries into rules. It takes them all, whatever their status, so that a
-// retraction changes which rules are in force and nothing else. The one exception is a saved law
-// that misuses a variable, which gives no rules and names no knots.
+// retraction changes which rules are in force and nothing else. A rule's subjects are its knots, so
+// it's in force only while those are named. A saved law that misuses a variable is left out, and so
+// gives no rules and names no knots.
 import ../logic/ranges { Bound }
 import ../logic/rulebook { Rulebook }
 import ../notation/names { Knot, Name }
@@ -120,6 +121,7 @@ fn Draft.name_knots(edit self, entry: Int, statement: Statement) {
       index = copy @knots.get_or_insert(knot, @namers.size)
       if index == @namers.size { @namers.push([]) }
       @namers[index].push(entry)
+      @book.name(entry, index)
     }
   }
 }
@@ -138,5 +140,5 @@ fn Draft.add(edit self, entry: Int, relations: [Relation]) {
 
   quantities = names.map(name => @quantities.index(name))
   @instances.push(Instance { entry, relations: proof_only(relations), knots, quantities })
-  @book.add_all(entry, @quantities.translate(relations))
+  @book.add_all(entry, @quantities.translate(relations), knots)
 }
