@@ -62,10 +62,10 @@ pub proof fn a_source_is_wrong(clash: Clash, truth: List<Size>) {
 // entry that's set aside for crossed bounds is one of their sources, and really is out of force.
 pub proof fn the_entry_set_aside_is_a_source(review: Review, clash: Clash) {
   require review.clashes.has(clash) and clash.fault == :crossed
-  claim any step in clash.chain { step.rule.entry == clash.entry }
+  claim clash.sources().has(clash.entry)
   claim not review.known.accepted.has(clash.entry)
 
-  if every step in clash.chain { review.known.accepted.has(step.rule.entry) } {
+  if every source in clash.sources() { review.known.accepted.has(source) } {
     supported_bounds_stay(review.known, clash.chain)
   }
 }

@@ -2,6 +2,7 @@
 // the others is refused, since anything at all would follow from a contradiction. A rule is
 // in force only while its entry is accepted, and accepted entries name all of its subjects.
 import ./chains { concludes, is_all_needed, is_chain }
+import ./namings { Naming, are_all_named, namings_for, with_namers }
 import ./ranges { Bound, Range, Side, entails, is_end_of, is_uncrossed, range_of, value_of }
 import ./rulebook { Rulebook }
 import ./rules { Namers, Rule, Step, ceiling }
@@ -15,6 +16,7 @@ pub data Clash {
   fault: Fault,
   range: Range,
   chain: List<Step>,
+  namings: List<Naming>,
   // Every step that the entry set off.
   set_off: ProofOnly<List<Step>>,
 }
@@ -76,6 +78,8 @@ pub spec fn Clash.has_run_away(self) -> Bool {
   not @range.is_empty()
     and (@range.lower > 1_000_000_000 or times_narrowed(@set_off, @quantity) > 1000)
 }
+
+pub fn Clash.sources(self) -> List<Int> { with_namers(chains.sources(@chain), @namings) }
 
 // The indexes of the rules that would come into force with an entry. Those are its own, and the
 // accepted entries' rules about subjects that it would be the first to name.
@@ -164,6 +168,11 @@ pub fn Knowledge.accept(edit self, entry: Int) -> Clash? {
     }
   }
 
+  claim if result is some(clash) {
+    are_all_named(clash.chain, @book.value, chains.sources(clash.chain), clash.namings)
+      and every naming in clash.namings { naming.entry == entry or @accepted.has(naming.entry) }
+  }
+
   // The steps that are counted toward a runaway were really taken, and each moved a bound.
   claim if result is some(clash) {
     is_chain(@trail.steps + clash.set_off)
@@ -203,12 +212,13 @@ pub fn Knowledge.accept(edit self, entry: Int) -> Clash? {
     chains.chain_is_sound(chain, truth)
   }
 
+  found = namings_for(chain, @book.value, @namers, chains.sources(chain))
   spec set_off = @trail.steps[step_count..]
   wave.undo(edit @trail.ranges)
   @trail.steps.truncate(step_count)
   @accepted.swap_remove(entry)
   @namers.retain((_, namer) => namer != entry)
-  Clash { entry, quantity, fault: breakdown.fault, range, chain, set_off: proof_only(set_off) }
+  Clash { entry, quantity, fault: breakdown.fault, range, chain, namings: found, set_off: proof_only(set_off) }
 }
 
 pub fn Knowledge.range(self, quantity: Int) -> Range { @trail.ranges[quantity] }
@@ -224,6 +234,17 @@ pub fn Knowledge.why(self, quantity: Int, side: Side) -> List<Step> {
   @trail.chain_to([@range(quantity).bound(quantity, side) else return []])
 }
 
+// The entries in force that a chain cites only for naming its subjects.
+pub fn Knowledge.namings(self, chain: [Step]) -> List<Naming> {
+  proved require cites_only(chain, @book.value, @accepted, @namers)
+  claim are_all_named(chain, @book.value, chains.sources(chain), result)
+  claim every naming in result {
+    @accepted.has(naming.entry) and every step in chain { step.rule.entry != naming.entry }
+  }
+
+  namings_for(chain, @book.value, @namers, chains.sources(chain))
+}
+
 // A clash has only the first trouble that its entry met. This is the chain behind every bound that
 // the entry conflicts with now, whether that was found before or after.
 pub fn Knowledge.against(self, clash: Clash) -> List<Step> {
@@ -231,6 +252,13 @@ pub fn Knowledge.against(self, clash: Clash) -> List<Step> {
 
   goals = clash.ruled_out(@book.value, @accepted, @namers, @trail.ranges, @trail.steps)
   chains.leading_to(@trail.steps, goals)
+}
+
+// The entries that those bounds rest on, apart from the clash's own sources.
+pub fn Knowledge.other_sources(self, clash: Clash) -> List<Int> {
+  (chain, first) = (@against(clash), clash.sources())
+  others = chains.sources(chain).filter(entry => not first.has(entry))
+  with_namers(others, namings_for(chain, @book.value, @namers, first + others))
 }
 
 // The ranges that one more bound would narrow, each with its quantity, or none if that bound would

@@ -40,8 +40,8 @@ pub type Findings {
   }
   // Of proved entries that contradict each other, it's the last to be proved that gives way.
   claim every clash in @proved.clashes {
-    every step in clash.chain {
-      step.rule.entry == clash.entry or @diary.was_marked_before(step.rule.entry, clash.entry, @day)
+    every source in clash.sources() {
+      source == clash.entry or @diary.was_marked_before(source, clash.entry, @day)
     }
   }
 

@@ -1,9 +1,12 @@
 // Draws diaries of laws and knots, and compares each day with a diary that has fewer entries.
 import time { Date }
+import ../logic/chains
+import ../logic/namings { with_namers }
+import ../logic/ranges { Side }
 import ./advice { improvements }
 import ./diary { Diary, Mark, Status }
 import ./findings { Case, Findings }
-import ./helpers { march }
+import ./helpers { diary_of, march }
 
 const laws = [
   "for all J, K: u(J # K) <= u(J) + u(K)", "for all J, K: u(J # K) >= 2",
@@ -118,5 +121,32 @@ test "a retracted or later entry changes nothing that's shown for a day" (drawn:
   for day in diary.days() {
     findings.move_to(day)
     expect all_hoped(findings) == all_hoped(of_only(diary, [:proved, :tentative], day))
+  }
+}
+
+// The findings if these entries are proved, and there are no others.
+fn of_just(diary: Diary, numbers: [Int]) -> Findings {
+  Findings(diary_of(numbers.map(number => diary.entries[number - 1].result[..])), march(31))
+}
+
+test "the entries that a chain cites give its bound by themselves, or make their contradiction" (
+  drawn: Drawn,
+) {
+  set_time_limit(120s)
+  diary = drawn.diary()
+  findings = Findings(diary, march(31))
+  for clash in findings.hoped.clashes.filter(it => it.fault == :crossed) {
+    expect not of_just(diary, clash.sources()).proved.clashes.is_empty()
+  }
+
+  known = findings.hoped.known
+  for case in findings.cases() {
+    for side in Side.all {
+      bound = case.hoped.bound(case.quantity, side) else continue
+      chain = known.why(case.quantity, side)
+      alone = of_just(diary, with_namers(chains.sources(chain), known.namings(chain)))
+      quantity = alone.theory.names.find(findings.theory.names[case.quantity])
+      expect quantity is some(it) and alone.proved.known.range(it).meets(side, bound.value)
+    }
   }
 }

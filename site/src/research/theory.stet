@@ -4,7 +4,7 @@
 // gives no rules and names no knots.
 import ../logic/ranges { Bound }
 import ../logic/rulebook { Rulebook }
-import ../notation/names { Knot, Name }
+import ../notation/names { Knot, Name, lower_digits }
 import ../notation/reading { misused_variable }
 import ../notation/statements { Reality, Relation, Statement, are_true_in }
 import ./diary { Diary }
@@ -22,6 +22,8 @@ pub data Instance {
 pub type Theory {
   // Each quantity's name, by its index.
   pub readonly names: List<Name>,
+  // Each knot, by its index.
+  knots: List<Knot>,
   pub readonly book: Frozen<Rulebook>,
   pub readonly instances: List<Instance>,
   // The entries that name each knot, by its index.
@@ -80,7 +82,7 @@ pub fn Theory.new(diary: Diary) -> Theory {
   }
 
   Draft { quantities, book, instances, namers, .. } = take draft
-  Theory { names: quantities.names, book: Frozen.of(book), instances, namers }
+  Theory { names: quantities.names, knots, book: Frozen.of(book), instances, namers }
 }
 
 // The quantities that some entries mention, by name or through a law about knots that they name.
@@ -101,6 +103,13 @@ pub fn Theory.mentioned_by(self, is_counted: fn(Int) -> Bool) -> List<Int> {
 pub fn Theory.printed(self, bound: Bound) -> Text {
   sign = if bound.side == :lower { "≥" } else { "≤" }
   "{@names[bound.quantity].printed()} {sign} {bound.value}"
+}
+
+// These knots as they're shown, leaving out any that's named just by naming a larger one.
+pub fn Theory.printed_knots(self, indexes: [Int]) -> List<Text> {
+  knots = Set.of(indexes).map(index => @knots[index])
+  within = knots.flat_map(knot => laws.knots_within(knot).filter(it => it != knot))
+  knots.filter(knot => not within.has(knot)).map(knot => lower_digits(knot.typed()))
 }
 
 type Draft {

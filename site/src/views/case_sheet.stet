@@ -52,15 +52,16 @@ view Reasons(name: Name, case: Case) {
       if steps.is_empty() {
         <p class="muted">{without_bound(side)}</p>
       } else {
-        <Chain steps={steps}/>
+        <Chain steps={steps} namings={desk.findings.proved.known.namings(steps)}/>
       }
     </section>
   }
   for side in Side.all {
     if case.hoped.bound(case.quantity, side) == case.proved.bound(case.quantity, side) { continue }
+    steps = desk.findings.hoped.known.why(case.quantity, side)
     <section class="hope-{side.name}">
       <h3>"Tentative {side.name} bound"</h3>
-      <Chain steps={desk.findings.hoped.known.why(case.quantity, side)}/>
+      <Chain steps={steps} namings={desk.findings.hoped.known.namings(steps)}/>
     </section>
   }
   <section>

@@ -1,11 +1,12 @@
 // A chain of steps, set out as a numbered proof in which each line cites its entry.
 import locale
 import ../desk
+import ../logic/namings { Naming }
 import ../logic/rules { Step }
 
 const steps_at_first = 12
 
-pub view Chain(steps: [Step]) {
+pub view Chain(steps: [Step], namings: [Naming]) {
   var shows_all = false
   live shown_count = if @shows_all { steps.size } else { min(steps.size, steps_at_first) }
 
@@ -22,6 +23,13 @@ pub view Chain(steps: [Step]) {
     <button class="link" on.click={@shows_all = true}>
       "Show all {steps.size.with_commas()} steps"
     </button>
+  }
+  for naming in namings {
+    <p class="naming">
+      <span class="reason">"Cited only for naming "</span>
+      <span class="math">"{locale.list(desk.findings.theory.printed_knots(naming.subjects))}: "</span>
+      <Citation number={naming.entry}/>
+    </p>
   }
 }
 

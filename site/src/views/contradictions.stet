@@ -1,6 +1,5 @@
 // Each contradiction, with the entries that it comes from.
 import ../desk
-import ../logic/chains
 import ../logic/knowledge { Clash }
 import ../logic/waves { Fault }
 import ./chain { Chain, Citation }
@@ -12,14 +11,9 @@ pub view Contradictions() {
 
 view Contradiction(clash: Clash) {
   live is_proved = desk.findings.proved.offered.has(clash.entry)
-  live sources = chains.sources(clash.chain)
 
   // Only a proved entry puts anything in dispute, so only its other conflicts need to be shown.
-  live others = if @is_proved {
-    chains.sources(desk.findings.proved.known.against(clash)).filter(it => not @sources.has(it))
-  } else {
-    []
-  }
+  live others = if @is_proved { desk.findings.proved.known.other_sources(clash) } else { [] }
 
   <section class="panel contradiction {if @is_proved { "disputed" } else { "tentative" }}">
     <h2>{heading(clash.fault, @is_proved)}</h2>
@@ -28,11 +22,11 @@ view Contradiction(clash: Clash) {
       "Nothing more is drawn from #{clash.entry} while these stand together:"
     </p>
     <div class="row sources">
-      for number in @sources { <Citation number={number}/> }
+      for number in clash.sources() { <Citation number={number}/> }
     </div>
     <details>
       <summary>"Step by step"</summary>
-      <Chain steps={clash.chain}/>
+      <Chain steps={clash.chain} namings={clash.namings}/>
     </details>
     if not @others.is_empty() {
       <p>"#{clash.entry} also conflicts with bounds that rest on these:"</p>
