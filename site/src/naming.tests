@@ -116,3 +116,16 @@ test "a tentative entry that names a knot for which the laws fail gives way, and
   tab.click("Step by step")
   expect tab.texts(css(".naming")) == ["Cited only for naming 0₁ # 0₁: #4 u(0₁ # 0₁) ≤ 5 tentative"]
 }
+
+test "a tentative entry doesn't decide which of two equal improvements is suggested first" {
+  results = ["1 <= a <= b <= 2", "1 <= c <= d <= 2"]
+  tab = open_diary(["?d >= 0"] + results)
+  expect tab.texts(css(".goal")) == ["a ≥ 2", "b ≤ 1", "c ≥ 2"]
+}
+
+test "a later entry doesn't decide which counterexample an earlier day shows" {
+  tab = open_diary(["c(B) <= 9"])
+  for text in ["u(A) = 0", "u(B) = 0", "for all K: u(K) >= 1"] { log_days_ago(tab, 1, text) }
+  tab.type("Day to show", "0")
+  expect tab.has_text(css(".contradiction"), "u(A) would be at least 1 and at most 0.")
+}
