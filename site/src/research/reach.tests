@@ -1,8 +1,11 @@
 // Draws diaries of laws and knots, and compares each day with a diary that has fewer entries.
 import time { Date }
 import ../logic/chains
-import ../logic/namings { with_namers }
+import ../logic/knowledge { Knowledge }
+import ../logic/namings { Naming, with_namers }
 import ../logic/ranges { Side }
+import ../logic/review { Review }
+import ../logic/rules { Step }
 import ./advice { improvements }
 import ./diary { Diary, Mark, Status }
 import ./findings { Case, Findings }
@@ -71,35 +74,56 @@ fn of_only(diary: Diary, statuses: [Status], day: Date) -> Findings {
   Findings(kept, day)
 }
 
-fn bounds_of(findings: Findings, case: Case, is_proved: Bool) -> List<Text> {
-  range = if is_proved { case.proved } else { case.hoped }
-  range.bounds(case.quantity).map(bound => findings.theory.printed(bound))
+fn name_of(findings: Findings, quantity: Int) -> Text { findings.theory.names[quantity].typed() }
+
+// The two diaries number their entries differently, so those go by their results.
+fn result_of(findings: Findings, number: Int) -> Text { findings.diary.entries[number - 1].result }
+
+fn proof_of(findings: Findings, chain: [Step], namings: [Naming]) -> Text {
+  steps = chain.map(
+    step => "{findings.theory.printed(step.bound)} by {result_of(findings, step.rule.entry)}"
+  )
+  (steps + namings.map(naming => "naming {result_of(findings, naming.entry)}")).join(", ")
 }
 
-// The proved bounds, settled values, disputes, entries set aside and advice.
+fn chains_of(findings: Findings, known: Knowledge, case: Case) -> List<Text> {
+  found = Side.all.map(side => known.why(case.quantity, side)).filter(it => not it.is_empty())
+  found.map(chain => proof_of(findings, chain, known.namings(chain)))
+}
+
+fn clashes_of(findings: Findings, review: Review) -> List<Text> {
+  review.clashes.map(
+    clash => "{result_of(findings, clash.entry)} after {proof_of(findings, clash.chain, clash.namings)}"
+  )
+}
+
+// The proved bounds with their chains, and the settled values, disputes, contradictions and advice.
 fn all_proved(findings: Findings) -> List<Text> {
   var lines = List<Text>()
   for case in findings.cases() {
-    lines.append(bounds_of(findings, case, true))
+    lines.append(chains_of(findings, findings.proved.known, case))
     if case.standing is :settled | :disputed {
-      lines.push("{findings.theory.names[case.quantity].typed()} {case.standing.name}")
+      lines.push("{name_of(findings, case.quantity)} {case.standing.name}")
     }
   }
 
-  lines.append(findings.proved.clashes.map(it => findings.diary.entries[it.entry - 1].result))
-  lines.append(improvements(findings).map(it => "try {findings.theory.printed(it.bound)}"))
-  lines.sorted()
+  advice = improvements(findings).map(it => {
+    settled = it.settles.map(((quantity, value)) => "{name_of(findings, quantity)} = {value}")
+    "try {findings.theory.printed(it.bound)} for {settled.join(", ")}"
+  })
+
+  // Tentative entries list values too, and so have a say in the order of the table.
+  lines.sorted() + clashes_of(findings, findings.proved) + advice
 }
 
 fn all_hoped(findings: Findings) -> List<Text> {
   var lines = List<Text>()
   for case in findings.cases() {
-    lines.push("{findings.theory.names[case.quantity].typed()} {case.standing.name}")
-    lines.append(bounds_of(findings, case, false))
+    lines.push("{name_of(findings, case.quantity)} {case.standing.name}")
+    lines.append(chains_of(findings, findings.hoped.known, case))
   }
 
-  lines.append(findings.hoped.clashes.map(it => findings.diary.entries[it.entry - 1].result))
-  lines.sorted()
+  lines + clashes_of(findings, findings.hoped)
 }
 
 test "what's proved on a day is what a diary of just that day's proved entries gives" (
