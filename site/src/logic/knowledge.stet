@@ -5,7 +5,7 @@ import ./chains { concludes, is_all_needed, is_chain }
 import ./namings { Naming, are_all_named, namings_for, with_namers }
 import ./ranges { Bound, Range, Side, entails, is_end_of, is_uncrossed, range_of, value_of }
 import ./rulebook { Rulebook }
-import ./rules { Namers, Rule, Step, ceiling }
+import ./rules { Namers, Rule, Step, ceiling, place_of }
 import ./trail { Trail, distance, times_narrowed, trail_holds_the_truth }
 import ./waves { Fault, Wave, remembers }
 
@@ -195,11 +195,13 @@ pub fn Knowledge.accept(edit self, entry: Int) -> Clash? {
   fresh = unnamed(@book.named_by(entry), @namers)
   for subject in fresh { @namers[subject] = entry }
 
-  // The earlier entries reach its subjects first, and then its own rules come in.
+  // The earlier entries reach its subjects first, and then its own rules come in, in the order in
+  // which their subjects were named.
   var wave = Wave(@book.rules_about(fresh))
   breakdown = wave.run(edit @trail, @book.value, @accepted, @namers) else {
     @accepted.add(entry)
-    wave.waiting = Deque.of(@book.rules_of(entry))
+    own = @book.rules_of(entry).sorted_by(it => place_of(@book.rules[it].subjects, @namers) else 0)
+    wave.waiting = Deque.of(own)
     try wave.run(edit @trail, @book.value, @accepted, @namers)
   }
 
@@ -218,7 +220,15 @@ pub fn Knowledge.accept(edit self, entry: Int) -> Clash? {
   @trail.steps.truncate(step_count)
   @accepted.swap_remove(entry)
   @namers.retain((_, namer) => namer != entry)
-  Clash { entry, quantity, fault: breakdown.fault, range, chain, namings: found, set_off: proof_only(set_off) }
+  Clash {
+    entry,
+    quantity,
+    fault: breakdown.fault,
+    range,
+    chain,
+    namings: found,
+    set_off: proof_only(set_off),
+  }
 }
 
 pub fn Knowledge.range(self, quantity: Int) -> Range { @trail.ranges[quantity] }

@@ -18,7 +18,10 @@ pub spec fn are_all_named(chain: [Step], book: Rulebook, cited: [Int], namings: 
 
 // What a chain has to cite for its subjects, beside the entries that are cited already.
 pub fn namings_for(chain: [Step], book: Rulebook, namers: Namers, cited: [Int]) -> List<Naming> {
-  proved require every step in chain { every subject in step.rule.subjects { namers.has(subject) } }
+  proved require every step in chain {
+    every subject in step.rule.subjects { namers.has(subject) }
+  }
+
   proved require every subject, entry in namers { book.named_by(entry).has(subject) }
   claim are_all_named(chain, book, cited, result)
   claim every naming in result {

@@ -4,7 +4,7 @@ import ./rules { Inequality, Rule }
 
 pub type Rulebook {
   pub readonly rules: List<Rule> = [],
-  named: Map<Int, List<Int>> = Map(),
+  pub readonly named: Map<Int, List<Int>> = Map(),
   by_entry: Map<Int, List<Int>> = Map(),
   by_quantity: Map<Int, List<Int>> = Map(),
   by_subject: Map<Int, List<Int>> = Map(),
@@ -110,9 +110,7 @@ pub fn Rulebook.rules_about(self, subjects: [Int]) -> List<Int> {
     if any subject in subjects { rule.subjects.has(subject) } { result.has(index) }
   }
 
-  var found = Set<Int>()
-  for subject in subjects { found.extend(@by_subject.get(subject) else []) }
-  found.keys().sorted()
+  subjects.flat_map(subject => @by_subject.get(subject) else []).sorted()
 }
 
 pub fn Rulebook.rules_of(self, entry: Int) -> List<Int> {

@@ -22,6 +22,9 @@ pub fn Rule.is_in_force(self, accepted: Set<Int>, namers: Namers) -> Bool {
   accepted.has(@entry) and @subjects.all(subject => namers.has(subject))
 }
 
+// How many subjects were named before the first of these.
+pub fn place_of(subjects: [Int], namers: Namers) -> Int? { namers.position(try subjects.first()) }
+
 // One use of a rule, which turns bounds on its other terms into a bound on its target.
 pub data Step { rule: Rule, premises: List<Bound>, bound: Bound }
 

@@ -22,7 +22,13 @@ spec fn Improvement.is_sound(self, known: Knowledge) -> Bool {
 pub fn improvements(findings: Findings) -> List<Improvement> {
   claim every improvement in result { improvement.is_sound(findings.proved.known) }
 
-  open = findings.cases().filter(case => case.standing is :open | :tentative)
+  // Ties go by the order in which the proved entries mention the values.
+  cases = Map.of(findings.cases(), case => (case.quantity, case))
+  proved = Set.of(findings.proved.offered)
+  open = findings.theory
+    .mentioned_by(entry => proved.has(entry), entry => proved.has(entry))
+    .map(quantity => cases[quantity])
+    .filter(case => case.standing is :open | :tentative)
   var bench = Bench {
     known: findings.proved.known,
     open: Set.of(open.map(case => case.quantity)),
@@ -96,7 +102,7 @@ fn Bench.attempt(edit self, case: Case, side: Side, stretch: Int) -> Improvement
     }
   }
 
-  Improvement { bound, stretch, settles: settles.sorted() }
+  Improvement { bound, stretch, settles: settles.sorted_by(it => @open.position(it.0) else 0) }
 }
 
 fn top(case: Case) -> Int { case.proved.upper else (ceiling + 1) }

@@ -116,9 +116,12 @@ pub fn Findings.cases(self) -> List<Case> {
   // Nobody knows yet which entry in a contradiction is wrong, so nothing that rests on it is
   // settled.
   (in_clashes, doubted) = (@in_clashes(), @doubted())
-  is_standing = @diary.entries.map(entry => entry.status_on(@day) is some(:proved | :tentative))
+  statuses = @diary.entries.map(entry => entry.status_on(@day))
   @theory
-    .mentioned_by(entry => is_standing[entry - 1])
+    .mentioned_by(
+      entry => statuses[entry - 1] is some(:proved | :tentative),
+      entry => statuses[entry - 1] is not none,
+    )
     .map(quantity => @case(quantity, in_clashes.has(quantity) or @has_end_in(quantity, doubted)))
 }
 

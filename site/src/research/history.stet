@@ -46,20 +46,30 @@ pub fn Replay.advance_to(edit self, day: Date) -> DayRecord {
   DayRecord { day, tally: Tally.of(@previous), changes }
 }
 
-// Walks down the two lists together, since both are in order of quantity.
+// These are in the later day's order, and a case that has gone keeps its place among the others.
 fn differences(findings: Findings, earlier: [Case], later: [Case]) -> List<Change> {
-  var changes = List<Change>(), at_earlier = 0, at_later = 0
-  for quantity, name in findings.theory.names {
-    before = next_if(earlier, edit at_earlier, quantity)
-    after = next_if(later, edit at_later, quantity)
-    if before != after { changes.push(Change { name, before, after }) }
+  names = findings.theory.names
+  (befores, afters) = (by_quantity(earlier, names.size), by_quantity(later, names.size))
+  var quantities = List<Int>(), at = 0
+  for case in later {
+    while at < earlier.size and afters[earlier[at].quantity] is none {
+      quantities.push(earlier[at].quantity)
+      at += 1
+    }
+
+    if befores[case.quantity] is not none { at += 1 }
+    if befores[case.quantity] != case { quantities.push(case.quantity) }
   }
 
-  changes
+  (quantities + earlier[at..].map(case => case.quantity)).map(it => Change {
+    name: names[it],
+    before: befores[it],
+    after: afters[it],
+  })
 }
 
-fn next_if(cases: [Case], edit at: Int, quantity: Int) -> Case? {
-  if cases.get(at)?.quantity != quantity { return none }
-  at += 1
-  cases[at - 1]
+fn by_quantity(cases: [Case], count: Size) -> List<Case?> {
+  var found = List<Case?>.filled(count, none)
+  for case in cases { found[case.quantity] = case }
+  found
 }

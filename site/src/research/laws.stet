@@ -25,13 +25,12 @@ pub fn knots_within(knot: Knot) -> List<Knot> {
   if knot.summands.is_empty() { [] } else { [knot] + splits(knot).map(split => split.0) }
 }
 
-// A law about two knots is about their sum, so it's tried only on the pairs whose sum is named.
-pub fn choices(variables: [Text], knots: [Knot]) -> List<Choice> {
+// A law about two knots is about their sum, so it's tried on the pairs whose sum is this knot.
+pub fn choices(variables: [Text], knot: Knot) -> List<Choice> {
   match variables {
-    [only] => knots.map(knot => Map.of([(only, knot)], pair => pair))
-    [first, second] => knots.flat_map(splits)
-      .map(split => Map.of([(first, split.0), (second, split.1)], pair => pair))
-    else => [Map()]
+    [first, second] =>
+      splits(knot).map(split => Map.of([(first, split.0), (second, split.1)], pair => pair))
+    else => [Map.of(variables, variable => (variable, knot))]
   }
 }
 
@@ -53,12 +52,10 @@ spec fn are_alike(left: Expression, right: Expression) -> Bool {
     }
 }
 
-// A statement's relations, with the chosen knots in place of its variables.
+// A law's relations, with the chosen knots in place of its variables.
 pub fn filled_in(statement: Statement, choice: Choice) -> List<Relation> {
   claim differ_only_in_knots(result, statement.relations)
-  claim if statement.variables.is_empty() { result == statement.relations }
 
-  if statement.variables.is_empty() { return statement.relations }
   statement.relations.map(relation => Relation {
     left: filled_side(relation.left, choice),
     comparison: relation.comparison,

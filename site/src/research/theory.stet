@@ -11,13 +11,17 @@ import ./diary { Diary }
 import ./laws
 import ./translation { Quantities, lists_values }
 
-// An entry, or one instance of a law, with the knots and the quantities that it mentions.
+// An entry, or one instance of a law, with the quantities that it mentions, and the knots that have
+// to be named before it applies.
 pub data Instance {
   entry: Int,
   relations: ProofOnly<List<Relation>>,
   knots: List<Int>,
   quantities: List<Int>,
 }
+
+// Where an entry's instances are. A law has a span of them for each knot, by the knot's index.
+type Layout = plain(Int) | law(List<(Int, Int)>)
 
 pub type Theory {
   // Each quantity's name, by its index.
@@ -26,8 +30,7 @@ pub type Theory {
   knots: List<Knot>,
   pub readonly book: Frozen<Rulebook>,
   pub readonly instances: List<Instance>,
-  // The entries that name each knot, by its index.
-  namers: List<List<Int>>,
+  layouts: Map<Int, Layout>,
 }
   claim is_faithful(@book.value, @instances, @names)
   // No quantity is known under two indexes.
@@ -73,32 +76,104 @@ pub fn Theory.new(diary: Diary) -> Theory {
   var draft = Draft {}
   for (entry, statement) in applied { draft.name_knots(entry, statement) }
   knots = draft.knots.keys()
+
+  // The order of a law's rules can decide a chain, so it mustn't depend on who named a knot first.
+  sorted = draft.knots.values().sorted_by(index => knots[index].summands)
+  var layouts = Map<Int, Layout>()
   for (entry, statement) in applied {
     invariant come_from(draft.instances, diary)
 
-    for choice in laws.choices(statement.variables, knots) {
-      draft.add(entry, laws.filled_in(statement, choice))
+    if statement.variables.is_empty() {
+      layouts[entry] = :plain(draft.instances.size)
+      draft.add(entry, statement.relations, [])
+      continue
     }
+
+    var spans = List.filled(knots.size, (0, 0))
+    for index in sorted {
+      invariant come_from(draft.instances, diary)
+
+      start = draft.instances.size
+      for choice in laws.choices(statement.variables, knots[index]) {
+        relations = laws.filled_in(statement, choice)
+        draft.add(entry, relations, draft.knots_in(relations, index) else continue)
+      }
+
+      spans[index] = (start, draft.instances.size)
+    }
+
+    layouts[entry] = :law(spans)
   }
 
-  Draft { quantities, book, instances, namers, .. } = take draft
-  Theory { names: quantities.names, knots, book: Frozen.of(book), instances, namers }
+  Draft { quantities, book, instances, .. } = take draft
+  Theory { names: quantities.names, knots, book: Frozen.of(book), instances, layouts }
 }
 
 // The quantities that some entries mention, by name or through a law about knots that they name.
-pub fn Theory.mentioned_by(self, is_counted: fn(Int) -> Bool) -> List<Int> {
+// They're in the order in which a diary of just the written entries would first mention them.
+pub fn Theory.mentioned_by(
+  self,
+  is_counted: fn(Int) -> Bool,
+  is_written: fn(Int) -> Bool,
+) -> List<Int> {
   claim every quantity in result { 0 <= quantity < @names.size }
 
-  is_named = @namers.map(entries => entries.any(is_counted))
-  var is_mentioned = List.filled(@names.size, false)
-  for instance in @instances {
-    if is_counted(instance.entry) and instance.knots.all(knot => is_named[knot]) {
+  named = @named_by(is_counted)
+  var ordered = Indexes(@names.size), is_mentioned = List.filled(@names.size, false)
+  for index in @instances_of(is_written) {
+    instance = @instances[index]
+    ordered.add(instance.quantities)
+    if is_counted(instance.entry) and named.has_all(instance.knots) {
       for quantity in instance.quantities { is_mentioned[quantity] = true }
     }
   }
 
-  List.filled_by(@names.size, quantity => quantity).filter(quantity => is_mentioned[quantity])
+  ordered.list.filter(quantity => is_mentioned[quantity])
 }
+
+// The instances that some entries give. They go by entry, and then by when their knots were named.
+fn Theory.instances_of(self, is_counted: fn(Int) -> Bool) -> List<Int> {
+  named = @named_by(is_counted)
+  var found = List<Int>()
+  for entry, layout in @layouts {
+    if not is_counted(entry) { continue }
+    match layout {
+      :plain(index) => found.push(index)
+      :law(spans) => for knot in named.list {
+        for index in spans[knot].0..spans[knot].1 {
+          if named.has_all(@instances[index].knots) { found.push(index) }
+        }
+      }
+    }
+  }
+
+  found
+}
+
+fn Theory.named_by(self, is_counted: fn(Int) -> Bool) -> Indexes {
+  var named = Indexes(@knots.size)
+  for entry, knots in @book.named {
+    if is_counted(entry) { named.add(knots) }
+  }
+
+  named
+}
+
+// A set in the order of adding. It's made for every day of the chart, where a Set is too slow.
+type Indexes { list: List<Int>, is_listed: List<Bool> }
+
+fn Indexes.new(count: Size) -> Indexes {
+  Indexes { list: [], is_listed: List.filled(count, false) }
+}
+
+fn Indexes.add(edit self, indexes: [Int]) {
+  for index in indexes {
+    if not @is_listed[index] { @list.push(index) }
+    @is_listed[index] = true
+  }
+}
+
+fn Indexes.has_all(self, indexes: [Int]) -> Bool { indexes.all(index => @is_listed[index]) }
 
 pub fn Theory.printed(self, bound: Bound) -> Text {
   sign = if bound.side == :lower { "≥" } else { "≤" }
@@ -114,7 +189,6 @@ pub fn Theory.printed_knots(self, indexes: [Int]) -> List<Text> {
 
 type Draft {
   knots: Map<Knot, Int> = Map(),
-  namers: List<List<Int>> = [],
   quantities: Quantities = Quantities(),
   instances: List<Instance> = [],
   book: Rulebook = Rulebook(),
@@ -127,26 +201,30 @@ fn Draft.name_knots(edit self, entry: Int, statement: Statement) {
   for name in statement.names() {
     fixed = Knot(name.knot.summands.filter(summand => not statement.variables.has(summand)))
     for knot in laws.knots_within(fixed) {
-      index = copy @knots.get_or_insert(knot, @namers.size)
-      if index == @namers.size { @namers.push([]) }
-      @namers[index].push(entry)
-      @book.name(entry, index)
+      @book.name(entry, @knots.get_or_insert(knot, @knots.size))
     }
   }
 }
 
-// An instance that would bring in a new knot is left out, or a law could go on making them.
-fn Draft.add(edit self, entry: Int, relations: [Relation]) {
+// The knots in an instance of a law, from the one that was put in it. Returns none if there's a new
+// one, since a law could go on making them.
+fn Draft.knots_in(self, relations: [Relation], chosen: Int) -> List<Int>? {
+  var knots: List<Int> = [chosen]
+  for name in relations.flat_map(relation => relation.names()) {
+    if name.knot.summands.is_empty() { continue }
+    index = try @knots.get(name.knot)
+    if not knots.has(index) { knots.push(index) }
+  }
+
+  knots
+}
+
+fn Draft.add(edit self, entry: Int, relations: [Relation], knots: [Int]) {
   claim every instance in @instances {
     (old @instances).has(instance) or (instance.entry == entry and instance.relations == relations)
   }
 
   names = relations.flat_map(relation => relation.names())
-  var knots = List<Int>()
-  for name in names {
-    if not name.knot.summands.is_empty() { knots.push(@knots.get(name.knot) else return) }
-  }
-
   quantities = names.map(name => @quantities.index(name))
   @instances.push(Instance { entry, relations: proof_only(relations), knots, quantities })
   @book.add_all(entry, @quantities.translate(relations), knots)

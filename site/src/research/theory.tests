@@ -60,8 +60,8 @@ test "a law makes no knots of its own" {
 
 test "a quantity is mentioned only while its law and its knot both are" {
   theory = Theory(diary_of(["for all K: g(K) <= u(K)", "u(A) <= 1", "u(B) <= 1"]))
-  expect theory.mentioned_by(entry => entry != 3).map(it => theory.names[it].typed())
+  expect theory.mentioned_by(entry => entry != 3, _ => true).map(it => theory.names[it].typed())
     == ["g(A)", "u(A)"]
-  expect theory.mentioned_by(entry => entry != 1).map(it => theory.names[it].typed())
+  expect theory.mentioned_by(entry => entry != 1, _ => true).map(it => theory.names[it].typed())
     == ["u(A)", "u(B)"]
 }

@@ -27,7 +27,9 @@ pub view Chain(steps: [Step], namings: [Naming]) {
   for naming in namings {
     <p class="naming">
       <span class="reason">"Cited only for naming "</span>
-      <span class="math">"{locale.list(desk.findings.theory.printed_knots(naming.subjects))}: "</span>
+      <span class="math">
+        "{locale.list(desk.findings.theory.printed_knots(naming.subjects))}: "
+      </span>
       <Citation number={naming.entry}/>
     </p>
   }
