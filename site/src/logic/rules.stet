@@ -25,8 +25,9 @@ pub fn Rule.is_in_force(self, accepted: Set<Int>, namers: Namers) -> Bool {
 // How many subjects were named before the first of these.
 pub fn place_of(subjects: [Int], namers: Namers) -> Int? { namers.position(try subjects.first()) }
 
-// One use of a rule, which turns bounds on its other terms into a bound on its target.
-pub data Step { rule: Rule, premises: List<Bound>, bound: Bound }
+// One use of a rule, which turns bounds on its other terms into a bound on its target. The rule
+// is shared, since the chart copies every step for every day.
+pub data Step { rule: Frozen<Rule>, premises: List<Bound>, bound: Bound }
 
 spec fn amount(term: Term, truth: [Size]) -> Int { term.weight * value_of(truth, term.quantity) }
 
@@ -149,7 +150,7 @@ pub fn Rule.apply(self, ranges: [Range]) -> Step? {
     sum_le(@others, term => least(term, ranges), term => amount(term, truth))
   }
 
-  Step { rule: self, premises, bound }
+  Step { rule: Frozen.of(self), premises, bound }
 }
 
 // What the rule says of its target, even if that's known already.
