@@ -44,6 +44,20 @@ test "\\left isn't read as \\le and then a quantity" {
     == `The page doesn't know “\left”. Write a plain bracket or sign.`
 }
 
+const braces_refusal =
+  "The page drops braces, so a plus or a minus inside them would change what you wrote."
+    + " Multiply the sum out, or choose a name that has no sign in it."
+
+test "a plus or a minus inside braces is refused, unless it's in a knot's name" {
+  for text in [`a_{n+1} <= 5`, `a_{n - 1} <= 5`, `a - {b + c} <= 4`, `2{a + b} <= 4`] {
+    expect echo(text) == braces_refusal
+  }
+
+  expect echo(`g_{4}(10_{11}) <= 2`) == "g₄(10₁₁) ≤ 2"
+  expect echo(`g_{top}(3_1) <= 1`) == "g_top(3₁) ≤ 1"
+  expect echo(`u(K_{n+1}) <= 3`) == "u(K_n+1) ≤ 3"
+}
+
 type Letter = u8 where 'a' <= it <= 'z'
 type Letters = List<Letter> where 1 <= it.size <= 6
 

@@ -1,5 +1,5 @@
 import test_tabs { css, open_tab }
-import ../research/helpers { diary_of }
+import ../research/helpers { diary_of, file_of }
 import ../steps { import_text, log, mark, open_diary, toast, values }
 
 with test_tabs
@@ -57,6 +57,23 @@ test "a saved law about mirror images is kept as it was written, and isn't appli
   exported = read_diary(tab.downloads()[0].text()) else panic("the export can't be read")
   expect exported.entries.size == 4 and exported.entries[3].result == "u(5_1) >= 2"
   expect older_diary == `{"entries":` + json.encode(exported.entries[..3].list()) + `}`
+}
+
+test "a saved result with a sum in braces is shown as it was written, and isn't applied" {
+  tab = open_diary([])
+  import_text(tab, file_of(["a_n >= 4", `a_{n+1} <= 5`]))
+  expect values(tab) == ["a_n 4 ∞ ∞ Open"]
+  expect tab.texts(css(".entry .result")) == [`a_{n+1} <= 5`, "a_n ≥ 4"]
+  expect tab.texts(css(".entry .tag")) == ["not applied", "proved"]
+  expect tab.has_text(css("#entry-2 .reason"), "Not applied: The page drops braces")
+  tab.type("Search the diary", "not applied")
+  expect tab.texts(css(".entry-number")) == ["#2"]
+  tab.click(css("#entry-2"))
+  expect tab.texts(css(".entry-dialog .result")) == [`a_{n+1} <= 5`]
+  expect tab.has_text(css(".entry-dialog .reason"), "Not applied: The page drops braces")
+  tab.click("Retract")
+  tab.type("Search the diary", "")
+  expect tab.texts(css(".revision .math")) == [`a_{n+1} <= 5`]
 }
 
 test "a file that isn't a diary changes nothing" {
