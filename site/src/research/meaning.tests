@@ -144,6 +144,33 @@ test "a result's rules hold of just those numbers that make it true" (drawn: Res
   }
 }
 
+// Says that "n_1 − 2{…} ≤ 3", or the like, with a drawn sum in the braces.
+data Braced { pieces: Pieces, is_subtracted: Bool, times: Multiple, is_respelled: Bool }
+
+test "braces never change what a result says, and around one quantity they're allowed" (
+  braced: Braced,
+) {
+  sum = Sum { pieces: braced.pieces, has_bars: false }
+
+  // A digit after the multiple would be typeset as part of it, as 2{3} is 23.
+  if sum.pieces.any(piece => piece.amount is not :multiple(1, _)) and braced.times > 1 { return }
+  (sign, times) = (if braced.is_subtracted { -1 } else { 1 }, braced.times)
+  opening = "n_1 {if sign < 0 { "-" } else { "+" }} {if times > 1 { "{times}" } else { "" }}"
+  text = "{opening}\{{sum.typed(braced.is_respelled and times == 1)}} <= 3"
+  _ = reading.read_statement(text) catch _ {
+    expect sum.pieces.size > 1 or sum.pieces[0].is_subtracted
+    return
+  }
+
+  theory = Theory(diary_of([text[..]]))
+  for values in every_small_choice() {
+    truth =
+      theory.names.map(name => values[Unknown.all.find_where(it => it.name == name.typed()) else 0])
+    expect theory.book.rules.all(rule => holds(rule, truth))
+      == (values[0] + sign * times * sum.value(values) <= 3)
+  }
+}
+
 test "what's printed for a result says the same as what was typed" (drawn: Result) {
   result = drawn.with_fair_bars()
   if not result.is_allowed() { return }

@@ -7,7 +7,8 @@ const most_offered = 6
 
 pub view ResultField(edit text: Text) {
   live start = last_name_start(@text)
-  live names = desk.latest.theory.mentioned_by(_ => true, _ => true).map(it => desk.latest.theory.names[it])
+  live names =
+    desk.latest.theory.mentioned_by(_ => true, _ => true).map(it => desk.latest.theory.names[it])
   live offered = completions(@text[@start..], @names)
   live list = combobox.choices(@offered, on.pick: @text = "{@text[..@start]}{value} ")
 
