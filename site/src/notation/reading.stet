@@ -21,23 +21,52 @@ pub data Mistake { message: Text }
 
 pub fn read_statement(text: Str) -> Statement fails Mistake {
   check_commands(text)
+  if misused_braces(text) is some(mistake) { fail mistake }
   statement = parse(text)
   if misused_variable(statement) is some(mistake) { fail mistake }
   check_statement(statement)
   statement
 }
 
-// A saved diary may have a law that misuses a variable, or a command such as \left. It has to open,
-// so this lets those through.
+// A saved diary may have a result that misuses braces or a variable, or has a command such as
+// \left. It has to open, so this lets those through.
 pub fn read_saved_statement(text: Str) -> Statement fails Mistake {
   statement = parse(text)
   check_statement(statement)
   statement
 }
 
+// Why a saved result, which was read as this statement, can't be applied.
+pub fn why_not_applied(text: Str, statement: Statement) -> Mistake? {
+  misused_braces(text) else misused_variable(statement)
+}
+
+// Braces are dropped, so a sign inside them would split what they held together. A knot's name,
+// which is all that round brackets can hold, is never split at a sign.
+pub fn misused_braces(text: Str) -> Mistake? {
+  if not text.has('{') { return none }
+  var brackets = 0, braces = 0
+  for char in with_sums_bracketed(text).chars {
+    match char {
+      '(' => brackets += 1
+      ')' => brackets -= 1
+      _ if brackets > 0 => {}
+      '{' => braces += 1
+      '}' if braces > 0 => braces -= 1
+      '+' | '-' | '−' if braces > 0 => return Mistake {
+        message: "The page drops braces, so a plus or a minus inside them would change what you"
+          + " wrote. Multiply the sum out, or choose a name that has no sign in it.",
+      }
+      else => {}
+    }
+  }
+
+  none
+}
+
 // A law is applied by putting knots in place of the summands that are exactly its variables. So a
 // variable in any other knot's name, or alone as a quantity, would be taken for something fixed.
-pub fn misused_variable(statement: Statement) -> Mistake? {
+fn misused_variable(statement: Statement) -> Mistake? {
   advice = "Log the result knot by knot, or choose another letter if you meant something fixed."
   for variable in statement.variables {
     for name in statement.names() {

@@ -53,6 +53,17 @@ test "a plus or a minus inside braces is refused, unless it's in a knot's name" 
     expect echo(text) == braces_refusal
   }
 
+  for text in [
+    `a_{n−1} <= 5`,
+    `a_{n+1 <= 5`,
+    `g_{n+1}(3_1) <= 5`,
+    `a_{b_{1}+1} <= 5`,
+    `{u(A) + 1} <= 5`,
+  ] {
+    expect echo(text) == braces_refusal
+  }
+
+  expect echo(`{u(-3_1)} - {2} <= u{-A # B}`) == "u(-3₁) − 2 ≤ u(-A # B)"
   expect echo(`g_{4}(10_{11}) <= 2`) == "g₄(10₁₁) ≤ 2"
   expect echo(`g_{top}(3_1) <= 1`) == "g_top(3₁) ≤ 1"
   expect echo(`u(K_{n+1}) <= 3`) == "u(K_n+1) ≤ 3"

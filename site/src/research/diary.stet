@@ -1,7 +1,9 @@
 // The diary itself, which is all that's saved. Everything else on the page is worked out from it.
 import json { Json }
 import time { Date }
-import ../notation/reading { read_saved_statement, read_statement }
+import ../notation/reading {
+  Mistake, misused_braces, read_saved_statement, read_statement, why_not_applied,
+}
 import ../notation/statements { Statement }
 
 pub type Status = proved | tentative | retracted
@@ -53,6 +55,13 @@ pub fn Diary.entry(self, number: Int) -> read Entry? { @entries.get(number - 1) 
 
 pub fn Entry.statement(self) -> Statement {
   read_saved_statement(@result) catch _ { panic("a diary only takes results that can be read") }
+}
+
+pub fn Entry.why_not_applied(self) -> Mistake? { why_not_applied(@result, @statement()) }
+
+// A result that misuses braces is shown as it was typed, since it wasn't read as it was meant.
+pub fn Entry.printed(self) -> Text {
+  if misused_braces(@result) is none { @statement().printed() } else { @result }
 }
 
 pub fn Entry.day(self) -> Date { @marks[0].day }

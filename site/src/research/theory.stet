@@ -1,11 +1,11 @@
 // Translates a diary's entries into rules. It takes them all, whatever their status, so that a
 // retraction changes which rules are in force and nothing else. A rule's subjects are its knots, so
-// it's in force only while those are named. A saved law that misuses a variable is left out, and so
-// gives no rules and names no knots.
+// it's in force only while those are named. A saved result that misuses braces or a variable is
+// left out, and so gives no rules and names no knots.
 import ../logic/ranges { Bound }
 import ../logic/rulebook { Rulebook }
 import ../notation/names { Knot, Name, lower_digits }
-import ../notation/reading { misused_variable }
+import ../notation/reading { why_not_applied }
 import ../notation/statements { Reality, Relation, Statement, are_true_in }
 import ./diary { Diary }
 import ./laws
@@ -72,7 +72,9 @@ pub fn Theory.new(diary: Diary) -> Theory {
   claim come_from(result.instances, diary)
 
   var applied = diary.entries.map(entry => (entry.number, entry.statement()))
-  applied.retain(((_, statement)) => misused_variable(statement) is none)
+  applied.retain(
+    ((entry, statement)) => why_not_applied(diary.entries[entry - 1].result, statement) is none
+  )
   var draft = Draft {}
   for (entry, statement) in applied { draft.name_knots(entry, statement) }
   knots = draft.knots.keys()

@@ -4,7 +4,6 @@ import locale
 import router
 import widgets/dialog
 import ../desk
-import ../notation/reading { misused_variable }
 import ../research/changes { changes_between }
 import ../research/diary { Diary, Entry, Status }
 import ../research/findings { Case, Findings }
@@ -39,13 +38,13 @@ pub view EntryDialog(entry: Entry) {
         <Icon name={icons.x}/>
       </button>
     </header>
-    <p class="math result">{entry.statement().printed()}</p>
+    <p class="math result">{entry.printed()}</p>
     <p class="row marks">
       for index, given in entry.marks key index {
         <span class="tag {given.status.name}">"{given.status.name} {locale.date(given.day)}"</span>
       }
     </p>
-    if misused_variable(entry.statement()) is some(mistake) {
+    if entry.why_not_applied() is some(mistake) {
       <p class="news disputed reason">"Not applied: {mistake.message}"</p>
     }
     <label>

@@ -4,7 +4,6 @@ import text_search
 import time { Date }
 import ../desk
 import ../notation/names { raise_digits }
-import ../notation/reading { misused_variable }
 import ../research/changes { Headline, headlines }
 import ../research/diary { Entry }
 import ./formulas { Formulas }
@@ -27,9 +26,8 @@ pub view Journal() {
 
 view Matches(query: Str) {
   live found = desk.diary.entries.filter(entry => {
-    statement = entry.statement()
-    flag = if misused_variable(statement) is none { "" } else { " not applied" }
-    words = "#{entry.number} {entry.result} {statement.printed()} {entry.latest().status.name}{flag} {entry.note}"
+    flag = if entry.why_not_applied() is none { "" } else { " not applied" }
+    words = "#{entry.number} {entry.result} {entry.printed()} {entry.latest().status.name}{flag} {entry.note}"
     text_search.contains(raise_digits(words), raise_digits(query))
   })
 
@@ -58,7 +56,7 @@ view Day(day: Date) {
         <span class="entry-number">"#{entry.number}"</span>
         <span>
           "Marked {entry.status_on(day)?.name else ""}: "
-          <span class="math">{entry.statement().printed()}</span>
+          <span class="math">{entry.printed()}</span>
         </span>
       </button>
     }
@@ -75,8 +73,7 @@ view Day(day: Date) {
 
 view EntryLine(entry: Entry) {
   live status = entry.latest().status
-  live statement = entry.statement()
-  live trouble = misused_variable(@statement)
+  live trouble = entry.why_not_applied()
 
   <button
     id="entry-{entry.number}"
@@ -84,7 +81,7 @@ view EntryLine(entry: Entry) {
     on.click={desk.open_entry(entry.number)}
   >
     <span class="entry-number">"#{entry.number}"</span>
-    <span class="math result">{@statement.printed()}</span>
+    <span class="math result">{entry.printed()}</span>
     if desk.latest.sets_aside(entry.number) {
       <span class="tag disputed">"set aside"</span>
     } else if @trouble is not none and @status != :retracted {
