@@ -98,6 +98,12 @@ const unclear: List<(Text, Text)> = [
   ("for all K: 0 <= u(K) <= u(K_1)", "K₁"),
   ("for all tau: f(tau) = tau", "tau"),
   ("for all τ: f(τ) = tau", "τ"),
+  ("for all n: f(n) = a_n", "a_n"),
+  (`for all n: f(n) = a_{n}`, "a_n"),
+  ("for all K: u(K) = u_K", "u_K"),
+  ("for all n: g_n(n) <= 2", "g_n"),
+  ("for all K: u(K) <= K(3_1)", "K"),
+  ("for all n: n(n) <= 3", "n"),
 ]
 
 test "a law that misuses a variable is refused by name, but can be read from a saved diary" {
@@ -116,10 +122,17 @@ test "the name is blamed even if the law has no proper use of its variable" {
   expect echo("for all n: n >= 0").starts_with("“n” ")
 }
 
-test "a variable's letter is free in the other case, in an invariant's name, and outside laws" {
-  for text in ["for all K: u(K) ≤ u(k₁) + k", "for all n: n(n) ≤ genus(n) + n₀", "u(K*) ≤ K"] {
+test "a variable's letter is free in the other case, as part of a longer name, and outside laws" {
+  for text in [
+    "for all K: u(K) ≤ u(k₁) + k",
+    "for all n: genus(n) ≤ 3",
+    "for all n: f(n) ≤ n₀ + a_nn + a_n₁",
+    "u(K*) ≤ K + u_K",
+  ] {
     expect echo(text) == text
   }
+
+  expect echo(`for all K: w_{Kh}(K) <= c(K)`) == "for all K: w_Kh(K) ≤ c(K)"
 }
 
 test "each limit is allowed, and one more isn't" {

@@ -76,6 +76,17 @@ test "a saved result with a sum in braces is shown as it was written, and isn't 
   expect tab.texts(css(".revision .math")) == [`a_{n+1} <= 5`]
 }
 
+test "a saved law with its variable as a subscript isn't applied" {
+  tab = open_diary([])
+  import_text(tab, file_of(["f(3) = 3", "f(5) <= 9", "for all n: f(n) = a_n"]))
+  expect values(tab) == ["f(3) 3 3 0 Settled", "f(5) 0 9 9 Open"]
+  expect tab.texts(css(".entry .tag")) == ["not applied", "proved", "proved"]
+  expect tab.texts(css(".reason")) == [
+    "Not applied: “a_n” has the law's variable n as a subscript, which the page can't fill in."
+      + " Log the result knot by knot, or choose another letter if you meant something fixed.",
+  ]
+}
+
 test "a file that isn't a diary changes nothing" {
   tab = open_diary(["a <= 1"])
   import_text(tab, `{"name": "something else"}`)
