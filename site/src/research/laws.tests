@@ -27,6 +27,11 @@ table Shape    | text: Str     | is_clear: Bool {
   nested       | "u(T(2, §))"  | false
   alone        | "§"           | false
   doubled      | "2§"          | false
+  subscript    | "a_§"         | false
+  braced       | `a_{§}'`      | false
+  second       | "a_1_§"       | false
+  indexed      | `g_{§}(3_1)`  | false
+  applied      | "§(3_1)"      | false
 }
 
 data Term { shape: Shape, is_second: Bool }
