@@ -2,6 +2,10 @@
 
 const subscripts = ['₀', '₁', '₂', '₃', '₄', '₅', '₆', '₇', '₈', '₉']
 
+const low_letters = [
+  'ₐ', 'ₑ', 'ₕ', 'ᵢ', 'ⱼ', 'ₖ', 'ₗ', 'ₘ', 'ₙ', 'ₒ', 'ₚ', 'ᵣ', 'ₛ', 'ₜ', 'ᵤ', 'ᵥ', 'ₓ',
+]
+
 // The summands of a connected sum, sorted, since A # B is the same knot as B # A.
 pub data Knot { summands: List<Text> }
 
@@ -37,16 +41,21 @@ pub fn lower_digits(typed: Str) -> Text {
 }
 
 // Undoes `lower_digits`, so that whatever is copied from the page can be pasted back into it.
-pub fn raise_digits(printed: Str) -> Text {
+pub fn raise_digits(printed: Str) -> Text { raised(printed, subscripts, "0123456789") }
+
+// Spells aₙ as a_n. The page never prints such letters, but they can be pasted in.
+pub fn raise_letters(printed: Str) -> Text { raised(printed, low_letters, "aehijklmnoprstuvx") }
+
+fn raised(printed: Str, low: [Char], plain: Str) -> Text {
   var typed = "", is_in_subscript = false
   for char in printed.chars {
-    digit = subscripts.find(char)
-    match digit {
-      some(value) => typed.add(if is_in_subscript { "{value}" } else { "_{value}" })
+    position = low.find(char)
+    match position {
+      some(at) => typed.add("{if is_in_subscript { "" } else { "_" }}{plain[at..at + 1]}")
       none => typed.push_char(char)
     }
 
-    is_in_subscript = digit is not none
+    is_in_subscript = position is not none
   }
 
   typed

@@ -1,6 +1,6 @@
 // Reads a statement as a mathematician would type it.
 import unicode
-import ./names { Knot, Name, lower_digits, raise_digits }
+import ./names { Knot, Name, lower_digits, raise_digits, raise_letters }
 import ./statements { Comparison, Expression, Part, Relation, Statement }
 
 // These limits keep every sum far from overflowing, and a law's instances few.
@@ -65,15 +65,28 @@ pub fn misused_braces(text: Str) -> Mistake? {
 }
 
 // A law is applied by putting knots in place of the summands that are exactly its variables. So a
-// variable in any other knot's name, or alone as a quantity, would be taken for something fixed.
+// variable in any other knot's name, or as a quantity, an invariant or a subscript, would be taken
+// for something fixed.
 fn misused_variable(statement: Statement) -> Mistake? {
   advice = "Log the result knot by knot, or choose another letter if you meant something fixed."
   for variable in statement.variables {
     for name in statement.names() {
-      if name.knot.summands.is_empty() and name.invariant == greek(variable) {
+      if name.invariant == greek(variable) {
+        role = if name.knot.summands.is_empty() {
+          "stand alone as a quantity"
+        } else {
+          "be the name of an invariant"
+        }
+
         return Mistake {
-          message: "“{lower_digits(variable)}” is the law's variable,"
-            + " so it can't stand alone as a quantity. {advice}",
+          message: "“{lower_digits(variable)}” is the law's variable, so it can't {role}. {advice}",
+        }
+      }
+
+      if has_subscript(raise_letters(name.invariant), variable) {
+        return Mistake {
+          message: "“{lower_digits(name.invariant)}” has the law's variable {lower_digits(variable)}"
+            + " as a subscript, which the page can't fill in. {advice}",
         }
       }
 
@@ -89,6 +102,17 @@ fn misused_variable(statement: Statement) -> Mistake? {
   }
 
   none
+}
+
+// Whether the variable is all that follows one of a name's underscores, apart from any primes.
+fn has_subscript(name: Str, variable: Str) -> Bool {
+  (_, some(subscript)) = name.cut('_') else return false
+  var unprimed: Str = subscript
+  while greek(unprimed) != greek(variable) {
+    unprimed = unprimed.strip_suffix("'") else return has_subscript(subscript, variable)
+  }
+
+  true
 }
 
 const letters = ascii_set_where(byte => byte is 'a'..='z' | 'A'..='Z')

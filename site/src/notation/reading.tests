@@ -104,6 +104,8 @@ const unclear: List<(Text, Text)> = [
   ("for all n: g_n(n) <= 2", "g_n"),
   ("for all K: u(K) <= K(3_1)", "K"),
   ("for all n: n(n) <= 3", "n"),
+  ("for all n: f(n) = aₙ", "aₙ"),
+  (`for all σ: f(σ) = a_sigma`, "a_sigma"),
 ]
 
 test "a law that misuses a variable is refused by name, but can be read from a saved diary" {
@@ -126,13 +128,17 @@ test "a variable's letter is free in the other case, as part of a longer name, a
   for text in [
     "for all K: u(K) ≤ u(k₁) + k",
     "for all n: genus(n) ≤ 3",
-    "for all n: f(n) ≤ n₀ + a_nn + a_n₁",
+    "for all n: f(n) ≤ n₀ + a_nn + a_n₁ + aₘₙ",
     "u(K*) ≤ K + u_K",
   ] {
     expect echo(text) == text
   }
 
   expect echo(`for all K: w_{Kh}(K) <= c(K)`) == "for all K: w_Kh(K) ≤ c(K)"
+}
+
+test "the longest name is soon searched for a variable" {
+  expect read_statement("∀n: f(n) = a{"_a".repeat(70)}{"'".repeat(140)}") succeeds
 }
 
 test "each limit is allowed, and one more isn't" {

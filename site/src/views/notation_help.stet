@@ -34,8 +34,9 @@ pub view NotationHelp(on.pick: Text) {
       </small>
       <small class="muted">
         "A law's variable has to be a whole knot or summand, as in u(K) or u(J # K). It can't be"
-        " part of a knot's name, as in K*, -K, m(K) or K11n34, or stand alone as a quantity. Log such"
-        " a result knot by knot, or choose another letter if you meant something fixed."
+        " part of a knot's name, as in K*, -K, m(K) or K11n34, or stand alone as a quantity. Nor can"
+        " it be a subscript, as in a_K, or an invariant. Log such a result knot by knot, or choose"
+        " another letter if you meant something fixed."
       </small>
     </div>
   </menus.Popover>
