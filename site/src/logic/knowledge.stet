@@ -255,6 +255,12 @@ pub fn Knowledge.namings(self, chain: [Step]) -> List<Naming> {
   namings_for(chain, @book.value, @namers, chains.sources(chain))
 }
 
+// The entries that the chain behind one end of a quantity's range cites.
+pub fn Knowledge.sources(self, quantity: Int, side: Side) -> List<Int> {
+  chain = @why(quantity, side)
+  with_namers(chains.sources(chain), @namings(chain))
+}
+
 // A clash has only the first trouble that its entry met. This is the chain behind every bound that
 // the entry conflicts with now, whether that was found before or after.
 pub fn Knowledge.against(self, clash: Clash) -> List<Step> {

@@ -3,7 +3,7 @@ import time { Date }
 import ../logic/chains { is_drawn_from }
 import ../logic/guarantees { a_source_is_wrong, more_entries_only_narrow, ranges_hold_the_truth }
 import ../logic/knowledge { Clash }
-import ../logic/ranges { Bound, Range, entails, is_end_of, range_of, value_of }
+import ../logic/ranges { Bound, Range, Side, entails, is_end_of, range_of, value_of }
 import ../logic/review { Review, has_no_repeats }
 import ../notation/statements { Reality, value_in }
 import ./diary { Diary }
@@ -254,6 +254,17 @@ table standing(is_disputed: Bool, is_proved: Bool, is_hoped: Bool) -> Standing {
   _    | true | _    => :settled
   _    | _    | true => :tentative
   _    | _    | _    => :open
+}
+
+// The sources of contradictions among proved entries that a value's proved chains cite. One of
+// each contradiction's is wrong, but a dispute follows bounds, so the value may still be settled.
+pub fn Findings.suspects(self, quantity: Int) -> List<Int> {
+  known = @proved.known
+  cited = Set.of(Side.all.flat_map(side => known.sources(quantity, side)))
+  blamed = @proved.clashes
+    .filter(clash => clash.fault == :crossed)
+    .flat_map(clash => clash.sources() + known.other_sources(clash))
+  cited.keys().filter(entry => blamed.has(entry)).sorted()
 }
 
 fn Findings.contested(self) -> List<Bound> {

@@ -6,7 +6,7 @@ import ../desk
 import ../logic/ranges { Side }
 import ../notation/names { Name }
 import ../research/findings { Case }
-import ./chain { Chain }
+import ./chain { Chain, Citation }
 import ./funnel { Funnel }
 import ./number_line { NumberLine }
 import ./wording { statement_of }
@@ -44,6 +44,8 @@ view Reasons(name: Name, case: Case) {
     <p class="danger">
       "This rests on proved entries that the page can't reconcile, so it can't count as settled."
     </p>
+  } else {
+    <Warning suspects={desk.findings.suspects(case.quantity)}/>
   }
   for side in Side.all {
     steps = desk.findings.proved.known.why(case.quantity, side)
@@ -67,6 +69,21 @@ view Reasons(name: Name, case: Case) {
   <section>
     <h3>"Its range over time"</h3>
     <Funnel name={name}/>
+  </section>
+}
+
+view Warning(suspects: [Int]) {
+  if suspects.is_empty() { return }
+
+  <section class="warning">
+    <p class="danger">
+      "This rests on {locale.list(suspects.map(number => "#{number}"))}, which "
+      if suspects.size == 1 { "is a source" } else { "are sources" }
+      " of a contradiction among proved results."
+    </p>
+    <div class="row">
+      for number in suspects { <Citation number={number}/> }
+    </div>
   </section>
 }
 

@@ -1,5 +1,5 @@
-import test_tabs { css }
-import ../steps { chain, log_days_ago, open_diary }
+import test_tabs { BrowserTab, css }
+import ../steps { chain, log, log_days_ago, mark, open_diary, values }
 
 with test_tabs
 
@@ -43,4 +43,43 @@ test "on an earlier day, a bound has the chain that it had then" {
   tab.type("Day to show", "1")
   tab.click("a")
   expect chain(tab, ".proof-upper") == ["a ≤ 5 by #1 a ≤ 5"]
+}
+
+fn warning(tab: BrowserTab, name: Str) -> List<Text> {
+  tab.click(name)
+  found = tab.texts(css(".warning p, .warning .citation"))
+  tab.press("escape")
+  found
+}
+
+const refuted = ["for all K: u(K) <= g(K)", "g(9_35) = 1", "u(9_35) >= 1", "g(7_4) = 1"]
+
+test "a value that rests on a refuted law stays settled, and its sheet warns of that" {
+  tab = open_diary(refuted + ["u(7_4) = 2"])
+  expect values(tab).has("u(9₃₅) 1 1 0 Settled")
+  expect warning(tab, "u(9₃₅)") == [
+    "This rests on #1, which is a source of a contradiction among proved results.",
+    "#1 for all K: u(K) ≤ g(K)",
+  ]
+
+  // The first rests on no source, and the second is in dispute, which its sheet says already.
+  expect warning(tab, "g(9₃₅)") == [] and warning(tab, "u(7₄)") == []
+  mark(tab, 1, "Retract")
+  expect tab.count(css(".contradiction")) == 0 and values(tab).has("u(9₃₅) 1 ∞ ∞ Open")
+  expect warning(tab, "u(9₃₅)") == []
+}
+
+test "a tentative counterexample gives no warning, and nor do bounds that run away" {
+  tab = open_diary(refuted + ["?u(7_4) = 2", "x >= 1 <= y", "y < z < y"])
+  expect tab.count(css(".contradiction")) == 2
+  expect warning(tab, "u(9₃₅)") == [] and warning(tab, "x") == []
+}
+
+test "the warning covers a source that only names a knot, and one of an entry's other conflicts" {
+  tab = open_diary(["for all K: u(K) >= 1", "c(A) <= 3", "c(A) >= 4"])
+  expect warning(tab, "u(A)")[1..] == ["#2 c(A) ≤ 3"]
+  for text in ["x <= 5 >= y", "x <= 4 >= z", "x >= 6", "x <= 3 >= w"] { log(tab, text) }
+  log(tab, "v <= w + z + y")
+  expect warning(tab, "v").first()
+    == "This rests on #4, #5, and #7, which are sources of a contradiction among proved results."
 }
