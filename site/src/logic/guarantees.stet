@@ -62,10 +62,19 @@ pub proof fn a_source_is_wrong(clash: Clash, truth: List<Size>) {
 // entry that's set aside for crossed bounds is one of their sources, and really is out of force.
 pub proof fn the_entry_set_aside_is_a_source(review: Review, clash: Clash) {
   require review.clashes.has(clash) and clash.fault == :crossed
-  claim clash.sources().has(clash.entry)
+  claim clash.cites(clash.entry)
   claim not review.known.accepted.has(clash.entry)
 
-  if every source in clash.sources() { review.known.accepted.has(source) } {
+  if (every step in clash.chain { review.known.accepted.has(step.rule.entry) })
+      and every naming in clash.namings { review.known.accepted.has(naming.entry) } {
+    // Those name all of its subjects, so each of its rules is in force.
+    prove every step in clash.chain {
+      every subject in step.rule.subjects { review.known.namers.has(subject) }
+    }
+
+    prove cites_only(
+      clash.chain, review.known.book.value, review.known.accepted, review.known.namers,
+    )
     supported_bounds_stay(review.known, clash.chain)
   }
 }

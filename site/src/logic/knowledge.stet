@@ -79,7 +79,17 @@ pub spec fn Clash.has_run_away(self) -> Bool {
     and (@range.lower > 1_000_000_000 or times_narrowed(@set_off, @quantity) > 1000)
 }
 
-pub fn Clash.sources(self) -> List<Int> { with_namers(chains.sources(@chain), @namings) }
+// Whether an entry is one of a clash's sources.
+pub spec fn Clash.cites(self, entry: Int) -> Bool {
+  (any step in @chain { step.rule.entry == entry })
+    or any naming in @namings { naming.entry == entry }
+}
+
+pub fn Clash.sources(self) -> List<Int> {
+  claim every entry: Int { result.has(entry) == @cites(entry) }
+
+  with_namers(chains.sources(@chain), @namings)
+}
 
 // The indexes of the rules that would come into force with an entry. Those are its own, and the
 // accepted entries' rules about subjects that it would be the first to name.
@@ -94,6 +104,24 @@ fn brought_in(book: Rulebook, accepted: Set<Int>, namers: Namers, entry: Int) ->
 
 fn unnamed(subjects: [Int], namers: Namers) -> List<Int> {
   subjects.filter(subject => not namers.has(subject))
+}
+
+fn add_namer(edit namers: Namers, subjects: [Int], entry: Int) {
+  claim every subject: Int {
+    namers.get(subject)
+      == if subjects.has(subject) { some(entry) } else { (old namers).get(subject) }
+  }
+
+  for subject in subjects { namers[subject] = entry }
+}
+
+fn remove_namer(edit namers: Namers, entry: Int) {
+  claim every subject: Int {
+    namers.get(subject)
+      == if (old namers).get(subject) == entry { none } else { (old namers).get(subject) }
+  }
+
+  namers.retain((_, namer) => namer != entry)
 }
 
 // The ranges as the refused entry would have them: narrowed by its chain, and then by one use of
@@ -169,7 +197,7 @@ pub fn Knowledge.accept(edit self, entry: Int) -> Clash? {
   }
 
   claim if result is some(clash) {
-    are_all_named(clash.chain, @book.value, chains.sources(clash.chain), clash.namings)
+    are_all_named(clash.chain, @book.value, clash.namings)
       and every naming in clash.namings { naming.entry == entry or @accepted.has(naming.entry) }
   }
 
@@ -193,7 +221,7 @@ pub fn Knowledge.accept(edit self, entry: Int) -> Clash? {
   if @accepted.has(entry) { return none }
   step_count = @trail.steps.size
   fresh = unnamed(@book.named_by(entry), @namers)
-  for subject in fresh { @namers[subject] = entry }
+  add_namer(edit @namers, fresh, entry)
 
   // The earlier entries reach its subjects first, and then its own rules come in, in the order in
   // which their subjects were named.
@@ -219,7 +247,8 @@ pub fn Knowledge.accept(edit self, entry: Int) -> Clash? {
   wave.undo(edit @trail.ranges)
   @trail.steps.truncate(step_count)
   @accepted.swap_remove(entry)
-  @namers.retain((_, namer) => namer != entry)
+  remove_namer(edit @namers, entry)
+  prove every subject: Int { @namers.get(subject) == (old @namers).get(subject) }
   Clash {
     entry,
     quantity,
@@ -244,21 +273,21 @@ pub fn Knowledge.why(self, quantity: Int, side: Side) -> List<Step> {
   @trail.chain_to([@range(quantity).bound(quantity, side) else return []])
 }
 
-// The entries in force that a chain cites only for naming its subjects.
-pub fn Knowledge.namings(self, chain: [Step]) -> List<Naming> {
-  proved require cites_only(chain, @book.value, @accepted, @namers)
-  claim are_all_named(chain, @book.value, chains.sources(chain), result)
+// The entries in force which that chain cites only for naming its subjects.
+pub fn Knowledge.namings(self, quantity: Int, side: Side) -> List<Naming> {
+  spec shown = @why(quantity, side)
+  claim are_all_named(shown, @book.value, result)
   claim every naming in result {
-    @accepted.has(naming.entry) and every step in chain { step.rule.entry != naming.entry }
+    @accepted.has(naming.entry) and every step in shown { step.rule.entry != naming.entry }
   }
 
+  chain = @why(quantity, side)
   namings_for(chain, @book.value, @namers, chains.sources(chain))
 }
 
 // The entries that the chain behind one end of a quantity's range cites.
 pub fn Knowledge.sources(self, quantity: Int, side: Side) -> List<Int> {
-  chain = @why(quantity, side)
-  with_namers(chains.sources(chain), @namings(chain))
+  with_namers(chains.sources(@why(quantity, side)), @namings(quantity, side))
 }
 
 // A clash has only the first trouble that its entry met. This is the chain behind every bound that

@@ -6,11 +6,11 @@ import ./rules { Namers, Step }
 // An entry that's cited only because it names these subjects.
 pub data Naming { key entry: Int, subjects: List<Int> }
 
-// Whether each subject of a chain is named by one of these entries, or by one of these namings.
-pub spec fn are_all_named(chain: [Step], book: Rulebook, cited: [Int], namings: [Naming]) -> Bool {
+// Whether each subject of a chain is named by the entry of a step, or by one of these namings.
+pub spec fn are_all_named(chain: [Step], book: Rulebook, namings: [Naming]) -> Bool {
   every step in chain {
     every subject in step.rule.subjects {
-      (any entry in cited { book.named_by(entry).has(subject) })
+      (any other in chain { book.named_by(other.rule.entry).has(subject) })
         or any naming in namings { book.named_by(naming.entry).has(subject) }
     }
   }
@@ -23,7 +23,12 @@ pub fn namings_for(chain: [Step], book: Rulebook, namers: Namers, cited: [Int]) 
   }
 
   proved require every subject, entry in namers { book.named_by(entry).has(subject) }
-  claim are_all_named(chain, book, cited, result)
+  claim if every entry in cited {
+    any step in chain { step.rule.entry == entry }
+  } {
+    are_all_named(chain, book, result)
+  }
+
   claim every naming in result {
     not cited.has(naming.entry) and any _, entry in namers { entry == naming.entry }
   }
@@ -34,6 +39,19 @@ pub fn namings_for(chain: [Step], book: Rulebook, namers: Namers, cited: [Int]) 
 
   // The subject that was named last goes first. No earlier entry names it, so none is cited idly.
   while needed.max_by(subject => namers.position(subject) else 0) is some(subject) {
+    invariant every step in chain {
+      every it in step.rule.subjects {
+        named.has(it)
+          or needed.has(it)
+          or any naming in namings { book.named_by(naming.entry).has(it) }
+      }
+    }
+
+    invariant every it in needed { not named.has(it) }
+    invariant every naming in namings {
+      not cited.has(naming.entry) and any _, namer in namers { namer == naming.entry }
+    }
+
     entry = namers[subject]
     subjects = book.named_by(entry).filter(it => needed.has(it))
     namings.push(Naming { entry, subjects })

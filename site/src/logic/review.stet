@@ -2,7 +2,6 @@
 import ./knowledge { Clash, Knowledge }
 import ./namings { are_all_named }
 import ./rulebook { Rulebook }
-import ./chains
 
 pub type Review {
   pub readonly offered: List<Int>,
@@ -23,15 +22,19 @@ pub type Review {
       @known.book.rules.has(step.rule) and @offered.has(step.rule.entry)
     }
   }
-  claim every clash in @clashes {
-    are_all_named(clash.chain, @known.book.value, chains.sources(clash.chain), clash.namings)
-  }
+  claim every clash in @clashes { are_all_named(clash.chain, @known.book.value, clash.namings) }
   // An entry gives way only to entries that were offered before it, and are still in force.
   claim every clash in @clashes {
     any at, entry in @offered {
-      entry == clash.entry and every source in clash.sources() {
-        source == entry or (@offered[..at].has(source) and @known.accepted.has(source))
-      }
+      entry == clash.entry
+        and every step in clash.chain {
+          step.rule.entry == entry
+            or (@offered[..at].has(step.rule.entry) and @known.accepted.has(step.rule.entry))
+        }
+        and every naming in clash.namings {
+          naming.entry == entry
+            or (@offered[..at].has(naming.entry) and @known.accepted.has(naming.entry))
+        }
     }
   }
 

@@ -40,8 +40,10 @@ pub type Findings {
   }
   // Of proved entries that contradict each other, it's the last to be proved that gives way.
   claim every clash in @proved.clashes {
-    every source in clash.sources() {
-      source == clash.entry or @diary.was_marked_before(source, clash.entry, @day)
+    every source: Int {
+      if clash.cites(source) and source != clash.entry {
+        @diary.was_marked_before(source, clash.entry, @day)
+      }
     }
   }
 

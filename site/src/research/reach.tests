@@ -1,8 +1,7 @@
 // Draws diaries of laws and knots, and compares each day with a diary that has fewer entries.
 import time { Date }
-import ../logic/chains
 import ../logic/knowledge { Knowledge }
-import ../logic/namings { Naming, with_namers }
+import ../logic/namings { Naming }
 import ../logic/ranges { Side }
 import ../logic/review { Review }
 import ../logic/rules { Step }
@@ -87,8 +86,11 @@ fn proof_of(findings: Findings, chain: [Step], namings: [Naming]) -> Text {
 }
 
 fn chains_of(findings: Findings, known: Knowledge, case: Case) -> List<Text> {
-  found = Side.all.map(side => known.why(case.quantity, side)).filter(it => not it.is_empty())
-  found.map(chain => proof_of(findings, chain, known.namings(chain)))
+  Side.all
+    .map(
+      side => proof_of(findings, known.why(case.quantity, side), known.namings(case.quantity, side))
+    )
+    .filter(text => not text.is_empty())
 }
 
 fn clashes_of(findings: Findings, review: Review) -> List<Text> {
@@ -171,8 +173,7 @@ test "the entries that a chain cites give its bound by themselves, or make their
   for case in findings.cases() {
     for side in Side.all {
       bound = case.hoped.bound(case.quantity, side) else continue
-      chain = known.why(case.quantity, side)
-      alone = of_just(diary, with_namers(chains.sources(chain), known.namings(chain)))
+      alone = of_just(diary, known.sources(case.quantity, side))
       quantity = alone.theory.names.find(findings.theory.names[case.quantity])
       expect quantity is some(it) and alone.proved.known.range(it).meets(side, bound.value)
     }

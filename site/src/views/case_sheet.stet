@@ -54,7 +54,7 @@ view Reasons(name: Name, case: Case) {
       if steps.is_empty() {
         <p class="muted">{without_bound(side)}</p>
       } else {
-        <Chain steps={steps} namings={desk.findings.proved.known.namings(steps)}/>
+        <Chain steps={steps} namings={desk.findings.proved.known.namings(case.quantity, side)}/>
       }
     </section>
   }
@@ -63,7 +63,7 @@ view Reasons(name: Name, case: Case) {
     steps = desk.findings.hoped.known.why(case.quantity, side)
     <section class="hope-{side.name}">
       <h3>"Tentative {side.name} bound"</h3>
-      <Chain steps={steps} namings={desk.findings.hoped.known.namings(steps)}/>
+      <Chain steps={steps} namings={desk.findings.hoped.known.namings(case.quantity, side)}/>
     </section>
   }
   <section>
