@@ -9,15 +9,6 @@ It's written in Stet, whose pages are experimental. It has no server, and keeps 
     stet prove
     stet release        # writes the site to site/dist
 
-## Open questions for the owner
-
-The page does the first thing in each of these.
-
-1. **Should a proved law reach a knot that only a tentative, retracted or later entry names?** It does, and on every day. Take the proved laws `for all J, K: u(J # K) <= u(J) + u(K)` and `for all J, K: u(J # K) >= 2`, with `u(5_2) <= 2` and `u(0_1) = 0`. Logging `u(5_2 # 0_1) <= 2` as tentative then settles u(5₂) = 2, on earlier days too, and retracting it doesn't undo that. The chain cites only proved entries, so the value is false only because the second law fails for the unknot, and a law can't have exceptions. The alternative is to apply proved laws only to the knots that proved entries name on that day. Then a retraction could remove a bound whose chain doesn't cite it.
-2. **How far should a dispute reach?** It follows bounds, and not entries. So if one counterexample contradicts a proved law, what the law settled for other knots stays settled. Nor is every contradiction found: after `a <= 3`, `a <= c`, `c = 3` and `a >= 4`, c is settled, since the bound on a didn't come from it. The alternative is to dispute all that cites any source, or all that's linked to one, which for a common law is most of the diary.
-3. **Should a true entry be set aside because its bounds run away?** It is, as `1000a <= 999b` is after `a <= 1000000` and `b <= a`, and its values are in dispute. A later `a <= 5` doesn't bring it back, though retracting it and reinstating it on a later day does. The alternative is to follow any range that has an upper bound to its end, which can take millions of steps.
-4. **Should a quantity be able to be negative?** It can't, so `tau(K) <= 0` settles τ(K) = 0, though the real τ may be −1. The alternative is a way to say which invariants have a sign.
-
 ## Using it
 
 The page opens on an example, which is kept apart from your own diary. As you type a result, the form says what it would do.
@@ -35,27 +26,30 @@ The page opens on an example, which is kept apart from your own diary. As you ty
 
 Some LaTeX is understood, such as `\leq` and `10_{11}`, but not `\left`. A `#` makes a connected sum only at the top of a knot's name. Inside brackets or braces, as in `u(\overline{3_1 # 5_1})`, or beside a second argument, as in `d(5_1, 3_1 # 4_1)`, it's just part of one name, which keeps its order.
 
+Braces are dropped, so a result is refused if it has a plus or a minus inside braces, as `a_{n+1} <= 5` and `a - {b + c} <= 4` do. A knot's name can have one, as in `u(K_{n+1})`.
+
 ### A limit on laws
 
 A law's variable has to be a whole knot or summand, since the page can't know what a name such as `K*` means. A law is refused if:
 
 - a knot's name in it, or a summand's, contains one of its variables without being exactly one of them, as `K*`, `-K`, `m(K)` and `K11n34` do under `for all K`. Capitals and small letters differ.
-- a variable stands alone as a quantity, as in `for all n: f(n) = n`.
+- a variable stands alone as a quantity, as in `for all n: f(n) = n`, or is an invariant's whole name, as in `for all K: u(K) <= K(3_1)`.
+- a variable is the whole subscript of a quantity's or an invariant's name, as in `a_n`, `a_{n}`, `aₙ` and `g_n(n)` under `for all n`. That's all that follows an underscore, apart from primes, so `a_n'` and `a_1_n` count too.
 
-Log such a result knot by knot, as in `u(5_1*) = u(5_1)`, or choose another letter if you meant something fixed, as in `for all J: u(J # K11n34) <= u(J) + 1`. The name of an invariant, or of a quantity with no knot, is never filled in, so `a_n` is one fixed number even under `for all n`.
+Log such a result knot by knot, as in `u(5_1*) = u(5_1)`, or choose another letter if you meant something fixed, as in `for all J: u(J # K11n34) <= u(J) + 1`. The name of an invariant, or of a quantity with no knot, is never filled in. One that only contains the letter is allowed and stays fixed, so `genus(n)` and `w_{Kh}(K)` work as you'd expect, but `a_{2n}` is one fixed number even under `for all n`.
 
-A saved or exported diary that has such a law still opens, with every entry. The law is marked "not applied", with the reason, and a search for those words finds it. It can be retracted, but on no day does it give a bound, a contradiction or advice, or bring in a value or a knot.
+A saved or exported diary that has such a law, or a result with such braces, still opens, with every entry. That entry is marked "not applied", with the reason, and a search for those words finds it. It can be retracted, but on no day does it give a bound, a contradiction or advice, or bring in a value or a knot.
 
 ## The rules, and what's proved
 
-Each entry is read, a law is filled in with knots, and the outcome is translated into linear inequalities. A law that's not applied has none. The proofs start once an entry has been read and filled in, end before anything is drawn, and cover calls that return. The main theorems are in [guarantees.stet](site/src/logic/guarantees.stet) and [findings.stet](site/src/research/findings.stet).
+Each entry is read, a law is filled in with knots, and the outcome is translated into linear inequalities. An entry that's not applied has none. The proofs start once an entry has been read and filled in, end before anything is drawn, and cover calls that return. The main theorems are in [guarantees.stet](site/src/logic/guarantees.stet) and [findings.stet](site/src/research/findings.stet).
 
 These are proved:
 
-- **Every bound has a chain of entries that justifies it,** except "at least 0", which needs none. Each step uses one entry and earlier steps, and gives the bound or something that a later step uses. If the cited entries are right, so is the bound.
+- **Every bound has a chain of entries that justifies it,** except "at least 0", which needs none. Each step uses one entry and earlier steps, and gives the bound or something that a later step uses. If the cited entries are right, so is the bound. Each knot that a law is used on is named by an entry that the chain cites, and that's in force.
 - **Retracting an entry removes exactly the conclusions that have no other support.** No chain cites a retracted entry, and a bound stays as long as any chain of the entries in force supports it. An entry that's set aside, as below, isn't in force.
-- **Tentative results never make a value proved.** If the entries marked proved are right, so is every proved bound and settled value, however wrong the other entries are. No tentative entry's rules set a proved one aside. But a tentative entry can name a knot that the proved laws then reach, which may settle a value or expose a contradiction among proved entries (question 1).
-- **Contradictions come with their sources.** Every standing entry is either in force, or set aside with the chain that ran into trouble. When that chain ends in crossed bounds, it cites that entry, and the entries that it cites can't all be right. The ranges in force are never crossed. The entry that gives way is the one named under Decisions, below.
+- **Tentative results never make a value proved.** If the entries marked proved are right, so is every proved bound and settled value, however wrong the other entries are. No tentative entry sets a proved one aside. For proved bounds, a law reaches just the knots that the day's proved entries in force name. Which knots an entry names, and which are in a law's instance, is only tested.
+- **Contradictions come with their sources.** Every standing entry is either in force, or set aside with the chain that ran into trouble. When that chain ends in crossed bounds, it cites that entry, for a step or for naming a knot, and the entries that it cites can't all be right. The ranges in force are never crossed. The entry that gives way is the one named under Decisions, below.
 - **An entry that conflicts with nothing is accepted, unless its bounds run away.** They count as running away only if it raised a bound past a billion, or narrowed one quantity over 1,000 times.
 - **Each listed value has the standing that fits it.** It's in dispute just when the rule under Decisions says so, though finding the other bounds that an entry conflicts with is only tested. Otherwise it's settled if its proved bounds meet, tentative if only its tentative bounds do, and else open. Its tentative range lies within its proved one, and is right if all the standing entries are.
 - **The rules say what the entry says.** An entry's rules hold of just those numbers that make its instances true. A plain result's instance is that result as it was read, and a law's differs from the law only in its knots. Finding the instances is only tested.
@@ -64,11 +58,14 @@ These are proved:
 
 These are only tested:
 
-- Reading what's typed. Generated results are typed out in two spellings, and their rules are compared with plain arithmetic on all small numbers. Generated names that mean different things have to be shown differently.
+- Reading what's typed. Generated results are typed out in two spellings, and their rules are compared with plain arithmetic on all small numbers. So are sums in braces, unless they're refused. Generated names that mean different things have to be shown differently.
 - That every applied entry has its instances, which knots go into a law's, and which values are listed. Generated laws are compared with trying every named knot in them.
 - That a law's variable is never taken for one fixed knot or number, and that a saved diary with a refused law still opens. Generated laws have to give the same findings whatever letters they're written with.
 - That bounds which run away are always stopped, and quickly even for a law with many knots, and that a result which cancels to something false is set aside.
 - That a value which isn't in dispute rests on no bounds that one proved entry contradicts, on small generated diaries.
+- That a day's proved bounds, chains, disputes and advice are exactly those of a diary of just that day's proved entries, and that a retracted or later entry changes none of a day's findings. Generated diaries with laws are compared with those smaller ones.
+- That the entries which a chain cites give its bound by themselves, and that none is cited for naming a knot if another of them names it.
+- The warning that a value rests on a source of a contradiction.
 - That a change of status leaves an earlier day's findings alone, and that moving from day to day gives what starting afresh does.
 - That logging an improvement settles just the open values that it promised, and that no other bound does better. Both are tried by really logging bounds in small generated diaries.
 - The history and the announcements, on generated diaries too.
@@ -82,12 +79,15 @@ These are checked as the page runs:
 ## Decisions where the brief was silent
 
 - **A contradiction sets one entry aside,** since anything would follow from it. That's a tentative entry if there's one among the sources, and otherwise the one that was proved last, or within a day, the one with the highest number. It comes back by itself when the contradiction goes. So a retraction can let one entry back in, and that one can set another aside.
-- **When proved entries contradict each other,** the values in that chain, and those drawn from its bounds, are in dispute and don't count as settled. The same goes for the chain behind every other bound that the entry set aside conflicts with, whenever that bound was proved, and its entries are listed too. Those bounds are found by using each of the entry's inequalities once, on the ranges in force and the bounds in the first chain.
+- **When proved entries contradict each other,** the values in that chain, and those drawn from its bounds, are in dispute and don't count as settled. The same goes for the chain behind every other bound that the entry set aside conflicts with, whenever that bound was proved, and its entries are listed too. Those bounds are found by using each of the entry's inequalities once, on the ranges in force and the bounds in the first chain. If it alone names a knot, the laws about that knot are used too, in as many rounds as there are entries involved.
+- **A dispute follows bounds, and not entries.** So if one counterexample contradicts a proved law, what the law settled for other knots stays settled. Nor is every contradiction found: after `a <= 3`, `a <= c`, `c = 3` and `a >= 4`, c is settled, since the bound on a didn't come from it.
+- **A value's sheet warns if its proved chains cite a source of a contradiction among proved entries,** and names those sources, unless the value is in dispute already. Its standing doesn't change. Every entry that's listed with the contradiction counts. Bounds that run away give no warning.
 - **A result that cancels to something false,** such as `a + b < a + b`, is a contradiction by itself. It's shown as `a ≤ -1`.
-- **A quantity is 0 or more.** For a signature, log its absolute value.
+- **A quantity is 0 or more.** So `tau(K) <= 0` settles τ(K) = 0. For an invariant with a sign, such as a signature, log its absolute value.
 - **Bounds pass through one inequality at a time.** The page doesn't add inequalities together or split into cases, so it won't see that `a = b` and `a + b = 3` conflict.
-- **Bounds run away** if one entry narrows a quantity over 1,000 times, as `a < b` and `b < a` would, or raises it past a billion. That entry is set aside too, even if it's true and would only have closed a very wide range slowly, so the page says that it can't follow, and doesn't call it a contradiction. An upper bound over a billion is left out.
-- **A law reaches every knot that any entry names,** even a later or a retracted one, and the summands of those knots. A law that's not applied names none. A value is listed only while standing entries mention it. `A # B` is `B # A`.
+- **Bounds run away** if one entry narrows a quantity over 1,000 times, as `a < b` and `b < a` would, or raises it past a billion. That entry is set aside too, even if it's true and would only have closed a very wide range slowly, as `1000a <= 999b` would after `a <= 1000000` and `b <= a`. So the page says that it can't follow, and doesn't call it a contradiction. An upper bound over a billion is left out.
+- **A law reaches the knots that the day's entries name,** and their summands. For proved bounds, only proved entries count, and for tentative ranges the tentative ones do too. An entry that's retracted, later, set aside or not applied names none. A value is listed only while standing entries mention it. `A # B` is `B # A`.
+- **Naming a knot is support.** If a chain uses a law on a knot that none of its other entries names, it also cites the first entry in force that does, as only naming it. That entry is a source of any contradiction that the chain is in, and gives way like any other. So if earlier laws fail for a knot, it's the entry that names it which is set aside.
 - **The total gap** adds up upper − lower, over the values that have a proved upper bound.
 - **An improvement** moves one bound, as little as will do, and relies only on proved entries. It asks only for a number that can be logged, so up to 1,000,000, and leaves out values that are in dispute or would be. It never asks for a bound that would join a contradiction.
 
@@ -95,7 +95,7 @@ These are checked as the page runs:
 
 | In site/src | |
 |-|-|
-| logic/ | Ranges, rules, chains and their proofs. It knows nothing of knots or dates |
+| logic/ | Ranges, rules, chains and their proofs. It knows nothing of dates, and a knot is just a rule's "subject" |
 | notation/ | Reading and printing results |
 | research/ | The diary, its translation into rules, and its findings, history and advice |
 | desk.stet | The page's state |
