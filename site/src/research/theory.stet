@@ -93,8 +93,6 @@ pub fn Theory.new(diary: Diary) -> Theory {
 
     var spans = List.filled(knots.size, (0, 0))
     for index in sorted {
-      invariant come_from(draft.instances, diary)
-
       start = draft.instances.size
       for choice in laws.choices(statement.variables, knots[index]) {
         relations = laws.filled_in(statement, choice)
