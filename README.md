@@ -87,7 +87,7 @@ These are checked as the page runs:
 - **Bounds pass through one inequality at a time.** The page doesn't add inequalities together or split into cases, so it won't see that `a = b` and `a + b = 3` conflict.
 - **Bounds run away** if one entry narrows a quantity over 1,000 times, as `a < b` and `b < a` would, or raises it past a billion. That entry is set aside too, even if it's true and would only have closed a very wide range slowly, as `1000a <= 999b` would after `a <= 1000000` and `b <= a`. So the page says that it can't follow, and doesn't call it a contradiction. An upper bound over a billion is left out.
 - **A law reaches the knots that the day's entries name,** and their summands. For proved bounds, only proved entries count, and for tentative ranges the tentative ones do too. An entry that's retracted, later, set aside or not applied names none. A value is listed only while standing entries mention it. `A # B` is `B # A`.
-- **Naming a knot is support.** If a chain uses a law on a knot that none of its other entries names, it also cites the first entry in force that does, as only naming it. That entry is a source of any contradiction that the chain is in, and gives way like any other. So if earlier laws fail for a knot, it's the entry that names it which is set aside.
+- **Naming a knot is support.** If a chain uses a law on a knot that none of its other entries names, it also cites the first entry in force that does, as only naming it. That entry is a source of any contradiction that the chain is in, and gives way like any other. So if earlier laws fail for a knot, it's the entry that names it which is set aside. Opposed laws that are dated before the first knot therefore set aside every entry that names one, and with years of such entries the page stops answering.
 - **The total gap** adds up upper − lower, over the values that have a proved upper bound.
 - **An improvement** moves one bound, as little as will do, and relies only on proved entries. It asks only for a number that can be logged, so up to 1,000,000, and leaves out values that are in dispute or would be. It never asks for a bound that would join a contradiction.
 

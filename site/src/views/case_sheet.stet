@@ -75,7 +75,7 @@ view Reasons(name: Name, case: Case) {
 view Warning(suspects: [Int]) {
   if suspects.is_empty() { return }
 
-  <section class="warning">
+  <section class="suspects">
     <p class="danger">
       "This rests on {locale.list(suspects.map(number => "#{number}"))}, which "
       if suspects.size == 1 { "is a source" } else { "are sources" }

@@ -47,7 +47,7 @@ test "on an earlier day, a bound has the chain that it had then" {
 
 fn warning(tab: BrowserTab, name: Str) -> List<Text> {
   tab.click(name)
-  found = tab.texts(css(".warning p, .warning .citation"))
+  found = tab.texts(css(".suspects p, .suspects .citation"))
   tab.press("escape")
   found
 }

@@ -10,7 +10,7 @@ li {
 }
 li::before { content: "(" counter(step) ")"; position: absolute; top: 0.25rem; left: 0; }
 li::before, .reason { color: var(--muted-foreground); font-size: 0.85rem; }
-.naming { margin: 0; padding-left: 2.1rem; }
+.naming { margin: 0.3rem 0 0; padding-left: 2.1rem; }
 
 .citation {
   display: inline;
