@@ -41,6 +41,12 @@ test "it doesn't suggest a bound that a set-aside entry contradicts" {
   expect advice(["a <= 3", "a <= c", "2 <= d <= c", "a >= 4"]) == []
 }
 
+test "the values that it would settle are in the order in which proved entries mention them" {
+  findings = Findings(diary_of(["?c >= 0", "b <= a", "c <= a"]), march(31))
+  expect improvements(findings)[0].settles.map(it => findings.theory.names[it.0].typed())
+    == ["b", "c"]
+}
+
 test "it doesn't rely on a tentative relation" { expect advice(["a <= 1", "?a = b"]) == [] }
 
 type Small = Int where 0 <= it <= 3
@@ -98,7 +104,7 @@ test "logging any improvement settles just what it promised, and a weaker bound 
   set_time_limit(120s)
   findings = Findings(sketched(sketches), march(31))
   for Improvement { bound, settles, .. } in improvements(findings) {
-    expect settled_by_logging(findings, bound) == settles
+    expect settled_by_logging(findings, bound)?.sorted() == settles.sorted()
     weaker = Bound { ..bound, value: bound.value + if bound.side == :lower { -1 } else { 1 } }
     if weaker.value > largest_number { continue }
     expect settled_by_logging(findings, weaker) is some(fewer) and fewer.size < settles.size
