@@ -94,8 +94,8 @@ pub fn Clash.sources(self) -> List<Int> {
 // The indexes of the rules that would come into force with an entry. Those are its own, and the
 // accepted entries' rules about subjects that it would be the first to name.
 fn brought_in(book: Rulebook, accepted: Set<Int>, namers: Namers, entry: Int) -> List<Int> {
-  fresh = unnamed(book.named_by(entry), namers)
-  (book.rules_of(entry) + book.rules_about(fresh)).filter(index => {
+  fresh = Set.of(unnamed(book.named_by(entry), namers))
+  (book.rules_of(entry) + book.rules_about(fresh.keys())).filter(index => {
     rule = book.rules[index]
     (rule.entry == entry or accepted.has(rule.entry))
       and rule.subjects.all(subject => namers.has(subject) or fresh.has(subject))

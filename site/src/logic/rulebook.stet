@@ -110,7 +110,9 @@ pub fn Rulebook.rules_about(self, subjects: [Int]) -> List<Int> {
     if any subject in subjects { rule.subjects.has(subject) } { result.has(index) }
   }
 
-  subjects.flat_map(subject => @by_subject.get(subject) else []).sorted()
+  var found = subjects.flat_map(subject => @by_subject.get(subject) else []).sorted()
+  found.dedup()
+  found
 }
 
 pub fn Rulebook.rules_of(self, entry: Int) -> List<Int> {
