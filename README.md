@@ -17,26 +17,44 @@ The page opens on an example, which is kept apart from your own diary. As you ty
 |-|-|
 | Bounds | `u(10_11) <= 3`, `u(10_11) > 1`, `2 <= u(10_47) <= 3` or `u(7_4) = 2` |
 | A relation | `u(3_1 # 4_1) <= u(3_1) + u(4_1)` or `\|u(7_1) - u(5_1)\| <= 1` |
-| A law, for every knot that you name | `for all K: sigma(K) <= 2 u(K)` |
+| A law, for every knot that you name | `for all K: \|sigma(K)\| <= 2 u(K)` |
 | A law about connected sums | `for all J, K: u(J # K) <= u(J) + u(K)` |
+| A value of a signed invariant | `sigma(3_1) = -2` |
+| A law about mirror images | `for all K: sigma(K*) = -sigma(K)` |
 
 - Choose a value to see the chain behind each of its bounds.
 - Choose an entry to see what rests on it, and to retract it, reinstate it, or mark it as proved or tentative.
 - Slide the chart back to see an earlier day. A retraction counts from the day on which it's made.
 
-Some LaTeX is understood, such as `\leq` and `10_{11}`, but not `\left`. A `#` makes a connected sum only at the top of a knot's name. Inside brackets or braces, as in `u(\overline{3_1 # 5_1})`, or beside a second argument, as in `d(5_1, 3_1 # 4_1)`, it's just part of one name, which keeps its order.
+Some LaTeX is understood, such as `\leq` and `10_{11}`, but not `\left`. A `#` makes a connected sum only at the top of a knot's name. Inside a longer name's brackets or braces, as in `u(\overline{3_1 # 5_1})`, or beside a second argument, as in `d(5_1, 3_1 # 4_1)`, it's just part of one name, which keeps its order.
 
 Braces are dropped, so a result is refused if it has a plus or a minus inside braces, as `a_{n+1} <= 5` and `a - {b + c} <= 4` do. A knot's name can have one, as in `u(K_{n+1})`.
 
+### Signs
+
+A value is 0 or more, unless you mark its name as signed. To do that, type the name, such as `sigma` or `n`, under Signed, which lists the names that are. Its × unmarks it. The form also offers to mark a name when a result bounds that one quantity below 0.
+
+- A signed value starts at −∞ to ∞, and every bound on it needs a chain, even "at least 0".
+- A mark says what a name means. It isn't an entry, has no date, and holds on every day. It belongs to one diary, and is saved, exported, imported and erased with it. Nothing is signed until you say so, in old diaries too.
+- If marking or unmarking would change any of today's ranges or standings, the page first says how, and asks. Unmarking gives back exactly what was shown before.
+
+### Mirror images
+
+A final `*` or `^*` on a knot or a summand means its mirror image. `K**` is `K`, and `(A # B)*` is `A* # B*`. Round brackets that hold a whole summand only group it, so `(A # B) # C` is `A # B # C`. A value has one row, however its knot was spelled. `-(A # B)` and `m(A # B)` stay single names.
+
+The page assumes nothing more, so log what an invariant does in a mirror as a law. A law's variable may have a star, and stands for any knot, including a mirror image or a sum. Naming a knot doesn't name its mirror image, and a law is used wherever every knot that it would then mention is named. So `for all K: u(K*) = u(K)` says nothing of 3₁ until 3₁* is named too, but `for all K: c(K*) >= 3` does.
+
+Old diaries are read in the same way, so a saved law that wasn't applied only because of a star now applies, from its own day.
+
 ### A limit on laws
 
-A law's variable has to be a whole knot or summand, since the page can't know what a name such as `K*` means. A law is refused if:
+A law's variable has to be a whole knot or summand, with or without a star, since the page can't know what a name such as `-K` means. A law is refused if:
 
-- a knot's name in it, or a summand's, contains one of its variables without being exactly one of them, as `K*`, `-K`, `m(K)` and `K11n34` do under `for all K`. Capitals and small letters differ.
+- a knot's name in it, or a summand's, contains one of its variables without being one of them or its mirror image, as `-K`, `m(K)*` and `K11n34` do under `for all K`. Capitals and small letters differ.
 - a variable stands alone as a quantity, as in `for all n: f(n) = n`, or is an invariant's whole name, as in `for all K: u(K) <= K(3_1)`.
 - a variable is the whole subscript of a quantity's or an invariant's name, as in `a_n`, `a_{n}`, `aₙ` and `g_n(n)` under `for all n`. That's all that follows an underscore, apart from primes, so `a_n'` and `a_1_n` count too.
 
-Log such a result knot by knot, as in `u(5_1*) = u(5_1)`, or choose another letter if you meant something fixed, as in `for all J: u(J # K11n34) <= u(J) + 1`. The name of an invariant, or of a quantity with no knot, is never filled in. One that only contains the letter is allowed and stays fixed, so `genus(n)` and `w_{Kh}(K)` work as you'd expect, but `a_{2n}` is one fixed number even under `for all n`.
+Log such a result knot by knot, as in `u(-5_1) = u(5_1)`, or choose another letter if you meant something fixed, as in `for all J: u(J # K11n34) <= u(J) + 1`. The name of an invariant, or of a quantity with no knot, is never filled in. One that only contains the letter is allowed and stays fixed, so `genus(n)` and `w_{Kh}(K)` work as you'd expect, but `a_{2n}` is one fixed number even under `for all n`.
 
 A saved or exported diary that has such a law, or a result with such braces, still opens, with every entry. That entry is marked "not applied", with the reason, and a search for those words finds it. It can be retracted, but on no day does it give a bound, a contradiction or advice, or bring in a value or a knot.
 
@@ -82,14 +100,14 @@ These are checked as the page runs:
 - **When proved entries contradict each other,** the values in that chain, and those drawn from its bounds, are in dispute and don't count as settled. The same goes for the chain behind every other bound that the entry set aside conflicts with, whenever that bound was proved, and its entries are listed too. Those bounds are found by using each of the entry's inequalities once, on the ranges in force and the bounds in the first chain. If it alone names a knot, the laws about that knot are used too, in as many rounds as there are entries involved.
 - **A dispute follows bounds, and not entries.** So if one counterexample contradicts a proved law, what the law settled for other knots stays settled. Nor is every contradiction found: after `a <= 3`, `a <= c`, `c = 3` and `a >= 4`, c is settled, since the bound on a didn't come from it.
 - **A value's sheet warns if its proved chains cite a source of a contradiction among proved entries,** and names those sources, unless the value is in dispute already. Its standing doesn't change. Every entry that's listed with the contradiction counts. Bounds that run away give no warning.
-- **A result that cancels to something false,** such as `a + b < a + b`, is a contradiction by itself. It's shown as `a ≤ -1`.
-- **A quantity is 0 or more.** So `tau(K) <= 0` settles τ(K) = 0. For an invariant with a sign, such as a signature, log its absolute value.
+- **A result that cancels to something false,** such as `a + b < a + b`, is a contradiction by itself. It's shown as `a ≤ −1`, and if a is signed, as `a ≥ 0` too.
+- **A quantity is 0 or more, unless it's signed.** So `tau(K) <= 0` settles τ(K) = 0 until τ is marked. A mark goes by the name alone, so marking s covers both `s(K)` and a plain `s`.
 - **Bounds pass through one inequality at a time.** The page doesn't add inequalities together or split into cases, so it won't see that `a = b` and `a + b = 3` conflict.
-- **Bounds run away** if one entry narrows a quantity over 1,000 times, as `a < b` and `b < a` would, or raises it past a billion. That entry is set aside too, even if it's true and would only have closed a very wide range slowly, as `1000a <= 999b` would after `a <= 1000000` and `b <= a`. So the page says that it can't follow, and doesn't call it a contradiction. An upper bound over a billion is left out.
+- **Bounds run away** if one entry narrows a quantity over 1,000 times, as `a < b` and `b < a` would, or raises it past a billion, or lowers it past minus a billion. That entry is set aside too, even if it's true and would only have closed a very wide range slowly, as `1000a <= 999b` would after `a <= 1000000` and `b <= a`. So the page says that it can't follow, and doesn't call it a contradiction. An upper bound over a billion is left out, and so is a lower bound under minus a billion.
 - **A law reaches the knots that the day's entries name,** and their summands. For proved bounds, only proved entries count, and for tentative ranges the tentative ones do too. An entry that's retracted, later, set aside or not applied names none. A value is listed only while standing entries mention it. `A # B` is `B # A`.
 - **Naming a knot is support.** If a chain uses a law on a knot that none of its other entries names, it also cites the first entry in force that does, as only naming it. That entry is a source of any contradiction that the chain is in, and gives way like any other. So if earlier laws fail for a knot, it's the entry that names it which is set aside. Opposed laws that are dated before the first knot therefore set aside every entry that names one, and with years of such entries the page stops answering.
-- **The total gap** adds up upper − lower, over the values that have a proved upper bound.
-- **An improvement** moves one bound, as little as will do, and relies only on proved entries. It asks only for a number that can be logged, so up to 1,000,000, and leaves out values that are in dispute or would be. It never asks for a bound that would join a contradiction.
+- **The total gap** adds up upper − lower, over the values that have both proved bounds. The rest are called unbounded.
+- **An improvement** moves one bound, as little as will do, and relies only on proved entries. It asks only for a number that can be logged, so from −1,000,000 to 1,000,000, and leaves out values that are in dispute or would be. It never asks for a bound that would join a contradiction.
 
 ## The code
 
