@@ -6,12 +6,26 @@ const low_letters = [
   'ₐ', 'ₑ', 'ₕ', 'ᵢ', 'ⱼ', 'ₖ', 'ₗ', 'ₘ', 'ₙ', 'ₒ', 'ₚ', 'ᵣ', 'ₛ', 'ₜ', 'ᵤ', 'ᵥ', 'ₓ',
 ]
 
+// A knot that the page knows only by its name, or that knot's mirror image.
+pub data Summand { name: Text, is_mirrored: Bool = false }
+
+pub Summand is Ordered
+
+pub fn Summand.mirrored(self) -> Summand { Summand { ..self, is_mirrored: not @is_mirrored } }
+
+pub fn Summand.typed(self) -> Text {
+  if not @is_mirrored { return @name }
+
+  // A name's own caret mustn't be read back as part of the star.
+  if @name.ends_with("^") { "{@name}^*" } else { "{@name}*" }
+}
+
 // The summands of a connected sum, sorted, since A # B is the same knot as B # A.
-pub data Knot { summands: List<Text> }
+pub data Knot { summands: List<Summand> }
 
-pub fn Knot.new(summands: [Text]) -> Knot { Knot { summands: summands.sorted() } }
+pub fn Knot.new(summands: [Summand]) -> Knot { Knot { summands: summands.sorted() } }
 
-pub fn Knot.typed(self) -> Text { @summands.join(" # ") }
+pub fn Knot.typed(self) -> Text { @summands.map(summand => summand.typed()).join(" # ") }
 
 // A name with no knot, such as n, has no summands.
 pub data Name { invariant: Text, knot: Knot }

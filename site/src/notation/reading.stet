@@ -1,6 +1,7 @@
 // Reads a statement as a mathematician would type it.
 import unicode
-import ./names { Knot, Name, lower_digits, raise_digits, raise_letters }
+import ./names { Name, Summand, lower_digits, raise_digits, raise_letters }
+import ./knots { read_knot }
 import ./statements { Comparison, Expression, Part, Relation, Statement }
 
 // These limits keep every sum far from overflowing, and a law's instances few.
@@ -24,12 +25,13 @@ pub fn read_statement(text: Str) -> Statement fails Mistake {
   if misused_braces(text) is some(mistake) { fail mistake }
   statement = parse(text)
   if misused_variable(statement) is some(mistake) { fail mistake }
+  if overlong_sum(statement) is some(mistake) { fail mistake }
   check_statement(statement)
   statement
 }
 
-// A saved diary may have a result that misuses braces or a variable, or has a command such as
-// \left. It has to open, so this lets those through.
+// A saved diary may have a result that can't be applied, or has a command such as \left. It has to
+// open, so this lets those through.
 pub fn read_saved_statement(text: Str) -> Statement fails Mistake {
   statement = parse(text)
   check_statement(statement)
@@ -38,7 +40,13 @@ pub fn read_saved_statement(text: Str) -> Statement fails Mistake {
 
 // Why a saved result, which was read as this statement, can't be applied.
 pub fn why_not_applied(text: Str, statement: Statement) -> Mistake? {
-  misused_braces(text) else misused_variable(statement)
+  misused_braces(text) else misused_variable(statement) else overlong_sum(statement)
+}
+
+// Brackets once made a sum count as one knot, so a saved result can be over this limit.
+fn overlong_sum(statement: Statement) -> Mistake? {
+  if statement.names().all(name => name.knot.summands.size <= most_summands) { return none }
+  Mistake { message: "A connected sum can have up to {most_summands} knots." }
 }
 
 // Braces are dropped, so a sign inside them would split what they held together. A knot's name,
@@ -90,7 +98,7 @@ fn misused_variable(statement: Statement) -> Mistake? {
         }
       }
 
-      for summand in name.knot.summands {
+      for summand in name.knot.summands.map(it => it.typed()) {
         if summand.contains(variable) and not statement.variables.has(summand) {
           return Mistake {
             message: "“{lower_digits(summand)}” contains the law's variable {lower_digits(variable)},"
@@ -203,7 +211,8 @@ fn check_variables(statement: Statement) {
 
   // A saved law whose variable is lost in a longer name isn't applied, but it has to open.
   if misused_variable(statement) is not none { return }
-  if not statement.names().any(name => variables.all(it => name.knot.summands.has(it))) {
+  if not statement.names()
+      .any(name => variables.all(it => name.knot.summands.has(Summand { name: it }))) {
     fail Mistake { message: "This law needs a quantity such as u({variables.join(" # ")})." }
   }
 }
@@ -311,37 +320,13 @@ table greek(word: Str) -> Str {
 
 fn Reader.name(edit self) -> Name {
   word = @word("a number or a quantity")
-  var summands = List<Text>()
+  var pieces = List<Text>()
   if @skip('(') {
-    while summands.is_empty() or @skip('#') { summands.push(@summand()) }
+    while pieces.is_empty() or @skip('#') { pieces.push(@summand()) }
     if not @skip(')') { fail @expected("a closing bracket") }
   }
 
-  if summands.size > most_summands {
-    fail Mistake { message: "A connected sum can have up to {most_summands} knots." }
-  }
-
-  // In d(A, B # C), the sum isn't of “A, B” and C. So that's one name, and keeps its order.
-  if summands.any(it => has_second_argument(it)) { summands = [summands.join(" # ")] }
-  Name { invariant: greek(word), knot: Knot(summands) }
-}
-
-// Whether there's a comma outside all brackets, and not in a subscript such as that of T_{3,4}.
-fn has_second_argument(summand: Str) -> Bool {
-  (base, subscript) = summand.cut_last('_')
-  is_list = subscript is some(numbers)
-    and numbers.bytes.all(byte => byte.is_digit() or byte is ',' | '-' | '*' | '^' | '\'')
-    and base.bytes.last() is some(last)
-    and not last.is_digit()
-
-  var depth = 0
-  for byte in (if is_list { base } else { summand }).bytes {
-    if byte is '(' | '[' { depth += 1 }
-    if byte is ')' | ']' { depth -= 1 }
-    if byte == ',' and depth <= 0 { return true }
-  }
-
-  false
+  Name { invariant: greek(word), knot: read_knot(pieces) }
 }
 
 // A knot can be called almost anything, such as 8_19, -7_1, T(3,4) or Conway knot.

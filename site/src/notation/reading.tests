@@ -165,6 +165,45 @@ test "a distance from a number bounds a quantity on both sides" {
 }
 
 test "no run of symbols makes the reader panic" (picks: List<u8>) {
-  symbols = ["u", "(", ")", "#", "K", "_", "₁", "2", "<", "=", "|", "-", "+", " ", "∀", ":", ","]
+  symbols = [
+    "u", "(", ")", "#", "K", "_", "₁", "2", "<", "=", "|", "-", "+", " ", "∀", ":", ",", "*", "^",
+  ]
   _ = echo(picks.map(pick => symbols[Int(pick) % symbols.size]).join(""))
+}
+
+const respellings: List<(Text, Text)> = [
+  ("3_1^*", "3₁*"),
+  (`3_1^{*}`, "3₁*"),
+  ("3_1 ^ * * *", "3₁*"),
+  ("3_1**", "3₁"),
+  ("((3_1*))*", "3₁"),
+  ("(3_1 # 7_1*)*", "3₁* # 7₁"),
+  ("(C # (B # A)^*) # A", "A # A* # B* # C"),
+  (`{B # A}* # C`, "A* # B* # C"),
+  (`(T_{3,4}) * # T_{3,4} * # (T(3,4))*`, "T(3,4)* # T₃,4* # T₃,4*"),
+  ("(-A # m(B))*", "-A* # m(B)*"),
+  ("(K^)*", "K^^*"),
+]
+
+test "a knot is printed in one way, however its stars and brackets are written" {
+  for (typed, printed) in respellings {
+    expect echo("u({typed}) = 1") == "u({printed}) = 1"
+    expect read_statement("u({printed}) = 1") == read_statement("u({typed}) = 1")
+  }
+}
+
+test "brackets and stars that aren't around or after a whole knot are part of its name" {
+  for name in [
+    "-(B # A)", "m(B # A)", "m(A**)", "(A)(B)", "(B # A)'", "(-2,3,7)", "(A,C # B)", "()", "(A #)",
+    "*", "^*", "A*B", "A,B*", "A,C # B**",
+  ] {
+    expect read_statement("u({name}) = 1").names()[0].knot.summands == [Summand { name }]
+  }
+}
+
+test "brackets don't get round the limit on a sum, though a saved one still opens" {
+  text = "u((a # b # c # d)* # (e # f # g)) = 7"
+  expect echo(text) == "A connected sum can have up to 6 knots."
+  expect why_not_applied(text, read_saved_statement(text))?.message == echo(text)
+  expect echo("u({"(".repeat(146)}a{")".repeat(146)}) = 1") == "u(a) = 1"
 }

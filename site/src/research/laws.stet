@@ -1,5 +1,5 @@
 // A law, such as "for all K: g_4(K) <= u(K)", is applied to each knot that the diary names.
-import ../notation/names { Knot, Name }
+import ../notation/names { Knot, Name, Summand }
 import ../notation/statements { Expression, Part, Relation, Statement }
 
 // The knot that each of a law's variables stands for.
@@ -9,7 +9,7 @@ pub type Choice = Map<Text, Knot>
 fn splits(knot: Knot) -> List<(Knot, Knot)> {
   var found = Set<(Knot, Knot)>()
   for mask in 1..(1 << knot.summands.size) - 1 {
-    var left = List<Text>(), right = List<Text>()
+    var left = List<Summand>(), right = List<Summand>()
     for index, summand in knot.summands {
       if ((mask >> index) & 1) == 1 { left.push(summand) } else { right.push(summand) }
     }
@@ -74,6 +74,7 @@ fn filled_side(side: Expression, choice: Choice) -> Expression {
 }
 
 fn substitute(name: Name, choice: Choice) -> Name {
-  summands = name.knot.summands.flat_map(summand => choice.get(summand)?.summands else [summand])
+  summands =
+    name.knot.summands.flat_map(summand => choice.get(summand.typed())?.summands else [summand])
   Name { invariant: name.invariant, knot: Knot(summands) }
 }

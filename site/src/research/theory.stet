@@ -199,7 +199,7 @@ fn Draft.name_knots(edit self, entry: Int, statement: Statement) {
   claim identical(@instances, old @instances)
 
   for name in statement.names() {
-    fixed = Knot(name.knot.summands.filter(summand => not statement.variables.has(summand)))
+    fixed = Knot(name.knot.summands.filter(summand => not statement.variables.has(summand.name)))
     for knot in laws.knots_within(fixed) {
       @book.name(entry, @knots.get_or_insert(knot, @knots.size))
     }
