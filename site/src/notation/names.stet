@@ -25,6 +25,8 @@ pub data Knot { summands: List<Summand> }
 
 pub fn Knot.new(summands: [Summand]) -> Knot { Knot { summands: summands.sorted() } }
 
+pub fn Knot.mirrored(self) -> Knot { Knot(@summands.map(summand => summand.mirrored())) }
+
 pub fn Knot.typed(self) -> Text { @summands.map(summand => summand.typed()).join(" # ") }
 
 // A name with no knot, such as n, has no summands.

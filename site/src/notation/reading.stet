@@ -1,6 +1,6 @@
 // Reads a statement as a mathematician would type it.
 import unicode
-import ./names { Name, Summand, lower_digits, raise_digits, raise_letters }
+import ./names { Name, lower_digits, raise_digits, raise_letters }
 import ./knots { read_knot }
 import ./statements { Comparison, Expression, Part, Relation, Statement }
 
@@ -25,8 +25,8 @@ pub fn read_statement(text: Str) -> Statement fails Mistake {
   if misused_braces(text) is some(mistake) { fail mistake }
   statement = parse(text)
   if misused_variable(statement) is some(mistake) { fail mistake }
-  if overlong_sum(statement) is some(mistake) { fail mistake }
   check_statement(statement)
+  if why_not_applied(text, statement) is some(mistake) { fail mistake }
   statement
 }
 
@@ -40,7 +40,16 @@ pub fn read_saved_statement(text: Str) -> Statement fails Mistake {
 
 // Why a saved result, which was read as this statement, can't be applied.
 pub fn why_not_applied(text: Str, statement: Statement) -> Mistake? {
-  misused_braces(text) else misused_variable(statement) else overlong_sum(statement)
+  misused_braces(text)
+    else misused_variable(statement)
+    else overlong_sum(statement)
+    else missing_anchor(statement)
+}
+
+// A law that was saved with a star on its variable was never checked for this.
+fn missing_anchor(statement: Statement) -> Mistake? {
+  if statement.variables.is_empty() or statement.anchor() is not none { return none }
+  Mistake { message: "This law needs a quantity such as u({statement.variables.join(" # ")})." }
 }
 
 // Brackets once made a sum count as one knot, so a saved result can be over this limit.
@@ -72,9 +81,9 @@ pub fn misused_braces(text: Str) -> Mistake? {
   none
 }
 
-// A law is applied by putting knots in place of the summands that are exactly its variables. So a
-// variable in any other knot's name, or as a quantity, an invariant or a subscript, would be taken
-// for something fixed.
+// A law is applied by putting knots in place of the summands that are its variables, or their
+// mirror images. So a variable in any other knot's name, or as a quantity, an invariant or a
+// subscript, would be taken for something fixed.
 fn misused_variable(statement: Statement) -> Mistake? {
   advice = "Log the result knot by knot, or choose another letter if you meant something fixed."
   for variable in statement.variables {
@@ -98,11 +107,11 @@ fn misused_variable(statement: Statement) -> Mistake? {
         }
       }
 
-      for summand in name.knot.summands.map(it => it.typed()) {
-        if summand.contains(variable) and not statement.variables.has(summand) {
+      for summand in name.knot.summands {
+        if summand.name.contains(variable) and not statement.variables.has(summand.name) {
           return Mistake {
-            message: "“{lower_digits(summand)}” contains the law's variable {lower_digits(variable)},"
-              + " and the page can't know what such a name means. {advice}",
+            message: "“{lower_digits(summand.typed())}” contains the law's variable"
+              + " {lower_digits(variable)}, and the page can't know what such a name means. {advice}",
           }
         }
       }
@@ -207,13 +216,6 @@ fn check_variables(statement: Statement) {
   variables = statement.variables
   if variables.size > 2 or Set.of(variables).size < variables.size {
     fail Mistake { message: "A law is about one knot or two, as in “for all K, J:”." }
-  }
-
-  // A saved law whose variable is lost in a longer name isn't applied, but it has to open.
-  if misused_variable(statement) is not none { return }
-  if not statement.names()
-      .any(name => variables.all(it => name.knot.summands.has(Summand { name: it }))) {
-    fail Mistake { message: "This law needs a quantity such as u({variables.join(" # ")})." }
   }
 }
 

@@ -87,10 +87,13 @@ const unclear: List<(Text, Text)> = [
   ("for all K: u(m(K)) = u(K)", "m(K)"),
   ("for all K: u(mK) = u(K)", "mK"),
   (`for all K: u(\bar{K}) = u(K)`, `\barK`),
-  ("for all K: g_4(K # K*) = 0", "K*"),
+  ("for all K: u(m(K)*) = u(K)", "m(K)*"),
+  ("for all K: u(K11n34*) <= u(K)", "K11n34*"),
+  ("for all K: u(-(K*)) = u(K)", "-(K*)"),
+  ("for all K: d(3_1, K*) <= u(K)", "3₁,K*"),
   (`for all K: u(\overline{3_1 # K}) >= 1`, `\overline(3₁ # K)`),
   ("for all K: d(K # 3_1, 4_1) >= 1", "K # 3₁,4₁"),
-  ("for all J, K: u(J # K) <= u(J*) + u(K)", "J*"),
+  ("for all J, K: u(J # K) <= u(-J*) + u(K)", "-J*"),
   ("for all n: R(n) < R(n+1)", "n+1"),
   ("for all n: f(n) = n", "n"),
   ("for all K: u(K # K11n34) <= u(K) + 1", "K11n34"),
@@ -120,7 +123,7 @@ test "a law that misuses a variable is refused by name, but can be read from a s
 }
 
 test "the name is blamed even if the law has no proper use of its variable" {
-  expect echo("for all K: u(K*) <= 2").starts_with("“K*” ")
+  expect echo("for all K: u(-K) <= 2").starts_with("“-K” ")
   expect echo("for all n: n >= 0").starts_with("“n” ")
 }
 
@@ -197,7 +200,7 @@ test "brackets and stars that aren't around or after a whole knot are part of it
     "-(B # A)", "m(B # A)", "m(A**)", "(A)(B)", "(B # A)'", "(-2,3,7)", "(A,C # B)", "()", "(A #)",
     "*", "^*", "A*B", "A,B*", "A,C # B**",
   ] {
-    expect read_statement("u({name}) = 1").names()[0].knot.summands == [Summand { name }]
+    expect read_statement("u({name}) = 1").names()[0].knot.summands == [names.Summand { name }]
   }
 }
 
@@ -206,4 +209,15 @@ test "brackets don't get round the limit on a sum, though a saved one still open
   expect echo(text) == "A connected sum can have up to 6 knots."
   expect why_not_applied(text, read_saved_statement(text))?.message == echo(text)
   expect echo("u({"(".repeat(146)}a{")".repeat(146)}) = 1") == "u(a) = 1"
+}
+
+test "a law's variable may have a star" {
+  expect echo("for all K: g_4(K^* # K) = 0") == "for all K: g₄(K # K*) = 0"
+  expect echo("for all J, K: u((J # K*)*) <= u((J))") == "for all J, K: u(J* # K) ≤ u(J)"
+}
+
+test "a saved law with a star opens, even if none of its knots has both variables" {
+  text = "for all J, K: u(J*) <= u(K)"
+  expect echo(text) == "This law needs a quantity such as u(J # K)."
+  expect why_not_applied(text, read_saved_statement(text))?.message == echo(text)
 }

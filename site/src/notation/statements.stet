@@ -1,5 +1,5 @@
 // What a diary entry says, in the shape in which it was written.
-import ./names { Name }
+import ./names { Knot, Name }
 
 pub table Comparison | sign: Str {
   at_most            | "≤"
@@ -67,6 +67,13 @@ pub fn Expression.names(self) -> List<Name> { @parts.filter_map(part => part.nam
 pub fn Relation.names(self) -> List<Name> { @left.names() + @right.names() }
 
 pub fn Statement.names(self) -> List<Name> { @relations.flat_map(relation => relation.names()) }
+
+// The first knot in a law that has all of its variables, with or without stars.
+pub fn Statement.anchor(self) -> Knot? {
+  @names()
+    .map(name => name.knot)
+    .first_where(knot => @variables.all(variable => knot.summands.any(it => it.name == variable)))
+}
 
 pub fn Statement.kind(self) -> Kind {
   if not @variables.is_empty() { return :law }

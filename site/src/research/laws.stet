@@ -25,13 +25,18 @@ pub fn knots_within(knot: Knot) -> List<Knot> {
   if knot.summands.is_empty() { [] } else { [knot] + splits(knot).map(split => split.0) }
 }
 
-// A law about two knots is about their sum, so it's tried on the pairs whose sum is this knot.
-pub fn choices(variables: [Text], knot: Knot) -> List<Choice> {
-  match variables {
-    [first, second] =>
-      splits(knot).map(split => Map.of([(first, split.0), (second, split.1)], pair => pair))
-    else => [Map.of(variables, variable => (variable, knot))]
+// A law about two knots is about their sum, so it's tried on the pairs whose sum is this knot. The
+// anchor has to come out as a named knot, so a variable that's only starred there stands for a
+// mirror image, which needn't be named itself.
+pub fn choices(variables: [Text], anchor: Knot, knot: Knot) -> List<Choice> {
+  ways: List<List<(Text, Knot)>> = match variables {
+    [first, second] => splits(knot).map(split => [(first, split.0), (second, split.1)])
+    else => [variables.map(variable => (variable, knot))]
   }
+
+  ways.map(way => Map.of(way, ((name, part)) => {
+    (name, if anchor.summands.has(Summand { name }) { part } else { part.mirrored() })
+  }))
 }
 
 // Whether these have the same signs, numbers and invariants, in the same places.
@@ -74,7 +79,10 @@ fn filled_side(side: Expression, choice: Choice) -> Expression {
 }
 
 fn substitute(name: Name, choice: Choice) -> Name {
-  summands =
-    name.knot.summands.flat_map(summand => choice.get(summand.typed())?.summands else [summand])
+  summands = name.knot.summands.flat_map(summand => match choice.get(summand.name) {
+    some(knot) => if summand.is_mirrored { knot.mirrored().summands } else { knot.summands }
+    none => [summand]
+  })
+
   Name { invariant: name.invariant, knot: Knot(summands) }
 }

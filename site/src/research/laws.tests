@@ -16,22 +16,24 @@ table Letters | first: Str | second: Str {
 }
 
 // Ways to write a quantity, with § for a variable, and whether the page can know what they mean.
-table Shape    | text: Str     | is_clear: Bool {
-  whole        | "g(§)"        | true
-  summand      | "u(§ # 3_1)"  | true
-  fixed_knot   | "u(9_42)"     | true
-  fixed_number | "c"           | true
-  starred      | "u(§*)"       | false
-  negated      | "u(3_1 # -§)" | false
-  barred       | `u(\bar{§})`  | false
-  nested       | "u(T(2, §))"  | false
-  alone        | "§"           | false
-  doubled      | "2§"          | false
-  subscript    | "a_§"         | false
-  braced       | `a_{§}'`      | false
-  second       | "a_1_§"       | false
-  indexed      | `g_{§}(3_1)`  | false
-  applied      | "§(3_1)"      | false
+table Shape    | text: Str        | is_clear: Bool {
+  whole        | "g(§)"           | true
+  summand      | "u(§ # 3_1)"     | true
+  fixed_knot   | "u(9_42)"        | true
+  fixed_number | "c"              | true
+  starred      | "u(§*)"          | true
+  grouped      | "g((§ # 3_1)^*)" | true
+  lost_star    | "u(m(§)*)"       | false
+  negated      | "u(3_1 # -§)"    | false
+  barred       | `u(\bar{§})`     | false
+  nested       | "u(T(2, §))"     | false
+  alone        | "§"              | false
+  doubled      | "2§"             | false
+  subscript    | "a_§"            | false
+  braced       | `a_{§}'`         | false
+  second       | "a_1_§"          | false
+  indexed      | `g_{§}(3_1)`     | false
+  applied      | "§(3_1)"         | false
 }
 
 data Term { shape: Shape, is_second: Bool }

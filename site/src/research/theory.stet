@@ -1,7 +1,7 @@
 // Translates a diary's entries into rules. It takes them all, whatever their status, so that a
 // retraction changes which rules are in force and nothing else. A rule's subjects are its knots, so
-// it's in force only while those are named. A saved result that misuses braces or a variable is
-// left out, and so gives no rules and names no knots.
+// it's in force only while those are named. A saved result that can't be applied is left out, and
+// so gives no rules and names no knots.
 import ../logic/ranges { Bound }
 import ../logic/rulebook { Rulebook }
 import ../notation/names { Knot, Name, lower_digits }
@@ -91,10 +91,11 @@ pub fn Theory.new(diary: Diary) -> Theory {
       continue
     }
 
+    anchor = statement.anchor() else panic("a law with no anchor isn't applied")
     var spans = List.filled(knots.size, (0, 0))
     for index in sorted {
       start = draft.instances.size
-      for choice in laws.choices(statement.variables, knots[index]) {
+      for choice in laws.choices(statement.variables, anchor, knots[index]) {
         relations = laws.filled_in(statement, choice)
         draft.add(entry, relations, draft.knots_in(relations, index) else continue)
       }
@@ -206,8 +207,8 @@ fn Draft.name_knots(edit self, entry: Int, statement: Statement) {
   }
 }
 
-// The knots in an instance of a law, from the one that was put in it. Returns none if there's a new
-// one, since a law could go on making them.
+// The knots in an instance of a law, from the one that it was tried on. Returns none if there's a
+// new one, since a law could go on making them.
 fn Draft.knots_in(self, relations: [Relation], chosen: Int) -> List<Int>? {
   var knots: List<Int> = [chosen]
   for name in relations.flat_map(relation => relation.names()) {

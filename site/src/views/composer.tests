@@ -62,10 +62,10 @@ test "the form says what a result would do, without logging it" {
   expect tab.count(css(".entry")) == 1
 }
 
-test "a law about mirror images is refused, and the form says which name is the trouble" {
+test "a law about reversed knots is refused, and the form says which name is the trouble" {
   tab = open_diary(["u(3_1) = 1", "u(5_1) <= 2"])
-  law = "for all K: u(K*) = u(K)"
-  refusal = "“K*” contains the law's variable K, and the page can't know what such a name means."
+  law = "for all K: u(-K) = u(K)"
+  refusal = "“-K” contains the law's variable K, and the page can't know what such a name means."
     + " Log the result knot by knot, or choose another letter if you meant something fixed."
   for status in ["Proved", "Tentative"] {
     tab.click(css(".composer button", text: status))
@@ -90,18 +90,18 @@ test "a name can be finished from the keyboard, and that doesn't log anything" {
 test "the notation help gives the limit on a law's variables" {
   tab = open_diary([])
   tab.click("Notation")
-  expect tab.has_text(css(".samples"), "It can't be part of a knot's name, as in K*")
+  expect tab.has_text(css(".samples"), "It can't be part of a knot's name, as in -K")
   expect tab.has_text(css(".samples"), "or stand alone as a quantity")
 }
 
 test "every sample of the notation can be picked and logged" {
   set_time_limit(120s)
   tab = open_diary([])
-  for position in 1..=7 {
+  for position in 1..=8 {
     tab.click("Notation")
     tab.click(css(".samples button:nth-child({position})"))
     tab.click("Log it")
   }
 
-  expect tab.count(css(".entry")) == 7 and tab.count(css(".contradiction")) == 0
+  expect tab.count(css(".entry")) == 8 and tab.count(css(".contradiction")) == 0
 }

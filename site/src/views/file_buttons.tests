@@ -31,10 +31,10 @@ test "an import asks before it replaces a diary, even while the example is open"
 const older_diary = `{"entries":[`
   + `{"number":1,"result":"u(3_1) = 1","note":"","marks":[{"day":"2020-03-01","status":"proved"}]},`
   + `{"number":2,"result":"u(5_1) <= 2","note":"","marks":[{"day":"2020-03-02","status":"proved"}]},`
-  + `{"number":3,"result":"for all K: u(K*) = u(K)","note":"Mirror the diagram.",`
+  + `{"number":3,"result":"for all K: u(-K) = u(K)","note":"Reverse the diagram.",`
   + `"marks":[{"day":"2020-03-03","status":"tentative"},{"day":"2020-03-04","status":"proved"}]}]}`
 
-test "a saved law about mirror images is kept as it was written, and isn't applied" {
+test "a saved law about reversed knots is kept as it was written, and isn't applied" {
   tab = open_diary([])
   if each("stored", "imported") == "stored" {
     tab.store(:unsent, "diary", older_diary)
@@ -43,10 +43,10 @@ test "a saved law about mirror images is kept as it was written, and isn't appli
     import_text(tab, older_diary)
   }
 
-  expect tab.texts(css(".entry .result")) == ["for all K: u(K*) = u(K)", "u(5₁) ≤ 2", "u(3₁) = 1"]
+  expect tab.texts(css(".entry .result")) == ["for all K: u(-K) = u(K)", "u(5₁) ≤ 2", "u(3₁) = 1"]
   expect tab.texts(css(".entry .tag")) == ["not applied", "proved", "proved"]
-  expect tab.has_text(css("#entry-3 .reason"), "Not applied: “K*” contains the law's variable K")
-  expect tab.texts(css("#entry-3 .note")) == ["Mirror the diagram."]
+  expect tab.has_text(css("#entry-3 .reason"), "Not applied: “-K” contains the law's variable K")
+  expect tab.texts(css("#entry-3 .note")) == ["Reverse the diagram."]
   expect values(tab) == ["u(3₁) 1 1 0 Settled", "u(5₁) 0 2 2 Open"]
   expect tab.texts(css(".day > .news")) == ["Settled: u(3₁) = 1."]
   log(tab, "u(5_1) >= 2")

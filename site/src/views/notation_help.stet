@@ -10,6 +10,7 @@ const samples: List<(Text, Text)> = [
   ("Knots that are one change apart", "|u(7_1) - u(5_1)| <= 1"),
   ("A law, for every knot that you name", "for all K: sigma(K) <= 2 u(K)"),
   ("A law about connected sums", "for all J, K: g(J # K) = g(J) + g(K)"),
+  ("A law about mirror images", "for all K: u(K*) = u(K)"),
 ]
 
 pub view NotationHelp(on.pick: Text) {
@@ -33,8 +34,13 @@ pub view NotationHelp(on.pick: Text) {
         "Call your quantities what you like. Each is a whole number: 0, 1, 2 and so on."
       </small>
       <small class="muted">
-        "A law's variable has to be a whole knot or summand, as in u(K) or u(J # K). It can't be"
-        " part of a knot's name, as in K*, -K, m(K) or K11n34, or stand alone as a quantity. Nor can"
+        "A final * or ^* means a mirror image, so K** is K, and (A # B)* is A* # B*. What an"
+        " invariant does in a mirror is a law for you to log. Naming a knot doesn't name its mirror"
+        " image."
+      </small>
+      <small class="muted">
+        "A law's variable has to be a whole knot or summand, as in u(K) or u(J # K*). It can't be"
+        " part of a knot's name, as in -K, m(K) or K11n34, or stand alone as a quantity. Nor can"
         " it be a subscript, as in a_K, or an invariant. Log such a result knot by knot, or choose"
         " another letter if you meant something fixed."
       </small>
