@@ -1,9 +1,9 @@
 // All that follows from a set of entries. They're accepted one at a time, and one that contradicts
 // the others is refused, since anything at all would follow from a contradiction. A rule is
 // in force only while its entry is accepted, and accepted entries name all of its subjects.
-import ./chains { concludes, is_all_needed, is_chain }
+import ./chains { concludes, is_all_needed, is_chain, shows }
 import ./namings { Naming, are_all_named, namings_for, with_namers }
-import ./ranges { Bound, Range, Side, entails, is_end_of, is_uncrossed, range_of, value_of }
+import ./ranges { Bound, Range, Side, allows, entails, is_end_of, is_uncrossed, range_of, value_of }
 import ./rulebook { Rulebook }
 import ./rules { Namers, Rule, Step, ceiling, place_of }
 import ./trail { Trail, distance, times_narrowed, trail_holds_the_truth }
@@ -35,7 +35,7 @@ pub type Knowledge {
     every subject in @book.named_by(entry) { @namers.has(subject) }
   }
   // Every bound was reached by a chain, and every step uses a rule that's in force.
-  claim @trail.is_justified()
+  claim @trail.is_justified(@book.starts)
   claim cites_only(@trail.steps, @book.value, @accepted, @namers)
   // Crossed bounds are always noticed, so they're never in force.
   claim is_uncrossed(@trail.ranges)
@@ -50,22 +50,22 @@ pub spec fn cites_only(steps: [Step], book: Rulebook, accepted: Set<Int>, namers
   }
 }
 
-pub spec fn Knowledge.is_true_of(self, truth: [Size]) -> Bool {
-  every rule in @book.rules {
+pub spec fn Knowledge.is_true_of(self, truth: [Int]) -> Bool {
+  allows(@book.starts, truth) and every rule in @book.rules {
     if @accepted.has(rule.entry) { rule.is_true_of(truth) }
   }
 }
 
 // If the accepted entries are right, and so is one more bound, then a quantity is in this range.
 pub spec fn Knowledge.would_confine(self, bound: Bound, quantity: Int, range: Range) -> Bool {
-  every truth: List<Size> {
+  every truth: List<Int> {
     if @is_true_of(truth) and bound.is_true_of(truth) { range.has(value_of(truth, quantity)) }
   }
 }
 
-pub spec fn Clash.is_justified(self) -> Bool {
-  is_chain(@chain)
-    and every bound in @range.bounds(@quantity) { concludes(@chain, bound) }
+pub spec fn Clash.is_justified(self, starts: [Range]) -> Bool {
+  is_chain(starts, @chain)
+    and every bound in @range.bounds(@quantity) { shows(starts, @chain, bound) }
     and is_all_needed(@chain, @range.bounds(@quantity))
     and match @fault {
       :crossed => @range.is_empty()
@@ -76,7 +76,9 @@ pub spec fn Clash.is_justified(self) -> Bool {
 // These are the limits in README.md. They're written out, so that the code's can't drift from them.
 pub spec fn Clash.has_run_away(self) -> Bool {
   not @range.is_empty()
-    and (@range.lower > 1_000_000_000 or times_narrowed(@set_off, @quantity) > 1000)
+    and ((@range.lower else 0) > 1_000_000_000
+      or (@range.upper else 0) < -1_000_000_000
+      or times_narrowed(@set_off, @quantity) > 1000)
 }
 
 // Whether an entry is one of a clash's sources.
@@ -135,7 +137,10 @@ fn Clash.demands(self, book: Rulebook, brought: [Int], ranges: [Range]) -> List<
   // entries away. Each gets a round, which passes bounds on only where nothing is known.
   for _ in Set.of(brought.map(index => book.rules[index].entry)) {
     conclusions = brought.filter_map(index => book.rules[index].conclusion(assumed))
-    passed = conclusions.filter(bound => is_modest(bound) and ranges[bound.quantity] == Range {})
+    passed = conclusions.filter(bound => {
+      is_modest(bound) and ranges[bound.quantity] == book.starts[bound.quantity]
+    })
+
     assumed = narrowed_by(assumed, passed)
   }
 
@@ -168,15 +173,10 @@ fn Clash.ruled_out(
   steps.map(step => step.bound).filter(bound => demanded[bound.quantity].rules_out(bound))
 }
 
-pub fn Knowledge.new(book: Frozen<Rulebook>, quantity_count: Size) -> Knowledge {
+pub fn Knowledge.new(book: Frozen<Rulebook>) -> Knowledge {
   claim identical(result.book, book) and result.accepted.is_empty()
 
-  Knowledge {
-    book,
-    accepted: Set(),
-    namers: Map(),
-    trail: Trail { ranges: List.filled(quantity_count, Range {}) },
-  }
+  Knowledge { book, accepted: Set(), namers: Map(), trail: Trail { ranges: copy book.starts } }
 }
 
 // Follows all of an entry's consequences. If they end in a clash, nothing changes.
@@ -187,7 +187,7 @@ pub fn Knowledge.accept(edit self, entry: Int) -> Clash? {
   }
 
   claim if result is some(clash) {
-    clash.entry == entry and clash.is_justified() and @trail == old @trail
+    clash.entry == entry and clash.is_justified(@book.starts) and @trail == old @trail
   }
 
   claim if result is some(clash) {
@@ -203,14 +203,15 @@ pub fn Knowledge.accept(edit self, entry: Int) -> Clash? {
 
   // The steps that are counted toward a runaway were really taken, and each moved a bound.
   claim if result is some(clash) {
-    is_chain(@trail.steps + clash.set_off)
+    is_chain(@book.starts, @trail.steps + clash.set_off)
       and times_narrowed(clash.set_off, clash.quantity)
         <= distance(@range(clash.quantity), clash.range)
   }
 
   // An entry that conflicts with nothing is accepted, unless it makes bounds run away.
-  claim every truth: List<Size> {
-    if @book.bears_out(entry, truth)
+  claim every truth: List<Int> {
+    if allows(@book.starts, truth)
+        and @book.bears_out(entry, truth)
         and every other in old @accepted { @book.bears_out(other, truth) } {
       if result is some(clash) {
         clash.fault == :runaway and clash.range.has(value_of(truth, clash.quantity))
@@ -235,11 +236,13 @@ pub fn Knowledge.accept(edit self, entry: Int) -> Clash? {
 
   quantity = breakdown.quantity
   range = copy @trail.ranges[quantity]
-  chain = @trail.chain_to(range.bounds(quantity))
-  prove every truth: List<Size> {
-    if every step in chain { step.rule.is_true_of(truth) } { range.has(value_of(truth, quantity)) }
+  chain = @trail.chain_to(@book.starts, range.bounds(quantity))
+  prove every truth: List<Int> {
+    if allows(@book.starts, truth) and every step in chain { step.rule.is_true_of(truth) } {
+      range.has(value_of(truth, quantity))
+    }
   } by {
-    chains.chain_is_sound(chain, truth)
+    chains.chain_is_sound(@book.starts, chain, truth)
   }
 
   found = namings_for(chain, @book.value, @namers, chains.sources(chain))
@@ -262,15 +265,16 @@ pub fn Knowledge.accept(edit self, entry: Int) -> Clash? {
 
 pub fn Knowledge.range(self, quantity: Int) -> Range { @trail.ranges[quantity] }
 
-// The chain behind one end of a quantity's range. It's empty if that end says nothing.
+// The chain behind one end of a quantity's range. It's empty if that end is as it started.
 pub fn Knowledge.why(self, quantity: Int, side: Side) -> List<Step> {
-  claim is_chain(result) and cites_only(result, @book.value, @accepted, @namers)
+  claim is_chain(@book.starts, result) and cites_only(result, @book.value, @accepted, @namers)
   claim match @range(quantity).bound(quantity, side) {
-    some(bound) => concludes(result, bound) and is_all_needed(result, [bound])
-    none => result.is_empty()
+    some(bound) if not is_end_of(@book.starts, bound) =>
+      concludes(result, bound) and is_all_needed(result, [bound])
+    else => result.is_empty()
   }
 
-  @trail.chain_to([@range(quantity).bound(quantity, side) else return []])
+  @trail.chain_to(@book.starts, [@range(quantity).bound(quantity, side) else return []])
 }
 
 // The entries in force which that chain cites only for naming its subjects.
@@ -293,10 +297,10 @@ pub fn Knowledge.sources(self, quantity: Int, side: Side) -> List<Int> {
 // A clash has only the first trouble that its entry met. This is the chain behind every bound that
 // the entry conflicts with now, whether that was found before or after.
 pub fn Knowledge.against(self, clash: Clash) -> List<Step> {
-  claim is_chain(result) and cites_only(result, @book.value, @accepted, @namers)
+  claim is_chain(@book.starts, result) and cites_only(result, @book.value, @accepted, @namers)
 
   goals = clash.ruled_out(@book.value, @accepted, @namers, @trail.ranges, @trail.steps)
-  chains.leading_to(@trail.steps, goals)
+  chains.leading_to(@book.starts, @trail.steps, goals)
 }
 
 // The entries that those bounds rest on, apart from the clash's own sources.
@@ -315,7 +319,7 @@ pub fn Knowledge.suppose(
   clashes: [Clash],
   doubted: Set<Bound>,
 ) -> List<(Int, Range)>? {
-  claim @trail == old @trail and @accepted == old @accepted and @book.rules == old @book.rules
+  claim @trail == old @trail and @accepted == old @accepted and identical(@book, old @book)
   claim if result is some(found) {
     every (quantity, range) in found { (old self).would_confine(bound, quantity, range) }
   }
@@ -330,12 +334,12 @@ pub fn Knowledge.suppose(
     })
 
   narrowed = wave.earlier.keys().map(quantity => (quantity, @trail.ranges[quantity]))
-  prove every truth: List<Size> {
+  prove every truth: List<Int> {
     if (old self).is_true_of(truth) and bound.is_true_of(truth) {
       every (quantity, range) in narrowed { range.has(value_of(truth, quantity)) }
     }
   } by {
-    trail_holds_the_truth(@trail, truth)
+    trail_holds_the_truth(@book.starts, @trail, truth)
   }
 
   undoubted = without_doubted(narrowed, @trail.steps[step_count..], doubted)

@@ -5,20 +5,25 @@ pub type Side = lower | upper
 // Says that a quantity is at least, or at most, some value.
 pub data Bound { quantity: Int, side: Side, value: Int }
 
-// The values that a quantity may still have. A whole number is at least 0, so that needs no entry.
-pub data Range { lower: Size = 0, upper: Int? = none }
+// The values that a quantity may still have.
+pub data Range { lower: Int? = none, upper: Int? = none }
 
-// Returns none if there's no upper bound.
-pub fn Range.gap(self) -> Int? { (try @upper) - @lower }
+// Returns none if either bound is missing.
+pub fn Range.gap(self) -> Int? { (try @upper) - (try @lower) }
 
-pub fn Range.has(self, value: Int) -> Bool { @lower <= value <= (@upper else value) }
+pub fn Range.has(self, value: Int) -> Bool { (@lower else value) <= value <= (@upper else value) }
 
-pub fn Range.is_exact(self) -> Bool { @upper == @lower }
+// The one value that's left, if the bounds meet.
+pub fn Range.exact(self) -> Int? {
+  if @lower == @upper { @lower } else { none }
+}
+
+pub fn Range.is_exact(self) -> Bool { @exact() is not none }
 
 pub fn Range.is_empty(self) -> Bool {
   claim result == every value: Int { not @has(value) }
 
-  @upper is some(upper) and upper < @lower
+  @lower is some(lower) and @upper is some(upper) and upper < lower
 }
 
 // Whether the range is already as narrow as this bound would make it.
@@ -32,7 +37,7 @@ pub fn Range.meets(self, side: Side, value: Int) -> Bool {
   }
 
   match side {
-    :lower => @lower >= value
+    :lower => @lower is some(lower) and lower >= value
     :upper => @upper is some(upper) and upper <= value
   }
 }
@@ -41,7 +46,7 @@ pub fn Range.meets(self, side: Side, value: Int) -> Bool {
 pub fn Range.rules_out(self, bound: Bound) -> Bool {
   match bound.side {
     :lower => @upper is some(upper) and upper < bound.value
-    :upper => @lower > bound.value
+    :upper => @lower is some(lower) and lower > bound.value
   }
 }
 
@@ -53,17 +58,17 @@ pub fn Range.narrowed(self, bound: Bound) -> Range {
   }
 }
 
-// Returns none for an end that says nothing: a lower bound of 0, or a missing upper bound.
+// Returns none for an end that's missing.
 pub fn Range.bound(self, quantity: Int, side: Side) -> Bound? {
-  claim (result is none) == if side == :lower { @lower == 0 } else { @upper is none }
+  claim (result is none) == if side == :lower { @lower is none } else { @upper is none }
   claim if result is some(bound) {
     bound.quantity == quantity
       and bound.side == side
-      and if side == :lower { bound.value == @lower } else { @upper == bound.value }
+      and if side == :lower { @lower == bound.value } else { @upper == bound.value }
   }
 
   match side {
-    :lower => if @lower > 0 { Bound { quantity, side, value: @lower } } else { none }
+    :lower => Bound { quantity, side, value: try @lower }
     :upper => Bound { quantity, side, value: try @upper }
   }
 }
@@ -81,12 +86,13 @@ pub spec fn entails(ranges: [Range], bound: Bound) -> Bool {
   range_of(ranges, bound.quantity).meets(bound.side, bound.value)
 }
 
-pub spec fn is_end_of(ranges: [Range], bound: Bound) -> Bool {
-  range_of(ranges, bound.quantity).bound(bound.quantity, bound.side) == bound
+pub fn is_end_of(ranges: [Range], bound: Bound) -> Bool {
+  ranges.get(bound.quantity) is some(range)
+    and (if bound.side == :lower { range.lower } else { range.upper }) == bound.value
 }
 
 pub spec fn is_uncrossed(ranges: [Range]) -> Bool {
-  every range in ranges { range.lower <= (range.upper else range.lower) }
+  every range in ranges { not range.is_empty() }
 }
 
 // Whether `inner` says at least as much about every quantity as `outer` does.
@@ -97,9 +103,13 @@ pub spec fn is_within(inner: [Range], outer: [Range]) -> Bool {
 }
 
 // A `truth` lists the value that each quantity really has.
-pub spec fn value_of(truth: [Size], quantity: Int) -> Size { truth.get(quantity) else 0 }
+pub spec fn value_of(truth: [Int], quantity: Int) -> Int { truth.get(quantity) else 0 }
 
-pub spec fn Bound.is_true_of(self, truth: [Size]) -> Bool {
+pub spec fn allows(ranges: [Range], truth: [Int]) -> Bool {
+  every quantity, range in ranges { range.has(value_of(truth, quantity)) }
+}
+
+pub spec fn Bound.is_true_of(self, truth: [Int]) -> Bool {
   match @side {
     :lower => value_of(truth, @quantity) >= @value
     :upper => value_of(truth, @quantity) <= @value

@@ -18,7 +18,7 @@ pub type Review {
     every clash in @clashes { not @known.accepted.has(clash.entry) }
   }
   claim every clash in @clashes {
-    clash.is_justified() and every step in clash.chain {
+    clash.is_justified(@known.book.starts) and every step in clash.chain {
       @known.book.rules.has(step.rule) and @offered.has(step.rule.entry)
     }
   }
@@ -54,10 +54,10 @@ pub spec fn Review.goes_on_from(self, earlier: Review, entries: [Int]) -> Bool {
     and every clash in @clashes { earlier.clashes.has(clash) or entries.has(clash.entry) }
 }
 
-pub fn Review.new(book: Frozen<Rulebook>, quantity_count: Size) -> Review {
+pub fn Review.new(book: Frozen<Rulebook>) -> Review {
   claim result.offered.is_empty() and identical(result.known.book, book)
 
-  Review { offered: [], known: Knowledge(book, quantity_count), clashes: [] }
+  Review { offered: [], known: Knowledge(book), clashes: [] }
 }
 
 pub fn Review.offer(edit self, entries: [Int]) {
@@ -79,7 +79,7 @@ pub fn Review.change_to(edit self, entries: [Int]) {
   claim @offered == entries and identical(@known.book, old @known.book)
 
   if @offered.size > entries.size or entries[..@offered.size] != @offered {
-    self = Review(@known.book, @known.trail.ranges.size)
+    self = Review(@known.book)
   }
 
   @offer(entries[@offered.size..])

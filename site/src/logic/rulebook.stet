@@ -1,14 +1,18 @@
 // Every rule that a diary's entries give, and the subjects that each entry names, whether or not
 // those entries are in force.
+import ./ranges { Range, is_uncrossed }
 import ./rules { Inequality, Rule }
 
 pub type Rulebook {
+  // The range that each quantity has before any entry is accepted.
+  pub readonly starts: List<Range> = [],
   pub readonly rules: List<Rule> = [],
   pub readonly named: Map<Int, List<Int>> = Map(),
   by_entry: Map<Int, List<Int>> = Map(),
   by_quantity: Map<Int, List<Int>> = Map(),
   by_subject: Map<Int, List<Int>> = Map(),
 }
+  claim is_uncrossed(@starts)
   claim every index, rule in @rules { lists(@by_entry, rule.entry, index) }
   claim every index, rule in @rules {
     every term in rule.others { lists(@by_quantity, term.quantity, index) }
@@ -22,7 +26,7 @@ spec fn lists(indexes: Map<Int, List<Int>>, name: Int, index: Int) -> Bool {
 }
 
 // Whether all that an entry says, as the rules have it, is true.
-pub spec fn Rulebook.bears_out(self, entry: Int, truth: [Size]) -> Bool {
+pub spec fn Rulebook.bears_out(self, entry: Int, truth: [Int]) -> Bool {
   every rule in @rules {
     if rule.entry == entry { rule.is_true_of(truth) }
   }
@@ -33,6 +37,18 @@ pub fn Rulebook.new() -> Rulebook {
 
   Rulebook {}
 }
+
+// Says which of the quantities may be negative. The others are at least 0, which needs no entry.
+pub fn Rulebook.set_signs(edit self, are_signed: [Bool]) {
+  claim identical(@rules, old @rules) and @starts.size == are_signed.size
+  claim every quantity, is_signed in are_signed {
+    @starts[quantity] == if is_signed { Range {} } else { Range { lower: 0 } }
+  }
+
+  @starts = are_signed.map(is_signed => if is_signed { Range {} } else { Range { lower: 0 } })
+}
+
+pub fn Rulebook.is_signed(self, quantity: Int) -> Bool { @starts[quantity].lower is none }
 
 pub fn Rulebook.name(edit self, entry: Int, subject: Int) {
   claim identical(@rules, old @rules)
@@ -53,7 +69,7 @@ pub fn Rulebook.add(edit self, entry: Int, inequality: Inequality, subjects: [In
   }
 
   // The entry now says this too, and no entry says anything else that's new.
-  claim every truth: List<Size> {
+  claim every truth: List<Int> {
     every other: Int {
       @bears_out(other, truth)
         == ((old self).bears_out(other, truth)
@@ -71,7 +87,7 @@ pub fn Rulebook.add_all(edit self, entry: Int, inequalities: [Inequality], subje
     not inequality.terms.is_empty() or inequality.limit >= 0
   }
 
-  claim every truth: List<Size> {
+  claim every truth: List<Int> {
     every other: Int {
       @bears_out(other, truth)
         == ((old self).bears_out(other, truth)

@@ -1,7 +1,7 @@
 // Linear inequalities, and the one way in which a bound is carried through them.
 import ./ranges { Bound, Range, Side, entails, is_end_of, range_of, value_of }
 
-// No bound above this is kept, so that long chains of multiples can't overflow.
+// No bound further than this from 0 is kept, so that long chains of multiples can't overflow.
 pub const ceiling = 1_000_000_000
 
 pub type Weight = Int where it != 0
@@ -29,13 +29,13 @@ pub fn place_of(subjects: [Int], namers: Namers) -> Int? { namers.position(try s
 // is shared, since the chart copies every step for every day.
 pub data Step { rule: Frozen<Rule>, premises: List<Bound>, bound: Bound }
 
-spec fn amount(term: Term, truth: [Size]) -> Int { term.weight * value_of(truth, term.quantity) }
+spec fn amount(term: Term, truth: [Int]) -> Int { term.weight * value_of(truth, term.quantity) }
 
-pub spec fn total(terms: [Term], truth: [Size]) -> Int { terms.sum(term => amount(term, truth)) }
+pub spec fn total(terms: [Term], truth: [Int]) -> Int { terms.sum(term => amount(term, truth)) }
 
-pub spec fn Inequality.is_true_of(self, truth: [Size]) -> Bool { total(@terms, truth) <= @limit }
+pub spec fn Inequality.is_true_of(self, truth: [Int]) -> Bool { total(@terms, truth) <= @limit }
 
-pub spec fn Rule.is_true_of(self, truth: [Size]) -> Bool {
+pub spec fn Rule.is_true_of(self, truth: [Int]) -> Bool {
   amount(@target, truth) + total(@others, truth) <= @limit
 }
 
@@ -43,7 +43,7 @@ pub fn Inequality.rule_for(self, position: Int, entry: Int, subjects: [Int] = []
   require 0 <= position < @terms.size
   claim result.entry == entry and result.subjects == subjects and result.target == @terms[position]
   claim result.others == @terms.without(position) and result.limit == @limit
-  claim every truth: List<Size> { result.is_true_of(truth) == @is_true_of(truth) }
+  claim every truth: List<Int> { result.is_true_of(truth) == @is_true_of(truth) }
 
   var others = copy @terms
   target = others.remove(position)
@@ -52,7 +52,7 @@ pub fn Inequality.rule_for(self, position: Int, entry: Int, subjects: [Int] = []
 
 // A rule that just states a bound. It comes from no entry, and those are numbered from 1.
 pub fn Rule.supposing(bound: Bound) -> Rule {
-  claim every truth: List<Size> { result.is_true_of(truth) == bound.is_true_of(truth) }
+  claim every truth: List<Int> { result.is_true_of(truth) == bound.is_true_of(truth) }
 
   weight = if bound.side == :upper { 1 } else { -1 }
   target = Term { weight, quantity: bound.quantity }
@@ -65,17 +65,21 @@ fn Term.low_side(self) -> Side {
 }
 
 spec fn has_least(term: Term, ranges: [Range]) -> Bool {
-  term.weight > 0 or range_of(ranges, term.quantity).upper is not none
+  range = range_of(ranges, term.quantity)
+  (if term.weight > 0 { range.lower } else { range.upper }) is not none
 }
 
 spec fn least(term: Term, ranges: [Range]) -> Int {
   range = range_of(ranges, term.quantity)
-  term.weight * (if term.weight > 0 { range.lower } else { range.upper else 0 })
+  term.weight * (if term.weight > 0 { range.lower else 0 } else { range.upper else 0 })
 }
 
-// Whether a term is at most `room` throughout a range, or else the bound would be over the ceiling.
+// Whether a term is at most `room` throughout a range, or else the bound would be past the ceiling.
 spec fn fits(term: Term, range: Range, room: Int) -> Bool {
-  if term.weight < 0 { return term.weight * range.lower <= room }
+  if term.weight < 0 {
+    return term.weight * max(range.lower else (-ceiling - 1), -ceiling - 1) <= room
+  }
+
   term.weight * min(range.upper else ceiling + 1, ceiling + 1) <= room
 }
 
@@ -105,7 +109,7 @@ pub proof fn room_ignores(rule: Rule, before: [Range], after: [Range], changed: 
 
 // The step is sound: whenever its rule and its premises are true, so is its bound.
 pub spec fn Step.is_sound(self) -> Bool {
-  every truth: List<Size> {
+  every truth: List<Int> {
     if @rule.is_true_of(truth) and every premise in @premises { premise.is_true_of(truth) } {
       @bound.is_true_of(truth)
     }
@@ -133,6 +137,7 @@ pub fn Rule.apply(self, ranges: [Range]) -> Step? {
   bound = try @conclusion(ranges)
   if ranges[bound.quantity].meets(bound.side, bound.value) { return none }
   if bound.side == :upper and bound.value > ceiling { return none }
+  if bound.side == :lower and bound.value < -ceiling { return none }
   premises = @premises(ranges)
   prove every known: List<Range> {
     if @is_spent(known) and every premise in premises { entails(known, premise) } {
@@ -142,7 +147,7 @@ pub fn Rule.apply(self, ranges: [Range]) -> Step? {
     sum_le(@others, term => least(term, ranges), term => least(term, known))
   }
 
-  prove every truth: List<Size> {
+  prove every truth: List<Int> {
     if @is_true_of(truth) and every premise in premises { premise.is_true_of(truth) } {
       bound.is_true_of(truth)
     }
@@ -164,7 +169,7 @@ fn Rule.room(self, ranges: [Range]) -> Int? {
   var room = @limit
   for term in @others {
     range = ranges[term.quantity]
-    room -= term.weight * (if term.weight > 0 { range.lower } else { try range.upper })
+    room -= term.weight * (if term.weight > 0 { try range.lower } else { try range.upper })
   }
 
   room

@@ -21,14 +21,26 @@ test "an upper bound is rounded down, even below zero" {
   expect Rule { ..halving, limit: -1 }.apply([Range {}])?.bound.value == -1
 }
 
-test "that a whole number is at least 0 is used, and isn't a premise" {
-  step = doubling.rule_for(0, 7).apply([Range {}, Range {}])
-  expect step?.bound.value == 1 and step?.premises == []
+test "that a quantity is at least 0 is used only if its range says so, and is a premise" {
+  step = doubling.rule_for(0, 7).apply([Range {}, Range { lower: 0 }])
+  expect step?.bound.value == 1
+  expect step?.premises == [Bound { quantity: 1, side: :lower, value: 0 }]
+  expect doubling.rule_for(0, 7).apply([Range {}, Range {}]) is none
 }
 
 test "a rule adds nothing if a bound is missing, or its conclusion is known" {
   expect doubling.rule_for(1, 7).apply([Range {}, Range {}]) is none
   expect doubling.rule_for(0, 7).apply([Range { lower: 3 }, Range { lower: 4 }]) is none
+}
+
+test "a negative lower bound is rounded up too" {
+  expect doubling.rule_for(0, 7).apply([Range {}, Range { lower: -4 }])?.bound.value == -1
+}
+
+test "a lower bound that's past the ceiling on the negative side is left out" {
+  floor = Rule { entry: 1, target: Term { weight: -1, quantity: 0 }, others: [], limit: ceiling }
+  expect floor.apply([Range {}])?.bound.value == -1_000_000_000
+  expect Rule { ..floor, limit: ceiling + 1 }.apply([Range {}]) is none
 }
 
 test "an upper bound over the ceiling is left out" {

@@ -1,31 +1,33 @@
 // The ranges that are known, together with every step that narrowed them.
-import ./chains { concludes, is_all_needed, is_chain }
-import ./ranges { Bound, Range, is_end_of, range_of, value_of }
+import ./chains { is_all_needed, is_chain, shows }
+import ./ranges { Bound, Range, allows, is_end_of, is_within, range_of, value_of }
 import ./rules { Rule, Step, ceiling }
 
 pub data Trail { ranges: List<Range>, steps: List<Step> = [] }
 
-// Each end of each range was reached by a chain of steps.
-pub spec fn Trail.is_justified(self) -> Bool {
-  is_chain(@steps) and every bound: Bound {
-    if is_end_of(@ranges, bound) { concludes(@steps, bound) }
+// Each end of each range is where it started, or was reached by a chain of steps.
+pub spec fn Trail.is_justified(self, starts: [Range]) -> Bool {
+  is_chain(starts, @steps) and is_within(@ranges, starts) and every bound: Bound {
+    if is_end_of(@ranges, bound) { shows(starts, @steps, bound) }
   }
 }
 
-pub proof fn trail_holds_the_truth(trail: Trail, truth: List<Size>) {
-  require trail.is_justified() and every step in trail.steps { step.rule.is_true_of(truth) }
+pub proof fn trail_holds_the_truth(starts: [Range], trail: Trail, truth: List<Int>) {
+  require trail.is_justified(starts) and allows(starts, truth)
+  require every step in trail.steps { step.rule.is_true_of(truth) }
   claim every quantity, range in trail.ranges { range.has(value_of(truth, quantity)) }
 
-  chains.chain_is_sound(trail.steps, truth)
+  chains.chain_is_sound(starts, trail.steps, truth)
   prove every quantity, range in trail.ranges { range.has(value_of(truth, quantity)) } by {
-    prove if range.bound(quantity, :lower) is some(bound) { concludes(trail.steps, bound) }
-    prove if range.bound(quantity, :upper) is some(bound) { concludes(trail.steps, bound) }
+    prove if range.bound(quantity, :lower) is some(bound) { shows(starts, trail.steps, bound) }
+    prove if range.bound(quantity, :upper) is some(bound) { shows(starts, trail.steps, bound) }
   }
 }
 
-// How far a range's ends have moved inward, in all. No upper bound counts as one over the ceiling.
+// How far a range's ends have moved inward, in all. A missing end counts as one past the ceiling.
 pub spec fn distance(from: Range, to: Range) -> Int {
-  to.lower - from.lower + (from.upper else (ceiling + 1)) - (to.upper else (ceiling + 1))
+  far = ceiling + 1
+  (to.lower else -far) - (from.lower else -far) + (from.upper else far) - (to.upper else far)
 }
 
 pub spec fn times_narrowed(steps: [Step], quantity: Int) -> Int {
@@ -34,8 +36,11 @@ pub spec fn times_narrowed(steps: [Step], quantity: Int) -> Int {
 
 // Takes the step that a rule offers. Returns false if it has nothing to add.
 pub fn Trail.follow(edit self, rule: Rule) -> Bool {
-  proved require @is_justified()
-  claim @is_justified() and @ranges.size == old @ranges.size
+  claim every starts: List<Range> {
+    if (old self).is_justified(starts) { @is_justified(starts) }
+  }
+
+  claim @ranges.size == old @ranges.size
   claim if result {
     @steps.size == old @steps.size + 1
       and @steps[..old @steps.size] == old @steps
@@ -77,11 +82,12 @@ pub fn Trail.follow(edit self, rule: Rule) -> Bool {
 }
 
 // The steps that lead to these ends of ranges.
-pub fn Trail.chain_to(self, goals: [Bound]) -> List<Step> {
-  proved require @is_justified() and every goal in goals { is_end_of(@ranges, goal) }
-  claim is_chain(result) and every goal in goals { concludes(result, goal) }
+pub fn Trail.chain_to(self, starts: [Range], goals: [Bound]) -> List<Step> {
+  proved require @is_justified(starts) and every goal in goals { is_end_of(@ranges, goal) }
+  claim is_chain(starts, result) and every goal in goals { shows(starts, result, goal) }
   claim every step in result { @steps.has(step) }
   claim is_all_needed(result, goals)
+  claim if every goal in goals { is_end_of(starts, goal) } { result.is_empty() }
 
-  chains.leading_to(@steps, goals)
+  chains.leading_to(starts, @steps, goals)
 }

@@ -47,11 +47,15 @@ pub spec fn counts(narrowings: Map<Int, Int>, start: Trail, now: Trail) -> Bool 
     }
 }
 
+fn is_out_of_reach(range: Range) -> Bool {
+  range.meets(:lower, ceiling + 1) or range.meets(:upper, -ceiling - 1)
+}
+
 pub spec fn Breakdown.is_shown_by(self, ranges: [Range], narrowings: Map<Int, Int>) -> Bool {
   0 <= @quantity < ranges.size and match @fault {
     :crossed => ranges[@quantity].is_empty()
     :runaway => not ranges[@quantity].is_empty()
-      and (ranges[@quantity].lower > ceiling
+      and (is_out_of_reach(ranges[@quantity])
         or (narrowings.get(@quantity) else 0) > most_narrowings)
   }
 }
@@ -76,9 +80,9 @@ pub fn Wave.run(
   accepted: Set<Int>,
   namers: Namers,
 ) -> Breakdown? {
-  proved require trail.is_justified()
+  proved require trail.is_justified(book.starts)
     and misses_nothing(book, accepted, namers, @waiting, trail.ranges)
-  claim trail.is_justified() and extends(trail, old trail, book, accepted, namers)
+  claim trail.is_justified(book.starts) and extends(trail, old trail, book, accepted, namers)
   claim every start: List<Range> {
     if remembers(old @earlier, start, old trail.ranges) { remembers(@earlier, start, trail.ranges) }
   }
@@ -121,8 +125,8 @@ pub spec fn extends(
 
 // Takes a rule's step, if it has one, and queues the rules that read the narrowed quantity.
 pub fn Wave.follow(edit self, edit trail: Trail, book: Rulebook, rule: Rule) -> Breakdown? {
-  proved require trail.is_justified()
-  claim trail.is_justified() and trail.steps.size >= old trail.steps.size
+  proved require trail.is_justified(book.starts)
+  claim trail.is_justified(book.starts) and trail.steps.size >= old trail.steps.size
   claim trail.steps[..old trail.steps.size] == old trail.steps
   claim every i in old trail.steps.size..trail.steps.size { trail.steps[i].rule == rule }
   claim every start: List<Range> {
@@ -152,7 +156,7 @@ pub fn Wave.follow(edit self, edit trail: Trail, book: Rulebook, rule: Rule) -> 
 
   range = trail.ranges[quantity]
   if range.is_empty() { return Breakdown { quantity, fault: :crossed } }
-  if range.lower > ceiling or times > most_narrowings {
+  if is_out_of_reach(range) or times > most_narrowings {
     return Breakdown { quantity, fault: :runaway }
   }
 

@@ -15,7 +15,7 @@ test "a runaway is followed to the limit for one knot, and only briefly for the 
     book.add(1, Inequality { terms, limit: -1 })
   }
 
-  var trail = Trail { ranges: List.filled(knots * length, Range {}) }
+  var trail = Trail { ranges: List.filled(knots * length, Range { lower: 0 }) }
   var wave = Wave(book.rules_of(1))
   expect wave.run(edit trail, book, Set.of([1]), Map())?.fault == :runaway
   expect trail.steps.size <= length * (1001 + 12 * knots)

@@ -21,9 +21,9 @@ pub data Relation { left: Expression, comparison: Comparison, right: Expression 
 pub data Statement { variables: List<Text>, relations: List<Relation> }
 
 // What a statement means. A `Reality` has the value that each named quantity really has.
-pub type Reality = Map<Name, Size>
+pub type Reality = Map<Name, Int>
 
-pub spec fn value_in(reality: Reality, name: Name) -> Size { reality.get(name) else 0 }
+pub spec fn value_in(reality: Reality, name: Name) -> Int { reality.get(name) else 0 }
 
 pub spec fn sum_in(reality: Reality, parts: [Part]) -> Int {
   parts.sum(part => if part.name is some(name) {

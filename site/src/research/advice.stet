@@ -10,7 +10,7 @@ pub data Improvement { bound: Bound, stretch: Int, settles: List<(Int, Int)> }
 
 // If the accepted entries are right, and so is the bound, then so is each value that it settles.
 spec fn Improvement.is_sound(self, known: Knowledge) -> Bool {
-  every truth: List<Size> {
+  every truth: List<Int> {
     if known.is_true_of(truth) and @bound.is_true_of(truth) {
       every (quantity, value) in @settles { value_of(truth, quantity) == value }
     }
@@ -52,11 +52,15 @@ type Bench { known: Knowledge, open: Set<Int>, clashes: List<Clash>, doubted: Se
 // A stronger bound settles all that a weaker one does, until it's strong enough to contradict the
 // diary. So this finds the strongest that's possible, and then the weakest that does as well.
 fn Bench.best(edit self, case: Case, side: Side) -> Improvement? {
-  claim @known.accepted == old @known.accepted and @known.book.rules == old @known.book.rules
+  claim @known.accepted == old @known.accepted and identical(@known.book, old @known.book)
   claim if result is some(improvement) { improvement.is_sound(@known) }
 
-  // Raising an unbounded quantity only raises others that are unbounded, which settles nothing.
-  if side == :lower and case.proved.upper is none { return none }
+  // Moving a range's only bound only moves others that are their range's only one, which settles
+  // nothing. A first bound can do more, since it may be all that a sum was waiting for.
+  if case.proved.gap() is none and case.proved.bound(case.quantity, side) is not none {
+    return none
+  }
+
   (least, most) = try stretches(case, side)
   strongest = try (@attempt(case, side, most) else @strongest_between(case, side, least, most))
   if strongest.settles.is_empty() { return none }
@@ -69,9 +73,10 @@ fn Bench.best(edit self, case: Case, side: Side) -> Improvement? {
 
 // The least and the most that a bound can move, and be a number that she could log.
 fn stretches(case: Case, side: Side) -> (Int, Int)? {
+  (low, high) = (bottom(case), top(case))
   (least, most) = match side {
-    :lower => (1, min(top(case), largest_number) - case.proved.lower)
-    :upper => (max(1, top(case) - largest_number), top(case) - case.proved.lower)
+    :lower => (max(1, -largest_number - low), min(high, largest_number) - low)
+    :upper => (max(1, high - largest_number), high - max(low, -largest_number))
   }
 
   if least <= most { (least, most) } else { none }
@@ -90,20 +95,22 @@ fn Bench.strongest_between(
 
 // Returns none if moving the bound this far would contradict the diary.
 fn Bench.attempt(edit self, case: Case, side: Side, stretch: Int) -> Improvement? {
-  claim @known.accepted == old @known.accepted and @known.book.rules == old @known.book.rules
+  claim @known.accepted == old @known.accepted and identical(@known.book, old @known.book)
   claim if result is some(improvement) { improvement.is_sound(@known) }
 
-  value = if side == :lower { case.proved.lower + stretch } else { top(case) - stretch }
+  value = if side == :lower { bottom(case) + stretch } else { top(case) - stretch }
   bound = Bound { quantity: case.quantity, side, value }
   var settles = List<(Int, Int)>()
   for (quantity, range) in try @known.suppose(bound, @clashes, @doubted) {
-    if range.is_exact() and quantity != case.quantity and @open.has(quantity) {
-      settles.push((quantity, range.lower))
+    if range.exact() is some(settled) and quantity != case.quantity and @open.has(quantity) {
+      settles.push((quantity, settled))
     }
   }
 
   Improvement { bound, stretch, settles: settles.sorted_by(it => @open.position(it.0) else 0) }
 }
+
+fn bottom(case: Case) -> Int { case.proved.lower else (-ceiling - 1) }
 
 fn top(case: Case) -> Int { case.proved.upper else (ceiling + 1) }
 

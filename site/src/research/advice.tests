@@ -66,7 +66,7 @@ fn settled_by_logging(before: Findings, bound: Bound) -> List<(Int, Int)>? {
   others = open_quantities(before).filter(quantity => quantity != bound.quantity)
   after.cases()
     .filter(case => case.standing == :settled and others.has(case.quantity))
-    .map(case => (case.quantity, Int(case.proved.lower)))
+    .map(case => (case.quantity, case.proved.lower else panic("it's settled")))
 }
 
 // The most other values that are settled by any one small bound that's consistent.

@@ -50,13 +50,13 @@ pub fn headlines(changes: [Change]) -> List<Headline> {
 
 fn Change.report(self) -> (News, Text)? {
   (was, now) = (@before?.standing else :open, @after?.standing else :open)
-  value = @after?.hoped.lower else 0
-  if now == was and (now == :disputed or @before?.hoped.lower == value) { return none }
+  value = @after?.hoped.exact()
+  if now == was and (now == :disputed or @before?.hoped.exact() == value) { return none }
   match now {
-    :settled => (:settled, "{@name.printed()} = {value}")
+    :settled => (:settled, "{@name.printed()} = {try value}")
     :disputed => (:disputed, @name.printed())
     _ if was == :settled => (:reopened, @name.printed())
-    :tentative => (:tentative, "{@name.printed()} = {value}")
+    :tentative => (:tentative, "{@name.printed()} = {try value}")
     :open => none
   }
 }

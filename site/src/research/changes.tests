@@ -24,7 +24,7 @@ test "a value that loses its proof is no longer settled, even if it's still hope
 fn with_standing(findings: Findings, standing: Standing) -> List<(Text, Int)> {
   findings.cases()
     .filter(case => case.standing == standing)
-    .map(case => (findings.theory.names[case.quantity].printed(), Int(case.proved.lower)))
+    .map(case => (findings.theory.names[case.quantity].printed(), case.proved.lower else -99))
 }
 
 test "what's announced as settled, unsettled or disputed is just what has newly become so" (

@@ -3,7 +3,7 @@ import time { Date }
 import ../logic/chains { is_drawn_from }
 import ../logic/guarantees { a_source_is_wrong, more_entries_only_narrow, ranges_hold_the_truth }
 import ../logic/knowledge { Clash }
-import ../logic/ranges { Bound, Range, Side, entails, is_end_of, range_of, value_of }
+import ../logic/ranges { Bound, Range, Side, allows, entails, is_end_of, range_of, value_of }
 import ../logic/review { Review, has_no_repeats }
 import ../notation/statements { Reality, value_in }
 import ./diary { Diary }
@@ -51,7 +51,7 @@ pub fn Findings.new(diary: Diary, day: Date) -> Findings {
   claim result.diary.value == diary and result.day == day
 
   theory = Theory(diary)
-  var proved = Review(theory.book, theory.names.size)
+  var proved = Review(theory.book)
   proved.offer(diary.numbers_with(:proved, day))
   hoped = with_tentative(proved, diary.numbers_with(:tentative, day))
   Findings { diary: Frozen.of(diary), theory: Frozen.of(theory), day, proved, hoped }
@@ -89,13 +89,13 @@ pub fn Findings.sets_aside(self, number: Int) -> Bool {
 
 // Entries that can all be right are never set aside, unless their bounds run away. For the proved
 // entries, it makes no difference whether the tentative ones can be right too.
-pub proof fn right_entries_stay_in_force(findings: Findings, truth: List<Size>, clash: Clash) {
+pub proof fn right_entries_stay_in_force(findings: Findings, truth: List<Int>, clash: Clash) {
   require findings.hoped.clashes.has(clash)
   require findings.are_standing_entries_true(truth)
     or (findings.are_proved_entries_true(truth) and findings.proved.offered.has(clash.entry))
   claim clash.fault == :runaway and clash.has_run_away()
 
-  if clash.fault == :crossed { a_source_is_wrong(clash, truth) }
+  if clash.fault == :crossed { a_source_is_wrong(findings.theory.book.starts, clash, truth) }
 }
 
 pub table Standing | label: Str {
@@ -130,16 +130,16 @@ pub fn Findings.cases(self) -> List<Case> {
 // Tentative results never make a value proved. If the entries that are marked proved are right,
 // then so are a case's proved range and its settled value, however wrong the other entries are.
 spec fn Findings.is_certain(self, case: Case) -> Bool {
-  every truth: List<Size> {
+  every truth: List<Int> {
     if @are_proved_entries_true(truth) {
       case.proved.has(value_of(truth, case.quantity))
-        and if case.standing == :settled { value_of(truth, case.quantity) == case.proved.lower }
+        and if case.standing == :settled { case.proved.lower == value_of(truth, case.quantity) }
     }
   }
 }
 
-spec fn Findings.are_proved_entries_true(self, truth: [Size]) -> Bool {
-  every rule in @theory.book.rules {
+spec fn Findings.are_proved_entries_true(self, truth: [Int]) -> Bool {
+  allows(@theory.book.starts, truth) and every rule in @theory.book.rules {
     if @diary.has_status(rule.entry, :proved, @day) { rule.is_true_of(truth) }
   }
 }
@@ -152,7 +152,7 @@ pub proof fn proved_results_give_true_values(findings: Findings, case: Case, rea
   }
 
   spec value = value_in(reality, findings.theory.names[case.quantity])
-  claim case.proved.has(value) and if case.standing == :settled { value == case.proved.lower }
+  claim case.proved.has(value) and if case.standing == :settled { case.proved.lower == value }
 
   spec truth = findings.theory.names.map(name => value_in(reality, name))
 
@@ -164,16 +164,16 @@ pub proof fn proved_results_give_true_values(findings: Findings, case: Case, rea
 
 // If the tentative entries are right too, then so are a case's tentative range and value.
 spec fn Findings.is_likely(self, case: Case) -> Bool {
-  every truth: List<Size> {
+  every truth: List<Int> {
     if @are_standing_entries_true(truth) {
       case.hoped.has(value_of(truth, case.quantity))
-        and if case.standing == :tentative { value_of(truth, case.quantity) == case.hoped.lower }
+        and if case.standing == :tentative { case.hoped.lower == value_of(truth, case.quantity) }
     }
   }
 }
 
-spec fn Findings.are_standing_entries_true(self, truth: [Size]) -> Bool {
-  every rule in @theory.book.rules {
+spec fn Findings.are_standing_entries_true(self, truth: [Int]) -> Bool {
+  allows(@theory.book.starts, truth) and every rule in @theory.book.rules {
     if @diary.has_status(rule.entry, :proved, @day)
         or @diary.has_status(rule.entry, :tentative, @day) {
       rule.is_true_of(truth)
@@ -186,7 +186,8 @@ spec fn Findings.stands_rightly(self, case: Case) -> Bool {
   Case { quantity, proved, hoped, standing } = case
   proved == range_of(@proved.known.trail.ranges, quantity)
     and hoped == range_of(@hoped.known.trail.ranges, quantity)
-    and proved.lower <= hoped.lower <= (hoped.upper else hoped.lower)
+    and not hoped.is_empty()
+    and (if proved.lower is some(lower) { hoped.meets(:lower, lower) })
     and if proved.upper is some(upper) { hoped.meets(:upper, upper) }
     and (standing == :disputed) == @is_in_dispute(quantity)
     and match standing {
@@ -225,20 +226,23 @@ fn Findings.case(self, quantity: Int, is_disputed: Bool) -> Case {
 
   proved = @proved.known.range(quantity)
   hoped = @hoped.known.range(quantity)
-  prove every truth: List<Size> {
+  prove every truth: List<Int> {
     if @are_proved_entries_true(truth) { proved.has(value_of(truth, quantity)) }
   } by {
     ranges_hold_the_truth(@proved.known, truth, quantity)
   }
 
-  prove every truth: List<Size> {
+  prove every truth: List<Int> {
     if @are_standing_entries_true(truth) { hoped.has(value_of(truth, quantity)) }
   } by {
     ranges_hold_the_truth(@hoped.known, truth, quantity)
   }
 
   proof more_entries_only_narrow(@proved.known, @hoped.known)
-  prove entails(@hoped.known.trail.ranges, Bound { quantity, side: :lower, value: proved.lower })
+  prove if proved.lower is some(value) {
+    entails(@hoped.known.trail.ranges, Bound { quantity, side: :lower, value })
+  }
+
   prove if proved.upper is some(value) {
     entails(@hoped.known.trail.ranges, Bound { quantity, side: :upper, value })
   }

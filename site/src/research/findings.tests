@@ -5,7 +5,7 @@ import ./helpers { Sketch, diary_of, march, sketched }
 fn summary(diary: Diary) -> List<Text> {
   findings = Findings(diary, march(31))
   findings.cases().map(case => {
-    "{findings.theory.names[case.quantity].typed()} {case.proved.lower}..{case.proved.upper else 99} {case.standing.name}"
+    "{findings.theory.names[case.quantity].typed()} {case.proved.lower else -99}..{case.proved.upper else 99} {case.standing.name}"
   })
 }
 
@@ -192,7 +192,10 @@ test "retracted and tentative entries leave the proved bounds as if never writte
 fn proved_bounds(diary: Diary) -> List<Text> {
   findings = Findings(diary, march(31))
   bounds = findings.cases().flat_map(case => case.proved.bounds(case.quantity))
-  bounds.map(bound => findings.theory.printed(bound)).sorted()
+  bounds
+    .filter(bound => not is_end_of(findings.theory.book.starts, bound))
+    .map(bound => findings.theory.printed(bound))
+    .sorted()
 }
 
 // The proof goes by the whole trail, and this by the chains that a reader is shown.

@@ -8,7 +8,7 @@ pub data Tally {
   cases: Int = 0,
   settled: Int = 0,
   tentative: Int = 0,
-  // The cases with no proved upper bound, which both totals leave out.
+  // The cases that lack a proved bound, which both totals leave out.
   unbounded: Int = 0,
   gap: Int = 0,
   hoped_gap: Int = 0,
@@ -19,9 +19,9 @@ pub fn Tally.of(cases: [Case]) -> Tally {
     cases: cases.size,
     settled: cases.count(case => case.standing == :settled),
     tentative: cases.count(case => case.standing == :tentative),
-    unbounded: cases.count(case => case.proved.upper is none),
+    unbounded: cases.count(case => case.proved.gap() is none),
     gap: cases.sum(case => case.proved.gap() else 0),
-    hoped_gap: cases.sum(case => if case.proved.upper is none {
+    hoped_gap: cases.sum(case => if case.proved.gap() is none {
       0
     } else {
       case.hoped.gap() else 0

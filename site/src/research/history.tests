@@ -51,10 +51,10 @@ fn counted(cases: [Case]) -> Tally {
   for case in cases {
     if case.standing == :settled { tally.settled += 1 }
     if case.standing == :tentative { tally.tentative += 1 }
-    match (case.proved.upper, case.hoped.upper) {
-      (some(proved), some(hoped)) => {
-        tally.gap += proved - case.proved.lower
-        tally.hoped_gap += hoped - case.hoped.lower
+    match (case.proved.lower, case.proved.upper, case.hoped.lower, case.hoped.upper) {
+      (some(lower), some(upper), some(hoped_lower), some(hoped_upper)) => {
+        tally.gap += upper - lower
+        tally.hoped_gap += hoped_upper - hoped_lower
       }
       _ => tally.unbounded += 1
     }

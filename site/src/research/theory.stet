@@ -41,7 +41,7 @@ pub type Theory {
 // Each entry's rules hold of just those numbers that make its instances true.
 pub spec fn is_faithful(book: Rulebook, instances: [Instance], names: [Name]) -> Bool {
   every reality: Reality {
-    every truth: List<Size> {
+    every truth: List<Int> {
       if lists_values(truth, names, reality) {
         every entry: Int {
           book.bears_out(entry, truth) == is_right(instances, entry, reality)
@@ -106,6 +106,7 @@ pub fn Theory.new(diary: Diary) -> Theory {
     layouts[entry] = :law(spans)
   }
 
+  draft.book.set_signs(draft.quantities.names.map(_ => false))
   Draft { quantities, book, instances, .. } = take draft
   Theory { names: quantities.names, knots, book: Frozen.of(book), instances, layouts }
 }

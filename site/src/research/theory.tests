@@ -1,17 +1,20 @@
 import ../logic/knowledge { Knowledge }
+import ../logic/ranges { is_end_of }
 import ./helpers { diary_of }
 
-// Every bound that follows from these results, or "clash" if one of them is refused.
+// Every bound that these results add, or "clash" if one of them is refused.
 fn bounds(results: [Str]) -> Text {
   theory = Theory(diary_of(results))
-  var known = Knowledge(theory.book, theory.names.size)
+  var known = Knowledge(theory.book)
   for entry in 1..=results.size {
     if known.accept(entry) is not none { return "clash" }
   }
 
   var lines = List<Text>()
   for quantity, range in known.trail.ranges {
-    for bound in range.bounds(quantity) { lines.push(theory.printed(bound)) }
+    for bound in range.bounds(quantity) {
+      if not is_end_of(theory.book.starts, bound) { lines.push(theory.printed(bound)) }
+    }
   }
 
   lines.sorted().join(", ")

@@ -10,7 +10,7 @@ pub type Quantities { pub readonly names: List<Name> = [], indexes: Map<Name, In
   claim every index, name in @names { @indexes.get(name) == index }
 
 // Whether `truth` lists the real values of the quantities with these names.
-pub spec fn lists_values(truth: [Size], names: [Name], reality: Reality) -> Bool {
+pub spec fn lists_values(truth: [Int], names: [Name], reality: Reality) -> Bool {
   every index, name in names { value_of(truth, index) == value_in(reality, name) }
 }
 
@@ -33,7 +33,7 @@ pub fn Quantities.index(edit self, name: Name) -> Int {
 pub fn Quantities.translate(edit self, relations: [Relation]) -> List<Inequality> {
   claim @goes_on_from(old self)
   claim every reality: Reality {
-    every truth: List<Size> {
+    every truth: List<Int> {
       if lists_values(truth, @names, reality) {
         are_true_in(relations, reality)
           == every inequality in result { inequality.is_true_of(truth) }
@@ -48,7 +48,7 @@ pub fn Quantities.translate(edit self, relations: [Relation]) -> List<Inequality
   sums = relations.flat_map(nonpositive_sums)
   for at, sum in sums {
     invariant inequalities.size == at and every reality: Reality {
-      every truth: List<Size> {
+      every truth: List<Int> {
         if lists_values(truth, @names, reality) {
           every i in 0..at {
             inequalities[i].is_true_of(truth) == (sum_in(reality, sums[i]) <= 0)
@@ -66,7 +66,7 @@ pub fn Quantities.translate(edit self, relations: [Relation]) -> List<Inequality
 fn Quantities.at_most_zero(edit self, sum: [Part]) -> Inequality {
   claim @goes_on_from(old self)
   claim every reality: Reality {
-    every truth: List<Size> {
+    every truth: List<Int> {
       if lists_values(truth, @names, reality) {
         total(result.terms, truth) - result.limit == sum_in(reality, sum)
       }
@@ -124,12 +124,12 @@ fn negated(parts: [Part]) -> List<Part> {
 
 // Collects like terms, since 2x ≥ 3 gives a bound where x + x ≥ 3 gives none.
 fn collected(inequality: Inequality) -> Inequality {
-  claim every truth: List<Size> { result.is_true_of(truth) == inequality.is_true_of(truth) }
+  claim every truth: List<Int> { result.is_true_of(truth) == inequality.is_true_of(truth) }
   claim not result.terms.is_empty() or result.limit >= 0
 
   var weights = Map<Int, Int>()
   for at, term in inequality.terms {
-    invariant every truth: List<Size> {
+    invariant every truth: List<Int> {
       weighed(weights.entry_list(), truth) == total(inequality.terms[..at], truth)
     }
 
@@ -138,7 +138,7 @@ fn collected(inequality: Inequality) -> Inequality {
 
   var terms = List<Term>()
   for quantity, weight in weights {
-    invariant every truth: List<Size> {
+    invariant every truth: List<Int> {
       total(terms, truth) + weighed(_rest.entry_list(), truth) == total(inequality.terms, truth)
     }
 
@@ -155,7 +155,7 @@ fn collected(inequality: Inequality) -> Inequality {
 }
 
 fn add_weight(edit weights: Map<Int, Int>, term: Term) {
-  claim every truth: List<Size> {
+  claim every truth: List<Int> {
     weighed(weights.entry_list(), truth)
       == weighed((old weights).entry_list(), truth) + term.weight * value_of(truth, term.quantity)
   }
@@ -163,6 +163,6 @@ fn add_weight(edit weights: Map<Int, Int>, term: Term) {
   weights[term.quantity] = (weights.get(term.quantity) else 0) + term.weight
 }
 
-spec fn weighed(weights: [MapEntry<Int, Int>], truth: [Size]) -> Int {
+spec fn weighed(weights: [MapEntry<Int, Int>], truth: [Int]) -> Int {
   weights.sum(it => it.value * value_of(truth, it.key))
 }

@@ -26,7 +26,7 @@ fn bands(name: Name, history: [DayRecord], period: Period) -> List<Band> {
 
 pub view Funnel(name: Name) {
   live found = bands(name, desk.history, plot.whole_diary)
-  live highest = @found.map(band => band.range.upper else band.range.lower).max() else 0
+  live highest = @found.map(band => band.range.upper else band.range.lower else 0).max() else 0
 
   // A band with no upper bound goes to the top of the chart, and has no line along it.
   top = scales.levels(@highest).last() else 1
@@ -37,7 +37,7 @@ pub view Funnel(name: Name) {
     highest={@highest}
   >
     for band in @found key band.from {
-      lower = "M{band.from} {-band.range.lower} H{band.to}"
+      lower = "M{band.from} {-(band.range.lower else 0)} H{band.to}"
       <g class="band {if band.range.is_exact() { "settled" } else { "open" }}">
         <path class="fill" d="{lower} V{-(band.range.upper else top)} H{band.from} Z"/>
         <path class="edge" d={lower}/>

@@ -20,7 +20,8 @@ fn bead(case: Case, value: Int) -> Bead {
 
 pub view NumberLine(case: Case) {
   // Lines start at 0 where they can, so that the rows of a table can be compared.
-  live start = if case.proved.lower < places - 1 { 0 } else { case.proved.lower - 1 }
+  live lower = case.proved.lower else 0
+  live start = if @lower < places - 1 { 0 } else { @lower - 1 }
   live goes_on = case.proved.has(@start + places)
 
   // Some ranges are too long for the line, and three digits are too many for a bead.

@@ -26,7 +26,7 @@ fn row(position: Int, case: Case) -> Row {
     position,
     name: name.printed(),
     typed: name.typed(),
-    lower: case.proved.lower,
+    lower: case.proved.lower else 0,
     upper: case.proved.upper,
     gap: case.proved.gap(),
     standing: case.standing,

@@ -5,14 +5,22 @@ import ../notation/names { Name }
 import ../research/theory { Theory }
 
 pub fn range_text(range: Range) -> Text {
-  upper = range.upper else return "≥ {range.lower}"
-  if upper == range.lower { "{upper}" } else { "{range.lower}–{upper}" }
+  match (range.lower, range.upper) {
+    (none, none) => "−∞ to ∞"
+    (some(lower), none) => "≥ {lower}"
+    (none, some(upper)) => "≤ {upper}"
+    (some(lower), some(upper)) if lower == upper => "{upper}"
+    (some(lower), some(upper)) => "{lower}–{upper}"
+  }
 }
 
 pub fn statement_of(name: Name, range: Range) -> Text {
-  upper = range.upper else return "{name.printed()} ≥ {range.lower}"
-  if range.is_exact() { return "{name.printed()} = {upper}" }
-  "{range.lower} ≤ {name.printed()} ≤ {upper}"
+  match (range.lower, range.upper) {
+    (none, none) => "−∞ < {name.printed()} < ∞"
+    (some(lower), some(upper)) if lower < upper => "{lower} ≤ {name.printed()} ≤ {upper}"
+    (some(_), some(_)) => "{name.printed()} = {range_text(range)}"
+    else => "{name.printed()} {range_text(range)}"
+  }
 }
 
 pub fn clash_text(theory: Theory, clash: Clash) -> Text {
@@ -22,10 +30,11 @@ pub fn clash_text(theory: Theory, clash: Clash) -> Text {
       + " That may or may not mean that an entry is wrong."
   }
 
-  upper = clash.range.upper else panic("crossed bounds have two ends")
+  (some(lower), some(upper)) =
+    (clash.range.lower, clash.range.upper) else panic("crossed bounds have two ends")
   if upper < 0 {
     return "{name} would be at most {upper}, but a whole number is at least 0."
   }
 
-  "{name} would be at least {clash.range.lower} and at most {upper}."
+  "{name} would be at least {lower} and at most {upper}."
 }
