@@ -8,12 +8,20 @@ pub type Weight = Int where it != 0
 
 pub data Term { weight: Weight, quantity: Int }
 
-// Says that the terms add up to at most `limit`.
-pub data Inequality { terms: List<Term>, limit: Int }
+// Says that the terms add up to at most `limit`. A stand-in is one of a pair that can't both hold,
+// and that take the place of something false with no terms.
+pub data Inequality { terms: List<Term>, limit: Int, is_stand_in: Bool = false }
 
 // An inequality from a diary entry, turned toward one of its terms: target + others ≤ limit.
 // Its subjects are what it's about, which in a diary are knots. They're known here by their index.
-pub data Rule { entry: Int, target: Term, others: List<Term>, limit: Int, subjects: List<Int> = [] }
+pub data Rule {
+  entry: Int,
+  target: Term,
+  others: List<Term>,
+  limit: Int,
+  subjects: List<Int> = [],
+  is_stand_in: Bool = false,
+}
 
 // Each subject that has been named, in that order, with the first entry to name it.
 pub type Namers = Map<Int, Int>
@@ -47,7 +55,7 @@ pub fn Inequality.rule_for(self, position: Int, entry: Int, subjects: [Int] = []
 
   var others = copy @terms
   target = others.remove(position)
-  Rule { entry, target, others, limit: @limit, subjects }
+  Rule { entry, target, others, limit: @limit, subjects, is_stand_in: @is_stand_in }
 }
 
 // A rule that just states a bound. It comes from no entry, and those are numbered from 1.

@@ -40,6 +40,13 @@ pub fn Name.typed(self) -> Text {
 // The name as it's shown, as in g₄(8₁₉).
 pub fn Name.printed(self) -> Text { lower_digits(@typed()) }
 
+pub fn Name.equation(self, value: Int) -> Text { "{@printed()} = {printed_number(value)}" }
+
+// Gives a negative number a real minus sign, since a hyphen is easy to miss.
+pub fn with_minus(number: Str) -> Text { number.replace("-", "−") }
+
+pub fn printed_number(number: Int) -> Text { with_minus("{number}") }
+
 // Turns the digits after each underscore into subscripts, unless they'd run on from others, since
 // x_1_2 mustn't look like x_12.
 pub fn lower_digits(typed: Str) -> Text {

@@ -38,6 +38,17 @@ pub fn read_saved_statement(text: Str) -> Statement fails Mistake {
   statement
 }
 
+// Reads the name of an invariant, or of a quantity with no knot, as a result would have it.
+pub fn read_invariant(text: Str) -> Text fails Mistake {
+  var reader = Reader { chars: respelled(text) }
+  word = reader.word("a name, such as sigma")
+  if reader.peek() is not none {
+    fail Mistake { message: "Write just one name, such as sigma or n, with no knot." }
+  }
+
+  greek(word)
+}
+
 // Why a saved result, which was read as this statement, can't be applied.
 pub fn why_not_applied(text: Str, statement: Statement) -> Mistake? {
   misused_braces(text)

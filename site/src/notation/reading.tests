@@ -221,3 +221,11 @@ test "a saved law with a star opens, even if none of its knots has both variable
   expect echo(text) == "This law needs a quantity such as u(J # K)."
   expect why_not_applied(text, read_saved_statement(text))?.message == echo(text)
 }
+
+test "a name to be marked is read as it is in a result, and has no knot" {
+  for text in ["sigma", ` \sigma `, "σ", `g_{4}`, "g₄", "s'"] {
+    expect read_invariant(text) == read_statement("{text}(K) = 1").names()[0].invariant
+  }
+
+  for text in ["", "2a", "sigma(3_1)", "a b", `a_{n+1}`] { expect read_invariant(text) fails _ }
+}

@@ -53,10 +53,10 @@ fn Change.report(self) -> (News, Text)? {
   value = @after?.hoped.exact()
   if now == was and (now == :disputed or @before?.hoped.exact() == value) { return none }
   match now {
-    :settled => (:settled, "{@name.printed()} = {try value}")
+    :settled => (:settled, @name.equation(try value))
     :disputed => (:disputed, @name.printed())
     _ if was == :settled => (:reopened, @name.printed())
-    :tentative => (:tentative, "{@name.printed()} = {try value}")
+    :tentative => (:tentative, @name.equation(try value))
     :open => none
   }
 }

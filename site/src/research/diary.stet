@@ -2,7 +2,7 @@
 import json { Json }
 import time { Date }
 import ../notation/reading {
-  Mistake, misused_braces, read_saved_statement, read_statement, why_not_applied,
+  Mistake, misused_braces, read_invariant, read_saved_statement, read_statement, why_not_applied,
 }
 import ../notation/statements { Statement }
 
@@ -23,12 +23,17 @@ pub type Entry {
 
 pub Entry is Json
 
-pub type Diary { pub readonly entries: List<Entry> }
+pub type Diary {
+  pub readonly entries: List<Entry>,
+  // The invariants, and the quantities with no knot, whose values may be negative.
+  pub readonly signed: Set<Text> = Set(),
+}
   claim every index, entry in @entries { entry.number == index + 1 }
   claim every method except [erase_newest] { keeps_results(old self, self) }
   claim every method except [erase_newest, set_note] {
     every index, entry in old @entries { @entries[index].note == entry.note }
   }
+  claim every method except [set_signed] { identical(@signed, old @signed) }
 
 pub Diary is Json
 
@@ -41,14 +46,42 @@ spec fn keeps_results(before: Diary, after: Diary) -> Bool {
 
 pub fn Diary.new() -> Diary { Diary { entries: [] } }
 
-// Returns none unless the text is a saved diary, and every result in it can be read.
+// Returns none unless the text is a saved diary, and every result and name in it can be read.
 pub fn read_diary(text: Str) -> Diary? {
   diary = try json.try_decode<Diary>(text)
   for entry in diary.entries {
     _ = read_saved_statement(entry.result) catch _ { return none }
   }
 
+  for name in diary.signed {
+    if (read_invariant(name) catch _ { return none }) != name { return none }
+  }
+
   diary
+}
+
+// Whether there's nothing in it to lose.
+pub fn Diary.is_blank(self) -> Bool { @entries.is_empty() and @signed.is_empty() }
+
+pub fn Diary.set_signed(edit self, name: Str, is_signed: Bool) {
+  claim identical(@entries, old @entries)
+  claim every other: Text {
+    @signed.has(other) == if other == name { is_signed } else { (old @signed).has(other) }
+  }
+
+  if is_signed { @signed.add(name) } else { @signed.swap_remove(name) }
+}
+
+pub fn Diary.with_signed(self, name: Str, is_signed: Bool) -> Diary {
+  var changed = self
+  changed.set_signed(name, is_signed)
+  changed
+}
+
+// All that's shown is worked out from the diary, so it comes back too.
+pub proof fn unmarking_gives_back_the_diary(diary: Diary, name: Text) {
+  require not diary.signed.has(name)
+  claim diary.with_signed(name, true).with_signed(name, false) == diary
 }
 
 pub fn Diary.entry(self, number: Int) -> read Entry? { @entries.get(number - 1) }

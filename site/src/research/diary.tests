@@ -1,4 +1,4 @@
-import ./helpers { diary_of, march }
+import ./helpers { diary_of, file_of, march, with_signs }
 
 test "a retraction counts from its own day, and leaves the past alone" {
   var diary = diary_of(["a <= 1", "?b <= 2"])
@@ -46,4 +46,12 @@ test "a saved diary reads back, and a damaged one is refused" {
   expect read_diary(saved.replace(`"number":1`, `"number":2`)) is none
   expect read_diary(saved.replace("2020-03-02", "2019-03-02")) is none
   expect read_diary(`{}`) is none
+}
+
+test "the signed names are saved with the diary, and a diary from before them has none" {
+  diary = with_signs(diary_of(["a <= 1"]), ["σ", "g_4"])
+  saved = json.encode(diary)
+  expect read_diary(saved) == diary and diary != diary_of(["a <= 1"])
+  expect read_diary(file_of(["a <= 1"])) == diary_of(["a <= 1"])
+  for damaged in ["", "sigma", "σ(3_1)"] { expect read_diary(saved.replace("σ", damaged)) is none }
 }

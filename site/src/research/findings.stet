@@ -27,7 +27,7 @@ pub type Findings {
   }
   claim identical(@proved.known.book, @theory.book) and identical(@hoped.known.book, @theory.book)
   // The rules are this diary's.
-  claim come_from(@theory.instances, @diary.value)
+  claim come_from(@theory.instances, @diary.value) and @theory.has_signs_of(@diary.value)
   claim has_no_repeats(@proved.offered) and has_no_repeats(@hoped.offered)
   // A tentative entry neither sets a proved one aside, nor lets one back in.
   claim every number: Int {
@@ -144,11 +144,16 @@ spec fn Findings.are_proved_entries_true(self, truth: [Int]) -> Bool {
   }
 }
 
-// The same, in terms of what the entries say and not of their rules.
+// The same, in terms of what the entries say and not of their rules, however negative the signed
+// values really are.
 pub proof fn proved_results_give_true_values(findings: Findings, case: Case, reality: Reality) {
   require findings.is_certain(case) and 0 <= case.quantity < findings.theory.names.size
   require every number in findings.proved.offered {
     is_right(findings.theory.instances, number, reality)
+  }
+
+  require every name in findings.theory.names {
+    findings.diary.signed.has(name.invariant) or value_in(reality, name) >= 0
   }
 
   spec value = value_in(reality, findings.theory.names[case.quantity])

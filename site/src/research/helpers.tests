@@ -21,6 +21,11 @@ pub fn diary_of(results: [Str]) -> Diary {
   diary
 }
 
+pub fn with_signs(take diary: Diary, names: [Str]) -> Diary {
+  for name in names { diary.set_signed(name, true) }
+  diary
+}
+
 // The file that holds such a diary. It's written by hand, so it can have what `log` would refuse.
 pub fn file_of(results: [Str]) -> Text {
   var entries = List<Text>()

@@ -2,9 +2,9 @@
 // retraction changes which rules are in force and nothing else. A rule's subjects are its knots, so
 // it's in force only while those are named. A saved result that can't be applied is left out, and
 // so gives no rules and names no knots.
-import ../logic/ranges { Bound }
+import ../logic/ranges { Bound, Range }
 import ../logic/rulebook { Rulebook }
-import ../notation/names { Knot, Name, lower_digits }
+import ../notation/names { Knot, Name, lower_digits, printed_number }
 import ../notation/reading { why_not_applied }
 import ../notation/statements { Reality, Relation, Statement, are_true_in }
 import ./diary { Diary }
@@ -68,8 +68,16 @@ pub spec fn come_from(instances: [Instance], diary: Diary) -> Bool {
   }
 }
 
+// Nothing is taken for granted of a signed value, and of any other, only that it's at least 0.
+pub spec fn Theory.has_signs_of(self, diary: Diary) -> Bool {
+  @book.starts.size == @names.size and every quantity, name in @names {
+    @book.starts[quantity]
+      == if diary.signed.has(name.invariant) { Range {} } else { Range { lower: 0 } }
+  }
+}
+
 pub fn Theory.new(diary: Diary) -> Theory {
-  claim come_from(result.instances, diary)
+  claim come_from(result.instances, diary) and result.has_signs_of(diary)
 
   var applied = diary.entries.map(entry => (entry.number, entry.statement()))
   applied.retain(
@@ -106,7 +114,7 @@ pub fn Theory.new(diary: Diary) -> Theory {
     layouts[entry] = :law(spans)
   }
 
-  draft.book.set_signs(draft.quantities.names.map(_ => false))
+  draft.book.set_signs(draft.quantities.names.map(name => diary.signed.has(name.invariant)))
   Draft { quantities, book, instances, .. } = take draft
   Theory { names: quantities.names, knots, book: Frozen.of(book), instances, layouts }
 }
@@ -179,7 +187,7 @@ fn Indexes.has_all(self, indexes: [Int]) -> Bool { indexes.all(index => @is_list
 
 pub fn Theory.printed(self, bound: Bound) -> Text {
   sign = if bound.side == :lower { "≥" } else { "≤" }
-  "{@names[bound.quantity].printed()} {sign} {bound.value}"
+  "{@names[bound.quantity].printed()} {sign} {printed_number(bound.value)}"
 }
 
 // These knots as they're shown, leaving out any that's named just by naming a larger one.

@@ -47,17 +47,16 @@ pub fn Quantities.translate(edit self, relations: [Relation]) -> List<Inequality
   var inequalities = List<Inequality>()
   sums = relations.flat_map(nonpositive_sums)
   for at, sum in sums {
-    invariant inequalities.size == at and every reality: Reality {
+    invariant every reality: Reality {
       every truth: List<Int> {
         if lists_values(truth, @names, reality) {
-          every i in 0..at {
-            inequalities[i].is_true_of(truth) == (sum_in(reality, sums[i]) <= 0)
-          }
+          (every inequality in inequalities { inequality.is_true_of(truth) })
+            == every done in sums[..at] { sum_in(reality, done) <= 0 }
         }
       }
     }
 
-    inequalities.push(collected(@at_most_zero(sum)))
+    inequalities.append(collected(@at_most_zero(sum)))
   }
 
   inequalities
@@ -123,9 +122,12 @@ fn negated(parts: [Part]) -> List<Part> {
 }
 
 // Collects like terms, since 2x ≥ 3 gives a bound where x + x ≥ 3 gives none.
-fn collected(inequality: Inequality) -> Inequality {
-  claim every truth: List<Int> { result.is_true_of(truth) == inequality.is_true_of(truth) }
-  claim not result.terms.is_empty() or result.limit >= 0
+fn collected(inequality: Inequality) -> List<Inequality> {
+  claim every truth: List<Int> {
+    inequality.is_true_of(truth) == every part in result { part.is_true_of(truth) }
+  }
+
+  claim every part in result { not part.terms.is_empty() or part.limit >= 0 }
 
   var weights = Map<Int, Int>()
   for at, term in inequality.terms {
@@ -146,12 +148,16 @@ fn collected(inequality: Inequality) -> Inequality {
   }
 
   // Something false like x + y < x + y has no terms left, and so would give no rules. It becomes
-  // x ≤ −1, which is just as false, and is seen to be at once.
+  // x ≤ −1 and x ≥ 0, which is just as false whether or not x is signed.
   if terms.is_empty() and inequality.limit < 0 {
-    return Inequality { terms: [Term { ..inequality.terms[0], weight: 1 }], limit: -1 }
+    quantity = inequality.terms[0].quantity
+    return [
+      Inequality { terms: [Term { weight: 1, quantity }], limit: -1, is_stand_in: true },
+      Inequality { terms: [Term { weight: -1, quantity }], limit: 0, is_stand_in: true },
+    ]
   }
 
-  Inequality { terms, limit: inequality.limit }
+  [Inequality { terms, limit: inequality.limit }]
 }
 
 fn add_weight(edit weights: Map<Int, Int>, term: Term) {

@@ -33,7 +33,7 @@ pub view NextSteps() {
 view Suggestion(improvement: Improvement) {
   live goal = desk.findings.theory.printed(improvement.bound)
   live values = improvement.settles.map(((quantity, value)) => {
-    "{desk.findings.theory.names[quantity].printed()} = {value}"
+    desk.findings.theory.names[quantity].equation(value)
   })
 
   <li>
