@@ -74,8 +74,8 @@ fn best_by_logging(diary: Diary) -> Int {
   before = Findings(diary, march(31))
   var best = 0
   for quantity in open_quantities(before) {
-    for code in 0..24 {
-      bound = Bound { quantity, side: Side.all[code % 2], value: code / 2 }
+    for code in (if diary.signed.is_empty() { 0 } else { -16 })..24 {
+      bound = Bound { quantity, side: Side.all[code.floor_mod(2)], value: code.floor_div(2) }
       best = max(best, settled_by_logging(before, bound)?.size else 0)
     }
   }
@@ -93,7 +93,7 @@ test "no bound that could be logged does better than the advice" (links: [Link; 
 
 test "nor does one do better beside tentative, unbounded or disputed values" (sketches: Sketches) {
   set_time_limit(120s)
-  diary = sketched(sketches)
+  diary = sketched(sketches, has_signs: each(false, true))
   best = improvements(Findings(diary, march(31))).first()?.settles.size else 0
   expect best >= best_by_logging(diary)
 }
@@ -102,11 +102,11 @@ test "logging any improvement settles just what it promised, and a weaker bound 
   sketches: Sketches,
 ) {
   set_time_limit(120s)
-  findings = Findings(sketched(sketches), march(31))
+  findings = Findings(sketched(sketches, has_signs: each(false, true)), march(31))
   for Improvement { bound, settles, .. } in improvements(findings) {
     expect settled_by_logging(findings, bound)?.sorted() == settles.sorted()
     weaker = Bound { ..bound, value: bound.value + if bound.side == :lower { -1 } else { 1 } }
-    if weaker.value > largest_number { continue }
+    if weaker.value.abs() > largest_number { continue }
     expect settled_by_logging(findings, weaker) is some(fewer) and fewer.size < settles.size
   }
 }

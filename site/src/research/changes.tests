@@ -33,15 +33,19 @@ test "what's announced as settled, unsettled or disputed is just what has newly 
   added: Sketches,
 ) {
   set_time_limit(120s)
-  before = Findings(sketched(removed + shared), march(31))
-  after = Findings(sketched(shared + added), march(31))
+  has_signs = each(false, true)
+  before = Findings(sketched(removed + shared, has_signs: has_signs), march(31))
+  after = Findings(sketched(shared + added, has_signs: has_signs), march(31))
   found = headlines(changes_between(before, after))
   (was_settled, is_settled) = (with_standing(before, :settled), with_standing(after, :settled))
   was_disputed = with_standing(before, :disputed).map(it => it.0)
   is_disputed = with_standing(after, :disputed).map(it => it.0)
 
   expect subjects(found, :settled)
-    == is_settled.filter(it => not was_settled.has(it)).map(it => "{it.0} = {it.1}").sorted()
+    == is_settled
+      .filter(it => not was_settled.has(it))
+      .map(it => "{it.0} = {it.1}".replace("-", "−"))
+      .sorted()
   expect subjects(found, :disputed) == is_disputed.filter(it => not was_disputed.has(it)).sorted()
   expect subjects(found, :reopened)
     == was_settled

@@ -218,9 +218,12 @@ test "a value is in dispute just when it's in a contradiction, or its chain uses
 
 // The same results, all proved, starting from each in turn, since their order decides who gives
 // way.
-fn in_each_rotation(drawn: [Sketch]) -> List<Findings> {
+fn in_each_rotation(drawn: [Sketch], has_signs: Bool) -> List<Findings> {
   proved = drawn.map(it => Sketch { ..it, is_tentative: false })
-  List.filled_by(proved.size, at => Findings(sketched(proved[at..] + proved[..at]), march(31)))
+  List.filled_by(
+    proved.size,
+    at => Findings(sketched(proved[at..] + proved[..at], has_signs: has_signs), march(31)),
+  )
 }
 
 // This is the harm that disputes are there to prevent, and it takes nothing from their rule.
@@ -228,17 +231,20 @@ test "a value that isn't in dispute rests on no bounds that one proved entry con
   drawn: [Sketch; 8],
 ) {
   set_time_limit(120s)
-  for findings in in_each_rotation(drawn) {
+  for findings in in_each_rotation(drawn, each(false, true)) {
     for case in findings.cases().filter(case => case.standing != :disputed) {
       shown = ranges.Side.all.flat_map(side => findings.proved.known.why(case.quantity, side))
       bounds = shown.map(step => findings.theory.printed(step.bound))
       for entry in findings.diary.entries {
-        expect is_contradictory(bounds + [entry.result]) == is_contradictory([entry.result])
+        expect is_contradictory(bounds + [entry.result], findings.diary.signed)
+          == is_contradictory([entry.result], findings.diary.signed)
       }
     }
   }
 }
 
-fn is_contradictory(texts: [Text]) -> Bool {
-  not Findings(diary_of(texts.map(text => text[..])), march(31)).proved.clashes.is_empty()
+fn is_contradictory(texts: [Text], signed: Set<Text>) -> Bool {
+  var diary = diary_of(texts.map(text => text[..]))
+  for name in signed { diary.set_signed(name, true) }
+  not Findings(diary, march(31)).proved.clashes.is_empty()
 }

@@ -46,13 +46,15 @@ type Shape = at_most | at_least | equal | below | half | within_sum | near
 pub data Sketch { shape: Shape, first: Small, second: Small, third: Small, is_tentative: Bool }
 pub type Sketches = List<Sketch> where it.size <= 8
 
-pub fn sketched(sketches: [Sketch]) -> Diary {
+// With signs, all but x3 are signed, and the bounds are on both sides of 0.
+pub fn sketched(sketches: [Sketch], has_signs: Bool = false) -> Diary {
   texts = sketches.map(it => {
     (x, y, number) = ("x{it.first}", "x{it.second}", it.third)
+    bound = if has_signs { number - 2 } else { number }
     text = match it.shape {
-      :at_most => "{x} <= {number}"
-      :at_least => "{x} >= {number}"
-      :equal => "{x} = {number}"
+      :at_most => "{x} <= {bound}"
+      :at_least => "{x} >= {bound}"
+      :equal => "{x} = {bound}"
       :below => "{x} + {number % 2} <= {y}"
       :half => "2{x} <= {y} + {number}"
       :within_sum => "{x} <= {y} + x{it.third}"
@@ -62,5 +64,6 @@ pub fn sketched(sketches: [Sketch]) -> Diary {
     if it.is_tentative { "?{text}" } else { text }
   })
 
-  diary_of(texts.map(text => text[..]))
+  diary = diary_of(texts.map(text => text[..]))
+  if has_signs { with_signs(diary, ["x0", "x1", "x2"]) } else { diary }
 }

@@ -22,7 +22,7 @@ test "each day's totals and changes are those of the diary, worked out afresh fo
   marks: List<(Pick, Status, Day)>,
 ) {
   set_time_limit(120s)
-  var diary = sketched(sketches)
+  var diary = sketched(sketches, has_signs: each(false, true))
   for (pick, status, day) in marks {
     if pick < sketches.size { diary.mark(pick + 1, status, march(day)) }
   }

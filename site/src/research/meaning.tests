@@ -118,7 +118,7 @@ fn holds(rule: Rule, truth: [Int]) -> Bool {
 }
 
 fn every_small_choice() -> List<[Int; 3]> {
-  List.filled_by(216, code => [code % 6, code / 6 % 6, code / 36])
+  List.filled_by(512, code => [code % 8 - 2, code / 8 % 8 - 2, code / 64 - 2])
 }
 
 test "a result is refused only for a reason that the notation gives" (result: Result) {
@@ -189,7 +189,7 @@ test "what's called an upper bound rules out no small value, nor a lower bound a
 
   if not result.is_allowed() { return }
   kind = reading.read_statement(result.typed()).kind()
-  for value in 0..40 {
+  for value in -40..40 {
     (here, above) = (result.is_true([value]), result.is_true([value + 1]))
     if kind == :upper_bound { expect here or not above }
     if kind == :lower_bound { expect above or not here }

@@ -1,4 +1,5 @@
 // Draws diaries of laws and knots, and compares each day with a diary that has fewer entries.
+import json
 import time { Date }
 import ../logic/knowledge { Knowledge }
 import ../logic/namings { Naming }
@@ -6,7 +7,7 @@ import ../logic/ranges { Side, is_end_of }
 import ../logic/review { Review }
 import ../logic/rules { Step }
 import ./advice { improvements }
-import ./diary { Diary, Mark, Status }
+import ./diary { Diary, Mark, Status, read_diary }
 import ./findings { Case, Findings }
 import ./helpers { diary_of, march }
 
@@ -23,6 +24,15 @@ const results = [
 ]
 
 const knots = ["C", "B", "A", "B # C", "A # B", "A # A", "A # B # C"]
+
+// These take the place of those above, in a diary where g is signed.
+const mirror_laws = [
+  "for all J, K: u(J # K*) <= u(J) + u(K)", "for all J, K: g(J # K) = g(J) + g(K)",
+  "for all K: g(K*) = -g(K)", "for all K: |g(K)| <= u(K)", "for all K: u(K*) = u(K)",
+  "for all K: u(K # K*) <= 1", "for all K: u(K* # A) > g(K)", "for all K: -1 <= g(K*) < n",
+]
+
+const mirror_knots = ["A*", "B", "A", "(A # B)*", "A # B*", "A # A*", "A # B # A*"]
 
 type Eighth = Int where 0 <= it < 8
 type Which = Int where 0 <= it < 7
@@ -44,13 +54,15 @@ data Line {
 
 data Drawn { laws: [Line; 3], results: [Line; 7], turn: Eighth }
 
-fn Drawn.diary(self) -> Diary {
-  lines = @laws.map(it => (it, Text(laws[it.shape]))) + @results.map(it => {
-    text = results[it.shape].replace("X", knots[it.x]).replace("Y", knots[it.y])
+fn Drawn.diary(self, has_mirrors: Bool) -> Diary {
+  (shapes, names) = if has_mirrors { (mirror_laws, mirror_knots) } else { (laws, knots) }
+  lines = @laws.map(it => (it, Text(shapes[it.shape]))) + @results.map(it => {
+    text = results[it.shape].replace("X", names[it.x]).replace("Y", names[it.y])
     (it, text.replace("N", "{it.number}"))
   })
 
   var diary = Diary()
+  diary.set_signed("g", has_mirrors)
   for (line, text) in lines[@turn..] + lines[..@turn] {
     mark = Mark { day: march(line.day), status: if line.first == 2 { :tentative } else { :proved } }
     number = diary.log(text, "", mark) catch _ { panic("unreadable") }
@@ -63,6 +75,7 @@ fn Drawn.diary(self) -> Diary {
 // The findings of a new diary, of just the entries that have one of these statuses on a day.
 fn of_only(diary: Diary, statuses: [Status], day: Date) -> Findings {
   var kept = Diary()
+  for name in diary.signed { kept.set_signed(name, true) }
   for entry in diary.entries {
     mark = entry.mark_on(day) else continue
     if statuses.has(mark.status) {
@@ -76,7 +89,9 @@ fn of_only(diary: Diary, statuses: [Status], day: Date) -> Findings {
 fn name_of(findings: Findings, quantity: Int) -> Text { findings.theory.names[quantity].typed() }
 
 // The two diaries number their entries differently, so those go by their results.
-fn result_of(findings: Findings, number: Int) -> Text { findings.diary.entries[number - 1].result }
+fn result_of(findings: Findings, number: Int) -> Text {
+  findings.diary.entries[number - 1].printed()
+}
 
 fn proof_of(findings: Findings, chain: [Step], namings: [Naming]) -> Text {
   steps = chain.map(
@@ -132,7 +147,7 @@ test "what's proved on a day is what a diary of just that day's proved entries g
   drawn: Drawn,
 ) {
   set_time_limit(120s)
-  diary = drawn.diary()
+  diary = drawn.diary(each(false, true))
   var findings = Findings(diary, march(31))
   for day in diary.days() {
     findings.move_to(day)
@@ -142,7 +157,7 @@ test "what's proved on a day is what a diary of just that day's proved entries g
 
 test "a retracted or later entry changes nothing that's shown for a day" (drawn: Drawn) {
   set_time_limit(120s)
-  diary = drawn.diary()
+  diary = drawn.diary(each(false, true))
   var findings = Findings(diary, march(31))
   for day in diary.days() {
     findings.move_to(day)
@@ -156,14 +171,16 @@ test "a retracted or later entry changes nothing that's shown for a day" (drawn:
 
 // The findings if these entries are proved, and there are no others.
 fn of_just(diary: Diary, numbers: [Int]) -> Findings {
-  Findings(diary_of(numbers.map(number => diary.entries[number - 1].result[..])), march(31))
+  var kept = diary_of(numbers.map(number => diary.entries[number - 1].result[..]))
+  for name in diary.signed { kept.set_signed(name, true) }
+  Findings(kept, march(31))
 }
 
 test "the entries that a chain cites give its bound by themselves, or make their contradiction" (
   drawn: Drawn,
 ) {
   set_time_limit(120s)
-  diary = drawn.diary()
+  diary = drawn.diary(each(false, true))
   findings = Findings(diary, march(31))
   for clash in findings.hoped.clashes.filter(it => it.fault == :crossed) {
     expect not of_just(diary, clash.sources()).proved.clashes.is_empty()
@@ -179,4 +196,42 @@ test "the entries that a chain cites give its bound by themselves, or make their
       expect quantity is some(it) and alone.proved.known.range(it).meets(side, bound.value)
     }
   }
+}
+
+// Everything that's found on each day, with its chains.
+fn all_days(diary: Diary) -> List<Text> {
+  diary.days().flat_map(day => {
+    findings = Findings(diary, day)
+    all_proved(findings) + all_hoped(findings)
+  })
+}
+
+test "marking a name and unmarking it gives back what was shown, on every day" (drawn: Drawn) {
+  set_time_limit(120s)
+  diary = drawn.diary(true)
+  (name, is_signed) = each(("u", false), ("g", true))
+  restored = diary.with_signed(name, not is_signed).with_signed(name, is_signed)
+  expect all_days(restored) == all_days(diary)
+}
+
+const respellings = [
+  ("A # B*", "(B # A^*)*"), ("A # A*", "((A # A*))*"), ("A # B # A*", "(A^* # (B)) # A**"),
+  ("(B)", "(B* *)"), ("(K*)", "((K***))"), ("J # K*", "(J* # K)^*"), ("(K)", "((K*)*)"),
+]
+
+test "respelling knots changes no finding" (drawn: Drawn, is_respelled: [Bool; 10]) {
+  set_time_limit(120s)
+  diary = drawn.diary(true)
+  var saved = List<Text>()
+  for index, entry in diary.entries {
+    var text = json.encode(entry)
+    for (plain, other) in respellings {
+      if is_respelled[index] { text = text.replace(plain, other) }
+    }
+
+    saved.push(text)
+  }
+
+  respelled = read_diary(`{"signed":["g"],"entries":[` + saved.join(",") + "]}")
+  expect respelled is some(it) and all_days(it) == all_days(diary)
 }
