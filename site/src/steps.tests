@@ -1,6 +1,8 @@
 // Steps that the page tests share.
+import json
 import test_tabs { BrowserTab, css, open_tab }
 import time { Date }
+import ./research/helpers { diary_of, with_signs }
 
 // A result that begins with "?" is logged as tentative.
 pub fn log(tab: BrowserTab, text: Str) {
@@ -14,6 +16,14 @@ pub fn log(tab: BrowserTab, text: Str) {
 pub fn open_diary(results: [Str]) -> BrowserTab {
   tab = open_tab("/")
   tab.click("My diary")
+  for text in results { log(tab, text) }
+  tab
+}
+
+// Opens a diary in which these names were marked as signed before anything was logged.
+pub fn open_signed(signed: [Str], results: [Str]) -> BrowserTab {
+  tab = open_diary([])
+  tab.store(:unsent, "diary", json.encode(with_signs(diary_of([]), signed)))
   for text in results { log(tab, text) }
   tab
 }

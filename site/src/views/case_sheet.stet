@@ -52,7 +52,13 @@ view Reasons(name: Name, case: Case) {
     <section class="proof-{side.name}">
       <h3>"Proved {side.name} bound"</h3>
       if steps.is_empty() {
-        <p class="muted">{without_bound(side)}</p>
+        <p class="muted">
+          if case.proved.bound(case.quantity, side) is none {
+            "There's none yet."
+          } else {
+            "Only that a whole number is at least 0."
+          }
+        </p>
       } else {
         <Chain steps={steps} namings={desk.findings.proved.known.namings(case.quantity, side)}/>
       }
@@ -85,9 +91,4 @@ view Warning(suspects: [Int]) {
       for number in suspects { <Citation number={number}/> }
     </div>
   </section>
-}
-
-table without_bound(side: Side) -> Str {
-  :lower => "Only that a whole number is at least 0."
-  :upper => "There's none yet."
 }

@@ -42,7 +42,7 @@ test "the largest bound that can run away doesn't overflow when it's compared wi
 test "every contradiction is listed, whatever its kind" {
   tab = open_diary(["a < 0", "b < c", "?c < b"])
   expect tab.texts(css(".contradiction p")).map(text => text.cut_text(" Nothing").0) == [
-    "a would be at most -1, but a whole number is at least 0.",
+    "a would be at most −1, but it's at least 0 unless it's signed.",
     "The bounds on b run away, further than the page can follow."
       + " That may or may not mean that an entry is wrong.",
   ]

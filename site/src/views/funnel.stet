@@ -24,25 +24,36 @@ fn bands(name: Name, history: [DayRecord], period: Period) -> List<Band> {
   found
 }
 
+// The grid takes in 0 and every bound, with room beyond them for a band that has no end.
+fn levels_for(found: [Band]) -> List<Int> {
+  ends = found.flat_map(band => [band.range.lower, band.range.upper].filter_map(end => end))
+  lowest = min(ends.min() else 0, 0)
+  goes_below = lowest < 0 or found.any(band => band.range.lower is none)
+  scales.levels(max(ends.max() else 0, 0), lowest: if goes_below { lowest - 1 } else { 0 })
+}
+
 pub view Funnel(name: Name) {
   live found = bands(name, desk.history, plot.whole_diary)
-  live highest = @found.map(band => band.range.upper else band.range.lower else 0).max() else 0
+  live levels = levels_for(@found)
 
-  // A band with no upper bound goes to the top of the chart, and has no line along it.
-  top = scales.levels(@highest).last() else 1
+  // Where a band has no bound, it goes to the edge of the chart, and has no line along it.
+  (bottom, top) = (@levels[0], @levels[@levels.size - 1])
 
   <Plot
     label="The proved range of {name.printed()} over time"
     period={plot.whole_diary}
-    highest={@highest}
+    levels={@levels}
   >
     for band in @found key band.from {
-      lower = "M{band.from} {-(band.range.lower else 0)} H{band.to}"
+      Range { lower, upper } = band.range
       <g class="band {if band.range.is_exact() { "settled" } else { "open" }}">
-        <path class="fill" d="{lower} V{-(band.range.upper else top)} H{band.from} Z"/>
-        <path class="edge" d={lower}/>
-        if band.range.upper is some(upper) {
-          <path class="edge" d="M{band.from} {-upper} H{band.to}"/>
+        <path
+          class="fill"
+          d="M{band.from} {-(lower else bottom)} H{band.to} V{-(upper else top)} H{band.from} Z"
+        />
+        for index, end in [lower, upper] key index {
+          bound = end else continue
+          <path class="edge" d="M{band.from} {-bound} H{band.to}"/>
         }
       </g>
     }

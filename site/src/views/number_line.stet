@@ -1,4 +1,6 @@
 // A short number line, with a bead for each value that a quantity may still have.
+import ../logic/ranges { Range }
+import ../notation/names { printed_number }
 import ../research/findings { Case }
 import ./wording { range_text }
 
@@ -18,14 +20,29 @@ fn bead(case: Case, value: Int) -> Bead {
   }
 }
 
+// The number at a line's first place. Lines start at 0 where they can, or else have it in the
+// middle, so that the rows of a table can be compared.
+fn start_of(range: Range) -> Int {
+  if range.lower is some(lower) and lower >= 0 {
+    return if lower < places - 1 { 0 } else { lower - 1 }
+  }
+
+  // With no lower bound, there's room for an ellipsis and a couple of beads.
+  min(
+    range.lower else ((range.upper else 0) - 2),
+    max(-places / 2, (range.upper else 0) - places + 1),
+  )
+}
+
 pub view NumberLine(case: Case) {
-  // Lines start at 0 where they can, so that the rows of a table can be compared.
-  live lower = case.proved.lower else 0
-  live start = if @lower < places - 1 { 0 } else { @lower - 1 }
+  live start = start_of(case.proved)
+  live goes_back = case.proved.lower is none
   live goes_on = case.proved.has(@start + places)
 
-  // Some ranges are too long for the line, and three digits are too many for a bead.
-  if (@goes_on and case.proved.upper is not none) or @start + places > 100 {
+  // Some ranges are too long for the line, and three characters are too many for a bead.
+  if (@goes_on and case.proved.upper is not none)
+      or @start + places > 100
+      or (case.proved.lower else (@start + 1)) < -9 {
     <span class="tag {case.standing.name}">{range_text(case.proved)}</span>
     return
   }
@@ -36,13 +53,16 @@ pub view NumberLine(case: Case) {
     role="img"
     aria-label={range_text(case.proved)}
   >
-    for place in 0..places {
+    if @goes_back {
+      <text class="more" x="8" y="10">"…"</text>
+    }
+    for place in Int(@goes_back)..places {
       kind = bead(case, @start + place)
       x = place * spacing + 8
       <g class="{kind.name}">
         <circle cx={x} cy="8" r={if kind == :excluded { 1.2 } else { 6.6 }}/>
         if kind != :excluded {
-          <text x={x} y="11">"{@start + place}"</text>
+          <text x={x} y="11">{printed_number(@start + place)}</text>
         }
       </g>
     }

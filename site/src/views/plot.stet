@@ -1,6 +1,7 @@
 // The frame that both charts share: a grid, its labels, and a line at the day that's being shown.
 import locale
 import ../desk
+import ../notation/names { with_minus }
 import ./scales { Period }
 
 pub live whole_diary = Period {
@@ -8,16 +9,16 @@ pub live whole_diary = Period {
   last: desk.last_day,
 }
 
-pub view Plot(label: Str, period: Period, highest: Int, children: view(), ...svg) {
-  live levels = scales.levels(highest)
-  live top = @levels.last() else 1
+pub view Plot(label: Str, period: Period, levels: [Int], children: view(), ...svg) {
+  top = levels[levels.size - 1]
+  height = top - levels[0]
 
   <div class="plot" role="img" aria-label={label}>
     <svg role="presentation" ...>
-      for level in @levels {
-        y = 100.0 - 100.0 * F64(level) / F64(@top)
+      for level in levels {
+        y = 100.0 * F64(top - level) / F64(height)
         <line class="grid" x2="100%" y1="{y}%" y2="{y}%"/>
-        <text class="level" x="-8" y="{y}%" dy="4">{locale.compact(level)}</text>
+        <text class="level" x="-8" y="{y}%" dy="4">{with_minus(locale.compact(level))}</text>
       }
       for day in period.ticks() key day.day_number() {
         <text class="date" x="{period.across(day)}%" y="100%" dy="17">
@@ -28,7 +29,7 @@ pub view Plot(label: Str, period: Period, highest: Int, children: view(), ...svg
           }
         </text>
       }
-      <svg class="data" viewBox="0 {-@top} {period.length()} {@top}" preserveAspectRatio="none">
+      <svg class="data" viewBox="0 {-top} {period.length()} {height}" preserveAspectRatio="none">
         children()
       </svg>
       if desk.viewed_day is some(day) {

@@ -78,7 +78,7 @@ view Chart(measure: Measure, period: Period) {
   <div class="chart">
     <Plot
       period={period}
-      highest={@proved.map(it => it.value).max() else 0}
+      levels={scales.levels(@proved.map(it => it.value).max() else 0)}
       label="{measure.label} since {locale.date(period.first)}"
       on.click={pick(event)}
     >

@@ -33,12 +33,16 @@ pub fn Period.ticks(self) -> List<Date> {
   List.filled_by(days.size.ceil_div(stride), index => days[index * stride])
 }
 
-// Round values for the grid lines, from 0 to the first one above `highest`.
-pub fn levels(highest: Int) -> List<Int> {
+// Round values for the grid lines, from one that's at most `lowest` to the first above `highest`.
+pub fn levels(highest: Int, lowest: Int = 0) -> List<Int> {
+  require lowest <= 0 <= highest
+
+  span = highest - lowest
   var unit = 1
-  while unit * 5 * most_ticks <= highest { unit *= 10 }
-  stride = [unit, unit * 2].first_where(it => it * most_ticks > highest) else (unit * 5)
-  List.filled_by(highest / stride + 2, index => index * stride)
+  while unit * 5 * most_ticks <= span { unit *= 10 }
+  stride = [unit, unit * 2].first_where(it => it * most_ticks > span) else (unit * 5)
+  first = lowest.floor_div(stride)
+  List.filled_by(highest / stride + 2 - first, index => (first + index) * stride)
 }
 
 pub data Point { day: Date, value: Int }

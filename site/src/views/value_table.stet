@@ -2,6 +2,8 @@
 import fields
 import extra/data_table
 import ../desk
+import ../logic/rules { ceiling }
+import ../notation/names { with_minus }
 import ../research/findings { Case, Standing }
 import ./number_line { NumberLine }
 
@@ -9,6 +11,7 @@ data Row {
   position: Int,
   name: Text,
   typed: Text,
+  // A missing lower bound has a number here, so that it's sorted before every other.
   lower: Int,
   upper: Int?,
   gap: Int?,
@@ -26,7 +29,7 @@ fn row(position: Int, case: Case) -> Row {
     position,
     name: name.printed(),
     typed: name.typed(),
-    lower: case.proved.lower else 0,
+    lower: case.proved.lower else (-ceiling - 1),
     upper: case.proved.upper,
     gap: case.proved.gap(),
     standing: case.standing,
@@ -66,10 +69,12 @@ pub view ValueTable() {
           >
             {it.name}
           </button>
-          "upper" | "gap" if it.upper is none => "∞"
+          "lower" if case.proved.lower is none => "−∞"
+          "upper" if it.upper is none => "∞"
+          "gap" if it.gap is none => "∞"
           "line" => <NumberLine case={case}/>
           "standing" => <span class="tag {case.standing.name}">{it.standing.label}</span>
-          else => "{@table.cell_text(it, field)}"
+          else => "{with_minus(@table.cell_text(it, field))}"
         }
       }
     </data_table.Table>

@@ -1,15 +1,17 @@
 // Phrases that several views share.
 import ../logic/knowledge { Clash }
 import ../logic/ranges { Range }
-import ../notation/names { Name }
+import ../notation/names { Name, printed_number }
 import ../research/theory { Theory }
 
 pub fn range_text(range: Range) -> Text {
   match (range.lower, range.upper) {
     (none, none) => "−∞ to ∞"
-    (some(lower), none) => "≥ {lower}"
-    (none, some(upper)) => "≤ {upper}"
-    (some(lower), some(upper)) if lower == upper => "{upper}"
+    (some(lower), none) => "≥ {printed_number(lower)}"
+    (none, some(upper)) => "≤ {printed_number(upper)}"
+    (some(lower), some(upper)) if lower == upper => printed_number(upper)
+    // A dash would look like another minus.
+    (some(lower), some(upper)) if lower < 0 => "{printed_number(lower)} to {printed_number(upper)}"
     (some(lower), some(upper)) => "{lower}–{upper}"
   }
 }
@@ -17,8 +19,9 @@ pub fn range_text(range: Range) -> Text {
 pub fn statement_of(name: Name, range: Range) -> Text {
   match (range.lower, range.upper) {
     (none, none) => "−∞ < {name.printed()} < ∞"
-    (some(lower), some(upper)) if lower < upper => "{lower} ≤ {name.printed()} ≤ {upper}"
-    (some(_), some(_)) => "{name.printed()} = {range_text(range)}"
+    (some(lower), some(upper)) if lower == upper => name.equation(upper)
+    (some(lower), some(upper)) =>
+      "{printed_number(lower)} ≤ {name.printed()} ≤ {printed_number(upper)}"
     else => "{name.printed()} {range_text(range)}"
   }
 }
@@ -32,9 +35,13 @@ pub fn clash_text(theory: Theory, clash: Clash) -> Text {
 
   (some(lower), some(upper)) =
     (clash.range.lower, clash.range.upper) else panic("crossed bounds have two ends")
-  if upper < 0 {
-    return "{name} would be at most {upper}, but a whole number is at least 0."
+  if theory.book.is_signed(clash.quantity) {
+    if clash.chain.last_where(step => step.rule.is_stand_in) is some(step) {
+      return "#{step.rule.entry} cancels to something false, whatever {name} is."
+    }
+  } else if upper < 0 {
+    return "{name} would be at most {printed_number(upper)}, but it's at least 0 unless it's signed."
   }
 
-  "{name} would be at least {lower} and at most {upper}."
+  "{name} would be at least {printed_number(lower)} and at most {printed_number(upper)}."
 }
