@@ -10,6 +10,7 @@ import ./views/journal { Journal }
 import ./views/masthead { Masthead }
 import ./views/next_steps { NextSteps }
 import ./views/progress { PastNotice, Progress }
+import ./views/signs { SignQuestion, Signs }
 import ./views/value_table { ValueTable }
 import ./views/welcome { BlankDiary, ExampleNotice }
 
@@ -20,6 +21,7 @@ view Page() {
     <main>
       <div class="diary">
         <Composer/>
+        <Signs key={desk.volume.name}/>
         if not desk.diary.entries.is_empty() { <Journal key={desk.volume.name}/> }
       </div>
       <div class="findings">
@@ -41,6 +43,7 @@ view Page() {
       // written.
       <EntryDialog key="{number} {entry.result}" entry={entry}/>
     }
+    <SignQuestion/>
     <dialog.ConfirmDialog/>
     <toasts.ToastList/>
   </div>

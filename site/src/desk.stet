@@ -5,7 +5,7 @@ import router
 import storage
 import time { Date }
 import widgets/toasts
-import ./notation/names { Name }
+import ./notation/names { Name, lower_digits }
 import ./research/changes { changes_between, headlines, new_clash }
 import ./research/diary { Diary, Entry, Mark, Status, read_diary }
 import ./research/example { example_diary }
@@ -33,6 +33,7 @@ pub var volume = @last_opened.value
 pub live diary = if @volume == :own { @own.value } else { @example.value }
 
 pub live own_size = @own.value.entries.size
+pub live is_own_blank = @own.value.is_blank()
 pub live is_unreadable = @own.is_unreadable
 pub live is_unsaved = @own.has_failed
 
@@ -135,6 +136,13 @@ pub fn mark(number: Int, status: Status) {
   (before, day) = (copy @latest, copy @today)
   change(it => it.mark(number, status, day))
   announce(with_news("Marked #{number} as {status.name}.", before), none)
+}
+
+pub fn set_signed(name: Str, is_signed: Bool) {
+  before = copy @latest
+  change(it => it.set_signed(name, is_signed))
+  opening = "{lower_digits(name)} is {if is_signed { "now" } else { "no longer" }} signed."
+  announce(with_news(opening, before), none)
 }
 
 pub fn set_note(number: Int, note: Str) { change(it => it.set_note(number, note)) }

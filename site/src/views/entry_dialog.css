@@ -2,4 +2,3 @@
 .result { font-size: 1.6rem; }
 .marks { --gap: 0.35rem; }
 h3 { margin-bottom: 0.3rem; font-size: 0.95rem; }
-ul { max-height: 13rem; padding: 0; overflow-y: auto; list-style: none; }

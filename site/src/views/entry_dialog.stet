@@ -6,8 +6,8 @@ import widgets/dialog
 import ../desk
 import ../research/changes { changes_between }
 import ../research/diary { Diary, Entry, Status }
-import ../research/findings { Case, Findings }
-import ./wording { range_text }
+import ../research/findings { Findings }
+import ./change_list { ChangeList }
 
 pub view EntryDialog(entry: Entry) {
   live status = entry.latest().status
@@ -73,13 +73,7 @@ view Dependents(number: Int) {
   <section class="dependents">
     <h3>"If you retract it"</h3>
     if @losses.is_empty() { <p class="muted">"Every bound stays as it is."</p> }
-    <ul>
-      for index, change in @losses key index {
-        <li class="math">
-          "{change.name.printed()}: {case_text(change.before)} → {case_text(change.after)}"
-        </li>
-      }
-    </ul>
+    <ChangeList changes={@losses}/>
   </section>
 }
 
@@ -87,11 +81,4 @@ fn without(findings: Findings, number: Int) -> Findings {
   var diary: Diary = copy findings.diary.value
   diary.mark(number, :retracted, findings.day)
   Findings(diary, findings.day)
-}
-
-fn case_text(found: Case?) -> Text {
-  case = found else return "not mentioned"
-  hope = if case.hoped == case.proved { "" } else { " (tentatively {range_text(case.hoped)})" }
-  dispute = if case.standing == :disputed { " (in dispute)" } else { "" }
-  "{range_text(case.proved)}{hope}{dispute}"
 }

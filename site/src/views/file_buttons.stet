@@ -22,8 +22,15 @@ action open_file(file: File) {
     return
   }
 
-  if desk.own_size > 0 or desk.is_unreadable {
-    replaced = if desk.is_unreadable { "unreadable diary" } else { entries(desk.own_size) }
+  if not desk.is_own_blank or desk.is_unreadable {
+    replaced = if desk.is_unreadable {
+      "unreadable diary"
+    } else if desk.own_size == 0 {
+      "choice of signed names"
+    } else {
+      entries(desk.own_size)
+    }
+
     detail = "Your {replaced} will give way to the file's {entries(opened.entries.size)}."
     if not await dialog.confirm(
       "Replace your diary?",
@@ -55,7 +62,7 @@ action start_again() {
 
 pub view FileButtons() {
   <div class="row files">
-    <button class="ghost" disabled={desk.diary.entries.is_empty()} on.click={download()}>
+    <button class="ghost" disabled={desk.diary.is_blank()} on.click={download()}>
       <Icon name={icons.download}/>"Export"
     </button>
     <uploads.FileButton
@@ -66,7 +73,7 @@ pub view FileButtons() {
     >
       <Icon name={icons.upload}/>"Import"
     </uploads.FileButton>
-    <button class="ghost" disabled={desk.diary.entries.is_empty()} on.click={start_again()}>
+    <button class="ghost" disabled={desk.diary.is_blank()} on.click={start_again()}>
       <Icon name={icons.eraser}/>
       if desk.volume == :own { "Erase" } else { "Reset" }
     </button>

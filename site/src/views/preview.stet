@@ -1,10 +1,10 @@
 // What the result that's being typed would do, so that a slip is seen before it's logged.
 import ../desk
-import ../research/changes { changes_between, headlines, new_clash }
+import ../research/changes { changes_between, new_clash }
 import ../research/diary { Diary, Mark }
 import ../research/findings { Findings }
+import ./change_list { Forecasts, NewClash }
 import ./formulas { Formulas }
-import ./wording { clash_text }
 
 pub view Preview(text: Str, mark: Mark) {
   live outcome = try_out(desk.latest, text, mark)
@@ -30,19 +30,11 @@ view Consequences(after: Findings) {
   statement = (after.diary.entries.last() else return).statement()
 
   <p>"{statement.kind().label}: " <span class="math">{statement.printed()}</span></p>
-  if new_clash(desk.latest, after) is some(clash) {
-    <p class="news disputed">
-      if clash.fault == :crossed { "A contradiction: " }
-      {clash_text(after.theory, clash)}
-    </p>
-  } else if @changes.is_empty() {
+  <NewClash after={after}/>
+  if @changes.is_empty() and new_clash(desk.latest, after) is none {
     <p class="muted">"For now, this would change no bound."</p>
   }
-  for headline in headlines(@changes) {
-    <p class="news {headline.news.name}">
-      "{headline.news.forecast} "<Formulas items={headline.subjects}/>"."
-    </p>
-  }
+  <Forecasts changes={@changes}/>
   if not @fresh.is_empty() {
     <p class="muted">"New to the diary: "<Formulas items={@fresh}/>"."</p>
   }
