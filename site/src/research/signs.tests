@@ -1,4 +1,5 @@
 // Diaries in which some names are signed.
+import ../notation/reading { read_statement }
 import ./advice { improvements }
 import ./findings { Findings }
 import ./helpers { diary_of, march, with_signs }
@@ -84,5 +85,17 @@ test "true results give true bounds and advice, however negative the signed valu
     if (if advised.bound.side == :lower { real >= asked } else { real <= asked }) {
       expect advised.settles.all(((quantity, value)) => truth[quantity] == value)
     }
+  }
+}
+
+test "a result suggests a sign just if it bounds one quantity below 0" {
+  for text in [
+    "s = -2", "s(A) < 0", "-4 <= s <= n", "|s| <= 1", "2s + 1 + n <= n", "∀K: s(K*) >= -1",
+  ] {
+    expect bounded_below_zero(read_statement(text)).keys() == ["s"]
+  }
+
+  for text in ["s <= 0", "s > -1", "2s >= -1", "s + n <= -1", "s < s", "-s <= -1", "s(A) = -s(B)"] {
+    expect bounded_below_zero(read_statement(text)).is_empty()
   }
 }

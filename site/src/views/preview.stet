@@ -1,10 +1,13 @@
 // What the result that's being typed would do, so that a slip is seen before it's logged.
 import ../desk
+import ../notation/names { lower_digits }
 import ../research/changes { changes_between, new_clash }
 import ../research/diary { Diary, Mark }
 import ../research/findings { Findings }
+import ../research/signs { bounded_below_zero }
 import ./change_list { Forecasts, NewClash }
 import ./formulas { Formulas }
+import ./signs as marking
 
 pub view Preview(text: Str, mark: Mark) {
   live outcome = try_out(desk.latest, text, mark)
@@ -30,6 +33,21 @@ view Consequences(after: Findings) {
   statement = (after.diary.entries.last() else return).statement()
 
   <p>"{statement.kind().label}: " <span class="math">{statement.printed()}</span></p>
+  for name in bounded_below_zero(statement).difference(desk.diary.signed).keys() {
+    <p class="offer">
+      "Can {lower_digits(name)} be negative? "
+      <button
+        type="button"
+        class="small"
+        on.click={
+          Window.focus("result")
+          marking.request(name, true)
+        }
+      >
+        "Mark {lower_digits(name)} as signed"
+      </button>
+    </p>
+  }
   <NewClash after={after}/>
   if @changes.is_empty() and new_clash(desk.latest, after) is none {
     <p class="muted">"For now, this would change no bound."</p>

@@ -1,4 +1,4 @@
-import test_tabs { BrowserTab, css, open_tab }
+import test_tabs { BrowserTab, css, open_tab, wait }
 import ../research/helpers { file_of }
 import ../steps { import_text, log, open_diary, toast, values }
 
@@ -111,4 +111,45 @@ test "the diary's unsigned names are offered, and picking one doesn't mark it ye
   tab.press("down")
   tab.press("enter")
   expect tab.value("Name to mark as signed") == "s_1" and signed(tab) == []
+}
+
+fn offers(tab: BrowserTab, text: Str) -> List<Text> {
+  tab.type("Result", text)
+  wait(1s)
+  tab.texts(css("#preview .offer button"))
+}
+
+test "the preview offers to mark a name, which then lasts through a reload and an export" {
+  set_time_limit(120s)
+  tab = open_diary([])
+  expect offers(tab, "sigma(3_1) = -2") == ["Mark σ as signed"]
+  tab.click("Mark σ as signed")
+  expect tab.texts(css("#preview p")).has("Would settle σ(3₁) = −2.")
+    and tab.count(css(".offer")) == 0
+  expect tab.is_focused("Result") and tab.count(css(".entry")) == 0
+  tab.click("Log it")
+  expect toast(tab) == "Logged #1. Settled: σ(3₁) = −2."
+  for text in ["σ(4_1) <= 0", "-4 <= sigma(5_2) <= 2", "u(0_1) <= 0"] { log(tab, text) }
+  expect values(tab)
+    == ["u(0₁) 0 0 0 Settled", "σ(3₁) −2 −2 0 Settled", "σ(4₁) −∞ 0 ∞ Open", "σ(5₂) −4 2 6 Open"]
+  expect tab.texts(css(".totals dd")).last() == "6 with 1 unbounded"
+  expect tab.count(css(".contradiction")) == 0
+  before = shown(tab)
+  tab.reload()
+  expect shown(tab) == before and signed(tab) == ["σ"]
+  tab.click("Export")
+  tab.click("Erase")
+  tab.click("Erase it")
+  expect signed(tab) == []
+  import_text(tab, tab.downloads()[0].text())
+  expect shown(tab) == before and signed(tab) == ["σ"]
+}
+
+test "the preview's offer asks too, if it would change what's known, and keeps the result" {
+  tab = open_diary(["tau(A) <= 0"])
+  expect offers(tab, "tau(B) <= 0") == [] and offers(tab, "tau(B) >= -1") == ["Mark τ as signed"]
+  tab.click("Mark τ as signed")
+  expect tab.texts(css(".sign-question .news")) == ["Would unsettle τ(A)."]
+  tab.click("Mark it")
+  expect tab.value("Result") == "tau(B) >= -1" and signed(tab) == ["τ"]
 }
