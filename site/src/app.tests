@@ -34,7 +34,7 @@ test "a value is found by its name as it's typed, or as it's printed" {
     tab.type("Search the values", query)
     wait(1s)
     expect values(tab)
-      == ["g₄(10₄₇) 2 3 1 Open", "u(10₄₇) 2 3 1 Tentative", "σ(10₄₇) 4 4 0 Settled"]
+      == ["g₄(10₄₇) 2 3 1 Open", "u(10₄₇) 2 3 1 Tentative", "σ(10₄₇) −4 −4 0 Settled"]
   }
 }
 
@@ -49,7 +49,7 @@ test "two tabs write in the same diary" {
 test "a newcomer sees the example, and what they do to it stays out of their own diary" {
   tab = open_tab("/")
   log(tab, "a <= 1")
-  expect tab.texts(css(".entry-number")).first() == "#47"
+  expect tab.texts(css(".entry-number")).first() == "#43"
   tab.click("Keep your own")
   tab.reload()
   expect tab.is_visible("Nothing is known yet")

@@ -24,28 +24,24 @@ const lines: List<Line> = [
   proved(240, "u(10_11) <= 4"),
   proved(240, "u(10_47) <= 4"),
   proved(240, "u(10_139) <= 4"),
-  proved(240, "for all K: sigma(K) <= 2 g_4(K)", "Murasugi. I write σ for the signature's size."),
-  proved(226, "sigma(3_1) = 2", "From the Seifert matrix."),
-  proved(222, "sigma(5_1) = 4"),
-  proved(217, "sigma(7_1) = 6"),
-  proved(209, "sigma(8_19) = 6", "This is the torus knot T(3,4)."),
-  proved(202, "sigma(7_4) = 2"),
-  proved(195, "sigma(9_10) = 4"),
-  proved(186, "sigma(10_11) = 2"),
-  proved(181, "sigma(10_47) = 4"),
-  proved(174, "sigma(10_139) = 6", "Not quite enough, this time."),
-  proved(163, "u(5_1*) = u(5_1)", "A star marks the mirror image."),
-  proved(163, "u(7_1*) = u(7_1)"),
-  proved(163, "sigma(5_1*) = sigma(5_1)"),
-  proved(163, "sigma(7_1*) = sigma(7_1)"),
+  proved(240, "for all K: |sigma(K)| <= 2 g_4(K)", "Murasugi. The signature σ can be negative."),
+  proved(226, "sigma(3_1) = -2", "From the Seifert matrix."),
+  proved(222, "sigma(5_1) = -4"),
+  proved(217, "sigma(7_1) = -6"),
+  proved(209, "sigma(8_19) = -6", "This is the torus knot T(3,4)."),
+  proved(202, "sigma(7_4) = -2"),
+  proved(195, "sigma(9_10) = -4"),
+  proved(186, "sigma(10_11) = -2"),
+  proved(181, "sigma(10_47) = -4"),
+  proved(174, "sigma(10_139) = -6", "Not quite enough, this time."),
+  proved(163, "for all K: u(K*) = u(K)", "A star marks the mirror image."),
+  proved(163, "for all K: sigma(K*) = -sigma(K)", "A mirror changes the signature's sign."),
   proved(152, "for all J, K: u(J # K) <= u(J) + u(K)", "Untie one, and then the other."),
   proved(150, "u(3_1 # 5_1*) >= 2", "Scharlemann: a knot that one change unties is prime."),
   proved(147, "|u(3_1 # 7_1*) - u(3_1 # 5_1*)| <= 1", "One crossing change turns 7₁ into 5₁."),
   proved(147, "|u(5_1 # 7_1*) - u(3_1 # 7_1*)| <= 1", "And one turns 5₁ into 3₁."),
   tentative(140, "for all J, K: u(J # K) = u(J) + u(K)", "Additivity. Everyone believes it."),
-  proved(131, "sigma(3_1 # 5_1*) = 2"),
-  proved(126, "sigma(3_1 # 7_1*) = 4"),
-  proved(119, "sigma(5_1 # 7_1*) = 2", "The signatures nearly cancel, so they're little help."),
+  proved(131, "for all J, K: sigma(J # K) = sigma(J) + sigma(K)", "In my sums they partly cancel."),
   proved(110, "u(7_4) = 2", "A diagram gives 2, and Lickorish's linking form rules out 1."),
   proved(101, "u(9_10) <= 3", "Found in the minimal diagram."),
   tentative(96, "u(9_10) >= 3", "Owens's obstruction, if I have the correction terms right."),
@@ -64,13 +60,14 @@ const lines: List<Line> = [
 
 pub fn example_diary(today: Date) -> Diary {
   var diary = Diary()
+  diary.set_signed("σ", true)
   for line in lines {
     mark = Mark { day: earlier(today, line.days_ago), status: line.status }
     _ = diary.log(line.text, line.note, mark) catch _ { panic("the example can be read") }
   }
 
-  diary.mark(39, :retracted, earlier(today, 61))
-  diary.mark(35, :proved, earlier(today, 53))
+  diary.mark(35, :retracted, earlier(today, 61))
+  diary.mark(31, :proved, earlier(today, 53))
   diary
 }
 

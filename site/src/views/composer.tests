@@ -87,9 +87,11 @@ test "a name can be finished from the keyboard, and that doesn't log anything" {
   expect tab.value("Result") == "1 <= 2u(8_19) " and tab.count(css(".entry")) == 2
 }
 
-test "the notation help gives the limit on a law's variables" {
+test "the notation help teaches signs and mirrors, and gives the limit on a law's variables" {
   tab = open_diary([])
   tab.click("Notation")
+  expect tab.has_text(css(".samples"), "unless you mark its name as signed")
+  expect tab.has_text(css(".samples"), "A final * or ^* means a mirror image")
   expect tab.has_text(css(".samples"), "It can't be part of a knot's name, as in -K")
   expect tab.has_text(css(".samples"), "or stand alone as a quantity")
 }
@@ -97,11 +99,11 @@ test "the notation help gives the limit on a law's variables" {
 test "every sample of the notation can be picked and logged" {
   set_time_limit(120s)
   tab = open_diary([])
-  for position in 1..=8 {
+  for position in 1..=9 {
     tab.click("Notation")
     tab.click(css(".samples button:nth-child({position})"))
     tab.click("Log it")
   }
 
-  expect tab.count(css(".entry")) == 8 and tab.count(css(".contradiction")) == 0
+  expect tab.count(css(".entry")) == 9 and tab.count(css(".contradiction")) == 0
 }

@@ -78,7 +78,7 @@ test "nowhere does the page say that results contradict each other, if they can 
 test "in the example, one counterexample refutes additivity" {
   tab = open_tab("/")
   expect tab.texts(css(".contradiction h2")) == ["A tentative result is contradicted"]
-  mark(tab, 44, "Retract")
+  mark(tab, 40, "Retract")
   expect tab.count(css(".contradiction")) == 0
   expect values(tab).has("u(7₁ # 7₁*) 1 6 5 Tentative")
 }

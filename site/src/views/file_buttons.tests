@@ -100,7 +100,7 @@ test "resetting the example leaves one's own diary, which is erased only after a
   log(tab, "b <= 1")
   tab.click("Reset")
   tab.click("Reset it")
-  expect tab.texts(css(".entry-number")).first() == "#46"
+  expect tab.texts(css(".entry-number")).first() == "#42"
   tab.click("My diary")
   tab.click("Erase")
   tab.click("Cancel")

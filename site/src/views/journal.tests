@@ -10,13 +10,13 @@ test "the diary goes back to its first day, and shows each later change of mind"
     == ["Marked proved: u(9₁₀) ≥ 3", "Marked retracted: u(10₁₁) = 2"]
   expect tab.count(css("#entry-1")) == 0
   tab.click("Show earlier days")
-  expect tab.count(css(".entry .result")) == 46 and not tab.is_visible("Show earlier days")
+  expect tab.count(css(".entry .result")) == 42 and not tab.is_visible("Show earlier days")
 }
 
 test "an entry is found by its knot, its note or its status" {
   tab = open_tab("/")
   searches = [
-    ("10₁₃₉", "#38 #20 #10"), ("scharlemann", "#42 #26"), ("tentative", "#43 #29"), ("zebra", ""),
+    ("10₁₃₉", "#34 #20 #10"), ("scharlemann", "#38 #24"), ("tentative", "#39 #27"), ("zebra", ""),
   ]
   for (query, numbers) in searches {
     tab.type("Search the diary", query)

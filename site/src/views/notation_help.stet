@@ -8,9 +8,10 @@ const samples: List<(Text, Text)> = [
   ("Both at once", "2 <= u(10_47) <= 3"),
   ("A relation", "u(3_1 # 4_1) <= u(3_1) + u(4_1)"),
   ("Knots that are one change apart", "|u(7_1) - u(5_1)| <= 1"),
-  ("A law, for every knot that you name", "for all K: sigma(K) <= 2 u(K)"),
+  ("A law, for every knot that you name", "for all K: |sigma(K)| <= 2 u(K)"),
   ("A law about connected sums", "for all J, K: g(J # K) = g(J) + g(K)"),
   ("A law about mirror images", "for all K: u(K*) = u(K)"),
+  ("An invariant that changes sign in a mirror", "for all K: sigma(K*) = -sigma(K)"),
 ]
 
 pub view NotationHelp(on.pick: Text) {
@@ -31,7 +32,9 @@ pub view NotationHelp(on.pick: Text) {
         </button>
       }
       <small class="muted">
-        "Call your quantities what you like. Each is a whole number: 0, 1, 2 and so on."
+        "Call your quantities what you like. Each is a whole number: 0, 1, 2 and so on, unless you"
+        " mark its name as signed, below this form. Then it can be negative, as in sigma(3_1) = -2,"
+        " and even “at least 0” has to be proved."
       </small>
       <small class="muted">
         "A final * or ^* means a mirror image, so K** is K, and (A # B)* is A* # B*. What an"
