@@ -85,7 +85,7 @@ test "a number line has a bead for each negative value, or is written out if it 
   expect line_of("s <= s") == "… −5 −4 −3 −2 −1 0 1 2 3 4 5 6 …"
   expect line_of("-3 <= s <= 10") == "−3 to 10"
   expect line_of("s = -10") == "−10"
-  expect line_of("s <= -9") == "≤ −9"
+  expect line_of("s <= -9") == "−∞ to −9"
 }
 
 test "the table sorts a missing lower bound before the most negative one" {
@@ -119,4 +119,16 @@ test "a signed value's chart goes below 0, and to its edge where there's no boun
   expect [1, 2, 3].map(n => tab.attribute(css(".band:nth-child({n}) .fill"), "d") else "")
     == ["M0 4 H1 V-1 H0 Z", "M1 3 H3 V-1 H1 Z", "M3 2 H4 V2 H3 Z"]
   expect tab.count(css(".band:nth-child(1) .edge")) == 1
+}
+
+test "on a phone, a range that goes below 0 is written out too, and the page still fits" {
+  set_time_limit(120s)
+  tab = open_signed(["s"], ["-4 <= s(3_1 # 7_1*) <= 6", "s(A) <= 0", "s(B) = -1000000", "u <= 3"])
+  expect not tab.is_visible(css(".in-words", text: "−4 to 6"))
+  tab.resize(360, 740)
+  expect tab.is_visible(css(".in-words", text: "−4 to 6"))
+  expect tab.texts(css(".in-words")) == ["−4 to 6", "−∞ to 0"]
+  expect not tab.overflows_horizontally(css("html"))
+  tab.click("Unmark s")
+  expect not tab.overflows_horizontally(css(".sign-question"))
 }

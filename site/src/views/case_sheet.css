@@ -9,5 +9,6 @@
 }
 .verdict .math { font-size: 1.9rem; }
 .verdict :global(.number-line) { width: 20rem; }
+.verdict :global(.in-words) { display: none; }
 section { display: grid; gap: 0.5rem; }
 h3 { font-size: 0.95rem; }

@@ -5,3 +5,4 @@ text { font-size: 8.5px; font-weight: 600; text-anchor: middle; }
 .possible text { fill: var(--sheet); }
 .doubted circle { fill: none; stroke: var(--tentative); stroke-dasharray: 2 1.5; }
 .doubted text { fill: var(--tentative); }
+.in-words { font-size: 0.85rem; white-space: nowrap; }

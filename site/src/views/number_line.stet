@@ -70,4 +70,9 @@ pub view NumberLine(case: Case) {
       <text class="more" x={places * spacing + 8} y="10">"…"</text>
     }
   </svg>
+
+  // On a phone, a bead's minus is tiny, and the line's far end may be out of sight.
+  if case.proved.lower is none or @start < 0 {
+    <span class="narrow-only in-words" aria-hidden="true">{range_text(case.proved)}</span>
+  }
 }

@@ -27,7 +27,7 @@ test "a mark that changes a range is asked about, holds on every day, and can be
   expect tab.texts(css(".day .news")) == ["Settled: τ(A) = 0."]
   sign(tab, "tau")
   expect tab.texts(css(".sign-question :is(h2, .news, li)"))
-    == ["Mark τ as signed?", "Would unsettle τ(A).", "τ(A): 0 → ≤ 0", "n: 0–3 → ≥ 0"]
+    == ["Mark τ as signed?", "Would unsettle τ(A).", "τ(A): 0 → −∞ to 0", "n: 0–3 → ≥ 0"]
   tab.click("Cancel")
   expect shown(tab) == before and signed(tab) == []
   expect tab.stored(:unsent, "diary")?.contains("τ") == false

@@ -8,7 +8,7 @@ pub fn range_text(range: Range) -> Text {
   match (range.lower, range.upper) {
     (none, none) => "−∞ to ∞"
     (some(lower), none) => "≥ {printed_number(lower)}"
-    (none, some(upper)) => "≤ {printed_number(upper)}"
+    (none, some(upper)) => "−∞ to {printed_number(upper)}"
     (some(lower), some(upper)) if lower == upper => printed_number(upper)
     // A dash would look like another minus.
     (some(lower), some(upper)) if lower < 0 => "{printed_number(lower)} to {printed_number(upper)}"
@@ -22,7 +22,8 @@ pub fn statement_of(name: Name, range: Range) -> Text {
     (some(lower), some(upper)) if lower == upper => name.equation(upper)
     (some(lower), some(upper)) =>
       "{printed_number(lower)} ≤ {name.printed()} ≤ {printed_number(upper)}"
-    else => "{name.printed()} {range_text(range)}"
+    (some(lower), none) => "{name.printed()} ≥ {printed_number(lower)}"
+    (none, some(upper)) => "{name.printed()} ≤ {printed_number(upper)}"
   }
 }
 
