@@ -99,6 +99,21 @@ test "three years of daily work can be opened and added to" {
   expect becomes_true(5s, () => tab.count(css(".day:first-of-type .news")) == 2)
 }
 
+test "a name that years of entries need can be unmarked, and then marked again" {
+  set_time_limit(120s)
+  saved = json.encode(years_of_work(730).with_signed("s", true))
+  tab = open_diary([])
+  tab.store(:unsent, "diary", saved.replace(") = 4", ") = -4"))
+  before = tab.texts(css(".totals dd"))
+  tab.click("Unmark s")
+  tab.click("Unmark it")
+  expect tab.count(css(".contradiction")) > 140
+  tab.type("Name to mark as signed", "s")
+  tab.click("Mark as signed")
+  tab.click("Mark it")
+  expect tab.texts(css(".totals dd")) == before
+}
+
 test "a law that's typed the wrong way round doesn't freeze years of work" {
   set_time_limit(120s)
   var diary = years_of_work(1100)

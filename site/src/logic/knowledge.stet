@@ -3,9 +3,10 @@
 // in force only while its entry is accepted, and accepted entries name all of its subjects.
 import ./chains { concludes, is_all_needed, is_chain, shows }
 import ./namings { Naming, are_all_named, namings_for, with_namers }
+import ./objections { Objection }
 import ./ranges { Bound, Range, Side, allows, entails, is_end_of, is_uncrossed, range_of, value_of }
 import ./rulebook { Rulebook }
-import ./rules { Namers, Rule, Step, ceiling, place_of }
+import ./rules { Namers, Rule, Step, place_of }
 import ./trail { Trail, distance, times_narrowed, trail_holds_the_truth }
 import ./waves { Fault, Wave, remembers }
 
@@ -124,53 +125,6 @@ fn remove_namer(edit namers: Namers, entry: Int) {
   }
 
   namers.retain((_, namer) => namer != entry)
-}
-
-// The ranges as the refused entry would have them: narrowed by its chain, and then by one use of
-// each rule that it would bring in. That goes no further, since anything would follow in the end.
-fn Clash.demands(self, book: Rulebook, brought: [Int], ranges: [Range]) -> List<Range> {
-  reached = @chain.map(step => step.bound)
-  var assumed = narrowed_by(ranges, reached.filter(is_modest))
-  var conclusions = List<Bound>()
-
-  // Nothing is in force for a subject that only this entry names, so its conflict may be several
-  // entries away. Each gets a round, which passes bounds on only where nothing is known.
-  for _ in Set.of(brought.map(index => book.rules[index].entry)) {
-    conclusions = brought.filter_map(index => book.rules[index].conclusion(assumed))
-    passed = conclusions.filter(bound => {
-      is_modest(bound) and ranges[bound.quantity] == book.starts[bound.quantity]
-    })
-
-    assumed = narrowed_by(assumed, passed)
-  }
-
-  narrowed_by(assumed, reached + conclusions)
-}
-
-// A chain's last bound can be far out, and a multiple of that could overflow.
-fn is_modest(bound: Bound) -> Bool { bound.value.abs() <= ceiling }
-
-fn narrowed_by(take ranges: List<Range>, bounds: [Bound]) -> List<Range> {
-  for bound in bounds {
-    ranges[bound.quantity] = ranges[bound.quantity].narrowed(bound)
-  }
-
-  ranges
-}
-
-// The bounds of these steps that a refused entry conflicts with.
-fn Clash.ruled_out(
-  self,
-  book: Rulebook,
-  accepted: Set<Int>,
-  namers: Namers,
-  ranges: [Range],
-  steps: [Step],
-) -> List<Bound> {
-  claim every bound in result { concludes(steps, bound) }
-
-  demanded = @demands(book, brought_in(book, accepted, namers, @entry), ranges)
-  steps.map(step => step.bound).filter(bound => demanded[bound.quantity].rules_out(bound))
 }
 
 pub fn Knowledge.new(book: Frozen<Rulebook>) -> Knowledge {
@@ -294,12 +248,17 @@ pub fn Knowledge.sources(self, quantity: Int, side: Side) -> List<Int> {
   with_namers(chains.sources(@why(quantity, side)), @namings(quantity, side))
 }
 
+pub fn Knowledge.objection(self, clash: Clash) -> Objection {
+  brought = brought_in(@book.value, @accepted, @namers, clash.entry)
+  Objection(clash.chain, brought.map(index => @book.rules[index]))
+}
+
 // A clash has only the first trouble that its entry met. This is the chain behind every bound that
 // the entry conflicts with now, whether that was found before or after.
 pub fn Knowledge.against(self, clash: Clash) -> List<Step> {
   claim is_chain(@book.starts, result) and cites_only(result, @book.value, @accepted, @namers)
 
-  goals = clash.ruled_out(@book.value, @accepted, @namers, @trail.ranges, @trail.steps)
+  goals = @objection(clash).ruled_out(@book.starts, @trail.ranges, @trail.steps)
   chains.leading_to(@book.starts, @trail.steps, goals)
 }
 
@@ -311,12 +270,12 @@ pub fn Knowledge.other_sources(self, clash: Clash) -> List<Int> {
 }
 
 // The ranges that one more bound would narrow, each with its quantity, or none if that bound would
-// lead to a clash, or join one of these. A range is left out if it would rest on a doubted bound.
-// It works in place, to be quick, and then puts everything back.
+// lead to a clash, or meet one of these objections. A range is left out if it would rest on a
+// doubted bound. It works in place, to be quick, and then puts everything back.
 pub fn Knowledge.suppose(
   edit self,
   bound: Bound,
-  clashes: [Clash],
+  objections: [Objection],
   doubted: Set<Bound>,
 ) -> List<(Int, Range)>? {
   claim @trail == old @trail and @accepted == old @accepted and identical(@book, old @book)
@@ -328,9 +287,9 @@ pub fn Knowledge.suppose(
   var wave = Wave([])
   holds = wave.follow(edit @trail, @book.value, Rule.supposing(bound)) is none
     and wave.run(edit @trail, @book.value, @accepted, @namers) is none
-    and clashes.all(clash => {
-      clash.ruled_out(@book.value, @accepted, @namers, @trail.ranges, @trail.steps[step_count..])
-        .is_empty()
+    and objections.all(objection => {
+      not objection.is_about_any(wave.earlier)
+        or objection.ruled_out(@book.starts, @trail.ranges, @trail.steps[step_count..]).is_empty()
     })
 
   narrowed = wave.earlier.keys().map(quantity => (quantity, @trail.ranges[quantity]))

@@ -1,6 +1,7 @@
 // Finds the single improvements to one bound that would settle the most other cases.
-import ../logic/knowledge { Clash, Knowledge }
-import ../logic/ranges { Bound, Side, value_of }
+import ../logic/knowledge { Knowledge }
+import ../logic/objections { Objection }
+import ../logic/ranges { Bound, Range, Side, value_of }
 import ../logic/rules { ceiling }
 import ../notation/reading { largest_number }
 import ./findings { Case, Findings }
@@ -32,7 +33,7 @@ pub fn improvements(findings: Findings) -> List<Improvement> {
   var bench = Bench {
     known: findings.proved.known,
     open: Set.of(open.map(case => case.quantity)),
-    clashes: findings.proved.clashes,
+    objections: findings.proved.clashes.map(clash => findings.proved.known.objection(clash)),
     doubted: findings.doubted(),
   }
 
@@ -47,7 +48,7 @@ pub fn improvements(findings: Findings) -> List<Improvement> {
 }
 
 // A value that would rest on a doubted bound would be in dispute, and not settled.
-type Bench { known: Knowledge, open: Set<Int>, clashes: List<Clash>, doubted: Set<Bound> }
+type Bench { known: Knowledge, open: Set<Int>, objections: List<Objection>, doubted: Set<Bound> }
 
 // A stronger bound settles all that a weaker one does, until it's strong enough to contradict the
 // diary. So this finds the strongest that's possible, and then the weakest that does as well.
@@ -89,6 +90,8 @@ fn Bench.strongest_between(
   least: Int,
   most: Int,
 ) -> Improvement? {
+  // Bounds on a value that has none may all run away, and each try at one is slow.
+  if case.proved == Range {} and @attempt(case, side, least) is none { return none }
   too_far = first_between(least, most, stretch => @attempt(case, side, stretch) is none)
   if too_far == least { none } else { @attempt(case, side, too_far - 1) }
 }
@@ -101,7 +104,7 @@ fn Bench.attempt(edit self, case: Case, side: Side, stretch: Int) -> Improvement
   value = if side == :lower { bottom(case) + stretch } else { top(case) - stretch }
   bound = Bound { quantity: case.quantity, side, value }
   var settles = List<(Int, Int)>()
-  for (quantity, range) in try @known.suppose(bound, @clashes, @doubted) {
+  for (quantity, range) in try @known.suppose(bound, @objections, @doubted) {
     if range.exact() is some(settled) and quantity != case.quantity and @open.has(quantity) {
       settles.push((quantity, settled))
     }
