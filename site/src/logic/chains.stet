@@ -26,7 +26,14 @@ pub proof fn chain_is_sound(starts: [Range], steps: [Step], truth: List<Int>) {
   require every step in steps { step.rule.is_true_of(truth) }
   claim every step in steps { step.bound.is_true_of(truth) }
 
-  if steps.size > 0 { chain_is_sound(starts, steps[..steps.size - 1], truth) }
+  if steps.size > 0 {
+    chain_is_sound(starts, steps[..steps.size - 1], truth)
+    prove every bound: Bound {
+      if is_end_of(starts, bound) { bound.is_true_of(truth) }
+    }
+
+    prove every premise in steps[steps.size - 1].premises { premise.is_true_of(truth) }
+  }
 }
 
 // Ranges to which a chain's rules have nothing to add already have every bound in that chain.

@@ -80,6 +80,13 @@ pub proof fn the_entry_set_aside_is_a_source(review: Review, clash: Clash) {
       clash.chain, review.known.book.value, review.known.accepted, review.known.namers,
     )
     supported_bounds_stay(review.known, clash.chain)
+
+    // So the ranges in force would have both of the crossed bounds.
+    prove every bound in clash.range.bounds(clash.quantity) {
+      entails(review.known.trail.ranges, bound)
+    }
+
+    prove range_of(review.known.trail.ranges, clash.quantity).is_empty()
   }
 }
 

@@ -199,6 +199,10 @@ pub fn Knowledge.accept(edit self, entry: Int) -> Clash? {
     chains.chain_is_sound(@book.starts, chain, truth)
   }
 
+  prove every step in @trail.steps {
+    every subject in step.rule.subjects { @namers.has(subject) }
+  }
+
   found = namings_for(chain, @book.value, @namers, chains.sources(chain))
   spec set_off = @trail.steps[step_count..]
   wave.undo(edit @trail.ranges)
