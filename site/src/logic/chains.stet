@@ -28,10 +28,13 @@ pub proof fn chain_is_sound(starts: [Range], steps: [Step], truth: List<Int>) {
 
   if steps.size > 0 {
     chain_is_sound(starts, steps[..steps.size - 1], truth)
+
+    // What's taken for granted is true, and so are the earlier bounds.
     prove every bound: Bound {
       if is_end_of(starts, bound) { bound.is_true_of(truth) }
     }
 
+    // Those are all that the last step uses.
     prove every premise in steps[steps.size - 1].premises { premise.is_true_of(truth) }
   }
 }
