@@ -32,7 +32,7 @@ Braces are dropped, so a result is refused if it has a plus or a minus inside br
 
 ### Signs
 
-A value is 0 or more, unless you mark its name as signed. To do that, type the name, such as `sigma` or `n`, under Signed, which lists the names that are. Its × unmarks it. The form also offers to mark a name when a result bounds that one quantity below 0.
+A value is 0 or more, unless you mark its name as signed. To do that, type the name, such as `sigma` or `n`, in the Signed panel, and press Mark as signed. That panel lists the signed names, and pressing one unmarks it. The form also offers to mark a name when one of a result's comparisons gives that quantity alone a bound below 0, as `s = -2`, `-4 <= s` and `|s| <= 1` do.
 
 - A signed value starts at −∞ to ∞, and every bound on it needs a chain, even "at least 0".
 - A mark says what a name means. It isn't an entry, has no date, and holds on every day. It belongs to one diary, and is saved, exported, imported and erased with it. Nothing is signed until you say so, in old diaries too.
@@ -41,6 +41,8 @@ A value is 0 or more, unless you mark its name as signed. To do that, type the n
 ### Mirror images
 
 A final `*` or `^*` on a knot or a summand means its mirror image. `K**` is `K`, and `(A # B)*` is `A* # B*`. Round brackets that hold a whole summand only group it, so `(A # B) # C` is `A # B # C`. A value has one row, however its knot was spelled. `-(A # B)` and `m(A # B)` stay single names.
+
+Inside a single name, stars and brackets stay as they're written, so `m(A**)` isn't `m(A)`. That goes for a name with a second argument too: `d(3_1, 5_1*)` isn't taken for a mirror image of both knots. Brackets around a list, as in `(-2,3,7)`, are part of the knot's name. A sum can have up to 6 knots once its brackets are opened.
 
 The page assumes nothing more, so log what an invariant does in a mirror as a law. A law's variable may have a star, and stands for any knot, including a mirror image or a sum. Naming a knot doesn't name its mirror image, and a law is used wherever every knot that it would then mention is named. So `for all K: u(K*) = u(K)` says nothing of 3₁ until 3₁* is named too, but `for all K: c(K*) >= 3` does.
 
@@ -56,7 +58,7 @@ A law's variable has to be a whole knot or summand, with or without a star, sinc
 
 Log such a result knot by knot, as in `u(-5_1) = u(5_1)`, or choose another letter if you meant something fixed, as in `for all J: u(J # K11n34) <= u(J) + 1`. The name of an invariant, or of a quantity with no knot, is never filled in. One that only contains the letter is allowed and stays fixed, so `genus(n)` and `w_{Kh}(K)` work as you'd expect, but `a_{2n}` is one fixed number even under `for all n`.
 
-A saved or exported diary that has such a law, or a result with such braces, still opens, with every entry. That entry is marked "not applied", with the reason, and a search for those words finds it. It can be retracted, but on no day does it give a bound, a contradiction or advice, or bring in a value or a knot.
+A saved or exported diary that has such a law, a result with such braces, or a bracketed sum of over 6 knots, still opens, with every entry. That entry is marked "not applied", with the reason, and a search for those words finds it. It can be retracted, but on no day does it give a bound, a contradiction or advice, or bring in a value or a knot.
 
 ## The rules, and what's proved
 
@@ -64,11 +66,13 @@ Each entry is read, a law is filled in with knots, and the outcome is translated
 
 These are proved:
 
-- **Every bound has a chain of entries that justifies it,** except "at least 0", which needs none. Each step uses one entry and earlier steps, and gives the bound or something that a later step uses. If the cited entries are right, so is the bound. Each knot that a law is used on is named by an entry that the chain cites, and that's in force.
+- **Every bound has a chain of entries that justifies it,** except an unsigned value's "at least 0", which needs none. Each step uses one entry and earlier steps, and gives the bound or something that a later step uses. If the cited entries are right, so is the bound. Each knot that a law is used on is named by an entry that the chain cites, and that's in force.
+- **Nothing assumes that a signed value is 0 or more.** A chain takes for granted only that the values whose names aren't marked are. So each promise here about right entries holds however negative the signed values really are.
+- **Marking a name and then unmarking it gives back the same diary.** Neither touches an entry or another name's mark. That the page then shows the same is only tested.
 - **Retracting an entry removes exactly the conclusions that have no other support.** No chain cites a retracted entry, and a bound stays as long as any chain of the entries in force supports it. An entry that's set aside, as below, isn't in force.
 - **Tentative results never make a value proved.** If the entries marked proved are right, so is every proved bound and settled value, however wrong the other entries are. No tentative entry sets a proved one aside. For proved bounds, a law reaches just the knots that the day's proved entries in force name. Which knots an entry names, and which are in a law's instance, is only tested.
 - **Contradictions come with their sources.** Every standing entry is either in force, or set aside with the chain that ran into trouble. When that chain ends in crossed bounds, it cites that entry, for a step or for naming a knot, and the entries that it cites can't all be right. The ranges in force are never crossed. The entry that gives way is the one named under Decisions, below.
-- **An entry that conflicts with nothing is accepted, unless its bounds run away.** They count as running away only if it raised a bound past a billion, or narrowed one quantity over 1,000 times.
+- **An entry that conflicts with nothing is accepted, unless its bounds run away.** They count as running away only if it raised a lower bound past a billion, lowered an upper bound past minus a billion, or narrowed one quantity over 1,000 times.
 - **Each listed value has the standing that fits it.** It's in dispute just when the rule under Decisions says so, though finding the other bounds that an entry conflicts with is only tested. Otherwise it's settled if its proved bounds meet, tentative if only its tentative bounds do, and else open. Its tentative range lies within its proved one, and is right if all the standing entries are.
 - **The rules say what the entry says.** An entry's rules hold of just those numbers that make its instances true. A plain result's instance is that result as it was read, and a law's differs from the law only in its knots. Finding the instances is only tested.
 - **The past stays as it was.** Retracting, reinstating or re-marking an entry changes no entry's status on an earlier day. Reinstating gives it the status that it last had. Only Undo takes an entry out of a diary, and no entry's result or first mark is ever rewritten. A note changes only when that note is edited. Import, Erase and Reset replace the whole diary.
@@ -77,7 +81,8 @@ These are proved:
 These are only tested:
 
 - Reading what's typed. Generated results are typed out in two spellings, and their rules are compared with plain arithmetic on all small numbers. So are sums in braces, unless they're refused. Generated names that mean different things have to be shown differently.
-- That every applied entry has its instances, which knots go into a law's, and which values are listed. Generated laws are compared with trying every named knot in them.
+- That respelling a knot changes no finding. Generated sums with stars and brackets have to be read as the knots that were meant, and generated diaries are compared with respelled copies, day by day.
+- That every applied entry has its instances, which knots and mirror images go into a law's, and which values are listed. Generated laws, with and without stars, are compared with trying every named knot and its mirror image in them.
 - That a law's variable is never taken for one fixed knot or number, and that a saved diary with a refused law still opens. Generated laws have to give the same findings whatever letters they're written with.
 - That bounds which run away are always stopped, and quickly even for a law with many knots, and that a result which cancels to something false is set aside.
 - That a value which isn't in dispute rests on no bounds that one proved entry contradicts, on small generated diaries.
@@ -87,11 +92,11 @@ These are only tested:
 - That a change of status leaves an earlier day's findings alone, and that moving from day to day gives what starting afresh does.
 - That logging an improvement settles just the open values that it promised, and that no other bound does better. Both are tried by really logging bounds in small generated diaries.
 - The history and the announcements, on generated diaries too.
-- Saving, the questions before anything is lost, the date that the page gives to a change, and all that's drawn.
+- Saving, the offer to mark a name, the questions before a mark changes a range or anything is lost, the date that the page gives to a change, and all that's drawn.
 
 These are checked as the page runs:
 
-- A diary that's opened or imported has its entries numbered in order, their marks in order of date, and results that can be read. Otherwise it's refused.
+- A diary that's opened or imported has its entries numbered in order, their marks in order of date, and results and signed names that can be read. Otherwise it's refused.
 - An absolute value is only bounded from above, and no sum overflows. The reader's limits are meant to ensure both, and if they didn't, the page would report an error and not a wrong bound.
 
 ## Decisions where the brief was silent
@@ -100,10 +105,11 @@ These are checked as the page runs:
 - **When proved entries contradict each other,** the values in that chain, and those drawn from its bounds, are in dispute and don't count as settled. The same goes for the chain behind every other bound that the entry set aside conflicts with, whenever that bound was proved, and its entries are listed too. Those bounds are found by using each of the entry's inequalities once, on the ranges in force and the bounds in the first chain. If it alone names a knot, the laws about that knot are used too, in as many rounds as there are entries involved.
 - **A dispute follows bounds, and not entries.** So if one counterexample contradicts a proved law, what the law settled for other knots stays settled. Nor is every contradiction found: after `a <= 3`, `a <= c`, `c = 3` and `a >= 4`, c is settled, since the bound on a didn't come from it.
 - **A value's sheet warns if its proved chains cite a source of a contradiction among proved entries,** and names those sources, unless the value is in dispute already. Its standing doesn't change. Every entry that's listed with the contradiction counts. Bounds that run away give no warning.
-- **A result that cancels to something false,** such as `a + b < a + b`, is a contradiction by itself. It's shown as `a ≤ −1`, and if a is signed, as `a ≥ 0` too.
+- **A result that cancels to something false,** such as `a + b < a + b`, is a contradiction by itself. Its chain shows it as `a ≤ −1`, and if a is signed, as `a ≥ 0` too.
 - **A quantity is 0 or more, unless it's signed.** So `tau(K) <= 0` settles τ(K) = 0 until τ is marked. A mark goes by the name alone, so marking s covers both `s(K)` and a plain `s`.
+- **Unmarking a name can set many entries aside.** With some 600 of them, in a diary of eight years, the page takes a few seconds, and its chart about a minute.
 - **Bounds pass through one inequality at a time.** The page doesn't add inequalities together or split into cases, so it won't see that `a = b` and `a + b = 3` conflict.
-- **Bounds run away** if one entry narrows a quantity over 1,000 times, as `a < b` and `b < a` would, or raises it past a billion, or lowers it past minus a billion. That entry is set aside too, even if it's true and would only have closed a very wide range slowly, as `1000a <= 999b` would after `a <= 1000000` and `b <= a`. So the page says that it can't follow, and doesn't call it a contradiction. An upper bound over a billion is left out, and so is a lower bound under minus a billion.
+- **Bounds run away** if one entry narrows a quantity over 1,000 times, as `a < b` and `b < a` would, or raises it past a billion, or lowers it past minus a billion. That entry is set aside too, even if it's true and would only have closed a very wide range slowly, as `1000a <= 999b` would after `a <= 1000000` and `b <= a`. So the page says that it can't follow, and doesn't call it a contradiction. An upper bound over a billion is left out, and so is a lower bound under minus a billion. Signed values that have no bound have none to run away, so `a < b` and `b < a` both stand until an entry gives them one, and that entry is set aside.
 - **A law reaches the knots that the day's entries name,** and their summands. For proved bounds, only proved entries count, and for tentative ranges the tentative ones do too. An entry that's retracted, later, set aside or not applied names none. A value is listed only while standing entries mention it. `A # B` is `B # A`.
 - **Naming a knot is support.** If a chain uses a law on a knot that none of its other entries names, it also cites the first entry in force that does, as only naming it. That entry is a source of any contradiction that the chain is in, and gives way like any other. So if earlier laws fail for a knot, it's the entry that names it which is set aside. Opposed laws that are dated before the first knot therefore set aside every entry that names one, and with years of such entries the page stops answering.
 - **The total gap** adds up upper − lower, over the values that have both proved bounds. The rest are called unbounded.
@@ -122,6 +128,7 @@ These are checked as the page runs:
 The page uses Stet's look, data table, dialogs, toasts, popover, combobox and file button. Stet has no part for charts, so those are plain SVG. These parts were left:
 
 - tree_view, since a chain reuses its steps, and reads better as a numbered proof.
+- the combobox's MultiSelect, for the signed names, since it takes a half-typed name when the field is left, and announces a removal before the page has asked about it.
 - tabs, since the switches change the data that's shown, and not the panel.
 - panes, since the two columns become one scrolling page on a phone.
 - undo, since restoring an old copy of the diary could erase another tab's entries. Undo erases just the newest entry.

@@ -88,7 +88,8 @@ pub view StorageWarnings() {
   if desk.is_unreadable {
     <div class="alert danger titled" role="alert">
       <p>
-        "The diary that's saved in this browser can't be read. Logging a result will begin a new one."
+        "The diary that's saved in this browser can't be read. Logging a result or marking a name"
+        " will begin a new one."
       </p>
       <button on.click={rescue()}>"Download what was saved"</button>
     </div>
