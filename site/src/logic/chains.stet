@@ -1,6 +1,6 @@
 // A chain is a list of steps that can be read as a proof, from top to bottom. It takes for granted
 // only the ends of `starts`, which are the ranges that the quantities have before any entry.
-import ./ranges { Bound, Range, allows, entails, is_end_of, is_within }
+import ./ranges { Bound, Range, allows, entails, has_end, is_end_of, is_within }
 import ./rules { Step }
 
 pub spec fn concludes(steps: [Step], bound: Bound) -> Bool {
@@ -100,7 +100,7 @@ fn want(edit wanted: Set<Bound>, starts: [Range], bounds: [Bound]) {
   }
 
   for bound in bounds {
-    if not is_end_of(starts, bound) { wanted.add(bound) }
+    if not has_end(starts, bound) { wanted.add(bound) }
   }
 }
 

@@ -1,7 +1,7 @@
 // What a refused entry has against the bounds in force. Unmarking one name can set hundreds of
 // entries aside, so the work for each goes by its own quantities, and not by all of them.
 import ./chains { concludes }
-import ./ranges { Bound, Range, is_end_of }
+import ./ranges { Bound, Range, has_end }
 import ./rules { Rule, Step, ceiling }
 
 // In its bounds and rules, a quantity goes by its position in `quantities`.
@@ -43,7 +43,7 @@ pub fn Objection.ruled_out(self, starts: [Range], ranges: [Range], steps: [Step]
 
   // No step says more than its range does, so often there's no need to go through them.
   ends = @quantities.keys().flat_map(quantity => ranges[quantity].bounds(quantity))
-  if not ends.any(end => not is_end_of(starts, end) and @rules_out(demanded, end)) { return [] }
+  if not ends.any(end => not has_end(starts, end) and @rules_out(demanded, end)) { return [] }
   steps.map(step => step.bound).filter(bound => @rules_out(demanded, bound))
 }
 

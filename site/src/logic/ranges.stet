@@ -86,7 +86,13 @@ pub spec fn entails(ranges: [Range], bound: Bound) -> Bool {
   range_of(ranges, bound.quantity).meets(bound.side, bound.value)
 }
 
-pub fn is_end_of(ranges: [Range], bound: Bound) -> Bool {
+pub spec fn is_end_of(ranges: [Range], bound: Bound) -> Bool {
+  range_of(ranges, bound.quantity).bound(bound.quantity, bound.side) == bound
+}
+
+pub fn has_end(ranges: [Range], bound: Bound) -> Bool {
+  claim result == is_end_of(ranges, bound)
+
   ranges.get(bound.quantity) is some(range)
     and (if bound.side == :lower { range.lower } else { range.upper }) == bound.value
 }

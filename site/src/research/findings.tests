@@ -193,7 +193,7 @@ fn proved_bounds(diary: Diary) -> List<Text> {
   findings = Findings(diary, march(31))
   bounds = findings.cases().flat_map(case => case.proved.bounds(case.quantity))
   bounds
-    .filter(bound => not is_end_of(findings.theory.book.starts, bound))
+    .filter(bound => not ranges.has_end(findings.theory.book.starts, bound))
     .map(bound => findings.theory.printed(bound))
     .sorted()
 }

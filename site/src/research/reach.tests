@@ -3,7 +3,7 @@ import json
 import time { Date }
 import ../logic/knowledge { Knowledge }
 import ../logic/namings { Naming }
-import ../logic/ranges { Side, is_end_of }
+import ../logic/ranges { Side, has_end }
 import ../logic/review { Review }
 import ../logic/rules { Step }
 import ./advice { improvements }
@@ -190,7 +190,7 @@ test "the entries that a chain cites give its bound by themselves, or make their
   for case in findings.cases() {
     for side in Side.all {
       bound = case.hoped.bound(case.quantity, side) else continue
-      if is_end_of(known.book.starts, bound) { continue }
+      if has_end(known.book.starts, bound) { continue }
       alone = of_just(diary, known.sources(case.quantity, side))
       quantity = alone.theory.names.find(findings.theory.names[case.quantity])
       expect quantity is some(it) and alone.proved.known.range(it).meets(side, bound.value)

@@ -31,6 +31,10 @@ test "bounds that lower each other for ever run away" {
   findings = findings_of(["a", "b"], ["a <= 5", "a < b", "b < a"])
   expect findings.proved.clashes.map(clash => (clash.entry, clash.fault)) == [(3, :runaway)]
   expect ranges_of(findings) == [("a", none, 5), ("b", none, none)]
+
+  // With no bound there's nothing to run away, so it's the entry that gives one which is set aside.
+  clashes = findings_of(["a", "b"], ["a < b", "b < a", "a <= 5"]).proved.clashes
+  expect clashes.map(clash => (clash.entry, clash.fault)) == [(3, :runaway)]
 }
 
 fn advice(signed: [Str], results: [Str]) -> List<Text> {

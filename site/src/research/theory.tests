@@ -1,5 +1,5 @@
 import ../logic/knowledge { Knowledge }
-import ../logic/ranges { is_end_of }
+import ../logic/ranges { has_end }
 import ./helpers { diary_of }
 
 // Every bound that these results add, or "clash" if one of them is refused.
@@ -13,7 +13,7 @@ fn bounds(results: [Str]) -> Text {
   var lines = List<Text>()
   for quantity, range in known.trail.ranges {
     for bound in range.bounds(quantity) {
-      if not is_end_of(theory.book.starts, bound) { lines.push(theory.printed(bound)) }
+      if not has_end(theory.book.starts, bound) { lines.push(theory.printed(bound)) }
     }
   }
 
