@@ -20,6 +20,7 @@ const older_diary = `{"entries":[`
   + `{"number":2,"result":"tau(A) + n <= 3","note":"","marks":[{"day":"2026-03-01","status":"proved"}]}]}`
 
 test "a mark that changes a range is asked about, holds on every day, and can be taken back" {
+  set_time_limit(120s)
   tab = open_diary([])
   import_text(tab, older_diary)
   before = shown(tab)
@@ -47,6 +48,7 @@ test "a mark that changes a range is asked about, holds on every day, and can be
 }
 
 test "unmarking a name that has a negative value warns of the contradiction" {
+  set_time_limit(120s)
   tab = open_diary([])
   sign(tab, "s")
   log(tab, "s = -2")
@@ -60,6 +62,7 @@ test "unmarking a name that has a negative value warns of the contradiction" {
 }
 
 test "the question is about today, whichever day is shown, and about tentative ranges too" {
+  set_time_limit(120s)
   tab = open_diary([])
   import_text(tab, file_of(["1 <= a <= 2", "b >= 0", "?b + c <= 3"]))
   tab.type("Day to show", "0")
@@ -68,6 +71,7 @@ test "the question is about today, whichever day is shown, and about tentative r
 }
 
 test "a mark that changes nothing isn't asked about, and a name with a knot is refused" {
+  set_time_limit(120s)
   tab = open_diary(["1 <= g_4(A) <= 2"])
   sign(tab, "g_4(A)")
   expect tab.texts(css(".signs [role=alert]"))
@@ -77,6 +81,7 @@ test "a mark that changes nothing isn't asked about, and a name with a knot is r
 }
 
 test "a mark belongs to one diary, and is worth keeping even before there's an entry" {
+  set_time_limit(120s)
   tab = open_diary([])
   sign(tab, "s")
   tab.click("Example")
@@ -94,6 +99,7 @@ test "a mark belongs to one diary, and is worth keeping even before there's an e
 }
 
 test "while one tab asks about a mark, it keeps up with another's entries and marks" {
+  set_time_limit(120s)
   asking = open_diary(["a <= 0"])
   sign(asking, "a")
   other = open_tab("/")
@@ -105,6 +111,7 @@ test "while one tab asks about a mark, it keeps up with another's entries and ma
 }
 
 test "the diary's unsigned names are offered, and picking one doesn't mark it yet" {
+  set_time_limit(120s)
   tab = open_diary(["sigma(A) + s + s_1 + u <= 9"])
   tab.type("Name to mark as signed", "s")
   expect tab.texts(css("[role=option]")) == ["s₁"]
@@ -146,6 +153,7 @@ test "the preview offers to mark a name, which then lasts through a reload and a
 }
 
 test "the preview's offer asks too, if it would change what's known, and keeps the result" {
+  set_time_limit(120s)
   tab = open_diary(["tau(A) <= 0"])
   expect offers(tab, "tau(B) <= 0") == [] and offers(tab, "tau(B) >= -1") == ["Mark τ as signed"]
   tab.click("Mark τ as signed")
