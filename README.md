@@ -18,6 +18,8 @@ The page opens on an example, which is kept apart from your own diary. As you ty
 | Bounds | `u(10_11) <= 3`, `u(10_11) > 1`, `2 <= u(10_47) <= 3` or `u(7_4) = 2` |
 | A relation | `u(3_1 # 4_1) <= u(3_1) + u(4_1)` or `\|u(7_1) - u(5_1)\| <= 1` |
 | A law, for every knot that you name | `for all K: \|sigma(K)\| <= 2 u(K)` |
+| Halves and other fractions | `for all K: \|sigma(K)\|/2 <= g_4(K)` or `for all K: u(K) <= (c(K) - 1)/2` |
+| A multiple of an absolute value or a sum | `2\|tau(A)\| <= n` or `2(g(A) + 1) <= c(A)` |
 | A law about connected sums | `for all J, K: u(J # K) <= u(J) + u(K)` |
 | A value of a signed invariant | `sigma(3_1) = -2` |
 | A law about mirror images | `for all K: sigma(K*) = -sigma(K)` |
@@ -28,7 +30,21 @@ The page opens on an example, which is kept apart from your own diary. As you ty
 
 Some LaTeX is understood, such as `\leq` and `10_{11}`, but not `\left`. A `#` makes a connected sum only at the top of a knot's name. Inside a longer name's brackets or braces, as in `u(\overline{3_1 # 5_1})`, or beside a second argument, as in `d(5_1, 3_1 # 4_1)`, it's just part of one name, which keeps its order.
 
-Braces are dropped, so a result is refused if it has a plus or a minus inside braces, as `a_{n+1} <= 5` and `a - {b + c} <= 4` do. A knot's name can have one, as in `u(K_{n+1})`.
+Braces are dropped, so a result is refused if it has a plus, a minus or a slash inside braces, as `a_{n+1} <= 5`, `a - {b + c} <= 4` and `a_{n/2} <= 5` do. A knot's name can have one, as in `u(K_{n+1})`.
+
+### Halves and multiples
+
+Write them as a textbook does, in a law or a plain result. The page shows a result as you wrote it, and never multiplies it out, though it leaves out a `*` and a multiplier of 1.
+
+- A number before an absolute value, or before a sum in round brackets, multiplies it, with or without a `*`: `2|tau(K)|`, `2*(g(K) + 1)`.
+- A `/` and a number after a term, an absolute value or such brackets divides it: `s(K)/2`, `3c(K)/2`, `7/2`, `|sigma(K)|/2`, `(c(K) - 1)/2`. Each term of a sum may have its own divisor. Division is exact, and values are still whole numbers, so `x <= 7/2` gives x ≤ 3, and `2x = 7/2` is a contradiction.
+- Multipliers and divisors are 1 to 1,000. A minus may stand before any of these forms, and brackets need no number, as in `a - (b + c)`.
+- An absolute value, with its multiplier and divisor, makes up a whole side, and can only be bounded from above. A minus turns that round, so `-|s|/2 >= -3` is taken, and `-|s|/2 <= -3` isn't.
+- Brackets or bars around a sum can't hold further brackets or bars, apart from a knot's.
+- Dividing by a quantity is refused, and so are `1/2a` and `a/2/3`, which can be read two ways. `\frac` isn't understood.
+- Brackets that follow a name hold its knot, and a slash there is part of the knot's name. So `u(7/3)/2` is half of u(7/3), and `n(n - 1)/2` is half of a quantity, and not of a product.
+
+A comparison is also refused if its fractions are too fine to be worked out exactly. That's when, over their least common denominator, its quantities' multipliers add up to more than 9 billion, leaving out their signs. A plain number counts as a billionth of its size. So `a/997 + b/991 + c/983 + d/977 <= 1` is taken, but not with `+ e/971` too.
 
 ### Signs
 
