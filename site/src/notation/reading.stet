@@ -2,7 +2,7 @@
 import unicode
 import ./names { Name, lower_digits, raise_digits, raise_letters }
 import ./knots { read_knot }
-import ./statements { Comparison, Expression, Part, Relation, Statement }
+import ./statements { Addend, Comparison, Expression, Group, Part, Relation, Statement }
 
 // These limits keep every sum far from overflowing, and a law's instances few.
 const longest_statement = 300
@@ -10,10 +10,14 @@ pub const largest_number = 1_000_000
 const largest_weight = 1000
 const most_summands = 6
 
-// Other ways to write the signs and letters. A spelling comes before any that it contains.
-const spellings: List<(Text, Text)> = [
+// Other ways to write the signs. A spelling comes before any that it contains.
+const sign_spellings: List<(Text, Text)> = [
   ("<=", "≤"), (`\leq`, "≤"), (`\le`, "≤"), (">=", "≥"), (`\geq`, "≥"), (`\ge`, "≥"), ("==", "="),
-  ("−", "-"), (`\#`, "#"), (`{`, ""), (`}`, ""), (`\sigma`, "σ"), (`\tau`, "τ"),
+  ("−", "-"), (`\#`, "#"),
+]
+
+const other_spellings: List<(Text, Text)> = [
+  (`{`, ""), (`}`, ""), (`\sigma`, "σ"), (`\tau`, "τ"),
   (`\forall`, "∀"), ("for all ", "∀"), ("For all ", "∀"),
 ]
 
@@ -70,23 +74,26 @@ fn overlong_sum(statement: Statement) -> Mistake? {
 }
 
 // Braces are dropped, so a sign inside them would split what they held together. A knot's name,
-// which is all that round brackets can hold, is never split at a sign.
+// which is in the round brackets that follow a word, is never split at a sign.
 pub fn misused_braces(text: Str) -> Mistake? {
   if not text.has('{') { return none }
-  var brackets = 0, braces = 0
-  for char in with_sums_bracketed(text).chars {
+  var knot_depth = 0, braces = 0, is_after_word = false
+  for char in with_plain_signs(text).chars {
     match char {
-      '(' => brackets += 1
-      ')' => brackets -= 1
-      _ if brackets > 0 => {}
+      '(' if is_after_word or knot_depth > 0 => knot_depth += 1
+      ')' if knot_depth > 0 => knot_depth -= 1
+      _ if knot_depth > 0 => {}
       '{' => braces += 1
       '}' if braces > 0 => braces -= 1
-      '+' | '-' | '−' if braces > 0 => return Mistake {
+      '+' | '-' if braces > 0 => return Mistake {
         message: "The page drops braces, so a plus or a minus inside them would change what you"
           + " wrote. Multiply the sum out, or choose a name that has no sign in it.",
       }
       else => {}
     }
+
+    is_after_word = unicode.is_letter(char)
+      or (is_after_word and (can_be_in_word(char) or char.is_space() or char is '{' | '}'))
   }
 
   none
@@ -168,11 +175,17 @@ fn parse(text: Str) -> Statement {
 }
 
 fn respelled(text: Str) -> List<Char> {
-  var plain = with_sums_bracketed(raise_digits(text))
-  for (spelling, sign) in spellings { plain = plain.replace(spelling, sign) }
+  var plain = with_plain_signs(text)
+  for (spelling, sign) in other_spellings { plain = plain.replace(spelling, sign) }
   var chars = List<Char>()
   for char in plain.chars { chars.push(char) }
   chars
+}
+
+fn with_plain_signs(text: Str) -> Text {
+  var plain = with_sums_bracketed(raise_digits(text))
+  for (spelling, sign) in sign_spellings { plain = plain.replace(spelling, sign) }
+  plain
 }
 
 // Puts round brackets for the braces or square ones that hold a sum together, as they do in
@@ -209,14 +222,14 @@ fn check_relation(relation: Relation) {
     fail Mistake { message: "Each comparison needs a quantity, such as u(8_19)." }
   }
 
-  // |x| ≥ 1 means that x ≥ 1 or x ≤ −1, and a choice like that can't be carried as a bound.
-  is_bounded_below = match relation.comparison {
-    :at_most | :less => relation.right.is_absolute
-    :at_least | :greater => relation.left.is_absolute
-    :equal => relation.left.is_absolute or relation.right.is_absolute
+  Relation { left, comparison, right } = relation
+  can_be_carried = match comparison {
+    :at_most | :less => left.can_be_at_most(right)
+    :at_least | :greater => right.can_be_at_most(left)
+    :equal => left.can_be_at_most(right) and right.can_be_at_most(left)
   }
 
-  if is_bounded_below {
+  if not can_be_carried {
     fail Mistake {
       message: "An absolute value can only be bounded from above, as in |a - b| <= 1.",
     }
@@ -230,7 +243,7 @@ fn check_variables(statement: Statement) {
   }
 }
 
-type Reader { chars: List<Char>, at: Int = 0 }
+type Reader { chars: List<Char>, at: Int = 0, is_in_bars: Bool = false }
 
 // Skips any spaces, and returns what comes after them.
 fn Reader.peek(edit self) -> Char? {
@@ -288,28 +301,89 @@ fn Reader.comparison(edit self) -> Comparison {
 }
 
 fn Reader.expression(edit self) -> Expression {
-  is_absolute = @skip('|')
-  var parts = List<Part>()
-  loop {
-    is_negative = @skip('-')
-    if not (is_negative or parts.is_empty() or @skip('+')) { break }
-    part = @part()
-    parts.push(if is_negative { Part { ..part, weight: -part.weight } } else { part })
+  var addends = List<Addend>()
+  while @sign(addends.is_empty()) is some(sign) {
+    weight = sign * @multiplier()
+    if @skip('|') {
+      group = @group(weight, '|')
+      if addends.is_empty() and not (@peek() is some('+' | '-') or @is_at_factor()) {
+        return :absolute(group)
+      }
+
+      fail Mistake {
+        message: "An absolute value has to make up a whole side, as in 2|a| <= b - 1.",
+      }
+    }
+
+    addends.push(if @skip('(') { :brackets(@group(weight, ')')) } else { :part(@part(weight)) })
   }
 
-  if is_absolute and not @skip('|') { fail @expected("a closing |") }
-  Expression { parts, is_absolute }
+  :sum(addends)
 }
 
-fn Reader.part(edit self) -> Part {
-  if not (@peek() else ' ').is_digit() { return Part { weight: 1, name: @name() } }
+// Returns 1 or −1 for the next term of a sum, or none if there isn't one.
+fn Reader.sign(edit self, is_first: Bool) -> Int? {
+  if @skip('-') { -1 } else if is_first or @skip('+') { 1 } else { none }
+}
+
+// Returns 1 if there's none, and leaves a number that multiplies nothing to be read as a term.
+fn Reader.multiplier(edit self) -> Int {
+  if not @is_at_number() { return 1 }
+  start = @at
   number = @number()
-  if not (@skip('*') or unicode.is_letter(@peek() else ' ')) { return Part { weight: number } }
-  if not (1 <= number <= largest_weight) {
-    fail Mistake { message: "A quantity can be multiplied by 1 to {largest_weight.with_commas()}." }
+  if not @is_at_factor() {
+    @at = start
+    return 1
   }
 
-  Part { weight: number, name: @name() }
+  _ = @skip('*')
+  if not (1 <= number <= largest_weight) {
+    what = if @peek() is some('(' | '|') { "A sum or an absolute value" } else { "A quantity" }
+    fail Mistake { message: "{what} can be multiplied by 1 to {largest_weight.with_commas()}." }
+  }
+
+  if @is_at_number() { fail @expected("a quantity, a bracket or a bar") }
+  number
+}
+
+fn Reader.is_at_number(edit self) -> Bool { (@peek() else ' ').is_digit() }
+
+// Whether what comes next would multiply what came before.
+fn Reader.is_at_factor(edit self) -> Bool {
+  next = @peek() else return false
+  unicode.is_letter(next) or next is '*' | '(' or (next == '|' and not @is_in_bars)
+}
+
+// Reads on from an opening bracket or bar.
+fn Reader.group(edit self, weight: Int, closing: Char) -> Group {
+  @is_in_bars = closing == '|'
+  var parts = List<Part>()
+  while @sign(parts.is_empty()) is some(sign) {
+    inner_weight = sign * @multiplier()
+    if @peek() is some('(' | '|') {
+      fail Mistake {
+        message: "Brackets or bars around a sum can't hold further brackets or bars, apart from a"
+          + " knot's.",
+      }
+    }
+
+    parts.push(@part(inner_weight))
+  }
+
+  if not @skip(closing) {
+    fail @expected(if @is_in_bars { "a closing |" } else { "a closing bracket" })
+  }
+
+  if @is_at_number() or @peek() == '*' or (not @is_in_bars and @is_at_factor()) {
+    fail Mistake { message: "Only a whole number can multiply, and it goes first, as in 2(a + 1)." }
+  }
+
+  @is_in_bars = false
+  Group { weight, parts }
+}
+
+fn Reader.part(edit self, weight: Int) -> Part {
+  if @is_at_number() { Part { weight: weight * @number() } } else { Part { weight, name: @name() } }
 }
 
 fn Reader.number(edit self) -> Int {
@@ -322,7 +396,11 @@ fn Reader.number(edit self) -> Int {
 
 fn Reader.word(edit self, what: Str) -> Text {
   if not unicode.is_letter(@peek() else ' ') { fail @expected(what) }
-  @take_while(char => unicode.is_letter(char) or char.is_digit() or char is '_' | '\'')
+  @take_while(can_be_in_word)
+}
+
+fn can_be_in_word(char: Char) -> Bool {
+  unicode.is_letter(char) or char.is_digit() or char is '_' | '\''
 }
 
 table greek(word: Str) -> Str {

@@ -12,6 +12,16 @@ const readable: List<(Text, Text)> = [
   ("-n + 3 > 0", "−n + 3 > 0"),
   ("for all K: 2 u(K) <= c(K) - 1", "for all K: 2u(K) ≤ c(K) − 1"),
   ("∀ J,K: u(K#J) ≤ u(J)+u(K)", "for all J, K: u(J # K) ≤ u(J) + u(K)"),
+  ("1a - 0 >= -1b - 1", "a + 0 ≥ −b − 1"),
+  ("2|tau(A)| <= n", "2|τ(A)| ≤ n"),
+  ("n > 2 * |tau(A) - 2|", "n > 2|τ(A) − 2|"),
+  ("|a - 2| <= 2 >= 3|b|", "|a − 2| ≤ 2 ≥ 3|b|"),
+  ("-2|-a| >= b", "−2|−a| ≥ b"),
+  ("|a| <= -|b|", "|a| ≤ −|b|"),
+  ("2*(g(A)+1) <= c(A)", "2(g(A) + 1) ≤ c(A)"),
+  ("b = 10 - 2 (3a + 1)", "b = 10 − 2(3a + 1)"),
+  ("-(a - b) - (c) + 1000(-1) < 0", "−(a − b) − (c) + 1000(−1) < 0"),
+  ("2(u((A # B)*) - n(n - 1)) <= 4", "2(u(A* # B*) − n(n-1)) ≤ 4"),
 ]
 
 test "a statement is printed neatly, and what's printed reads back the same" {
@@ -34,9 +44,35 @@ test "a mistake is explained" {
   expect echo("for all K: u(J) > 0") == "This law needs a quantity such as u(K)."
   expect echo("for all K, J: u(J) <= u(K)") == "This law needs a quantity such as u(K # J)."
   expect echo("for all K, K: u(K) > 0").starts_with("A law is about one knot or two")
-  for text in ["|a - b| >= 1", "|a| = 1", "1 < |a|"] {
+  for text in [
+    "|a - b| >= 1", "|a| = 1", "1 < |a|", "2|a| >= 1", "|a| <= 2|b|", "-|a| <= 1", "b > -2|a|",
+    "-|a| = b",
+  ] {
     expect echo(text).starts_with("An absolute value can only be bounded from above")
   }
+}
+
+test "brackets and bars that the page can't take are refused, each for its own reason" {
+  for text in ["|a| + 1 <= b", "1 + 2|a| <= b", "|a| - |b| <= 1", "|a - 2|b|| <= 1"] {
+    expect echo(text).starts_with("An absolute value has to make up a whole side")
+  }
+
+  for text in ["2(a + 3(b + 1)) <= 9", "((a)) <= 1", "|2(a + 1)| <= 1", "2(|a|) < 1", "||a|| < 1"] {
+    expect echo(text).starts_with("Brackets or bars around a sum can't hold further")
+  }
+
+  for text in ["(a + 1)(b + 1) <= 9", "(a + 1)b <= 9", "(a + 1)2 <= 9", "|a| * 2 <= 9"] {
+    expect echo(text).starts_with("Only a whole number can multiply, and it goes first")
+  }
+
+  for text in ["0(a + 1) <= 1", "1001|a| <= 1", "1001 * (a) <= 1"] {
+    expect echo(text) == "A sum or an absolute value can be multiplied by 1 to 1,000."
+  }
+
+  expect echo("2(a + 1 <= 9") == "Expected a closing bracket, but found “≤”."
+  expect echo("2() <= a") == "Expected a number or a quantity, but found “)”."
+  expect echo("2 * 3 <= a") == "Expected a quantity, a bracket or a bar, but found “3”."
+  expect echo("2(1 + 1) <= 9") == "Each comparison needs a quantity, such as u(8_19)."
 }
 
 test "\\left isn't read as \\le and then a quantity" {
@@ -69,6 +105,21 @@ test "a plus or a minus inside braces is refused, unless it's in a knot's name" 
   expect echo(`u(K_{n+1}) <= 3`) == "u(K_n+1) ≤ 3"
 }
 
+test "a sum's brackets don't hide a sign in braces, as a knot's do" {
+  for text in [
+    `2(a_{n+1} + 1) <= 5`,
+    `(a - {b + c}) <= 4`,
+    `a \le 2(b_{n-1})`,
+    `a \geq (b_{n+1})`,
+    `u(A) + {2}(b_{n+1}) <= 1`,
+    `for all K: (u(K) - {c(K) - 1}) <= 0`,
+  ] {
+    expect echo(text) == braces_refusal
+  }
+
+  expect echo(`2(g_{4} (K_{n+1}) + g₄(K_{-1})) \le 3`) == "2(g₄(K_n+1) + g₄(K_-1)) ≤ 3"
+}
+
 type Letter = u8 where 'a' <= it <= 'z'
 type Letters = List<Letter> where 1 <= it.size <= 6
 
@@ -96,6 +147,8 @@ const unclear: List<(Text, Text)> = [
   ("for all J, K: u(J # K) <= u(-J*) + u(K)", "-J*"),
   ("for all n: R(n) < R(n+1)", "n+1"),
   ("for all n: f(n) = n", "n"),
+  ("for all n: f(n) = 2(n + 1)", "n"),
+  ("for all K: 2|u(-K)| <= u(K)", "-K"),
   ("for all K: u(K # K11n34) <= u(K) + 1", "K11n34"),
   ("for all K, K': u(K # K') <= u(K'')", "K''"),
   ("for all K: 0 <= u(K) <= u(K_1)", "K₁"),
@@ -161,6 +214,11 @@ test "a statement's kind goes by its meaning, whichever way round it's written" 
   expect typed.map(text => read_statement(text).kind()) == [
     :upper_bound, :upper_bound, :lower_bound, :lower_bound, :both_bounds, :value, :relation, :law,
   ]
+}
+
+test "a statement's kind counts what multiplies its brackets" {
+  expect read_statement("10 - 2(n + 1) >= 3").kind() == :upper_bound
+  expect read_statement("2n <= 3(n - 1)").kind() == :lower_bound
 }
 
 test "a distance from a number bounds a quantity on both sides" {

@@ -1,5 +1,6 @@
 // What a diary entry says, in the shape in which it was written.
-import ./names { Knot, Name }
+import ./names { Knot, Name, printed_number }
+import ./sums { negated, opened }
 
 pub table Comparison | sign: Str {
   at_most            | "≤"
@@ -12,7 +13,13 @@ pub table Comparison | sign: Str {
 // A multiple of a quantity, or with no name, a plain number.
 pub data Part { weight: Int, name: Name? = none }
 
-pub data Expression { parts: List<Part>, is_absolute: Bool = false }
+// A multiple of a sum that's in brackets or bars.
+pub data Group { weight: Int, parts: List<Part> }
+
+pub type Addend = part(Part) | brackets(Group)
+
+// One side of a comparison.
+pub type Expression = sum(List<Addend>) | absolute(Group)
 
 pub data Relation { left: Expression, comparison: Comparison, right: Expression }
 
@@ -25,17 +32,26 @@ pub type Reality = Map<Name, Int>
 
 pub spec fn value_in(reality: Reality, name: Name) -> Int { reality.get(name) else 0 }
 
-pub spec fn sum_in(reality: Reality, parts: [Part]) -> Int {
-  parts.sum(part => if part.name is some(name) {
-    part.weight * value_in(reality, name)
-  } else {
-    part.weight
-  })
+pub spec fn Part.value_in(self, reality: Reality) -> Int {
+  if @name is some(name) { @weight * value_in(reality, name) } else { @weight }
+}
+
+pub spec fn Group.inside_in(self, reality: Reality) -> Int {
+  @parts.sum(part => part.value_in(reality))
+}
+
+pub spec fn Addend.value_in(self, reality: Reality) -> Int {
+  match self {
+    :part(part) => part.value_in(reality)
+    :brackets(group) => group.weight * group.inside_in(reality)
+  }
 }
 
 pub spec fn Expression.value_in(self, reality: Reality) -> Int {
-  sum = sum_in(reality, @parts)
-  if @is_absolute and sum < 0 { -sum } else { sum }
+  match self {
+    :sum(addends) => addends.sum(addend => addend.value_in(reality))
+    :absolute(group) => group.weight * max(group.inside_in(reality), -group.inside_in(reality))
+  }
 }
 
 pub spec fn Relation.is_true_in(self, reality: Reality) -> Bool {
@@ -53,6 +69,13 @@ pub spec fn are_true_in(relations: [Relation], reality: Reality) -> Bool {
   every relation in relations { relation.is_true_in(reality) }
 }
 
+// |x| ≥ 1 means that x ≥ 1 or x ≤ −1, and a choice like that can't be carried as a bound. Nor can
+// −|x| ≤ −1, which says the same.
+pub fn Expression.can_be_at_most(self, large: Expression) -> Bool {
+  not (self is :absolute(low) and low.weight < 0)
+    and not (large is :absolute(high) and high.weight > 0)
+}
+
 pub table Kind | label: Str {
   upper_bound  | "Upper bound"
   lower_bound  | "Lower bound"
@@ -62,7 +85,21 @@ pub table Kind | label: Str {
   law          | "Law"
 }
 
-pub fn Expression.names(self) -> List<Name> { @parts.filter_map(part => part.name) }
+fn Group.names(self) -> List<Name> { @parts.filter_map(part => part.name) }
+
+pub fn Expression.names(self) -> List<Name> {
+  match self {
+    :sum(addends) => addends.flat_map(addend => addend.names())
+    :absolute(group) => group.names()
+  }
+}
+
+fn Addend.names(self) -> List<Name> {
+  match self {
+    :part(part) => if part.name is some(name) { [name] } else { [] }
+    :brackets(group) => group.names()
+  }
+}
 
 pub fn Relation.names(self) -> List<Name> { @left.names() + @right.names() }
 
@@ -84,17 +121,14 @@ pub fn Statement.kind(self) -> Kind {
 
 // What a relation says of the one quantity in it.
 fn Relation.kind(self) -> Kind {
-  if @left.is_absolute or @right.is_absolute { return :both_bounds }
-  is_on_left = @left.named_weight() > @right.named_weight()
+  if @left is :absolute(_) or @right is :absolute(_) { return :both_bounds }
+  difference = opened(@left) + negated(opened(@right))
+  is_on_left = difference.sum(it => if it.name is none { 0 } else { it.weight }) > 0
   match @comparison {
     :equal => :value
     :at_most | :less => if is_on_left { :upper_bound } else { :lower_bound }
     :at_least | :greater => if is_on_left { :lower_bound } else { :upper_bound }
   }
-}
-
-fn Expression.named_weight(self) -> Int {
-  @parts.sum(part => if part.name is none { 0 } else { part.weight })
 }
 
 pub fn Statement.printed(self) -> Text {
@@ -108,13 +142,41 @@ pub fn Statement.printed(self) -> Text {
 }
 
 fn Expression.printed(self) -> Text {
-  var text = ""
-  for index, part in @parts {
-    sign = if part.weight < 0 { "−" } else { "+" }
-    if index > 0 { text.add(" {sign} ") } else if part.weight < 0 { text.add(sign) }
-    if part.name is none or part.weight.abs() != 1 { text.add("{part.weight.abs()}") }
-    if part.name is some(name) { text.add(name.printed()) }
+  match self {
+    :sum(addends) => joined(addends.map(addend => addend.printed()))
+    :absolute(group) => group.printed("|", "|")
+  }
+}
+
+fn Addend.printed(self) -> Text {
+  match self {
+    :part(part) => part.printed()
+    :brackets(group) => group.printed("(", ")")
+  }
+}
+
+fn Group.printed(self, opening: Str, closing: Str) -> Text {
+  "{multiplier(@weight)}{opening}{joined(@parts.map(part => part.printed()))}{closing}"
+}
+
+fn Part.printed(self) -> Text {
+  if @name is some(name) { multiplier(@weight) + name.printed() } else { printed_number(@weight) }
+}
+
+fn multiplier(weight: Int) -> Text {
+  match weight {
+    1 => ""
+    -1 => "−"
+    else => printed_number(weight)
+  }
+}
+
+// Puts a plus before each later term that has no minus.
+fn joined(terms: [Text]) -> Text {
+  var text = copy terms[0]
+  for term in terms[1..] {
+    text.add(if term.strip_prefix("−") is some(rest) { " − {rest}" } else { " + {term}" })
   }
 
-  if @is_absolute { "|{text}|" } else { text }
+  text
 }

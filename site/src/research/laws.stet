@@ -1,6 +1,6 @@
 // A law, such as "for all K: g_4(K) <= u(K)", is applied to each knot that the diary names.
 import ../notation/names { Knot, Name, Summand }
-import ../notation/statements { Expression, Part, Relation, Statement }
+import ../notation/statements { Addend, Expression, Group, Part, Relation, Statement }
 
 // The knot that each of a law's variables stands for.
 pub type Choice = Map<Text, Knot>
@@ -49,12 +49,30 @@ pub spec fn differ_only_in_knots(left: [Relation], right: [Relation]) -> Bool {
 }
 
 spec fn are_alike(left: Expression, right: Expression) -> Bool {
-  left.is_absolute == right.is_absolute
+  match (left, right) {
+    (:sum(addends), :sum(others)) => addends.size == others.size
+      and every i, addend in addends { are_like_addends(addend, others[i]) }
+    (:absolute(group), :absolute(other)) => are_like_groups(group, other)
+    else => false
+  }
+}
+
+spec fn are_like_addends(left: Addend, right: Addend) -> Bool {
+  match (left, right) {
+    (:part(part), :part(other)) => are_like_parts(part, other)
+    (:brackets(group), :brackets(other)) => are_like_groups(group, other)
+    else => false
+  }
+}
+
+spec fn are_like_groups(left: Group, right: Group) -> Bool {
+  left.weight == right.weight
     and left.parts.size == right.parts.size
-    and every i, part in left.parts {
-      part.weight == right.parts[i].weight
-        and part.name?.invariant == right.parts[i].name?.invariant
-    }
+    and every i, part in left.parts { are_like_parts(part, right.parts[i]) }
+}
+
+spec fn are_like_parts(left: Part, right: Part) -> Bool {
+  left.weight == right.weight and left.name?.invariant == right.name?.invariant
 }
 
 // A law's relations, with the chosen knots in place of its variables.
@@ -69,13 +87,21 @@ pub fn filled_in(statement: Statement, choice: Choice) -> List<Relation> {
 }
 
 fn filled_side(side: Expression, choice: Choice) -> Expression {
-  Expression {
-    parts: side.parts.map(part => Part {
-      weight: part.weight,
-      name: part.name.map(name => substitute(name, choice)),
-    }),
-    is_absolute: side.is_absolute,
+  match side {
+    :sum(addends) => :sum(addends.map(addend => match addend {
+      :part(part) => Addend.part(filled_part(part, choice))
+      :brackets(group) => Addend.brackets(filled_group(group, choice))
+    }))
+    :absolute(group) => :absolute(filled_group(group, choice))
   }
+}
+
+fn filled_group(group: Group, choice: Choice) -> Group {
+  Group { ..group, parts: group.parts.map(part => filled_part(part, choice)) }
+}
+
+fn filled_part(part: Part, choice: Choice) -> Part {
+  Part { ..part, name: part.name.map(name => substitute(name, choice)) }
 }
 
 fn substitute(name: Name, choice: Choice) -> Name {

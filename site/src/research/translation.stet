@@ -2,7 +2,8 @@
 import ../logic/ranges { value_of }
 import ../logic/rules { Inequality, Term, total }
 import ../notation/names { Name }
-import ../notation/statements { Expression, Part, Reality, Relation, are_true_in, sum_in, value_in }
+import ../notation/statements { Expression, Reality, Relation, are_true_in, value_in }
+import ../notation/sums { Multiple, branches, negated, sum_in }
 
 // Numbers each quantity as it's first met.
 pub type Quantities { pub readonly names: List<Name> = [], indexes: Map<Name, Int> = Map() }
@@ -62,7 +63,7 @@ pub fn Quantities.translate(edit self, relations: [Relation]) -> List<Inequality
   inequalities
 }
 
-fn Quantities.at_most_zero(edit self, sum: [Part]) -> Inequality {
+fn Quantities.at_most_zero(edit self, sum: [Multiple]) -> Inequality {
   claim @goes_on_from(old self)
   claim every reality: Reality {
     every truth: List<Int> {
@@ -84,7 +85,7 @@ fn Quantities.at_most_zero(edit self, sum: [Part]) -> Inequality {
 }
 
 // Rewrites a relation as some sums, each of which is at most 0.
-fn nonpositive_sums(relation: Relation) -> List<List<Part>> {
+fn nonpositive_sums(relation: Relation) -> List<List<Multiple>> {
   claim every reality: Reality {
     relation.is_true_in(reality) == every sum in result { sum_in(reality, sum) <= 0 }
   }
@@ -99,26 +100,16 @@ fn nonpositive_sums(relation: Relation) -> List<List<Part>> {
   }
 }
 
-// The sums for "small + margin ≤ large". The reader lets only the small side be an absolute value.
-fn differences(small: Expression, large: Expression, margin: Int) -> List<List<Part>> {
-  require not large.is_absolute
+// The sums for "small + margin ≤ large". The reader lets an absolute value be bounded only from above.
+fn differences(small: Expression, large: Expression, margin: Int) -> List<List<Multiple>> {
+  require small.can_be_at_most(large)
   claim every reality: Reality {
     (small.value_in(reality) + margin <= large.value_in(reality))
       == every sum in result { sum_in(reality, sum) <= 0 }
   }
 
-  rest = negated(large.parts) + [Part { weight: margin }]
-  if small.is_absolute {
-    [small.parts + rest, negated(small.parts) + rest]
-  } else {
-    [small.parts + rest]
-  }
-}
-
-fn negated(parts: [Part]) -> List<Part> {
-  claim every reality: Reality { sum_in(reality, result) == -sum_in(reality, parts) }
-
-  parts.map(part => Part { ..part, weight: -part.weight })
+  rests = branches(large).map(high => negated(high) + [Multiple { weight: margin }])
+  branches(small).flat_map(low => rests.map(rest => low + rest))
 }
 
 // Collects like terms, since 2x ≥ 3 gives a bound where x + x ≥ 3 gives none.
