@@ -1,6 +1,7 @@
 // Halves and multiples, as the page shows them.
-import test_tabs { css }
-import ./steps { log, open_diary, open_signed, values }
+import test_tabs { css, wait }
+import ./research/helpers { file_of }
+import ./steps { chain, import_text, log, open_diary, open_signed, values }
 
 with test_tabs
 
@@ -26,4 +27,73 @@ test "a minus before an absolute value turns its bound round" {
   expect values(tab) == ["s −1 3 4 Open", "t −1 7 8 Open", "u 0 8 8 Open"]
   log(tab, "u = 4")
   expect values(tab).has("t 3 3 0 Settled")
+}
+
+test "a law halves a sum, in both directions" {
+  tab = open_diary(["for all K: u(K) <= (c(K) - 1)/2", "c(7_4) = 7", "c(8_19) = 8", "u(8_19) >= 3"])
+  expect values(tab)[2..] == ["u(7₄) 0 3 3 Open", "u(8₁₉) 3 3 0 Settled"]
+  log(tab, "u(10_139) = 4")
+  expect values(tab).has("c(10₁₃₉) 9 ∞ ∞ Open")
+}
+
+test "each term has its own divisor, and values are still whole numbers" {
+  tab = open_diary(["a/2 + b/3 <= 2", "a >= 3", "x <= 7/2", "3y/2 = 6"])
+  expect values(tab) == ["a 3 4 1 Open", "b 0 1 1 Open", "x 0 3 3 Open", "y 4 4 0 Settled"]
+}
+
+test "a strict comparison of fractions rules out just the equal case" {
+  tab = open_signed(["s"], ["a/2 < 2", "1/3 < b/3", "-7/2 < s < -1/2", "2x = 7/2"])
+  expect values(tab)[..3] == ["a 0 3 3 Open", "b 2 ∞ ∞ Open", "s −3 −1 2 Open"]
+  expect tab.texts(css("#entry-4 .tag")) == ["set aside"]
+}
+
+test "what the page can't take is refused with a reason, and the diary stays empty" {
+  tab = open_diary([])
+  for (text, reason) in [
+    ("a/0 <= 1", "A divisor has to be a whole number from 1 to 1,000."),
+    ("a/1001 <= 1", "A divisor has to be a whole number from 1 to 1,000."),
+    ("a/b <= 1", "can't divide by a quantity"),
+    ("1/2a <= 1", "can be read two ways"),
+    ("|a|/2 + 1 <= b", "has to make up a whole side"),
+    ("2(a + 3(b + 1)) <= 9", "can't hold further brackets or bars"),
+  ] {
+    log(tab, text)
+    expect tab.has_text(css("form [role=alert]"), reason) and tab.count(css(".entry")) == 0
+  }
+}
+
+test "a slash in a saved knot's name is still part of that name" {
+  tab = open_diary([])
+  import_text(tab, file_of(["u(7/3) <= 2", "u(K(7/3)) = 1"]))
+  expect values(tab) == ["u(7/3) 0 2 2 Open", "u(K(7/3)) 1 1 0 Settled"]
+  log(tab, "u(7/3)/2 >= 1")
+  expect values(tab) == ["u(7/3) 2 2 0 Settled", "u(K(7/3)) 1 1 0 Settled"]
+}
+
+test "a law with a half is shown as it was written, after a reload and an import too" {
+  set_time_limit(120s)
+  tab = open_signed(["σ"], [])
+  shown = "for all K: |σ(K)|/2 ≤ g₄(K)"
+  tab.type("Result", "for all K: |sigma(K)|/2 <= g_4(K)")
+  wait(1s)
+  expect tab.texts(css("#preview p")).first() == "Law: {shown}"
+  tab.click("Log it")
+  log(tab, "sigma(5_1) = -4")
+  log(tab, "g_4(5_1) <= 2")
+  match each("logged", "reloaded", "imported") {
+    "reloaded" => tab.reload()
+    "imported" => {
+      tab.click("Export")
+      tab.click("Erase")
+      tab.click("Erase it")
+      import_text(tab, tab.downloads()[0].text())
+    }
+    else => {}
+  }
+
+  expect values(tab) == ["g₄(5₁) 2 2 0 Settled", "σ(5₁) −4 −4 0 Settled"]
+  expect tab.texts(css("#entry-1 .result")) == [shown]
+  tab.click("g₄(5₁)")
+  expect chain(tab, ".proof-lower")
+    == ["σ(5₁) ≤ −4 by #2 σ(5₁) = −4", "g₄(5₁) ≥ 2 from (1) by #1 {shown}"]
 }

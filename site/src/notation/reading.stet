@@ -2,9 +2,13 @@
 import unicode
 import ./names { Name, lower_digits, raise_digits, raise_letters }
 import ./knots { read_knot }
-import ./statements { Addend, Comparison, Expression, Group, Part, Relation, Statement }
+import ./statements {
+  Addend, Comparison, Divisor, Expression, Group, Part, Relation, Statement, largest_divisor,
+}
+import ./sums { cleared, opened }
 
-// These limits keep every sum far from overflowing, and a law's instances few.
+// These limits, with the one on fractions, keep every sum from overflowing, and a law's instances
+// few.
 const longest_statement = 300
 pub const largest_number = 1_000_000
 const largest_weight = 1000
@@ -88,6 +92,10 @@ pub fn misused_braces(text: Str) -> Mistake? {
       '+' | '-' if braces > 0 => return Mistake {
         message: "The page drops braces, so a plus or a minus inside them would change what you"
           + " wrote. Multiply the sum out, or choose a name that has no sign in it.",
+      }
+      '/' if braces > 0 => return Mistake {
+        message: "The page drops braces, so a slash inside them would change what you wrote."
+          + " Use round brackets, or choose a name that has no slash in it.",
       }
       else => {}
     }
@@ -232,6 +240,13 @@ fn check_relation(relation: Relation) {
   if not can_be_carried {
     fail Mistake {
       message: "An absolute value can only be bounded from above, as in |a - b| <= 1.",
+    }
+  }
+
+  if cleared(opened(left) + opened(right)) is none {
+    fail Mistake {
+      message: "Over a common denominator, these numbers are too large for the page to work with"
+        + " exactly. Use fewer different divisors, or smaller multipliers.",
     }
   }
 }
@@ -379,11 +394,40 @@ fn Reader.group(edit self, weight: Int, closing: Char) -> Group {
   }
 
   @is_in_bars = false
-  Group { weight, parts }
+  Group { weight, parts, divisor: @divisor() }
 }
 
 fn Reader.part(edit self, weight: Int) -> Part {
-  if @is_at_number() { Part { weight: weight * @number() } } else { Part { weight, name: @name() } }
+  if @is_at_number() {
+    return Part { weight: weight * @number(), name: none, divisor: @divisor() }
+  }
+
+  Part { weight, name: @name(), divisor: @divisor() }
+}
+
+fn Reader.divisor(edit self) -> Divisor? {
+  if not @skip('/') { return none }
+  allowed = "a whole number from 1 to {largest_divisor.with_commas()}"
+  if unicode.is_letter(@peek() else ' ') {
+    fail Mistake { message: "The page can't divide by a quantity, only by {allowed}." }
+  }
+
+  if not @is_at_number() { fail @expected("{allowed} to divide by") }
+  divisor = Divisor.of(@take_while(char => char.is_digit()).to_int() else 0)
+    else fail Mistake { message: "A divisor has to be {allowed}." }
+  if @is_at_factor() {
+    fail Mistake {
+      message: "A divisor goes last, since 1/2a can be read two ways. For half of a, write a/2.",
+    }
+  }
+
+  if @peek() == '/' {
+    fail Mistake {
+      message: "A term has just one divisor, since a/2/3 can be read two ways. Write a/6 or (a/2)/3.",
+    }
+  }
+
+  divisor
 }
 
 fn Reader.number(edit self) -> Int {

@@ -22,6 +22,11 @@ const readable: List<(Text, Text)> = [
   ("b = 10 - 2 (3a + 1)", "b = 10 − 2(3a + 1)"),
   ("-(a - b) - (c) + 1000(-1) < 0", "−(a − b) − (c) + 1000(−1) < 0"),
   ("2(u((A # B)*) - n(n - 1)) <= 4", "2(u(A* # B*) − n(n-1)) ≤ 4"),
+  ("for all K: |sigma(K)|/2 <= g_4(K)", "for all K: |σ(K)|/2 ≤ g₄(K)"),
+  ("for all K: u(K) <= (c(K) - 1) / 2", "for all K: u(K) ≤ (c(K) − 1)/2"),
+  (`-7/2 < 3*c(K)/2 - x_1/{3} = 4/2 + a/1`, "−7/2 < 3c(K)/2 − x₁/3 = 4/2 + a/1"),
+  ("-2|a/2 - 1/3|/5 >= -3(b/4 + 1)/7", "−2|a/2 − 1/3|/5 ≥ −3(b/4 + 1)/7"),
+  (`u(7/3)/2 >= u(K(7/3)) + u(K_{1/2})`, "u(7/3)/2 ≥ u(K(7/3)) + u(K₁/2)"),
 ]
 
 test "a statement is printed neatly, and what's printed reads back the same" {
@@ -73,6 +78,54 @@ test "brackets and bars that the page can't take are refused, each for its own r
   expect echo("2() <= a") == "Expected a number or a quantity, but found “)”."
   expect echo("2 * 3 <= a") == "Expected a quantity, a bracket or a bar, but found “3”."
   expect echo("2(1 + 1) <= 9") == "Each comparison needs a quantity, such as u(8_19)."
+}
+
+test "a division that the page can't take is refused, each for its own reason" {
+  for text in ["a/0 <= 1", "a/1001 <= 1", "|a|/0 <= 1", "(a)/{"9".repeat(40)} <= 1"] {
+    expect echo(text) == "A divisor has to be a whole number from 1 to 1,000."
+  }
+
+  for text in ["a/b <= 1", "1/u(K) <= 1", `(a + 1)/\sigma <= 1`] {
+    expect echo(text).starts_with("The page can't divide by a quantity")
+  }
+
+  for text in ["1/2a <= 1", "1/2 * a <= 1", "a/2b <= 1", "1/2(a + 1) <= 1", "1/2|a| <= 1"] {
+    expect echo(text).starts_with("A divisor goes last, since 1/2a can be read two ways.")
+  }
+
+  for text in ["a/(b + 1) <= 1", "a/|b| <= 1", "a/-2 <= 1"] {
+    expect echo(text).starts_with("Expected a whole number from 1 to 1,000 to divide by, but")
+  }
+
+  expect echo("a/2/3 <= 1").starts_with("A term has just one divisor")
+  expect echo("(1/2)a <= 1").starts_with("Only a whole number can multiply")
+  expect echo("|a|/2 + 1 <= b").starts_with("An absolute value has to make up a whole side")
+  expect echo("|a|/2 = 1").starts_with("An absolute value can only be bounded from above")
+  for text in [`a_{n/2} <= 5`, `g_{1/2}(K) <= 5`, `2(a_{1/2} + 1) <= 5`, `a_{(n)/2} <= 5`] {
+    expect echo(text).starts_with("The page drops braces, so a slash inside them")
+  }
+}
+
+test "fractions are refused only if their common denominator makes the numbers too large" {
+  for text in [
+    "1000(1000a + 1000000)/1000 ≤ 1000000/1000",
+    "a/997 + b/991 + c/983 + d/977 ≤ 1000000",
+    "{List.filled(20, "a/1000 + b/500").join("+").replace(" ", "")} < 1",
+    "{List.filled_by(21, n => "a/{n + 2}").join(" + ")} < b",
+    "(a/1000)/1000 ≤ 9(999b) + 8c + 999d/1000",
+    "(a/1000)/1000 ≤ 9(999b) + 8c + 999d/1000 + (999e/1000)/1000",
+  ] {
+    expect read_statement(text) succeeds
+  }
+
+  for text in [
+    "a/997 + b/991 + c/983 + d/977 + e/971 ≤ 1",
+    "|a/997 + b/991| ≤ (c/983 + d/977)/971",
+    "(a/1000)/1000 ≤ 9(999b) + 8c + 999d/1000 + (999e/1000)/1000 + 1/1000",
+    "{List.filled_by(45, n => "a/{999 - n}").join("+")} < b",
+  ] {
+    expect echo(text).starts_with("Over a common denominator, these numbers are too large")
+  }
 }
 
 test "\\left isn't read as \\le and then a quantity" {
@@ -216,7 +269,9 @@ test "a statement's kind goes by its meaning, whichever way round it's written" 
   ]
 }
 
-test "a statement's kind counts what multiplies its brackets" {
+test "a statement's kind counts its multipliers and divisors" {
+  expect read_statement("n/2 <= n/3 + 1").kind() == :upper_bound
+  expect read_statement("3n/4 <= n - 1").kind() == :lower_bound
   expect read_statement("10 - 2(n + 1) >= 3").kind() == :upper_bound
   expect read_statement("2n <= 3(n - 1)").kind() == :lower_bound
 }
@@ -228,6 +283,7 @@ test "a distance from a number bounds a quantity on both sides" {
 test "no run of symbols makes the reader panic" (picks: List<u8>) {
   symbols = [
     "u", "(", ")", "#", "K", "_", "₁", "2", "<", "=", "|", "-", "+", " ", "∀", ":", ",", "*", "^",
+    "/", "0",
   ]
   _ = echo(picks.map(pick => symbols[Int(pick) % symbols.size]).join(""))
 }

@@ -1,6 +1,6 @@
 // What a diary entry says, in the shape in which it was written.
 import ./names { Knot, Name, printed_number }
-import ./sums { negated, opened }
+import ./sums { cleared, negated, opened }
 
 pub table Comparison | sign: Str {
   at_most            | "≤"
@@ -10,11 +10,15 @@ pub table Comparison | sign: Str {
   at_least           | "≥"
 }
 
-// A multiple of a quantity, or with no name, a plain number.
-pub data Part { weight: Int, name: Name? = none }
+pub const largest_divisor = 1000
 
-// A multiple of a sum that's in brackets or bars.
-pub data Group { weight: Int, parts: List<Part> }
+pub type Divisor = Int where 1 <= it <= largest_divisor
+
+// A multiple of a quantity, or with no name, a plain number. Either may be divided.
+pub data Part { weight: Int, name: Name?, divisor: Divisor? }
+
+// A multiple of a sum that's in brackets or bars, which may be divided too.
+pub data Group { weight: Int, parts: List<Part>, divisor: Divisor? }
 
 pub type Addend = part(Part) | brackets(Group)
 
@@ -32,17 +36,39 @@ pub type Reality = Map<Name, Int>
 
 pub spec fn value_in(reality: Reality, name: Name) -> Int { reality.get(name) else 0 }
 
-pub spec fn Part.value_in(self, reality: Reality) -> Int {
-  if @name is some(name) { @weight * value_in(reality, name) } else { @weight }
+// Division is exact. So a side's value is counted in grains, which are so small that 1 can be
+// divided by any divisor, and then by another, and still be a whole number of them.
+pub spec fn grains_in_one() -> Int {
+  opaque
+
+  claim result > 0
+  claim every divisor in 1..=largest_divisor * largest_divisor { result % divisor == 0 }
+
+  factorial(largest_divisor * largest_divisor)
+}
+
+spec fn factorial(number: Int) -> Int {
+  claim result > 0 and every divisor in 1..=number { result % divisor == 0 }
+
+  if number <= 0 { 1 } else { number * factorial(number - 1) }
+}
+
+pub spec fn amount_in(reality: Reality, weight: Int, name: Name?) -> Int {
+  if name is some(quantity) { weight * value_in(reality, quantity) } else { weight }
+}
+
+// `outer` is the divisor of the brackets or bars that the part is in.
+pub spec fn Part.value_in(self, reality: Reality, outer: Divisor?) -> Int {
+  amount_in(reality, @weight, @name) * (grains_in_one() / ((@divisor else 1) * (outer else 1)))
 }
 
 pub spec fn Group.inside_in(self, reality: Reality) -> Int {
-  @parts.sum(part => part.value_in(reality))
+  @parts.sum(part => part.value_in(reality, @divisor))
 }
 
 pub spec fn Addend.value_in(self, reality: Reality) -> Int {
   match self {
-    :part(part) => part.value_in(reality)
+    :part(part) => part.value_in(reality, none)
     :brackets(group) => group.weight * group.inside_in(reality)
   }
 }
@@ -122,7 +148,8 @@ pub fn Statement.kind(self) -> Kind {
 // What a relation says of the one quantity in it.
 fn Relation.kind(self) -> Kind {
   if @left is :absolute(_) or @right is :absolute(_) { return :both_bounds }
-  difference = opened(@left) + negated(opened(@right))
+  difference =
+    cleared(opened(@left) + negated(opened(@right))) else panic("such fractions can't be read")
   is_on_left = difference.sum(it => if it.name is none { 0 } else { it.weight }) > 0
   match @comparison {
     :equal => :value
@@ -156,11 +183,17 @@ fn Addend.printed(self) -> Text {
 }
 
 fn Group.printed(self, opening: Str, closing: Str) -> Text {
-  "{multiplier(@weight)}{opening}{joined(@parts.map(part => part.printed()))}{closing}"
+  inside = joined(@parts.map(part => part.printed()))
+  divided("{multiplier(@weight)}{opening}{inside}{closing}", @divisor)
 }
 
 fn Part.printed(self) -> Text {
-  if @name is some(name) { multiplier(@weight) + name.printed() } else { printed_number(@weight) }
+  name = @name else return divided(printed_number(@weight), @divisor)
+  divided(multiplier(@weight) + name.printed(), @divisor)
+}
+
+fn divided(term: Str, divisor: Divisor?) -> Text {
+  if divisor is some(number) { "{term}/{number}" } else { term }
 }
 
 fn multiplier(weight: Int) -> Text {

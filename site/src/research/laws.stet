@@ -67,12 +67,15 @@ spec fn are_like_addends(left: Addend, right: Addend) -> Bool {
 
 spec fn are_like_groups(left: Group, right: Group) -> Bool {
   left.weight == right.weight
+    and left.divisor == right.divisor
     and left.parts.size == right.parts.size
     and every i, part in left.parts { are_like_parts(part, right.parts[i]) }
 }
 
 spec fn are_like_parts(left: Part, right: Part) -> Bool {
-  left.weight == right.weight and left.name?.invariant == right.name?.invariant
+  left.weight == right.weight
+    and left.divisor == right.divisor
+    and left.name?.invariant == right.name?.invariant
 }
 
 // A law's relations, with the chosen knots in place of its variables.

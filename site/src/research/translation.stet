@@ -3,7 +3,7 @@ import ../logic/ranges { value_of }
 import ../logic/rules { Inequality, Term, total }
 import ../notation/names { Name }
 import ../notation/statements { Expression, Reality, Relation, are_true_in, value_in }
-import ../notation/sums { Multiple, branches, negated, sum_in }
+import ../notation/sums { Fraction, Multiple, branches, cleared, grains_in, negated, sum_in }
 
 // Numbers each quantity as it's first met.
 pub type Quantities { pub readonly names: List<Name> = [], indexes: Map<Name, Int> = Map() }
@@ -100,16 +100,29 @@ fn nonpositive_sums(relation: Relation) -> List<List<Multiple>> {
   }
 }
 
-// The sums for "small + margin ≤ large". The reader lets an absolute value be bounded only from above.
-fn differences(small: Expression, large: Expression, margin: Int) -> List<List<Multiple>> {
+// How far a difference has to be below 0, once its fractions are cleared. That's 1 if it's strict.
+type Margin = Int where 0 <= it <= 1
+
+// The sums for "small ≤ large", or with a margin, "small < large". The reader lets an absolute
+// value be bounded only from above.
+fn differences(small: Expression, large: Expression, margin: Margin) -> List<List<Multiple>> {
   require small.can_be_at_most(large)
   claim every reality: Reality {
     (small.value_in(reality) + margin <= large.value_in(reality))
       == every sum in result { sum_in(reality, sum) <= 0 }
   }
 
-  rests = branches(large).map(high => negated(high) + [Multiple { weight: margin }])
-  branches(small).flat_map(low => rests.map(rest => low + rest))
+  highs = branches(large)
+  branches(small).flat_map(low => highs.map(high => difference(low, high, margin)))
+}
+
+fn difference(low: [Fraction], high: [Fraction], margin: Margin) -> List<Multiple> {
+  claim every reality: Reality {
+    (sum_in(reality, result) <= 0) == (grains_in(reality, low) + margin <= grains_in(reality, high))
+  }
+
+  sum = cleared(low + negated(high)) else panic("such fractions can't be read")
+  sum + [Multiple { weight: margin }]
 }
 
 // Collects like terms, since 2x ≥ 3 gives a bound where x + x ≥ 3 gives none.
