@@ -97,3 +97,19 @@ test "a law with a half is shown as it was written, after a reload and an import
   expect chain(tab, ".proof-lower")
     == ["σ(5₁) ≤ −4 by #2 σ(5₁) = −4", "g₄(5₁) ≥ 2 from (1) by #1 {shown}"]
 }
+
+test "the finest fractions are exact on the largest values, and finer ones are refused" {
+  set_time_limit(120s)
+  tab = open_signed(
+    ["a", "b", "c", "d"],
+    ["a = 997(1000000)", "b = 991(1000000)", "c = -983(1000000)", "a/997 + b/991 + c/983 < d/977"],
+  )
+  expect values(tab).last() == "d 977000001 ∞ ∞ Open"
+  log(tab, "a/997 + b/991 + c/983 < d/977 + e/971")
+  expect tab.has_text(css("form [role=alert]"), "too large for the page to work with exactly")
+  log(tab, "d <= 977(1000000)")
+  expect tab.has_text(css(".contradiction"), "at least 977000001 and at most 977000000")
+
+  // Measuring the page makes this test run in Chromium, where such numbers are past a float's.
+  expect not tab.overflows_horizontally(css("html"))
+}

@@ -4,6 +4,7 @@ import ../logic/rules { Rule }
 import ./findings { Findings }
 import ./helpers { diary_of, march }
 import ./theory { Theory }
+import ../notation/names { raise_digits }
 import ../notation/reading
 
 // The quantities, as the page names them, and another way to type each.
@@ -25,30 +26,75 @@ type Small = Int where 0 <= it <= 3
 type Multiple = Int where 1 <= it <= 3
 type Number = Int where 0 <= it <= 12
 type Amount = number(Number) | multiple(Multiple, Unknown)
-data Piece { is_subtracted: Bool, amount: Amount }
+type Divisor = Int where 1 <= it <= 4
+data Piece { is_subtracted: Bool, amount: Amount, divisor: Divisor? }
 type Pieces = List<Piece> where 1 <= it.size <= 3
-data Sum { pieces: Pieces, has_bars: Bool }
+
+// What's written before and after brackets or bars.
+data Scale { is_subtracted: Bool = false, times: Multiple = 1, divisor: Divisor? = none }
+
+// Bars hold all of the pieces. With no bars, a scale puts brackets around those that aren't loose.
+data Sum {
+  pieces: Pieces,
+  has_bars: Bool,
+  scale: Scale? = none,
+  is_first_loose: Bool = false,
+  is_last_loose: Bool = false,
+}
+
 type Comparisons = List<(Sign, Sum)> where 1 <= it.size <= 2
 data Result { first: Sum, rest: Comparisons, is_respelled: Bool }
 
-fn Sum.typed(self, is_respelled: Bool) -> Text {
-  var text = ""
-  for index, piece in @pieces {
-    if piece.is_subtracted {
-      text.add(if is_respelled { "−" } else { " - " })
-    } else if index > 0 {
-      text.add(if is_respelled { "+" } else { " + " })
-    }
+// The pieces before, inside and after the brackets or bars.
+fn Sum.split(self) -> (List<Piece>, List<Piece>, List<Piece>) {
+  if @has_bars { return ([], @pieces, []) }
+  if @scale is none { return (@pieces, [], []) }
+  from = if @is_first_loose and @pieces.size > 1 { 1 } else { 0 }
+  to = if @is_last_loose and @pieces.size > from + 1 { @pieces.size - 1 } else { @pieces.size }
+  (@pieces[..from], @pieces[from..to], @pieces[to..])
+}
 
+fn typed_sign(is_subtracted: Bool, is_first: Bool, is_respelled: Bool) -> Str {
+  if is_subtracted {
+    return if is_respelled { "−" } else { " - " }
+  }
+
+  if is_first { "" } else if is_respelled { "+" } else { " + " }
+}
+
+fn typed_divisor(divisor: Divisor?, is_respelled: Bool) -> Text {
+  number = divisor else return ""
+  if is_respelled { " / {number}" } else { "/{number}" }
+}
+
+fn typed_pieces(pieces: [Piece], is_first: Bool, is_respelled: Bool) -> Text {
+  var text = ""
+  for index, piece in pieces {
+    text.add(typed_sign(piece.is_subtracted, is_first and index == 0, is_respelled))
     text.add(match piece.amount {
       :number(number) => "{number}"
       :multiple(times, unknown) if is_respelled => "{times} * {unknown.respelled}"
       :multiple(1, unknown) => "{unknown.name}"
       :multiple(times, unknown) => "{times}{unknown.name}"
     })
+
+    text.add(typed_divisor(piece.divisor, is_respelled))
   }
 
-  if @has_bars { "|{text}|" } else { text }
+  text
+}
+
+fn Sum.typed(self, is_respelled: Bool) -> Text {
+  (before, inside, after) = @split()
+  var text = typed_pieces(before, true, is_respelled)
+  if inside.is_empty() { return text }
+  scale = @scale else Scale {}
+  text.add(typed_sign(scale.is_subtracted, before.is_empty(), is_respelled))
+  if is_respelled or scale.times > 1 { text.add("{scale.times}") }
+  if is_respelled { text.add(" * ") }
+  held = typed_pieces(inside, true, is_respelled)
+  text.add(if @has_bars { "|{held}|" } else { "({held})" })
+  text + typed_divisor(scale.divisor, is_respelled) + typed_pieces(after, false, is_respelled)
 }
 
 fn Result.typed(self) -> Text {
@@ -62,18 +108,35 @@ fn Result.typed(self) -> Text {
   text
 }
 
-fn Sum.value(self, values: [Int]) -> Int {
+// Values are counted in 144ths, which any two divisors go into.
+const one = 144
+
+fn total_of(pieces: [Piece], values: [Int]) -> Int {
   var total = 0
-  for piece in @pieces {
-    size = match piece.amount {
+  for piece in pieces {
+    whole = match piece.amount {
       :number(number) => Int(number)
       :multiple(times, unknown) => times * values[Int(unknown)]
     }
 
+    size = whole * one / (piece.divisor else 1)
     total += if piece.is_subtracted { -size } else { size }
   }
 
-  if @has_bars { total.abs() } else { total }
+  total
+}
+
+fn Sum.value(self, values: [Int]) -> Int {
+  (before, inside, after) = @split()
+  (scale, held) = (@scale else Scale {}, total_of(inside, values))
+  size = scale.times * (if @has_bars { held.abs() } else { held }) / (scale.divisor else 1)
+  total_of(before + after, values) + if scale.is_subtracted { -size } else { size }
+}
+
+// Whether its absolute value, if it has one, would only be bounded from above by a comparison that
+// lets this side be less, or greater, than the other.
+fn Sum.has_fair_bars(self, may_be_less: Bool, may_be_greater: Bool) -> Bool {
+  not @has_bars or if @scale?.is_subtracted == true { may_be_greater } else { may_be_less }
 }
 
 fn Result.comparisons(self) -> List<(Sum, Sign, Sum)> {
@@ -92,17 +155,20 @@ fn Result.is_true(self, values: [Int]) -> Bool {
 fn Result.is_allowed(self) -> Bool {
   @comparisons().all(((left, sign, right)) => {
     (left.pieces + right.pieces).any(piece => piece.amount is :multiple(_, _))
-      and not (left.has_bars and not sign.if_less)
-      and not (right.has_bars and not sign.if_greater)
+      and left.has_fair_bars(sign.if_less, sign.if_greater)
+      and right.has_fair_bars(sign.if_greater, sign.if_less)
   })
 }
 
 // Most bars would get a result refused, so this keeps those that may stay.
 fn Result.with_fair_bars(self) -> Result {
   var result = self
-  for index, (sign, _) in @rest {
-    if not sign.if_greater { result.rest[index].1.has_bars = false }
-    if sign.if_less { continue }
+  for index, (left, sign, right) in @comparisons() {
+    if not right.has_fair_bars(sign.if_greater, sign.if_less) {
+      result.rest[index].1.has_bars = false
+    }
+
+    if left.has_fair_bars(sign.if_less, sign.if_greater) { continue }
     if index == 0 {
       result.first.has_bars = false
     } else {
@@ -158,7 +224,7 @@ test "braces never change what a result says, and around one quantity they're al
   opening = "n_1 {if sign < 0 { "-" } else { "+" }} {if times > 1 { "{times}" } else { "" }}"
   text = "{opening}\{{sum.typed(braced.is_respelled and times == 1)}} <= 3"
   _ = reading.read_statement(text) catch _ {
-    expect sum.pieces.size > 1 or sum.pieces[0].is_subtracted
+    expect sum.pieces.size > 1 or sum.pieces[0].is_subtracted or sum.pieces[0].divisor is not none
     return
   }
 
@@ -167,7 +233,7 @@ test "braces never change what a result says, and around one quantity they're al
     truth =
       theory.names.map(name => values[Unknown.all.find_where(it => it.name == name.typed()) else 0])
     expect theory.book.rules.all(rule => holds(rule, truth))
-      == (values[0] + sign * times * sum.value(values) <= 3)
+      == (values[0] * one + sign * times * sum.value(values) <= 3 * one)
   }
 }
 
@@ -176,6 +242,19 @@ test "what's printed for a result says the same as what was typed" (drawn: Resul
   if not result.is_allowed() { return }
   statement = reading.read_statement(result.typed())
   expect reading.read_statement(statement.printed()) == statement
+}
+
+test "a result is printed with just the numbers, brackets and bars that were typed" (
+  drawn: Result,
+) {
+  result = Result { ..drawn.with_fair_bars(), is_respelled: false }
+  if not result.is_allowed() { return }
+
+  // The page has always left the minus off a 0.
+  typed = result.typed().replace(" ", "").replace("<=", "≤")
+  if typed.contains("-0") { return }
+  printed = raise_digits(reading.read_statement(typed).printed())
+  expect printed.replace(" ", "").replace("−", "-") == typed
 }
 
 test "what's called an upper bound rules out no small value, nor a lower bound a large one" (
