@@ -87,6 +87,15 @@ test "a name can be finished from the keyboard, and that doesn't log anything" {
   expect tab.value("Result") == "1 <= 2u(8_19) " and tab.count(css(".entry")) == 2
 }
 
+test "a name can be finished inside a sum's brackets" {
+  set_time_limit(120s)
+  tab = open_diary(["c(8_19) = 8"])
+  tab.type("Result", "n <= (c(8")
+  tab.press("down")
+  tab.press("enter")
+  expect tab.value("Result") == "n <= (c(8_19) "
+}
+
 test "the notation help teaches signs and mirrors, and gives the limit on a law's variables" {
   tab = open_diary([])
   tab.click("Notation")

@@ -38,13 +38,14 @@ pub view ResultField(edit text: Text) {
   }
 }
 
-// Where the name at the end of the text begins. Inside brackets, a sign is part of a knot's name.
+// Where the name at the end of the text begins. A bracket that follows a name holds its knot, and a
+// sign in there is part of the knot's name. Any other bracket holds a sum.
 fn last_name_start(text: Str) -> Int {
   var start = 0, depth = 0
   for at, byte in text.bytes {
-    if byte == '(' { depth += 1 }
-    if byte == ')' { depth -= 1 }
-    is_sign = depth <= 0 and byte is ' ' | '<' | '>' | '=' | '+' | '-' | '*' | '|' | ':'
+    if byte == '(' and (depth > 0 or at > start) { depth += 1 }
+    if byte == ')' and depth > 0 { depth -= 1 }
+    is_sign = depth == 0 and byte is ' ' | '<' | '>' | '=' | '+' | '-' | '*' | '|' | ':' | '('
     if is_sign or (at == start and byte.is_digit()) { start = at + 1 }
   }
 
@@ -52,6 +53,8 @@ fn last_name_start(text: Str) -> Int {
 }
 
 expect last_name_start("a <= 2g_4(3_1 # -5") == 6
+expect last_name_start("a <= 2(g_4(3_1) - u(-5") == 18
+expect last_name_start("(a - 1)/2 <= (g_4(T(3,4) # ") == 14
 
 fn completions(begun: Str, names: [Name]) -> List<Text> {
   if begun.is_empty() { return [] }
