@@ -17,7 +17,7 @@ The page opens on an example, which is kept apart from your own diary. As you ty
 |-|-|
 | Bounds | `u(10_11) <= 3`, `u(10_11) > 1`, `2 <= u(10_47) <= 3` or `u(7_4) = 2` |
 | A relation | `u(3_1 # 4_1) <= u(3_1) + u(4_1)` or `\|u(7_1) - u(5_1)\| <= 1` |
-| A law, for every knot that you name | `for all K: \|sigma(K)\| <= 2 u(K)` |
+| A law, for every knot that you name | `for all K: g_4(K) <= u(K)` |
 | Halves and other fractions | `for all K: \|sigma(K)\|/2 <= g_4(K)` or `for all K: u(K) <= (c(K) - 1)/2` |
 | A multiple of an absolute value or a sum | `2\|tau(A)\| <= n` or `2(g(A) + 1) <= c(A)` |
 | A law about connected sums | `for all J, K: u(J # K) <= u(J) + u(K)` |

@@ -1,5 +1,5 @@
 // Halves and multiples, as the page shows them.
-import test_tabs { css, wait }
+import test_tabs { css, open_tab, wait }
 import ./research/helpers { file_of }
 import ./steps { chain, import_text, log, open_diary, open_signed, values }
 
@@ -112,4 +112,10 @@ test "the finest fractions are exact on the largest values, and finer ones are r
 
   // Measuring the page makes this test run in Chromium, where such numbers are past a float's.
   expect not tab.overflows_horizontally(css("html"))
+}
+
+test "the example has its law about the signature as a textbook prints it" {
+  tab = open_tab("/")
+  tab.type("Search the diary", "Murasugi")
+  expect tab.texts(css("#entry-11 .result")) == ["for all K: |σ(K)|/2 ≤ g₄(K)"]
 }

@@ -24,7 +24,7 @@ const lines: List<Line> = [
   proved(240, "u(10_11) <= 4"),
   proved(240, "u(10_47) <= 4"),
   proved(240, "u(10_139) <= 4"),
-  proved(240, "for all K: |sigma(K)| <= 2 g_4(K)", "Murasugi. The signature σ can be negative."),
+  proved(240, "for all K: |sigma(K)|/2 <= g_4(K)", "Murasugi. The signature σ can be negative."),
   proved(226, "sigma(3_1) = -2", "From the Seifert matrix."),
   proved(222, "sigma(5_1) = -4"),
   proved(217, "sigma(7_1) = -6"),

@@ -95,11 +95,14 @@ test "true results give true bounds and advice, however negative the signed valu
 test "a result suggests a sign just if it bounds one quantity below 0" {
   for text in [
     "s = -2", "s(A) < 0", "-4 <= s <= n", "|s| <= 1", "2s + 1 + n <= n", "∀K: s(K*) >= -1",
+    "|s|/2 <= 1/2", "2(s + 1) <= 1",
   ] {
     expect bounded_below_zero(read_statement(text)).keys() == ["s"]
   }
 
-  for text in ["s <= 0", "s > -1", "2s >= -1", "s + n <= -1", "s < s", "-s <= -1", "s(A) = -s(B)"] {
+  for text in [
+    "s <= 0", "s > -1", "2s >= -1", "s + n <= -1", "s < s", "-s <= -1", "s(A) = -s(B)", "s >= -1/2",
+  ] {
     expect bounded_below_zero(read_statement(text)).is_empty()
   }
 }

@@ -105,14 +105,22 @@ test "the notation help teaches signs and mirrors, and gives the limit on a law'
   expect tab.has_text(css(".samples"), "or stand alone as a quantity")
 }
 
+test "the notation help teaches halves and multiples" {
+  tab = open_diary([])
+  tab.click("Notation")
+  for words in ["|sigma(K)|/2", "(c(K) - 1)/2", "2|tau(K)|", "2(g(K) + 1)", "Division is exact"] {
+    expect tab.has_text(css(".samples"), words)
+  }
+}
+
 test "every sample of the notation can be picked and logged" {
   set_time_limit(120s)
   tab = open_diary([])
-  for position in 1..=9 {
+  for position in 1..=11 {
     tab.click("Notation")
     tab.click(css(".samples button:nth-child({position})"))
     tab.click("Log it")
   }
 
-  expect tab.count(css(".entry")) == 9 and tab.count(css(".contradiction")) == 0
+  expect tab.count(css(".entry")) == 11 and tab.count(css(".contradiction")) == 0
 }

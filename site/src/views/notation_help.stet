@@ -8,7 +8,9 @@ const samples: List<(Text, Text)> = [
   ("Both at once", "2 <= u(10_47) <= 3"),
   ("A relation", "u(3_1 # 4_1) <= u(3_1) + u(4_1)"),
   ("Knots that are one change apart", "|u(7_1) - u(5_1)| <= 1"),
-  ("A law, for every knot that you name", "for all K: |sigma(K)| <= 2 u(K)"),
+  ("A law, for every knot that you name", "for all K: |sigma(K)|/2 <= u(K)"),
+  ("Half of a sum", "for all K: u(K) <= (c(K) - 1)/2"),
+  ("A multiple of an absolute value", "for all K: 2|tau(K)| <= c(K)"),
   ("A law about connected sums", "for all J, K: g(J # K) = g(J) + g(K)"),
   ("A law about mirror images", "for all K: u(K*) = u(K)"),
   ("An invariant that changes sign in a mirror", "for all K: sigma(K*) = -sigma(K)"),
@@ -35,6 +37,12 @@ pub view NotationHelp(on.pick: Text) {
         "Call your quantities what you like. Each is a whole number: 0, 1, 2 and so on, unless you"
         " mark its name as signed, below this form. Then it can be negative, as in sigma(3_1) = -2,"
         " and even “at least 0” has to be proved."
+      </small>
+      <small class="muted">
+        "A number from 1 to 1,000 can multiply or divide a term, an absolute value or a sum in round"
+        " brackets, as in 3c(K)/2, 2|a - b| or 2(g(K) + 1). Division is exact. Write a/2, and not"
+        " 1/2a. An absolute value makes up a whole side, and brackets or bars can't hold more of"
+        " them, apart from a knot's."
       </small>
       <small class="muted">
         "A final * or ^* means a mirror image, so K** is K, and (A # B)* is A* # B*. What an"
