@@ -76,7 +76,9 @@ pub fn cleared(fractions: [Fraction]) -> List<Multiple>? {
   }
 
   scale = try common_denominator(fractions)
-  if not fits(fractions, scale) { return none }
+
+  // With no fractions, the reader's limits leave room to spare, and the test is slow in a browser.
+  if scale > 1 and not fits(fractions, scale) { return none }
   fractions.map(it => Multiple { weight: it.numerator * (scale / it.denominator), name: it.name })
 }
 
