@@ -17,10 +17,12 @@ pub data Fraction { numerator: Int, denominator: Denominator, name: Name? }
 // A whole multiple of a quantity, or with no name, a whole number.
 pub data Multiple { weight: Int, name: Name? = none }
 
+spec fn Fraction.grains_in(self, reality: Reality) -> Int {
+  amount_in(reality, @numerator, @name) * (grains_in_one() / @denominator)
+}
+
 pub spec fn grains_in(reality: Reality, fractions: [Fraction]) -> Int {
-  fractions.sum(
-    it => amount_in(reality, it.numerator, it.name) * (grains_in_one() / it.denominator)
-  )
+  fractions.sum(it => it.grains_in(reality))
 }
 
 pub spec fn sum_in(reality: Reality, multiples: [Multiple]) -> Int {
@@ -29,6 +31,18 @@ pub spec fn sum_in(reality: Reality, multiples: [Multiple]) -> Int {
 
 // A side's terms with its brackets opened. An absolute value's bars are opened in the same way.
 pub fn opened(side: Expression) -> List<Fraction> {
+  claim every reality: Reality {
+    match side {
+      :sum(_) => side.value_in(reality) == grains_in(reality, result)
+      :absolute(group) => side.value_in(reality)
+        == if group.weight < 0 {
+          min(grains_in(reality, result), -grains_in(reality, result))
+        } else {
+          max(grains_in(reality, result), -grains_in(reality, result))
+        }
+    }
+  }
+
   match side {
     :sum(addends) => addends.flat_map(opened_addend)
     :absolute(group) => opened_group(group)
@@ -36,6 +50,8 @@ pub fn opened(side: Expression) -> List<Fraction> {
 }
 
 fn opened_addend(addend: Addend) -> List<Fraction> {
+  claim every reality: Reality { grains_in(reality, result) == addend.value_in(reality) }
+
   match addend {
     :part(part) => [fraction(part, 1, none)]
     :brackets(group) => opened_group(group)
@@ -43,10 +59,28 @@ fn opened_addend(addend: Addend) -> List<Fraction> {
 }
 
 fn opened_group(group: Group) -> List<Fraction> {
-  group.parts.map(part => fraction(part, group.weight, group.divisor))
+  claim every reality: Reality {
+    grains_in(reality, result) == group.weight * group.inside_in(reality)
+  }
+
+  var fractions = List<Fraction>()
+  for at, part in group.parts {
+    invariant every reality: Reality {
+      grains_in(reality, fractions)
+        == group.weight * group.parts[..at].sum(it => it.value_in(reality, group.divisor))
+    }
+
+    fractions.push(fraction(part, group.weight, group.divisor))
+  }
+
+  fractions
 }
 
 fn fraction(part: Part, weight: Int, divisor: Divisor?) -> Fraction {
+  claim every reality: Reality {
+    result.grains_in(reality) == weight * part.value_in(reality, divisor)
+  }
+
   Fraction {
     numerator: weight * part.weight,
     denominator: (part.divisor else 1) * (divisor else 1),
@@ -79,7 +113,34 @@ pub fn cleared(fractions: [Fraction]) -> List<Multiple>? {
 
   // With no fractions, the reader's limits leave room to spare, and the test is slow in a browser.
   if scale > 1 and not fits(fractions, scale) { return none }
-  fractions.map(it => Multiple { weight: it.numerator * (scale / it.denominator), name: it.name })
+  var multiples = List<Multiple>()
+  for at, it in fractions {
+    invariant every reality: Reality {
+      sum_in(reality, multiples) * grains_in_one() == grains_in(reality, fractions[..at]) * scale
+    }
+
+    weight = it.numerator * (scale / it.denominator)
+    prove every reality: Reality {
+      amount_in(reality, weight, it.name) * grains_in_one() == it.grains_in(reality) * scale
+    } by {
+      shares_agree(
+        amount_in(reality, it.numerator, it.name),
+        it.denominator,
+        scale,
+        grains_in_one(),
+      )
+    }
+
+    multiples.push(Multiple { weight, name: it.name })
+  }
+
+  multiples
+}
+
+// A fraction is the same share of any two wholes that its denominator goes into.
+proof fn shares_agree(top: Int, bottom: Int, first: Int, second: Int) {
+  require bottom > 0 and first % bottom == 0 and second % bottom == 0
+  claim top * (first / bottom) * second == top * (second / bottom) * first
 }
 
 // The least one. Returns none if it's too large for an Int.
