@@ -30,6 +30,7 @@ pub data Mistake { message: Text }
 
 pub fn read_statement(text: Str) -> Statement fails Mistake {
   check_commands(text)
+  check_frac(text)
   if misused_braces(text) is some(mistake) { fail mistake }
   statement = parse(text)
   if misused_variable(statement) is some(mistake) { fail mistake }
@@ -169,6 +170,14 @@ fn check_commands(text: Str) {
         message: "The page doesn't know “\\{command}”. Write a plain bracket or sign.",
       }
     }
+  }
+}
+
+// \frac can be part of a knot's name, so it's blamed only in a result that can't be read.
+fn check_frac(text: Str) {
+  if not text.contains(`\frac`) { return }
+  _ = parse(text) catch _ {
+    fail Mistake { message: `The page doesn't know “\frac”. Use a slash, as in (c(K) - 1)/2.` }
   }
 }
 

@@ -133,6 +133,14 @@ test "\\left isn't read as \\le and then a quantity" {
     == `The page doesn't know “\left”. Write a plain bracket or sign.`
 }
 
+test "\\frac is refused with the way to write it, unless it's in a knot's name" {
+  for text in [`u(K) <= \frac{c(K) - 1}{2}`, `\frac{a}{2} <= 1`] {
+    expect echo(text) == `The page doesn't know “\frac”. Use a slash, as in (c(K) - 1)/2.`
+  }
+
+  expect read_statement(`u(\frac{7}{3}) <= 2`) succeeds
+}
+
 const braces_refusal =
   "The page drops braces, so a plus or a minus inside them would change what you wrote."
     + " Multiply the sum out, or choose a name that has no sign in it."
