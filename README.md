@@ -90,13 +90,15 @@ These are proved:
 - **Contradictions come with their sources.** Every standing entry is either in force, or set aside with the chain that ran into trouble. When that chain ends in crossed bounds, it cites that entry, for a step or for naming a knot, and the entries that it cites can't all be right. The ranges in force are never crossed. The entry that gives way is the one named under Decisions, below.
 - **An entry that conflicts with nothing is accepted, unless its bounds run away.** They count as running away only if it raised a lower bound past a billion, lowered an upper bound past minus a billion, or narrowed one quantity over 1,000 times.
 - **Each listed value has the standing that fits it.** It's in dispute just when the rule under Decisions says so, though finding the other bounds that an entry conflicts with is only tested. Otherwise it's settled if its proved bounds meet, tentative if only its tentative bounds do, and else open. Its tentative range lies within its proved one, and is right if all the standing entries are.
-- **The rules say what the entry says.** An entry's rules hold of just those numbers that make its instances true. A plain result's instance is that result as it was read, and a law's differs from the law only in its knots. Finding the instances is only tested.
+- **The rules say what the entry says.** An entry's rules hold of just those numbers that make its instances true. That's with exact division, so opening brackets and clearing fractions round nothing, even in a strict comparison. A plain result's instance is that result as it was read, and a law's differs from the law only in its knots. Finding the instances is only tested.
 - **The past stays as it was.** Retracting, reinstating or re-marking an entry changes no entry's status on an earlier day. Reinstating gives it the status that it last had. Only Undo takes an entry out of a diary, and no entry's result or first mark is ever rewritten. A note changes only when that note is edited. Import, Erase and Reset replace the whole diary.
 - **An improvement promises no false value.** If the proved entries are right, and so is the suggested bound, so is each value that it would settle.
 
 These are only tested:
 
-- Reading what's typed. Generated results are typed out in two spellings, and their rules are compared with plain arithmetic on all small numbers. So are sums in braces, unless they're refused. Generated names that mean different things have to be shown differently.
+- Reading what's typed. Generated results, with brackets, bars and divisors, are typed out in two spellings, and their rules are compared with plain arithmetic on all small numbers. So are sums in braces, unless they're refused. Generated names that mean different things have to be shown differently.
+- That a result is shown in the form in which it was typed, on those generated results too.
+- Which fractions are refused as too fine, and that the rest overflow nothing. Generated sums with large divisors are tried on values up to a billion.
 - That respelling a knot changes no finding. Generated sums with stars and brackets have to be read as the knots that were meant, and generated diaries are compared with respelled copies, day by day.
 - That every applied entry has its instances, which knots and mirror images go into a law's, and which values are listed. Generated laws, with and without stars, are compared with trying every named knot and its mirror image in them.
 - That a law's variable is never taken for one fixed knot or number, and that a saved diary with a refused law still opens. Generated laws have to give the same findings whatever letters they're written with.
@@ -122,6 +124,7 @@ These are checked as the page runs:
 - **A dispute follows bounds, and not entries.** So if one counterexample contradicts a proved law, what the law settled for other knots stays settled. Nor is every contradiction found: after `a <= 3`, `a <= c`, `c = 3` and `a >= 4`, c is settled, since the bound on a didn't come from it.
 - **A value's sheet warns if its proved chains cite a source of a contradiction among proved entries,** and names those sources, unless the value is in dispute already. Its standing doesn't change. Every entry that's listed with the contradiction counts. Bounds that run away give no warning.
 - **A result that cancels to something false,** such as `a + b < a + b`, is a contradiction by itself. Its chain shows it as `a ≤ −1`, and if a is signed, as `a ≥ 0` too.
+- **Fractions that are too fine are refused,** and never rounded. The page's arithmetic has 64 bits, and a sum has to fit in them with each quantity at a billion. The limit is under Halves and multiples, above.
 - **A quantity is 0 or more, unless it's signed.** So `tau(K) <= 0` settles τ(K) = 0 until τ is marked. A mark goes by the name alone, so marking s covers both `s(K)` and a plain `s`.
 - **Unmarking a name can set many entries aside.** With some 600 of them, in a diary of eight years, the page takes a few seconds, and its chart about a minute.
 - **Bounds pass through one inequality at a time.** The page doesn't add inequalities together or split into cases, so it won't see that `a = b` and `a + b = 3` conflict.
@@ -136,7 +139,7 @@ These are checked as the page runs:
 | In site/src | |
 |-|-|
 | logic/ | Ranges, rules, chains and their proofs. It knows nothing of dates, and a knot is just a rule's "subject" |
-| notation/ | Reading and printing results |
+| notation/ | Reading, printing and multiplying out results |
 | research/ | The diary, its translation into rules, and its findings, history and advice |
 | desk.stet | The page's state |
 | views/ | What's drawn |

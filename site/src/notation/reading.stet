@@ -432,7 +432,7 @@ fn Reader.divisor(edit self) -> Divisor? {
 
   if @peek() == '/' {
     fail Mistake {
-      message: "A term has just one divisor, since a/2/3 can be read two ways. Write a/6 or (a/2)/3.",
+      message: "A term has just one divisor, since a/2/3 can be read two ways. Write (a/2)/3.",
     }
   }
 
