@@ -78,21 +78,28 @@ A saved or exported diary that has such a law, a result with such braces, or a b
 
 ## The rules, and what's proved
 
-Each entry is read, a law is filled in with knots, and the outcome is translated into linear inequalities. An entry that's not applied has none. The proofs start once an entry has been read and filled in, end before anything is drawn, and cover calls that return. The main theorems are in [guarantees.stet](site/src/logic/guarantees.stet) and [findings.stet](site/src/research/findings.stet).
+The page reads each entry, fills a law in with knots to make its *instances*, and turns those, and each plain result, into linear inequalities, called its *rules*. An entry that's not applied has none. The main theorems are in [guarantees.stet](site/src/logic/guarantees.stet) and [findings.stet](site/src/research/findings.stet).
+
+All of the proofs share these limits:
+
+- **They start once an entry has been read and filled in.** Which knot a name means, which knots an entry names, and which go into a law are only tested. So below, an entry is "right" if it's true as the page read it. [REVIEWS.md](REVIEWS.md) has some names that the page misreads.
+- **They take each value to be 0 or more, unless you've marked its name as signed.** If you forget a mark, true entries can settle a false value.
+- **They end before anything is drawn or saved,** and don't say that the page answers, or how soon.
 
 These are proved:
 
-- **Every bound has a chain of entries that justifies it,** except an unsigned value's "at least 0", which needs none. Each step uses one entry and earlier steps, and gives the bound or something that a later step uses. If the cited entries are right, so is the bound. Each knot that a law is used on is named by an entry that the chain cites, and that's in force.
-- **Nothing assumes that a signed value is 0 or more.** A chain takes for granted only that the values whose names aren't marked are. So each promise here about right entries holds however negative the signed values really are.
+- **Every bound has a chain of entries that justifies it,** except an unsigned value's "at least 0", which needs none. If the cited entries are right, so is the bound. Each step uses one entry and earlier steps, and gives the bound or something that a later step uses. If a step uses a law on a knot, the chain cites an entry in force that names that knot.
+- **Nothing assumes that a signed value is 0 or more.** Each promise here holds however negative the signed values really are.
 - **Marking a name and then unmarking it gives back the same diary.** Neither touches an entry or another name's mark. That the page then shows the same is only tested.
-- **Retracting an entry removes exactly the conclusions that have no other support.** No chain cites a retracted entry, and a bound stays as long as any chain of the entries in force supports it. An entry that's set aside, as below, isn't in force.
-- **Tentative results never make a value proved.** If the entries marked proved are right, so is every proved bound and settled value, however wrong the other entries are. No tentative entry sets a proved one aside. For proved bounds, a law reaches just the knots that the day's proved entries in force name. Which knots an entry names, and which are in a law's instance, is only tested.
-- **Contradictions come with their sources.** Every standing entry is either in force, or set aside with the chain that ran into trouble. When that chain ends in crossed bounds, it cites that entry, for a step or for naming a knot, and the entries that it cites can't all be right. The ranges in force are never crossed. The entry that gives way is the one named under Decisions, below.
+- **Retracting an entry removes exactly the conclusions that have no other support.** No chain cites a retracted entry, and a bound stays as long as any chain of the entries in force supports it. An entry is in force unless it's retracted, or set aside as below.
+- **Tentative results never make a value proved.** If the entries marked proved are right, so is every proved bound and settled value, however wrong the other entries are. No tentative entry sets a proved one aside. For proved bounds, a law reaches just the knots that the day's proved entries in force name.
+- **Each contradiction that the page finds comes with its sources.** An entry is set aside only with the chain that ran into trouble. If that chain puts a lower bound above an upper one, it cites that entry, and the entries that it cites can't all be right. The entries left in force give no such crossed bounds, but they may still contradict each other in a way that the page can't see. Decisions, below, has examples, and the rule for which entry gives way, which is proved too.
 - **An entry that conflicts with nothing is accepted, unless its bounds run away.** They count as running away only if it raised a lower bound past a billion, lowered an upper bound past minus a billion, or narrowed one quantity over 1,000 times.
-- **Each listed value has the standing that fits it.** It's in dispute just when the rule under Decisions says so, though finding the other bounds that an entry conflicts with is only tested. Otherwise it's settled if its proved bounds meet, tentative if only its tentative bounds do, and else open. Its tentative range lies within its proved one, and is right if all the standing entries are.
-- **The rules say what the entry says.** An entry's rules hold of just those numbers that make its instances true. That's with exact division, so opening brackets and clearing fractions round nothing, even in a strict comparison. A plain result's instance is that result as it was read, and a law's differs from the law only in its knots. Finding the instances is only tested.
-- **The past stays as it was.** Retracting, reinstating or re-marking an entry changes no entry's status on an earlier day. Reinstating gives it the status that it last had. Only Undo takes an entry out of a diary, and no entry's result or first mark is ever rewritten. A note changes only when that note is edited. Import, Erase and Reset replace the whole diary.
-- **An improvement promises no false value.** If the proved entries are right, and so is the suggested bound, so is each value that it would settle.
+- **Each listed value has the standing that fits it.** It's in dispute just when the rule under Decisions says so, though finding the other bounds that an entry conflicts with is only tested. Otherwise it's settled if its proved bounds meet, tentative if only its tentative bounds do, and else open. Its tentative range lies within its proved one, and is right if all the proved and tentative entries are.
+- **Turning a result into rules keeps its meaning.** The rules are true of just the same numbers as the result, or as a law's instances. Division is exact, so opening brackets and clearing fractions round nothing, even in a strict comparison. An instance differs from its law only in its knots.
+- **Changing an entry's status leaves its past alone.** Retracting, reinstating or re-marking an entry changes no entry's status on an earlier day, and reinstating gives it the status that it last had. What an earlier day shows can still change, if you log a result with an earlier date, or mark or unmark a name.
+- **No entry is lost or rewritten.** Only Undo takes one out of a diary. Its result, its date and its first status never change, and its note changes only when you edit it. Import, Erase and Reset replace the whole diary.
+- **An improvement promises no false value.** If the proved entries are right, and so is the suggested bound, so is each value that it would settle. That it's the best improvement is only tested.
 
 These are only tested:
 
