@@ -64,7 +64,7 @@ Then come `u(9_1) <= 3` to `u(9_10) <= 3`, and `u(…) >= 2` for the first 30 su
 
 ### For the owner to decide
 
-README.md gives each of these, apart from the last. I saw them all, and each could hurt a user.
+README.md allows each of these, though it doesn't mention band sums or Try. I saw them all, and each could hurt a user.
 
 - **A forgotten sign settles false values.** With σ unmarked, the true entries `for all K: sigma(K*) = -sigma(K)` and `u(3_1 # 3_1*) >= 2` settle σ(3₁) = 0. The form doesn't offer to mark σ for either, though the law is one of the help's samples.
 - **A product is taken for one quantity.** After `n = 4`, `x <= n(n - 1)/2` and `x >= 7`, there's no contradiction, and a new value n(n-1) is listed. The entry looks just like the textbook's formula, and laws then treat "n-1" as a knot.
