@@ -74,3 +74,60 @@ README.md allows each of these, though it doesn't mention band sums or Try. I sa
 - **Entries that can all be true may be set aside.** `a <= 1000000`, `b <= a` and `1000a <= 999b` put a and b in dispute, though both are just 0.
 - **Two opposed laws can stop the page.** After `for all K: g(K) < u(K)` and `for all K: u(K) <= g(K)`, 100 entries that each name a knot make every later one take 6 s. With 1,000, a day apart, the diary took 33 s to open, and its chart hadn't come after 8 minutes.
 - **Try replaces a half-written result without asking,** and leaves that result's note in the form, to be logged with the suggested bound.
+
+## 2027-01-09, at ce78d59 (a second look at the same code)
+
+I drove the release build in Chromium, where the review above hadn't looked. The code hasn't changed, so its four bugs are still open.
+
+- **About 1,650 random diaries with laws,** sums, mirrors, dates, tentative entries and retractions, each on today and on a random day of its chart. The listed values, their proved ranges and the number of contradictions all equaled a separate model's, and so did the standing of every value that wasn't in dispute. Where no proved entries clashed, no bound from −14 to 14 beat the page's advice. About 1,300 suggestions were logged with Try, and each settled as many values as it promised.
+- **Names:** about 360 random odd names came back from Try as the same value. By hand, I tried pasted signs, LaTeX, citations, `max` and `floor`.
+- **Saving and dates:** full storage, a damaged save, a killed browser, notes closed by Escape or a click outside, Undo after changing diaries, midnight, time zones, and the years 1 and 9999. Entries were lost only when a script logged in two tabs within milliseconds, which a person can't do.
+- **Size:** 2,406 entries over 800 days, about knots that aren't related to each other, open in 1 s. Related knots don't, as in bug 2.
+
+### Bugs, worst first
+
+Each starts from an empty diary, and its entries are proved.
+
+**1. A star inside a name's braces mirrors the whole knot, and true entries settle a false value.** W_K is the positive Whitehead double of K. With τ signed, log:
+
+    for all K: tau(K*) = -tau(K)
+    tau(W_{3_1}) = 1
+    tau(W_{3_1^*}) <= 1
+
+- Right: the last value is Open, at −∞ to 1, as it is with `W(3_1)` and `W(3_1^*)`. README.md says that stars inside a single name stay as they're written. The double of a mirror image isn't the mirror image of the double, and this τ is really 0.
+- Seen: it's **Settled at −1,** with no warning. With `= 0` as the last entry, the page reports a contradiction among these true results. With no law, `u(W_{3_1^*}) <= 1` and `u(W_{3_1}^*) >= 1` become one value, Settled at 1, and the diary shows both under the same name.
+
+**2. A table of knots that are linked by crossing changes freezes the page for two minutes at each new entry.** It has no connected sums, unlike bug 4 above. With σ signed, import:
+
+    for all K: g_4(K) <= u(K)
+    for all K: |sigma(K)|/2 <= g_4(K)
+
+Then, for each i from 1 to 1,288, come `sigma(12a_i) = -2` and, from 2 on, `|u(12a_i) - u(12a_j)| <= 1`, where j is half of i, rounded down. That's 2,577 entries and 3,864 values, and nothing is set aside.
+
+- Right: a second or so. The relation is one of the help's samples, and with those same relations marked tentative, a new entry takes 0.4 s.
+- Seen: the import took **110 s,** logging the unrelated `n <= 3` took **124 s,** and a reload took **115 s.** With 500 knots, each took 7 to 10 s, and so did saving a note.
+- One more entry, `u(12a_1) <= 5`, brings it down to 7 s. But upper bounds aren't always enough: with 801 knots, each with three such relations to random earlier ones, and with every u bounded, a new entry took 51 s.
+
+**3. During a contradiction, the page can say that no bound would settle anything, when one would.** Log:
+
+    for all K: g_4(K) <= u(K)
+    for all J, K: u(J # K) >= 2
+    u(3_1 # 5_1) <= 1
+
+- Right: it suggests u(5₁) ≤ 0 or u(3₁) ≤ 0. Those values and their g₄ are listed as Open, and README.md leaves out only values that are in dispute or would be.
+- Seen: **"No single bound would settle another case."** Logging `u(5_1) <= 0` then announces "Settled: g₄(5₁) = 0, u(5₁) = 0."
+
+**4. Importing a backup after a change of time zone can panic.** Log `a <= 3` in Tokyo, and open the page where it's still the day before. Import a diary that has entries on 50 or more earlier days, and press Replace.
+
+- Right: it opens quietly, as one with 49 days does.
+- Seen: **"Something went wrong,"** and "require is false" in the console. The diary is imported all the same, and the page goes on working.
+
+### For the owner to decide
+
+I saw each of these, and each could hurt a user.
+
+- **A citation is taken for a product.** `u(9_10) >= 3 (Owens)` is logged as 3 times a quantity called Owens, so u(9₁₀) stays at 0 or more. `u(9_10) <= 2` then makes no contradiction, and settles "Owens = 0". The ticket's rule for a number before brackets allows it.
+- **`floor` and `max` are taken for invariants.** `c(7_4) = 7`, `u(7_4) <= floor(c(7_4)/2)` and `u(7_4) >= 5` make no contradiction. Nor do `u(A) = 2`, `u(A # B) >= max(u(A), u(B))` and `u(A # B) <= 1`. Both are shown as the textbook's formulas.
+- **Laws take two arguments for one knot.** After the two laws of bug 2 and `d(3_1, 5_1) = 1`, the page lists u, g₄ and σ of "3₁,5₁", and its best advice is to prove u(3₁,5₁) ≤ 0.
+- **Signs that look alike make different knots.** With `for all K: u(K*) = u(K)` and `u(3_1) = 1`, a pasted `u(3_1∗) = 2`, whose star is U+2217, is Settled with no contradiction. `T(2,–3)` with an en dash isn't `T(2,-3)`, and `3_1\,\#\,4_1` isn't `3_1 # 4_1`.
+- **Midnight overwrites a chosen date.** If the form holds a half-written result and an earlier date, the date becomes today without a word, and an entry's date can't be changed once it's logged.
