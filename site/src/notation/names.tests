@@ -53,3 +53,35 @@ test "a plain connected sum has each of its knots as a summand, whatever they're
     expect name.knot.summands.size == 3
   }
 }
+
+const marks = ["a", "1", "+", "*", ","]
+const holders = [`_{§}`, `^{§}`, `\f{§}`, "(§)"]
+
+// Every text of this many marks and holders. Each subscript has its braces, so no two are the same.
+fn texts_of(size: Int) -> List<Text> {
+  if size == 0 { return [""] }
+  var found = texts_of(size - 1).flat_map(rest => marks.map(mark => mark + rest))
+  for held in 1..size {
+    rests = texts_of(size - 1 - held)
+    for inside in texts_of(held) {
+      for holder in holders {
+        found.append(rests.map(rest => holder.replace("§", inside) + rest))
+      }
+    }
+  }
+
+  found
+}
+
+test "names that differ in what their braces hold are shown differently, and read back the same" {
+  set_time_limit(120s)
+  var texts = Map<Text, Text>()
+  for text in List.filled_by(6, size => texts_of(size)).flat_map(it => it) {
+    // These are other ways to write a mirror image, which knots.tests draws.
+    if text.ends_with("**") or text.contains(`^{*}`) or text.contains(`^{**}`) { continue }
+    name = name_in("u(K{text})")
+    expect texts.get_or_insert(name.printed(), text) == text
+    expect name_in(name.printed()) == name and name_in(name.typed()) == name
+    if name.knot.summands[0].is_mirrored { expect text.ends_with("*") }
+  }
+}

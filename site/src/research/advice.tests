@@ -1,3 +1,5 @@
+import random
+import ../notation/reading { read_statement }
 import ./diary { Diary, Mark }
 import ./helpers { Sketches, diary_of, march, sketched }
 
@@ -108,5 +110,67 @@ test "logging any improvement settles just what it promised, and a weaker bound 
     weaker = Bound { ..bound, value: bound.value + if bound.side == :lower { -1 } else { 1 } }
     if weaker.value.abs() > largest_number { continue }
     expect settled_by_logging(findings, weaker) is some(fewer) and fewer.size < settles.size
+  }
+}
+
+const scraps = [
+  "K",
+  "T",
+  "1",
+  "23",
+  "_",
+  "_",
+  "^",
+  "*",
+  ",",
+  ",",
+  " ",
+  "-",
+  "'",
+  "#",
+  "(",
+  ")",
+  "[",
+  "]",
+  `{`,
+  `}`,
+  `\`,
+  "₁",
+  "for",
+  " all",
+  `\sig`,
+  "ma",
+  `_{`,
+  `^{`,
+]
+
+const wrappers = ["§", "§", "§", `_{§}`, `^{§}`, `{§}`, "(§)", "[§]"]
+
+fn odd_name(edit rng: random.Rng) -> Text {
+  var name = ""
+  for _ in 0..=rng.below(4) {
+    inside = List.filled_by(1 + rng.below(3), _ => scraps[rng.below(scraps.size)]).join("")
+    name.add(wrappers[rng.below(wrappers.size)].replace("§", inside))
+  }
+
+  name
+}
+
+test "a bound is printed so that it's about the very same value, however odd the knot's name" (
+  seed: u32,
+) {
+  set_time_limit(120s)
+  var rng = random.new(seed)
+  for _ in 0..40 {
+    knots = List.filled_by(1 + rng.below(2), _ => odd_name(edit rng))
+
+    // The law brings in each part of a sum.
+    text = "u(({knots.join(" # ")})*) <= u({knots.join("#")})"
+    _ = read_statement(text) catch _ { continue }
+    theory = Findings(diary_of(["for all X: g(X) <= u(X)", text]), march(31)).theory.value
+    for quantity, name in theory.names {
+      goal = theory.printed(Bound { quantity, side: :upper, value: 1 })
+      expect (text, read_statement(goal).names()) == (text, [name])
+    }
   }
 }
