@@ -30,7 +30,19 @@ The page opens on an example, which is kept apart from your own diary. As you ty
 
 Some LaTeX is understood, such as `\leq` and `10_{11}`, but not `\left`. A `#` makes a connected sum only at the top of a knot's name. Inside a longer name's brackets or braces, as in `u(\overline{3_1 # 5_1})`, or beside a second argument, as in `d(5_1, 3_1 # 4_1)`, it's just part of one name, which keeps its order.
 
-Braces are dropped, so a result is refused if it has a plus, a minus or a slash inside braces, as `a_{n+1} <= 5`, `a - {b + c} <= 4` and `a_{n/2} <= 5` do. A knot's name can have one, as in `u(K_{n+1})`.
+Outside a knot's name, braces are dropped, so a result is refused if it has a plus, a minus or a slash inside them, as `a_{n+1} <= 5`, `a - {b + c} <= 4` and `a_{n/2} <= 5` do.
+
+### Knots' names
+
+A knot can be called almost anything. What its braces hold is part of its name, and the page shows them, so `K_{n+1}` isn't `K_n+1`, `K(\frac{11}{3})` isn't `K(\frac{1}{13})`, and `W_{3_1^*}` isn't the mirror image `W_{3_1}^*`. A result is refused if the brackets and braces don't pair up in a name that has a brace, or is in a sum.
+
+Two spellings are the same knot only in these ways, and those under Mirror images:
+
+- **Braces after `_` or `^` can be left out** around one whole number or one word, which may have a sign: `10_{11}` is `10_11`, and `S^{3}_{-1}` is `S^3_-1`. Without braces, a subscript takes all the digits or letters that follow, but stops at a letter after a digit. So `K_{1}2` isn't `K_12`, and `K_{2n}` isn't `K_2n`. It takes in a further subscript too, so `W_3_1` is `W_{3_1}`. `^{*}` is `^*`, and `^{**}` is `^**`.
+- **Braces around a whole knot or summand only group it,** so `{3_1 # 4_1}^*` is `3_1* # 4_1*`. Around a sum, braces and square brackets are the same as round ones, even inside a longer name.
+- **The order of a sum doesn't count.**
+- **Spaces don't count** at either end, just inside braces, or beside a round bracket, a minus, a comma or a sum's `#`. Elsewhere, several are the same as one.
+- **Some signs can be typed in two ways:** `₁₂` is `_12`, `−` is `-`, `\#` is `#`, `\sigma` is `σ`, and `\tau` is `τ`.
 
 ### Halves and multiples
 

@@ -1,6 +1,7 @@
 // Reads a statement as a mathematician would type it.
 import unicode
 import ./names { Name, lower_digits, raise_digits, raise_letters }
+import ./braces { chars_of, is_balanced }
 import ./knots { read_knot }
 import ./statements {
   Addend, Comparison, Divisor, Expression, Group, Part, Relation, Statement, largest_divisor,
@@ -20,10 +21,20 @@ const sign_spellings: List<(Text, Text)> = [
   ("−", "-"), (`\#`, "#"),
 ]
 
-const other_spellings: List<(Text, Text)> = [
-  (`{`, ""), (`}`, ""), (`\sigma`, "σ"), (`\tau`, "τ"),
-  (`\forall`, "∀"), ("for all ", "∀"), ("For all ", "∀"),
+const letter_spellings: List<(Text, Text)> = [(`\sigma`, "σ"), (`\tau`, "τ")]
+
+// Other ways to write part of a knot's name, in the order in which they're put right. The last
+// keeps a backslash that's left over from being read back as part of a #.
+const name_spellings: List<(Text, Text)> = [
+  (`{ `, `{`),
+  (` }`, `}`),
+  (`-} `, `-}`),
+  (`^{*}`, "^*"),
+  (`^{**}`, "^**"),
+  (`\#`, `\ #`),
 ]
+
+const law_openings = [`\forall`, "for all ", "For all "]
 
 // Why some text isn't a statement, in a sentence for whoever typed it.
 pub data Mistake { message: Text }
@@ -61,6 +72,7 @@ pub fn read_invariant(text: Str) -> Text fails Mistake {
 // Why a saved result, which was read as this statement, can't be applied.
 pub fn why_not_applied(text: Str, statement: Statement) -> Mistake? {
   misused_braces(text)
+    else stray_bracket(statement)
     else misused_variable(statement)
     else overlong_sum(statement)
     else missing_anchor(statement)
@@ -78,16 +90,47 @@ fn overlong_sum(statement: Statement) -> Mistake? {
   Mistake { message: "A connected sum can have up to {most_summands} knots." }
 }
 
-// Braces are dropped, so a sign inside them would split what they held together. A knot's name,
-// which is in the round brackets that follow a word, is never split at a sign.
+// There's no telling what a stray brace holds. A stray bracket in a sum could pair up with another
+// knot's, once they're sorted.
+fn stray_bracket(statement: Statement) -> Mistake? {
+  for name in statement.names() {
+    for summand in name.knot.summands {
+      is_risky = name.knot.summands.size > 1 or summand.name.has('{') or summand.name.has('}')
+      if is_risky and not is_balanced(summand.name) {
+        return Mistake {
+          message: "The brackets or braces in “{lower_digits(summand.name)}” don't pair up, so the"
+            + " page can't tell which knot is meant.",
+        }
+      }
+    }
+  }
+
+  none
+}
+
+// Each character, and whether it's in a knot's name, which is in the round brackets that follow a
+// word.
+fn with_knots_marked(plain: Str) -> List<(Char, Bool)> {
+  var marked = List<(Char, Bool)>(), depth = 0, is_after_word = false
+  for char in plain.chars {
+    if char == '(' and (is_after_word or depth > 0) { depth += 1 }
+    marked.push((char, depth > 0))
+    if char == ')' and depth > 0 { depth -= 1 }
+    is_after_word = unicode.is_letter(char)
+      or (is_after_word and (can_be_in_word(char) or char.is_space() or char is '{' | '}'))
+  }
+
+  marked
+}
+
+// Outside a knot's name, braces are dropped, so a sign inside them would split what they held
+// together.
 pub fn misused_braces(text: Str) -> Mistake? {
   if not text.has('{') { return none }
-  var knot_depth = 0, braces = 0, is_after_word = false
-  for char in with_plain_signs(text).chars {
+  var braces = 0
+  for (char, is_in_knot) in with_knots_marked(with_plain_signs(text)) {
     match char {
-      '(' if is_after_word or knot_depth > 0 => knot_depth += 1
-      ')' if knot_depth > 0 => knot_depth -= 1
-      _ if knot_depth > 0 => {}
+      _ if is_in_knot => {}
       '{' => braces += 1
       '}' if braces > 0 => braces -= 1
       '+' | '-' if braces > 0 => return Mistake {
@@ -100,9 +143,6 @@ pub fn misused_braces(text: Str) -> Mistake? {
       }
       else => {}
     }
-
-    is_after_word = unicode.is_letter(char)
-      or (is_after_word and (can_be_in_word(char) or char.is_space() or char is '{' | '}'))
   }
 
   none
@@ -135,7 +175,8 @@ fn misused_variable(statement: Statement) -> Mistake? {
       }
 
       for summand in name.knot.summands {
-        if summand.name.contains(variable) and not statement.variables.has(summand.name) {
+        if without_braces(summand.name).contains(variable)
+            and not statement.variables.has(summand.name) {
           return Mistake {
             message: "“{lower_digits(summand.typed())}” contains the law's variable"
               + " {lower_digits(variable)}, and the page can't know what such a name means. {advice}",
@@ -147,6 +188,8 @@ fn misused_variable(statement: Statement) -> Mistake? {
 
   none
 }
+
+fn without_braces(text: Str) -> Text { text.replace(`{`, "").replace(`}`, "") }
 
 // Whether the variable is all that follows one of a name's underscores, apart from any primes.
 fn has_subscript(name: Str, variable: Str) -> Bool {
@@ -192,11 +235,27 @@ fn parse(text: Str) -> Statement {
 }
 
 fn respelled(text: Str) -> List<Char> {
-  var plain = with_plain_signs(text)
-  for (spelling, sign) in other_spellings { plain = plain.replace(spelling, sign) }
-  var chars = List<Char>()
-  for char in plain.chars { chars.push(char) }
-  chars
+  var plain = with_braces_only_in_knots(with_plain_signs(text))
+  for (spelling, letter) in letter_spellings { plain = plain.replace(spelling, letter) }
+
+  // A knot's name may have these words in it.
+  for opening in law_openings {
+    if plain.cut('(').0.contains(opening) and plain.cut_text(opening) is (before, some(after)) {
+      plain = "{before}∀{after}"
+    }
+  }
+
+  chars_of(plain)
+}
+
+fn with_braces_only_in_knots(take plain: Text) -> Text {
+  if not (plain.has('{') or plain.has('}')) { return plain }
+  var kept = ""
+  for (char, is_in_knot) in with_knots_marked(plain) {
+    if is_in_knot or char is not '{' | '}' { kept.push_char(char) }
+  }
+
+  kept
 }
 
 fn with_plain_signs(text: Str) -> Text {
@@ -483,11 +542,12 @@ fn Reader.summand(edit self) -> Text {
     true
   })
 
-  if text.is_blank() { fail @expected("the name of a knot") }
+  if without_braces(text).is_blank() { fail @expected("the name of a knot") }
   var name = unicode.words(text).join(" ")
   for mark in ["(", ")", ",", "-"] {
     name = name.replace(" {mark}", mark).replace("{mark} ", mark)
   }
 
+  for (spelling, plain) in name_spellings { name = name.replace(spelling, plain) }
   name
 }

@@ -26,7 +26,7 @@ const readable: List<(Text, Text)> = [
   ("for all K: u(K) <= (c(K) - 1) / 2", "for all K: u(K) ≤ (c(K) − 1)/2"),
   (`-7/2 < 3*c(K)/2 - x_1/{3} = 4/2 + a/1`, "−7/2 < 3c(K)/2 − x₁/3 = 4/2 + a/1"),
   ("-2|a/2 - 1/3|/5 >= -3(b/4 + 1)/7", "−2|a/2 − 1/3|/5 ≥ −3(b/4 + 1)/7"),
-  (`u(7/3)/2 >= u(K(7/3)) + u(K_{1/2})`, "u(7/3)/2 ≥ u(K(7/3)) + u(K₁/2)"),
+  (`u(7/3)/2 >= u(K(7/3)) + u(K_{1/2})`, `u(7/3)/2 ≥ u(K(7/3)) + u(K_{1/2})`),
 ]
 
 test "a statement is printed neatly, and what's printed reads back the same" {
@@ -163,7 +163,7 @@ test "a plus or a minus inside braces is refused, unless it's in a knot's name" 
   expect echo(`{u(-3_1)} - {2} <= u{-A # B}`) == "u(-3₁) − 2 ≤ u(-A # B)"
   expect echo(`g_{4}(10_{11}) <= 2`) == "g₄(10₁₁) ≤ 2"
   expect echo(`g_{top}(3_1) <= 1`) == "g_top(3₁) ≤ 1"
-  expect echo(`u(K_{n+1}) <= 3`) == "u(K_n+1) ≤ 3"
+  expect echo(`u(K_{n+1}) <= 3`) == `u(K_{n+1}) ≤ 3`
 }
 
 test "a sum's brackets don't hide a sign in braces, as a knot's do" {
@@ -178,7 +178,7 @@ test "a sum's brackets don't hide a sign in braces, as a knot's do" {
     expect echo(text) == braces_refusal
   }
 
-  expect echo(`2(g_{4} (K_{n+1}) + g₄(K_{-1})) \le 3`) == "2(g₄(K_n+1) + g₄(K_-1)) ≤ 3"
+  expect echo(`2(g_{4} (K_{n+1}) + g₄(K_{-1})) \le 3`) == `2(g₄(K_{n+1}) + g₄(K_-1)) ≤ 3`
 }
 
 type Letter = u8 where 'a' <= it <= 'z'
@@ -198,7 +198,7 @@ const unclear: List<(Text, Text)> = [
   ("for all K: u(-K) = u(K)", "-K"),
   ("for all K: u(m(K)) = u(K)", "m(K)"),
   ("for all K: u(mK) = u(K)", "mK"),
-  (`for all K: u(\bar{K}) = u(K)`, `\barK`),
+  (`for all K: u(\bar{K}) = u(K)`, `\bar{K}`),
   ("for all K: u(m(K)*) = u(K)", "m(K)*"),
   ("for all K: u(K11n34*) <= u(K)", "K11n34*"),
   ("for all K: u(-(K*)) = u(K)", "-(K*)"),
@@ -213,6 +213,7 @@ const unclear: List<(Text, Text)> = [
   ("for all K: u(K # K11n34) <= u(K) + 1", "K11n34"),
   ("for all K, K': u(K # K') <= u(K'')", "K''"),
   ("for all K: 0 <= u(K) <= u(K_1)", "K₁"),
+  (`for all K_1: u(K_1) <= u(K_{1}2)`, `K_{1}2`),
   ("for all tau: f(tau) = tau", "tau"),
   ("for all τ: f(τ) = tau", "τ"),
   ("for all n: f(n) = a_n", "a_n"),
@@ -308,6 +309,15 @@ const respellings: List<(Text, Text)> = [
   (`(T_{3,4}) * # T_{3,4} * # (T(3,4))*`, "T(3,4)* # T₃,4* # T₃,4*"),
   ("(-A # m(B))*", "-A* # m(B)*"),
   ("(K^)*", "K^^*"),
+  (`{3_1}^{ * } # {4_{1}^{**}}`, "3₁* # 4₁"),
+  (`S^{3}_{-1}(W_{3_{1}})`, "S^3_-1(W₃_1)"),
+  (`D_{+}(K_{a}) # K_{\alpha}`, `D_+(K_a) # K_\alpha`),
+  (`\sigma_{1}\sigma_{2}^{-1}`, "σ₁σ₂^-1"),
+  (`W_{ 3_{1}^{*} }^{*}`, `W_{3₁^*}*`),
+  (`K_{a_{n+1}} # K_{a_{n}+1}`, `K_{a_n+1} # K_{a_{n+1}}`),
+  ("r[B # A]", "r(B # A)"),
+  ("z # a for  all", "a for all # z"),
+  (`m(A\\#B)`, `m(A\ #B)`),
 ]
 
 test "a knot is printed in one way, however its stars and brackets are written" {
@@ -324,6 +334,16 @@ test "brackets and stars that aren't around or after a whole knot are part of it
   ] {
     expect read_statement("u({name}) = 1").names()[0].knot.summands == [names.Summand { name }]
   }
+}
+
+test "a knot whose braces don't pair up is refused, though a saved one still opens" {
+  for knot in [`K_{1`, `K_1}`, `K_{(1})`, `A # {B`, "a] # [b"] {
+    text = "u({knot}) = 1"
+    expect echo(text).ends_with("don't pair up, so the page can't tell which knot is meant.")
+    expect why_not_applied(text, read_saved_statement(text))?.message == echo(text)
+  }
+
+  expect echo("m(]0,1[) = 1") == "m(]0,1[) = 1"
 }
 
 test "brackets don't get round the limit on a sum, though a saved one still opens" {

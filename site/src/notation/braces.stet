@@ -1,0 +1,128 @@
+// Braces in a knot's name say how far a subscript or an argument goes. So they're kept, unless the
+// name reads the same without them, as 10_{11} does.
+import unicode
+
+pub fn without_needless_braces(name: Str) -> Text {
+  if name.has('{') { respelled(chars_of(name), false) } else { name }
+}
+
+pub fn chars_of(text: Str) -> List<Char> {
+  var chars = List<Char>()
+  for char in text.chars { chars.push(char) }
+  chars
+}
+
+fn text_of(chars: [Char]) -> Text { chars.map(char => "{char}").join("") }
+
+fn respelled(chars: [Char], is_in_braces: Bool) -> Text {
+  var done = "", at = 0
+  while at < chars.size {
+    if braced(chars[at..]) is some(inside) {
+      done.add("\{{respelled(inside, true)}}")
+      at += inside.size + 2
+      continue
+    }
+
+    mark = chars[at]
+    at += 1
+    if mark is not '_' | '^' {
+      done.push_char(mark)
+      continue
+    }
+
+    script = Script { mark, takes_list: mark == '_' and not is_in_braces and ends_in_letters(done) }
+    (held, size) = match braced(chars[at..]) {
+      some(inside) => (respelled(inside, true), inside.size + 2)
+      none => {
+        reach = script.reach(chars[at..])
+        (text_of(chars[at..at + reach]), reach)
+      }
+    }
+
+    at += size
+    is_clear = size == 0 or script.holds_just(chars_of(held), chars[at..])
+    done.add(if is_clear { "{mark}{held}" } else { "{mark}\{{held}}" })
+  }
+
+  done
+}
+
+// What's inside the pair of braces that these begin with.
+fn braced(chars: [Char]) -> [Char]? {
+  if chars.first() != '{' { return none }
+  var depth = 0
+  for at, char in chars {
+    if char == '{' { depth += 1 }
+    if char == '}' { depth -= 1 }
+    if depth == 0 { return chars[1..at] }
+  }
+
+  none
+}
+
+// Whether the last word has no digit, as T hasn't and 11n has.
+fn ends_in_letters(text: Str) -> Bool {
+  chars = chars_of(text)
+  start =
+    (chars.find_last_where(char => not (unicode.is_letter(char) or char.is_digit())) else -1) + 1
+  start < chars.size and not chars[start..].any(char => char.is_digit())
+}
+
+// A subscript or a superscript, by the mark that begins it.
+data Script { mark: Char, takes_list: Bool }
+
+// Whether it would need no braces to hold these, with the rest of the name after them.
+fn Script.holds_just(self, held: [Char], rest: [Char]) -> Bool {
+  not held.is_empty() and @reach(held + rest) == held.size
+}
+
+// How many of these it holds if it has no braces. That's a number or a word, which may have a sign.
+// A subscript goes on into its own, as in W_3_1, and may be a list, as in T_2,3.
+fn Script.reach(self, chars: [Char]) -> Int {
+  if @takes_list and list_size(chars) is some(size) { return size }
+  var at = Int(chars.first() is some('+' | '-')), is_after_digit = false
+  while chars.get(at) is some(char) {
+    is_command = char == '\\' and unicode.is_letter(chars.get(at + 1) else ' ')
+    is_word = (unicode.is_letter(char) or is_command) and not is_after_digit
+    if not (is_word or char.is_digit() or (char == '_' and @mark == '_')) { break }
+    is_after_digit = char.is_digit()
+    at += 1
+  }
+
+  at
+}
+
+// How many of these make up two or more whole numbers with just commas between them. What follows
+// mustn't be more of the last one, as it is in K_1,3_1 or K_1,1/2.
+fn list_size(chars: [Char]) -> Int? {
+  var end = try number_size(chars), found: Int? = none
+  while chars.get(end) == ',' and number_size(chars[end + 1..]) is some(size) {
+    end += 1 + size
+    next = chars[end..].first_where(char => char is not '*' | '^' | ' ')
+    if next is none or next is some('\'' | '(' | ')' | ',' | '#') { found = end }
+  }
+
+  found
+}
+
+fn number_size(chars: [Char]) -> Int? {
+  sign = Int(chars.first() == '-')
+  digits = chars[sign..].find_where(char => not char.is_digit()) else (chars.size - sign)
+  if digits > 0 { sign + digits } else { none }
+}
+
+// Whether every bracket and brace has its partner, and no pair is half inside another.
+pub fn is_balanced(name: Str) -> Bool {
+  var awaited = List<u8>()
+  for byte in name.bytes {
+    match byte {
+      '(' => awaited.push(')')
+      '[' => awaited.push(']')
+      '{' => awaited.push('}')
+      ')' | ']' | '}' => if awaited.pop() != byte { return false }
+      else => {}
+    }
+  }
+
+  awaited.is_empty()
+}
