@@ -1,6 +1,7 @@
 // Names that are easy to misread, as the page shows them.
 import test_tabs { css }
-import ./steps { log, open_diary, open_signed, values }
+import ./research/helpers { file_of }
+import ./steps { import_text, log, open_diary, open_signed, values }
 
 with test_tabs
 
@@ -34,4 +35,48 @@ test "braces that say nothing don't make another knot" {
   ])
   expect values(tab)
     == ["u(10₁₁) 2 2 0 Settled", "u(3₁* # 4₁*) 2 2 0 Settled", "u(3₁*) 1 1 0 Settled"]
+}
+
+test "a second argument keeps a sum as one name, whichever knot stands before it" {
+  (knot, shown) = each((`T_{2,5}`, `T_{2,5}`), ("11n_34", "11n₃₄"), ("5_1", "5₁"), ("K_1", `K_{1}`))
+  tab = open_signed(
+    ["σ"],
+    [
+      "for all J, K: sigma(J # K) = sigma(J) + sigma(K)",
+      "sigma(3_1) = -2",
+      "sigma({knot}, 1) = 0",
+      "sigma(3_1 # {knot}, 1) <= 0",
+    ],
+  )
+  expect values(tab)
+    == [
+      "σ(3₁ # {shown},1) −∞ 0 ∞ Open",
+      "σ(3₁) −2 −2 0 Settled",
+      "σ({shown},1) 0 0 0 Settled",
+    ].sorted()
+}
+
+test "a knot with a comma in its braces has sums" {
+  (knot, shown) = each((`T_{2,2n+1}`, `T_{2,2n+1}`), (`C_{2,1}(4_1)`, "C₂,1(4₁)"))
+  tab = open_diary([
+    "for all J, K: g(J # K) = g(J) + g(K)",
+    "g({knot}) = 2",
+    "g(3_1) = 1",
+    "g({knot} # 3_1) <= 9",
+    "g(3_1 # {knot}) >= 1",
+  ])
+  expect values(tab)
+    == ["g(3₁ # {shown}) 3 3 0 Settled", "g(3₁) 1 1 0 Settled", "g({shown}) 2 2 0 Settled"]
+}
+
+test "a knot with a comma in its braces has a mirror image" {
+  tab = open_diary(["for all K: u(K*) = u(K)", `u(C_{2,1}(4_1)) = 2`, `u(C_{2,1}(4_1)*) = 3`])
+  expect tab.texts(css(".contradiction h2")) == ["A contradiction among proved results"]
+  expect tab.texts(css(".entry .tag")) == ["set aside", "proved", "proved"]
+}
+
+test "what Try once wrote for a torus knot is still about that knot" {
+  tab = open_diary([])
+  import_text(tab, file_of([`u(T_{2,3}) <= 1`, "u(T₂,3) ≥ 1"]))
+  expect values(tab) == ["u(T₂,3) 1 1 0 Settled"]
 }
