@@ -85,3 +85,41 @@ test "names that differ in what their braces hold are shown differently, and rea
     if name.knot.summands[0].is_mirrored { expect text.ends_with("*") }
   }
 }
+
+// Knots that end in every way, with whatever their braces may hold.
+fn braced_knots() -> List<Text> {
+  insides =
+    ["1", "2,3", "-2,3,7", "2, 3", "2,2n+1", "2,3;2,5", "p,q", "3_1,2", "2,3^*"] + texts_of(2)
+  forms = [`T_{§}`, `11n_{§}`, `T^{§}`, `C_{§}(4_1)`, `T_{§}'`, `\f{§}`, `m(T_{§})`]
+  ["5_1", "11n_34", "K_1", "K_a", "T_2,3"]
+    + insides.flat_map(inside => forms.map(form => form.replace("§", inside)))
+}
+
+test "whatever a knot's braces hold, it has sums and a mirror image" {
+  for knot in braced_knots() {
+    summands = name_in("u({knot})").knot.summands
+    expect summands.size == 1
+    expect name_in("u({knot}*)").knot.summands == [summands[0].mirrored()]
+    for sum in ["{knot} # 0_1", "0_1 # {knot}", "(0_1* # ({knot})*)*"] {
+      expect name_in("u({sum})").knot.summands == [Summand { name: "0_1" }, summands[0]]
+    }
+  }
+}
+
+test "a second argument keeps everything as one name, which is like no other" {
+  set_time_limit(120s)
+  var meanings = Map<Text, (Name, Text)>()
+  for knot in braced_knots() {
+    first = name_in("u({knot})")
+    expect meanings.get_or_insert(first.printed(), (first, "")) == (first, "")
+    for argument in ["1", "3", "-1", "3*", "1/2", "w", "3_1", "3, 7"] {
+      for text in ["{knot}, {argument}", "Z # {knot}, {argument}", "{knot}, {argument} # 0_1"] {
+        name = name_in("u({text})")
+        expect name.knot.summands.map(it => it.is_mirrored) == [false]
+        expect name_in(name.printed()) == name
+        meaning = (first, text.replace("{knot},", "§"))
+        expect meanings.get_or_insert(name.printed(), meaning) == meaning
+      }
+    }
+  }
+}
