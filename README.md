@@ -36,12 +36,14 @@ Outside a knot's name, braces are dropped, so a result is refused if it has a pl
 
 A knot can be called almost anything. What its braces hold is part of its name, and the page shows them, so `K_{n+1}` isn't `K_n+1`, `K(\frac{11}{3})` isn't `K(\frac{1}{13})`, and `W_{3_1^*}` isn't the mirror image `W_{3_1}^*`. A result is refused if the brackets and braces don't pair up in a name that has a brace, or is in a sum.
 
+A comma inside braces or brackets is part of a knot's name, and that knot has sums and a mirror image like any other, as `T_{2,2n+1}` and `C_{2,1}(4_1)` do. Any other comma begins a second argument, with one exception: **a subscript of whole numbers, with no space after its commas, on a word with no digit, is read as if it had braces.** So `T_2,3` is `T_{2,3}`, but `T_2, 3`, `T_2,n`, `K_1,3_1` and `11n_34,1` each have a second argument. The exception doesn't hold inside braces, or before more than a star, a prime, a round bracket, a comma or a `#`. The page shows `K_1, 2` as `K_{1},2`, to keep the two apart.
+
 Two spellings are the same knot only in these ways, and those under Mirror images:
 
 - **Braces after `_` or `^` can be left out** around one whole number or one word, which may have a sign: `10_{11}` is `10_11`, and `S^{3}_{-1}` is `S^3_-1`. Without braces, a subscript takes all the digits or letters that follow, but stops at a letter after a digit. So `K_{1}2` isn't `K_12`, and `K_{2n}` isn't `K_2n`. It takes in a further subscript too, so `W_3_1` is `W_{3_1}`. `^{*}` is `^*`, and `^{**}` is `^**`.
 - **Braces around a whole knot or summand only group it,** so `{3_1 # 4_1}^*` is `3_1* # 4_1*`. Around a sum, braces and square brackets are the same as round ones, even inside a longer name.
 - **The order of a sum doesn't count.**
-- **Spaces don't count** at either end, just inside braces, or beside a round bracket, a minus, a comma or a sum's `#`. Elsewhere, several are the same as one.
+- **Spaces don't count** at either end, just inside braces, or beside a round bracket, a minus or a sum's `#`, or beside a comma except as above. Elsewhere, several are the same as one.
 - **Some signs can be typed in two ways:** `₁₂` is `_12`, `−` is `-`, `\#` is `#`, `\sigma` is `σ`, and `\tau` is `τ`.
 
 ### Halves and multiples

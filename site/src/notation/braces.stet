@@ -1,9 +1,17 @@
 // Braces in a knot's name say how far a subscript or an argument goes. So they're kept, unless the
-// name reads the same without them, as 10_{11} does.
+// name reads the same without them, as 10_{11} does. They also tell a comma that's part of a name
+// from one that begins a second argument.
 import unicode
 
-pub fn without_needless_braces(name: Str) -> Text {
-  if name.has('{') { respelled(chars_of(name), false) } else { name }
+// The name with no needless braces, and no space after a comma. It reads back as the same name, so
+// K_1, 2 gains braces, and becomes K_{1},2.
+pub fn standard_spelling(name: Str) -> Text {
+  if name.has('{') or name.has(',') { respelled(chars_of(name), false).text } else { name }
+}
+
+// Whether there's a comma outside all brackets and braces, and not in a list such as that of T_2,3.
+pub fn has_second_argument(name: Str, is_in_braces: Bool = false) -> Bool {
+  name.has(',') and respelled(chars_of(name), is_in_braces).has_second_argument
 }
 
 pub fn chars_of(text: Str) -> List<Char> {
@@ -14,11 +22,15 @@ pub fn chars_of(text: Str) -> List<Char> {
 
 fn text_of(chars: [Char]) -> Text { chars.map(char => "{char}").join("") }
 
-fn respelled(chars: [Char], is_in_braces: Bool) -> Text {
-  var done = "", at = 0
+fn with_tight_commas(chars: [Char]) -> List<Char> { chars_of(text_of(chars).replace(", ", ",")) }
+
+data Spelling { text: Text, has_second_argument: Bool }
+
+fn respelled(chars: [Char], is_in_braces: Bool) -> Spelling {
+  var done = "", at = 0, depth = 0, has_bare_comma = false
   while at < chars.size {
     if braced(chars[at..]) is some(inside) {
-      done.add("\{{respelled(inside, true)}}")
+      done.add("\{{respelled(inside, true).text}}")
       at += inside.size + 2
       continue
     }
@@ -26,13 +38,17 @@ fn respelled(chars: [Char], is_in_braces: Bool) -> Text {
     mark = chars[at]
     at += 1
     if mark is not '_' | '^' {
+      if mark is '(' | '[' { depth += 1 }
+      if mark is ')' | ']' { depth -= 1 }
+      if mark == ',' and depth <= 0 { has_bare_comma = true }
+      if mark == ',' and chars.get(at) == ' ' { at += 1 }
       done.push_char(mark)
       continue
     }
 
     script = Script { mark, takes_list: mark == '_' and not is_in_braces and ends_in_letters(done) }
     (held, size) = match braced(chars[at..]) {
-      some(inside) => (respelled(inside, true), inside.size + 2)
+      some(inside) => (respelled(inside, true).text, inside.size + 2)
       none => {
         reach = script.reach(chars[at..])
         (text_of(chars[at..at + reach]), reach)
@@ -40,11 +56,11 @@ fn respelled(chars: [Char], is_in_braces: Bool) -> Text {
     }
 
     at += size
-    is_clear = size == 0 or script.holds_just(chars_of(held), chars[at..])
+    is_clear = size == 0 or script.holds_just(chars_of(held), with_tight_commas(chars[at..]))
     done.add(if is_clear { "{mark}{held}" } else { "{mark}\{{held}}" })
   }
 
-  done
+  Spelling { text: done, has_second_argument: has_bare_comma }
 }
 
 // What's inside the pair of braces that these begin with.
@@ -73,7 +89,9 @@ data Script { mark: Char, takes_list: Bool }
 
 // Whether it would need no braces to hold these, with the rest of the name after them.
 fn Script.holds_just(self, held: [Char], rest: [Char]) -> Bool {
-  not held.is_empty() and @reach(held + rest) == held.size
+  // A space after a bare minus would be lost when the name was read back.
+  if held.is_empty() or (held.last() == '-' and rest.first() == ' ') { return false }
+  @reach(held + rest) == held.size
 }
 
 // How many of these it holds if it has no braces. That's a number or a word, which may have a sign.

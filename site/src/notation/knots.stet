@@ -1,5 +1,5 @@
 // Works out which knot is meant, however its stars and brackets are written.
-import ./braces { without_needless_braces }
+import ./braces { has_second_argument, standard_spelling }
 import ./names { Knot, Summand }
 
 // The pieces are what's written in a quantity's brackets, cut at each # of the outermost sum.
@@ -7,7 +7,7 @@ pub fn read_knot(pieces: [Text]) -> Knot {
   // In d(A, B # C*), the sum isn't of “A, B” and C*, and the star isn't on them all. So that's one
   // name, and stays as it's written.
   if pieces.any(it => has_second_argument(it)) {
-    return Knot([Summand { name: pieces.map(it => without_needless_braces(it)).join(" # ") }])
+    return Knot([Summand { name: pieces.map(it => standard_spelling(it)).join(" # ") }])
   }
 
   Knot(pieces.flat_map(piece => summands_of(piece)))
@@ -17,7 +17,7 @@ fn summands_of(piece: Str) -> List<Summand> {
   Summand { name, is_mirrored } = without_stars(piece)
   summands = match grouped_pieces(name) {
     some(pieces) => pieces.flat_map(inner => summands_of(inner))
-    none => [Summand { name: without_needless_braces(name) }]
+    none => [Summand { name: standard_spelling(name) }]
   }
 
   if is_mirrored { summands.map(summand => summand.mirrored()) } else { summands }
@@ -55,24 +55,10 @@ fn grouped_pieces(text: Str) -> List<Text>? {
   }
 
   pieces.push(inside[start..].trim())
-  if pieces.any(it => it.is_empty() or has_second_argument(it)) { none } else { pieces }
-}
-
-// Whether there's a comma outside all brackets, and not in a subscript such as that of T_{3,4}.
-fn has_second_argument(piece: Str) -> Bool {
-  summand = without_needless_braces(without_stars(piece).name)
-  (base, subscript) = summand.cut_last('_')
-  is_list = subscript is some(numbers)
-    and numbers.bytes.all(byte => byte.is_digit() or byte is ',' | '-' | '*' | '^' | '\'')
-    and base.bytes.last() is some(last)
-    and not last.is_digit()
-
-  var depth = 0
-  for byte in (if is_list { base } else { summand }).bytes {
-    if byte is '(' | '[' { depth += 1 }
-    if byte is ')' | ']' { depth -= 1 }
-    if byte == ',' and depth <= 0 { return true }
+  is_in_braces = text.starts_with(`{`)
+  if pieces.any(it => it.is_empty() or has_second_argument(it, is_in_braces)) {
+    none
+  } else {
+    pieces
   }
-
-  false
 }

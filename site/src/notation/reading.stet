@@ -28,7 +28,6 @@ const letter_spellings: List<(Text, Text)> = [(`\sigma`, "σ"), (`\tau`, "τ")]
 const name_spellings: List<(Text, Text)> = [
   (`{ `, `{`),
   (` }`, `}`),
-  (`-} `, `-}`),
   (`^{*}`, "^*"),
   (`^{**}`, "^**"),
   (`\#`, `\ #`),
@@ -542,9 +541,15 @@ fn Reader.summand(edit self) -> Text {
     true
   })
 
-  if without_braces(text).is_blank() { fail @expected("the name of a knot") }
-  var name = unicode.words(text).join(" ")
-  for mark in ["(", ")", ",", "-"] {
+  if text.is_blank() { fail @expected("the name of a knot") }
+
+  // A space after a comma is kept for now, since K_1, -2 isn't K_1,-2.
+  unicode.words(text).join(" ").replace(" ,", ",").split_text(", ").map(tidied).join(", ")
+}
+
+fn tidied(part: Str) -> Text {
+  var name: Text = part
+  for mark in ["(", ")", "-"] {
     name = name.replace(" {mark}", mark).replace("{mark} ", mark)
   }
 

@@ -213,6 +213,7 @@ const unclear: List<(Text, Text)> = [
   ("for all K: u(K # K11n34) <= u(K) + 1", "K11n34"),
   ("for all K, K': u(K # K') <= u(K'')", "K''"),
   ("for all K: 0 <= u(K) <= u(K_1)", "K₁"),
+  ("for all K_1: u(K_1) <= d(K_1, 2)", `K_{1},2`),
   (`for all K_1: u(K_1) <= u(K_{1}2)`, `K_{1}2`),
   ("for all tau: f(tau) = tau", "tau"),
   ("for all τ: f(τ) = tau", "τ"),
@@ -315,6 +316,13 @@ const respellings: List<(Text, Text)> = [
   (`\sigma_{1}\sigma_{2}^{-1}`, "σ₁σ₂^-1"),
   (`W_{ 3_{1}^{*} }^{*}`, `W_{3₁^*}*`),
   (`K_{a_{n+1}} # K_{a_{n}+1}`, `K_{a_n+1} # K_{a_{n+1}}`),
+  (`T_{2, 3}* # T_2,3 # m(T₂,-3)`, "T₂,3 # T₂,3* # m(T₂,-3)"),
+  (`T_2, 3`, `T_{2},3`),
+  (`T_{2,3} , 4`, `T_{2,3},4`),
+  (`T_{n_{1,2}} # T_{n_1,2}`, `T_{n₁,2} # T_{n_{1,2}}`),
+  (`{2, 3}* # A`, `A # {2,3}*`),
+  (`({})**`, `{}`),
+  (`K_{a_{-}} b_{-} c`, `K_{a_-} b_{-} c`),
   ("r[B # A]", "r(B # A)"),
   ("z # a for  all", "a for all # z"),
   (`m(A\\#B)`, `m(A\ #B)`),
@@ -330,7 +338,8 @@ test "a knot is printed in one way, however its stars and brackets are written" 
 test "brackets and stars that aren't around or after a whole knot are part of its name" {
   for name in [
     "-(B # A)", "m(B # A)", "m(A**)", "(A)(B)", "(B # A)'", "(-2,3,7)", "(A,C # B)", "()", "(A #)",
-    "*", "^*", "A*B", "A,B*", "A,C # B**",
+    "*", "^*", "A*B", "A,B*", "A,C # B**", "B # K_1,K_2", "B # 11n_34,1", "B # K_1,1/2",
+    "B # T_2,n",
   ] {
     expect read_statement("u({name}) = 1").names()[0].knot.summands == [names.Summand { name }]
   }
