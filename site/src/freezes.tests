@@ -1,7 +1,11 @@
 // Work that takes long follows, and the page answers meanwhile.
 import json
-import test_tabs { BrowserTab, becomes_true, css }
+import test_tabs { BrowserTab, becomes_true, css, wait }
+import time { Date }
+import ./research/diary { read_diary }
+import ./research/findings { Findings }
 import ./research/linked { linked_knots, long_sums }
+import ./research/plain_advice { plain_improvements }
 import ./steps { import_text, log, mark, open_diary, toast }
 
 // A test's clock stands still while the page works. This one is 20 ms later at each reading.
@@ -48,4 +52,43 @@ test "nor do long connected sums" {
   expect tab.texts(css(".totals dd")) == ["0 of 1,884 values", "0 more", "43,620"]
   expect best_after_working(tab, 47)
     == ["τ(9₁ # 9₂ # 9₃ # 9₄ # 9₅ # 9₆) ≥ 18", "would settle 188 others"]
+}
+
+// The three goals that a plain search gives for the diary that's saved, on the day that's shown.
+fn plain_goals(tab: BrowserTab) -> List<Text> {
+  diary = read_diary(tab.stored(:unsent, "diary") else "") else panic("nothing is saved")
+  today = Date.parse(tab.attribute("Date", "max") else "") else panic("the form has no date")
+  findings = Findings(diary, if tab.is_visible("Back to today") { diary.days()[0] } else { today })
+  var goals = plain_improvements(findings).map(it => findings.theory.printed(it.bound))
+  goals.truncate(3)
+  goals
+}
+
+type Count = Int where 1 <= it <= 6
+type Move = bound(Count) | bound_in_other_tab(Count) | retract(Count) | look_back | pause(Count)
+
+test "whatever is done while it works, the page never waits, and shows only whole, fresh advice" (
+  has_sums: Bool,
+  moves: [Move; 4],
+) {
+  set_time_limit(300s)
+  (tab, other) = (open_diary([]), open_diary([]))
+  import_text(tab, json.encode(if has_sums { long_sums(2, length: 2) } else { linked_knots(8) }))
+  knot = if has_sums { "9" } else { "12a" }
+  var retracted = Set<Int>()
+  for move in moves {
+    match move {
+      :bound(index) => log(tab, "u({knot}_{index}) <= {index % 3 + 1}")
+      :bound_in_other_tab(index) => log(other, "u({knot}_{index}) >= 2")
+      :retract(index) => if retracted.add(index) { mark(tab, index + 6, "Retract") }
+      :look_back => tab.type("Day to show", "0")
+      :pause(count) => wait(count * 20ms)
+    }
+
+    if move is :bound(_) | :bound_in_other_tab(_) { expect is_advising(tab) }
+    expect tab.texts(css(".goal")) == if is_advising(tab) { [] } else { plain_goals(tab) }
+  }
+
+  expect becomes_true(1m, () => not is_advising(tab))
+  expect tab.texts(css(".goal")) == plain_goals(tab)
 }

@@ -2,6 +2,8 @@ import random
 import ../notation/reading { read_statement }
 import ./diary { Diary, Mark }
 import ./helpers { Sketches, diary_of, march, sketched }
+import ./linked { linked_knots, long_sums }
+import ./plain_advice { plain_improvements }
 
 fn advice(results: [Str]) -> List<Text> {
   findings = Findings(diary_of(results), march(31))
@@ -111,6 +113,24 @@ test "logging any improvement settles just what it promised, and a weaker bound 
     if weaker.value.abs() > largest_number { continue }
     expect settled_by_logging(findings, weaker) is some(fewer) and fewer.size < settles.size
   }
+}
+
+fn expect_plain_advice(diary: Diary) {
+  findings = Findings(diary, march(31))
+  expect improvements(findings) == plain_improvements(findings)
+}
+
+test "the search finds just what a plain one does" (sketches: Sketches) {
+  set_time_limit(120s)
+  expect_plain_advice(sketched(sketches, has_signs: each(false, true)))
+}
+
+test "it does so for linked knots and sums too, with or without a contradiction" {
+  set_time_limit(120s)
+  var diary = each(linked_knots(12), long_sums(4, length: 3))
+  last = each("n <= 3", "u(12a_5) <= 4", "u(9_1 # 9_2) >= 5", "u(9_2) >= 4", "u(12a_7) = 0")
+  _ = diary.log(last, "", Mark { day: march(2), status: :proved })
+  expect_plain_advice(diary)
 }
 
 const scraps = [
