@@ -1,6 +1,7 @@
 import widgets/dialog
 import widgets/toasts
 import ./desk
+import ./pacing { PageStopwatch, Stopwatch }
 import ./views/case_sheet { CaseSheet }
 import ./views/composer { Composer }
 import ./views/contradictions { Contradictions }
@@ -13,6 +14,8 @@ import ./views/progress { PastNotice, Progress }
 import ./views/signs { SignQuestion, Signs }
 import ./views/value_table { ValueTable }
 import ./views/welcome { BlankDiary, ExampleNotice }
+
+with Stopwatch = PageStopwatch {}
 
 view Page() {
   <div class="desk">

@@ -1,27 +1,26 @@
 // Work that takes long follows, and the page answers meanwhile.
 import json
+import random
 import test_tabs { BrowserTab, becomes_true, css, wait }
 import time { Date }
+import ./pacing { Stopwatch }
 import ./research/diary { read_diary }
 import ./research/findings { Findings }
 import ./research/linked { linked_knots, long_sums }
 import ./research/plain_advice { plain_improvements }
 import ./steps { import_text, log, mark, open_diary, toast }
 
-// A test's clock stands still while the page works. This one is 20 ms later at each reading.
-type BusyClock { micros: Int = 0 }
+// Makes all work slow, by being 20 ms later at each reading.
+type SlowStopwatch { time: Int = 0 }
 
-BusyClock is Clock {
-  fn now(self) -> Moment { Clock.now() }
-  fn monotonic(self) -> MonotonicTime { Clock.monotonic() }
-
-  fn monotonic_micros(edit self) -> Int {
-    @micros += 20_000
-    @micros
+SlowStopwatch is Stopwatch {
+  fn ms(edit self) -> Int {
+    @time += 20
+    @time
   }
 }
 
-with test_tabs, Clock = BusyClock {}
+with test_tabs, Stopwatch = SlowStopwatch {}
 
 fn is_advising(tab: BrowserTab) -> Bool { tab.count(css(".next-steps .working")) == 1 }
 
@@ -64,28 +63,32 @@ fn plain_goals(tab: BrowserTab) -> List<Text> {
   goals
 }
 
-type Count = Int where 1 <= it <= 6
-type Move = bound(Count) | bound_in_other_tab(Count) | retract(Count) | look_back | pause(Count)
+type Move = bound | bound_in_other_tab | retract | look_back | pause
 
-test "whatever is done while it works, the page never waits, and shows only whole, fresh advice" (
-  has_sums: Bool,
-  moves: [Move; 4],
-) {
+test "whatever is done while it works, the page never waits, and shows only whole, fresh advice" {
   set_time_limit(300s)
+  seed = each(0..4)
+  var rng = random.new(seed), moves = Move.all[..] + Move.all
+  rng.shuffle(edit moves)
+  (knot, diary) = if seed % 2 == 0 {
+    ("9", long_sums(2, length: 2))
+  } else {
+    ("12a", linked_knots(6))
+  }
+
   (tab, other) = (open_diary([]), open_diary([]))
-  import_text(tab, json.encode(if has_sums { long_sums(2, length: 2) } else { linked_knots(8) }))
-  knot = if has_sums { "9" } else { "12a" }
-  var retracted = Set<Int>()
-  for move in moves {
+  import_text(tab, json.encode(diary))
+  for turn, move in moves {
+    index = 1 + rng.below(3)
     match move {
-      :bound(index) => log(tab, "u({knot}_{index}) <= {index % 3 + 1}")
-      :bound_in_other_tab(index) => log(other, "u({knot}_{index}) >= 2")
-      :retract(index) => if retracted.add(index) { mark(tab, index + 6, "Retract") }
+      :bound => log(tab, "u({knot}_{index}) <= {2 + rng.below(2)}")
+      :bound_in_other_tab => log(other, "u({knot}_{index}) >= 1")
+      :retract => mark(tab, 4 + turn, "Retract")
       :look_back => tab.type("Day to show", "0")
-      :pause(count) => wait(count * 20ms)
+      :pause => wait(index * 100ms)
     }
 
-    if move is :bound(_) | :bound_in_other_tab(_) { expect is_advising(tab) }
+    if move is :bound | :bound_in_other_tab | :retract { expect is_advising(tab) }
     expect tab.texts(css(".goal")) == if is_advising(tab) { [] } else { plain_goals(tab) }
   }
 

@@ -18,10 +18,41 @@ spec fn Improvement.is_sound(self, known: Knowledge) -> Bool {
   }
 }
 
+spec fn have_same_entries(left: Knowledge, right: Knowledge) -> Bool {
+  left.accepted == right.accepted and identical(left.book, right.book)
+}
+
 // The best improvement to each bound that has a useful one. Those that settle most come first, and
 // among equals, those that ask least. Only proved entries are used, since only they can settle.
 pub fn improvements(findings: Findings) -> List<Improvement> {
   claim every improvement in result { improvement.is_sound(findings.proved.known) }
+
+  var search = Search(findings)
+  while not search.is_done() { search.advance() }
+  search.found
+}
+
+// The search for those improvements. It can take minutes, so it goes a try at a time.
+pub type Search {
+  bench: Bench,
+  // Each bound that could be improved, and how many of them have been dealt with.
+  bounds: List<(Case, Side)>,
+  done: Int = 0,
+  tries: Tries = Map(),
+  pub readonly found: List<Improvement> = [],
+}
+  claim every improvement in @found { improvement.is_sound(@bench.known) }
+  claim every _, outcome in @tries {
+    if outcome is some(improvement) { improvement.is_sound(@bench.known) }
+  }
+
+// What came of each stretch that has been tried on the bound in hand.
+type Tries = Map<Int, Improvement?>
+
+data Untried { stretch: Int }
+
+pub fn Search.new(findings: Findings) -> Search {
+  claim have_same_entries(result.bench.known, findings.proved.known)
 
   // Ties go by the order in which the proved entries mention the values.
   cases = Map.of(findings.cases(), case => (case.quantity, case))
@@ -30,31 +61,50 @@ pub fn improvements(findings: Findings) -> List<Improvement> {
     .mentioned_by(entry => proved.has(entry), entry => proved.has(entry))
     .map(quantity => cases[quantity])
     .filter(case => case.standing is :open | :tentative)
-  var bench = Bench {
+  bench = Bench {
     known: findings.proved.known,
     open: Set.of(open.map(case => case.quantity)),
     objections: findings.proved.clashes.map(clash => findings.proved.known.objection(clash)),
     doubted: findings.doubted(),
   }
 
-  var found = List<Improvement>()
-  for case in open {
-    for side in Side.all {
-      if bench.best(case, side) is some(improvement) { found.push(improvement) }
-    }
-  }
-
-  found.sorted_by(it => (-it.settles.size, it.stretch))
+  Search { bench, bounds: open.flat_map(case => Side.all.map(side => (case, side))) }
 }
 
-// A value that would rest on a doubted bound would be in dispute, and not settled.
-type Bench { known: Knowledge, open: Set<Int>, objections: List<Objection>, doubted: Set<Bound> }
+pub fn Search.is_done(self) -> Bool { @done == @bounds.size }
+
+pub fn Search.percent_done(self) -> Int {
+  if @is_done() { 100 } else { 100 * @done / @bounds.size }
+}
+
+// Makes the one try that the bound in hand needs next, or moves on if it needs no more.
+pub fn Search.advance(edit self) {
+  claim have_same_entries(@bench.known, old @bench.known)
+
+  (case, side) = copy @bounds[@done]
+  best = @best(case, side) catch untried {
+    @tries[untried.stretch] = @bench.attempt(case, side, untried.stretch)
+    return
+  }
+
+  if best is some(improvement) {
+    @found.insert(@found.partition_point(it => it.rank() <= improvement.rank()), improvement)
+  }
+
+  @tries.clear()
+  @done += 1
+}
+
+fn Improvement.rank(self) -> (Int, Int) { (-@settles.size, @stretch) }
+
+fn Search.tried(self, stretch: Int) -> read Improvement? fails Untried {
+  @tries.get(stretch) else fail Untried { stretch }
+}
 
 // A stronger bound settles all that a weaker one does, until it's strong enough to contradict the
 // diary. So this finds the strongest that's possible, and then the weakest that does as well.
-fn Bench.best(edit self, case: Case, side: Side) -> Improvement? {
-  claim @known.accepted == old @known.accepted and identical(@known.book, old @known.book)
-  claim if result is some(improvement) { improvement.is_sound(@known) }
+fn Search.best(self, case: Case, side: Side) -> Improvement? fails Untried {
+  claim if succeeds and result is some(improvement) { improvement.is_sound(@bench.known) }
 
   // Moving a range's only bound only moves others that are their range's only one, which settles
   // nothing. A first bound can do more, since it may be all that a sum was waiting for.
@@ -63,13 +113,13 @@ fn Bench.best(edit self, case: Case, side: Side) -> Improvement? {
   }
 
   (least, most) = try stretches(case, side)
-  strongest = try (@attempt(case, side, most) else @strongest_between(case, side, least, most))
+  strongest = try (@tried(most) else @strongest_between(case, least, most))
   if strongest.settles.is_empty() { return none }
   enough = first_between(least, strongest.stretch, stretch => {
-    @attempt(case, side, stretch)?.settles.size == strongest.settles.size
+    @tried(stretch)?.settles.size == strongest.settles.size
   })
 
-  @attempt(case, side, enough)
+  @tried(enough)
 }
 
 // The least and the most that a bound can move, and be a number that she could log.
@@ -83,22 +133,19 @@ fn stretches(case: Case, side: Side) -> (Int, Int)? {
   if least <= most { (least, most) } else { none }
 }
 
-fn Bench.strongest_between(
-  edit self,
-  case: Case,
-  side: Side,
-  least: Int,
-  most: Int,
-) -> Improvement? {
+fn Search.strongest_between(self, case: Case, least: Int, most: Int) -> Improvement? fails Untried {
   // Bounds on a value that has none may all run away, and each try at one is slow.
-  if case.proved == Range {} and @attempt(case, side, least) is none { return none }
-  too_far = first_between(least, most, stretch => @attempt(case, side, stretch) is none)
-  if too_far == least { none } else { @attempt(case, side, too_far - 1) }
+  if case.proved == Range {} and @tried(least) is none { return none }
+  too_far = first_between(least, most, stretch => @tried(stretch) is none)
+  if too_far == least { none } else { @tried(too_far - 1) }
 }
+
+// A value that would rest on a doubted bound would be in dispute, and not settled.
+type Bench { known: Knowledge, open: Set<Int>, objections: List<Objection>, doubted: Set<Bound> }
 
 // Returns none if moving the bound this far would contradict the diary.
 fn Bench.attempt(edit self, case: Case, side: Side, stretch: Int) -> Improvement? {
-  claim @known.accepted == old @known.accepted and identical(@known.book, old @known.book)
+  claim have_same_entries(@known, old @known)
   claim if result is some(improvement) { improvement.is_sound(@known) }
 
   value = if side == :lower { bottom(case) + stretch } else { top(case) - stretch }
@@ -118,7 +165,7 @@ fn bottom(case: Case) -> Int { case.proved.lower else (-ceiling - 1) }
 fn top(case: Case) -> Int { case.proved.upper else (ceiling + 1) }
 
 // A binary search, for a test that holds of `last` and of everything after its first success.
-fn first_between(first: Int, last: Int, holds: fn(Int) -> Bool) -> Int {
+fn first_between(first: Int, last: Int, holds: fn(Int) -> Bool fails Untried) -> Int {
   var low = first, high = last
   while low < high {
     middle = (low + high) / 2

@@ -27,7 +27,8 @@ pub fn linked_knots(count: Int) -> Diary {
 // Three laws about sums, and the first few sums of this many knots from 9_1 to 9_10.
 pub fn long_sums(count: Int, length: Int = 6) -> Diary {
   knots = List.filled_by(10, index => index + 1)
-  sums = List.filled_by(1024, mask => knots.filter(knot => ((mask >> (knot - 1)) & 1) == 1))
+  sums = List
+    .filled_by(1024, mask => knots.filter(knot => ((mask >> (knot - 1)) & 1) == 1))
     .filter(sum => sum.size == length)
     .sorted()
   laws: List<Text> = [
@@ -37,7 +38,8 @@ pub fn long_sums(count: Int, length: Int = 6) -> Diary {
     "for all J, K: tau(J # K) = tau(J) + tau(K)",
   ]
   in_one_day(
-    genus_laws + laws
+    genus_laws
+      + laws
       + knots.map(knot => "u(9_{knot}) <= 3")
       + sums[..count].map(sum => "u({sum.map(knot => "9_{knot}").join(" # ")}) >= 2")
   )

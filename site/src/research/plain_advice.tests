@@ -29,7 +29,10 @@ fn best_for(
   case: Case,
   side: Side,
 ) -> Improvement? {
-  if case.proved.gap() is none and case.proved.bound(case.quantity, side) is not none { return none }
+  if case.proved.gap() is none and case.proved.bound(case.quantity, side) is not none {
+    return none
+  }
+
   (bottom, top) = (case.proved.lower else -1_000_000_001, case.proved.upper else 1_000_000_001)
   (start, step) = if side == :lower { (bottom, 1) } else { (top, -1) }
   least = max(1, -1_000_000 - step * start)

@@ -11,3 +11,4 @@ li:first-child { background: color-mix(in srgb, var(--open) 11%, transparent); }
 .payoff { color: var(--open); font-weight: 600; }
 .gains { color: var(--muted-foreground); font-size: 1rem; }
 li .small { background: var(--sheet); }
+progress { display: block; width: 100%; margin-top: 0.6rem; accent-color: var(--open); }

@@ -1,49 +1,79 @@
 // The improvements that would settle the most other cases.
 import ../desk
-import ../research/advice { Improvement, improvements }
+import ../pacing { TimeSlice, next_slice }
+import ../research/advice { Improvement, Search }
 import ./composer
 import ./formulas { Formulas }
 
 const most_shown = 3
 
-pub view NextSteps() {
-  live found = improvements(desk.findings)
+// An improvement as it's shown, with the values that it would settle.
+data Idea { goal: Text, values: List<Text> }
 
-  <section class="panel">
+type Advice = working(percent: Int) | found(List<Idea>)
+
+pub view NextSteps() {
+  var advice = Advice.working(0)
+
+  // Advice about the diary as it was would mislead, so none is shown until the search is over.
+  task search_for_advice {
+    restart on desk.findings
+
+    var slice = TimeSlice.first()
+    var search = Search(desk.findings)
+    while not search.is_done() {
+      if slice.is_over() {
+        @advice = :working(search.percent_done())
+        slice = await next_slice()
+      }
+
+      search.advance()
+    }
+
+    @advice = :found(search.found[..min(search.found.size, most_shown)].map(it => idea_of(it)))
+  }
+
+  <section class="panel next-steps">
     <hgroup>
       <h2>"What to prove next"</h2>
-      <p>
-        if @found.is_empty() {
+      match @advice {
+        :working(percent) => <p class="working">
+          <span role="status">
+            "Working out the best improvements. You can carry on meanwhile."
+          </span>
+          <progress aria-label="Bounds tried" max="100" value={percent}></progress>
+        </p>
+        :found([]) => <p>
           "No single bound would settle another case. Proved relations and laws are what link them."
-        } else {
-          "These single improvements would settle the most other cases."
-        }
-      </p>
+        </p>
+        :found(_) => <p>"These single improvements would settle the most other cases."</p>
+      }
     </hgroup>
-    if not @found.is_empty() {
+    if @advice is :found(ideas) and not ideas.is_empty() {
       <ol class="improvements">
-        for index, improvement in @found[..min(@found.size, most_shown)] key index {
-          <Suggestion improvement={improvement}/>
-        }
+        for index, idea in ideas key index { <Suggestion idea={idea}/> }
       </ol>
     }
   </section>
 }
 
-view Suggestion(improvement: Improvement) {
-  live goal = desk.findings.theory.printed(improvement.bound)
-  live values = improvement.settles.map(((quantity, value)) => {
-    desk.findings.theory.names[quantity].equation(value)
-  })
+fn idea_of(improvement: Improvement) -> Idea {
+  theory = desk.findings.theory
+  Idea {
+    goal: theory.printed(improvement.bound),
+    values: improvement.settles.map(((quantity, value)) => theory.names[quantity].equation(value)),
+  }
+}
 
+view Suggestion(idea: Idea) {
   <li>
     <div class="titled">
-      <strong class="math goal">{@goal}</strong>
-      <button class="small" aria-label="Try {@goal}" on.click={composer.propose(@goal)}>
+      <strong class="math goal">{idea.goal}</strong>
+      <button class="small" aria-label="Try {idea.goal}" on.click={composer.propose(idea.goal)}>
         "Try"
       </button>
     </div>
-    <p class="payoff">"would settle {@values.size.with_noun("other", "others")}"</p>
-    <p class="math gains"><Formulas items={@values}/></p>
+    <p class="payoff">"would settle {idea.values.size.with_noun("other", "others")}"</p>
+    <p class="math gains"><Formulas items={idea.values}/></p>
   </li>
 }
