@@ -24,17 +24,18 @@ spec fn have_same_entries(left: Knowledge, right: Knowledge) -> Bool {
 
 // The best improvement to each bound that has a useful one. Those that settle most come first, and
 // among equals, those that ask least. Only proved entries are used, since only they can settle.
-pub fn improvements(findings: Findings) -> List<Improvement> {
+pub fn improvements(findings: Findings, wanted: Int = Int.max_value()) -> List<Improvement> {
   claim every improvement in result { improvement.is_sound(findings.proved.known) }
 
-  var search = Search(findings)
+  var search = Search(findings, wanted)
   while not search.is_done() { search.advance() }
   search.found
 }
 
-// The search for those improvements. It can take minutes, so it goes a try at a time.
+// The search for the first `wanted` of those. It can take minutes, so it goes a try at a time.
 pub type Search {
   bench: Bench,
+  wanted: Int,
   // Each bound that could be improved, and how many of them have been dealt with.
   bounds: List<(Case, Side)>,
   done: Int = 0,
@@ -51,7 +52,7 @@ type Tries = Map<Int, Improvement?>
 
 data Untried { stretch: Int }
 
-pub fn Search.new(findings: Findings) -> Search {
+pub fn Search.new(findings: Findings, wanted: Int) -> Search {
   claim have_same_entries(result.bench.known, findings.proved.known)
 
   // Ties go by the order in which the proved entries mention the values.
@@ -68,7 +69,7 @@ pub fn Search.new(findings: Findings) -> Search {
     doubted: findings.doubted(),
   }
 
-  Search { bench, bounds: open.flat_map(case => Side.all.map(side => (case, side))) }
+  Search { bench, wanted, bounds: open.flat_map(case => Side.all.map(side => (case, side))) }
 }
 
 pub fn Search.is_done(self) -> Bool { @done == @bounds.size }
@@ -89,6 +90,7 @@ pub fn Search.advance(edit self) {
 
   if best is some(improvement) {
     @found.insert(@found.partition_point(it => it.rank() <= improvement.rank()), improvement)
+    if @found.size > @wanted { @found.pop() }
   }
 
   @tries.clear()
@@ -114,12 +116,26 @@ fn Search.best(self, case: Case, side: Side) -> Improvement? fails Untried {
 
   (least, most) = try stretches(case, side)
   strongest = try (@tried(most) else @strongest_between(case, least, most))
-  if strongest.settles.is_empty() { return none }
+  if strongest.settles.size < @fewest_worth_settling() { return none }
+  if @is_all_needed(strongest, least) { return strongest }
   enough = first_between(least, strongest.stretch, stretch => {
     @tried(stretch)?.settles.size == strongest.settles.size
   })
 
   @tried(enough)
+}
+
+fn Search.fewest_worth_settling(self) -> Int {
+  if @found.size < @wanted { 1 } else { @found.last()?.settles.size else 1 }
+}
+
+// Whether a bound that's weaker by 1 settles less, so that all weaker ones do. That doesn't follow
+// if any bound is doubted, since which values would rest on it depends on the route to them.
+fn Search.is_all_needed(self, strongest: Improvement, least: Int) -> Bool fails Untried {
+  @bench.doubted.is_empty()
+    and strongest.stretch > least
+    and @tried(strongest.stretch - 1) is some(weaker)
+    and weaker.settles.size < strongest.settles.size
 }
 
 // The least and the most that a bound can move, and be a number that she could log.

@@ -117,7 +117,11 @@ test "logging any improvement settles just what it promised, and a weaker bound 
 
 fn expect_plain_advice(diary: Diary) {
   findings = Findings(diary, march(31))
-  expect improvements(findings) == plain_improvements(findings)
+  plain = plain_improvements(findings)
+  expect improvements(findings) == plain
+  for wanted in 1..=3 {
+    expect improvements(findings, wanted) == plain[..min(wanted, plain.size)]
+  }
 }
 
 test "the search finds just what a plain one does" (sketches: Sketches) {

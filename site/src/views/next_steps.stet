@@ -20,7 +20,7 @@ pub view NextSteps() {
     restart on desk.findings
 
     var slice = TimeSlice.first()
-    var search = Search(desk.findings)
+    var search = Search(desk.findings, most_shown)
     while not search.is_done() {
       if slice.is_over() {
         @advice = :working(search.percent_done())
@@ -30,7 +30,7 @@ pub view NextSteps() {
       search.advance()
     }
 
-    @advice = :found(search.found[..min(search.found.size, most_shown)].map(it => idea_of(it)))
+    @advice = :found(search.found.map(it => idea_of(it)))
   }
 
   <section class="panel next-steps">
