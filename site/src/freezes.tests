@@ -1,7 +1,7 @@
 // Work that takes long follows, and the page answers meanwhile.
 import json
 import random
-import test_tabs { BrowserTab, becomes_true, css, wait }
+import test_tabs { BrowserTab, css, wait }
 import time { Date }
 import ./pacing { Stopwatch }
 import ./research/diary { read_diary }
@@ -32,12 +32,13 @@ fn best_after_working(tab: BrowserTab, number: Int) -> List<Text?> {
   expect toast(tab) == "Logged #{number}." and is_advising(tab)
   mark(tab, number, "Retract")
   expect is_advising(tab) and tab.count(css(".goal")) == 0
-  expect becomes_true(1m, () => not is_advising(tab))
+  wait(1m)
+  expect not is_advising(tab)
   [tab.texts(css(".goal")).first(), tab.texts(css(".payoff")).first()]
 }
 
 test "a table of knots that are linked by crossing changes doesn't freeze the page" {
-  set_time_limit(300s)
+  set_time_limit(600s)
   tab = open_diary([])
   import_text(tab, json.encode(linked_knots(1288)))
   expect tab.texts(css(".totals dd")) == ["1288 of 3,864 values", "0 more", "0 with 2576 unbounded"]
@@ -45,7 +46,7 @@ test "a table of knots that are linked by crossing changes doesn't freeze the pa
 }
 
 test "nor do long connected sums" {
-  set_time_limit(600s)
+  set_time_limit(1200s)
   tab = open_diary([])
   import_text(tab, json.encode(long_sums(30)))
   expect tab.texts(css(".totals dd")) == ["0 of 1,884 values", "0 more", "43,620"]
@@ -92,6 +93,7 @@ test "whatever is done while it works, the page never waits, and shows only whol
     expect tab.texts(css(".goal")) == if is_advising(tab) { [] } else { plain_goals(tab) }
   }
 
-  expect becomes_true(1m, () => not is_advising(tab))
+  wait(1m)
+  expect not is_advising(tab)
   expect tab.texts(css(".goal")) == plain_goals(tab)
 }

@@ -166,6 +166,16 @@ pub fn Rule.apply(self, ranges: [Range]) -> Step? {
   Step { rule: Frozen.of(self), premises, bound }
 }
 
+// A quick test for the commonest ways to have nothing to add, which divides and builds nothing.
+pub fn Rule.is_plainly_spent(self, ranges: [Range]) -> Bool {
+  claim if result { @is_spent(ranges) }
+
+  room = @room(ranges) else return true
+  range = ranges[@target.quantity]
+  far_end = (if @target.weight > 0 { range.upper } else { range.lower }) else return false
+  @target.weight * far_end <= room
+}
+
 // What the rule says of its target, even if that's known already.
 pub fn Rule.conclusion(self, ranges: [Range]) -> Bound? { @target.bound_within(try @room(ranges)) }
 

@@ -103,7 +103,7 @@ pub fn Wave.run(
     invariant misses_nothing(book, accepted, namers, @waiting, trail.ranges)
 
     rule = book.rules[try @waiting.pop_front()]
-    if not rule.is_in_force(accepted, namers) { continue }
+    if rule.is_plainly_spent(trail.ranges) or not rule.is_in_force(accepted, namers) { continue }
     if @follow(edit trail, book, rule) is some(breakdown) { return breakdown }
   }
 }
