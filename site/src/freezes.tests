@@ -6,6 +6,7 @@ import time { Date }
 import ./pacing { Stopwatch }
 import ./research/diary { read_diary }
 import ./research/findings { Findings }
+import ./research/helpers { diary_of, file_of }
 import ./research/linked { linked_knots, long_sums }
 import ./research/plain_advice { plain_improvements }
 import ./steps { import_text, log, mark, open_diary, toast }
@@ -96,4 +97,29 @@ test "whatever is done while it works, the page never waits, and shows only whol
   wait(1m)
   expect not is_advising(tab)
   expect tab.texts(css(".goal")) == plain_goals(tab)
+}
+
+const twenty_days = List.filled_by(20, index => "a <= {20 - index}")
+
+test "a chart whose days are slow follows too, and says so" {
+  tab = open_diary([])
+  import_text(tab, json.encode(diary_of(twenty_days.map(text => text[..]))))
+  expect tab.texts(css(".progress .working")) == ["Working out the chart…"]
+  log(tab, "a <= 0")
+  wait(1s)
+  expect tab.count(css(".working")) == 0
+  expect tab.texts(css(".day .news")) == ["Settled: a = 0."]
+  mark(tab, 21, "Retract")
+  expect tab.texts(css(".progress .working")) == ["Working out the chart…"]
+  wait(1s)
+  expect tab.count(css(".working")) == 0 and tab.count(css(".day .news")) == 0
+}
+
+test "the old chart can wait for the new one, even if all its days were still to come" {
+  tab = open_diary([])
+  import_text(tab, file_of(["a <= 3"]).replace("2020", "2030"))
+  import_text(tab, json.encode(diary_of(twenty_days.map(text => text[..]))))
+  tab.click("Replace")
+  wait(1s)
+  expect tab.count(css(".entry")) == 20 and tab.count(css(".proved-line")) == 1
 }

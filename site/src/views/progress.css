@@ -5,6 +5,7 @@ dt, dd { margin: 0; color: var(--muted-foreground); font-size: 0.8rem; font-weig
 dd b { color: var(--tone); font: 600 2.1rem / 1.1 var(--font-math); }
 
 .chart { flex: 999 1 20rem; min-width: 0; }
+.working { margin-left: 0.6rem; color: var(--muted-foreground); font: 400 0.8rem / 1 var(--font-sans); }
 .skeleton { height: 14.5rem; }
 .area { fill: var(--open); opacity: 0.12; }
 .proved-line { fill: none; stroke: var(--open); stroke-width: 2.25; stroke-linejoin: round; }

@@ -24,7 +24,10 @@ pub view Progress() {
   <section class="panel progress">
     <header class="titled">
       <hgroup>
-        <h2>"The gaps over time"</h2>
+        <h2>
+          "The gaps over time"
+          if desk.is_replaying { <small class="working" role="status">"Working out the chart…"</small> }
+        </h2>
         <p>"A gap is upper − lower. New questions and retractions add to the total."</p>
       </hgroup>
       <div class="segmented" role="group" aria-label="What to chart">
