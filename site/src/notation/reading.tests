@@ -380,3 +380,39 @@ test "a name to be marked is read as it is in a result, and has no knot" {
 
   for text in ["", "2a", "sigma(3_1)", "a b", `a_{n+1}`] { expect read_invariant(text) fails _ }
 }
+
+// Each place in a result where a name can stand before a bracket.
+const places = [
+  "x <= §(a,b)", "§ (a) = 1", "2§(a)/3 < x", "|x - §(a)| <= 1", "x <= 2(1 + §(A # B))",
+  "for all K: §(K) <= u(K)", `x \le §(c(K)/2)`, `x <= {§}(a)`, `x <= §{n}`, "u(T(2, §(a,b))) <= 1",
+]
+
+fn in_capitals(word: Str, mask: u8) -> Text {
+  List
+    .filled_by(word.size, at => {
+      if ((mask >> at) & 1) == 1 { word[at..at + 1].upper_ascii() } else { word[at..at + 1] }
+    })
+    .join("")
+}
+
+test "a formula is refused wherever it stands, and a longer name isn't" (capitals: u8) {
+  for formula in ["max", "min", "floor", "ceil", "abs", "sqrt"] {
+    word = in_capitals(formula, capitals)
+    for place in places {
+      text = place.replace("§", word)
+      expect echo(text).starts_with("The page can't work out “{word}”")
+      expect why_not_applied(text, read_saved_statement(text))?.message == echo(text)
+      for longer in ["§tb", "x§", "§_g", "g_§", `g_{§}`, `§_{1}`, "§'", "§2", "§₁"] {
+        expect read_statement(place.replace("§", longer.replace("§", word))) succeeds
+      }
+    }
+
+    for text in [`x <= \§(a,b)`, `x <= \§{n}`, "x <= §[a,b]", `x <= §{a,b}`] {
+      expect echo(text.replace("§", word)).starts_with("The page can't work out “{word}”")
+    }
+
+    for text in ["§ <= (a + 1)", "u(§) <= § + (a)", "u(K^§(2)) <= 1", `u(K_{\§{2}}) <= 1`] {
+      expect read_statement(text.replace("§", word)) succeeds
+    }
+  }
+}
