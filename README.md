@@ -60,6 +60,10 @@ Write them as a textbook does, in a law or a plain result. The page shows a resu
 
 A comparison is also refused if its fractions are too fine to be worked out exactly. That's when, over their least common denominator, its quantities' multipliers add up to more than 9 billion, leaving out their signs. A plain number counts as a billionth of its size. So `a/997 + b/991 + c/983 + d/977 <= 1` is taken, but not with `+ e/971` too.
 
+### A limit on formulas
+
+The page can't work out `max`, `min`, `floor`, `ceil`, `abs` or `sqrt`. A result is refused if one of them, in capitals or not, is the whole name before a bracket, as in `x <= Max(a,b)` or `x <= sqrt{n}`, or before a round bracket inside a knot's name. Other names are taken, such as `maxtb(3_1)`, `min_g(3_1)` and a plain `max`. So any other function, such as `gcd(a,b)`, is just one more unknown.
+
 ### Signs
 
 A value is 0 or more, unless you mark its name as signed. To do that, type the name, such as `sigma` or `n`, in the Signed panel, and press Mark as signed. That panel lists the signed names, and pressing one unmarks it. The form also offers to mark a name when one of a result's comparisons gives that quantity alone a bound below 0, as `s = -2`, `-4 <= s` and `|s| <= 1` do.
@@ -88,7 +92,7 @@ A law's variable has to be a whole knot or summand, with or without a star, sinc
 
 Log such a result knot by knot, as in `u(-5_1) = u(5_1)`, or choose another letter if you meant something fixed, as in `for all J: u(J # K11n34) <= u(J) + 1`. The name of an invariant, or of a quantity with no knot, is never filled in. One that only contains the letter is allowed and stays fixed, so `genus(n)` and `w_{Kh}(K)` work as you'd expect, but `a_{2n}` is one fixed number even under `for all n`.
 
-A saved or exported diary that has such a law, a result with such braces, or a bracketed sum of over 6 knots, still opens, with every entry. That entry is marked "not applied", with the reason, and a search for those words finds it. It can be retracted, but on no day does it give a bound, a contradiction or advice, or bring in a value or a knot.
+A saved or exported diary that has such a law, a result with such a formula or such braces, or a bracketed sum of over 6 knots, still opens, with every entry. That entry is marked "not applied", with the reason, and a search for those words finds it. It can be retracted, but on no day does it give a bound, a contradiction or advice, or bring in a value or a knot.
 
 ## The rules, and what's proved
 

@@ -41,6 +41,7 @@ pub data Mistake { message: Text }
 pub fn read_statement(text: Str) -> Statement fails Mistake {
   check_commands(text)
   check_frac(text)
+  if formula_in(text) is some(mistake) { fail mistake }
   if misused_braces(text) is some(mistake) { fail mistake }
   statement = parse(text)
   if misused_variable(statement) is some(mistake) { fail mistake }
@@ -70,7 +71,8 @@ pub fn read_invariant(text: Str) -> Text fails Mistake {
 
 // Why a saved result, which was read as this statement, can't be applied.
 pub fn why_not_applied(text: Str, statement: Statement) -> Mistake? {
-  misused_braces(text)
+  formula_in(text)
+    else misused_braces(text)
     else stray_bracket(statement)
     else misused_variable(statement)
     else overlong_sum(statement)
@@ -120,6 +122,35 @@ fn with_knots_marked(plain: Str) -> List<(Char, Bool)> {
   }
 
   marked
+}
+
+const formulas = ["max", "min", "floor", "ceil", "abs", "sqrt"]
+
+// Any word before a bracket is read as an invariant, so max(a, b) would be a new unknown.
+fn formula_in(text: Str) -> Mistake? {
+  plain = without_braces(text).lower_ascii()
+  if not formulas.any(formula => plain.contains(formula)) { return none }
+  var word = "", is_after_space = false
+  for (char, is_in_knot) in with_knots_marked(with_plain_signs(text)) {
+    is_bracket = char == '(' or (char is '{' | '[' and not is_in_knot)
+    if is_bracket and formulas.has(word.lower_ascii()) {
+      return Mistake {
+        message: "The page can't work out “{word}”. Say it with sums, multiples and absolute values,"
+          + " as in |a - b| <= c/2, or choose another name if you meant an invariant.",
+      }
+    }
+
+    if char is '{' | '}' | '\\' { continue }
+    if is_after_space and not char.is_space() { word.clear() }
+    is_after_space = char.is_space()
+    if unicode.is_letter(char) or (not word.is_empty() and (can_be_in_word(char) or char == '^')) {
+      word.push_char(char)
+    } else if not is_after_space {
+      word.clear()
+    }
+  }
+
+  none
 }
 
 // Outside a knot's name, braces are dropped, so a sign inside them would split what they held

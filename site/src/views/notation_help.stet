@@ -42,7 +42,7 @@ pub view NotationHelp(on.pick: Text) {
         "A number from 1 to 1,000 can multiply or divide a term, an absolute value or a sum in round"
         " brackets, as in 3c(K)/2, 2|a - b| or 2(g(K) + 1). Division is exact. Write a/2, and not"
         " 1/2a. An absolute value makes up a whole side, and brackets or bars can't hold more of"
-        " them, apart from a knot's."
+        " them, apart from a knot's. The page can't work out max, min, floor, ceil, abs or sqrt."
       </small>
       <small class="muted">
         "A final * or ^* means a mirror image, so K** is K, and (A # B)* is A* # B*. What an"
