@@ -28,6 +28,8 @@ The page opens on an example, which is kept apart from your own diary. As you ty
 - Choose an entry to see what rests on it, and to retract it, reinstate it, or mark it as proved or tentative.
 - Slide the chart back to see an earlier day. A retraction counts from the day on which it's made.
 
+In a large diary, the chart and "What to prove next" follow a while after each change, and say that they're working. You can type, log and retract meanwhile. No advice is shown until it's complete, and each change starts it again. With 1,288 knots that are linked by crossing changes, or 30 sums of six knots under three laws about sums, an import, an entry or a reload took under 2 seconds in Chromium. The advice followed in about 7 and 40 seconds. It's slower during a contradiction, and all but stops while the tab is hidden.
+
 Some LaTeX is understood, such as `\leq` and `10_{11}`, but not `\left`. A `#` makes a connected sum only at the top of a knot's name. Inside a longer name's brackets or braces, as in `u(\overline{3_1 # 5_1})`, or beside a second argument, as in `d(5_1, 3_1 # 4_1)`, it's just part of one name, which keeps its order.
 
 Outside a knot's name, braces are dropped, so a result is refused if it has a plus, a minus or a slash inside them, as `a_{n+1} <= 5`, `a - {b + c} <= 4` and `a_{n/2} <= 5` do.
@@ -43,8 +45,10 @@ Two spellings are the same knot only in these ways, and those under Mirror image
 - **Braces after `_` or `^` can be left out** around one whole number or one word, which may have a sign: `10_{11}` is `10_11`, and `S^{3}_{-1}` is `S^3_-1`. Without braces, a subscript takes all the digits or letters that follow, but stops at a letter after a digit. So `K_{1}2` isn't `K_12`, and `K_{2n}` isn't `K_2n`. It takes in a further subscript too, so `W_3_1` is `W_{3_1}`. `^{*}` is `^*`, and `^{**}` is `^**`.
 - **Braces around a whole knot or summand only group it,** so `{3_1 # 4_1}^*` is `3_1* # 4_1*`. Around a sum, braces and square brackets are the same as round ones, even inside a longer name.
 - **The order of a sum doesn't count.**
-- **Spaces don't count** at either end, just inside braces, or beside a round bracket, a minus or a sum's `#`, or beside a comma except as above. Elsewhere, several are the same as one.
+- **Spaces don't count** at either end, just inside braces, before a final star, or beside a round bracket, a minus or a sum's `#`, or beside a comma except as above. Elsewhere, several are the same as one.
 - **Some signs can be typed in two ways:** `₁₂` is `_12`, `−` is `-`, `\#` is `#`, `\sigma` is `σ`, and `\tau` is `τ`.
+
+Saved diaries are read by these rules. Try once wrote names without their braces. Its `T₂,3` is still `T_{2,3}`, but a saved `K_n+1` or `T₂,2n+1` now has a row of its own, and its `K₁,2` isn't `K_1, 2`. If you meant the other name, retract that entry and log it again.
 
 ### Halves and multiples
 
@@ -121,7 +125,8 @@ These are proved:
 
 These are only tested:
 
-- Reading what's typed. Generated results, with brackets, bars and divisors, are typed out in two spellings, and their rules are compared with plain arithmetic on all small numbers. So are sums in braces, unless they're refused. Generated names that mean different things have to be shown differently.
+- Reading what's typed. Generated results, with brackets, bars and divisors, are typed out in two spellings, and their rules are compared with plain arithmetic on all small numbers. So are sums in braces, unless they're refused. Generated names that mean different things have to be shown differently, as does every short name with braces. Knots with all sorts of things in their braces have to have sums and a mirror image, but not with a second argument. Each formula's name is tried in each place where a name can stand.
+- That what Try writes is about the value that it suggested, on generated odd names.
 - That a result is shown in the form in which it was typed, on those generated results too.
 - Which fractions are refused as too fine, and that the rest overflow nothing. Generated sums with large divisors are tried on values up to a billion.
 - That respelling a knot changes no finding. Generated sums with stars and brackets have to be read as the knots that were meant, and generated diaries are compared with respelled copies, day by day.
@@ -134,6 +139,7 @@ These are only tested:
 - The warning that a value rests on a source of a contradiction.
 - That a change of status leaves an earlier day's findings alone, and that moving from day to day gives what starting afresh does.
 - That logging an improvement settles just the open values that it promised, and that no other bound does better. Both are tried by really logging bounds in small generated diaries.
+- That the search for advice, with its short cuts, gives just what a plain search does, on generated diaries. That the page answers while it searches, and shows only complete advice about the diary as it stands, is tested with a stopwatch that makes all work slow. The times above were measured by hand.
 - The history and the announcements, on generated diaries too.
 - Saving, the offer to mark a name, the questions before a mark changes a range or anything is lost, the date that the page gives to a change, and all that's drawn.
 
@@ -167,6 +173,7 @@ These are checked as the page runs:
 | notation/ | Reading, printing and multiplying out results |
 | research/ | The diary, its translation into rules, and its findings, history and advice |
 | desk.stet | The page's state |
+| pacing.stet | The slices of time in which long work is done |
 | views/ | What's drawn |
 
 The page uses Stet's look, data table, dialogs, toasts, popover, combobox and file button. Stet has no part for charts, so those are plain SVG. These parts were left:

@@ -1,5 +1,7 @@
 # Reviews
 
+Since these reviews, all four bugs of the first have been fixed, and bugs 1, 2 and 4 of the second. `max` and `floor` are now refused. The second's bug 3 and the other gaps are still open.
+
 ## 2027-01-09, at 2eba11f (after "Halves and multiples")
 
 I read the program's code, and drove the release build in Chromium.

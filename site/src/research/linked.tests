@@ -1,5 +1,7 @@
 // Diaries in which one bound moves a great many others.
+import ../logic/ranges { Range }
 import ./diary { Diary, Mark }
+import ./findings { Findings }
 import ./helpers { march, with_signs }
 
 const genus_laws: List<Text> = ["for all K: g_4(K) <= u(K)", "for all K: |sigma(K)|/2 <= g_4(K)"]
@@ -43,4 +45,14 @@ pub fn long_sums(count: Int, length: Int = 6) -> Diary {
       + knots.map(knot => "u(9_{knot}) <= 3")
       + sums[..count].map(sum => "u({sum.map(knot => "9_{knot}").join(" # ")}) >= 2")
   )
+}
+
+test "in the table of linked knots, each signature is settled, and all else is at least 1" {
+  set_time_limit(120s)
+  findings = Findings(linked_knots(1288), march(31))
+  for case in findings.cases() {
+    is_signature = findings.theory.names[case.quantity].invariant == "σ"
+    expect case.proved
+      == if is_signature { Range { lower: -2, upper: -2 } } else { Range { lower: 1 } }
+  }
 }
