@@ -28,7 +28,7 @@ The page opens on an example, which is kept apart from your own diary. As you ty
 - Choose an entry to see what rests on it, and to retract it, reinstate it, or mark it as proved or tentative.
 - Slide the chart back to see an earlier day. A retraction counts from the day on which it's made.
 
-In a large diary, the chart and "What to prove next" follow a while after each change, and say that they're working. You can type, log and retract meanwhile. No advice is shown until it's complete, and each change starts it again. With 1,288 knots that are linked by crossing changes, or 30 sums of six knots under three laws about sums, an import, an entry or a reload took under 2 seconds in Chromium. The advice followed in about 7 and 40 seconds. It's slower during a contradiction, and all but stops while the tab is hidden.
+In a large diary, the chart and "What to prove next" follow a while after each change, and say that they're working. You can type, log and retract meanwhile. No advice is shown until it's complete, and each change starts it again. With 1,288 knots that are linked by crossing changes, or 30 sums of six knots under three laws about sums, an import, an entry or a reload took under 2 seconds in Chromium. The advice followed in about 7 and 40 seconds. It takes longer during a contradiction, and in a hidden tab, whose timers the browser slows.
 
 Some LaTeX is understood, such as `\leq` and `10_{11}`, but not `\left`. A `#` makes a connected sum only at the top of a knot's name. Inside a longer name's brackets or braces, as in `u(\overline{3_1 # 5_1})`, or beside a second argument, as in `d(5_1, 3_1 # 4_1)`, it's just part of one name, which keeps its order.
 

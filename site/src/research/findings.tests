@@ -123,7 +123,7 @@ test "a sum that's only part of a name doesn't make two quantities one" {
 
   // Nor is the mirror image of a sum the same as a sum with one mirror image in it.
   expect summary(diary_of([`u(\overline{7_1 # 7_1}) = 6`, `u(7_1 # \overline{7_1}) <= 5`]))
-    == [`u(\overline(7_1 # 7_1)) 6..6 settled`, `u(7_1 # \overline7_1) 0..5 open`]
+    == [`u(\overline(7_1 # 7_1)) 6..6 settled`, `u(7_1 # \overline{7_1}) 0..5 open`]
 }
 
 test "one of a law's variables can contain the other" {

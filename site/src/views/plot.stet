@@ -4,7 +4,8 @@ import ../desk
 import ../notation/names { with_minus }
 import ./scales { Period }
 
-// While the history is being replayed, it may still be another diary's, and begin after this one ends.
+// While the history is being replayed, it may still be another diary's, and begin after this one
+// ends.
 pub live whole_diary = Period {
   first: min(desk.history.first()?.day else desk.last_day, desk.last_day),
   last: desk.last_day,

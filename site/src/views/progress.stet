@@ -26,7 +26,9 @@ pub view Progress() {
       <hgroup>
         <h2>
           "The gaps over time"
-          if desk.is_replaying { <small class="working" role="status">"Working out the chart…"</small> }
+          if desk.is_replaying {
+            <small class="working" role="status">"Working out the chart…"</small>
+          }
         </h2>
         <p>"A gap is upper − lower. New questions and retractions add to the total."</p>
       </hgroup>
