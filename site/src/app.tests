@@ -1,7 +1,7 @@
 import json
 import test_tabs { becomes_true, css, open_tab, role, wait }
-import ./research/diary { Mark }
-import ./research/years { years_of_work }
+import ./research/helpers { log_on }
+import ./research/large_diaries { years_of_work }
 import ./steps { log, open_diary, toast, values }
 
 with test_tabs
@@ -119,7 +119,7 @@ test "a law that's typed the wrong way round doesn't freeze years of work" {
   var diary = years_of_work(1100)
   months_ago = diary.days()[1000]
   for law in ["for all K: b(K) < t(K)", "for all K: t(K) < b(K)"] {
-    _ = diary.log(law, "", Mark { day: months_ago, status: :tentative })
+    _ = log_on(edit diary, months_ago, "?{law}")
   }
 
   tab = open_diary([])

@@ -7,7 +7,7 @@ import ./pacing { Stopwatch }
 import ./research/diary { read_diary }
 import ./research/findings { Findings }
 import ./research/helpers { diary_of, file_of }
-import ./research/linked { linked_knots, long_sums }
+import ./research/large_diaries { linked_knots, long_sums }
 import ./research/plain_advice { plain_improvements }
 import ./steps { import_text, log, mark, open_diary, toast }
 

@@ -1,4 +1,4 @@
-import ./names { Name }
+import ./helpers { name_in }
 import ./reading { read_statement }
 
 const knots = ["3_1", "-5_1", "T(3,4)", `T_{3,4}`, "m(A # B)", "-(A # B)", "(2,3)", "K'"]
@@ -9,10 +9,6 @@ type Star = Int where 0 <= it < 4
 
 // A way to write a sum, from the inside out. Each move changes all that's been written so far.
 type Move = bracket | mirror(Star) | add_before(Which, Bool) | add_after(Which, Bool)
-
-fn name_in(text: Str) -> Name {
-  read_statement("u({text}) = 1").names()[0] catch _ { panic("{text} can't be read") }
-}
 
 test "a sum with any stars and brackets has just the knots and mirror images that were meant" (
   first: Which,
@@ -34,9 +30,13 @@ test "a sum with any stars and brackets has just the knots and mirror images tha
     }
   }
 
-  summands = meant.map(it => Summand { name: name_in(knots[it.0]).knot.typed(), is_mirrored: it.1 })
-  expect name_in(text).knot.summands == summands.sorted()
-  expect name_in(names.lower_digits(name_in(text).knot.typed())) == name_in(text)
+  summands = meant.map(((which, is_mirrored)) => {
+    Summand { name: name_in("u({knots[which]})").knot.typed(), is_mirrored }
+  })
+
+  name = name_in("u({text})")
+  expect name.knot.summands == summands.sorted()
+  expect name_in(name.printed()) == name
 }
 
 test "whatever a knot is called, what's printed for it reads back the same" (picks: [u8; 9]) {

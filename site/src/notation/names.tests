@@ -1,4 +1,4 @@
-import ./reading { read_statement }
+import ./helpers { name_in }
 
 const knots = ["3_1", "-5_1", "11n34", "T(3,4)", `T_{3,4}`, "K_1_2", "K_12", "[2,3]"]
 
@@ -17,10 +17,6 @@ table Shape     | text: Str              | summed: Str {
 
 // Two ways of writing a name mean the same just if this is the same for both.
 data Meaning { shape: Shape, summands: List<Str>, others: List<Str> }
-
-fn name_in(text: Str) -> Name {
-  read_statement("{text} = 1").names()[0] catch _ { panic("{text} can't be read") }
-}
 
 fn every_name() -> List<(Name, Meaning)> {
   var found = List<(Name, Meaning)>()

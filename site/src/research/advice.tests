@@ -1,12 +1,12 @@
 import random
 import ../notation/reading { read_statement }
-import ./diary { Diary, Mark }
-import ./helpers { Sketches, diary_of, march, sketched }
-import ./linked { linked_knots, long_sums }
+import ./diary { Diary }
+import ./helpers { Sketches, diary_of, log_on, march, sketched, with_signs }
+import ./large_diaries { linked_knots, long_sums }
 import ./plain_advice { plain_improvements }
 
-fn advice(results: [Str]) -> List<Text> {
-  findings = Findings(diary_of(results), march(31))
+fn advice(results: [Str], signed: [Str] = []) -> List<Text> {
+  findings = Findings(with_signs(diary_of(results), signed), march(31))
   improvements(findings).map(it => "{findings.theory.printed(it.bound)} settles {it.settles.size}")
 }
 
@@ -31,6 +31,17 @@ test "it asks only for a bound that can be logged" {
   expect advice(["2a <= b", "a = b"]) == ["a ≤ 1000000 settles 1", "b ≤ 1000000 settles 1"]
   expect advice(["a >= 2000", "1000a <= b"]) == []
   expect advice(["b <= 1000a", "a <= 2000"]) == ["a ≤ 0 settles 1"]
+}
+
+test "advice may ask for a bound down to −1,000,000, and no further" {
+  expect advice(["s + 1000a >= 0", "a <= 1000"], signed: ["s"]) == ["s ≤ −999001 settles 1"]
+  expect advice(["s + 1000a + 999 >= 0", "a <= 1000"], signed: ["s"]) == ["s ≤ −1000000 settles 1"]
+  expect advice(["s + 1000a + 1000 >= 0", "a <= 1000"], signed: ["s"]) == []
+}
+
+test "advice may ask for a first bound on a value that has none" {
+  expect advice(["x <= y", "x <= w", "y + w + z <= -6"], signed: ["x", "y", "w"]).first()
+    == "x ≥ −3 settles 3"
 }
 
 test "it doesn't promise a value that would be in dispute" {
@@ -63,8 +74,7 @@ fn open_quantities(findings: Findings) -> List<Int> {
 // The other open values that really logging a bound settles, or none if it's set aside.
 fn settled_by_logging(before: Findings, bound: Bound) -> List<(Int, Int)>? {
   var diary: Diary = copy before.diary.value
-  mark = Mark { day: march(31), status: :proved }
-  number = diary.log(before.theory.printed(bound), "", mark) catch _ { panic("unreadable") }
+  number = log_on(edit diary, march(31), before.theory.printed(bound))
   after = Findings(diary, march(31))
   if after.sets_aside(number) { return none }
   others = open_quantities(before).filter(quantity => quantity != bound.quantity)
@@ -133,7 +143,7 @@ test "it does so for linked knots and sums too, with or without a contradiction"
   set_time_limit(120s)
   var diary = each(linked_knots(12), long_sums(4, length: 3))
   last = each("n <= 3", "u(12a_5) <= 4", "u(9_1 # 9_2) >= 5", "u(9_2) >= 4", "u(12a_7) = 0")
-  _ = diary.log(last, "", Mark { day: march(2), status: :proved })
+  _ = log_on(edit diary, march(2), last)
   expect_plain_advice(diary)
 }
 

@@ -4,18 +4,18 @@ import ./diary { Diary, Mark }
 
 pub fn march(day: Int) -> Date { Date.of(2020, 3, day) else panic("no such day") }
 
-// Logs one result a day, from the first of March. One that begins with "?" is tentative.
-pub fn diary_of(results: [Str]) -> Diary {
+// Returns the entry's number. A result that begins with "?" is logged as tentative.
+pub fn log_on(edit diary: Diary, day: Date, text: Str) -> Int {
+  mark = Mark { day, status: if text.starts_with("?") { :tentative } else { :proved } }
+  diary.log(text.strip_prefix("?") else text, "", mark) catch mistake { panic("{mistake.message}") }
+}
+
+// Logs the results from the first of March, one a day unless it's told otherwise.
+pub fn diary_of(results: [Str], days_apart: Int = 1) -> Diary {
   var diary = Diary()
   for index, text in results {
-    mark = Mark {
-      day: march(index + 1),
-      status: if text.starts_with("?") { :tentative } else { :proved },
-    }
-
-    _ = diary.log(text.strip_prefix("?") else text, "", mark) catch mistake {
-      panic("{mistake.message}")
-    }
+    day = march(1).plus_days(index * days_apart) else panic("no such day")
+    _ = log_on(edit diary, day, text)
   }
 
   diary

@@ -7,9 +7,9 @@ import ../logic/ranges { Side, has_end }
 import ../logic/review { Review }
 import ../logic/rules { Step }
 import ./advice { improvements }
-import ./diary { Diary, Mark, Status, read_diary }
+import ./diary { Diary, Status, read_diary }
 import ./findings { Case, Findings }
-import ./helpers { diary_of, march }
+import ./helpers { diary_of, log_on, march }
 
 const laws = [
   "for all J, K: u(J # K) <= u(J) + u(K)", "for all J, K: u(J # K) >= 2",
@@ -64,8 +64,7 @@ fn Drawn.diary(self, has_mirrors: Bool) -> Diary {
   var diary = Diary()
   diary.set_signed("g", has_mirrors)
   for (line, text) in lines[@turn..] + lines[..@turn] {
-    mark = Mark { day: march(line.day), status: if line.first == 2 { :tentative } else { :proved } }
-    number = diary.log(text, "", mark) catch _ { panic("unreadable") }
+    number = log_on(edit diary, march(line.day), if line.first == 2 { "?{text}" } else { text })
     if line.then is some(status) { diary.mark(number, status, march(5)) }
   }
 

@@ -37,22 +37,6 @@ test "bounds that lower each other for ever run away" {
   expect clashes.map(clash => (clash.entry, clash.fault)) == [(3, :runaway)]
 }
 
-fn advice(signed: [Str], results: [Str]) -> List<Text> {
-  findings = findings_of(signed, results)
-  improvements(findings).map(it => "{findings.theory.printed(it.bound)} settles {it.settles.size}")
-}
-
-test "advice may ask for a bound down to −1,000,000, and no further" {
-  expect advice(["s"], ["s + 1000a >= 0", "a <= 1000"]) == ["s ≤ −999001 settles 1"]
-  expect advice(["s"], ["s + 1000a + 999 >= 0", "a <= 1000"]) == ["s ≤ −1000000 settles 1"]
-  expect advice(["s"], ["s + 1000a + 1000 >= 0", "a <= 1000"]) == []
-}
-
-test "advice may ask for a first bound on a value that has none" {
-  expect advice(["x", "y", "w"], ["x <= y", "x <= w", "y + w + z <= -6"]).first()
-    == "x ≥ −3 settles 3"
-}
-
 type Which = Int where 0 <= it <= 3
 type Weight = Int where -2 <= it <= 2
 type Slack = Int where 0 <= it <= 1

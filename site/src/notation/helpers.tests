@@ -1,0 +1,7 @@
+import ./names { Name }
+import ./reading { read_statement }
+
+// How the page reads a quantity, such as u(3_1).
+pub fn name_in(quantity: Str) -> Name {
+  read_statement("{quantity} = 1").names()[0] catch _ { panic("{quantity} can't be read") }
+}
