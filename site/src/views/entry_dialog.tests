@@ -39,23 +39,6 @@ test "a tentative entry is reinstated as tentative, and settles a value only onc
   expect values(tab) == ["a 2 ∞ ∞ Tentative"]
 }
 
-test "a saved law that isn't applied says why, and stays so whatever it's marked" {
-  tab = open_diary([])
-  import_text(tab, file_of(["f(3) = 3", "f(5) <= 9", "?for all n: f(n) = n"]))
-  reason = "Not applied: “n” is the law's variable, so it can't stand alone as a quantity."
-    + " Log the result knot by knot, or choose another letter if you meant something fixed."
-  steps = [
-    ("Mark as proved", "not applied"), ("Retract", "retracted"), ("Reinstate", "not applied"),
-  ]
-  for (button, tag) in steps {
-    tab.click(css("#entry-3"))
-    expect tab.texts(css(".entry-dialog .reason")) == [reason]
-    tab.click(button)
-    expect tab.texts(css("#entry-3 .tag")) == [tag] and tab.texts(css(".reason")) == [reason]
-    expect values(tab) == ["f(3) 3 3 0 Settled", "f(5) 0 9 9 Open"]
-  }
-}
-
 test "a note is kept, even if the dialog is left by Escape" {
   tab = open_diary(["a <= 2"])
   tab.click(css("#entry-1"))

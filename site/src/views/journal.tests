@@ -1,6 +1,5 @@
 import test_tabs { css, open_tab }
-import ../research/helpers { file_of }
-import ../steps { import_text, open_diary, toast }
+import ../steps { open_diary, toast }
 
 with test_tabs
 
@@ -22,13 +21,6 @@ test "an entry is found by its knot, its note or its status" {
     tab.type("Search the diary", query)
     expect tab.texts(css(".entry-number")).join(" ") == numbers
   }
-}
-
-test "the laws that aren't applied can be searched for" {
-  tab = open_diary([])
-  import_text(tab, file_of(["for all K: u(-K) = u(K)", "for all K: g(K) <= u(K)", "u(-K) = 1"]))
-  tab.type("Search the diary", "not applied")
-  expect tab.texts(css(".entry-number")) == ["#1"]
 }
 
 test "a long list of settled values is cut short, until the rest is asked for" {

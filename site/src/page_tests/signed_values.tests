@@ -1,6 +1,6 @@
-// Negative values, as the page shows them.
+// Signed values, which may be negative, as the page shows them.
 import test_tabs { css }
-import ./steps { chain, log, log_days_ago, mark, open_signed, toast, values }
+import ../steps { chain, log, log_days_ago, mark, open_signed, toast, values }
 
 with test_tabs
 

@@ -1,7 +1,6 @@
 // Halves and multiples, as the page shows them.
 import test_tabs { css, open_tab, wait }
-import ./research/helpers { file_of }
-import ./steps { chain, import_text, log, open_diary, open_signed, values }
+import ../steps { chain, import_text, log, open_diary, open_signed, values }
 
 with test_tabs
 
@@ -45,29 +44,6 @@ test "a strict comparison of fractions rules out just the equal case" {
   tab = open_signed(["s"], ["a/2 < 2", "1/3 < b/3", "-7/2 < s < -1/2", "2x = 7/2"])
   expect values(tab)[..3] == ["a 0 3 3 Open", "b 2 ∞ ∞ Open", "s −3 −1 2 Open"]
   expect tab.texts(css("#entry-4 .tag")) == ["set aside"]
-}
-
-test "what the page can't take is refused with a reason, and the diary stays empty" {
-  tab = open_diary([])
-  for (text, reason) in [
-    ("a/0 <= 1", "A divisor has to be a whole number from 1 to 1,000."),
-    ("a/1001 <= 1", "A divisor has to be a whole number from 1 to 1,000."),
-    ("a/b <= 1", "can't divide by a quantity"),
-    ("1/2a <= 1", "can be read two ways"),
-    ("|a|/2 + 1 <= b", "has to make up a whole side"),
-    ("2(a + 3(b + 1)) <= 9", "can't hold further brackets or bars"),
-  ] {
-    log(tab, text)
-    expect tab.has_text(css("form [role=alert]"), reason) and tab.count(css(".entry")) == 0
-  }
-}
-
-test "a slash in a saved knot's name is still part of that name" {
-  tab = open_diary([])
-  import_text(tab, file_of(["u(7/3) <= 2", "u(K(7/3)) = 1"]))
-  expect values(tab) == ["u(7/3) 0 2 2 Open", "u(K(7/3)) 1 1 0 Settled"]
-  log(tab, "u(7/3)/2 >= 1")
-  expect values(tab) == ["u(7/3) 2 2 0 Settled", "u(K(7/3)) 1 1 0 Settled"]
 }
 
 test "a law with a half is shown as it was written, after a reload and an import too" {

@@ -1,7 +1,6 @@
-// Names that are easy to misread, as the page shows them.
+// Which spellings of a knot share a row on the page, and which stay apart.
 import test_tabs { css }
-import ./research/helpers { file_of }
-import ./steps { import_text, log, open_diary, open_signed, values }
+import ../steps { log, open_diary, open_signed, values }
 
 with test_tabs
 
@@ -75,26 +74,7 @@ test "a knot with a comma in its braces has a mirror image" {
   expect tab.texts(css(".entry .tag")) == ["set aside", "proved", "proved"]
 }
 
-test "a formula isn't taken for an invariant" {
-  tab = open_diary([])
-  for (text, name) in [
-    ("u(A # B) >= max(u(A), u(B))", "max"),
-    ("u(7_4) <= floor(c(7_4)/2)", "floor"),
-    ("x <= Max(a,b)", "Max"),
-  ] {
-    log(tab, text)
-    expect tab.has_text(css("form [role=alert]"), "The page can't work out “{name}”")
-    expect tab.count(css(".entry")) == 0
-  }
-
-  for text in ["maxtb(3_1) <= 3", "min_g(3_1) <= 3", "max <= 3"] { log(tab, text) }
-  expect values(tab) == ["max 0 3 3 Open", "maxtb(3₁) 0 3 3 Open", "min_g(3₁) 0 3 3 Open"]
-}
-
-test "a saved diary keeps what Try wrote for a torus knot, and doesn't apply a formula" {
-  tab = open_diary([])
-  import_text(tab, file_of([`u(T_{2,3}) <= 1`, "u(T₂,3) ≥ 1", "x <= max(a,b)"]))
-  expect values(tab) == ["u(T₂,3) 1 1 0 Settled"]
-  expect tab.texts(css(".entry .tag")) == ["not applied", "proved", "proved"]
-  expect tab.has_text(css(".entry .reason"), "Not applied: The page can't work out “max”")
+test "a star after a second argument isn't taken for a mirror image of both" {
+  tab = open_diary(["for all K: d(K*) = d(K)", "d(3_1, 5_1) = 1", "d(3_1, 5_1*) <= 3"])
+  expect values(tab) == ["d(3₁,5₁) 1 1 0 Settled", "d(3₁,5₁*) 0 3 3 Open"]
 }

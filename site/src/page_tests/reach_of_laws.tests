@@ -1,6 +1,6 @@
-// A law reaches a knot only through an entry that names it.
+// Which knots a law reaches on the page. It reaches a knot only through an entry that names it.
 import test_tabs { BrowserTab, css, wait }
-import ./steps { chain, log, log_days_ago, mark, open_diary, toast, values }
+import ../steps { chain, log, log_days_ago, mark, open_diary, toast, values }
 
 with test_tabs
 

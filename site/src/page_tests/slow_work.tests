@@ -3,13 +3,13 @@ import json
 import random
 import test_tabs { BrowserTab, css, wait }
 import time { Date }
-import ./pacing { Stopwatch }
-import ./research/diary { read_diary }
-import ./research/findings { Findings }
-import ./research/helpers { diary_of, file_of }
-import ./research/large_diaries { linked_knots, long_sums }
-import ./research/plain_advice { plain_improvements }
-import ./steps { import_text, log, mark, open_diary, toast }
+import ../pacing { Stopwatch }
+import ../research/diary { read_diary }
+import ../research/findings { Findings }
+import ../research/helpers { diary_of, file_of }
+import ../research/large_diaries { linked_knots, long_sums }
+import ../research/plain_advice { plain_improvements }
+import ../steps { import_text, log, mark, open_diary, toast }
 
 // Makes all work slow, by being 20 ms later at each reading.
 type SlowStopwatch { time: Int = 0 }
@@ -46,7 +46,7 @@ test "a table of knots that are linked by crossing changes doesn't freeze the pa
   expect best_after_working(tab, 2578) == ["u(12a₁) ≤ 1", "would settle 1 other"]
 }
 
-test "nor do long connected sums" {
+test "long connected sums don't freeze the page" {
   set_time_limit(1200s)
   tab = open_diary([])
   import_text(tab, json.encode(long_sums(30)))
@@ -67,7 +67,7 @@ fn plain_goals(tab: BrowserTab) -> List<Text> {
 
 type Move = bound | bound_in_other_tab | retract | look_back | pause
 
-test "whatever is done while it works, the page never waits, and shows only whole, fresh advice" {
+test "whatever is done during a search, the page never waits, and shows only whole, fresh advice" {
   set_time_limit(300s)
   seed = each(0..4)
   var rng = random.new(seed), moves = Move.all[..] + Move.all
@@ -101,7 +101,7 @@ test "whatever is done while it works, the page never waits, and shows only whol
 
 const twenty_days = List.filled_by(20, index => "a <= {20 - index}")
 
-test "a chart whose days are slow follows too, and says so" {
+test "a chart whose days are slow follows each change, and says that it's working" {
   tab = open_diary([])
   import_text(tab, json.encode(diary_of(twenty_days.map(text => text[..]))))
   expect tab.texts(css(".progress .working")) == ["Working out the chart…"]
