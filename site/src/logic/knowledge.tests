@@ -58,7 +58,7 @@ test "bounds that multiply each other are stopped before they overflow" {
   expect clashes.map(clash => clash.fault) == [:runaway]
 }
 
-test "bounds run away downwards too, one at a time or by multiples" {
+test "bounds run away downwards, one at a time or by multiples" {
   times = each(1, 1000)
   (knowledge, clashes) = offer(
     [at_most([1, 0, 0], -5), at_most([-times, 1, 0], -1), at_most([1, -times, 0], -1)],

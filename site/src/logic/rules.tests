@@ -33,7 +33,7 @@ test "a rule adds nothing if a bound is missing, or its conclusion is known" {
   expect doubling.rule_for(0, 7).apply([Range { lower: 3 }, Range { lower: 4 }]) is none
 }
 
-test "a negative lower bound is rounded up too" {
+test "a negative lower bound is rounded up" {
   expect doubling.rule_for(0, 7).apply([Range {}, Range { lower: -4 }])?.bound.value == -1
 }
 

@@ -5,3 +5,8 @@ import ./reading { read_statement }
 pub fn name_in(quantity: Str) -> Name {
   read_statement("{quantity} = 1").names()[0] catch _ { panic("{quantity} can't be read") }
 }
+
+// A result as the page shows it, or why it's refused.
+pub fn echo(text: Str) -> Text {
+  read_statement(text).printed() catch mistake { mistake.message }
+}

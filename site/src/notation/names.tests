@@ -1,4 +1,10 @@
+// Names that mean different things are shown differently, and what's shown reads back the same.
+import random
+import ../logic/ranges { Bound }
+import ../research/findings { Findings }
+import ../research/helpers as diaries { diary_of, march }
 import ./helpers { name_in }
+import ./reading { read_statement }
 
 const knots = ["3_1", "-5_1", "11n34", "T(3,4)", `T_{3,4}`, "K_1_2", "K_12", "[2,3]"]
 
@@ -116,6 +122,51 @@ test "a second argument keeps everything as one name, which is like no other" {
         meaning = (first, text.replace("{knot},", "§"))
         expect meanings.get_or_insert(name.printed(), meaning) == meaning
       }
+    }
+  }
+}
+
+test "whatever a knot is called, what's printed for it reads back the same" (picks: [u8; 9]) {
+  symbols = ["A", "B", "(", "(", ")", ")", "#", "*", "*", "^", ",", " ", "-", "_1"]
+  text = picks.map(pick => symbols[Int(pick) % symbols.size]).join("")
+  for end in 1..=text.size {
+    statement = read_statement("u(({text[..end]})*) = u({text[..end]})") catch _ { continue }
+    expect read_statement(statement.printed()) == statement
+  }
+}
+
+const scraps = [
+  "K", "T", "1", "23", "_", "_", "^", "*", ",", ",", " ", "-", "'", "#", "(", ")", "[", "]",
+  `{`, `}`, `\`, "₁", "for", " all", `\sig`, "ma", `_{`, `^{`,
+]
+
+const wrappers = ["§", "§", "§", `_{§}`, `^{§}`, `{§}`, "(§)", "[§]"]
+
+fn odd_name(edit rng: random.Rng) -> Text {
+  var name = ""
+  for _ in 0..=rng.below(4) {
+    inside = List.filled_by(1 + rng.below(3), _ => scraps[rng.below(scraps.size)]).join("")
+    name.add(wrappers[rng.below(wrappers.size)].replace("§", inside))
+  }
+
+  name
+}
+
+test "a bound is printed so that it's about the very same value, however odd the knot's name" (
+  seed: u32,
+) {
+  set_time_limit(120s)
+  var rng = random.new(seed)
+  for _ in 0..40 {
+    summands = List.filled_by(1 + rng.below(2), _ => odd_name(edit rng))
+
+    // The law brings in each part of a sum.
+    text = "u(({summands.join(" # ")})*) <= u({summands.join("#")})"
+    _ = read_statement(text) catch _ { continue }
+    theory = Findings(diary_of(["for all X: g(X) <= u(X)", text]), march(31)).theory.value
+    for quantity, name in theory.names {
+      goal = theory.printed(Bound { quantity, side: :upper, value: 1 })
+      expect (text, read_statement(goal).names()) == (text, [name])
     }
   }
 }

@@ -1,5 +1,3 @@
-import random
-import ../notation/reading { read_statement }
 import ./diary { Diary }
 import ./helpers { Sketches, diary_of, log_on, march, sketched, with_signs }
 import ./large_diaries { linked_knots, long_sums }
@@ -16,17 +14,17 @@ test "the improvement that settles most comes first, and its own quantity isn't 
   ]
 }
 
-test "it asks for no more than is needed, even of a quantity with no upper bound" {
+test "advice asks for no more than is needed, even of a quantity with no upper bound" {
   expect advice(["a >= 1", "3a <= b"]) == ["b ≤ 5 settles 1"]
 }
 
-test "it doesn't suggest a bound that would make a contradiction" {
+test "advice doesn't suggest a bound that would make a contradiction" {
   // If a were 0, then b and c would be too.
   expect advice(["b <= a", "c <= a", "b + c >= 2", "a <= 9"])
     == ["a ≤ 1 settles 2", "b ≥ 9 settles 1", "c ≥ 9 settles 1"]
 }
 
-test "it asks only for a bound that can be logged" {
+test "advice asks only for a bound that can be logged" {
   // Any upper bound at all would halve its way down to 0.
   expect advice(["2a <= b", "a = b"]) == ["a ≤ 1000000 settles 1", "b ≤ 1000000 settles 1"]
   expect advice(["a >= 2000", "1000a <= b"]) == []
@@ -44,25 +42,25 @@ test "advice may ask for a first bound on a value that has none" {
     == "x ≥ −3 settles 3"
 }
 
-test "it doesn't promise a value that would be in dispute" {
+test "advice doesn't promise a value that would be in dispute" {
   expect advice(["a <= 3", "b <= a + c", "b >= 3"]).has("c ≤ 0 settles 2")
   expect advice(["a <= 3", "a >= 4", "b <= a + c", "b >= 3"]) == []
   expect advice(["a <= 3", "a >= 4", "b <= a + c", "d <= b", "d >= 3"]) == ["b ≤ 3 settles 1"]
 }
 
-test "it doesn't suggest a bound that a set-aside entry contradicts" {
+test "advice doesn't suggest a bound that a set-aside entry contradicts" {
   // c ≤ 2 would give a ≤ 2, which is against a ≥ 4, and so d = 2 would be in dispute.
   expect advice(["a <= 3", "a <= c", "2 <= d <= c"]) == ["c ≤ 2 settles 1"]
   expect advice(["a <= 3", "a <= c", "2 <= d <= c", "a >= 4"]) == []
 }
 
-test "the values that it would settle are in the order in which proved entries mention them" {
+test "the values that advice would settle are in the order in which proved entries mention them" {
   findings = Findings(diary_of(["?c >= 0", "b <= a", "c <= a"]), march(31))
   expect improvements(findings)[0].settles.map(it => findings.theory.names[it.0].typed())
     == ["b", "c"]
 }
 
-test "it doesn't rely on a tentative relation" { expect advice(["a <= 1", "?a = b"]) == [] }
+test "advice doesn't rely on a tentative relation" { expect advice(["a <= 1", "?a = b"]) == [] }
 
 type Small = Int where 0 <= it <= 3
 data Link { left: Small, right: Small, weight: Small, extra: Small }
@@ -105,7 +103,9 @@ test "no bound that could be logged does better than the advice" (links: [Link; 
   expect best == best_by_logging(diary)
 }
 
-test "nor does one do better beside tentative, unbounded or disputed values" (sketches: Sketches) {
+test "no bound beats the advice beside tentative, unbounded or disputed values" (
+  sketches: Sketches,
+) {
   set_time_limit(120s)
   diary = sketched(sketches, has_signs: each(false, true))
   best = improvements(Findings(diary, march(31))).first()?.settles.size else 0
@@ -134,77 +134,15 @@ fn expect_plain_advice(diary: Diary) {
   }
 }
 
-test "the search finds just what a plain one does" (sketches: Sketches) {
+test "the search for advice finds just what a plain one does" (sketches: Sketches) {
   set_time_limit(120s)
   expect_plain_advice(sketched(sketches, has_signs: each(false, true)))
 }
 
-test "it does so for linked knots and sums too, with or without a contradiction" {
+test "advice on linked knots and sums is a plain search's, with or without a contradiction" {
   set_time_limit(120s)
   var diary = each(linked_knots(12), long_sums(4, length: 3))
   last = each("n <= 3", "u(12a_5) <= 4", "u(9_1 # 9_2) >= 5", "u(9_2) >= 4", "u(12a_7) = 0")
   _ = log_on(edit diary, march(2), last)
   expect_plain_advice(diary)
-}
-
-const scraps = [
-  "K",
-  "T",
-  "1",
-  "23",
-  "_",
-  "_",
-  "^",
-  "*",
-  ",",
-  ",",
-  " ",
-  "-",
-  "'",
-  "#",
-  "(",
-  ")",
-  "[",
-  "]",
-  `{`,
-  `}`,
-  `\`,
-  "₁",
-  "for",
-  " all",
-  `\sig`,
-  "ma",
-  `_{`,
-  `^{`,
-]
-
-const wrappers = ["§", "§", "§", `_{§}`, `^{§}`, `{§}`, "(§)", "[§]"]
-
-fn odd_name(edit rng: random.Rng) -> Text {
-  var name = ""
-  for _ in 0..=rng.below(4) {
-    inside = List.filled_by(1 + rng.below(3), _ => scraps[rng.below(scraps.size)]).join("")
-    name.add(wrappers[rng.below(wrappers.size)].replace("§", inside))
-  }
-
-  name
-}
-
-test "a bound is printed so that it's about the very same value, however odd the knot's name" (
-  seed: u32,
-) {
-  set_time_limit(120s)
-  var rng = random.new(seed)
-  for _ in 0..40 {
-    knots = List.filled_by(1 + rng.below(2), _ => odd_name(edit rng))
-
-    // The law brings in each part of a sum.
-    text = "u(({knots.join(" # ")})*) <= u({knots.join("#")})"
-    _ = read_statement(text) catch _ { continue }
-    theory = Findings(diary_of(["for all X: g(X) <= u(X)", text]), march(31)).theory.value
-    for quantity, name in theory.names {
-      goal = theory.printed(Bound { quantity, side: :upper, value: 1 })
-      expect (text, read_statement(goal).names()) == (text, [name])
-    }
-  }
 }

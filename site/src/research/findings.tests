@@ -40,7 +40,7 @@ test "proved results that contradict each other put only their own quantities in
   expect summary(diary) == ["a 2..99 open", "c 4..4 settled", "b 2..99 open"]
 }
 
-test "a value that was drawn from a contested bound isn't settled either" {
+test "a value that was drawn from a contested bound isn't settled" {
   diary = diary_of(["a = 3", "b = a", "c = b", "d <= a", "d = 1", "a >= 4"])
   expect summary(diary)
     == ["a 3..3 disputed", "b 3..3 disputed", "c 3..3 disputed", "d 1..1 settled"]

@@ -75,7 +75,7 @@ test "a tentative counterexample gives no warning, and nor do bounds that run aw
   expect warning(tab, "u(9₃₅)") == [] and warning(tab, "x") == []
 }
 
-test "the warning covers a source that only names a knot, and one of an entry's other conflicts" {
+test "a sheet's warning covers a source that only names a knot, and one of an entry's other conflicts" {
   tab = open_diary(["for all K: u(K) >= 1", "c(A) <= 3", "c(A) >= 4"])
   expect warning(tab, "u(A)")[1..] == ["#2 c(A) ≤ 3"]
   for text in ["x <= 5 >= y", "x <= 4 >= z", "x >= 6", "x <= 3 >= w"] { log(tab, text) }

@@ -61,7 +61,7 @@ test "unmarking a name that has a negative value warns of the contradiction" {
   expect values(tab) == ["s −2 −2 0 Settled"] and signed(tab) == ["s"]
 }
 
-test "the question is about today, whichever day is shown, and about tentative ranges too" {
+test "the question about a sign is about today, whichever day is shown, and about tentative ranges too" {
   set_time_limit(120s)
   tab = open_diary([])
   import_text(tab, file_of(["1 <= a <= 2", "b >= 0", "?b + c <= 3"]))
@@ -152,7 +152,7 @@ test "the preview offers to mark a name, which then lasts through a reload and a
   expect shown(tab) == before and signed(tab) == ["σ"]
 }
 
-test "the preview's offer asks too, if it would change what's known, and keeps the result" {
+test "the preview's offer asks first if it would change what's known, and keeps the result" {
   set_time_limit(120s)
   tab = open_diary(["tau(A) <= 0"])
   expect offers(tab, "tau(B) <= 0") == [] and offers(tab, "tau(B) >= -1") == ["Mark τ as signed"]
