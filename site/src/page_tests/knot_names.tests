@@ -78,3 +78,18 @@ test "a star after a second argument isn't taken for a mirror image of both" {
   tab = open_diary(["for all K: d(K*) = d(K)", "d(3_1, 5_1) = 1", "d(3_1, 5_1*) <= 3"])
   expect values(tab) == ["d(3₁,5₁) 1 1 0 Settled", "d(3₁,5₁*) 0 3 3 Open"]
 }
+
+test "a mirrored sum has one row however it's grouped, but braces that hold a plus count" {
+  tab = open_diary([`u({T_{2,3} # K_{n+1}}^{*}) <= 4`, `u(K_{n+1}* \# (T₂,3)^*) >= 4`])
+  settled: Text = `u(K_{n+1}* # T₂,3*) 4 4 0 Settled`
+  expect values(tab) == [settled]
+  log(tab, "u(K_n+1* # T_2,3*) >= 1")
+  expect values(tab) == ["u(K_n+1* # T₂,3*) 1 ∞ ∞ Open", settled]
+}
+
+test "a sum inside a longer name may have any brackets, and keeps its order" {
+  tab = open_diary(["u(m[3_1 # 5_1]) <= 2", `u(m{3_1 # 5_1}) >= 2`])
+  expect values(tab) == ["u(m(3₁ # 5₁)) 2 2 0 Settled"]
+  log(tab, "u(m(5_1 # 3_1)) >= 1")
+  expect values(tab) == ["u(m(3₁ # 5₁)) 2 2 0 Settled", "u(m(5₁ # 3₁)) 1 ∞ ∞ Open"]
+}

@@ -117,3 +117,23 @@ test "a slash in a saved knot's name is still part of that name" {
   log(tab, "u(7/3)/2 >= 1")
   expect values(tab) == ["u(7/3) 2 2 0 Settled", "u(K(7/3)) 1 1 0 Settled"]
 }
+
+test "a saved law's unpaired braces are blamed before its misused variable" {
+  tab = open_diary([])
+  import_text(tab, file_of([`for all K: u(-K) <= u(A_{1)`]))
+  expect tab.texts(css(".entry .tag")) == ["not applied"]
+  expect tab.texts(css(".reason")) == [
+    `Not applied: The brackets or braces in “A_{1” don't pair up, so the page can't tell which`
+      + " knot is meant.",
+  ]
+}
+
+test "a saved formula is blamed before a sign in braces, which still keeps the result as typed" {
+  tab = open_diary([])
+  import_text(tab, file_of([`a_{n+1} <= max(a,b)`, "x<=max(a,b)"]))
+  expect tab.texts(css(".entry .result")) == ["x ≤ max(a,b)", `a_{n+1} <= max(a,b)`]
+  expect tab.texts(css(".entry .tag")) == ["not applied", "not applied"]
+  expect tab.texts(css(".reason")).map(reason => reason.cut('.').0)
+    == List.filled(2, "Not applied: The page can't work out “max”")
+  expect values(tab) == []
+}

@@ -34,3 +34,20 @@ test "a fraction or a bracket that the page can't take is refused with a reason,
     expect tab.has_text(css("form [role=alert]"), reason) and tab.count(css(".entry")) == 0
   }
 }
+
+test "a result with two things wrong is refused for just one of them" {
+  tab = open_diary([])
+  for (text, reason) in [
+    (`a_{n+1} <= max(a,b)`, "The page can't work out “max”."),
+    (`for all K: u(-K) <= a_{n+1}`, "The page drops braces,"),
+    (`for all K: |u(-K)| >= 1`, "“-K” contains the law's variable K,"),
+    (`\frac{a}{2} <= max(b,c)`, `The page doesn't know “\frac”.`),
+    (`u(A # B # C # D # E # F # G_{1) <= 9`, `The brackets or braces in “G_{1” don't pair up,`),
+    (`for all K: u(-K) <= u(A_{1)`, "“-K” contains the law's variable K,"),
+  ] {
+    log(tab, text)
+    expect tab.texts(css("form [role=alert]")) is [refusal] and refusal.starts_with(reason)
+  }
+
+  expect tab.count(css(".entry")) == 0
+}

@@ -99,6 +99,21 @@ test "whatever is done during a search, the page never waits, and shows only who
   expect tab.texts(css(".goal")) == plain_goals(tab)
 }
 
+test "a search that's under way never gives its advice to another diary" {
+  set_time_limit(300s)
+  tab = open_diary([])
+  import_text(tab, json.encode(linked_knots(40)))
+  expect is_advising(tab)
+  tab.click("Example")
+  expect is_advising(tab) and tab.count(css(".goal")) == 0
+  wait(1m)
+  expect tab.texts(css(".goal")).first() == "u(5₁ # 7₁*) ≥ 5"
+  tab.click("My diary")
+  expect is_advising(tab) and tab.count(css(".goal")) == 0
+  wait(1m)
+  expect not is_advising(tab) and tab.texts(css(".goal")) == plain_goals(tab)
+}
+
 const twenty_days = List.filled_by(20, index => "a <= {20 - index}")
 
 test "a chart whose days are slow follows each change, and says that it's working" {

@@ -96,6 +96,13 @@ test "a name can be finished inside a sum's brackets" {
   expect tab.value("Result") == "n <= (c(8_19) "
 }
 
+test "a name can be finished from inside its knot's braces" {
+  set_time_limit(120s)
+  tab = open_diary([`u(T_{2,2n+1}) <= 3`])
+  tab.type("Result", `x <= 2(u(T_{2,2n+`)
+  expect tab.texts(css("[role=option]")) == [`u(T_{2,2n+1})`]
+}
+
 test "the notation help teaches signs and mirrors, and gives the limit on a law's variables" {
   tab = open_diary([])
   tab.click("Notation")
