@@ -3,7 +3,7 @@ import ../logic/knowledge { Knowledge }
 import ../logic/objections { Objection }
 import ../logic/ranges { Bound, Range, Side, value_of }
 import ../logic/rules { ceiling }
-import ../notation/reading { largest_number }
+import ../notation/grammar { largest_number }
 import ./findings { Case, Findings }
 
 // `stretch` is how far the bound has to move. `settles` has each other quantity, with its value.

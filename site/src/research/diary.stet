@@ -1,9 +1,8 @@
 // The diary itself, which is all that's saved. Everything else on the page is worked out from it.
 import json { Json }
 import time { Date }
-import ../notation/reading {
-  Mistake, misused_braces, read_invariant, read_saved_statement, read_statement, why_not_applied,
-}
+import ../notation/grammar { Mistake, read_invariant }
+import ../notation/reading { misused_braces, read_saved_statement, read_statement, why_not_applied }
 import ../notation/statements { Statement }
 
 pub type Status = proved | tentative | retracted

@@ -3,8 +3,8 @@ import icons { Icon }
 import widgets/combobox
 import widgets/dialog
 import ../desk
+import ../notation/grammar { read_invariant }
 import ../notation/names { lower_digits }
-import ../notation/reading { read_invariant }
 import ../research/changes { changes_between }
 import ../research/findings { Findings }
 import ./change_list { ChangeList, Forecasts, NewClash }

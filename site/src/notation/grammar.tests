@@ -1,5 +1,6 @@
 // The grammar of a result, its limits, and what's said of a slip in it.
 import ./helpers { echo }
+import ./reading { read_statement }
 
 const readable: List<(Text, Text)> = [
   ("u(8_19)<=3", "u(8₁₉) ≤ 3"),
