@@ -2,7 +2,8 @@
 import json { Json }
 import time { Date }
 import ../notation/grammar { Mistake, read_invariant }
-import ../notation/reading { misused_braces, read_saved_statement, read_statement, why_not_applied }
+import ../notation/reading { read_saved_statement, read_statement, why_not_applied }
+import ../notation/refusals { sign_in_braces }
 import ../notation/statements { Statement }
 
 pub type Status = proved | tentative | retracted
@@ -91,9 +92,9 @@ pub fn Entry.statement(self) -> Statement {
 
 pub fn Entry.why_not_applied(self) -> Mistake? { why_not_applied(@result, @statement()) }
 
-// A result that misuses braces is shown as it was typed, since it wasn't read as it was meant.
+// A result with a sign in braces is shown as it was typed, since it wasn't read as it was meant.
 pub fn Entry.printed(self) -> Text {
-  if misused_braces(@result) is none { @statement().printed() } else { @result }
+  if sign_in_braces(@result) is none { @statement().printed() } else { @result }
 }
 
 pub fn Entry.day(self) -> Date { @marks[0].day }
