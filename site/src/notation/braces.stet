@@ -2,34 +2,29 @@
 // name reads the same without them, as 10_{11} does. They also tell a comma that's part of a name
 // from one that begins a second argument.
 import unicode
+import ./brackets { inside_pair }
 
 // The name with no needless braces, and no space after a comma. It reads back as the same name, so
 // K_1, 2 gains braces, and becomes K_{1},2.
 pub fn standard_spelling(name: Str) -> Text {
-  if name.has('{') or name.has(',') { respelled(chars_of(name), false).text } else { name }
+  if name.has('{') or name.has(',') { respelled(name.char_list(), false).text } else { name }
 }
 
 // Whether there's a comma outside all brackets and braces, and not in a list such as that of T_2,3.
 pub fn has_second_argument(name: Str, is_in_braces: Bool = false) -> Bool {
-  name.has(',') and respelled(chars_of(name), is_in_braces).has_second_argument
+  name.has(',') and respelled(name.char_list(), is_in_braces).has_second_argument
 }
 
-pub fn chars_of(text: Str) -> List<Char> {
-  var chars = List<Char>()
-  for char in text.chars { chars.push(char) }
-  chars
+fn with_tight_commas(chars: [Char]) -> List<Char> {
+  Text.from_chars(chars).replace(", ", ",").char_list()
 }
-
-fn text_of(chars: [Char]) -> Text { chars.map(char => "{char}").join("") }
-
-fn with_tight_commas(chars: [Char]) -> List<Char> { chars_of(text_of(chars).replace(", ", ",")) }
 
 data Spelling { text: Text, has_second_argument: Bool }
 
 fn respelled(chars: [Char], is_in_braces: Bool) -> Spelling {
   var done = "", at = 0, depth = 0, has_bare_comma = false
   while at < chars.size {
-    if braced(chars[at..]) is some(inside) {
+    if inside_pair(chars[at..], :curly) is some(inside) {
       done.add("\{{respelled(inside, true).text}}")
       at += inside.size + 2
       continue
@@ -47,38 +42,25 @@ fn respelled(chars: [Char], is_in_braces: Bool) -> Spelling {
     }
 
     script = Script { mark, takes_list: mark == '_' and not is_in_braces and ends_in_letters(done) }
-    (held, size) = match braced(chars[at..]) {
+    (held, size) = match inside_pair(chars[at..], :curly) {
       some(inside) => (respelled(inside, true).text, inside.size + 2)
       none => {
         reach = script.reach(chars[at..])
-        (text_of(chars[at..at + reach]), reach)
+        (Text.from_chars(chars[at..at + reach]), reach)
       }
     }
 
     at += size
-    is_clear = size == 0 or script.holds_just(chars_of(held), with_tight_commas(chars[at..]))
+    is_clear = size == 0 or script.holds_just(held.char_list(), with_tight_commas(chars[at..]))
     done.add(if is_clear { "{mark}{held}" } else { "{mark}\{{held}}" })
   }
 
   Spelling { text: done, has_second_argument: has_bare_comma }
 }
 
-// What's inside the pair of braces that these begin with.
-fn braced(chars: [Char]) -> [Char]? {
-  if chars.first() != '{' { return none }
-  var depth = 0
-  for at, char in chars {
-    if char == '{' { depth += 1 }
-    if char == '}' { depth -= 1 }
-    if depth == 0 { return chars[1..at] }
-  }
-
-  none
-}
-
 // Whether the last word has no digit, as T hasn't and 11n has.
 fn ends_in_letters(text: Str) -> Bool {
-  chars = chars_of(text)
+  chars = text.char_list()
   start =
     (chars.find_last_where(char => not (unicode.is_letter(char) or char.is_digit())) else -1) + 1
   start < chars.size and not chars[start..].any(char => char.is_digit())
@@ -127,20 +109,4 @@ fn number_size(chars: [Char]) -> Int? {
   sign = Int(chars.first() == '-')
   digits = chars[sign..].find_where(char => not char.is_digit()) else (chars.size - sign)
   if digits > 0 { sign + digits } else { none }
-}
-
-// Whether every bracket and brace has its partner, and no pair is half inside another.
-pub fn is_balanced(name: Str) -> Bool {
-  var awaited = List<u8>()
-  for byte in name.bytes {
-    match byte {
-      '(' => awaited.push(')')
-      '[' => awaited.push(']')
-      '{' => awaited.push('}')
-      ')' | ']' | '}' => if awaited.pop() != byte { return false }
-      else => {}
-    }
-  }
-
-  awaited.is_empty()
 }

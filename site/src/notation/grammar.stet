@@ -1,5 +1,6 @@
 // The grammar of a result: its comparisons, sums, terms and names.
 import unicode
+import ./brackets { find_outside }
 import ./knots { read_knot }
 import ./names { Name }
 import ./spelling { can_be_in_word, greek, plain_spelling }
@@ -244,14 +245,13 @@ fn Reader.name(edit self) -> Name {
 
 // A knot can be called almost anything, such as 8_19, -7_1, T(3,4) or Conway knot.
 fn Reader.summand(edit self) -> Text {
-  var depth = 0
-  text = @take_while(char => {
-    if char is '≤' | '≥' | '<' | '>' | '=' or (depth == 0 and char is ')' | '#') { return false }
-    if char == '(' { depth += 1 }
-    if char == ')' { depth -= 1 }
-    true
-  })
+  rest = @chars[@at..]
+  piece = rest[..find_outside(rest, [:round], char => char is ')' | '#') else rest.size]
 
+  // A comparison ends it, even if a bracket is still open.
+  size = piece.find_where(char => char is '≤' | '≥' | '<' | '>' | '=') else piece.size
+  text = Text.from_chars(piece[..size])
+  @at += size
   if text.is_blank() { fail @expected("the name of a knot") }
 
   // A space after a comma is kept for now, since K_1, -2 isn't K_1,-2.

@@ -1,5 +1,6 @@
 // Works out which knot is meant, however its stars and brackets are written.
 import ./braces { has_second_argument, standard_spelling }
+import ./brackets { find_outside }
 import ./names { Knot, Summand }
 
 // The pieces are what's written in a quantity's brackets, cut at each # of the outermost sum.
@@ -40,21 +41,15 @@ fn without_stars(piece: Str) -> Summand {
 fn grouped_pieces(text: Str) -> List<Text>? {
   inside =
     try (text.strip_prefix("(")?.strip_suffix(")") else text.strip_prefix(`{`)?.strip_suffix(`}`))
-  var pieces = List<Text>(), start = 0, depth = 0
-  for at, byte in inside.bytes {
-    match byte {
-      '(' | '{' => depth += 1
-      ')' | '}' if depth == 0 => return none
-      ')' | '}' => depth -= 1
-      '#' if depth == 0 => {
-        pieces.push(inside[start..at].trim())
-        start = at + 1
-      }
-      else => {}
-    }
+  chars = inside.char_list()
+  var pieces = List<Text>(), rest: [Char] = chars
+  while find_outside(rest, [:round, :curly], char => char is '#' | ')' | '}') is some(at) {
+    if rest[at] != '#' { return none }
+    pieces.push(Text.from_chars(rest[..at]).trim())
+    rest = rest[at + 1..]
   }
 
-  pieces.push(inside[start..].trim())
+  pieces.push(Text.from_chars(rest).trim())
   is_in_braces = text.starts_with(`{`)
   if pieces.any(it => it.is_empty() or has_second_argument(it, is_in_braces)) {
     none

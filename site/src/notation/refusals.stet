@@ -1,9 +1,9 @@
 // The checks that reading.stet lists, in the same order. Each returns the mistake that it finds.
 import unicode
-import ./braces { is_balanced }
+import ./brackets { is_balanced }
 import ./grammar { Mistake, parse }
 import ./names { lower_digits, raise_letters }
-import ./spelling { can_be_in_word, greek, with_knots_marked, with_plain_signs }
+import ./spelling { can_be_in_word, greek, with_knots_flagged, with_plain_signs }
 import ./statements { Relation, Statement }
 import ./sums { cleared, opened }
 
@@ -40,7 +40,7 @@ pub fn unknown_formula(text: Str) -> Mistake? {
   plain = without_braces(text).lower_ascii()
   if not formulas.any(formula => plain.contains(formula)) { return none }
   var word = "", is_after_space = false
-  for (char, is_in_knot) in with_knots_marked(with_plain_signs(text)) {
+  for (char, is_in_knot) in with_knots_flagged(with_plain_signs(text)) {
     is_bracket = char == '(' or (char is '{' | '[' and not is_in_knot)
     if is_bracket and formulas.has(word.lower_ascii()) {
       return Mistake {
@@ -69,7 +69,7 @@ fn without_braces(text: Str) -> Text { text.replace(`{`, "").replace(`}`, "") }
 pub fn sign_in_braces(text: Str) -> Mistake? {
   if not text.has('{') { return none }
   var braces = 0
-  for (char, is_in_knot) in with_knots_marked(with_plain_signs(text)) {
+  for (char, is_in_knot) in with_knots_flagged(with_plain_signs(text)) {
     match char {
       _ if is_in_knot => {}
       '{' => braces += 1

@@ -1,5 +1,6 @@
 // Gives a whole result one spelling of each sign and letter, for the grammar to read.
 import unicode
+import ./brackets { inside_pair, with_sums_bracketed }
 import ./names { raise_digits }
 
 // Other ways to write the signs. A spelling comes before any that it contains.
@@ -32,34 +33,10 @@ pub fn with_plain_signs(text: Str) -> Text {
   plain
 }
 
-// Puts round brackets for the braces or square ones that hold a sum together, as they do in
-// \overline{3_1 # 5_1}. Otherwise the sum's knots would be taken for summands of the whole.
-fn with_sums_bracketed(text: Str) -> Text {
-  var bytes: List<u8> = text.bytes
-  var open = List<Opening>()
-  for at, byte in text.bytes {
-    match byte {
-      '(' | '{' | '[' => open.push(Opening { at, sign: byte })
-      '#' if not open.is_empty() => open[open.size - 1].holds_sum = true
-      ')' => open.truncate(open.find_last_where(it => it.sign == '(') else 0)
-      '}' | ']' if open.last()?.sign == (if byte == '}' { '{' } else { '[' }) => {
-        if open.pop() is some(opening) and opening.holds_sum {
-          (bytes[opening.at], bytes[at]) = ('(', ')')
-        }
-      }
-      else => {}
-    }
-  }
-
-  bytes.utf8() else panic("only ASCII signs were swapped")
-}
-
-data Opening { at: Int, sign: u8, holds_sum: Bool = false }
-
 fn with_braces_only_in_knots(take plain: Text) -> Text {
   if not (plain.has('{') or plain.has('}')) { return plain }
   var kept = ""
-  for (char, is_in_knot) in with_knots_marked(plain) {
+  for (char, is_in_knot) in with_knots_flagged(plain) {
     if is_in_knot or char is not '{' | '}' { kept.push_char(char) }
   }
 
@@ -68,17 +45,24 @@ fn with_braces_only_in_knots(take plain: Text) -> Text {
 
 // Each character, and whether it's in a knot's name, which is in the round brackets that follow a
 // word.
-pub fn with_knots_marked(plain: Str) -> List<(Char, Bool)> {
-  var marked = List<(Char, Bool)>(), depth = 0, is_after_word = false
-  for char in plain.chars {
-    if char == '(' and (is_after_word or depth > 0) { depth += 1 }
-    marked.push((char, depth > 0))
-    if char == ')' and depth > 0 { depth -= 1 }
+pub fn with_knots_flagged(plain: Str) -> List<(Char, Bool)> {
+  chars = plain.char_list()
+  var flagged = List<(Char, Bool)>(), knot_end = 0, is_after_word = false
+  for at, char in chars {
+    if char == '(' and is_after_word and at >= knot_end {
+      knot_end = if inside_pair(chars[at..], :round) is some(knot) {
+        at + knot.size + 2
+      } else {
+        chars.size
+      }
+    }
+
+    flagged.push((char, at < knot_end))
     is_after_word = unicode.is_letter(char)
       or (is_after_word and (can_be_in_word(char) or char.is_space() or char is '{' | '}'))
   }
 
-  marked
+  flagged
 }
 
 pub fn can_be_in_word(char: Char) -> Bool {
