@@ -1,90 +1,74 @@
 // Braces in a knot's name say how far a subscript or an argument goes. So they're kept, unless the
-// name reads the same without them, as 10_{11} does. They also tell a comma that's part of a name
-// from one that begins a second argument.
+// name reads the same without them, as 10_{11} does.
 import unicode
 import ./brackets { inside_pair }
+import ./commas { can_take_list, is_letter_or_digit, list_size, with_tight_commas }
 
-// The name with no needless braces, and no space after a comma. It reads back as the same name, so
-// K_1, 2 gains braces, and becomes K_{1},2.
-pub fn standard_spelling(name: Str) -> Text {
-  if name.has('{') or name.has(',') { respelled(name.char_list(), false).text } else { name }
+// The name with no needless braces, and no space after a comma. It reads back as the same name.
+pub fn standard_spelling(name: Str, is_in_braces: Bool = false) -> Text {
+  if not (name.has('{') or name.has(',')) { return name }
+  chars = name.char_list()
+  spelled(tokens_of(chars, is_in_braces), is_in_braces)
 }
 
-// Whether there's a comma outside all brackets and braces, and not in a list such as that of T_2,3.
-pub fn has_second_argument(name: Str, is_in_braces: Bool = false) -> Bool {
-  name.has(',') and respelled(name.char_list(), is_in_braces).has_second_argument
+// The characters that aren't held by braces, a subscript or a superscript.
+pub fn loose_chars(name: Str, is_in_braces: Bool) -> List<Char> {
+  chars = name.char_list()
+  tokens_of(chars, is_in_braces).filter_map(it => if it is :loose(char) { char } else { none })
 }
 
-fn with_tight_commas(chars: [Char]) -> List<Char> {
-  Text.from_chars(chars).replace(", ", ",").char_list()
-}
+type Token = loose(Char) | braced([Char]) | script(Script)
 
-data Spelling { text: Text, has_second_argument: Bool }
+// A subscript or a superscript, with or without braces. `rest` is all of the name that follows it.
+data Script { opener: Char, held: [Char], rest: [Char] }
 
-fn respelled(chars: [Char], is_in_braces: Bool) -> Spelling {
-  var done = "", at = 0, depth = 0, has_bare_comma = false
-  while at < chars.size {
-    if inside_pair(chars[at..], :curly) is some(inside) {
-      done.add("\{{respelled(inside, true).text}}")
-      at += inside.size + 2
-      continue
+fn tokens_of(chars: [Char], is_in_braces: Bool) -> List<Token> {
+  var tokens = List<Token>(), rest = chars
+  while rest.first() is some(char) {
+    if inside_pair(rest, :curly) is some(inside) {
+      tokens.push(:braced(inside))
+      rest = rest[inside.size + 2..]
+    } else if script_at(rest, tokens, is_in_braces) is some(script) {
+      tokens.push(:script(script))
+      rest = script.rest
+    } else {
+      tokens.push(:loose(char))
+      rest = rest[1..]
     }
-
-    mark = chars[at]
-    at += 1
-    if mark is not '_' | '^' {
-      if mark is '(' | '[' { depth += 1 }
-      if mark is ')' | ']' { depth -= 1 }
-      if mark == ',' and depth <= 0 { has_bare_comma = true }
-      if mark == ',' and chars.get(at) == ' ' { at += 1 }
-      done.push_char(mark)
-      continue
-    }
-
-    script = Script { mark, takes_list: mark == '_' and not is_in_braces and ends_in_letters(done) }
-    (held, size) = match inside_pair(chars[at..], :curly) {
-      some(inside) => (respelled(inside, true).text, inside.size + 2)
-      none => {
-        reach = script.reach(chars[at..])
-        (Text.from_chars(chars[at..at + reach]), reach)
-      }
-    }
-
-    at += size
-    is_clear = size == 0 or script.holds_just(held.char_list(), with_tight_commas(chars[at..]))
-    done.add(if is_clear { "{mark}{held}" } else { "{mark}\{{held}}" })
   }
 
-  Spelling { text: done, has_second_argument: has_bare_comma }
+  tokens
 }
 
-// Whether the last word has no digit, as T hasn't and 11n has.
-fn ends_in_letters(text: Str) -> Bool {
-  chars = text.char_list()
-  start =
-    (chars.find_last_where(char => not (unicode.is_letter(char) or char.is_digit())) else -1) + 1
-  start < chars.size and not chars[start..].any(char => char.is_digit())
+// The script that these characters begin with, if there is one.
+fn script_at(chars: [Char], before: [Token], is_in_braces: Bool) -> Script? {
+  from chars
+
+  (opener, after) = (chars[0], chars[1..])
+  if opener is not '_' | '^' { return none }
+  if inside_pair(after, :curly) is some(held) {
+    return Script { opener, held, rest: after[held.size + 2..] }
+  }
+
+  size = reach(opener, after, () => not is_in_braces and can_take_list(last_word(before)))
+  if size == 0 { none } else { Script { opener, held: after[..size], rest: after[size..] } }
 }
 
-// A subscript or a superscript, by the mark that begins it.
-data Script { mark: Char, takes_list: Bool }
-
-// Whether it would need no braces to hold these, with the rest of the name after them.
-fn Script.holds_just(self, held: [Char], rest: [Char]) -> Bool {
-  // A space after a bare minus would be lost when the name was read back.
-  if held.is_empty() or (held.last() == '-' and rest.first() == ' ') { return false }
-  @reach(held + rest) == held.size
+// Needless braces don't end a word, since T^{a}_2,3 has to be read as T^a_2,3 is.
+fn last_word(tokens: [Token]) -> Text {
+  gap = tokens.find_last_where(it => it is :loose(char) and not is_letter_or_digit(char))
+  spelled(tokens[(gap else -1) + 1..], false)
 }
 
-// How many of these it holds if it has no braces. That's a number or a word, which may have a sign.
-// A subscript goes on into its own, as in W_3_1, and may be a list, as in T_2,3.
-fn Script.reach(self, chars: [Char]) -> Int {
-  if @takes_list and list_size(chars) is some(size) { return size }
+// How many of these a script holds if it has no braces. That's a number or a word, which may have a
+// sign. A subscript goes on into its own, as in W_3_1, and may be a list, as in T_2,3.
+fn reach(opener: Char, chars: [Char], allows_list: fn() -> Bool) -> Int {
+  if opener == '_' and list_size(chars) is some(size) and allows_list() { return size }
   var at = Int(chars.first() is some('+' | '-')), is_after_digit = false
   while chars.get(at) is some(char) {
     is_command = char == '\\' and unicode.is_letter(chars.get(at + 1) else ' ')
     is_word = (unicode.is_letter(char) or is_command) and not is_after_digit
-    if not (is_word or char.is_digit() or (char == '_' and @mark == '_')) { break }
+    if not (is_word or char.is_digit() or (char == '_' and opener == '_')) { break }
     is_after_digit = char.is_digit()
     at += 1
   }
@@ -92,21 +76,30 @@ fn Script.reach(self, chars: [Char]) -> Int {
   at
 }
 
-// How many of these make up two or more whole numbers with just commas between them. What follows
-// mustn't be more of the last one, as it is in K_1,3_1 or K_1,1/2.
-fn list_size(chars: [Char]) -> Int? {
-  var end = try number_size(chars), found: Int? = none
-  while chars.get(end) == ',' and number_size(chars[end + 1..]) is some(size) {
-    end += 1 + size
-    next = chars[end..].first_where(char => char is not '*' | '^' | ' ')
-    if next is none or next is some('\'' | '(' | ')' | ',' | '#') { found = end }
+fn spelled(tokens: [Token], is_in_braces: Bool) -> Text {
+  var done = ""
+  for token in tokens {
+    match token {
+      :loose(char) => done.push_char(char)
+      :braced(inside) => done.add("\{{spelled_in_braces(inside)}}")
+      :script(script) => done.add(script.spelled(() => not is_in_braces and can_take_list(done)))
+    }
   }
 
-  found
+  with_tight_commas(done)
 }
 
-fn number_size(chars: [Char]) -> Int? {
-  sign = Int(chars.first() == '-')
-  digits = chars[sign..].find_where(char => not char.is_digit()) else (chars.size - sign)
-  if digits > 0 { sign + digits } else { none }
+fn spelled_in_braces(chars: [Char]) -> Text {
+  standard_spelling(Text.from_chars(chars), is_in_braces: true)
+}
+
+// A script has braces unless it would be read back as holding just the same without them.
+fn Script.spelled(self, allows_list: fn() -> Bool) -> Text {
+  (held, rest) = (spelled_in_braces(@held), with_tight_commas(Text.from_chars(@rest)))
+
+  // A space after a bare minus would be lost when the name was read back.
+  needs_braces = held.is_empty()
+    or (held.ends_with("-") and rest.starts_with(" "))
+    or reach(@opener, (held + rest).char_list(), allows_list) != held.char_count()
+  if needs_braces { "{@opener}\{{held}}" } else { "{@opener}{held}" }
 }

@@ -13,16 +13,6 @@ const longest_statement = 300
 pub const largest_number = 1_000_000
 const largest_weight = 1000
 
-// Other ways to write part of a knot's name, in the order in which they're put right. The last
-// keeps a backslash that's left over from being read back as part of a #.
-const name_spellings: List<(Text, Text)> = [
-  (`{ `, `{`),
-  (` }`, `}`),
-  (`^{*}`, "^*"),
-  (`^{**}`, "^**"),
-  (`\#`, `\ #`),
-]
-
 // Why some text isn't a statement, in a sentence for whoever typed it.
 pub data Mistake { message: Text }
 
@@ -236,15 +226,16 @@ fn Reader.name(edit self) -> Name {
   word = @word("a number or a quantity")
   var pieces = List<Text>()
   if @skip('(') {
-    while pieces.is_empty() or @skip('#') { pieces.push(@summand()) }
+    while pieces.is_empty() or @skip('#') { pieces.push(@knot_piece()) }
     if not @skip(')') { fail @expected("a closing bracket") }
   }
 
   Name { invariant: greek(word), knot: read_knot(pieces) }
 }
 
-// A knot can be called almost anything, such as 8_19, -7_1, T(3,4) or Conway knot.
-fn Reader.summand(edit self) -> Text {
+// What's written up to the next # of a knot's outermost sum, or else to the end of its brackets. A
+// knot can be called almost anything, such as 8_19, -7_1, T(3,4) or Conway knot.
+fn Reader.knot_piece(edit self) -> Text {
   rest = @chars[@at..]
   piece = rest[..find_outside(rest, [:round], char => char is ')' | '#') else rest.size]
 
@@ -253,17 +244,5 @@ fn Reader.summand(edit self) -> Text {
   text = Text.from_chars(piece[..size])
   @at += size
   if text.is_blank() { fail @expected("the name of a knot") }
-
-  // A space after a comma is kept for now, since K_1, -2 isn't K_1,-2.
-  unicode.words(text).join(" ").replace(" ,", ",").split_text(", ").map(tidied).join(", ")
-}
-
-fn tidied(part: Str) -> Text {
-  var name: Text = part
-  for mark in ["(", ")", "-"] {
-    name = name.replace(" {mark}", mark).replace("{mark} ", mark)
-  }
-
-  for (spelling, plain) in name_spellings { name = name.replace(spelling, plain) }
-  name
+  text
 }

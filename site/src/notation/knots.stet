@@ -1,10 +1,22 @@
-// Works out which knot is meant, however its stars and brackets are written.
-import ./braces { has_second_argument, standard_spelling }
+// Works out which knot is meant, however it's written. A knot's name goes through these steps:
+//
+// 1. It's respelled with the rest of its result (`plain_spelling`, in spelling.stet). That gives
+//    each sign one spelling, and puts round brackets for any others that hold a sum.
+// 2. It's cut into pieces, at each # of its outermost sum (`Reader.knot_piece`, in grammar.stet).
+// 3. Each piece loses the spaces that don't count (`tidied`).
+// 4. If a piece has a second argument (commas.stet), they all stay one name, and skip step 5.
+// 5. Final stars come off, and brackets that only group are opened (`summands_of`).
+// 6. Each name that's left loses its needless braces (`standard_spelling`, in braces.stet).
+import unicode
+import ./braces { standard_spelling }
 import ./brackets { find_outside }
+import ./commas { has_second_argument, tidied_between_commas }
 import ./names { Knot, Summand }
 
-// The pieces are what's written in a quantity's brackets, cut at each # of the outermost sum.
-pub fn read_knot(pieces: [Text]) -> Knot {
+// Takes the pieces from step 2 through the other steps.
+pub fn read_knot(written: [Text]) -> Knot {
+  pieces = written.map(piece => tidied(piece))
+
   // In d(A, B # C*), the sum isn't of “A, B” and C*, and the star isn't on them all. So that's one
   // name, and stays as it's written.
   if pieces.any(it => has_second_argument(it)) {
@@ -12,6 +24,30 @@ pub fn read_knot(pieces: [Text]) -> Knot {
   }
 
   Knot(pieces.flat_map(piece => summands_of(piece)))
+}
+
+// Other ways to write part of a name, in the order in which they're put right. The last keeps a
+// backslash that's left over from being read back as part of a #.
+const name_spellings: List<(Text, Text)> = [
+  (" (", "("),
+  ("( ", "("),
+  (" )", ")"),
+  (") ", ")"),
+  (" -", "-"),
+  ("- ", "-"),
+  (`{ `, `{`),
+  (` }`, `}`),
+  (`^{*}`, "^*"),
+  (`^{**}`, "^**"),
+  (`\#`, `\ #`),
+]
+
+fn tidied(piece: Str) -> Text {
+  tidied_between_commas(unicode.words(piece).join(" "), part => {
+    var name: Text = part
+    for (spelling, plain) in name_spellings { name = name.replace(spelling, plain) }
+    name
+  })
 }
 
 fn summands_of(piece: Str) -> List<Summand> {

@@ -1,4 +1,5 @@
-// Gives a whole result one spelling of each sign and letter, for the grammar to read.
+// Gives a whole result one spelling of each sign and letter, for the grammar to read. The rest of
+// what happens to a knot's name is set out in knots.stet.
 import unicode
 import ./brackets { inside_pair, with_sums_bracketed }
 import ./names { raise_digits }
