@@ -1,11 +1,12 @@
 import ./diary { Diary }
-import ./helpers { Sketches, diary_of, log_on, march, sketched, with_signs }
+import ./helpers { Sketches, all_improvements, diary_of, log_on, march, sketched, with_signs }
 import ./large_diaries { linked_knots, long_sums }
 import ./plain_advice { plain_improvements }
 
 fn advice(results: [Str], signed: [Str] = []) -> List<Text> {
   findings = Findings(with_signs(diary_of(results), signed), march(31))
-  improvements(findings).map(it => "{findings.theory.printed(it.bound)} settles {it.settles.size}")
+  all_improvements(findings)
+    .map(it => "{findings.theory.printed(it.bound)} settles {it.settles.size}")
 }
 
 test "the improvement that settles most comes first, and its own quantity isn't counted" {
@@ -56,7 +57,7 @@ test "advice doesn't suggest a bound that a set-aside entry contradicts" {
 
 test "the values that advice would settle are in the order in which proved entries mention them" {
   findings = Findings(diary_of(["?c >= 0", "b <= a", "c <= a"]), march(31))
-  expect improvements(findings)[0].settles.map(it => findings.theory.names[it.0].typed())
+  expect all_improvements(findings)[0].settles.map(it => findings.theory.names[it.0].typed())
     == ["b", "c"]
 }
 
@@ -99,7 +100,7 @@ test "no bound that could be logged does better than the advice" (links: [Link; 
   set_time_limit(120s)
   relations = links.map(it => "x{it.left} <= {it.weight % 2 + 1} x{it.right} + {it.extra} - 1")
   diary = diary_of(["x0 + x1 + x2 <= 4"] + relations.map(it => it[..]))
-  best = improvements(Findings(diary, march(31))).first()?.settles.size else 0
+  best = all_improvements(Findings(diary, march(31))).first()?.settles.size else 0
   expect best == best_by_logging(diary)
 }
 
@@ -108,7 +109,7 @@ test "no bound beats the advice beside tentative, unbounded or disputed values" 
 ) {
   set_time_limit(120s)
   diary = sketched(sketches, has_signs: each(false, true))
-  best = improvements(Findings(diary, march(31))).first()?.settles.size else 0
+  best = all_improvements(Findings(diary, march(31))).first()?.settles.size else 0
   expect best >= best_by_logging(diary)
 }
 
@@ -117,7 +118,7 @@ test "logging any improvement settles just what it promised, and a weaker bound 
 ) {
   set_time_limit(120s)
   findings = Findings(sketched(sketches, has_signs: each(false, true)), march(31))
-  for Improvement { bound, settles, .. } in improvements(findings) {
+  for Improvement { bound, settles, .. } in all_improvements(findings) {
     expect settled_by_logging(findings, bound)?.sorted() == settles.sorted()
     weaker = Bound { ..bound, value: bound.value + if bound.side == :lower { -1 } else { 1 } }
     if weaker.value.abs() > largest_number { continue }
@@ -128,9 +129,9 @@ test "logging any improvement settles just what it promised, and a weaker bound 
 fn expect_plain_advice(diary: Diary) {
   findings = Findings(diary, march(31))
   plain = plain_improvements(findings)
-  expect improvements(findings) == plain
+  expect all_improvements(findings) == plain
   for wanted in 1..=3 {
-    expect improvements(findings, wanted) == plain[..min(wanted, plain.size)]
+    expect improvements(findings, wanted, _ => {}) == plain[..min(wanted, plain.size)]
   }
 }
 

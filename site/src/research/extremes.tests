@@ -1,8 +1,7 @@
 // Draws sums with large multipliers and divisors, and tries them on values up to the ceiling.
 import ../notation/reading { read_statement }
-import ./advice { improvements }
 import ./findings { Findings }
-import ./helpers { diary_of, march, with_signs }
+import ./helpers { all_improvements, diary_of, march, with_signs }
 
 table Factor | value: Int {
   one        | 1
@@ -47,5 +46,5 @@ test "a sum that's taken is judged exactly, and overflows nothing" (shares: Shar
   findings = Findings(diary, march(31))
   expect findings.proved.clashes.is_empty() == (top < bottom * limit.number)
   expect findings.cases().size == shares.size
-  _ = improvements(findings)
+  _ = all_improvements(findings)
 }

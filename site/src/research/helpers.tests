@@ -1,6 +1,8 @@
 import json
 import time { Date }
+import ./advice { Improvement, improvements }
 import ./diary { Diary, Mark }
+import ./findings { Findings }
 
 pub fn march(day: Int) -> Date { Date.of(2020, 3, day) else panic("no such day") }
 
@@ -24,6 +26,11 @@ pub fn diary_of(results: [Str], days_apart: Int = 1) -> Diary {
 pub fn with_signs(take diary: Diary, names: [Str]) -> Diary {
   for name in names { diary.set_signed(name, true) }
   diary
+}
+
+// Every useful improvement, from a search that never pauses.
+pub fn all_improvements(findings: Findings) -> List<Improvement> {
+  improvements(findings, Int.max_value(), _ => {})
 }
 
 // The file that holds such a diary. It's written by hand, so it can have what `log` would refuse.

@@ -1,8 +1,7 @@
 import ../notation/statements { Comparison }
-import ./advice { improvements }
 import ./diary { Diary, Mark, read_diary }
 import ./findings { Findings }
-import ./helpers { file_of, march }
+import ./helpers { all_improvements, file_of, march }
 
 // Ways to name a law's variables. None of them is part of a fixed name below.
 table Letters | first: Str | second: Str {
@@ -83,7 +82,7 @@ fn all_shown(diary: Diary) -> List<Text> {
     }
 
     lines.append(findings.hoped.clashes.map(clash => "#{clash.entry} is set aside"))
-    lines.append(improvements(findings).map(it => "try {findings.theory.printed(it.bound)}"))
+    lines.append(all_improvements(findings).map(it => "try {findings.theory.printed(it.bound)}"))
   }
 
   lines

@@ -6,10 +6,9 @@ import ../logic/namings { Naming }
 import ../logic/ranges { Side, has_end }
 import ../logic/review { Review }
 import ../logic/rules { Step }
-import ./advice { improvements }
 import ./diary { Diary, Status, read_diary }
 import ./findings { Case, Findings }
-import ./helpers { diary_of, log_on, march }
+import ./helpers { all_improvements, diary_of, log_on, march }
 
 const laws = [
   "for all J, K: u(J # K) <= u(J) + u(K)", "for all J, K: u(J # K) >= 2",
@@ -123,7 +122,7 @@ fn all_proved(findings: Findings) -> List<Text> {
     }
   }
 
-  advice = improvements(findings).map(it => {
+  advice = all_improvements(findings).map(it => {
     settled = it.settles.map(((quantity, value)) => "{name_of(findings, quantity)} = {value}")
     "try {findings.theory.printed(it.bound)} for {settled.join(", ")}"
   })

@@ -1,8 +1,7 @@
 // Diaries in which some names are signed.
 import ../notation/reading { read_statement }
-import ./advice { improvements }
 import ./findings { Findings }
-import ./helpers { diary_of, march, with_signs }
+import ./helpers { all_improvements, diary_of, march, with_signs }
 
 fn findings_of(signed: [Str], results: [Str]) -> Findings {
   Findings(with_signs(diary_of(results), signed), march(31))
@@ -68,7 +67,7 @@ test "true results give true bounds and advice, however negative the signed valu
   truth = findings.theory.names.map(name => Int(values[name.invariant[1] - '0']))
   expect findings.proved.clashes.all(clash => clash.fault == :runaway)
   expect findings.cases().all(case => case.proved.has(truth[case.quantity]))
-  for advised in improvements(findings) {
+  for advised in all_improvements(findings) {
     (real, asked) = (truth[advised.bound.quantity], advised.bound.value)
     if (if advised.bound.side == :lower { real >= asked } else { real <= asked }) {
       expect advised.settles.all(((quantity, value)) => truth[quantity] == value)

@@ -1,7 +1,7 @@
 // The improvements that would settle the most other cases.
 import ../desk
 import ../pacing { TimeSlice, next_slice }
-import ../research/advice { Improvement, Search }
+import ../research/advice { Improvement, improvements }
 import ./composer
 import ./formulas { Formulas }
 
@@ -20,17 +20,12 @@ pub view NextSteps() {
     restart on desk.findings
 
     var slice = TimeSlice.first()
-    var search = Search(desk.findings, most_shown)
-    while not search.is_done() {
-      if slice.is_over() {
-        @advice = :working(search.percent_done())
-        slice = await next_slice()
-      }
+    found = await improvements(desk.findings, most_shown, percent => if slice.is_over() {
+      @advice = :working(percent)
+      slice = await next_slice()
+    })
 
-      search.advance()
-    }
-
-    @advice = :found(search.found.map(it => idea_of(it)))
+    @advice = :found(found.map(it => idea_of(it)))
   }
 
   <section class="panel next-steps">
