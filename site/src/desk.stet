@@ -6,12 +6,10 @@ import storage
 import time { Date }
 import widgets/toasts
 import ./notation/names { Name, lower_digits }
-import ./pacing { TimeSlice, next_slice }
 import ./research/changes { changes_between, headlines, new_clash }
 import ./research/diary { Diary, Entry, Mark, Status, read_diary }
 import ./research/example { example_diary }
 import ./research/findings { Findings }
-import ./research/history { DayRecord, Replay }
 
 // The example is kept apart, so that playing with it can't touch anyone's own work.
 pub table Volume | label: Str {
@@ -44,12 +42,6 @@ pub live last_day = (@diary.days() + [@today]).max() else @today
 // What the whole diary shows.
 pub live latest = Findings(@diary, @last_day)
 
-// A record for each day on which anything was written, from the earliest.
-pub var history = List<DayRecord>()
-
-// Whether the history is still that of the diary as it was.
-pub var is_replaying = false
-
 // The earlier day that's being looked at, if any.
 pub var viewed_day: Date? = none
 
@@ -78,31 +70,9 @@ task guard_unsaved_changes {
   await router.ask_before_leaving("Your latest changes couldn't be saved. Leave anyway?")
 }
 
-// Years of entries take a second or more to replay, so that's done in slices, between which the
-// page can answer. The old history stays on the screen until the new one is ready.
-const most_days_in_a_slice = 50
-
-task replay_history {
-  restart on @diary, @volume
-
-  var replay = Replay(@latest)
-  var slice = TimeSlice.first()
-  var records = List<DayRecord>()
-  for day in @diary.days() {
-    records.push(replay.advance_to(day))
-    if records.size % most_days_in_a_slice == 0 or slice.is_over() {
-      @is_replaying = true
-      slice = await next_slice()
-    }
-  }
-
-  (@history, @is_replaying) = (records, false)
-}
-
 pub fn open(chosen: Volume) {
   announce.stop()
   @viewed_day = none
-  if chosen != @volume { @history = [] }
   @volume = chosen
   @last_opened.set(chosen)
 }

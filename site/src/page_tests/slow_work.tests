@@ -130,6 +130,16 @@ test "a chart whose days are slow follows each change, and says that it's workin
   expect tab.count(css(".working")) == 0 and tab.count(css(".day .news")) == 0
 }
 
+test "one diary's chart never stands in for the other's" {
+  set_time_limit(120s)
+  tab = open_diary(["a <= 3"])
+  expect tab.count(css(".proved-line")) == 1
+  tab.click("Example")
+  expect tab.count(css(".proved-line")) == 0 and tab.count(css(".progress .working")) == 1
+  wait(1s)
+  expect tab.count(css(".proved-line")) == 1 and tab.count(css(".progress .working")) == 0
+}
+
 test "the old chart can wait for the new one, even if all its days were still to come" {
   tab = open_diary([])
   import_text(tab, file_of(["a <= 3"]).replace("2020", "2030"))

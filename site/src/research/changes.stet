@@ -6,6 +6,8 @@ import ./findings { Case, Findings }
 // A case is none on a side where no standing entry mentions it.
 pub data Change { name: Name, before: Case?, after: Case? }
 
+// Compares two diaries, which may number their quantities differently, so it goes by their names.
+// The changes are in the earlier one's order, with new cases last.
 pub fn changes_between(before: Findings, after: Findings) -> List<Change> {
   var changes = Map<Name, Change>()
   for case in before.cases() {
@@ -21,9 +23,39 @@ pub fn changes_between(before: Findings, after: Findings) -> List<Change> {
   changes.values().filter(change => change.is_real())
 }
 
-// The two sides may number their quantities differently, so that's left out of the comparison.
+// A quantity's number is no part of what's known of it.
 fn Change.is_real(self) -> Bool {
   @before.map(it => Case { ..it, quantity: 0 }) != @after.map(it => Case { ..it, quantity: 0 })
+}
+
+// Compares two days of one diary, whose quantities have these names. The history does this for
+// every day, and as both days number their quantities alike, it needn't look up a name as
+// `changes_between` does. The order differs too: these are in the later day's, and a case that has
+// gone keeps its place among the others.
+pub fn changes_between_days(names: [Name], earlier: [Case], later: [Case]) -> List<Change> {
+  (befores, afters) = (by_quantity(earlier, names.size), by_quantity(later, names.size))
+  var quantities = List<Int>(), at = 0
+  for case in later {
+    while at < earlier.size and afters[earlier[at].quantity] is none {
+      quantities.push(earlier[at].quantity)
+      at += 1
+    }
+
+    if befores[case.quantity] is not none { at += 1 }
+    if befores[case.quantity] != case { quantities.push(case.quantity) }
+  }
+
+  (quantities + earlier[at..].map(case => case.quantity)).map(it => Change {
+    name: names[it],
+    before: befores[it],
+    after: afters[it],
+  })
+}
+
+fn by_quantity(cases: [Case], count: Size) -> List<Case?> {
+  var found = List<Case?>.filled(count, none)
+  for case in cases { found[case.quantity] = case }
+  found
 }
 
 pub fn new_clash(before: Findings, after: Findings) -> Clash? {

@@ -1,7 +1,7 @@
 // The diary replayed a day at a time. Each day is as it stood then, so a result that was later
 // retracted closes its gap for a while, and then opens it again.
 import time { Date }
-import ./changes { Change }
+import ./changes { Change, changes_between_days }
 import ./findings { Case, Findings }
 
 pub data Tally {
@@ -41,35 +41,7 @@ pub fn Replay.new(findings: Findings) -> Replay { Replay { findings } }
 pub fn Replay.advance_to(edit self, day: Date) -> DayRecord {
   @findings.move_to(day)
   cases = @findings.cases()
-  changes = differences(@findings, @previous, cases)
+  changes = changes_between_days(@findings.theory.names, @previous, cases)
   @previous = cases
   DayRecord { day, tally: Tally.of(@previous), changes }
-}
-
-// These are in the later day's order, and a case that has gone keeps its place among the others.
-fn differences(findings: Findings, earlier: [Case], later: [Case]) -> List<Change> {
-  names = findings.theory.names
-  (befores, afters) = (by_quantity(earlier, names.size), by_quantity(later, names.size))
-  var quantities = List<Int>(), at = 0
-  for case in later {
-    while at < earlier.size and afters[earlier[at].quantity] is none {
-      quantities.push(earlier[at].quantity)
-      at += 1
-    }
-
-    if befores[case.quantity] is not none { at += 1 }
-    if befores[case.quantity] != case { quantities.push(case.quantity) }
-  }
-
-  (quantities + earlier[at..].map(case => case.quantity)).map(it => Change {
-    name: names[it],
-    before: befores[it],
-    after: afters[it],
-  })
-}
-
-fn by_quantity(cases: [Case], count: Size) -> List<Case?> {
-  var found = List<Case?>.filled(count, none)
-  for case in cases { found[case.quantity] = case }
-  found
 }

@@ -1,8 +1,8 @@
 // One quantity's proved range over time: a band that narrows to a line when it's settled.
-import ../desk
 import ../logic/ranges { Range }
 import ../notation/names { Name }
 import ../research/history { DayRecord }
+import ../timeline
 import ./plot { Plot }
 import ./scales { Period }
 
@@ -33,7 +33,7 @@ fn levels_for(found: [Band]) -> List<Int> {
 }
 
 pub view Funnel(name: Name) {
-  live found = bands(name, desk.history, plot.whole_diary)
+  live found = bands(name, timeline.records, plot.whole_diary)
   live levels = levels_for(@found)
 
   // Where a band has no bound, it goes to the edge of the chart, and has no line along it.

@@ -6,6 +6,7 @@ import ../desk
 import ../notation/names { raise_digits }
 import ../research/changes { Headline, headlines }
 import ../research/diary { Entry }
+import ../timeline
 import ./formulas { Formulas }
 
 const days_at_a_time = 30
@@ -46,7 +47,7 @@ view Days() {
 }
 
 view Day(day: Date) {
-  live news = headlines(desk.history.last_where(record => record.day == day)?.changes else [])
+  live news = headlines(timeline.records.last_where(record => record.day == day)?.changes else [])
 
   <article class="day">
     <h3>{locale.date(day, :long)}</h3>

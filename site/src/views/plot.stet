@@ -2,14 +2,10 @@
 import locale
 import ../desk
 import ../notation/names { with_minus }
+import ../timeline
 import ./scales { Period }
 
-// While the history is being replayed, it may still be another diary's, and begin after this one
-// ends.
-pub live whole_diary = Period {
-  first: min(desk.history.first()?.day else desk.last_day, desk.last_day),
-  last: desk.last_day,
-}
+pub live whole_diary = Period { first: timeline.first_day, last: desk.last_day }
 
 pub view Plot(label: Str, period: Period, levels: [Int], children: view(), ...svg) {
   top = levels[levels.size - 1]

@@ -2,6 +2,7 @@
 import locale
 import ../desk
 import ../research/history { Tally }
+import ../timeline
 import ./plot { Plot }
 import ./scales { Period, Point, staircase }
 
@@ -26,7 +27,7 @@ pub view Progress() {
       <hgroup>
         <h2>
           "The gaps over time"
-          if desk.is_replaying {
+          if timeline.is_out_of_date {
             <small class="working" role="status">"Working out the chart…"</small>
           }
         </h2>
@@ -42,7 +43,7 @@ pub view Progress() {
     </header>
     <div class="body">
       <Totals tally={Tally.of(desk.cases)}/>
-      if desk.history.is_empty() {
+      if timeline.records.is_empty() {
         <div class="chart skeleton"></div>
       } else {
         <Chart measure={@measure} period={plot.whole_diary}/>
@@ -72,8 +73,8 @@ view Totals(tally: Tally) {
 }
 
 view Chart(measure: Measure, period: Period) {
-  live proved = desk.history.map(it => Point { day: it.day, value: measure.proved(it.tally) })
-  live hoped = desk.history.map(it => Point { day: it.day, value: measure.hoped(it.tally) })
+  live proved = timeline.records.map(it => Point { day: it.day, value: measure.proved(it.tally) })
+  live hoped = timeline.records.map(it => Point { day: it.day, value: measure.hoped(it.tally) })
 
   fn pick(event: PointerEvent) {
     across = event.x / max(event.width, 1.0) * F64(period.length())
