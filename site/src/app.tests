@@ -15,7 +15,7 @@ test "a bound is carried through a law, and is still there after a reload" {
 test "a tentative result leaves the proved bounds as they are" {
   tab = open_diary(["1 <= a <= 3", "?a >= 3"])
   expect values(tab) == ["a 1 3 2 Tentative"]
-  expect tab.texts(css(".number-line .doubted")) == ["1", "2"]
+  expect tab.texts(css(".number-line .tentatively_excluded")) == ["1", "2"]
   expect tab.texts(css(".number-line .possible")) == ["3"]
 }
 

@@ -20,7 +20,7 @@ pub fn open_diary(results: [Str]) -> BrowserTab {
   tab
 }
 
-// Opens a diary in which these names were marked as signed before anything was logged.
+// Opens a diary in which these names were made signed before anything was logged.
 pub fn open_signed(signed: [Str], results: [Str]) -> BrowserTab {
   tab = open_diary([])
   tab.store(:unsent, "diary", json.encode(with_signs(diary_of([]), signed)))

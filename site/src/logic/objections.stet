@@ -1,5 +1,5 @@
-// What a refused entry has against the bounds in force. Unmarking one name can set hundreds of
-// entries aside, so the work for each goes by its own quantities, and not by all of them.
+// What a refused entry has against the bounds in force. Making one name unsigned can set hundreds
+// of entries aside, so the work for each goes by its own quantities, and not by all of them.
 import ./chains { concludes }
 import ./ranges { Bound, Range, has_end }
 import ./rules { Rule, Step, ceiling }

@@ -126,7 +126,7 @@ test "no run of symbols makes the reader panic" (picks: List<u8>) {
   _ = echo(picks.map(pick => symbols[Int(pick) % symbols.size]).join(""))
 }
 
-test "a name to be marked is read as it is in a result, and has no knot" {
+test "a name to be made signed is read as it is in a result, and has no knot" {
   for text in ["sigma", ` \sigma `, "σ", `g_{4}`, "g₄", "s'"] {
     expect read_invariant(text) == read_statement("{text}(K) = 1").names()[0].invariant
   }

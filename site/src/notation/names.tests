@@ -56,13 +56,14 @@ test "a plain connected sum has each of its knots as a summand, whatever they're
   }
 }
 
-const marks = ["a", "1", "+", "*", ","]
+const symbols_in_braces = ["a", "1", "+", "*", ","]
 const holders = [`_{§}`, `^{§}`, `\f{§}`, "(§)"]
 
-// Every text of this many marks and holders. Each subscript has its braces, so no two are the same.
+// Every text of this many symbols and holders. Each subscript has its braces, so no two are the
+// same.
 fn texts_of(size: Int) -> List<Text> {
   if size == 0 { return [""] }
-  var found = texts_of(size - 1).flat_map(rest => marks.map(mark => mark + rest))
+  var found = texts_of(size - 1).flat_map(rest => symbols_in_braces.map(symbol => symbol + rest))
   for held in 1..size {
     rests = texts_of(size - 1 - held)
     for inside in texts_of(held) {

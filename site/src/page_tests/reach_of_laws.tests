@@ -24,7 +24,7 @@ test "a knot that only a tentative entry names settles nothing, and goes when th
   expect values(tab)
     == ["u(3₁ # 5₂) 0 ∞ ∞ Tentative", "u(3₁) 1 1 0 Settled", "u(5₂) 0 1 1 Tentative"]
   tab.click("u(5₂)")
-  expect cited(tab, ".hope-lower") == ["#1", "#2", "#3", "#5", "tentative"]
+  expect cited(tab, ".tentative-lower") == ["#1", "#2", "#3", "#5", "tentative"]
   expect cited(tab, ".proof-lower") == [] and cited(tab, ".proof-upper") == ["#4"]
   tab.press("escape")
   expect tab.texts(css(".totals dd")) == ["1 of 3 values", "2 more", "1 with 1 unbounded"]

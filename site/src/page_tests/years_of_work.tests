@@ -18,7 +18,7 @@ test "three years of daily work can be opened and added to" {
   expect becomes_true(5s, () => tab.count(css(".day:first-of-type .news")) == 2)
 }
 
-test "a name that years of entries need can be unmarked, and then marked again" {
+test "a name that years of entries need can be made unsigned, and then signed again" {
   set_time_limit(120s)
   saved = json.encode(years_of_work(730).with_signed("s", true))
   tab = open_diary([])

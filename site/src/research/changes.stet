@@ -59,7 +59,7 @@ fn by_quantity(cases: [Case], count: Size) -> List<Case?> {
 }
 
 pub fn new_clash(before: Findings, after: Findings) -> Clash? {
-  after.hoped.clashes.first_where(clash => not before.sets_aside(clash.entry))
+  after.with_tentative.clashes.first_where(clash => not before.sets_aside(clash.entry))
 }
 
 pub table News | label: Str            | forecast: Str {
@@ -82,8 +82,8 @@ pub fn headlines(changes: [Change]) -> List<Headline> {
 
 fn Change.report(self) -> (News, Text)? {
   (was, now) = (@before?.standing else :open, @after?.standing else :open)
-  value = @after?.hoped.exact()
-  if now == was and (now == :disputed or @before?.hoped.exact() == value) { return none }
+  value = @after?.with_tentative.exact()
+  if now == was and (now == :disputed or @before?.with_tentative.exact() == value) { return none }
   match now {
     :settled => (:settled, @name.equation(try value))
     :disputed => (:disputed, @name.printed())

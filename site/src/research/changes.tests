@@ -14,7 +14,7 @@ test "only a newly settled value is announced" {
   expect news(["a >= 1"], ["a >= 2"]) == []
 }
 
-test "a value that loses its proof is no longer settled, even if it's still hoped for" {
+test "a value that loses its proof is no longer settled, even if it's still settled tentatively" {
   expect news([], ["?a = 1"]) == ["tentative: a = 1"]
   expect news(["a = 1", "b = 1"], ["?a = 1"]) == ["reopened: a, b"]
   expect news(["a = 1"], ["a = 1", "a = 2"]) == ["disputed: a"]

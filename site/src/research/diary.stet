@@ -9,7 +9,8 @@ import ../notation/statements { Statement }
 pub type Status = proved | tentative | retracted
 pub Status is Json
 
-// The status that an entry was given on some day.
+// The status that an entry was given on some day. In the code, only entries are marked. A name is
+// made signed or unsigned, though the page's buttons for that say "Mark" too.
 pub data Mark is Json { day: Date, status: Status }
 
 pub type Entry {
@@ -79,7 +80,7 @@ pub fn Diary.with_signed(self, name: Str, is_signed: Bool) -> Diary {
 }
 
 // All that's shown is worked out from the diary, so it comes back too.
-pub proof fn unmarking_gives_back_the_diary(diary: Diary, name: Text) {
+pub proof fn unsigning_gives_back_the_diary(diary: Diary, name: Text) {
   require not diary.signed.has(name)
   claim diary.with_signed(name, true).with_signed(name, false) == diary
 }

@@ -16,26 +16,27 @@ pub type Findings {
   pub readonly day: Date,
   pub readonly proved: Review,
   // The proved entries and then the tentative ones, so it's a tentative one that gives way.
-  pub readonly hoped: Review,
+  pub readonly with_tentative: Review,
 }
   claim every number: Int {
     @proved.offered.has(number) == @diary.has_status(number, :proved, @day)
   }
   claim every number: Int {
-    @hoped.offered.has(number)
+    @with_tentative.offered.has(number)
       == (@proved.offered.has(number) or @diary.has_status(number, :tentative, @day))
   }
-  claim identical(@proved.known.book, @theory.book) and identical(@hoped.known.book, @theory.book)
+  claim identical(@proved.known.book, @theory.book)
+    and identical(@with_tentative.known.book, @theory.book)
   // The rules are this diary's.
   claim come_from(@theory.instances, @diary.value) and @theory.has_signs_of(@diary.value)
-  claim has_no_repeats(@proved.offered) and has_no_repeats(@hoped.offered)
+  claim has_no_repeats(@proved.offered) and has_no_repeats(@with_tentative.offered)
   // A tentative entry neither sets a proved one aside, nor lets one back in.
   claim every number: Int {
     @proved.known.accepted.has(number)
-      == (@hoped.known.accepted.has(number) and @diary.has_status(number, :proved, @day))
+      == (@with_tentative.known.accepted.has(number) and @diary.has_status(number, :proved, @day))
   }
-  claim every clash in @proved.clashes { @hoped.clashes.has(clash) }
-  claim every clash in @hoped.clashes {
+  claim every clash in @proved.clashes { @with_tentative.clashes.has(clash) }
+  claim every clash in @with_tentative.clashes {
     @proved.clashes.has(clash) or @diary.has_status(clash.entry, :tentative, @day)
   }
   // Of proved entries that contradict each other, it's the last to be proved that gives way.
@@ -53,8 +54,8 @@ pub fn Findings.new(diary: Diary, day: Date) -> Findings {
   theory = Theory(diary)
   var proved = Review(theory.book)
   proved.offer(diary.numbers_with(:proved, day))
-  hoped = with_tentative(proved, diary.numbers_with(:tentative, day))
-  Findings { diary: Frozen.of(diary), theory: Frozen.of(theory), day, proved, hoped }
+  with_tentative = review_tentative(proved, diary.numbers_with(:tentative, day))
+  Findings { diary: Frozen.of(diary), theory: Frozen.of(theory), day, proved, with_tentative }
 }
 
 pub fn Findings.move_to(edit self, day: Date) {
@@ -62,7 +63,7 @@ pub fn Findings.move_to(edit self, day: Date) {
 
   @day = day
   @proved.change_to(@diary.numbers_with(:proved, day))
-  @hoped = with_tentative(@proved, @diary.numbers_with(:tentative, day))
+  @with_tentative = review_tentative(@proved, @diary.numbers_with(:tentative, day))
 }
 
 pub fn Findings.moved_to(self, day: Date) -> Findings {
@@ -73,24 +74,25 @@ pub fn Findings.moved_to(self, day: Date) -> Findings {
   moved
 }
 
-fn with_tentative(proved: Review, tentative: [Int]) -> Review {
+fn review_tentative(proved: Review, tentative: [Int]) -> Review {
   claim result.goes_on_from(proved, tentative)
 
-  var hoped = proved
-  hoped.offer(tentative)
-  hoped
+  var with_tentative = proved
+  with_tentative.offer(tentative)
+  with_tentative
 }
 
 pub fn Findings.sets_aside(self, number: Int) -> Bool {
-  claim result == (@hoped.offered.has(number) and not @hoped.known.accepted.has(number))
+  claim result
+    == (@with_tentative.offered.has(number) and not @with_tentative.known.accepted.has(number))
 
-  @hoped.clashes.any(clash => clash.entry == number)
+  @with_tentative.clashes.any(clash => clash.entry == number)
 }
 
 // Entries that can all be right are never set aside, unless their bounds run away. For the proved
 // entries, it makes no difference whether the tentative ones can be right too.
 pub proof fn right_entries_stay_in_force(findings: Findings, truth: List<Int>, clash: Clash) {
-  require findings.hoped.clashes.has(clash)
+  require findings.with_tentative.clashes.has(clash)
   require findings.are_standing_entries_true(truth)
     or (findings.are_proved_entries_true(truth) and findings.proved.offered.has(clash.entry))
   claim clash.fault == :runaway and clash.has_run_away()
@@ -106,7 +108,7 @@ pub table Standing | label: Str {
 }
 
 // One quantity, with its range from the proved entries, and from those and the tentative ones.
-pub data Case { key quantity: Int, proved: Range, hoped: Range, standing: Standing }
+pub data Case { key quantity: Int, proved: Range, with_tentative: Range, standing: Standing }
 
 // Every quantity that the standing entries mention.
 pub fn Findings.cases(self) -> List<Case> {
@@ -171,8 +173,10 @@ pub proof fn proved_results_give_true_values(findings: Findings, case: Case, rea
 spec fn Findings.is_likely(self, case: Case) -> Bool {
   every truth: List<Int> {
     if @are_standing_entries_true(truth) {
-      case.hoped.has(value_of(truth, case.quantity))
-        and if case.standing == :tentative { case.hoped.lower == value_of(truth, case.quantity) }
+      case.with_tentative.has(value_of(truth, case.quantity))
+        and if case.standing == :tentative {
+          case.with_tentative.lower == value_of(truth, case.quantity)
+        }
     }
   }
 }
@@ -188,18 +192,18 @@ spec fn Findings.are_standing_entries_true(self, truth: [Int]) -> Bool {
 
 // A case has all that's known of its quantity, and the one standing that fits that.
 spec fn Findings.stands_rightly(self, case: Case) -> Bool {
-  Case { quantity, proved, hoped, standing } = case
+  Case { quantity, proved, with_tentative, standing } = case
   proved == range_of(@proved.known.trail.ranges, quantity)
-    and hoped == range_of(@hoped.known.trail.ranges, quantity)
-    and not hoped.is_empty()
-    and (if proved.lower is some(lower) { hoped.meets(:lower, lower) })
-    and if proved.upper is some(upper) { hoped.meets(:upper, upper) }
+    and with_tentative == range_of(@with_tentative.known.trail.ranges, quantity)
+    and not with_tentative.is_empty()
+    and (if proved.lower is some(lower) { with_tentative.meets(:lower, lower) })
+    and if proved.upper is some(upper) { with_tentative.meets(:upper, upper) }
     and (standing == :disputed) == @is_in_dispute(quantity)
     and match standing {
       :disputed => not @proved.clashes.is_empty()
       :settled => proved.gap() == 0
-      :tentative => proved.gap() != 0 and hoped.gap() == 0
-      :open => proved.gap() != 0 and hoped.gap() != 0
+      :tentative => proved.gap() != 0 and with_tentative.gap() == 0
+      :open => proved.gap() != 0 and with_tentative.gap() != 0
     }
 }
 
@@ -230,7 +234,7 @@ fn Findings.case(self, quantity: Int, is_disputed: Bool) -> Case {
   claim @is_certain(result) and @is_likely(result) and @stands_rightly(result)
 
   proved = @proved.known.range(quantity)
-  hoped = @hoped.known.range(quantity)
+  with_tentative = @with_tentative.known.range(quantity)
   prove every truth: List<Int> {
     if @are_proved_entries_true(truth) { proved.has(value_of(truth, quantity)) }
   } by {
@@ -238,29 +242,29 @@ fn Findings.case(self, quantity: Int, is_disputed: Bool) -> Case {
   }
 
   prove every truth: List<Int> {
-    if @are_standing_entries_true(truth) { hoped.has(value_of(truth, quantity)) }
+    if @are_standing_entries_true(truth) { with_tentative.has(value_of(truth, quantity)) }
   } by {
-    ranges_hold_the_truth(@hoped.known, truth, quantity)
+    ranges_hold_the_truth(@with_tentative.known, truth, quantity)
   }
 
-  proof more_entries_only_narrow(@proved.known, @hoped.known)
+  proof more_entries_only_narrow(@proved.known, @with_tentative.known)
   prove if proved.lower is some(value) {
-    entails(@hoped.known.trail.ranges, Bound { quantity, side: :lower, value })
+    entails(@with_tentative.known.trail.ranges, Bound { quantity, side: :lower, value })
   }
 
   prove if proved.upper is some(value) {
-    entails(@hoped.known.trail.ranges, Bound { quantity, side: :upper, value })
+    entails(@with_tentative.known.trail.ranges, Bound { quantity, side: :upper, value })
   }
 
   Case {
     quantity,
     proved,
-    hoped,
-    standing: standing(is_disputed, proved.is_exact(), hoped.is_exact()),
+    with_tentative,
+    standing: standing(is_disputed, proved.is_exact(), with_tentative.is_exact()),
   }
 }
 
-table standing(is_disputed: Bool, is_proved: Bool, is_hoped: Bool) -> Standing {
+table standing(is_disputed: Bool, is_exact: Bool, is_exact_with_tentative: Bool) -> Standing {
   true | _    | _    => :disputed
   _    | true | _    => :settled
   _    | _    | true => :tentative

@@ -29,7 +29,7 @@ test "a retraction falls back on other support, and a circle of relations isn't 
 test "a tentative result gives way to a later proof, and puts nothing in dispute" {
   diary = diary_of(["?a = 3", "a = 2"])
   expect summary(diary) == ["a 2..2 settled"]
-  clashes = Findings(diary, march(31)).hoped.clashes
+  clashes = Findings(diary, march(31)).with_tentative.clashes
   expect clashes.map(clash => (clash.entry, chains.sources(clash.chain))) == [(1, [1, 2])]
 }
 
@@ -70,7 +70,7 @@ test "every counterexample to a proved law is in dispute, and not just the first
 }
 
 fn faults(texts: [Str]) -> List<Fault> {
-  Findings(diary_of(texts), march(31)).hoped.clashes.map(clash => clash.fault)
+  Findings(diary_of(texts), march(31)).with_tentative.clashes.map(clash => clash.fault)
 }
 
 test "bounds don't run away if the rest of the same entry would soon stop them" {
@@ -84,7 +84,7 @@ test "each standing is told apart, and a tentative range lies within the proved 
   diary = diary_of(["a = 1", "?a <= 4", "2 <= b <= 5", "?b <= 2", "c <= 5", "?c >= 3", "d < 0"])
   cases = Findings(diary, march(31)).cases()
   expect cases.map(case => case.standing) == [:settled, :tentative, :open, :disputed]
-  expect cases.map(case => (case.hoped.lower, case.hoped.upper))
+  expect cases.map(case => (case.with_tentative.lower, case.with_tentative.upper))
     == [(1, 1), (2, 2), (3, 5), (0, none)]
 }
 
@@ -161,7 +161,7 @@ test "moving from day to day gives what starting afresh does" (
   var findings = Findings(diary, march(1))
   for day in days {
     findings.move_to(march(day))
-    expect_same(findings.hoped, Findings(diary, march(day)).hoped)
+    expect_same(findings.with_tentative, Findings(diary, march(day)).with_tentative)
   }
 }
 
@@ -176,7 +176,7 @@ test "a change of status leaves the findings of every earlier day as they were" 
     if day >= today { continue }
     after = Findings(diary, march(day))
     expect after.cases() == before.cases()
-    expect_same(after.hoped, before.hoped)
+    expect_same(after.with_tentative, before.with_tentative)
   }
 }
 

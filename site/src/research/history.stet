@@ -11,7 +11,7 @@ pub data Tally {
   // The cases that lack a proved bound, which both totals leave out.
   unbounded: Int = 0,
   gap: Int = 0,
-  hoped_gap: Int = 0,
+  gap_with_tentative: Int = 0,
 }
 
 pub fn Tally.of(cases: [Case]) -> Tally {
@@ -21,10 +21,10 @@ pub fn Tally.of(cases: [Case]) -> Tally {
     tentative: cases.count(case => case.standing == :tentative),
     unbounded: cases.count(case => case.proved.gap() is none),
     gap: cases.sum(case => case.proved.gap() else 0),
-    hoped_gap: cases.sum(case => if case.proved.gap() is none {
+    gap_with_tentative: cases.sum(case => if case.proved.gap() is none {
       0
     } else {
-      case.hoped.gap() else 0
+      case.with_tentative.gap() else 0
     }),
   }
 }

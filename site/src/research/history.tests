@@ -8,7 +8,7 @@ test "the gap closes, and opens again on the day of a retraction" {
   records = diary.days().map(day => replay.advance_to(day))
   expect records.map(it => it.day.day) == [1, 2, 3, 4, 5, 8]
   expect records.map(it => it.tally.gap) == [0, 10, 6, 6, 6, 10]
-  expect records.map(it => it.tally.hoped_gap) == [0, 10, 6, 2, 2, 6]
+  expect records.map(it => it.tally.gap_with_tentative) == [0, 10, 6, 2, 2, 6]
   expect records.map(it => it.tally.unbounded) == [2, 0, 0, 0, 1, 1]
   expect records.map(it => it.changes.map(change => change.name.typed()).join(""))
     == ["ab", "ab", "ab", "ab", "c", "ab"]
@@ -51,10 +51,15 @@ fn counted(cases: [Case]) -> Tally {
   for case in cases {
     if case.standing == :settled { tally.settled += 1 }
     if case.standing == :tentative { tally.tentative += 1 }
-    match (case.proved.lower, case.proved.upper, case.hoped.lower, case.hoped.upper) {
-      (some(lower), some(upper), some(hoped_lower), some(hoped_upper)) => {
+    match (
+      case.proved.lower,
+      case.proved.upper,
+      case.with_tentative.lower,
+      case.with_tentative.upper,
+    ) {
+      (some(lower), some(upper), some(tentative_lower), some(tentative_upper)) => {
         tally.gap += upper - lower
-        tally.hoped_gap += hoped_upper - hoped_lower
+        tally.gap_with_tentative += tentative_upper - tentative_lower
       }
       _ => tally.unbounded += 1
     }

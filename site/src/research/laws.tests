@@ -76,12 +76,12 @@ fn all_shown(diary: Diary) -> List<Text> {
   for day in diary.days() {
     findings.move_to(day)
     for case in findings.cases() {
-      bounds = case.proved.bounds(case.quantity) + case.hoped.bounds(case.quantity)
+      bounds = case.proved.bounds(case.quantity) + case.with_tentative.bounds(case.quantity)
       lines.push("{day}: {findings.theory.names[case.quantity].typed()} {case.standing.name}")
       lines.append(bounds.map(bound => findings.theory.printed(bound)))
     }
 
-    lines.append(findings.hoped.clashes.map(clash => "#{clash.entry} is set aside"))
+    lines.append(findings.with_tentative.clashes.map(clash => "#{clash.entry} is set aside"))
     lines.append(all_improvements(findings).map(it => "try {findings.theory.printed(it.bound)}"))
   }
 

@@ -131,14 +131,14 @@ fn all_proved(findings: Findings) -> List<Text> {
   lines.sorted() + clashes_of(findings, findings.proved) + advice
 }
 
-fn all_hoped(findings: Findings) -> List<Text> {
+fn all_with_tentative(findings: Findings) -> List<Text> {
   var lines = List<Text>()
   for case in findings.cases() {
     lines.push("{name_of(findings, case.quantity)} {case.standing.name}")
-    lines.append(chains_of(findings, findings.hoped.known, case))
+    lines.append(chains_of(findings, findings.with_tentative.known, case))
   }
 
-  lines + clashes_of(findings, findings.hoped)
+  lines + clashes_of(findings, findings.with_tentative)
 }
 
 test "what's proved on a day is what a diary of just that day's proved entries gives" (
@@ -159,11 +159,11 @@ test "a retracted or later entry changes nothing that's shown for a day" (drawn:
   var findings = Findings(diary, march(31))
   for day in diary.days() {
     findings.move_to(day)
-    shown = all_hoped(findings)
-    expect shown == all_hoped(of_only(diary, Status.all, day))
+    shown = all_with_tentative(findings)
+    expect shown == all_with_tentative(of_only(diary, Status.all, day))
 
     // A retraction leaves the values that remain in the order that they had.
-    expect shown.sorted() == all_hoped(of_only(diary, [:proved, :tentative], day)).sorted()
+    expect shown.sorted() == all_with_tentative(of_only(diary, [:proved, :tentative], day)).sorted()
   }
 }
 
@@ -180,14 +180,14 @@ test "the entries that a chain cites give its bound by themselves, or make their
   set_time_limit(120s)
   diary = drawn.diary(each(false, true))
   findings = Findings(diary, march(31))
-  for clash in findings.hoped.clashes.filter(it => it.fault == :crossed) {
+  for clash in findings.with_tentative.clashes.filter(it => it.fault == :crossed) {
     expect not of_just(diary, clash.sources()).proved.clashes.is_empty()
   }
 
-  known = findings.hoped.known
+  known = findings.with_tentative.known
   for case in findings.cases() {
     for side in Side.all {
-      bound = case.hoped.bound(case.quantity, side) else continue
+      bound = case.with_tentative.bound(case.quantity, side) else continue
       if has_end(known.book.starts, bound) { continue }
       alone = of_just(diary, known.sources(case.quantity, side))
       quantity = alone.theory.names.find(findings.theory.names[case.quantity])
@@ -200,11 +200,13 @@ test "the entries that a chain cites give its bound by themselves, or make their
 fn all_days(diary: Diary) -> List<Text> {
   diary.days().flat_map(day => {
     findings = Findings(diary, day)
-    all_proved(findings) + all_hoped(findings)
+    all_proved(findings) + all_with_tentative(findings)
   })
 }
 
-test "marking a name and unmarking it gives back what was shown, on every day" (drawn: Drawn) {
+test "making a name signed and then unsigned gives back what was shown, on every day" (
+  drawn: Drawn,
+) {
   set_time_limit(120s)
   diary = drawn.diary(true)
   (name, is_signed) = each(("u", false), ("g", true))

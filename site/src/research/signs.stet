@@ -1,4 +1,4 @@
-// Notices when a result suggests that a name should be marked as signed.
+// Notices when a result suggests that a name should be signed.
 import ../notation/statements { Statement }
 import ./translation { Quantities }
 

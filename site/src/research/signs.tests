@@ -13,7 +13,7 @@ fn ranges_of(findings: Findings) -> List<(Text, Int?, Int?)> {
   })
 }
 
-test "only a marked name may be negative, with a knot or without" {
+test "only a signed name may be negative, with a knot or without" {
   results = ["s(A) + n <= 3", "s <= 0", "s_1(A) <= 0"]
   expect ranges_of(findings_of(["s"], results))
     == [("s(A)", none, 3), ("n", 0, none), ("s", none, 0), ("s_1(A)", 0, 0)]

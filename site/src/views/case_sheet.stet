@@ -65,11 +65,16 @@ view Reasons(name: Name, case: Case) {
     </section>
   }
   for side in Side.all {
-    if case.hoped.bound(case.quantity, side) == case.proved.bound(case.quantity, side) { continue }
-    steps = desk.findings.hoped.known.why(case.quantity, side)
-    <section class="hope-{side.name}">
+    if case.with_tentative.bound(case.quantity, side) == case.proved.bound(case.quantity, side) {
+      continue
+    }
+    steps = desk.findings.with_tentative.known.why(case.quantity, side)
+    <section class="tentative-{side.name}">
       <h3>"Tentative {side.name} bound"</h3>
-      <Chain steps={steps} namings={desk.findings.hoped.known.namings(case.quantity, side)}/>
+      <Chain
+        steps={steps}
+        namings={desk.findings.with_tentative.known.namings(case.quantity, side)}
+      />
     </section>
   }
   <section>

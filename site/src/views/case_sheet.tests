@@ -19,8 +19,8 @@ test "a proved bound cites proved entries, even if a tentative one got there fir
   tab.click("a")
   expect tab.texts(css(".verdict p")) == ["a ≥ 2"]
   expect chain(tab, ".proof-lower") == ["a ≥ 2 by #2 a ≥ 2"]
-  expect chain(tab, ".proof-upper") == [] and chain(tab, ".hope-lower") == []
-  expect chain(tab, ".hope-upper") == ["a ≤ 2 by #3 a ≤ 2 tentative"]
+  expect chain(tab, ".proof-upper") == [] and chain(tab, ".tentative-lower") == []
+  expect chain(tab, ".tentative-upper") == ["a ≤ 2 by #3 a ≤ 2 tentative"]
 }
 
 test "the sheet draws the proved range narrowing, from its first mention" {

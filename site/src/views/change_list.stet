@@ -36,7 +36,12 @@ pub view ChangeList(changes: [Change]) {
 
 fn case_text(found: Case?) -> Text {
   case = found else return "not mentioned"
-  hope = if case.hoped == case.proved { "" } else { " (tentatively {range_text(case.hoped)})" }
+  tentatively = if case.with_tentative == case.proved {
+    ""
+  } else {
+    " (tentatively {range_text(case.with_tentative)})"
+  }
+
   dispute = if case.standing == :disputed { " (in dispute)" } else { "" }
-  "{range_text(case.proved)}{hope}{dispute}"
+  "{range_text(case.proved)}{tentatively}{dispute}"
 }

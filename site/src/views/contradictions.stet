@@ -6,7 +6,9 @@ import ./chain { Chain, Citation }
 import ./wording { clash_text }
 
 pub view Contradictions() {
-  for clash in desk.findings.hoped.clashes key clash.entry { <Contradiction clash={clash}/> }
+  for clash in desk.findings.with_tentative.clashes key clash.entry {
+    <Contradiction clash={clash}/>
+  }
 }
 
 view Contradiction(clash: Clash) {

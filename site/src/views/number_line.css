@@ -3,6 +3,6 @@ text { font-size: 8.5px; font-weight: 600; text-anchor: middle; }
 .excluded circle { fill: var(--muted-foreground); opacity: 0.5; }
 .possible circle, .more { fill: var(--tone); }
 .possible text { fill: var(--sheet); }
-.doubted circle { fill: none; stroke: var(--tentative); stroke-dasharray: 2 1.5; }
-.doubted text { fill: var(--tentative); }
+.tentatively_excluded circle { fill: none; stroke: var(--tentative); stroke-dasharray: 2 1.5; }
+.tentatively_excluded text { fill: var(--tentative); }
 .in-words { font-size: 0.85rem; white-space: nowrap; }

@@ -7,14 +7,13 @@ import ./wording { range_text }
 const places = 13
 const spacing = 15
 
-// A bead is `doubted` if only a tentative result rules it out.
-type Bead = excluded | doubted | possible
+type Bead = excluded | tentatively_excluded | possible
 
 fn bead(case: Case, value: Int) -> Bead {
-  if case.hoped.has(value) {
+  if case.with_tentative.has(value) {
     :possible
   } else if case.proved.has(value) {
-    :doubted
+    :tentatively_excluded
   } else {
     :excluded
   }

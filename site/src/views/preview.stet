@@ -7,7 +7,7 @@ import ../research/findings { Findings }
 import ../research/signs { bounded_below_zero }
 import ./change_list { Forecasts, NewClash }
 import ./formulas { Formulas }
-import ./signs as marking
+import ./signs as signing
 
 pub view Preview(text: Str, mark: Mark) {
   live outcome = try_out(desk.latest, text, mark)
@@ -41,7 +41,7 @@ view Consequences(after: Findings) {
         class="small"
         on.click={
           Window.focus("result")
-          marking.request(name, true)
+          signing.request(name, true)
         }
       >
         "Mark {lower_digits(name)} as signed"

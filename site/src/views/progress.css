@@ -9,7 +9,7 @@ dd b { color: var(--tone); font: 600 2.1rem / 1.1 var(--font-math); }
 .skeleton { height: 14.5rem; }
 .area { fill: var(--open); opacity: 0.12; }
 .proved-line { fill: none; stroke: var(--open); stroke-width: 2.25; stroke-linejoin: round; }
-.hoped-line { fill: none; stroke: var(--tentative); stroke-width: 1.5; stroke-dasharray: 4 3; }
+.tentative-line { fill: none; stroke: var(--tentative); stroke-width: 1.5; stroke-dasharray: 4 3; }
 input { display: block; width: calc(100% - 2rem); margin: 0 0.25rem 0 1.75rem; }
 
 .legend { display: flex; flex-wrap: wrap; gap: 0 1rem; padding-left: 1.75rem; color: var(--muted-foreground); font-size: 0.8rem; }

@@ -15,8 +15,8 @@ fn Measure.proved(self, tally: Tally) -> Int {
   if self == :gap { tally.gap } else { tally.unsettled() }
 }
 
-fn Measure.hoped(self, tally: Tally) -> Int {
-  if self == :gap { tally.hoped_gap } else { tally.unsettled() - tally.tentative }
+fn Measure.with_tentative(self, tally: Tally) -> Int {
+  if self == :gap { tally.gap_with_tentative } else { tally.unsettled() - tally.tentative }
 }
 
 pub view Progress() {
@@ -74,7 +74,8 @@ view Totals(tally: Tally) {
 
 view Chart(measure: Measure, period: Period) {
   live proved = timeline.records.map(it => Point { day: it.day, value: measure.proved(it.tally) })
-  live hoped = timeline.records.map(it => Point { day: it.day, value: measure.hoped(it.tally) })
+  live with_tentative =
+    timeline.records.map(it => Point { day: it.day, value: measure.with_tentative(it.tally) })
 
   fn pick(event: PointerEvent) {
     across = event.x / max(event.width, 1.0) * F64(period.length())
@@ -89,7 +90,7 @@ view Chart(measure: Measure, period: Period) {
       on.click={pick(event)}
     >
       <path class="area" d="{staircase(@proved, period)} V0 H0 Z"/>
-      <path class="hoped-line" d={staircase(@hoped, period)}/>
+      <path class="tentative-line" d={staircase(@with_tentative, period)}/>
       <path class="proved-line" d={staircase(@proved, period)}/>
     </Plot>
     <input

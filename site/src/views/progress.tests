@@ -20,12 +20,12 @@ test "the chart and the totals show the gaps closing, and opening at a retractio
   tab = ten_days()
   expect tab.texts(css(".totals dd")) == ["0 of 3 values", "2 more", "6 with 1 unbounded"]
   expect tab.attribute(css(".proved-line"), "d") == "M0 -10 H4V-6 H7V0 H9V-6 H10"
-  expect tab.attribute(css(".hoped-line"), "d") == "M0 -10 H4V-6 H7V0 H9V0 H10"
+  expect tab.attribute(css(".tentative-line"), "d") == "M0 -10 H4V-6 H7V0 H9V0 H10"
   expect tab.attribute(css(".plot .data"), "viewBox") == "0 -15 10 15"
   expect tab.texts(css(".plot .level")) == ["0", "5", "10", "15"]
   tab.click("Unsettled values")
   expect tab.attribute(css(".proved-line"), "d") == "M0 -2 H4V-2 H7V0 H9V-3 H10"
-  expect tab.attribute(css(".hoped-line"), "d") == "M0 -2 H4V-2 H7V0 H9V-1 H10"
+  expect tab.attribute(css(".tentative-line"), "d") == "M0 -2 H4V-2 H7V0 H9V-1 H10"
 }
 
 test "each day of the diary says what it settled" {

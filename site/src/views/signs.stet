@@ -1,4 +1,4 @@
-// The names that are marked as signed, and the question before a mark changes what's known.
+// The signed names, and the question before a change to them alters what's known.
 import icons { Icon }
 import widgets/combobox
 import widgets/dialog
@@ -11,13 +11,13 @@ import ./change_list { ChangeList, Forecasts, NewClash }
 
 data Request { name: Text, is_signed: Bool }
 
-// The mark that's waiting for an answer.
+// The request that's waiting for an answer.
 var asked: Request? = none
 
 live outcome =
   @asked.map(it => Findings(desk.diary.with_signed(it.name, it.is_signed), desk.last_day))
 
-// Marks or unmarks a name at once if no range or standing would change, and otherwise asks.
+// Makes a name signed or unsigned at once if no range or standing would change, and otherwise asks.
 pub fn request(name: Str, is_signed: Bool) {
   @asked = Request { name, is_signed }
   if @outcome is some(after) and changes_between(desk.latest, after).is_empty() { agree() }

@@ -19,7 +19,7 @@ const older_diary = `{"entries":[`
   + `{"number":1,"result":"tau(A) <= 0","note":"","marks":[{"day":"2026-03-01","status":"proved"}]},`
   + `{"number":2,"result":"tau(A) + n <= 3","note":"","marks":[{"day":"2026-03-01","status":"proved"}]}]}`
 
-test "a mark that changes a range is asked about, holds on every day, and can be taken back" {
+test "a sign that changes a range is asked about, holds on every day, and can be taken back" {
   set_time_limit(120s)
   tab = open_diary([])
   import_text(tab, older_diary)
@@ -47,7 +47,7 @@ test "a mark that changes a range is asked about, holds on every day, and can be
   expect shown(tab) == before and signed(tab) == []
 }
 
-test "unmarking a name that has a negative value warns of the contradiction" {
+test "making a name unsigned warns of the contradiction, if it has a negative value" {
   set_time_limit(120s)
   tab = open_diary([])
   sign(tab, "s")
@@ -70,7 +70,7 @@ test "the question about a sign is about today, whichever day is shown, and abou
   expect tab.texts(css(".sign-question li")).first() == "b: ≥ 0 (tentatively 0–3) → ≥ 0"
 }
 
-test "a mark that changes nothing isn't asked about, and a name with a knot is refused" {
+test "a sign that changes nothing isn't asked about, and a name with a knot is refused" {
   set_time_limit(120s)
   tab = open_diary(["1 <= g_4(A) <= 2"])
   sign(tab, "g_4(A)")
@@ -80,7 +80,7 @@ test "a mark that changes nothing isn't asked about, and a name with a knot is r
   expect signed(tab) == ["g₄", "n"] and tab.count(css(".sign-question, [role=alert]")) == 0
 }
 
-test "a mark belongs to one diary, and is worth keeping even before there's an entry" {
+test "a sign belongs to one diary, and is worth keeping even before there's an entry" {
   set_time_limit(120s)
   tab = open_diary([])
   sign(tab, "s")
@@ -98,7 +98,7 @@ test "a mark belongs to one diary, and is worth keeping even before there's an e
   expect signed(tab) == ["s"]
 }
 
-test "while one tab asks about a mark, it keeps up with another's entries and marks" {
+test "while one tab asks about a sign, it keeps up with another's entries and signs" {
   set_time_limit(120s)
   asking = open_diary(["a <= 0"])
   sign(asking, "a")
@@ -110,7 +110,7 @@ test "while one tab asks about a mark, it keeps up with another's entries and ma
   expect signed(other) == ["a", "b"] and other.count(css(".entry")) == 2
 }
 
-test "the diary's unsigned names are offered, and picking one doesn't mark it yet" {
+test "the diary's unsigned names are offered, and picking one doesn't make it signed yet" {
   set_time_limit(120s)
   tab = open_diary(["sigma(A) + s + s_1 + u <= 9"])
   tab.type("Name to mark as signed", "s")
@@ -126,7 +126,7 @@ fn offers(tab: BrowserTab, text: Str) -> List<Text> {
   tab.texts(css("#preview .offer button"))
 }
 
-test "the preview offers to mark a name, which then lasts through a reload and an export" {
+test "the preview offers to make a name signed, which lasts through a reload and an export" {
   set_time_limit(120s)
   tab = open_diary([])
   expect offers(tab, "sigma(3_1) = -2") == ["Mark σ as signed"]
