@@ -1,14 +1,14 @@
 // Braces in a knot's name say how far a subscript or an argument goes. So they're kept, unless the
 // name reads the same without them, as 10_{11} does.
 import unicode
-import ./brackets { inside_pair }
+import ./brackets { inside_braces }
 import ./commas { can_take_list, is_letter_or_digit, list_size, with_tight_commas }
 
 // The name with no needless braces, and no space after a comma. It reads back as the same name.
-pub fn standard_spelling(name: Str, is_in_braces: Bool = false) -> Text {
+pub fn standard_spelling(name: Str) -> Text {
   if not (name.has('{') or name.has(',')) { return name }
   chars = name.char_list()
-  spelled(tokens_of(chars, is_in_braces), is_in_braces)
+  spelled(tokens_of(chars, false), false)
 }
 
 // The characters that aren't held by braces, a subscript or a superscript.
@@ -25,7 +25,7 @@ data Script { opener: Char, held: [Char], rest: [Char] }
 fn tokens_of(chars: [Char], is_in_braces: Bool) -> List<Token> {
   var tokens = List<Token>(), rest = chars
   while rest.first() is some(char) {
-    if inside_pair(rest, :curly) is some(inside) {
+    if inside_braces(rest) is some(inside) {
       tokens.push(:braced(inside))
       rest = rest[inside.size + 2..]
     } else if script_at(rest, tokens, is_in_braces) is some(script) {
@@ -46,7 +46,7 @@ fn script_at(chars: [Char], before: [Token], is_in_braces: Bool) -> Script? {
 
   (opener, after) = (chars[0], chars[1..])
   if opener is not '_' | '^' { return none }
-  if inside_pair(after, :curly) is some(held) {
+  if inside_braces(after) is some(held) {
     return Script { opener, held, rest: after[held.size + 2..] }
   }
 
@@ -90,7 +90,11 @@ fn spelled(tokens: [Token], is_in_braces: Bool) -> Text {
 }
 
 fn spelled_in_braces(chars: [Char]) -> Text {
-  standard_spelling(Text.from_chars(chars), is_in_braces: true)
+  if chars.has('{') or chars.has(' ') {
+    spelled(tokens_of(chars, true), true)
+  } else {
+    Text.from_chars(chars)
+  }
 }
 
 // A script has braces unless it would be read back as holding just the same without them.

@@ -1,32 +1,34 @@
 // All the counting of brackets. What's typed may have some that don't pair up, so nothing here
 // takes it that they do.
 
-pub table Bracket | opening: Char | closing: Char {
-  round           | '('           | ')'
-  square          | '['           | ']'
-  curly           | '{'           | '}'
-}
+// The kinds of bracket that a count minds. It takes any others for plain characters.
+pub data Kinds { round: Bool = false, square: Bool = false, curly: Bool = false }
 
-// Where the first wanted character is that no bracket of these kinds holds. A closing bracket is
-// found only if it closes one from before these characters.
-pub fn find_outside(chars: [Char], kinds: [Bracket], is_wanted: fn(Char) -> Bool) -> Int? {
+// Where the first wanted character is that no bracket holds. A closing bracket is found only if it
+// closes one from before these characters.
+pub fn find_outside(chars: [Char], kinds: Kinds, is_wanted: fn(Char) -> Bool) -> Int? {
   var depth = 0
   for at, char in chars {
     if depth <= 0 and is_wanted(char) { return at }
-    for kind in kinds {
-      if char == kind.opening { depth += 1 }
-      if char == kind.closing { depth -= 1 }
+    depth += match char {
+      '(' => Int(kinds.round)
+      '[' => Int(kinds.square)
+      '{' => Int(kinds.curly)
+      ')' => -Int(kinds.round)
+      ']' => -Int(kinds.square)
+      '}' => -Int(kinds.curly)
+      else => 0
     }
   }
 
   none
 }
 
-// What's inside the pair that these characters begin with.
-pub fn inside_pair(chars: [Char], kind: Bracket) -> [Char]? {
-  if chars.first() != kind.opening { return none }
+// What's inside the pair of braces that these characters begin with.
+pub fn inside_braces(chars: [Char]) -> [Char]? {
+  if chars.first() != '{' { return none }
   rest = chars[1..]
-  rest[..try find_outside(rest, [kind], char => char == kind.closing)]
+  rest[..try find_outside(rest, Kinds { curly: true }, char => char == '}')]
 }
 
 // Whether every bracket and brace has its partner, and no pair is half inside another.

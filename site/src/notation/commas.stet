@@ -2,11 +2,12 @@
 // so is one in a list such as that of T_2,3. Any other begins a second argument.
 import unicode
 import ./braces { loose_chars }
-import ./brackets { find_outside }
+import ./brackets { Kinds, find_outside }
 
 pub fn has_second_argument(name: Str, is_in_braces: Bool = false) -> Bool {
   if not name.has(',') { return false }
-  find_outside(loose_chars(name, is_in_braces), [:round, :square], char => char == ',') is not none
+  loose = loose_chars(name, is_in_braces)
+  find_outside(loose, Kinds { round: true, square: true }, char => char == ',') is not none
 }
 
 // A space after a comma tells K_1, -2 from the list in K_1,-2. So tidying leaves that space alone,

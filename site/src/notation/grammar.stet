@@ -1,6 +1,6 @@
 // The grammar of a result: its comparisons, sums, terms and names.
 import unicode
-import ./brackets { find_outside }
+import ./brackets { Kinds, find_outside }
 import ./knots { read_knot }
 import ./names { Name }
 import ./spelling { can_be_in_word, greek, plain_spelling }
@@ -237,7 +237,8 @@ fn Reader.name(edit self) -> Name {
 // knot can be called almost anything, such as 8_19, -7_1, T(3,4) or Conway knot.
 fn Reader.knot_piece(edit self) -> Text {
   rest = @chars[@at..]
-  piece = rest[..find_outside(rest, [:round], char => char is ')' | '#') else rest.size]
+  piece =
+    rest[..find_outside(rest, Kinds { round: true }, char => char is ')' | '#') else rest.size]
 
   // A comparison ends it, even if a bracket is still open.
   size = piece.find_where(char => char is '≤' | '≥' | '<' | '>' | '=') else piece.size

@@ -9,7 +9,7 @@
 // 6. Each name that's left loses its needless braces (`standard_spelling`, in braces.stet).
 import unicode
 import ./braces { standard_spelling }
-import ./brackets { find_outside }
+import ./brackets { Kinds, find_outside }
 import ./commas { has_second_argument, tidied_between_commas }
 import ./names { Knot, Summand }
 
@@ -79,7 +79,8 @@ fn grouped_pieces(text: Str) -> List<Text>? {
     try (text.strip_prefix("(")?.strip_suffix(")") else text.strip_prefix(`{`)?.strip_suffix(`}`))
   chars = inside.char_list()
   var pieces = List<Text>(), rest: [Char] = chars
-  while find_outside(rest, [:round, :curly], char => char is '#' | ')' | '}') is some(at) {
+  kinds = Kinds { round: true, curly: true }
+  while find_outside(rest, kinds, char => char is '#' | ')' | '}') is some(at) {
     if rest[at] != '#' { return none }
     pieces.push(Text.from_chars(rest[..at]).trim())
     rest = rest[at + 1..]

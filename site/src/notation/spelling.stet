@@ -1,7 +1,7 @@
 // Gives a whole result one spelling of each sign and letter, for the grammar to read. The rest of
 // what happens to a knot's name is set out in knots.stet.
 import unicode
-import ./brackets { inside_pair, with_sums_bracketed }
+import ./brackets { Kinds, find_outside, with_sums_bracketed }
 import ./names { raise_digits }
 
 // Other ways to write the signs. A spelling comes before any that it contains.
@@ -51,11 +51,8 @@ pub fn with_knots_flagged(plain: Str) -> List<(Char, Bool)> {
   var flagged = List<(Char, Bool)>(), knot_end = 0, is_after_word = false
   for at, char in chars {
     if char == '(' and is_after_word and at >= knot_end {
-      knot_end = if inside_pair(chars[at..], :round) is some(knot) {
-        at + knot.size + 2
-      } else {
-        chars.size
-      }
+      size = find_outside(chars[at + 1..], Kinds { round: true }, it => it == ')') else chars.size
+      knot_end = at + size + 2
     }
 
     flagged.push((char, at < knot_end))
