@@ -92,12 +92,9 @@ fn Bench.best(edit self, case: Case, side: Side, fewest: Int, pause: fn()) -> Im
       if outcome is some(improvement) { improvement.is_sound(@known) }
     }
 
-    if not tries.has(stretch) {
-      pause()
-      tries[stretch] = @attempt(case, side, stretch)
-    }
-
-    tries[stretch]?.settles.size
+    if tries.get(stretch) is some(outcome) { return outcome?.settles.size }
+    pause()
+    tries.get_or_insert(stretch, @attempt(case, side, stretch))?.settles.size
   })
 
   tries[chosen]
@@ -137,8 +134,7 @@ fn best_stretch(
   }
 
   (least, most) = try stretches(case, side)
-  strongest = try strongest_between(case, least, most, settled_by)
-  count = try settled_by(strongest)
+  (strongest, count) = try strongest_between(case, least, most, settled_by)
   if count < fewest { return none }
 
   // If a bound that's weaker by 1 settles less, so do all weaker ones. That doesn't follow if any
@@ -153,13 +149,19 @@ fn best_stretch(
   first_between(least, strongest, stretch => settled_by(stretch) == count)
 }
 
-fn strongest_between(case: Case, least: Int, most: Int, settled_by: fn(Int) -> Int?) -> Int? {
-  if settled_by(most) is not none { return most }
+// The strongest stretch that's possible, and how many values it settles.
+fn strongest_between(
+  case: Case,
+  least: Int,
+  most: Int,
+  settled_by: fn(Int) -> Int?,
+) -> (Int, Int)? {
+  if settled_by(most) is some(count) { return (most, count) }
 
   // Bounds on a value that has none may all run away, and each try at one is slow.
   if case.proved == Range {} and settled_by(least) is none { return none }
   too_far = first_between(least, most, stretch => settled_by(stretch) is none)
-  if too_far == least { none } else { too_far - 1 }
+  if too_far == least { none } else { (too_far - 1, try settled_by(too_far - 1)) }
 }
 
 // The least and the most that a bound can move, and be a number that she could log.
