@@ -59,6 +59,7 @@ const respellings: List<(Text, Text)> = [
   (`W_{ 3_{1}^{*} }^{*}`, `W_{3₁^*}*`),
   (`K_{a_{n+1}} # K_{a_{n}+1}`, `K_{a_n+1} # K_{a_{n+1}}`),
   (`T_{2, 3}* # T_2,3 # m(T₂,-3)`, "T₂,3 # T₂,3* # m(T₂,-3)"),
+  (`T^{a}_2,3 # A`, "A # T^a₂,3"),
   (`T_2, 3`, `T_{2},3`),
   (`T_{2,3} , 4`, `T_{2,3},4`),
   (`T_{n_{1,2}} # T_{n_1,2}`, `T_{n₁,2} # T_{n_{1,2}}`),
