@@ -1,186 +1,176 @@
 # Bounds Research Diary
 
-A diary for someone who is narrowing down unknown whole numbers, such as the unknotting numbers of knots. Log a bound or a relation, as proved or tentative. The page carries it through everything else in the diary, announces what it settles, charts the gaps over time, and shows which single improvement would settle the most other cases.
+This page is a diary for someone who is narrowing down unknown whole numbers, such as the unknotting numbers of knots. You log a bound or a relation, as proved or tentative. The page carries it through everything else in the diary, announces what it settles, charts the gaps over time, and shows which single improvement would settle the most other cases.
 
-It's written in Stet, whose pages are experimental. It has no server, and keeps the diary in your browser, so use Export for a backup. The browser asks before you leave a half-written result or note, or changes that it couldn't save. It has been tried only in Chromium.
+## Starting it
 
-    stet run --watch    # serves the page, and needs Node 22.15 or later
-    stet test           # some of the tests need Chromium
-    stet prove
-    stet release        # writes the site to site/dist
+You need Stet, and Node 22.15 or later. Run this, and open the address that it prints:
 
-## Using it
+    stet run --watch
 
-The page opens on an example, which is kept apart from your own diary. As you type a result, the form says what it would do.
+The page has no server, and keeps the diary in your browser, so use Export for a backup. Stet's pages are experimental, and this one has been tried only in Chromium.
+
+## Keeping a diary
+
+The page opens on an example, which is kept apart from your own diary. Press **My diary** to begin with an empty one. As you type a result, the form says what it would do.
+
+1. Type `for all K: g_4(K) <= u(K)`, and press **Log it**. This is a *law*, which holds for every knot that you name.
+2. Log `u(8_19) <= 3`. The table lists u(8₁₉) and g₄(8₁₉) as Open, from 0 to 3, and "What to prove next" suggests g₄(8₁₉) ≥ 3.
+3. Press **Tentative**, and log `g_4(8_19) >= 3`. The page says "Settled tentatively: g₄(8₁₉) = 3, u(8₁₉) = 3."
+4. Choose entry #3, and press **Mark as proved**. Both values are now Settled.
+5. Choose u(8₁₉) in the table to see the *chain* of entries behind each of its bounds. The lower bound cites #3 and #1.
+
+Choosing an entry also shows what rests on it, and lets you retract or reinstate it. Slide the chart back to see an earlier day. The browser asks before you leave a half-written result or note, or changes that it couldn't save.
+
+## What's proved
+
+The page reads each entry, fills each law in with knots, and turns the results into linear inequalities. An entry is *in force* unless it's retracted, or has been [set aside](#contradictions) because of a contradiction. The main theorems are in [guarantees.stet](site/src/logic/guarantees.stet) and [findings.stet](site/src/research/findings.stet).
+
+The proofs start once an entry has been read and filled in, so an entry is "right" if it's true as the page read it, which [may not be what you meant](#limits). They take each value to be 0 or more, unless you've made its name [signed](#signed-values). They end before anything is drawn or saved, and don't say that the page answers, or how soon.
+
+- **Every bound has a chain of entries that justifies it,** except an unsigned value's "at least 0". If the cited entries are right, so is the bound. Each step uses one entry and earlier steps, and gives the bound or something that a later step uses. If a step uses a law on a knot, the chain cites an entry in force that names that knot.
+- **Retracting an entry removes exactly the conclusions that have no other support.** No chain cites a retracted entry, and a bound stays as long as any chain of the entries in force supports it.
+- **Tentative results never make a value proved.** If the entries marked proved are right, so is every proved bound and settled value, however wrong the other entries are. No tentative entry sets a proved one aside, or names a knot for a proved bound.
+- **Each contradiction that the page finds comes with its sources.** An entry is set aside only with the chain that ran into trouble. If that chain puts a lower bound above an upper one, it cites that entry, and the entries that it cites can't all be right. The entries left in force give no such crossed bounds. The rule for which entry gives way is proved too.
+- **An entry that conflicts with nothing is accepted,** unless its bounds [run away](#contradictions).
+- **Each listed value has the standing that fits it.** It's in dispute just when the rule for disputes says so. Otherwise it's settled if its proved bounds meet, tentative if only its tentative bounds do, and else open. Its tentative range lies within its proved one, and is right if all the proved and tentative entries are.
+- **The advice on the page promises no false value.** If the proved entries are right, and so is a suggested bound, so is each value that it would settle.
+- **Turning a result into inequalities keeps its meaning.** They're true of just the same numbers, since opening brackets and clearing fractions round nothing, even in a strict comparison. Filling a law in changes only its knots.
+- **Nothing assumes that a signed value is 0 or more.** Making a name signed touches no entry and no other name, and making it unsigned again gives back the same diary.
+- **Changing an entry's status leaves its past alone.** A retraction, or any other change of status, counts from the day on which it's made. Reinstating an entry gives it the status that it last had. An earlier day can still change if you log a result with an earlier date, or change which names are signed.
+- **No entry is lost or rewritten.** Only Undo takes one out of a diary. Its result, its date and its first status never change, and its note changes only when you edit it. Import, Erase and Reset replace the whole diary.
+
+Two more things are checked as the page runs. A diary is opened only if its entries are numbered in order, each entry's statuses are in order of date, and its results and signed names can be read. And if the reader ever let through a sum that overflows, or an absolute value that's bounded from below, the page would report an error and not a wrong bound.
+
+## What's only tested
+
+These have tests but no proof, and [Limits](#limits) gives the known exceptions.
+
+- **Results are read and shown as they were written.** Generated results are typed in two spellings, compared with plain arithmetic on small numbers, and have to be shown as they were typed. Sums with large divisors are tried on values up to a billion, and each refusal has tests too.
+- **A name means the knot that it should.** Generated names that mean different things have to be shown differently, and to read back the same from the page or from Try. Respelling a knot has to change no finding.
+- **A law is filled in with the right knots.** Those knots, and the values that are listed, are compared with trying every named knot and its mirror image. A law has to give the same findings whatever letters it's written with.
+- **The advice is the best that there is.** Bounds are really logged in small generated diaries, where none may beat the advice, and each suggestion has to settle just what it promised. The search is also compared with a plain one.
+- **The page finds the bounds that a set-aside entry conflicts with.** On small generated diaries, a value that isn't in dispute may rest on no bounds that one proved entry contradicts. Other tests cover the warning on a value's sheet, results that cancel to something false, and that bounds which run away are stopped quickly.
+- **A chain's entries give its bound by themselves,** and none is cited for naming a knot if another of them names it.
+- **The history and the announcements are right.** A day's proved findings are compared with those of a diary of just that day's proved entries. Retracted or later entries, later changes of status, and a sign that's taken back have to change nothing, and moving from day to day has to give what starting afresh does.
+- **The page draws and saves what it should.** That includes old diaries, dates, and the questions that it asks. A stopwatch that makes all work slow tests that the page answers meanwhile. The times below were measured by hand.
+
+## Writing a result
 
 | To log | Write |
 |-|-|
 | Bounds | `u(10_11) <= 3`, `u(10_11) > 1`, `2 <= u(10_47) <= 3` or `u(7_4) = 2` |
 | A relation | `u(3_1 # 4_1) <= u(3_1) + u(4_1)` or `\|u(7_1) - u(5_1)\| <= 1` |
-| A law, for every knot that you name | `for all K: g_4(K) <= u(K)` |
-| Halves and other fractions | `for all K: \|sigma(K)\|/2 <= g_4(K)` or `for all K: u(K) <= (c(K) - 1)/2` |
-| A multiple of an absolute value or a sum | `2\|tau(A)\| <= n` or `2(g(A) + 1) <= c(A)` |
+| Halves and multiples | `u(7_4) <= (c(7_4) - 1)/2` or `2\|tau(A)\| <= n` |
 | A law about connected sums | `for all J, K: u(J # K) <= u(J) + u(K)` |
-| A value of a signed invariant | `sigma(3_1) = -2` |
 | A law about mirror images | `for all K: sigma(K*) = -sigma(K)` |
 
-- Choose a value to see the chain behind each of its bounds.
-- Choose an entry to see what rests on it, and to retract it, reinstate it, or mark it as proved or tentative.
-- Slide the chart back to see an earlier day. A retraction counts from the day on which it's made.
+A result can have up to 300 characters, and numbers up to 1,000,000. Some LaTeX is understood, such as `\leq` and `10_{11}`, but not `\left` or `\frac`. Outside a knot's name, braces are dropped, so a result is refused if they hold a plus, a minus or a slash, as in `a_{n+1} <= 5`.
 
-In a large diary, the chart and "What to prove next" follow a while after each change, and say that they're working. You can type, log and retract meanwhile. No advice is shown until it's complete, and each change starts it again. With 1,288 knots that are linked by crossing changes, or 30 sums of six knots under three laws about sums, an import, an entry or a reload took under 2 seconds in Chromium. The advice followed in about 7 and 40 seconds. It takes longer during a contradiction, and in a hidden tab, whose timers the browser slows.
-
-Some LaTeX is understood, such as `\leq` and `10_{11}`, but not `\left`. A `#` makes a connected sum only at the top of a knot's name. Inside a longer name's brackets or braces, as in `u(\overline{3_1 # 5_1})`, or beside a second argument, as in `d(5_1, 3_1 # 4_1)`, it's just part of one name, which keeps its order.
-
-Outside a knot's name, braces are dropped, so a result is refused if it has a plus, a minus or a slash inside them, as `a_{n+1} <= 5`, `a - {b + c} <= 4` and `a_{n/2} <= 5` do.
-
-### Knots' names
-
-A knot can be called almost anything. What its braces hold is part of its name, and the page shows them, so `K_{n+1}` isn't `K_n+1`, `K(\frac{11}{3})` isn't `K(\frac{1}{13})`, and `W_{3_1^*}` isn't the mirror image `W_{3_1}^*`. A result is refused if the brackets and braces don't pair up in a name that has a brace, or is in a sum.
-
-A comma inside braces or brackets is part of a knot's name, and that knot has sums and a mirror image like any other, as `T_{2,2n+1}` and `C_{2,1}(4_1)` do. Any other comma begins a second argument, with one exception: **a subscript of whole numbers, with no space after its commas, on a word with no digit, is read as if it had braces.** So `T_2,3` is `T_{2,3}`, but `T_2, 3`, `T_2,n`, `K_1,3_1` and `11n_34,1` each have a second argument. The exception doesn't hold inside braces, or before more than a star, a prime, a round bracket, a comma or a `#`. The page shows `K_1, 2` as `K_{1},2`, to keep the two apart.
-
-Two spellings are the same knot only in these ways, and those under Mirror images:
-
-- **Braces after `_` or `^` can be left out** around one whole number or one word, which may have a sign: `10_{11}` is `10_11`, and `S^{3}_{-1}` is `S^3_-1`. Without braces, a subscript takes all the digits or letters that follow, but stops at a letter after a digit. So `K_{1}2` isn't `K_12`, and `K_{2n}` isn't `K_2n`. It takes in a further subscript too, so `W_3_1` is `W_{3_1}`. `^{*}` is `^*`, and `^{**}` is `^**`.
-- **Braces around a whole knot or summand only group it,** so `{3_1 # 4_1}^*` is `3_1* # 4_1*`. Around a sum, braces and square brackets are the same as round ones, even inside a longer name.
-- **The order of a sum doesn't count.**
-- **Spaces don't count** at either end, just inside braces, before a final star, or beside a round bracket, a minus or a sum's `#`, or beside a comma except as above. Elsewhere, several are the same as one.
-- **Some signs can be typed in two ways:** `₁₂` is `_12`, `−` is `-`, `\#` is `#`, `\sigma` is `σ`, and `\tau` is `τ`.
-
-Saved diaries are read by these rules. Try once wrote names without their braces. Its `T₂,3` is still `T_{2,3}`, but a saved `K_n+1` or `T₂,2n+1` now has a row of its own, and its `K₁,2` isn't `K_1, 2`. If you meant the other name, retract that entry and log it again.
+The page can't work out `max`, `min`, `floor`, `ceil`, `abs` or `sqrt`. A result is refused if one of them, in capitals or not, is the whole name before a bracket, as in `Max(a,b)` or `sqrt{n}`, or before a round bracket inside a knot's name. Other names are taken, such as `maxtb(3_1)` and a plain `max`.
 
 ### Halves and multiples
 
-Write them as a textbook does, in a law or a plain result. The page shows a result as you wrote it, and never multiplies it out, though it leaves out a `*` and a multiplier of 1.
+The page shows a result as you wrote it, and never multiplies it out, though it leaves out a `*` and a multiplier of 1.
 
-- A number before an absolute value, or before a sum in round brackets, multiplies it, with or without a `*`: `2|tau(K)|`, `2*(g(K) + 1)`.
-- A `/` and a number after a term, an absolute value or such brackets divides it: `s(K)/2`, `3c(K)/2`, `7/2`, `|sigma(K)|/2`, `(c(K) - 1)/2`. Each term of a sum may have its own divisor. Division is exact, and values are still whole numbers, so `x <= 7/2` gives x ≤ 3, and `2x = 7/2` is a contradiction.
-- Multipliers and divisors are 1 to 1,000. A minus may stand before any of these forms, and brackets need no number, as in `a - (b + c)`.
-- An absolute value, with its multiplier and divisor, makes up a whole side, and can only be bounded from above. A minus turns that round, so `-|s|/2 >= -3` is taken, and `-|s|/2 <= -3` isn't.
+- A number from 1 to 1,000 can multiply or divide a term, an absolute value or a sum in round brackets, as in `3c(K)/2` and `2*(g(K) + 1)`. A minus may stand before any of these, and brackets need no number.
+- Each term may have its own divisor. Division is exact, and values are still whole numbers, so `x <= 7/2` gives x ≤ 3, and `2x = 7/2` is a contradiction.
+- Dividing by a quantity is refused, and so are `1/2a` and `a/2/3`, which can be read two ways.
+- An absolute value, with its multiplier and divisor, makes up a whole side, and can only be bounded from above. A minus turns that round, so `-|s|/2 >= -3` is taken.
 - Brackets or bars around a sum can't hold further brackets or bars, apart from a knot's.
-- Dividing by a quantity is refused, and so are `1/2a` and `a/2/3`, which can be read two ways. `\frac` isn't understood.
-- Brackets that follow a name hold its knot, and a slash there is part of the knot's name. So `u(7/3)/2` is half of u(7/3), and `n(n - 1)/2` is half of a quantity, and not of a product.
+- Fractions that are too fine for 64 bits are refused, and never rounded. That's when, over their least common denominator, a comparison's multipliers add up to more than 9 billion, leaving out their signs, and counting a plain number as a billionth of its size. So `a/997 + b/991 + c/983 + d/977 <= 1` is taken, but not with `+ e/971` too.
 
-A comparison is also refused if its fractions are too fine to be worked out exactly. That's when, over their least common denominator, its quantities' multipliers add up to more than 9 billion, leaving out their signs. A plain number counts as a billionth of its size. So `a/997 + b/991 + c/983 + d/977 <= 1` is taken, but not with `+ e/971` too.
+### Knots' names
 
-### A limit on formulas
+Brackets that follow a name hold its knot, which can be called almost anything, so `u(7/3)/2` is half of u(7/3). What a knot's braces hold is part of its name, and the page shows them, so `K_{n+1}` isn't `K_n+1`. A result is refused if the brackets and braces don't pair up in a name that has a brace, or is in a sum.
 
-The page can't work out `max`, `min`, `floor`, `ceil`, `abs` or `sqrt`. A result is refused if one of them, in capitals or not, is the whole name before a bracket, as in `x <= Max(a,b)` or `x <= sqrt{n}`, or before a round bracket inside a knot's name. Other names are taken, such as `maxtb(3_1)`, `min_g(3_1)` and a plain `max`. So any other function, such as `gcd(a,b)`, is just one more unknown.
+A `#` makes a connected sum, of up to 6 knots once its brackets are opened. A final `*` or `^*` on a knot or a summand means its mirror image. Neither has that meaning inside a longer name, as in `m(A # B)`, `-(A # B)`, `m(A**)` or `W_{3_1^*}`, or beside a second argument, as in `d(5_1, 3_1 # 4_1*)`. Each of those is one name, which keeps its order and its stars.
 
-### Signs
+A comma inside braces or brackets is part of a knot's name, as in `T_{2,2n+1}` and `(-2,3,7)`. Any other comma begins a second argument, with one exception: a subscript of whole numbers, with no space after its commas, on a word with no digit, is read as if it had braces. So `T_2,3` is `T_{2,3}`, but `T_2, 3`, `T_2,n` and `11n_34,1` each have a second argument. The exception doesn't hold inside braces, or before more than a star, a prime, a round bracket, a comma or a `#`. The page shows `K_1, 2` as `K_{1},2`, to keep the two apart.
 
-A value is 0 or more, unless you mark its name as signed. To do that, type the name, such as `sigma` or `n`, in the Signed panel, and press Mark as signed. That panel lists the signed names, and pressing one unmarks it. The form also offers to mark a name when one of a result's comparisons gives that quantity alone a bound below 0, as `s = -2`, `-4 <= s` and `|s| <= 1` do.
+A value has one row, however its knot was spelled. Two spellings are the same knot only in these ways:
 
-- A signed value starts at −∞ to ∞, and every bound on it needs a chain, even "at least 0".
-- A mark says what a name means. It isn't an entry, has no date, and holds on every day. It belongs to one diary, and is saved, exported, imported and erased with it. Nothing is signed until you say so, in old diaries too.
-- If marking or unmarking would change any of today's ranges or standings, the page first says how, and asks. Unmarking gives back exactly what was shown before.
+- **The order of a sum doesn't count.** `K**` is `K`, and `(A # B)*` is `A* # B*`.
+- **Round brackets or braces around a whole knot or summand only group it,** so `(A # B) # C` is `A # B # C`. Around a sum, braces and square brackets are the same as round ones, even inside a longer name.
+- **Braces after `_` or `^` can be left out** around one whole number or one word, which may have a sign, so `S^{3}_{-1}` is `S^3_-1`. Without braces, a subscript takes all the digits or letters that follow, but stops at a letter after a digit, so `K_{1}2` isn't `K_12`, and `K_{2n}` isn't `K_2n`. It takes in a further subscript too, so `W_3_1` is `W_{3_1}`. `^{*}` is `^*`, and `^{**}` is `^**`.
+- **Spaces don't count** at either end, just inside braces, before a final star, or beside a round bracket, a minus or a sum's `#`, or beside a comma except as above. Elsewhere, several are the same as one.
+- **Some signs can be typed in two ways.** `₁₂` is `_12`, `−` is `-`, `\#` is `#`, `\sigma` is `σ`, and `\tau` is `τ`.
 
-### Mirror images
+### Laws
 
-A final `*` or `^*` on a knot or a summand means its mirror image. `K**` is `K`, and `(A # B)*` is `A* # B*`. Round brackets that hold a whole summand only group it, so `(A # B) # C` is `A # B # C`. A value has one row, however its knot was spelled. `-(A # B)` and `m(A # B)` stay single names.
+A law has one variable or two, and needs a quantity whose knot has them all. A variable may have a star, and stands for any knot, including a mirror image or a sum. The page assumes nothing about mirror images, so log what an invariant does in a mirror as a law.
 
-Inside a single name, stars and brackets stay as they're written, so `m(A**)` isn't `m(A)`. That goes for a name with a second argument too: `d(3_1, 5_1*)` isn't taken for a mirror image of both knots. Brackets around a list, as in `(-2,3,7)`, are part of the knot's name. A sum can have up to 6 knots once its brackets are opened.
+A law is used wherever every knot that it would then mention is named by one of the day's entries in force. Naming a sum names its summands and their smaller sums, but naming a knot doesn't name its mirror image. So `for all K: u(K*) = u(K)` says nothing of 3₁ until 3₁* is named too, but `for all K: c(K*) >= 3` does.
 
-The page assumes nothing more, so log what an invariant does in a mirror as a law. A law's variable may have a star, and stands for any knot, including a mirror image or a sum. Naming a knot doesn't name its mirror image, and a law is used wherever every knot that it would then mention is named. So `for all K: u(K*) = u(K)` says nothing of 3₁ until 3₁* is named too, but `for all K: c(K*) >= 3` does.
+A variable has to be a whole knot or summand, since the page can't know what a name such as `-K` means. So a law is refused in these cases:
 
-Old diaries are read in the same way, so a saved law that wasn't applied only because of a star now applies, from its own day.
+- Another knot's name contains a variable, as `-K`, `m(K)*` and `K11n34` do under `for all K`. Capitals and small letters differ.
+- A variable stands alone as a quantity, as in `for all n: f(n) = n`, or is an invariant's whole name.
+- A variable is all that follows an underscore in a quantity's or an invariant's name, apart from primes, as in `a_{n}`, `aₙ`, `a_1_n'` and `g_n(n)` under `for all n`.
 
-### A limit on laws
+Log such a result knot by knot, or choose another letter if you meant something fixed. The name of an invariant, or of a quantity with no knot, is never filled in. So `genus(n)` works as you'd expect, but `a_{2n}` is one fixed number even under `for all n`.
 
-A law's variable has to be a whole knot or summand, with or without a star, since the page can't know what a name such as `-K` means. A law is refused if:
+### Signed values
 
-- a knot's name in it, or a summand's, contains one of its variables without being one of them or its mirror image, as `-K`, `m(K)*` and `K11n34` do under `for all K`. Capitals and small letters differ.
-- a variable stands alone as a quantity, as in `for all n: f(n) = n`, or is an invariant's whole name, as in `for all K: u(K) <= K(3_1)`.
-- a variable is the whole subscript of a quantity's or an invariant's name, as in `a_n`, `a_{n}`, `aₙ` and `g_n(n)` under `for all n`. That's all that follows an underscore, apart from primes, so `a_n'` and `a_1_n` count too.
+A value is 0 or more unless its name is signed, so `tau(K) <= 0` settles τ(K) = 0 until τ is. **If you forget to make a name signed, true entries can settle a false value.** Type the name, such as `sigma`, in the Signed panel, and press **Mark as signed**. Pressing a name in that panel makes it unsigned again. The form also offers to make a name signed when one comparison gives that quantity alone a bound below 0, as `s = -2` and `|s| <= 1` do. If either change would alter any of today's ranges or standings, the page first says how, and asks.
 
-Log such a result knot by knot, as in `u(-5_1) = u(5_1)`, or choose another letter if you meant something fixed, as in `for all J: u(J # K11n34) <= u(J) + 1`. The name of an invariant, or of a quantity with no knot, is never filled in. One that only contains the letter is allowed and stays fixed, so `genus(n)` and `w_{Kh}(K)` work as you'd expect, but `a_{2n}` is one fixed number even under `for all n`.
+A signed value starts at −∞ to ∞, and even "at least 0" needs a chain. Being signed goes by the name alone, so it covers both `s(K)` and a plain `s`. It isn't an entry, and holds on every day. It belongs to one diary, and is saved, exported, imported and erased with it.
 
-A saved or exported diary that has such a law, a result with such a formula or such braces, or a bracketed sum of over 6 knots, still opens, with every entry. That entry is marked "not applied", with the reason, and a search for those words finds it. It can be retracted, but on no day does it give a bound, a contradiction or advice, or bring in a value or a knot.
+## What follows from the entries
 
-## The rules, and what's proved
+A value is listed only while a proved or tentative entry mentions it, by name or through a law. The total gap adds up upper − lower over the values that have both proved bounds, and the rest are called unbounded.
 
-The page reads each entry, fills a law in with knots to make its *instances*, and turns those, and each plain result, into linear inequalities, called its *rules*. An entry that's not applied has none. The main theorems are in [guarantees.stet](site/src/logic/guarantees.stet) and [findings.stet](site/src/research/findings.stet).
+If a chain uses a law on a knot that none of its other entries names, it also cites the first entry in force that does, as only naming it. That entry is a source of any contradiction that the chain is in, and gives way like any other.
 
-All of the proofs share these limits:
+A suggested improvement moves one bound, as little as will do, and relies only on proved entries. It asks only for a number that can be logged, and never for a bound that would join a contradiction. It leaves out values that are in dispute, or would be.
 
-- **They start once an entry has been read and filled in.** Which knot a name means, which knots an entry names, and which go into a law are only tested. So below, an entry is "right" if it's true as the page read it. [REVIEWS.md](REVIEWS.md) has some names that the page misreads.
-- **They take each value to be 0 or more, unless you've marked its name as signed.** If you forget a mark, true entries can settle a false value.
-- **They end before anything is drawn or saved,** and don't say that the page answers, or how soon.
+### Contradictions
 
-These are proved:
-
-- **Every bound has a chain of entries that justifies it,** except an unsigned value's "at least 0", which needs none. If the cited entries are right, so is the bound. Each step uses one entry and earlier steps, and gives the bound or something that a later step uses. If a step uses a law on a knot, the chain cites an entry in force that names that knot.
-- **Nothing assumes that a signed value is 0 or more.** Each promise here holds however negative the signed values really are.
-- **Marking a name and then unmarking it gives back the same diary.** Neither touches an entry or another name's mark. That the page then shows the same is only tested.
-- **Retracting an entry removes exactly the conclusions that have no other support.** No chain cites a retracted entry, and a bound stays as long as any chain of the entries in force supports it. An entry is in force unless it's retracted, or set aside as below.
-- **Tentative results never make a value proved.** If the entries marked proved are right, so is every proved bound and settled value, however wrong the other entries are. No tentative entry sets a proved one aside. For proved bounds, a law reaches just the knots that the day's proved entries in force name.
-- **Each contradiction that the page finds comes with its sources.** An entry is set aside only with the chain that ran into trouble. If that chain puts a lower bound above an upper one, it cites that entry, and the entries that it cites can't all be right. The entries left in force give no such crossed bounds, but they may still contradict each other in a way that the page can't see. Decisions, below, has examples, and the rule for which entry gives way, which is proved too.
-- **An entry that conflicts with nothing is accepted, unless its bounds run away.** They count as running away only if it raised a lower bound past a billion, lowered an upper bound past minus a billion, or narrowed one quantity over 1,000 times.
-- **Each listed value has the standing that fits it.** It's in dispute just when the rule under Decisions says so, though finding the other bounds that an entry conflicts with is only tested. Otherwise it's settled if its proved bounds meet, tentative if only its tentative bounds do, and else open. Its tentative range lies within its proved one, and is right if all the proved and tentative entries are.
-- **Turning a result into rules keeps its meaning.** The rules are true of just the same numbers as the result, or as a law's instances. Division is exact, so opening brackets and clearing fractions round nothing, even in a strict comparison. An instance differs from its law only in its knots.
-- **Changing an entry's status leaves its past alone.** Retracting, reinstating or re-marking an entry changes no entry's status on an earlier day, and reinstating gives it the status that it last had. What an earlier day shows can still change, if you log a result with an earlier date, or mark or unmark a name.
-- **No entry is lost or rewritten.** Only Undo takes one out of a diary. Its result, its date and its first status never change, and its note changes only when you edit it. Import, Erase and Reset replace the whole diary.
-- **An improvement promises no false value.** If the proved entries are right, and so is the suggested bound, so is each value that it would settle. That it's the best improvement is only tested.
-
-These are only tested:
-
-- Reading what's typed. Generated results, with brackets, bars and divisors, are typed out in two spellings, and their rules are compared with plain arithmetic on all small numbers. So are sums in braces, unless they're refused. Generated names that mean different things have to be shown differently, as does every short name with braces. Knots with all sorts of things in their braces have to have sums and a mirror image, but not with a second argument. Each formula's name is tried in each place where a name can stand.
-- That what Try writes is about the value that it suggested, on generated odd names.
-- That a result is shown in the form in which it was typed, on those generated results too.
-- Which fractions are refused as too fine, and that the rest overflow nothing. Generated sums with large divisors are tried on values up to a billion.
-- That respelling a knot changes no finding. Generated sums with stars and brackets have to be read as the knots that were meant, and generated diaries are compared with respelled copies, day by day.
-- That every applied entry has its instances, which knots and mirror images go into a law's, and which values are listed. Generated laws, with and without stars, are compared with trying every named knot and its mirror image in them.
-- That a law's variable is never taken for one fixed knot or number, and that a saved diary with a refused law still opens. Generated laws have to give the same findings whatever letters they're written with.
-- That bounds which run away are always stopped, and quickly even for a law with many knots, and that a result which cancels to something false is set aside.
-- That a value which isn't in dispute rests on no bounds that one proved entry contradicts, on small generated diaries.
-- That a day's proved bounds, chains, disputes and advice are exactly those of a diary of just that day's proved entries, and that a retracted or later entry changes none of a day's findings. Generated diaries with laws are compared with those smaller ones.
-- That the entries which a chain cites give its bound by themselves, and that none is cited for naming a knot if another of them names it.
-- The warning that a value rests on a source of a contradiction.
-- That a change of status leaves an earlier day's findings alone, and that moving from day to day gives what starting afresh does.
-- That logging an improvement settles just the open values that it promised, and that no other bound does better. Both are tried by really logging bounds in small generated diaries.
-- That the search for advice, with its short cuts, gives just what a plain search does, on generated diaries. That the page answers while it searches, and shows only complete advice about the diary as it stands, is tested with a stopwatch that makes all work slow. The times above were measured by hand.
-- The history and the announcements, on generated diaries too.
-- Saving, the offer to mark a name, the questions before a mark changes a range or anything is lost, the date that the page gives to a change, and all that's drawn.
-
-These are checked as the page runs:
-
-- A diary that's opened or imported has its entries numbered in order, their marks in order of date, and results and signed names that can be read. Otherwise it's refused.
-- An absolute value is only bounded from above, and no sum overflows. The reader's limits are meant to ensure both, and if they didn't, the page would report an error and not a wrong bound.
-
-## Decisions where the brief was silent
-
-- **A contradiction sets one entry aside,** since anything would follow from it. That's a tentative entry if there's one among the sources, and otherwise the one that was proved last, or within a day, the one with the highest number. It comes back by itself when the contradiction goes. So a retraction can let one entry back in, and that one can set another aside.
-- **When proved entries contradict each other,** the values in that chain, and those drawn from its bounds, are in dispute and don't count as settled. The same goes for the chain behind every other bound that the entry set aside conflicts with, whenever that bound was proved, and its entries are listed too. Those bounds are found by using each of the entry's inequalities once, on the ranges in force and the bounds in the first chain. If it alone names a knot, the laws about that knot are used too, in as many rounds as there are entries involved.
-- **A dispute follows bounds, and not entries.** So if one counterexample contradicts a proved law, what the law settled for other knots stays settled. Nor is every contradiction found: after `a <= 3`, `a <= c`, `c = 3` and `a >= 4`, c is settled, since the bound on a didn't come from it.
-- **A value's sheet warns if its proved chains cite a source of a contradiction among proved entries,** and names those sources, unless the value is in dispute already. Its standing doesn't change. Every entry that's listed with the contradiction counts. Bounds that run away give no warning.
+- **A contradiction sets one entry aside,** since anything would follow from it. That's a tentative entry if there's one among the sources, and otherwise the one that was proved last, or within a day, the one with the highest number. It comes back by itself when the contradiction goes, and may then set another aside.
+- **When proved entries contradict each other, values are in dispute,** and don't count as settled. Those are the values in the contradiction's chain, and those drawn from its bounds. The same goes for the chain behind every other bound that the set-aside entry conflicts with, whenever that was proved, and its entries are listed too. Those bounds are found by using each of the entry's inequalities once, on the ranges in force and the bounds in the first chain. If it alone names a knot, the laws about that knot are used too, in as many rounds as there are entries involved.
+- **A dispute follows bounds, and not entries.** So if one counterexample contradicts a proved law, what the law settled for other knots stays settled. But the sheet of a value that isn't in dispute warns if its proved chains cite any entry that's listed with a contradiction among proved entries, and names those entries.
 - **A result that cancels to something false,** such as `a + b < a + b`, is a contradiction by itself. Its chain shows it as `a ≤ −1`, and if a is signed, as `a ≥ 0` too.
-- **Fractions that are too fine are refused,** and never rounded. The page's arithmetic has 64 bits, and a sum has to fit in them with each quantity at a billion. The limit is under Halves and multiples, above.
-- **A quantity is 0 or more, unless it's signed.** So `tau(K) <= 0` settles τ(K) = 0 until τ is marked. A mark goes by the name alone, so marking s covers both `s(K)` and a plain `s`.
-- **Unmarking a name can set many entries aside.** With some 600 of them, in a diary of eight years, the page takes a few seconds, and its chart about a minute.
-- **Bounds pass through one inequality at a time.** The page doesn't add inequalities together or split into cases, so it won't see that `a = b` and `a + b = 3` conflict.
-- **Bounds run away** if one entry narrows a quantity over 1,000 times, as `a < b` and `b < a` would, or raises it past a billion, or lowers it past minus a billion. That entry is set aside too, even if it's true and would only have closed a very wide range slowly, as `1000a <= 999b` would after `a <= 1000000` and `b <= a`. So the page says that it can't follow, and doesn't call it a contradiction. An upper bound over a billion is left out, and so is a lower bound under minus a billion. Signed values that have no bound have none to run away, so `a < b` and `b < a` both stand until an entry gives them one, and that entry is set aside.
-- **A law reaches the knots that the day's entries name,** and their summands. For proved bounds, only proved entries count, and for tentative ranges the tentative ones do too. An entry that's retracted, later, set aside or not applied names none. A value is listed only while standing entries mention it. `A # B` is `B # A`.
-- **Naming a knot is support.** If a chain uses a law on a knot that none of its other entries names, it also cites the first entry in force that does, as only naming it. That entry is a source of any contradiction that the chain is in, and gives way like any other. So if earlier laws fail for a knot, it's the entry that names it which is set aside. Opposed laws that are dated before the first knot therefore set aside every entry that names one, and with years of such entries the page stops answering.
-- **The total gap** adds up upper − lower, over the values that have both proved bounds. The rest are called unbounded.
-- **An improvement** moves one bound, as little as will do, and relies only on proved entries. It asks only for a number that can be logged, so from −1,000,000 to 1,000,000, and leaves out values that are in dispute or would be. It never asks for a bound that would join a contradiction.
+- **An entry is also set aside if its bounds run away.** That's when it narrows a quantity over 1,000 times, as `a < b` and `b < a` would, or raises a lower bound past a billion, or lowers an upper bound past minus a billion. Such an entry may be true, as `1000a <= 999b` is after `a <= 1000000` and `b <= a`. So the page only says that it can't follow, and no sheet warns of it. On signed values, `a < b` and `b < a` both stand until an entry gives them a bound, and that entry is set aside.
+
+## Old diaries
+
+A diary that an earlier version saved or exported still opens, with every entry, and is read by today's rules on all of its days. If it's from before there were signed names, it has none.
+
+It may have a result that the form now refuses for a formula, its braces or brackets, a law's variables, or a sum of over 6 knots. That entry is shown as "not applied", with the reason, and a search for those words finds it. It can be retracted, but on no day does it give a bound, a contradiction or advice, or bring in a value or a knot.
+
+It may also have a name that Try wrote without its braces, so that `K_n+1` or `T₂,2n+1` has a row apart from the knot that you meant, or `K₁,2` from `K_1, 2`. Retract that entry, and log it again.
+
+## Limits
+
+- **Some notation is misread without a warning.** `>= 3 (Owens)` is read as 3 times a quantity called Owens, and a band sum `#_b` as a connected sum. `n(n - 1)` and `gcd(a,b)` are each just one more unknown.
+- **Laws take two arguments for one knot,** so `d(3_1, 5_1) = 1` brings in values such as u(3₁,5₁).
+- **Signs that only look alike make different knots.** A pasted ∗ isn't `*`, and – isn't `-`.
+- **Not every contradiction is found.** Bounds pass through one inequality at a time, so the page won't see that `a = b` and `a + b = 3` conflict. After `a <= 3`, `a <= c`, `c = 3` and `a >= 4`, c is settled, since the bound on a didn't come from it.
+- **Very large bounds are left out,** namely an upper bound over a billion, and a lower bound under minus a billion.
+- **The advice can miss a bound** on a knot that only a set-aside entry names.
+- **The form can lose what you chose.** Try replaces a half-written result, and midnight replaces a chosen date.
+- **In a large diary, the chart and the advice lag behind each change,** and say that they're working. You can carry on meanwhile, but no advice is shown until it's complete, and each change starts it again. With 1,288 knots that are linked by crossing changes, or 30 sums of six knots under three laws about sums, a change or a reload took under 2 seconds. The advice followed in about 7 and 40 seconds. It takes longer during a contradiction, and in a hidden tab.
+- **Many set-aside entries slow the page down.** Making a name unsigned can set 600 aside in a diary of eight years, and then the page takes a few seconds, and its chart about a minute. Opposed laws that are dated before the first knot set aside every entry that names one, and with years of those the page stops answering.
 
 ## The code
 
-| In site/src | |
+`stet test` runs the tests, some of which need Chromium, and `stet prove` proves the claims. `stet release` writes the site to site/dist.
+
+| In site/src | What it holds |
 |-|-|
-| logic/ | Ranges, rules, chains and their proofs. It knows nothing of dates, and a knot is just a rule's "subject" |
-| notation/ | Reading, printing and multiplying out results |
-| research/ | The diary, its translation into rules, and its findings, history and advice |
-| desk.stet | The page's state |
+| logic/ | Ranges, inequalities, chains and their proofs, with no dates or knots |
+| notation/ | Reading and printing results. reading.stet lists what's refused, and knots.stet the steps in reading a knot's name |
+| research/ | The diary, its translation into inequalities, and its findings, history and advice |
+| desk.stet, timeline.stet | The page's state, and the history that follows it |
 | pacing.stet | The slices of time in which long work is done |
-| views/ | What's drawn |
+| views/ | What's drawn, with each view's tests |
+| page_tests/ | Tests of the whole page, by topic |
 
 The page uses Stet's look, data table, dialogs, toasts, popover, combobox and file button. Stet has no part for charts, so those are plain SVG. These parts were left:
 
-- tree_view, since a chain reuses its steps, and reads better as a numbered proof.
-- the combobox's MultiSelect, for the signed names, since it takes a half-typed name when the field is left, and announces a removal before the page has asked about it.
-- tabs, since the switches change the data that's shown, and not the panel.
-- panes, since the two columns become one scrolling page on a phone.
-- undo, since restoring an old copy of the diary could erase another tab's entries. Undo erases just the newest entry.
-- zoomable, tooltips and shortcuts, since the charts fit their panels, and the few commands are labeled buttons.
+- tree_view was left since a chain reuses its steps, and reads better as a numbered proof.
+- MultiSelect was left since it takes a half-typed name when the field is left, and announces a removal before the page has asked about it.
+- tabs were left since the switches change the data that's shown, and not the panel.
+- panes were left since the two columns become one scrolling page on a phone.
+- undo was left since restoring an old copy of the diary could erase another tab's entries. The page's Undo erases just the newest entry.
+- zoomable, tooltips and shortcuts were left since the charts fit their panels, and the few commands are labeled buttons.

@@ -1,7 +1,20 @@
 import test_tabs { css, open_tab, wait }
-import ./steps { log, open_diary, values }
+import ./steps { chain, log, mark, open_diary, toast, values }
 
 with test_tabs
+
+test "the example in README.md runs as it's shown" {
+  tab = open_diary(["for all K: g_4(K) <= u(K)", "u(8_19) <= 3"])
+  expect values(tab) == ["g₄(8₁₉) 0 3 3 Open", "u(8₁₉) 0 3 3 Open"]
+  expect tab.texts(css(".goal")).first() == "g₄(8₁₉) ≥ 3"
+  log(tab, "?g_4(8_19) >= 3")
+  expect toast(tab) == "Logged #3. Settled tentatively: g₄(8₁₉) = 3, u(8₁₉) = 3."
+  mark(tab, 3, "Mark as proved")
+  expect values(tab) == ["g₄(8₁₉) 3 3 0 Settled", "u(8₁₉) 3 3 0 Settled"]
+  tab.click("u(8₁₉)")
+  expect chain(tab, ".proof-lower")
+    == ["g₄(8₁₉) ≥ 3 by #3 g₄(8₁₉) ≥ 3", "u(8₁₉) ≥ 3 from (1) by #1 for all K: g₄(K) ≤ u(K)"]
+}
 
 test "a bound is carried through a law, and is still there after a reload" {
   tab = open_diary(["for all K: g_4(K) <= u(K)", "u(8_19) <= 3", "g_4(8_19) >= 1", "u(5_1) >= 2"])
